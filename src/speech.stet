@@ -1,0 +1,56 @@
+// The reference track: the times when someone is speaking.
+import ./input { BadLine }
+import ./timeline { Span, Time }
+
+// The spans are in order, with silence between them, so no moment is counted twice.
+pub type Speech { pub readonly spans: List<Span> }
+  where every i in 1..spans.size { spans[i - 1].end < spans[i].start }
+
+// Sorts the intervals, and merges those that touch or overlap.
+pub fn Speech.new(intervals: [Span]) -> Speech {
+  var spans = List<Span>()
+  for interval in intervals.sorted_by(span => span.start) {
+    if spans.last() is some(last) and interval.start <= last.end {
+      spans[spans.size - 1] = Span { start: last.start, end: max(last.end, interval.end) }
+    } else {
+      spans.push(interval)
+    }
+  }
+
+  Speech { spans }
+}
+
+// The spans that share a millisecond with the time from start up to end.
+pub fn Speech.between(self, start: Int, end: Int) -> [Span] {
+  later = @spans[@spans.partition_point(span => span.end <= start)..]
+  later[..later.partition_point(span => span.start < end)]
+}
+
+// The milliseconds of the cue during which someone is speaking.
+pub fn Speech.overlap(self, cue: Span) -> Int {
+  @between(cue.start, cue.end).sum(span => min(span.end, cue.end) - max(span.start, cue.start))
+}
+
+// Reads lines of a start, an end and an optional label. Blank lines and # comments are skipped.
+pub fn parse(file: [u8]) -> Speech {
+  var intervals = List<Span>()
+  for index, line in input.without_mark(file).lines() {
+    text = line.trim()
+    if text.is_empty() or text.starts_with("#") { continue }
+    number = index + 1
+    (start, end) = parse_interval(text) else fail BadLine { number, problem: :bad_interval }
+    if end < start { fail BadLine { number, problem: :backward } }
+    if start < end { intervals.push(Span { start, end }) }
+  }
+
+  Speech(intervals)
+}
+
+fn parse_interval(line: [u8]) -> (Time, Time)? {
+  // A file whose lines end in a lone CR would otherwise read as one interval with a long label.
+  if line.has('\r') { return none }
+  [start, end, ..] = line.words_n(3) else return none
+  (try parse_time(start), try parse_time(end))
+}
+
+fn parse_time(word: [u8]) -> Time? { timeline.parse_seconds(word) else timeline.parse_clock(word) }

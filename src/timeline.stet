@@ -1,0 +1,55 @@
+// Times and intervals in whole milliseconds, and how they're written.
+
+// 99:59:59,999, the last time that SubRip's two-digit hours can hold.
+pub const max_time = 100 * 3_600_000 - 1
+
+// A time that a file can hold.
+pub type Time = Int where 0 <= it <= max_time
+
+// A time after a change of speed, up to double, and an offset in either direction. It fits an i32.
+pub type Position = Int where -max_time <= it <= 3 * max_time + 1
+
+// An interval as a file gives it, which may be empty.
+pub data Timing { start: Time, end: Time } where start <= end
+
+// The milliseconds from start up to, but not including, end.
+pub data Span { start: Position, end: Position } where start < end
+
+pub fn Span.length(self) -> Int { @end - @start }
+
+pub fn Span.shifted(self, offset: Int) -> Span {
+  Span { start: @start + offset, end: @end + offset }
+}
+
+// Reads seconds, such as 12 or 12.345678, to the nearest millisecond.
+pub fn parse_seconds(text: [u8]) -> Time? {
+  (whole, fraction) = text.cut('.')
+  seconds = try whole.parse_digits_max(10, max_time / 1000)
+  Time.of(seconds * 1000 + try fraction_ms(fraction))
+}
+
+// Reads H:MM:SS, with an optional fraction after a comma or a point.
+pub fn parse_clock(text: [u8]) -> Time? {
+  (whole, fraction) = text.cut_in(ascii_set(",."))
+  [hours, minutes, seconds] = whole.split(':').list() else return none
+  total_minutes = (try hours.parse_digits_max(10, 99)) * 60 + (try minutes.parse_digits_max(10, 59))
+  total_seconds = total_minutes * 60 + (try seconds.parse_digits_max(10, 59))
+  Time.of(total_seconds * 1000 + try fraction_ms(fraction))
+}
+
+// Rounds the digits after a decimal point to milliseconds. Only the first four can affect that.
+fn fraction_ms(fraction: [u8]?) -> Int? {
+  digits = fraction else return 0
+  if not digits.all(digit => digit.is_digit()) { return none }
+  leading = digits.first_items(4)
+  tenths_of_ms = (try leading.parse_digits(10)) * 10.pow(4 - leading.size)
+  (tenths_of_ms + 5) / 10
+}
+
+// Writes HH:MM:SS,mmm.
+pub fn clock_text(time: Time) -> Text {
+  hours = time / 3_600_000
+  minutes = time / 60_000 % 60
+  seconds = time / 1000 % 60
+  "{hours.zero_pad(2)}:{minutes.zero_pad(2)}:{seconds.zero_pad(2)},{(time % 1000).zero_pad(3)}"
+}
