@@ -1,0 +1,102 @@
+// SubRip files. Only the times are ever written anew. Every other byte is copied from the input, so
+// numbering, markup, line endings and the encoding all survive.
+import ./input { BadLine }
+import ./timeline { Span, Time, Timing, clock_text }
+
+pub data Cue {
+  lead: [u8],   // all the bytes between the previous cue's times and this one's
+  number: Int,  // as the file gives it, or else the cue's position
+  timing: Timing,
+  lines: List<[u8]> = [],  // the text, for quoting in the report
+}
+
+pub data Subtitles { cues: List<Cue>, tail: [u8] }
+
+// The two times at the start of a line, and the number of bytes that they take.
+data TimingLine { start: Time, end: Time, size: Size }
+
+const arrow = "-->"
+const blanks = ascii_set(" \t")
+const clock_characters = ascii_set("0123456789:,.")
+
+pub fn parse(file: [u8]) -> Subtitles {
+  body = input.without_mark(file)
+  lines = body.split_inclusive('\n')
+  var cues = List<Cue>(), lead_start = 0, line_start = file.size - body.size
+  for index, line in lines {
+    if starts_cue(lines, index) {
+      times = parse_timing(line) else fail BadLine { number: index + 1, problem: :bad_timing }
+      if times.end < times.start { fail BadLine { number: index + 1, problem: :backward } }
+      cues.push(Cue {
+        lead: file[lead_start..line_start],
+        number: number_above(lines, index) else (cues.size + 1),
+        timing: Timing { start: times.start, end: times.end },
+      })
+
+      lead_start = line_start + times.size
+    } else if is_text(lines, index) {
+      edit cue = cues.last() else fail BadLine { number: index + 1, problem: :bad_timing }
+      cue.lines.push(line.trim())
+    }
+
+    line_start += line.size
+  }
+
+  Subtitles { cues, tail: file[lead_start..] }
+}
+
+// Whether a line is meant as a cue's timing. Where it stands matters as well as what it says, so
+// that a damaged timing is an error and not text, and an arrow in the dialogue is text.
+fn starts_cue(lines: [[u8]], index: Int) -> Bool {
+  line = lines[index]
+  if opens_block(lines, index) { return resembles_timing(line) }
+  if number_above(lines, index) is none { return false }
+  resembles_timing(line) or (opens_block(lines, index - 1) and not is_blank(line))
+}
+
+fn resembles_timing(line: [u8]) -> Bool {
+  line.contains("->") and line.count(byte => byte == ':') >= 2
+}
+
+fn is_text(lines: [[u8]], index: Int) -> Bool {
+  numbers_next_cue = index + 1 < lines.size and starts_cue(lines, index + 1)
+  not is_blank(lines[index]) and not numbers_next_cue
+}
+
+fn opens_block(lines: [[u8]], index: Int) -> Bool { index == 0 or is_blank(lines[index - 1]) }
+
+fn is_blank(line: [u8]) -> Bool { line.trim().is_empty() }
+
+fn number_above(lines: [[u8]], index: Int) -> Int? {
+  (try lines.get(index - 1)).trim().parse_digits(10)
+}
+
+// Screen coordinates or other settings may follow the times.
+fn parse_timing(line: [u8]) -> TimingLine? {
+  // A file whose lines end in a lone CR would otherwise read as one cue with long settings.
+  if line.trim().has('\r') { return none }
+  arrow_at = try line.find_bytes(arrow)
+  end_at = line.skip(arrow_at + arrow.size, blanks)
+  size = line.skip(end_at, clock_characters)
+  if line.get(size) is some(next) and not next.is_space() { return none }
+  start = try timeline.parse_clock(line[..arrow_at].trim())
+  TimingLine { start, end: try timeline.parse_clock(line[end_at..size]), size }
+}
+
+// Returns the file with a new timing for each cue.
+pub fn Subtitles.with_timings(self, timings: [Timing]) -> List<u8> {
+  require timings.size == @cues.size
+
+  var file = List<u8>()
+  for index, cue in @cues {
+    file.extend(cue.lead)
+    file.extend(timing_text(timings[index]))
+  }
+
+  file.extend(@tail)
+  file
+}
+
+pub fn timing_text(timing: Timing) -> Text {
+  "{clock_text(timing.start)} {arrow} {clock_text(timing.end)}"
+}

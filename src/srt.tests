@@ -1,0 +1,58 @@
+const first = "00:00:01,000 --> 00:00:02,000"
+const second = "00:00:03,000 --> 00:00:04,000"
+
+fn summary(file: [u8]) -> List<(Int, Int, Text)> {
+  parse(file).cues.map(cue => {
+    (cue.number, Int(cue.timing.start), cue.lines.map(line => line.utf8_lossy()).join("|"))
+  })
+}
+
+test "reads each cue's number, time and text" {
+  expect summary("\u{feff}7\r\n{first} X1:4\r\nHi\r\nyou\r\n\r\n9\r\n{second}")
+    == [(7, 1000, "Hi|you"), (9, 3000, "")]
+}
+
+test "accepts a missing number, a missing blank line and a blank line in the text" {
+  expect summary("{first}\nHi\n\n{second}\nBye\n") == [(1, 1000, "Hi"), (2, 3000, "Bye")]
+  expect summary("1\n{first}\nHi\n2\n{second}\nBye\n") == [(1, 1000, "Hi"), (2, 3000, "Bye")]
+  expect summary("1\n{first}\nIn\n\n1984\n\nor so\n") == [(1, 1000, "In|1984|or so")]
+}
+
+test "an arrow in the dialogue is text" {
+  expect summary("1\n{first}\nExit -->\n{second}\n") == [(1, 1000, "Exit -->|{second}")]
+  expect summary("1\n{first}\n1942\nParis --> Oran\n") == [(1, 1000, "1942|Paris --> Oran")]
+}
+
+test "a damaged timing is refused, and never left behind as text" {
+  damaged = each("00:00:03,000 -> 00:00:04,000", "{second}x", "00:00:03,000 --> 100:00:04,000")
+  expect parse("1\n{first}\nHi\n\n2\n{damaged}\n") fails BadLine { number: 6, problem: :bad_timing }
+}
+
+test "refuses other formats, and a cue that ends before it starts" {
+  expect parse("WEBVTT\n\n{first}\n") fails BadLine { number: 1, problem: :bad_timing }
+  expect parse("{first}\rHi\r\r{second}\r") fails BadLine { number: 1, problem: :bad_timing }
+  expect parse([0xfe, 0xff, 0, '1']) fails BadLine { number: 1, problem: :wide_encoding }
+  expect parse("1\n0:00:02 --> 0:00:01\n") fails BadLine { number: 2, problem: :backward }
+}
+
+data SampleCue { text: List<u8>, before: Timing, after: Timing }
+
+fn sample_file(cues: [SampleCue], newline: Str, timing_of: fn(SampleCue) -> Timing) -> List<u8> {
+  var file = copy "\u{feff}".bytes
+  for index, cue in cues {
+    file.extend("{index}{newline}{timing_text(timing_of(cue))} X1:4{newline}- ")
+    file.extend(cue.text.replace("\n", "\n- "))
+    file.extend(newline.repeat(2))
+  }
+
+  file
+}
+
+test "new timings change no other byte, whatever the text" (cues: List<SampleCue>) {
+  newline = each("\n", "\r\n")
+  file = sample_file(cues, newline, cue => cue.before)
+  subtitles = parse(file)
+  expect subtitles.cues.map(cue => cue.timing) == cues.map(cue => cue.before)
+  expect subtitles.with_timings(cues.map(cue => cue.after))
+    == sample_file(cues, newline, cue => cue.after)
+}
