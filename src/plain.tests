@@ -1,5 +1,6 @@
 // The slow and obvious calculations that the tests compare the real ones with, and small inputs for
 // them. Nothing here calls the program's own arithmetic.
+import random
 import ./timeline { Span }
 
 // An interval on a timeline so short that generated ones often touch, overlap and nest.
@@ -18,3 +19,68 @@ pub fn overlap(cue: Span, offset: Int, intervals: [Span]) -> Int {
 
   count
 }
+
+// A problem so small that every plan for it can be tried.
+pub data SmallProblem {
+  small_cues: List<SmallSpan> where 1 <= it.size <= 6,
+  small_speech: List<SmallSpan> where it.size <= 6,
+  step: Int where 1 <= it <= 6,
+  steps_each_way: Int where 0 <= it <= 10,
+  penalty: Int where 0 <= it <= 8,
+}
+
+pub fn SmallProblem.cues(self) -> List<Span> {
+  @small_cues.map(cue => cue.span()).sorted_by(cue => cue.start)
+}
+
+pub fn SmallProblem.intervals(self) -> List<Span> { @small_speech.map(spoken => spoken.span()) }
+
+// Evenly drawn problems, with short cues, need breaks far more often than generated ones do.
+pub fn drawn_problem(seed: u32) -> SmallProblem {
+  var rng = random.new(seed)
+  SmallProblem {
+    small_cues: List.filled_by(6, _ => SmallSpan {
+      start: rng.below(61),
+      length: rng.between(1, 12),
+    }),
+    small_speech: List.filled_by(5, _ => SmallSpan {
+      start: rng.below(61),
+      length: rng.between(1, 12),
+    }),
+    step: rng.between(1, 4),
+    steps_each_way: rng.between(3, 10),
+    penalty: rng.below(5),
+  }
+}
+
+// For each number of breaks that's possible, the most overlap that a plan with that many can have.
+pub fn SmallProblem.best_overlaps(self) -> Map<Int, Int> {
+  cues = @cues()
+  intervals = @intervals()
+
+  // The key is a plan's last cue, that cue's offset and the number of breaks.
+  var plans = Map<(Int, Int, Int), Int>(), whole_plans = Map<Int, Int>()
+  for index, cue in cues {
+    for steps in -@steps_each_way..=@steps_each_way {
+      offset = steps * @step
+      var before: List<(Int, Int)> = if index == 0 { [(0, 0)] } else { [] }
+      for (last, last_offset, breaks), total in plans {
+        if last == index - 1 and last_offset == offset { before.push((breaks, total)) }
+        free_from = (cues[last].end + last_offset).ceil_div(@step) * @step
+        if last < index and free_from <= cue.start + offset { before.push((breaks + 1, total)) }
+      }
+
+      covered = overlap(cue, offset, intervals)
+      for (breaks, total) in before {
+        raise(edit plans.get_or_insert((index, offset, breaks), 0), total + covered)
+        if index == cues.size - 1 {
+          raise(edit whole_plans.get_or_insert(breaks, 0), total + covered)
+        }
+      }
+    }
+  }
+
+  whole_plans
+}
+
+fn raise(edit best: Int, candidate: Int) { best = max(best, candidate) }

@@ -1,0 +1,28 @@
+import ./plain { SmallProblem }
+
+fn expect_best_score(small: SmallProblem) {
+  speech = Speech(small.intervals())
+  offsets = Offsets {
+    first: -small.steps_each_way * small.step,
+    step: small.step,
+    count: 2 * small.steps_each_way + 1,
+  }
+
+  search = Search { cues: small.cues(), speech, offsets, penalty: small.penalty }
+  scores = small.best_overlaps().map((breaks, covered) => covered - breaks * (small.penalty + 1))
+  expect search.final_scores().map(score => Int(score)).max() == scores.max()
+}
+
+test "finds the best score of any plan" (small: SmallProblem, seed: u32) {
+  expect_best_score(small)
+  expect_best_score(plain.drawn_problem(seed))
+}
+
+test "the vector running maximum equals a plain one" (pairs: List<(i32, i32)>, passed: i32) {
+  endings = pairs.map(pair => pair.1)
+  var totals = pairs.map(pair => pair.0)
+  take_breaks(edit totals, endings, passed)
+  for index, total in totals {
+    expect (endings[..index + 1] + [passed, pairs[index].0]).max() == total
+  }
+}
