@@ -1,0 +1,54 @@
+import ./plain { SmallProblem, spans }
+
+const usual = Settings { speeds: [], max_offset: 5000, step: 100, penalty: 6000 }
+
+fn timings(pairs: [(Int, Int)]) -> List<Timing> {
+  pairs.map(((start, end)) => Timing { start, end })
+}
+
+test "finds each change of frame rate, and the offset with it" {
+  truth = each(speed.frame_rate_speeds)
+  cues = timings([(10_000, 12_000), (200_000, 201_500), (450_000, 454_000), (900_000, 903_000)])
+  speech = Speech(cues.map(cue => truth.scale_cue(cue).shifted(-1300)))
+  found = align(cues, speech, usual)
+  expect found.speed == truth
+  expect found.stretches == [Stretch { from: 0, to: 4, offset: -1300 }]
+}
+
+test "tries only the speeds that it's given, and the first wins a tie" {
+  speeds: List<Speed> = [Speed { numerator: 3, denominator: 2 }, speed.unchanged]
+  found = align(timings([(0, 4000)]), Speech(spans([(1000, 2000)])), Settings { ..usual, speeds })
+  expect found.speed == speeds[0]
+}
+
+test "leaving out the useless offsets loses nothing" (small: SmallProblem) {
+  settings = Settings {
+    speeds: [speed.unchanged],
+    max_offset: small.steps_each_way * small.step,
+    step: small.step,
+    penalty: small.penalty,
+  }
+
+  speech = Speech(small.intervals())
+  if speech.spans.is_empty() { return }
+  cues = small.cues().map(cue => Timing { start: cue.start, end: cue.end })
+  scores = small.best_overlaps().map((breaks, covered) => covered - breaks * (small.penalty + 1))
+  expect scores.max() == best_trial(settings.speeds, cues, speech, settings).score()
+}
+
+test "says why there's nothing to align" {
+  speech = Speech(spans([(60_000, 61_000)]))
+  expect align([], speech, usual) fails :no_cues
+  expect align(timings([(0, 1)]), Speech([]), usual) fails :no_speech
+  expect align(timings([(0, 1000)]), speech, usual) fails :out_of_reach
+}
+
+test "250 hours of cues are scored exactly at double speed, and more are refused" {
+  hour = 3_600_000
+  cues = timings([(0, 25 * hour)]).repeat(10)
+  speech = Speech(spans([(0, 50 * hour)]))
+  settings = Settings { ..usual, speeds: [Speed { numerator: 2, denominator: 1 }] }
+  expect best_trial(settings.speeds, cues, speech, settings).score() == 500 * hour
+  expect align(cues, speech, settings).stretches == [Stretch { from: 0, to: 10, offset: 0 }]
+  expect align(cues + timings([(0, 1)]), speech, settings) fails :too_long
+}
