@@ -1,5 +1,6 @@
 // Tries each candidate speed, and keeps the one whose plan scores best.
 import parallel
+import ./edits { Gap }
 import ./overlap { Offsets, Step }
 import ./plan { Stretch }
 import ./search { Search }
@@ -9,8 +10,12 @@ import ./timeline { Span, Time, Timing }
 
 pub data Settings { speeds: List<Speed>, max_offset: Time, step: Step, penalty: Time }
 
-// The cues are scaled by the speed, and are in order of time.
-pub data Alignment { speed: Speed, cues: List<Span>, stretches: List<Stretch> }
+pub data Alignment {
+  speed: Speed,
+  cues: List<Span>,  // scaled by the speed, in order of time
+  stretches: List<Stretch>,
+  doubts: List<Gap>,  // for each break, the cues that it may have removed or misplaced
+}
 
 pub table Unalignable | message: Str {
   no_cues             | "there are no cues"
@@ -36,11 +41,9 @@ pub fn align(cues: [Timing], speech: Speech, settings: Settings) -> Alignment {
   best = best_trial(speeds, cues, speech, settings)
   if best.score() == 0 { fail Unalignable.out_of_reach }
   search = search_at(best.speed, cues, speech, settings)
-  Alignment {
-    speed: best.speed,
-    cues: search.cues,
-    stretches: plan.best_plan(search, best.final_scores),
-  }
+  var stretches = plan.best_plan(search, best.final_scores)
+  doubts = edits.settle_breaks(search, edit stretches)
+  Alignment { speed: best.speed, cues: search.cues, stretches, doubts }
 }
 
 // A tie goes to the earlier speed.

@@ -1,0 +1,54 @@
+import ./overlap { Offsets }
+import ./plain { spans }
+import ./speech { Speech }
+
+fn stretch(from: Int, to: Int, offset: Int) -> Stretch { Stretch { from, to, offset } }
+
+// The times are in seconds.
+fn settled(cues: [(Int, Int)], spoken: [(Int, Int)]) -> (List<Stretch>, List<Gap>) {
+  speech = Speech(in_ms(spoken))
+  offsets = Offsets { first: -30_000, step: 1000, count: 61 }
+  search = Search { cues: in_ms(cues), speech, offsets, penalty: 500 }
+  var stretches = plan.best_plan(search, search.final_scores())
+  doubts = settle_breaks(search, edit stretches)
+  (stretches, doubts)
+}
+
+fn in_ms(seconds: [(Int, Int)]) -> List<Span> {
+  spans(seconds.map(((start, end)) => (start * 1000, end * 1000)))
+}
+
+test "a cut cue doesn't take the place of one that fits better, which is still in doubt" {
+  // The third cue could give way to the fifth, which would cover the same speech. The sixth
+  // could give way to the fourth, at a loss of one second.
+  cues = [(0, 9), (12, 19), (22, 25), (27, 35), (41, 46), (48, 56), (60, 70)]
+  expect settled(cues, [(0, 9), (12, 19), (22, 25), (28, 36), (40, 50)])
+    == ([stretch(0, 3, 0), stretch(5, 7, -20_000)], [Gap { from: 2, to: 6 }])
+}
+
+test "a silent cue is removed if the cut could have held it, and kept if it couldn't" {
+  cues = [(0, 9), (12, 19), (25, 35), (60, 68), (80, 90)]
+  expect settled(cues, [(0, 9), (12, 19), (48, 56), (68, 78)]).0
+    == [stretch(0, 2, 0), stretch(3, 5, -12_000)]
+  (stretches, doubts) = settled(cues, [(0, 9), (12, 19), (54, 62), (74, 84)])
+  expect stretches[0].to == stretches[1].from and doubts == [Gap { from: 2, to: 3 }]
+}
+
+test "settling keeps the score and the order, and doubts every removed cue" (seed: u32) {
+  small = plain.drawn_problem(seed)
+  cues = small.cues()
+  speech = Speech(small.intervals())
+  offsets = Offsets { first: -10 * small.step, step: small.step, count: 21 }
+  search = Search { cues, speech, offsets, penalty: small.penalty }
+  planned = plan.best_plan(search, search.final_scores())
+  var stretches = copy planned
+  doubts = settle_breaks(search, edit stretches)
+
+  expect stretches.sum(part => part.overlap(search)) == planned.sum(part => part.overlap(search))
+  expect doubts.size == stretches.size - 1
+  for index, doubt in doubts {
+    (earlier, later) = (stretches[index], stretches[index + 1])
+    expect cues[earlier.to - 1].end + earlier.offset <= cues[later.from].start + later.offset
+    expect doubt.from <= earlier.to <= later.from <= doubt.to
+  }
+}
