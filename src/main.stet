@@ -2,7 +2,7 @@
 import cli
 import io
 import system
-import ./alignment { Settings, Unalignable }
+import ./alignment { Settings }
 import ./input { BadLine }
 import ./repair { repair }
 import ./speech
@@ -21,6 +21,7 @@ data Options {
   cues: cli.File,            // the subtitles, as a SubRip (.srt) file
   speech: cli.File,          // a start and an end on each line, in seconds or as HH:MM:SS.mmm
   out: cli.File?,            // write the retimed cues here, not to standard output
+  edits: cli.File?,          // write the list of edits here, not to standard error
   penalty: Length = 6s,      // a break has to gain more overlap than this
   max_offset: Length = 20m,  // the largest offset to try, in each direction
   step: StepLength = 10ms,   // the distance between the offsets that are tried
@@ -28,7 +29,11 @@ data Options {
 }
 
 Options is cli.Cli {
-  cues as "CUES", speech as "SPEECH", out as "-o --out", speed as "--speed RATIO"
+  cues as "CUES",
+  speech as "SPEECH",
+  out as "-o --out",
+  edits as "-e --edits",
+  speed as "--speed RATIO"
 }
 
 fn Options.settings(self) -> Settings {
@@ -72,6 +77,9 @@ fn run(options: Options) {
   speech_file = read_input(options.speech.path())
   refuse_same_file(options.out?.path(), options.cues.path())
   refuse_same_file(options.out?.path(), options.speech.path())
+  refuse_same_file(options.edits?.path(), options.cues.path())
+  refuse_same_file(options.edits?.path(), options.speech.path())
+  refuse_same_file(options.out?.path(), options.edits?.path())
 
   subtitles = srt.parse(cue_file) catch line { fail bad_line(options.cues, line) }
   spoken = speech.parse(speech_file) catch line { fail bad_line(options.speech, line) }
@@ -79,8 +87,25 @@ fn run(options: Options) {
     fail Failure { fault: :bad_input, message: reason.message }
   }
 
-  io.save_or_print(options.out?.path(), add => add(repaired.retimed)) catch e {
-    fail Failure { fault: :output_lost, message: "couldn't write the cues: {e}" }
+  // The list goes first, so that parked cues are never delivered without it.
+  write_report(options.edits?.path(), repaired.report)
+
+  // Two names for a new file can only be recognized now that it exists.
+  refuse_same_file(options.out?.path(), options.edits?.path())
+  write_output(options.out?.path(), repaired.retimed, "the cues")
+}
+
+fn write_report(path: Path?, report: Str) {
+  if path is not none {
+    write_output(path, report, "the list of edits")
+  } else if Stderr.write(report) is not :done {
+    fail Failure { fault: :output_lost, message: "couldn't write the list of edits" }
+  }
+}
+
+fn write_output(path: Path?, contents: [u8], what: Str) {
+  io.save_or_print(path, add => add(contents)) catch e {
+    fail Failure { fault: :output_lost, message: "couldn't write {what}: {e}" }
   }
 }
 

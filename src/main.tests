@@ -8,6 +8,18 @@ const on_time =
 
 const talk = "2.5 4.5\n6.5 7.5\n"
 
+const no_edits = """
+  Speed: times multiplied by 1 (1.000000)
+
+  Stretches: 1
+    cues 1-2: offset +1.500 s, overlap 3.000 s (100%)
+
+  Suspected edits: 0
+
+  Cues to review: 0
+
+  """
+
 fn with_tool(scene: fn()) {
   scenarios.run(main, autostart: false, files: [("in.srt", early), ("talk", talk)], scene)
 }
@@ -16,20 +28,61 @@ fn refusal(exit_code: u8, message: Str) -> CommandResult {
   CommandResult { exit_code, stderr: "retime: {message}\n" }
 }
 
-test "prints the retimed cues, or saves them" with scenarios {
+test "prints the retimed cues and the list of edits, or saves them" with scenarios {
   with_tool(() => {
-    expect run_command("in.srt talk") == CommandResult { stdout: on_time }
-    expect run_command("in.srt talk -o out.srt") == CommandResult {}
-    expect read_file("out.srt") == on_time
+    expect run_command("in.srt talk") == CommandResult { stdout: on_time, stderr: no_edits }
+    expect run_command("in.srt talk -o out.srt -e edits") == CommandResult {}
+    expect read_file("out.srt") == on_time and read_file("edits") == no_edits
+  })
+}
+
+const ferry_cues: [u8] = embed "../sample/ferry.srt"
+const ferry_speech: [u8] = embed "../sample/ferry.speech"
+
+test "lists the sample's cut, and the cues that went with it" with scenarios {
+  expected = """
+    Speed: times multiplied by 1 (1.000000)
+
+    Stretches: 2
+      cues 1-6: offset +2.500 s, overlap 16.300 s (100%)
+      cues 10-15: offset -17.500 s, overlap 17.700 s (100%)
+
+    Suspected edits: 1
+      00:00:37,100  20.000 s cut after cue 6, removing cues 7-9
+
+    Cues to review: 5
+      00:00:35,500  near an edit   cue 6, was 00:00:33,000: Does it float?
+      00:00:37,100  removed        cue 7, was 00:00:37,000: Who's out there?
+      00:00:37,100  removed        cue 8, was 00:00:40,200: It's me, Uncle. We need the boat.
+      00:00:37,100  removed        cue 9, was 00:00:47,000: Bring it back dry.
+      00:00:38,500  near an edit   cue 10, was 00:00:56,000: Keep the lighthouse on your left.
+
+    """
+
+  with_tool(() => {
+    write_file("in.srt", ferry_cues)
+    write_file("talk", ferry_speech)
+    expect run_command("in.srt talk -o out.srt --step 100ms") == CommandResult { stderr: expected }
   })
 }
 
 test "an input is never overwritten" with scenarios {
   input = each("in.srt", "talk")
+  option = each("--out", "--edits")
   with_tool(() => {
-    expect run_command("in.srt talk --out ./{input}")
+    expect run_command("in.srt talk {option} ./{input}")
       == refusal(2, "writing ./{input} would overwrite {input}")
     expect read_file("in.srt") == early and read_file("talk") == talk
+  })
+}
+
+test "the cues are never written without their list of edits, or over it" with scenarios {
+  with_tool(() => {
+    expect run_command("in.srt talk -e x/y")
+      == refusal(3, "couldn't write the list of edits: \"x/y\": no such file or folder")
+    expect run_command("in.srt talk -o ./new -e new")
+      == refusal(2, "writing ./new would overwrite new")
+    expect read_file("new") == no_edits
   })
 }
 
@@ -42,7 +95,7 @@ test "each kind of failure has its message and exit code" with scenarios {
       == refusal(1, "talk:1: expected a timing such as 00:01:02,500 --> 00:01:04,000")
     expect run_command("empty talk") == refusal(1, "there are no cues")
     expect run_command("in.srt x") == refusal(2, "\"x\": no such file or folder")
-    expect run_command("in.srt talk -o x/y")
+    expect run_command("in.srt talk -e edits -o x/y")
       == refusal(3, "couldn't write the cues: \"x/y\": no such file or folder")
   })
 }

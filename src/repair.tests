@@ -42,15 +42,50 @@ test "unsorted cues stay where they are in the file, and an empty one gets a len
     == [(107, 157), (7, 37), (47, 48)]
 }
 
+test "the report has an added scene, and each reason for review" {
+  cues = [
+    (0, 500),
+    (900, 1500),
+    (2000, 9000),
+    (10_000, 11_000),
+    (12_000, 20_000),
+    (21_000, 24_000),
+    (40_000, 41_000),
+  ]
+  file = file_of(cues).replace("Line 7", "Two\n\u{1b}lines")
+  speech = Speech(spans([(1000, 8000), (32_000, 40_000), (41_000, 44_000)]))
+  settings = Settings { speeds: [speed.unchanged], max_offset: 20_000, step: 500, penalty: 3000 }
+  expect repair(srt.parse(file), speech, settings).report == """
+    Speed: times multiplied by 1 (1.000000)
+
+    Stretches: 2
+      cues 1-3: offset -1.000 s, overlap 7.000 s (86%)
+      cues 4-7: offset +20.000 s, overlap 11.000 s (84%)
+
+    Suspected edits: 1
+      00:00:08,000  21.000 s added after cue 3
+
+    Cues to review: 4
+      00:00:00,000  removed        cue 1, was 00:00:00,000: Line 1
+      00:00:00,000  shortened      cue 2, was 00:00:00,900: Line 2
+      00:00:30,000  near an edit   cue 4, was 00:00:10,000: Line 4
+      00:01:00,000  little speech  cue 7, was 00:00:40,000: Two / \u{fffd}lines
+
+    """
+}
+
 fn expect_rules_hold(small: SmallProblem) {
   cues = small.small_cues.map(cue => (Int(cue.start), cue.start + cue.length - 1))
   settings = Settings { speeds: [], max_offset: 100, step: small.step, penalty: small.penalty }
   speech = Speech(small.intervals() + spans([(30, 40)]))
-  output = repair(srt.parse(file_of(cues)), speech, settings).retimed
+  Repair { retimed: output, report: listing } = repair(srt.parse(file_of(cues)), speech, settings)
   after = times_in(output)
   expect after.size == cues.size and output == file_of(after).bytes
   for i in 0..cues.size {
     expect after[i].0 < after[i].1
+    is_parked = after[i].1 - after[i].0 == 1 and cues[i].1 - cues[i].0 > 2
+    is_silent = plain.overlap(Span { start: after[i].0, end: after[i].1 }, 0, speech.spans) == 0
+    if is_parked or is_silent { expect listing.contains("cue {i + 1}, was") }
     for j in 0..cues.size {
       if (cues[i].0, i) < (cues[j].0, j) { expect after[i].0 <= after[j].0 }
     }

@@ -1,0 +1,34 @@
+// Decides which cues a person should look at.
+import ./alignment { Alignment }
+import ./speech { Speech }
+import ./timeline { Span, Timing }
+
+pub table Reason | label: Str {
+  removed        | "removed"
+  near_edit      | "near an edit"
+  shortened      | "shortened"
+  little_speech  | "little speech"
+}
+
+// For each cue in order of time, why it needs review, if it does.
+pub fn reasons(alignment: Alignment, shown: [Timing?], speech: Speech) -> List<Reason?> {
+  claim result.size == shown.size
+  claim every i in 0..shown.size { (shown[i] is none) == (result[i] is some(:removed)) }
+
+  List.filled_by(shown.size, index => {
+    timing = shown[index] else return Reason.removed
+    span = Span { start: timing.start, end: timing.end }
+    if alignment.doubts.any(gap => gap.from <= index < gap.to) {
+      :near_edit
+    } else if span.length() < alignment.cues[index].length() {
+      :shortened
+    } else if has_little_speech(span, speech) {
+      :little_speech
+    } else {
+      none
+    }
+  })
+}
+
+// This is the only sign of a scene that was cut from the film's start or end, as no break marks it.
+fn has_little_speech(cue: Span, speech: Speech) -> Bool { 4 * speech.overlap(cue) < cue.length() }
