@@ -6,10 +6,6 @@ import ./plan { Stretch }
 import ./search { Search }
 import ./timeline { Span }
 
-// Another place for a break is plausible if it loses no more than this many milliseconds of
-// overlap.
-const doubt_margin = 2000
-
 // The cues from `from` up to `to`, between two stretches. It's empty if no cue is removed.
 pub data Gap { from: Int, to: Int }
 
@@ -29,9 +25,10 @@ pub fn settle_breaks(search: Search, edit stretches: [Stretch]) -> List<Gap> {
     stretches[index - 1] = Stretch { ..earlier, to: best.gap.from }
     stretches[index] = Stretch { ..later, from: best.gap.to }
 
+    margin = doubt_margin(search, stretches[index - 1..index + 1])
     var doubt = best.gap
     for candidate in candidates {
-      if candidate.overlap < best.overlap - doubt_margin { continue }
+      if candidate.overlap < best.overlap - margin { continue }
       doubt = Gap { from: min(doubt.from, candidate.gap.from), to: max(doubt.to, candidate.gap.to) }
     }
 
@@ -39,6 +36,20 @@ pub fn settle_breaks(search: Search, edit stretches: [Stretch]) -> List<Gap> {
   }
 
   doubts
+}
+
+// How much overlap another place for a break may lose, and still be plausible. A rough match leaves
+// more room for chance, so this is what 16 average cues spend over silence, from 2 to 6 seconds.
+// The numbers were chosen on the films of test/films.py, where 2 seconds often missed a cut cue.
+fn doubt_margin(search: Search, stretches: [Stretch]) -> Int {
+  var count = 0, silence = 0
+  for stretch in stretches {
+    cues = search.cues[stretch.from..stretch.to]
+    count += cues.size
+    silence += cues.sum(cue => cue.length()) - stretch.overlap(search)
+  }
+
+  (16 * silence / count).clamp(2000, 6000)
 }
 
 // Each way to share the cues between two stretches, keeping their offsets. A gap has either as few

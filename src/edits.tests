@@ -31,7 +31,7 @@ test "a silent cue is removed if the cut could have held it, and kept if it coul
   expect settled(cues, [(0, 9), (12, 19), (48, 56), (68, 78)]).0
     == [stretch(0, 2, 0), stretch(3, 5, -12_000)]
   (stretches, doubts) = settled(cues, [(0, 9), (12, 19), (54, 62), (74, 84)])
-  expect stretches[0].to == stretches[1].from and doubts == [Gap { from: 2, to: 3 }]
+  expect stretches[0].to == stretches[1].from and doubts == [Gap { from: 2, to: 4 }]
 }
 
 test "settling keeps the score and the order, and doubts every removed cue" (seed: u32) {
