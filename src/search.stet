@@ -105,7 +105,8 @@ simd fn take_breaks(edit totals: [i32], endings: [i32], passed: i32) {
       totals[at + k] = max(totals[at + k], max(row[k], earlier[k]))
     }
 
-    for k in 0..lanes { earlier[k] = max(earlier[k], row[lanes - 1]) }
+    for k in 0..lanes { spread[k] = row[[7, 7, 7, 7, 7, 7, 7, 7][k]] }
+    for k in 0..lanes { earlier[k] = max(earlier[k], spread[k]) }
     at += lanes
   }
 
