@@ -1,5 +1,6 @@
 // Tries each candidate speed, and keeps the one whose plan scores best.
 import parallel
+import ./drift
 import ./edits { Gap }
 import ./overlap { Offsets, Step }
 import ./plan { Stretch }
@@ -31,14 +32,18 @@ data Trial { speed: Speed, final_scores: List<i32> }
 
 fn Trial.score(self) -> Int { @final_scores.max() else panic("there's always an offset") }
 
-// The cues have to be in order of time. With no speeds in the settings, it tries the usual ones.
+// The cues have to be in order of time. With no speeds in the settings, it finds its own.
 pub fn align(cues: [Timing], speech: Speech, settings: Settings) -> Alignment {
   if cues.is_empty() { fail Unalignable.no_cues }
   if speech.spans.is_empty() { fail Unalignable.no_speech }
   if cues.sum(cue => max(cue.end - cue.start, 1)) > max_total_length { fail Unalignable.too_long }
 
-  speeds = if settings.speeds.is_empty() { speed.frame_rate_speeds } else { settings.speeds }
-  best = best_trial(speeds, cues, speech, settings)
+  best = if settings.speeds.is_empty() {
+    find_speed(cues, speech, settings)
+  } else {
+    best_trial(settings.speeds, cues, speech, settings)
+  }
+
   if best.score() == 0 { fail Unalignable.out_of_reach }
   search = search_at(best.speed, cues, speech, settings)
   var stretches = plan.best_plan(search, best.final_scores)
@@ -46,18 +51,33 @@ pub fn align(cues: [Timing], speech: Speech, settings: Settings) -> Alignment {
   Alignment { speed: best.speed, cues: search.cues, stretches, doubts }
 }
 
-// A tie goes to the earlier speed.
-fn best_trial(speeds: [Speed], cues: [Timing], speech: Speech, settings: Settings) -> Trial {
-  trials = parallel.map(speeds, speed => {
-    Trial { speed, final_scores: search_at(speed, cues, speech, settings).final_scores() }
+// A measured speed can always fit the noise a little better than the true one. So, like a break, it
+// has to gain more than the penalty.
+fn find_speed(cues: [Timing], speech: Speech, settings: Settings) -> Trial {
+  usual = best_trial(speed.frame_rate_speeds, cues, speech, settings)
+  proposal = drift.measure((speed, step) => {
+    try_speed(speed, cues, speech, Settings { ..settings, step: max(step, settings.step) }).score()
   })
 
+  measured = try_speed(proposal, cues, speech, settings)
+  if measured.score() - usual.score() > settings.penalty { measured } else { usual }
+}
+
+// A tie goes to the earlier speed.
+fn best_trial(speeds: [Speed], cues: [Timing], speech: Speech, settings: Settings) -> Trial {
+  trials = parallel.map(speeds, speed => try_speed(speed, cues, speech, settings))
   trials.min_by(trial => -trial.score()) else panic("there's always a speed")
+}
+
+fn try_speed(speed: Speed, cues: [Timing], speech: Speech, settings: Settings) -> Trial {
+  Trial { speed, final_scores: search_at(speed, cues, speech, settings).final_scores() }
 }
 
 fn search_at(speed: Speed, cues: [Timing], speech: Speech, settings: Settings) -> Search {
   scaled = cues.map(cue => speed.scale_cue(cue))
   offsets = useful_offsets(scaled, speech.spans, settings)
+
+  // allow(slow-guard): one pass over the cues is nothing beside the search
   Search { cues: scaled, speech, offsets, penalty: settings.penalty }
 }
 

@@ -15,6 +15,18 @@ test "finds each change of frame rate, and the offset with it" {
   expect found.stretches == [Stretch { from: 0, to: 4, offset: -1300 }]
 }
 
+test "measures an odd drift, but only uses it if that gains more than the penalty" {
+  truth = speed.ratio(10_124, 10_000) else panic("it's in range")
+  cues = List.filled_by(30, i => Timing { start: i * i * 3000, end: i * i * 3000 + 2000 })
+  speech = Speech(cues.map(cue => truth.scale_cue(cue).shifted(2000)))
+  found = align(cues, speech, usual)
+  expect found.speed == truth
+  expect found.stretches == [Stretch { from: 0, to: 30, offset: 2000 }]
+  expect speed.frame_rate_speeds.has(
+    align(cues, speech, Settings { ..usual, penalty: 60_000 }).speed
+  )
+}
+
 test "tries only the speeds that it's given, and the first wins a tie" {
   speeds: List<Speed> = [Speed { numerator: 3, denominator: 2 }, speed.unchanged]
   found = align(timings([(0, 4000)]), Speech(spans([(1000, 2000)])), Settings { ..usual, speeds })

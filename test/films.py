@@ -116,5 +116,5 @@ def check_film(seed, cue_count, speed, edit_count):
 if __name__ == "__main__":
     check_film(seed=1, cue_count=1500, speed=1, edit_count=0)
     check_film(seed=2, cue_count=1500, speed=1001 / 960, edit_count=6)
-    check_film(seed=3, cue_count=1500, speed=1000 / 1001, edit_count=12)
+    check_film(seed=3, cue_count=1500, speed=0.99937, edit_count=12)
     check_film(seed=4, cue_count=6000, speed=24 / 25, edit_count=15)
