@@ -42,7 +42,7 @@ test "unsorted cues stay where they are in the file, and an empty one gets a len
     == [(107, 157), (7, 37), (47, 48)]
 }
 
-test "the report has an added scene, and each reason for review" {
+test "the report has an added scene, each reason for review, and a poor match's warning" {
   cues = [
     (0, 500),
     (900, 1500),
@@ -56,6 +56,9 @@ test "the report has an added scene, and each reason for review" {
   speech = Speech(spans([(1000, 8000), (32_000, 40_000), (41_000, 44_000)]))
   settings = Settings { speeds: [speed.unchanged], max_offset: 20_000, step: 500, penalty: 3000 }
   expect repair(srt.parse(file), speech, settings).report == """
+    Warning: over a third of the cues need review. Check that the speech is from this film,
+    and that --max-offset is large enough.
+
     Speed: times multiplied by 1 (1.000000)
 
     Stretches: 2

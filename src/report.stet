@@ -23,8 +23,19 @@ pub fn text(alignment: Alignment, outcomes: [Outcome], speech: Speech) -> Text {
     "Suspected edits",
     List.filled_by(stretches.size - 1, i => edit_line(stretches[i], stretches[i + 1], outcomes)),
   )
-  report + section("Cues to review", outcomes.filter_map(review_line))
+  reviews = outcomes.filter_map(review_line)
+  report += section("Cues to review", reviews)
+
+  // Even another film's speech has a best plan, which follows chance matches through many breaks.
+  if 3 * reviews.size > outcomes.size { poor_match_warning + report } else { report }
 }
+
+const poor_match_warning = """
+  Warning: over a third of the cues need review. Check that the speech is from this film,
+  and that --max-offset is large enough.
+
+
+  """
 
 fn section(title: Str, lines: [Text]) -> Text {
   var written = "\n{title}: {lines.size}\n"
