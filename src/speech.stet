@@ -4,7 +4,9 @@ import ./timeline { Span, Time }
 
 // The spans are in order, with silence between them, so no moment is counted twice.
 pub type Speech { pub readonly spans: List<Span> }
-  where every i in 1..spans.size { spans[i - 1].end < spans[i].start }
+  claim every j in 0..@spans.size {
+    every i in 0..j { @spans[i].end < @spans[j].start }
+  }
 
 // Sorts the intervals, and merges those that touch or overlap.
 pub fn Speech.new(intervals: [Span]) -> Speech {
@@ -28,6 +30,9 @@ pub fn Speech.between(self, start: Int, end: Int) -> [Span] {
 
 // The milliseconds of the cue during which someone is speaking.
 pub fn Speech.overlap(self, cue: Span) -> Int {
+  // That's what comparing the cue with every span would give.
+  claim result == @spans.sum(span => max(min(span.end, cue.end) - max(span.start, cue.start), 0))
+
   @between(cue.start, cue.end).sum(span => min(span.end, cue.end) - max(span.start, cue.start))
 }
 
