@@ -29,7 +29,8 @@ fn visible_part(span: Span) -> Timing? {
   if start < end { Timing { start, end } } else { none }
 }
 
-// Parks each cue that has no place for one millisecond, where the last shown cue ends.
+// Parks each cue that has no place for one millisecond, where the last shown cue ends or the next
+// one starts, whichever is first.
 pub fn timings(shown: [Timing?]) -> List<Timing> {
   proved require every showing in shown { is_positive(showing) }
   claim result.size == shown.size
@@ -37,16 +38,25 @@ pub fn timings(shown: [Timing?]) -> List<Timing> {
   claim every i in 0..shown.size { shown[i] is none or shown[i] == result[i] }
   claim every i in 1..result.size { result[i - 1].start <= result[i].start }
 
-  var placed = List<Timing>(), parking: Time = 0
-  for showing in shown {
-    timing = showing else Timing { start: parking, end: parking + 1 }
-    if placed.last() is some(previous) and timing.start < previous.start {
-      panic("the plan puts the cues out of order")
+  var placed = List<Timing>(), previous = Timing { start: 0, end: 0 }
+  for index, showing in shown {
+    invariant placed.size <= index
+    invariant every i in 0..index {
+      shown[i] is none or (i < placed.size and shown[i] == placed[i])
     }
 
+    invariant every i in 1..placed.size { placed[i - 1].start <= placed[i].start }
+    invariant every earlier in placed { earlier.start <= previous.start }
+
+    timing = showing else continue
+    if timing.start < previous.start { panic("the plan puts the cues out of order") }
+    placed.grow_to(index, parked_at(min(previous.end, timing.start)))
     placed.push(timing)
-    if showing is not none { parking = min(timing.end, max_time - 1) }
+    previous = timing
   }
 
+  placed.grow_to(shown.size, parked_at(min(previous.end, max_time - 1)))
   placed
 }
+
+fn parked_at(start: Time) -> Timing { Timing { start, end: start + 1 } }

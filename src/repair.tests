@@ -1,4 +1,4 @@
-import ./plain { SmallProblem, spans }
+import ./plain { SmallProblem, SmallSpan, spans }
 import ./speed
 import ./timeline { Span, Timing, max_time }
 
@@ -28,6 +28,21 @@ test "the cues of a cut scene are parked at the cut" {
 
 test "cues that move before the film's start are parked or shortened" {
   expect retimed([(0, 10), (90, 105), (120, 170)], [(20, 70)]) == [(0, 1), (0, 5), (20, 70)]
+}
+
+test "a short cue that falls before the start, inside a long one, is parked in order" {
+  shown: List<Timing?> = [Timing { start: 0, end: 50 }, none, Timing { start: 10, end: 90 }]
+  expect placement.timings(shown)[1] == Timing { start: 10, end: 11 }
+  expect_rules_hold(SmallProblem {
+    small_cues: [(0, 6), (3, 5), (6, 10), (0, 1)].map(((start, length)) => SmallSpan {
+      start,
+      length,
+    }),
+    small_speech: [SmallSpan { start: 0, length: 4 }],
+    step: 1,
+    steps_each_way: 0,
+    penalty: 0,
+  })
 }
 
 test "cues that move past the last time are shortened or parked" {
