@@ -7,6 +7,9 @@
   end on each line.
 - **Does a moment when two people speak count twice?** It counts once: speech intervals that overlap
   are merged before anything is scored.
+- **How long may the review list be?** Timing alone can't show exactly where a cut falls, so rule 6
+  can't be certain. The list errs on the long side: with noisy speech, about eight cues on each side
+  of an edit. A cut that gains no more than the penalty isn't reported as an edit.
 
 ## Rules that must always hold
 1. My subtitles' text never changes, and no cue is lost.
@@ -16,3 +19,19 @@
 5. A break is introduced only when its gain exceeds the penalty.
 6. Every cue from a removed scene is listed for me to review.
 7. My input files are never overwritten.
+
+## Other rules
+- One speed applies to the whole film. A new time is the old one times the speed, plus an offset.
+- Gain is measured against every plan with fewer breaks at that speed: each extra break has to add
+  more overlap than the penalty.
+- Offsets are multiples of the step. Across a break, the next cue starts no earlier than the last
+  one's end, rounded up to a step.
+- A measured drift is used only if it beats every frame-rate speed by more than the penalty.
+- Among equal scores, the earlier speed wins, and then offset zero, or else the middle of the run of
+  offsets that's nearest to zero.
+- Cues may be unsorted, overlapping, unnumbered or empty. An empty one gets 1 ms. A cue or a speech
+  interval that ends before it starts is refused, with its line.
+- Times are under 100 hours, and the cues' lengths add up to at most 250 hours.
+- It's an error if there are no cues, there's no speech, or no cue can reach any speech.
+- The list of edits is written before the cues, and each file is replaced whole or not at all.
+- If over a third of the cues need review, the list begins with a warning. The exit code is still 0.
