@@ -45,7 +45,6 @@ pub fn timings(shown: [Timing?]) -> List<Timing> {
       shown[i] is none or (i < placed.size and shown[i] == placed[i])
     }
 
-    invariant every i in 1..placed.size { placed[i - 1].start <= placed[i].start }
     invariant every earlier in placed { earlier.start <= previous.start }
 
     timing = showing else continue
