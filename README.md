@@ -82,5 +82,5 @@ with how finely the speech is chopped up: that film takes 26 seconds against 20 
 - That no plan scores better, and that each break gains more than the penalty. A slow model finds
   the best plans for small generated problems.
 - Finding the true speed, edits and removed cues, on made-up noisy films (test/films.py). This can't
-  be certain, since a cue from a cut scene may happen to fit other speech. In a trial with 800 edits,
-  two had a wrong cue beside them that wasn't listed. It hasn't been tried on real films.
+  be certain, since a cue from a cut scene may happen to fit other speech. Of 100 films with eight
+  edits each, two had a misplaced cue that was not listed. It hasn't been tried on real films.
