@@ -1,3 +1,4 @@
+import ./exhaustive { Clip }
 import ./plain { SmallProblem, spans }
 
 const usual = Settings { speeds: [], max_offset: 5000, step: 100, penalty: 6000 }
@@ -63,4 +64,35 @@ test "250 hours of cues are scored exactly at double speed, and more are refused
   expect best_trial(settings.speeds, cues, speech, settings).score() == 500 * hour
   expect align(cues, speech, settings).stretches == [Stretch { from: 0, to: 10, offset: 0 }]
   expect align(cues + timings([(0, 1)]), speech, settings) fails :too_long
+}
+
+fn expect_exhaustive_answer(clip: Clip, settings: Settings) {
+  speed = exhaustive.best_speed(clip.cues, clip.speech, settings)
+  scores = exhaustive.table_at(speed, clip.cues, clip.speech, settings)
+  if scores.score() == 0 {
+    expect align(clip.cues, clip.speech, settings) fails :out_of_reach
+    return
+  }
+
+  var stretches = scores.plan()
+  doubts = edits.settle_breaks(search_at(speed, clip.cues, clip.speech, settings), edit stretches)
+  expect align(clip.cues, clip.speech, settings)
+    == Alignment { speed, cues: scores.cues, stretches, doubts }
+}
+
+test "the plan is the exhaustive search's, ties included" (seed: u32, small: SmallProblem) {
+  clip = exhaustive.drawn_clip(seed, 16, 12, 1 + seed % 4, speed.unchanged)
+  expect_exhaustive_answer(clip, Settings {
+    speeds: [speed.unchanged, Speed { numerator: 25, denominator: 24 }],
+    max_offset: 10 * small.steps_each_way,
+    step: small.step,
+    penalty: small.penalty,
+  })
+}
+
+test "the speed is the exhaustive search's, ties included" {
+  seed = u32(each(0..6))
+  truth = speed.ratio(960 + 17 * seed, 1000) else panic("it's in range")
+  clip = exhaustive.drawn_clip(seed, 12, 1500, [1, 500][seed % 2], truth)
+  expect_exhaustive_answer(clip, Settings { speeds: [], max_offset: 4000, step: 40, penalty: 300 })
 }
