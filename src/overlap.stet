@@ -1,9 +1,8 @@
-// Scores one cue against the speech at every candidate offset, eight offsets at a time.
-import ./speech { Speech }
+// Scores one cue against the speech at a run of candidate offsets, a vector of them at a time.
+//
+// A cue's overlap is the speech before its end, less the speech before its start. Each of those is
+// level through a silence and rises through an interval, so an interval takes a few vector stores.
 import ./timeline { Span, max_time }
-
-// The number of i32s in a 256-bit vector.
-pub const lanes = 8
 
 pub type Offset = Int where -max_time <= it <= max_time
 pub type Step = Int where 1 <= it <= 1000
@@ -15,51 +14,77 @@ pub fn Offsets.at(self, index: Int) -> Offset { @first + index * @step }
 
 pub fn Offsets.last(self) -> Offset { @at(@count - 1) }
 
-// A zero for each offset, and some spare ones to fill the last vector.
-pub fn Offsets.zero_totals(self) -> List<i32> { List.filled(@count.round_up(lanes), i32(0)) }
+// This many counts are stored at once, which covers a spoken word at the usual steps.
+const run = 32
 
-// Adds to each offset's total the milliseconds of speech that the cue covers when it's moved by
-// that offset. The caller keeps every total at least the cue's length below the largest i32.
-//
-// As the offset grows, the cue's overlap with one speech interval rises, stays level and falls.
-// Everywhere else it's zero, so each interval visits only the vectors under that trapezoid.
-pub simd fn add_overlaps(edit totals: [i32], cue: Span, speech: Speech, offsets: Offsets) {
-  stride = lanes * offsets.step
-  for spoken in speech.between(cue.start + offsets.first, cue.end + offsets.last()) {
-    // How far past the first offset the cue reaches the interval, and leaves it.
-    reaches = spoken.start - cue.end - offsets.first
-    leaves = spoken.end - cue.start - offsets.first
+// This many offsets are scored at once, so that their counts stay in the first-level cache.
+const batch = 1024
 
-    from = max(reaches, 0) / stride
-    to = min(leaves / stride + 1, totals.size / lanes)
-    shape = Trapezoid {
-      rise: i32(from * stride - reaches),
-      fall: i32(leaves - from * stride),
-      height: i32(min(cue.length(), spoken.length())),
+// Room for `add_overlaps` to work in. It keeps nothing between calls.
+pub type Scratch { at_start: [i32; batch + run], at_end: [i32; batch + run] }
+
+pub fn Scratch.new() -> Scratch {
+  Scratch { at_start: [0; batch + run], at_end: [0; batch + run] }
+}
+
+// Adds to total k the milliseconds of speech that the cue covers when it's moved on by k steps. The
+// spans are in order and apart. The caller keeps every total at least the cue's length below the
+// largest i32, so the wrapping operators only keep overflow tests out of the vector loop.
+pub simd fn add_overlaps(
+  edit totals: [i32],
+  cue: Span,
+  spans: [Span],
+  step: Step,
+  edit scratch: Scratch,
+) {
+  var start = Tally {}, end = Tally {}
+  for from in 0..totals.size by batch {
+    count = min(totals.size - from, batch)
+    start.count_up_to(edit scratch.at_start, count, spans, cue.start + from * step, step)
+    end.count_up_to(edit scratch.at_end, count, spans, cue.end + from * step, step)
+    edit part = totals[from..from + count]
+    for k in 0..count {
+      part[k] = part[k] +% scratch.at_end[k] -% scratch.at_start[k]
     }
-
-    add_trapezoid(edit totals[from * lanes..to * lanes], shape, offsets.step)
   }
 }
 
-// The least of a rising line, a falling line and a height, but never below zero. The lines are
-// given by their values at the first total.
-data Trapezoid { rise: i32, fall: i32, height: i32 }
+// The first `passed` spans last `spoken` milliseconds.
+type Tally { passed: Size = 0, spoken: i32 = 0 }
 
-// Nothing here wraps: both lines stay within two strides of the trapezoid's base, which is at most
-// 300 hours wide. The wrapping operators only keep overflow tests out of the vector loop.
-inline fn add_trapezoid(edit totals: [i32], shape: Trapezoid, step: Step) {
-  stride = i32(lanes * step)
-  var rise = [i32(0); lanes], fall = [i32(0); lanes], at: Size = 0
-  for k in 0..lanes { rise[k] = shape.rise +% i32(k) * i32(step) }
-  for k in 0..lanes { fall[k] = shape.fall -% i32(k) * i32(step) }
-  while at + lanes <= totals.size {
-    for k in 0..lanes {
-      totals[at + k] = totals[at + k] +% max(min(min(rise[k], fall[k]), shape.height), 0)
+// Sets count k to the speech before `time + k * step`. Each call has to go on from the last one.
+//
+// A run that's stored past a span's end is wrong there, until the next span overwrites it. Nothing
+// wraps, as no time is over 300 hours from a span.
+inline fn Tally.count_up_to(
+  edit self,
+  edit counts: [i32; batch + run],
+  count: Size,
+  spans: [Span],
+  time: Int,
+  step: Step,
+) {
+  require count <= batch
+
+  var ramp = [i32(0); run], at: Size = 0
+  for k in 0..run { ramp[k] = i32(k) * i32(step) }
+  while @passed < spans.size {
+    span = spans[@passed]
+    if span.end > time {
+      to = min(Int(u32(span.end - time + step - 1) / u32(step)), count)
+      while at < to {
+        into_span = i32.wrap(time + at * step - span.start)
+        for k in 0..run { counts[at + k] = @spoken +% max(into_span +% ramp[k], 0) }
+        at += run
+      }
+
+      if to == count { return }
+      at = to
     }
 
-    for k in 0..lanes { rise[k] = rise[k] +% stride }
-    for k in 0..lanes { fall[k] = fall[k] -% stride }
-    at += lanes
+    @passed += 1
+    @spoken += i32(span.length())
   }
+
+  counts[at..count].fill(@spoken)
 }

@@ -5,9 +5,12 @@
 // what a cut scene looks like. A plan's score is its overlap with speech, less a cost per break.
 //
 // The search is dynamic programming, one cue at a time, with all the offsets side by side.
-import ./overlap { Offsets, add_overlaps, lanes }
+import ./overlap { Offsets, Scratch, add_overlaps }
 import ./speech { Speech }
 import ./timeline { Span, Time }
+
+// The number of i32s in a 256-bit vector.
+const lanes = 8
 
 // Scores are kept in i32 lanes, and none can be more than the cues' total length.
 pub data Search { cues: List<Span>, speech: read Speech, offsets: Offsets, penalty: Time }
@@ -42,7 +45,7 @@ pub type Frontier {
 }
 
 pub fn Frontier.new(search: Search) -> Frontier {
-  Frontier { totals: search.offsets.zero_totals(), cell: search.start_cell(search.cues[0]) }
+  Frontier { totals: List.filled(search.offsets.count, 0), cell: search.start_cell(search.cues[0]) }
 }
 
 pub fn Frontier.scores(self, search: Search) -> [i32] { @totals[..search.offsets.count] }
@@ -50,11 +53,14 @@ pub fn Frontier.scores(self, search: Search) -> [i32] { @totals[..search.offsets
 // Takes in the cues from `from` up to `to`, which have to be the next ones.
 pub fn Frontier.advance(edit self, search: Search, from: Int, to: Int) {
   count = search.offsets.count
+  var scratch = Scratch()
   for cue in search.cues[from..to] {
     @move_to(search.start_cell(cue))
     @endings.grow_to(@head + count, 0)
     take_breaks(edit @totals[..count], @endings[@head..@head + count], @best_passed)
-    add_overlaps(edit @totals, cue, search.speech, search.offsets)
+    moved = cue.shifted(search.offsets.first)
+    spans = search.speech.between(moved.start, cue.end + search.offsets.last())
+    add_overlaps(edit @totals, moved, spans, search.offsets.step, edit scratch)
 
     // A cue that stays up for hours past the others would only fill memory with unread endings.
     if not search.can_be_followed(cue) { continue }
