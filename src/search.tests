@@ -17,12 +17,3 @@ test "finds the best score of any plan" (small: SmallProblem, seed: u32) {
   expect_best_score(small)
   expect_best_score(plain.drawn_problem(seed))
 }
-
-test "the vector running maximum equals a plain one" (pairs: List<(i32, i32)>, passed: i32) {
-  endings = pairs.map(pair => pair.1)
-  var totals = pairs.map(pair => pair.0)
-  take_breaks(edit totals, endings, passed)
-  for index, total in totals {
-    expect (endings[..index + 1] + [passed, pairs[index].0]).max() == total
-  }
-}

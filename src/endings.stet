@@ -1,0 +1,91 @@
+// The best score of a plan that has ended by each point of the reference timeline.
+
+// The number of i32s in a 256-bit vector.
+const lanes = 8
+
+// The timeline is divided into cells that are `width` milliseconds long, and `scores[0]` is for the
+// cell `first` and all that come before it. A cell where no plan ends holds zero.
+//
+// The first `settled` scores are each the best up to their own cell. The others catch up only when
+// they're read, or one cue that ends hours ahead would slow down all the cues after it.
+pub type Endings {
+  pub readonly width: Int where it >= 1,
+  first: Int,
+  scores: List<i32> = [0],
+  settled: Size = 1,
+  pub readonly best: i32 = 0,
+}
+
+pub fn Endings.new(width: Int, first: Int) -> Endings { Endings { width, first } }
+
+// Notes that a plan with `totals[k]` ends in the cell `cell + k`.
+pub fn Endings.record(edit self, cell: Int, totals: [i32]) {
+  at = cell - @first
+  @scores.grow_to(at + totals.size, 0)
+  @best = max(@best, raise(edit @scores[at..at + totals.size], totals))
+  @settled = min(@settled, max(at, 1))
+}
+
+// Lends the best scores by `count` cells in a row, which have to be ones that aren't forgotten.
+pub inline fn Endings.with_run(edit self, cell: Int, count: Size, use_scores: fn([i32])) {
+  at = cell - @first
+  @scores.grow_to(at + count, 0)
+  @settle(at + count)
+  use_scores(@scores[at..at + count])
+}
+
+// Frees the cells before this one, once there are enough of them to be worth moving the rest.
+pub fn Endings.forget_before(edit self, cell: Int) {
+  at = cell - @first
+  if at <= @scores.size / 2 { return }
+  forgotten = min(at, @scores.size - 1)
+  @settle(forgotten + 1)
+  @scores.remove_range(0, forgotten)
+  @settled -= forgotten
+  @first = cell
+}
+
+fn Endings.settle(edit self, count: Size) {
+  if count <= @settled { return }
+  keep_running_max(edit @scores[@settled..count], @scores[@settled - 1])
+  @settled = count
+}
+
+// Raises each score to its total, and returns the best of the totals.
+simd fn raise(edit scores: [i32], totals: [i32]) -> i32 {
+  require scores.size == totals.size
+
+  var best = i32(0)
+  for index in 0..totals.size {
+    scores[index] = max(scores[index], totals[index])
+    best = max(best, totals[index])
+  }
+
+  best
+}
+
+// Raises each score to the best of `passed` and the scores before it. Within a vector, that takes
+// three shuffles, which spread it through pairs, fours and then all eight.
+simd fn keep_running_max(edit scores: [i32], passed: i32) {
+  var earlier = [passed; lanes], at: Size = 0
+  while at + lanes <= scores.size {
+    var row = [i32(0); lanes], spread = [i32(0); lanes]
+    for k in 0..lanes { row[k] = scores[at + k] }
+    for k in 0..lanes { spread[k] = row[[0, 0, 2, 2, 4, 4, 6, 6][k]] }
+    for k in 0..lanes { row[k] = max(row[k], spread[k]) }
+    for k in 0..lanes { spread[k] = row[[0, 1, 1, 1, 4, 5, 5, 5][k]] }
+    for k in 0..lanes { row[k] = max(row[k], spread[k]) }
+    for k in 0..lanes { spread[k] = row[[0, 1, 2, 3, 3, 3, 3, 3][k]] }
+    for k in 0..lanes { row[k] = max(row[k], spread[k]) }
+    for k in 0..lanes { scores[at + k] = max(row[k], earlier[k]) }
+    for k in 0..lanes { spread[k] = row[[7, 7, 7, 7, 7, 7, 7, 7][k]] }
+    for k in 0..lanes { earlier[k] = max(earlier[k], spread[k]) }
+    at += lanes
+  }
+
+  var best = earlier[0]
+  for edit score in scores[at..] {
+    best = max(best, score)
+    score = best
+  }
+}
