@@ -7,6 +7,14 @@ fn timings(pairs: [(Int, Int)]) -> List<Timing> {
   pairs.map(((start, end)) => Timing { start, end })
 }
 
+fn film_of(cues: [Timing], speech: Speech, settings: Settings) -> Film {
+  Film { cues, speech, max_offset: settings.max_offset, penalty: settings.penalty }
+}
+
+fn best_score(cues: [Timing], speech: Speech, settings: Settings) -> Int {
+  Judge(film_of(cues, speech, settings)).best(settings.speeds, settings.step).score()
+}
+
 test "finds each change of frame rate, and the offset with it" {
   truth = each(speed.frame_rate_speeds)
   cues = timings([(10_000, 12_000), (200_000, 201_500), (450_000, 454_000), (900_000, 903_000)])
@@ -46,7 +54,7 @@ test "leaving out the useless offsets loses nothing" (small: SmallProblem) {
   if speech.spans.is_empty() { return }
   cues = small.cues().map(cue => Timing { start: cue.start, end: cue.end })
   scores = small.best_overlaps().map((breaks, covered) => covered - breaks * (small.penalty + 1))
-  expect scores.max() == best_trial(settings.speeds, cues, speech, settings).score()
+  expect scores.max() == best_score(cues, speech, settings)
 }
 
 test "says why there's nothing to align" {
@@ -61,7 +69,7 @@ test "250 hours of cues are scored exactly at double speed, and more are refused
   cues = timings([(0, 25 * hour)]).repeat(10)
   speech = Speech(spans([(0, 50 * hour)]))
   settings = Settings { ..usual, speeds: [Speed { numerator: 2, denominator: 1 }] }
-  expect best_trial(settings.speeds, cues, speech, settings).score() == 500 * hour
+  expect best_score(cues, speech, settings) == 500 * hour
   expect align(cues, speech, settings).stretches == [Stretch { from: 0, to: 10, offset: 0 }]
   expect align(cues + timings([(0, 1)]), speech, settings) fails :too_long
 }
@@ -75,7 +83,8 @@ fn expect_exhaustive_answer(clip: Clip, settings: Settings) {
   }
 
   var stretches = scores.plan()
-  doubts = edits.settle_breaks(search_at(speed, clip.cues, clip.speech, settings), edit stretches)
+  search = film_of(clip.cues, clip.speech, settings).search_at(speed, settings.step)
+  doubts = edits.settle_breaks(search, edit stretches)
   expect align(clip.cues, clip.speech, settings)
     == Alignment { speed, cues: scores.cues, stretches, doubts }
 }

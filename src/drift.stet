@@ -2,7 +2,7 @@
 //
 // At a speed that's a little off, a plan can still follow the speech with a staircase of breaks. So
 // the score falls away gradually on each side of the true speed, and a coarse sweep can find it.
-import parallel
+import ./contest { Judge }
 import ./overlap { Step }
 import ./speed { Speed }
 
@@ -17,21 +17,23 @@ table Sweep | spacing: Int | each_way: Size | step: Step {
   fine      | 20           | 3              | 20
 }
 
-// Proposes the speed for which `score` is highest.
-pub fn measure(score: pure fn(Speed, Step) -> Int) -> Speed {
+// Proposes a speed. No sweep's offsets are closer than the step.
+pub fn measure(judge: Judge, step: Step) -> Speed {
   var best = million
   for sweep in Sweep.all {
-    center = best
-    candidates =
-      List.filled_by(2 * sweep.each_way + 1, i => center + (i - sweep.each_way) * sweep.spacing)
-    scores = parallel.map(candidates, candidate => {
-      (score(of_millionths(candidate), sweep.step), -(candidate - center).abs())
-    })
-
-    best = candidates[scores.find_max_by(rank => rank) else panic("a sweep is never empty")]
+    winner = judge.best(sweep.speeds_around(best), max(sweep.step, step)).speed
+    best = winner.numerator * million / winner.denominator
   }
 
   of_millionths(best)
+}
+
+// In the order that settles a tie: the nearest to the center first, and then the slower.
+fn Sweep.speeds_around(self, center: Int) -> List<Speed> {
+  List.filled_by(2 * @each_way + 1, rank => {
+    distance = (rank + 1) / 2 * @spacing
+    of_millionths(if rank % 2 == 1 { center - distance } else { center + distance })
+  })
 }
 
 fn of_millionths(count: Int) -> Speed {

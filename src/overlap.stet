@@ -18,14 +18,17 @@ pub fn Offsets.last(self) -> Offset { @at(@count - 1) }
 const run = 32
 
 // This many offsets are scored at once, so that their counts stay in the first-level cache.
-const batch = 1024
+pub const batch = 1024
+
+// The speech before each time of a batch, and room for a run that goes past its end.
+pub type Counts { pub readonly spoken: [i32; batch + run] }
+
+pub fn Counts.new() -> Counts { Counts { spoken: [0; batch + run] } }
 
 // Room for `add_overlaps` to work in. It keeps nothing between calls.
-pub type Scratch { at_start: [i32; batch + run], at_end: [i32; batch + run] }
+pub type Scratch { at_start: Counts, at_end: Counts }
 
-pub fn Scratch.new() -> Scratch {
-  Scratch { at_start: [0; batch + run], at_end: [0; batch + run] }
-}
+pub fn Scratch.new() -> Scratch { Scratch { at_start: Counts(), at_end: Counts() } }
 
 // Adds to total k the milliseconds of speech that the cue covers when it's moved on by k steps. The
 // spans are in order and apart. The caller keeps every total at least the cue's length below the
@@ -37,28 +40,30 @@ pub simd fn add_overlaps(
   step: Step,
   edit scratch: Scratch,
 ) {
-  var start = Tally {}, end = Tally {}
+  var start = Tally(), end = Tally()
   for from in 0..totals.size by batch {
     count = min(totals.size - from, batch)
     start.count_up_to(edit scratch.at_start, count, spans, cue.start + from * step, step)
     end.count_up_to(edit scratch.at_end, count, spans, cue.end + from * step, step)
     edit part = totals[from..from + count]
     for k in 0..count {
-      part[k] = part[k] +% scratch.at_end[k] -% scratch.at_start[k]
+      part[k] = part[k] +% scratch.at_end.spoken[k] -% scratch.at_start.spoken[k]
     }
   }
 }
 
 // The first `passed` spans last `spoken` milliseconds.
-type Tally { passed: Size = 0, spoken: i32 = 0 }
+pub type Tally { passed: Size, spoken: i32 }
+
+pub fn Tally.new() -> Tally { Tally { passed: 0, spoken: 0 } }
 
 // Sets count k to the speech before `time + k * step`. Each call has to go on from the last one.
 //
 // A run that's stored past a span's end is wrong there, until the next span overwrites it. Nothing
 // wraps, as no time is over 300 hours from a span.
-inline fn Tally.count_up_to(
+pub inline fn Tally.count_up_to(
   edit self,
-  edit counts: [i32; batch + run],
+  edit counts: Counts,
   count: Size,
   spans: [Span],
   time: Int,
@@ -74,7 +79,10 @@ inline fn Tally.count_up_to(
       to = min(Int(u32(span.end - time + step - 1) / u32(step)), count)
       while at < to {
         into_span = i32.wrap(time + at * step - span.start)
-        for k in 0..run { counts[at + k] = @spoken +% max(into_span +% ramp[k], 0) }
+        for k in 0..run {
+          counts.spoken[at + k] = @spoken +% max(into_span +% ramp[k], 0)
+        }
+
         at += run
       }
 
@@ -86,5 +94,5 @@ inline fn Tally.count_up_to(
     @spoken += i32(span.length())
   }
 
-  counts[at..count].fill(@spoken)
+  counts.spoken[at..count].fill(@spoken)
 }

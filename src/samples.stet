@@ -1,0 +1,91 @@
+// The speech before each tick of the timeline, laid out for the estimates to read as vectors.
+import ./overlap { Counts, Tally }
+import ./speech { Speech }
+
+// A vector holds this many samples, which are each a lane's length apart.
+pub const lanes = 32
+
+// A pass that goes backward works in a mirror, where the time t is -t.
+pub type Direction = forward | backward
+
+// Both lengths are in milliseconds.
+pub data Grid { lane: Int, tick: Int where 1 <= it <= 1000 }
+  where lane % tick == 0, 1 <= lane / tick <= overlap.batch
+
+// Sample `row * columns + column` is for the time `origin + column * lane + row * tick`. It keeps
+// only its low 16 bits, which is enough for the difference across a cue. There's more than a
+// vector of silence on each side, which stands for all the time beyond it.
+pub type Samples {
+  pub readonly grid: Grid,
+  pub readonly direction: Direction,
+  pub readonly speech_start: Int,
+  pub readonly speech_end: Int,
+  pub readonly columns: Size,
+  pub readonly spoken: List<u16>,
+  origin: Int,
+}
+
+const margin = lanes + 1
+
+pub fn Samples.new(speech: Speech, grid: Grid, direction: Direction) -> Samples {
+  (start, end) = (speech.spans[0].start, speech.spans[speech.spans.size - 1].end)
+  columns = (end - start).ceil_div(grid.lane) + 2 * margin
+  origin = start - margin * grid.lane
+  var spoken = count_speech(speech, grid, origin, columns)
+  if direction is :forward {
+    return Samples {
+      grid,
+      direction,
+      speech_start: start,
+      speech_end: end,
+      columns,
+      spoken,
+      origin,
+    }
+  }
+
+  mirror(edit spoken)
+  last = origin + columns * grid.lane - grid.tick
+  Samples {
+    grid,
+    direction,
+    speech_start: -end,
+    speech_end: -start,
+    columns,
+    spoken,
+    origin: -last,
+  }
+}
+
+simd fn count_speech(speech: Speech, grid: Grid, origin: Int, columns: Size) -> List<u16> {
+  rows = grid.lane / grid.tick
+  var spoken = List.filled(rows * columns, u16(0)), tally = Tally(), counts = Counts()
+  for column in 0..columns {
+    tally.count_up_to(edit counts, rows, speech.spans, origin + column * grid.lane, grid.tick)
+    for row in 0..rows {
+      spoken[row * columns + column] = u16.wrap(counts.spoken[row])
+    }
+  }
+
+  spoken
+}
+
+// In the mirror, what came after a time comes before it. A constant cancels in every difference.
+simd fn mirror(edit spoken: [u16]) {
+  spoken.reverse()
+  for edit count in spoken { count = 0 -% count }
+}
+
+// Where a tick's sample is. The column may be beyond the margins.
+pub data Place { row: Size, column: Int }
+
+pub fn Samples.place_before(self, time: Int) -> Place {
+  since = time - @origin
+  column = since.floor_div(@grid.lane)
+  Place { row: (since - column * @grid.lane) / @grid.tick, column }
+}
+
+pub fn Samples.place_after(self, time: Int) -> Place { @place_before(time + @grid.tick - 1) }
+
+// The column to read a vector from, in place of this one. The next column can be read too.
+pub fn Samples.nearest_column(self, column: Int) -> Size { column.clamp(0, @columns - margin) }
