@@ -43,7 +43,7 @@ pub fn align(cues: [Timing], speech: Speech, settings: Settings) -> Alignment {
 
   if best.score() == 0 { fail Unalignable.out_of_reach }
   search = film.search_at(best.speed, settings.step)
-  var stretches = plan.best_plan(search, best.final_scores)
+  var stretches = plan.best_plan(search, best.ceiling, best.final_scores)
   doubts = edits.settle_breaks(search, edit stretches)
   Alignment { speed: best.speed, cues: search.cues, stretches, doubts }
 }

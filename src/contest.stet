@@ -1,9 +1,10 @@
 // Finds which of some speeds has the best plan, without searching those that can't win.
 import parallel
-import ./estimate { Plans }
+import ./ceiling { Ceiling }
+import ./estimate { Estimate, Plans }
 import ./overlap { Offsets, Step }
 import ./samples { Grid, Samples }
-import ./search { Search }
+import ./search { Scores, Search, Target }
 import ./speech { Speech }
 import ./speed { Speed }
 import ./timeline { Span, Time, Timing }
@@ -11,9 +12,9 @@ import ./timeline { Span, Time, Timing }
 // What every speed is tried on. The cues are in order of time, and there's some of each.
 pub data Film { cues: [Timing], speech: read Speech, max_offset: Time, penalty: Time }
 
-pub data Trial { speed: Speed, final_scores: List<i32> }
+pub data Trial { speed: Speed, ceiling: Ceiling, final_scores: Scores }
 
-pub fn Trial.score(self) -> Int { @final_scores.max() else panic("there's always an offset") }
+pub fn Trial.score(self) -> Int { @final_scores.best() }
 
 const coarse_grid = Grid { lane: 4000, tick: 25 }
 const coarse_cell = 250
@@ -33,20 +34,29 @@ pub fn Judge.new(film: Film) -> Judge {
 
 // A tie goes to the earlier speed.
 pub fn Judge.best(self, speeds: [Speed], step: Step) -> Trial {
-  bounds = parallel.map(speeds, speed => @best_possible(speed, step))
-  favorite = bounds.find_max_by(bound => bound) else panic("there's always a speed")
-  to_beat = @film.try_speed(speeds[favorite], step)
-  floor = to_beat.score()
-  trials = parallel.filled_by(speeds.size, index => {
-    if index == favorite { return some(to_beat) }
-    if bounds[index] < floor { none } else { @film.try_speed(speeds[index], step) }
-  })
+  estimates = parallel.map(speeds, speed => @estimate(speed, step))
 
-  trials.filter_map(trial => trial).max_by(trial => trial.score()) else panic("one was tried")
+  // A higher floor makes a search quicker, so start near the top and come down.
+  top = estimates.map(found => found.best).max() else panic("there's always a speed")
+  var shortfall = @film.cues.size * coarse_grid.tick
+  loop {
+    floor = if @coarse is none { 0 } else { max(top - shortfall, 0) }
+    trials = parallel.filled_by(speeds.size, index => {
+      @film.try_speed(speeds[index], step, estimates[index], floor)
+    })
+
+    if trials.filter_map(trial => trial).max_by(trial => trial.score()) is some(best) {
+      return best
+    }
+
+    shortfall *= 2
+  }
 }
 
-fn Judge.best_possible(self, speed: Speed, step: Step) -> Int {
-  some(coarse) = @coarse else return Int.max_value()
+fn Judge.estimate(self, speed: Speed, step: Step) -> Estimate {
+  some(coarse) = @coarse
+    else return Estimate { best: i32.max_value(), ceiling: Ceiling.unlimited(@film.cues.size) }
+
   plans = Plans {
     cues: @film.cues,
     speed,
@@ -55,11 +65,13 @@ fn Judge.best_possible(self, speed: Speed, step: Step) -> Int {
     break_cost: @film.penalty + 1,
   }
 
-  estimate.best_possible(plans, coarse, coarse_cell)
+  estimate.estimate(plans, coarse, coarse_cell)
 }
 
-fn Film.try_speed(self, speed: Speed, step: Step) -> Trial {
-  Trial { speed, final_scores: @search_at(speed, step).final_scores() }
+fn Film.try_speed(self, speed: Speed, step: Step, found: Estimate, floor: Int) -> Trial? {
+  if found.best < floor { return none }
+  final_scores = try @search_at(speed, step).final_scores(Target { floor, ceiling: found.ceiling })
+  Trial { speed, ceiling: found.ceiling, final_scores }
 }
 
 pub fn Film.search_at(self, speed: Speed, step: Step) -> Search {

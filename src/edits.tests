@@ -1,3 +1,4 @@
+import ./exhaustive
 import ./overlap { Offsets }
 import ./plain { spans }
 import ./speech { Speech }
@@ -9,7 +10,7 @@ fn settled(cues: [(Int, Int)], spoken: [(Int, Int)]) -> (List<Stretch>, List<Gap
   speech = Speech(in_ms(spoken))
   offsets = Offsets { first: -30_000, step: 1000, count: 61 }
   search = Search { cues: in_ms(cues), speech, offsets, penalty: 500 }
-  var stretches = plan.best_plan(search, search.final_scores())
+  var stretches = exhaustive.unpruned_plan(search)
   doubts = settle_breaks(search, edit stretches)
   (stretches, doubts)
 }
@@ -40,7 +41,7 @@ test "settling keeps the score and the order, and doubts every removed cue" (see
   speech = Speech(small.intervals())
   offsets = Offsets { first: -10 * small.step, step: small.step, count: 21 }
   search = Search { cues, speech, offsets, penalty: small.penalty }
-  planned = plan.best_plan(search, search.final_scores())
+  planned = exhaustive.unpruned_plan(search)
   var stretches = copy planned
   doubts = settle_breaks(search, edit stretches)
 

@@ -1,4 +1,5 @@
 // The best score of a plan that has ended by each point of the reference timeline.
+import masks
 
 // The number of i32s in a 256-bit vector.
 const lanes = 8
@@ -34,6 +35,32 @@ pub inline fn Endings.with_run(edit self, cell: Int, count: Size, use_scores: fn
   use_scores(@scores[at..at + count])
 }
 
+// The best score by the cell that this time is in.
+pub fn Endings.best_by(edit self, time: Int) -> i32 {
+  at = @index_of(time)
+  if at >= @scores.size - 1 { return @best }
+  @settle(at + 1)
+  @scores[at]
+}
+
+// The first time, not before `from`, by which a plan has scored this much.
+pub fn Endings.first_reaching(edit self, from: Int, score: Int) -> Int? {
+  if score > @best { return none }
+  if @best_by(from) >= score { return from }
+  at = @index_of(from)
+  (@first + at + count_below(@scores[at..], i32(score))) * @width
+}
+
+// Appends `count` best scores: by this time's cell, and then by every `stride`th cell before it.
+pub fn Endings.sample_back(edit self, time: Int, stride: Size, count: Size, edit out: List<i32>) {
+  at = @index_of(time)
+  @scores.grow_to(at + 1, 0)
+  @settle(at + 1)
+  for taken in 0..count { out.push(@scores[max(at - taken * stride, 0)]) }
+}
+
+fn Endings.index_of(self, time: Int) -> Size { max(time.floor_div(@width) - @first, 0) }
+
 // Frees the cells before this one, once there are enough of them to be worth moving the rest.
 pub fn Endings.forget_before(edit self, cell: Int) {
   at = cell - @first
@@ -49,6 +76,19 @@ fn Endings.settle(edit self, count: Size) {
   if count <= @settled { return }
   keep_running_max(edit @scores[@settled..count], @scores[@settled - 1])
   @settled = count
+}
+
+// How many scores come before the first that's at least this high.
+simd fn count_below(scores: [i32], limit: i32) -> Size {
+  var at: Size = 0
+  while at + 16 <= scores.size {
+    reaching = masks.bitmask_x16(k => scores[at + k] >= limit)
+    if reaching != 0 { return at + reaching.trailing_zeros() }
+    at += 16
+  }
+
+  while at < scores.size and scores[at] < limit { at += 1 }
+  at
 }
 
 // Raises each score to its total, and returns the best of the totals.

@@ -1,5 +1,5 @@
 type Cell = Int where 0 <= it <= 60
-type Change = record(Cell, List<u8>) | read_run(Cell, Cell) | forget(Cell)
+type Change = record(Cell, List<u8>) | read_run(Cell, Cell) | forget(Cell) | reach(Cell, u8)
 
 test "each cell has the best score that ends by it" (changes: List<Change>) {
   var endings = Endings(1, -9), plans: List<(Int, Int)> = [(-9, 0)], kept = -9
@@ -14,6 +14,10 @@ test "each cell has the best score that ends by it" (changes: List<Change>) {
           expect plans.filter(plan => plan.0 <= kept + ahead + k).map(plan => plan.1).max() == score
         }
       })
+      :reach(ahead, score) => {
+        first = plans.filter(plan => plan.1 >= score).map(plan => max(plan.0, kept + ahead)).min()
+        expect endings.first_reaching(kept + ahead, score) == first
+      }
       :forget(ahead) => {
         kept += ahead
         endings.forget_before(kept)

@@ -4,6 +4,7 @@
 // - Offsets are grouped in cells, and a cue is widened to cover all that it could from its cell.
 // - Cells are grouped in lanes, and breaks only have to keep the cues in order to within a lane.
 // - A plan may leave out cues at its start and its end.
+import ./ceiling { Ceiling }
 import ./endings { Endings }
 import ./overlap { Step }
 import ./samples { Direction, Place, Samples, lanes }
@@ -27,8 +28,13 @@ pub fn can_hold(cues: [Timing]) -> Bool {
   cues.sum(cue => 2 * min(cue.end - cue.start, max_scored) + max_widening) <= i32.max_value()
 }
 
+// No plan scores more than `best`. The ceiling is for a pass in the other direction.
+pub data Estimate { best: Int, ceiling: Ceiling }
+
+const block = 2
+
 // The cell is in milliseconds. It has to be whole ticks, and to divide a lane.
-pub fn best_possible(plans: Plans, samples: Samples, cell: Step) -> Int {
+pub fn estimate(plans: Plans, samples: Samples, cell: Step) -> Estimate {
   require cell % samples.grid.tick == 0, samples.grid.lane % cell == 0
   require samples.grid.lane / cell <= max_cells_per_lane
 
@@ -47,6 +53,7 @@ pub fn best_possible(plans: Plans, samples: Samples, cell: Step) -> Int {
 
   arrival = outline(plans, 0, samples.direction).arrives.floor_div(lane)
   var endings = Endings(lane, arrival + band.first_lane), unscored = 0
+  var ceiling = Ceiling(plans.cues.size, block)
   for index in 0..plans.cues.size {
     cue = outline(plans, index, samples.direction)
     start = samples.place_before(cue.start)
@@ -57,9 +64,18 @@ pub fn best_possible(plans: Plans, samples: Samples, cell: Step) -> Int {
 
     endings.record(cue.leaves.floor_div(lane) + band.first_lane, band.peaks)
     unscored += cue.unscored
+    if (index + 1) % block == 0 or index + 1 == plans.cues.size {
+      first = outline(plans, index.round_down(block), samples.direction)
+      ceiling.add_row(
+        edit endings,
+        first.arrives - plans.max_offset,
+        samples.speech_start - max_widened,
+        unscored,
+      )
+    }
   }
 
-  endings.best + unscored
+  Estimate { best: endings.best + unscored, ceiling }
 }
 
 // A cue is scored from `start` to `end`. It has the timeline to itself from when it `arrives` until

@@ -1,11 +1,35 @@
 import ./alignment { Settings }
-import ./exhaustive
+import ./contest { Film }
+import ./exhaustive { Clip }
+import ./plan
+import ./search { Target }
 import ./plain { SmallProblem }
 import ./samples { Grid }
 import ./speech { Speech }
 import ./timeline { Span }
 
-test "no plan beats the estimate" (seed: u32, small: SmallProblem) {
+// A search under the ceiling finds the exhaustive plan, even with the highest floor that allows it.
+fn expect_same_plan(clip: Clip, speed: Speed, settings: Settings, ceiling: Ceiling) {
+  scores = exhaustive.table_at(speed, clip.cues, clip.speech, settings)
+  if scores.score() == 0 { return }
+  film = Film {
+    cues: clip.cues,
+    speech: clip.speech,
+    max_offset: settings.max_offset,
+    penalty: settings.penalty,
+  }
+
+  search = film.search_at(speed, settings.step)
+  expect search.final_scores(Target { floor: scores.score() + 1, ceiling }) is none
+  found =
+    search.final_scores(Target { floor: scores.score(), ceiling }) else panic("the plan was lost")
+  expect plan.best_plan(search, ceiling, found) == scores.plan()
+}
+
+test "no plan beats the estimate, and its ceiling keeps the best one" (
+  seed: u32,
+  small: SmallProblem,
+) {
   truth = speed.frame_rate_speeds[seed % 7]
   clip = exhaustive.drawn_clip(seed, 16, 12, 1, truth)
   max_offset = 10 * small.steps_each_way
@@ -21,8 +45,9 @@ test "no plan beats the estimate" (seed: u32, small: SmallProblem) {
 
   for direction in Direction.all {
     for (lane, tick, cell) in [(1, 1, 1), (4, 1, 2), (12, 2, 4)] {
-      expect best_possible(plans, Samples(clip.speech, Grid { lane, tick }, direction), cell)
-        >= best
+      found = estimate(plans, Samples(clip.speech, Grid { lane, tick }, direction), cell)
+      expect found.best >= best
+      if direction is :backward { expect_same_plan(clip, truth, settings, found.ceiling) }
     }
   }
 }
@@ -32,7 +57,7 @@ test "with one millisecond to a lane, a plan that fits has its exact score" {
   speech = Speech(plain.spans([(10, 20), (170, 200)]))
   plans = Plans { cues, speed: speed.unchanged, step: 1, max_offset: 100, break_cost: 4 }
   samples = Samples(speech, Grid { lane: 1, tick: 1 }, each(Direction.all))
-  expect best_possible(plans, samples, 1) == 10 + 30 - 4
+  expect estimate(plans, samples, 1).best == 10 + 30 - 4
 }
 
 test "a lead fits 16 bits, with long cues that overlap and a break that's never worth it" {
@@ -41,5 +66,5 @@ test "a lead fits 16 bits, with long cues that overlap and a break that's never 
   plans = Plans { cues, speed: double, step: 7, max_offset: 0, break_cost: 3_600_000 }
   speech = Speech([Span { start: 0, end: 300_000 }])
   samples = Samples(speech, Grid { lane: 4000, tick: 1000 }, each(Direction.all))
-  expect best_possible(plans, samples, 1000) >= 12 * 100_000
+  expect estimate(plans, samples, 1000).best >= 12 * 100_000
 }

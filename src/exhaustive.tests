@@ -2,7 +2,9 @@
 // scores kept. The real search has to give just these answers, ties included.
 import random
 import ./alignment { Settings }
+import ./ceiling { Ceiling }
 import ./plan { Stretch }
+import ./search { Search, Target }
 import ./speech { Speech }
 import ./speed { Speed }
 import ./timeline { Span, Timing }
@@ -111,6 +113,13 @@ pub fn best_speed(cues: [Timing], speech: Speech, settings: Settings) -> Speed {
 }
 
 fn of_millionths(count: Int) -> Speed { speed.ratio(count, 1_000_000) else panic("it's near 1") }
+
+// What the real search finds when nothing is ruled out.
+pub fn unpruned_plan(search: Search) -> List<Stretch> {
+  ceiling = Ceiling.unlimited(search.cues.size)
+  scores = search.final_scores(Target { floor: 0, ceiling }) else panic("any plan reaches zero")
+  plan.best_plan(search, ceiling, scores)
+}
 
 pub data Clip { cues: List<Timing>, speech: Speech }
 

@@ -2,18 +2,26 @@
 //
 // Keeping every cue's scores would take gigabytes for a film. So this walks back from the last cue,
 // and works out again only the frontiers that it needs, halving the cues to find each break.
+import ./ceiling { Ceiling }
 import ./overlap { Offset, Offsets }
-import ./search { Frontier, Search }
+import ./search { Frontier, Scores, Search, Target }
 import ./timeline { Span }
 
 // The cues from `from` up to `to`, counted in order of time, which all move by one offset.
 pub data Stretch { from: Size, to: Size, offset: Offset } where from < to
 
 // Returns the stretches in order. The cues between two of them have been removed.
-pub fn best_plan(search: Search, final_scores: [i32]) -> List<Stretch> {
-  best = final_scores.max() else panic("there's always an offset")
-  index = preferred_index(final_scores, best, search.offsets) else panic("the best is a score")
-  var walk = Walk { goal: :continues(index, best) }
+pub fn best_plan(search: Search, ceiling: Ceiling, final_scores: Scores) -> List<Stretch> {
+  best = final_scores.best()
+
+  // The search may keep no offset at all if none meets any speech. Then they all tie.
+  if best == 0 {
+    return [Stretch { from: 0, to: search.cues.size, offset: 0 }]
+  }
+
+  index = preferred_index(final_scores, search.offsets.count, best, search.offsets)
+    else panic("the best is a score")
+  var walk = Walk { target: Target { floor: best, ceiling }, goal: :continues(index, best) }
   walk.back_through(search, Frontier(search), 0, search.cues.size)
   stretches = walk.stretches.reversed()
 
@@ -38,20 +46,21 @@ type Goal =
   | ends_by(cell: Int, score: Int)
 
 // The stretches are in reverse order.
-type Walk { goal: Goal, stretches: List<Stretch> = [] }
+type Walk { target: Target, goal: Goal, stretches: List<Stretch> = [] }
 
 // Settles the cues from `from` up to `to`, given the frontier before them.
 fn Walk.back_through(edit self, search: Search, before: Frontier, from: Int, to: Int) {
   if @goal is :continues(index, score) {
     stretch = Stretch { from, to, offset: search.offsets.at(index) }
     score_before = score - stretch.overlap(search)
-    is_unbroken = before.scores(search)[index] == score_before
+    is_unbroken = before.scores.at(index) == score_before
     if is_unbroken or to - from == 1 {
       @add(stretch)
       @goal = if is_unbroken {
         :continues(index, score_before)
       } else {
-        :ends_by(search.start_cell(search.cues[from]) + index, score_before + search.break_cost())
+        cell = search.start_cell(search.cues[from].shifted(stretch.offset))
+        :ends_by(cell, score_before + search.break_cost())
       }
 
       return
@@ -60,10 +69,10 @@ fn Walk.back_through(edit self, search: Search, before: Frontier, from: Int, to:
 
   middle = (from + to + 1) / 2
   var after = copy before
-  after.advance(search, from, middle)
+  if not after.advance(search, @target, from, middle) { panic("the best plan has been lost") }
   if middle < to {
     @back_through(search, after, middle, to)
-  } else if not @ends_with(search, search.cues[from], after.scores(search)) {
+  } else if not @ends_with(search, search.cues[from], after.scores) {
     return
   }
 
@@ -71,10 +80,10 @@ fn Walk.back_through(edit self, search: Search, before: Frontier, from: Int, to:
 }
 
 // If this cue can be the last one before the break, makes it the goal and returns true.
-fn Walk.ends_with(edit self, search: Search, cue: Span, scores: [i32]) -> Bool {
+fn Walk.ends_with(edit self, search: Search, cue: Span, scores: Scores) -> Bool {
   :ends_by(cell, score) = @goal else panic("only a break is looking for its cue")
-  fitting = scores.first_items(max(cell - search.end_cell(cue) + 1, 0))
-  index = preferred_index(fitting, score, search.offsets) else return false
+  fitting = cell - search.end_cell(cue.shifted(search.offsets.first)) + 1
+  index = preferred_index(scores, fitting, score, search.offsets) else return false
   @goal = :continues(index, score)
   true
 }
@@ -87,18 +96,20 @@ fn Walk.add(edit self, stretch: Stretch) {
   }
 }
 
-// Chooses among the offsets that have this score. Zero wins, so that good subtitles are left alone.
-// Otherwise it's the middle of the run nearest to zero, which centers the cues on their speech.
-fn preferred_index(scores: [i32], score: Int, offsets: Offsets) -> Int? {
+// Chooses among the first `count` offsets that have this score. Zero wins, so that good subtitles
+// are left alone. Otherwise it's the middle of the run nearest to zero, which centers the cues on
+// their speech.
+fn preferred_index(scores: Scores, count: Int, score: Int, offsets: Offsets) -> Int? {
+  totals = scores.totals.first_items(max(count - scores.first, 0))
   var tied = List<Int>()
-  for index, candidate in scores {
-    if candidate == score { tied.push(index) }
+  for at, total in totals {
+    if total == score { tied.push(at) }
   }
 
-  nearest = try tied.min_by(index => offsets.at(index).abs())
-  if offsets.at(nearest) == 0 { return nearest }
+  nearest = try tied.min_by(at => offsets.at(scores.first + at).abs())
+  if offsets.at(scores.first + nearest) == 0 { return scores.first + nearest }
   var low = nearest, high = nearest
-  while low > 0 and scores[low - 1] == score { low -= 1 }
-  while high + 1 < scores.size and scores[high + 1] == score { high += 1 }
-  (low + high) / 2
+  while low > 0 and totals[low - 1] == score { low -= 1 }
+  while high + 1 < totals.size and totals[high + 1] == score { high += 1 }
+  scores.first + (low + high) / 2
 }

@@ -1,3 +1,4 @@
+import ./exhaustive
 import ./plain { SmallProblem, spans }
 import ./speech { Speech }
 
@@ -11,7 +12,7 @@ fn plan_for(
   speech = Speech(intervals)
   offsets = Offsets { first: -steps_each_way * step, step, count: 2 * steps_each_way + 1 }
   search = Search { cues, speech, offsets, penalty }
-  best_plan(search, search.final_scores())
+  exhaustive.unpruned_plan(search)
 }
 
 fn stretch(from: Int, to: Int, offset: Int) -> Stretch { Stretch { from, to, offset } }

@@ -4,7 +4,10 @@
 // to start no earlier than the last one ended, and any cues between those two are left out. That's
 // what a cut scene looks like. A plan's score is its overlap with speech, less a cost per break.
 //
-// The search is dynamic programming, one cue at a time, with all the offsets side by side.
+// The search is dynamic programming, one cue at a time, with the offsets side by side. It keeps
+// only the run of offsets from which its target might be reached. A score on the way to the target
+// is exact, so ties fall as they would in a full search. Any other score is never too high.
+import ./ceiling { Ceiling, Outlook }
 import ./endings { Endings }
 import ./overlap { Offsets, Scratch, add_overlaps }
 import ./speech { Speech }
@@ -13,68 +16,179 @@ import ./timeline { Span, Time }
 // Scores are kept in i32 lanes, and none can be more than the cues' total length.
 pub data Search { cues: List<Span>, speech: read Speech, offsets: Offsets, penalty: Time }
   where not cues.is_empty(),
+    offsets.first % offsets.step == 0,
     cues.is_sorted_by(cue => cue.start),
     cues.sum(cue => cue.length()) <= i32.max_value()
+
+// Only a plan that scores at least the floor is wanted. The ceiling is from a backward estimate.
+pub data Target { floor: Int, ceiling: read Ceiling }
 
 // Gains are whole milliseconds, so a break that earns this cost has exceeded the penalty. One that
 // only equals the penalty loses, however ties are settled.
 pub fn Search.break_cost(self) -> Int { @penalty + 1 }
 
 // The reference timeline is divided into cells one step long, so that trying the next offset moves
-// a cue on by one cell. At the offset with index k, a cue lies in the cells from `start_cell + k`
-// up to `end_cell + k`.
+// a cue on by one cell. A moved cue lies in the cells from `start_cell` up to `end_cell`.
 pub fn Search.start_cell(self, cue: Span) -> Int { cue.start.floor_div(@offsets.step) }
 
 pub fn Search.end_cell(self, cue: Span) -> Int { cue.end.ceil_div(@offsets.step) }
 
+// For the offsets from the index `first` on, the best score of a plan that gives one to a cue.
+pub data Scores { first: Int, totals: List<i32> }
+
+// Any offset has a plan that scores zero or more.
+pub fn Scores.at(self, index: Int) -> Int { @totals.get(index - @first) else 0 }
+
 // All that the search has to remember about the cues so far.
 pub type Frontier {
-  // For each offset, the best score of a plan that gives it to the latest cue.
-  totals: List<i32>,
-
+  pub readonly scores: Scores,  // of the latest cue
   endings: Endings,
+
+  // A plan that reaches the target starts no later cue before this time, unless the plan has scored
+  // nothing yet. The first `passed` spans of speech have ended by then.
+  earliest: Int,
+  passed: Size = 0,
 }
 
 pub fn Frontier.new(search: Search) -> Frontier {
+  longest = search.cues.map(cue => cue.length()).max() else panic("there's always a cue")
+  first_speech = search.speech.spans.first()?.start else 0
+  earliest = max(search.cues[0].start + search.offsets.first, first_speech - longest)
   Frontier {
-    totals: List.filled(search.offsets.count, 0),
-    endings: Endings(search.offsets.step, search.start_cell(search.cues[0])),
+    scores: Scores { first: 0, totals: [] },
+    endings: Endings(search.offsets.step, earliest.floor_div(search.offsets.step)),
+    earliest,
   }
 }
 
-pub fn Frontier.scores(self, search: Search) -> [i32] { @totals[..search.offsets.count] }
-
-// Takes in the cues from `from` up to `to`, which have to be the next ones.
-pub fn Frontier.advance(edit self, search: Search, from: Int, to: Int) {
-  count = search.offsets.count
+// Takes in the cues from `from` up to `to`, which have to be the next ones. Returns false if it
+// finds that no plan reaches the target.
+pub fn Frontier.advance(edit self, search: Search, target: Target, from: Int, to: Int) -> Bool {
   var scratch = Scratch()
-  for cue in search.cues[from..to] {
-    cell = search.start_cell(cue)
-    @endings.forget_before(cell)
-    @endings.with_run(
-      cell,
-      count,
-      ended => take_breaks(edit @totals, ended, i32(search.break_cost())),
-    )
-    moved = cue.shifted(search.offsets.first)
-    spans = search.speech.between(moved.start, cue.end + search.offsets.last())
-    add_overlaps(edit @totals, moved, spans, search.offsets.step, edit scratch)
+  for index in from..to {
+    cue = search.cues[index].shifted(search.offsets.first)
+    if not @choose_offsets(search, cue, target.ceiling.outlook(index), target.floor) {
+      return false
+    }
 
-    // A cue that stays up for hours past the others would only fill memory with unread endings.
-    if search.can_be_followed(cue) { @endings.record(search.end_cell(cue), @totals) }
+    if not @scores.totals.is_empty() { @add_cue(search, cue, edit scratch) }
+  }
+
+  true
+}
+
+// The offsets with the indexes from `from` up to `to`.
+data Run { from: Int, to: Int }
+
+// Keeps the offsets that may be worth going on with, and adds those that may be worth a break.
+// Returns false if neither this cue nor any later one has a place. The cue is at the first offset.
+fn Frontier.choose_offsets(
+  edit self,
+  search: Search,
+  cue: Span,
+  outlook: Outlook,
+  floor: Int,
+) -> Bool {
+  (step, cost) = (search.offsets.step, search.break_cost())
+  from = max(@earliest, cue.start)
+  first_entry = outlook.first_chance(edit @endings, from, floor, cost)
+  var entries: Run? = none
+  if first_entry is some(first) {
+    until = min(outlook.deadline(), cue.start + (search.offsets.count - 1) * step)
+    if outlook.last_chance(edit @endings, until, floor, cost) is some(last) and first <= last {
+      entries = Run { from: (first - cue.start).ceil_div(step), to: (last - cue.start) / step + 1 }
+    }
+  }
+
+  held = @scores.run()
+  run = @scores.widen(
+    entries,
+    Run { ..held, from: max(held.from, (from - cue.start).ceil_div(step)) },
+    (index, best) => { best + outlook.most_from(cue.start + index * step) >= floor },
+  )
+
+  @scores.cover(run)
+  first_kept = if run.from < run.to { some(cue.start + run.from * step) } else { none }
+  @earliest = min(first_entry else first_kept else return false, first_kept else Int.max_value())
+  true
+}
+
+fn Scores.run(self) -> Run { Run { from: @first, to: @first + @totals.size } }
+
+// Offsets are given up this many at a time.
+const group = 16
+
+// The run that covers the entries, and the outermost groups of `held` that have hope. That's asked
+// of a group's first index and its best score.
+inline fn Scores.widen(self, entries: Run?, held: Run, has_hope: fn(Int, Int) -> Bool) -> Run {
+  var from = held.from, to = held.to
+  while from < min(to, entries?.from else to) {
+    if has_hope(from, @best_of(from, min(from + group, to))) { break }
+    from += group
+  }
+
+  while to > max(from, entries?.to else from) {
+    first = max(to - group, from)
+    if has_hope(first, @best_of(first, to)) { break }
+    to = first
+  }
+
+  if entries is not some(run) { return Run { from, to: max(from, to) } }
+  if from < to { Run { from: min(from, run.from), to: max(to, run.to) } } else { run }
+}
+
+fn Scores.best_of(self, from: Int, to: Int) -> Int {
+  var best = i32(0)
+  for total in @totals[from - @first..to - @first] { best = max(best, total) }
+  best
+}
+
+// Keeps the scores that are in the run, and gives its other offsets zero.
+fn Scores.cover(edit self, run: Run) {
+  from = max(run.from, @first)
+  kept = min(run.to, @run().to) - from
+  if kept <= 0 {
+    @totals.clear()
+  } else {
+    at = from - run.from
+    @totals.grow_to(at + kept, 0)
+    if run.from != @first { @totals.copy_items(from - @first, at, kept) }
+    @totals[..at].fill(0)
+    @totals.truncate(at + kept)
+  }
+
+  @totals.grow_to(run.to - run.from, 0)
+  @first = run.from
+}
+
+// The cue is at the first offset.
+fn Frontier.add_cue(edit self, search: Search, cue: Span, edit scratch: Scratch) {
+  moved = cue.shifted(@scores.first * search.offsets.step)
+  edit totals = @scores.totals[..]
+  @endings.forget_before(@earliest.floor_div(search.offsets.step))
+  @endings.with_run(search.start_cell(moved), totals.size, ended => {
+    take_breaks(edit totals, ended, i32(search.break_cost()))
+  })
+
+  spans = search.speech.spans[..]
+  while @passed < spans.size and spans[@passed].end <= @earliest { @passed += 1 }
+  add_overlaps(edit totals, moved, spans[@passed..], search.offsets.step, edit scratch)
+
+  // A cue that stays up for hours past the others would only fill memory with unread endings.
+  if moved.end <= search.cues[search.cues.size - 1].start + search.offsets.last() {
+    @endings.record(search.end_cell(moved), totals)
   }
 }
 
-fn Search.can_be_followed(self, cue: Span) -> Bool {
-  @end_cell(cue) < @start_cell(@cues[@cues.size - 1]) + @offsets.count
+// For each offset that's kept, the best score of a whole plan whose last stretch has that offset.
+// It's none if no plan reaches the target.
+pub fn Search.final_scores(self, target: Target) -> Scores? {
+  var frontier = Frontier(self)
+  if not frontier.advance(self, target, 0, @cues.size) { return none }
+  if frontier.scores.best() < target.floor { none } else { frontier.scores }
 }
 
-// For each offset, the best score of a whole plan whose last stretch has that offset.
-pub fn Search.final_scores(self) -> List<i32> {
-  var frontier = Frontier(self)
-  frontier.advance(self, 0, @cues.size)
-  frontier.scores(self).list()
-}
+pub fn Scores.best(self) -> Int { @best_of(@first, @run().to) }
 
 // Neither an ending nor the cost is negative, so their difference never wraps.
 simd fn take_breaks(edit totals: [i32], endings: [i32], break_cost: i32) {
