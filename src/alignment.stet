@@ -51,7 +51,8 @@ pub fn align(cues: [Timing], speech: Speech, settings: Settings) -> Alignment {
 // A measured speed can always fit the noise a little better than the true one. So, like a break, it
 // has to gain more than the penalty.
 fn find_speed(judge: Judge, settings: Settings) -> Trial {
-  usual = judge.best(speed.frame_rate_speeds, settings.step)
-  measured = judge.best([drift.measure(judge, settings.step)], settings.step)
-  if measured.score() - usual.score() > settings.penalty { measured } else { usual }
+  proposal = drift.measure(judge, settings.step)
+  measured = judge.best([proposal.speed], settings.step, proposal.score())
+  floor = max(measured.score() - settings.penalty, 0)
+  judge.best_reaching(speed.frame_rate_speeds, settings.step, floor) else measured
 }

@@ -4,6 +4,7 @@
 // aims at a floor, and leaves out each place from which the floor can't be reached. A ceiling holds
 // only for the plans that reach the floor that it was made with.
 import ./endings { Endings }
+import ./speech { Speech }
 
 // Further from the timeline than any cue can be.
 const far = 1 << 40
@@ -19,16 +20,63 @@ pub type Ceiling {
   scores: List<i32> = [],
 }
 
-// From the time `first + j * spacing` on, the cues can add no more than `scores[from + j] + extra`.
-// The scores fall, and the first holds at any time. No cue up to the block's end is after `latest`.
-data Row { first: Int, spacing: Int where it >= 1, from: Size, to: Size, extra: Int, latest: Int }
+// From the time `first + j * spacing` on, the cues can add no more than `scores[from + j] + extra`,
+// or than `most`. The scores fall, and the first holds at any time. No cue up to the block's end
+// arrives after `latest`.
+data Row {
+  first: Int,
+  spacing: Int where it >= 1,
+  from: Size,
+  to: Size,
+  extra: Int,
+  most: Int = far,
+  latest: Int = far,
+}
+
+// Only a plan that scores at least the floor is wanted.
+pub data Target { floor: Int, ceiling: read Ceiling }
 
 pub fn Ceiling.new(cue_count: Size, block: Int) -> Ceiling { Ceiling { cue_count, block } }
 
 // A ceiling that rules nothing out.
 pub fn Ceiling.unlimited(cue_count: Size) -> Ceiling {
-  row = Row { first: 0, spacing: 1, from: 0, to: 1, extra: far, latest: far }
+  row = Row { first: 0, spacing: 1, from: 0, to: 1, extra: far }
   Ceiling { cue_count, block: cue_count, rows: [row], scores: [0] }
+}
+
+// The speech that's left for a backward pass to meet, at evenly spaced times.
+pub type Supply { first: Int, left: List<i32> }
+
+const supply_spacing = 8000
+
+pub fn Supply.new(speech: Speech) -> Supply {
+  end = speech.spans[speech.spans.size - 1].end
+  var left = List.filled((end - speech.spans[0].start) / supply_spacing + 2, i32(0))
+  for span in speech.spans {
+    left[(end - span.start - 1) / supply_spacing] += i32(span.length())
+  }
+
+  for j in reverse 1..left.size { left[j - 1] += left[j] }
+  Supply { first: -end, left }
+}
+
+// How long some cues last, and for how much of that they may cover the same speech as another.
+pub data Demand { length: Int, shared: Int }
+
+// The ceiling for a backward pass that has no estimate before it: the cues can't cover more than
+// their own length, or more speech than there is. Each demand is of all the cues up to a block's
+// end.
+pub fn Supply.ceiling(self, cue_count: Size, block: Int, demands: [Demand]) -> Ceiling {
+  rows = demands.map(demand => Row {
+    first: @first,
+    spacing: supply_spacing,
+    from: 0,
+    to: @left.size,
+    extra: demand.shared,
+    most: demand.length,
+  })
+
+  Ceiling { cue_count, block, rows, scores: @left }
 }
 
 // Records what an estimate has found by the end of a block, mirrored for the next pass. No cue of
@@ -63,13 +111,14 @@ pub fn Ceiling.outlook(self, index: Int) -> Outlook {
 pub fn Outlook.deadline(self) -> Int { @row.latest }
 
 pub fn Outlook.most_from(self, time: Int) -> Int {
-  @scores[((time - @row.first) / @row.spacing).clamp(0, @scores.size - 1)] + @row.extra
+  at = ((time - @row.first) / @row.spacing).clamp(0, @scores.size - 1)
+  min(@scores[at] + @row.extra, @row.most)
 }
 
 // The last time from which the cues might add this much.
 fn Outlook.last_worth(self, wanted: Int) -> Int? {
   count = @scores.partition_point(score => score + @row.extra >= wanted)
-  if count == 0 { return none }
+  if count == 0 or @row.most < wanted { return none }
   if count == @scores.size { far } else { @row.first + count * @row.spacing - 1 }
 }
 

@@ -1,10 +1,10 @@
 // Finds which of some speeds has the best plan, without searching those that can't win.
 import parallel
-import ./ceiling { Ceiling }
-import ./estimate { Estimate, Plans }
+import ./ceiling { Ceiling, Supply, Target }
+import ./estimate { Detail, Estimate, Plans }
 import ./overlap { Offsets, Step }
 import ./samples { Grid, Samples }
-import ./search { Scores, Search, Target }
+import ./search { Scores, Search }
 import ./speech { Speech }
 import ./speed { Speed }
 import ./timeline { Span, Time, Timing }
@@ -17,10 +17,10 @@ pub data Trial { speed: Speed, ceiling: Ceiling, final_scores: Scores }
 pub fn Trial.score(self) -> Int { @final_scores.best() }
 
 const coarse_grid = Grid { lane: 4000, tick: 25 }
-const coarse_cell = 250
+const coarse_detail = Detail { cell: 250, block: 4 }
 
 // It has no samples if an estimate might not fit an i32.
-pub type Judge { film: Film, coarse: Samples? }
+pub type Judge { film: Film, supply: Supply, coarse: Samples? }
 
 pub fn Judge.new(film: Film) -> Judge {
   coarse = if estimate.can_hold(film.cues) {
@@ -29,31 +29,48 @@ pub fn Judge.new(film: Film) -> Judge {
     none
   }
 
-  Judge { film, coarse }
+  Judge { film, supply: Supply(film.speech), coarse }
 }
 
-// A tie goes to the earlier speed.
-pub fn Judge.best(self, speeds: [Speed], step: Step) -> Trial {
-  estimates = parallel.map(speeds, speed => @estimate(speed, step))
+// The best of the speeds, where a tie goes to the earlier one. It's found soonest if the guess at
+// its score is a little low.
+pub fn Judge.best(self, speeds: [Speed], step: Step, guess: Int = 0) -> Trial {
+  var margin = 1000
+  loop {
+    floor = max(guess - margin, 0)
+    if @best_reaching(speeds, step, floor) is some(best) { return best }
+    margin *= 16
+  }
+}
+
+// Like `best`, but none if no speed's score reaches the floor.
+pub fn Judge.best_reaching(self, speeds: [Speed], step: Step, floor: Int) -> Trial? {
+  var estimates = parallel.map(speeds, speed => @estimate(speed, step, floor))
+  top = try estimates.filter_map(found => found?.best).max()
 
   // A higher floor makes a search quicker, so start near the top and come down.
-  top = estimates.map(found => found.best).max() else panic("there's always a speed")
-  var shortfall = @film.cues.size * coarse_grid.tick
+  var shortfall = if @coarse is none { top } else { @film.cues.size * coarse_grid.tick }
   loop {
-    floor = if @coarse is none { 0 } else { max(top - shortfall, 0) }
-    trials = parallel.filled_by(speeds.size, index => {
-      @film.try_speed(speeds[index], step, estimates[index], floor)
+    hope = max(top - shortfall, floor)
+    var finals = parallel.filled_by(speeds.size, index => {
+      some(found) = estimates[index] else return none
+      if found.best < hope { return none }
+      @film.search_at(speeds[index], step)
+        .final_scores(Target { floor: hope, ceiling: found.ceiling })
     })
 
-    if trials.filter_map(trial => trial).max_by(trial => trial.score()) is some(best) {
-      return best
+    winner = finals.find_max_by(scores => scores?.best() else -1) else panic("there's a speed")
+    if finals.swap_remove(winner) is some(final_scores) {
+      found = estimates.swap_remove(winner) else panic("only an estimated speed is searched")
+      return Trial { speed: speeds[winner], ceiling: found.ceiling, final_scores }
     }
 
+    if hope == floor { return none }
     shortfall *= 2
   }
 }
 
-fn Judge.estimate(self, speed: Speed, step: Step) -> Estimate {
+fn Judge.estimate(self, speed: Speed, step: Step, floor: Int) -> Estimate? {
   some(coarse) = @coarse
     else return Estimate { best: i32.max_value(), ceiling: Ceiling.unlimited(@film.cues.size) }
 
@@ -65,13 +82,8 @@ fn Judge.estimate(self, speed: Speed, step: Step) -> Estimate {
     break_cost: @film.penalty + 1,
   }
 
-  estimate.estimate(plans, coarse, coarse_cell)
-}
-
-fn Film.try_speed(self, speed: Speed, step: Step, found: Estimate, floor: Int) -> Trial? {
-  if found.best < floor { return none }
-  final_scores = try @search_at(speed, step).final_scores(Target { floor, ceiling: found.ceiling })
-  Trial { speed, ceiling: found.ceiling, final_scores }
+  ceiling = estimate.plain_ceiling(plans, @supply, coarse_detail.block)
+  estimate.estimate(plans, coarse, coarse_detail, Target { floor, ceiling })
 }
 
 pub fn Film.search_at(self, speed: Speed, step: Step) -> Search {

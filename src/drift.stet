@@ -2,7 +2,7 @@
 //
 // At a speed that's a little off, a plan can still follow the speech with a staircase of breaks. So
 // the score falls away gradually on each side of the true speed, and a coarse sweep can find it.
-import ./contest { Judge }
+import ./contest { Judge, Trial }
 import ./overlap { Step }
 import ./speed { Speed }
 
@@ -17,22 +17,51 @@ table Sweep | spacing: Int | each_way: Size | step: Step {
   fine      | 20           | 3              | 20
 }
 
-// Proposes a speed. No sweep's offsets are closer than the step.
-pub fn measure(judge: Judge, step: Step) -> Speed {
-  var best = million
-  for sweep in Sweep.all {
-    winner = judge.best(sweep.speeds_around(best), max(sweep.step, step)).speed
-    best = winner.numerator * million / winner.denominator
+// Returns the last sweep's winner. No sweep's offsets are closer than the step.
+pub fn measure(judge: Judge, step: Step) -> Trial {
+  var best = first_sweep(judge, max(Sweep.wide.step, step))
+  for sweep in Sweep.all[1..] {
+    best =
+      judge.best(sweep.speeds_around(millionths(best.speed)), max(sweep.step, step), best.score())
   }
 
-  of_millionths(best)
+  best
 }
+
+// A good score lets the judge dismiss the other speeds early. So this starts with the speeds
+// nearest to a change of frame rate, and climbs from the best of them, before it tries the rest.
+fn first_sweep(judge: Judge, step: Step) -> Trial {
+  speeds = Sweep.wide.speeds_around(million)
+  var tried = speeds.filter(candidate => {
+    speed.frame_rate_speeds.any(usual => distance(candidate, usual) < Sweep.wide.spacing / 2)
+  })
+
+  var best = judge.best(tried, step)
+  while tried.size < speeds.size {
+    untried = speeds.filter(candidate => not tried.has(candidate))
+    nearby = untried.filter(candidate => distance(candidate, best.speed) <= 2 * Sweep.wide.spacing)
+    next = if nearby.is_empty() { untried } else { nearby }
+    if judge.best_reaching(next, step, best.score()) is some(rival) {
+      is_preferred =
+        speeds.first_where(one => one == rival.speed or one == best.speed) == rival.speed
+      if rival.score() > best.score() or is_preferred { best = rival }
+    }
+
+    tried.extend(next)
+  }
+
+  best
+}
+
+fn distance(a: Speed, b: Speed) -> Int { (millionths(a) - millionths(b)).abs() }
+
+fn millionths(speed: Speed) -> Int { speed.numerator * million / speed.denominator }
 
 // In the order that settles a tie: the nearest to the center first, and then the slower.
 fn Sweep.speeds_around(self, center: Int) -> List<Speed> {
   List.filled_by(2 * @each_way + 1, rank => {
-    distance = (rank + 1) / 2 * @spacing
-    of_millionths(if rank % 2 == 1 { center - distance } else { center + distance })
+    away = (rank + 1) / 2 * @spacing
+    of_millionths(if rank % 2 == 1 { center - away } else { center + away })
   })
 }
 

@@ -2,7 +2,6 @@ import ./alignment { Settings }
 import ./contest { Film }
 import ./exhaustive { Clip }
 import ./plan
-import ./search { Target }
 import ./plain { SmallProblem }
 import ./samples { Grid }
 import ./speech { Speech }
@@ -43,13 +42,23 @@ test "no plan beats the estimate, and its ceiling keeps the best one" (
     break_cost: small.penalty + 1,
   }
 
-  for direction in Direction.all {
-    for (lane, tick, cell) in [(1, 1, 1), (4, 1, 2), (12, 2, 4)] {
-      found = estimate(plans, Samples(clip.speech, Grid { lane, tick }, direction), cell)
-      expect found.best >= best
-      if direction is :backward { expect_same_plan(clip, truth, settings, found.ceiling) }
+  for (lane, tick, cell, block) in [(1, 1, 1, 1), (4, 1, 2, 3), (12, 2, 4, 2)] {
+    // Each pass goes the other way, under the last one's ceiling, and with the highest floor.
+    var ceiling = plain_ceiling(plans, Supply(clip.speech), 2)
+    for direction in [Direction.backward, :forward, :backward] {
+      samples = Samples(clip.speech, Grid { lane, tick }, direction)
+      found = estimate(plans, samples, Detail { cell, block }, Target { floor: best, ceiling })
+        else panic("the best plan was lost")
+      ceiling = found.ceiling
+      if direction is :backward { expect_same_plan(clip, truth, settings, ceiling) }
     }
   }
+}
+
+fn best_possible(plans: Plans, samples: Samples, cell: Step) -> Int {
+  target = Target { floor: 0, ceiling: Ceiling.unlimited(plans.cues.size) }
+  estimate(plans, samples, Detail { cell, block: 1 }, target)?.best
+    else panic("any plan reaches zero")
 }
 
 test "with one millisecond to a lane, a plan that fits has its exact score" {
@@ -57,7 +66,7 @@ test "with one millisecond to a lane, a plan that fits has its exact score" {
   speech = Speech(plain.spans([(10, 20), (170, 200)]))
   plans = Plans { cues, speed: speed.unchanged, step: 1, max_offset: 100, break_cost: 4 }
   samples = Samples(speech, Grid { lane: 1, tick: 1 }, each(Direction.all))
-  expect estimate(plans, samples, 1).best == 10 + 30 - 4
+  expect best_possible(plans, samples, 1) == 10 + 30 - 4
 }
 
 test "a lead fits 16 bits, with long cues that overlap and a break that's never worth it" {
@@ -66,5 +75,5 @@ test "a lead fits 16 bits, with long cues that overlap and a break that's never 
   plans = Plans { cues, speed: double, step: 7, max_offset: 0, break_cost: 3_600_000 }
   speech = Speech([Span { start: 0, end: 300_000 }])
   samples = Samples(speech, Grid { lane: 4000, tick: 1000 }, each(Direction.all))
-  expect estimate(plans, samples, 1000).best >= 12 * 100_000
+  expect best_possible(plans, samples, 1000) >= 12 * 100_000
 }

@@ -2,9 +2,9 @@
 // scores kept. The real search has to give just these answers, ties included.
 import random
 import ./alignment { Settings }
-import ./ceiling { Ceiling }
+import ./ceiling { Ceiling, Target }
 import ./plan { Stretch }
-import ./search { Search, Target }
+import ./search { Search }
 import ./speech { Speech }
 import ./speed { Speed }
 import ./timeline { Span, Timing }

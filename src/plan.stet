@@ -2,9 +2,9 @@
 //
 // Keeping every cue's scores would take gigabytes for a film. So this walks back from the last cue,
 // and works out again only the frontiers that it needs, halving the cues to find each break.
-import ./ceiling { Ceiling }
+import ./ceiling { Ceiling, Target }
 import ./overlap { Offset, Offsets }
-import ./search { Frontier, Scores, Search, Target }
+import ./search { Frontier, Scores, Search }
 import ./timeline { Span }
 
 // The cues from `from` up to `to`, counted in order of time, which all move by one offset.

@@ -7,11 +7,12 @@
 // The search is dynamic programming, one cue at a time, with the offsets side by side. It keeps
 // only the run of offsets from which its target might be reached. A score on the way to the target
 // is exact, so ties fall as they would in a full search. Any other score is never too high.
-import ./ceiling { Ceiling, Outlook }
+import ./ceiling { Outlook, Target }
 import ./endings { Endings }
 import ./overlap { Offsets, Scratch, add_overlaps }
 import ./speech { Speech }
 import ./timeline { Span, Time }
+import ./window
 
 // Scores are kept in i32 lanes, and none can be more than the cues' total length.
 pub data Search { cues: List<Span>, speech: read Speech, offsets: Offsets, penalty: Time }
@@ -19,9 +20,6 @@ pub data Search { cues: List<Span>, speech: read Speech, offsets: Offsets, penal
     offsets.first % offsets.step == 0,
     cues.is_sorted_by(cue => cue.start),
     cues.sum(cue => cue.length()) <= i32.max_value()
-
-// Only a plan that scores at least the floor is wanted. The ceiling is from a backward estimate.
-pub data Target { floor: Int, ceiling: read Ceiling }
 
 // Gains are whole milliseconds, so a break that earns this cost has exceeded the penalty. One that
 // only equals the penalty loses, however ties are settled.
@@ -145,19 +143,7 @@ fn Scores.best_of(self, from: Int, to: Int) -> Int {
 
 // Keeps the scores that are in the run, and gives its other offsets zero.
 fn Scores.cover(edit self, run: Run) {
-  from = max(run.from, @first)
-  kept = min(run.to, @run().to) - from
-  if kept <= 0 {
-    @totals.clear()
-  } else {
-    at = from - run.from
-    @totals.grow_to(at + kept, 0)
-    if run.from != @first { @totals.copy_items(from - @first, at, kept) }
-    @totals[..at].fill(0)
-    @totals.truncate(at + kept)
-  }
-
-  @totals.grow_to(run.to - run.from, 0)
+  window.move(edit @totals, @first, run.from, run.to, 0)
   @first = run.from
 }
 

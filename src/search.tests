@@ -1,3 +1,4 @@
+import ./ceiling { Ceiling }
 import ./plain { SmallProblem }
 
 fn expect_best_score(small: SmallProblem) {
