@@ -34,11 +34,11 @@ pub fn align(cues: [Timing], speech: Speech, settings: Settings) -> Alignment {
   if cues.sum(cue => max(cue.end - cue.start, 1)) > max_total_length { fail Unalignable.too_long }
 
   film = Film { cues, speech, max_offset: settings.max_offset, penalty: settings.penalty }
-  judge = Judge(film)
+  var judge = Judge(film, settings.step)
   best = if settings.speeds.is_empty() {
-    find_speed(judge, settings)
+    find_speed(edit judge, settings)
   } else {
-    judge.best(settings.speeds, settings.step)
+    choose_speed(judge, settings)
   }
 
   if best.score() == 0 { fail Unalignable.out_of_reach }
@@ -48,10 +48,17 @@ pub fn align(cues: [Timing], speech: Speech, settings: Settings) -> Alignment {
   Alignment { speed: best.speed, cues: search.cues, stretches, doubts }
 }
 
+// The score at a coarse step is quick to find, and is a good guess at the score for a finer one.
+fn choose_speed(judge: Judge, settings: Settings) -> Trial {
+  rough = judge.best(settings.speeds, max(settings.step, contest.coarse_step))
+  if settings.step >= contest.coarse_step { return rough }
+  judge.best(settings.speeds, settings.step, rough.score())
+}
+
 // A measured speed can always fit the noise a little better than the true one. So, like a break, it
 // has to gain more than the penalty.
-fn find_speed(judge: Judge, settings: Settings) -> Trial {
-  proposal = drift.measure(judge, settings.step)
+fn find_speed(edit judge: Judge, settings: Settings) -> Trial {
+  proposal = drift.measure(edit judge, settings.step)
   measured = judge.best([proposal.speed], settings.step, proposal.score())
   floor = max(measured.score() - settings.penalty, 0)
   judge.best_reaching(speed.frame_rate_speeds, settings.step, floor) else measured

@@ -1,9 +1,10 @@
 // Finds which of some speeds has the best plan, without searching those that can't win.
 import parallel
 import ./ceiling { Ceiling, Supply, Target }
-import ./estimate { Detail, Estimate, Plans }
+import ./estimate { Detail, Estimate }
+import ./outline { Plans }
 import ./overlap { Offsets, Step }
-import ./samples { Grid, Samples }
+import ./samples { Direction, Grid, Samples }
 import ./search { Scores, Search }
 import ./speech { Speech }
 import ./speed { Speed }
@@ -16,20 +17,44 @@ pub data Trial { speed: Speed, ceiling: Ceiling, final_scores: Scores }
 
 pub fn Trial.score(self) -> Int { @final_scores.best() }
 
-const coarse_grid = Grid { lane: 4000, tick: 25 }
-const coarse_detail = Detail { cell: 250, block: 4 }
+// A step this long is served by one coarse estimate. A shorter one takes a coarse, a medium and a
+// fine one in turn. Each goes the other way, and looks only where the last one left any hope.
+pub const coarse_step = 250
 
-// It has no samples if an estimate might not fit an i32.
-pub type Judge { film: Film, supply: Supply, coarse: Samples? }
+table Level | grid: Grid                    | direction: Direction | block: Int {
+  coarse    | Grid { lane: 4000, tick: 25 } | :backward            | 4
+  medium    | Grid { lane: 1024, tick: 32 } | :forward             | 4
+  fine      | Grid { lane: 800, tick: 10 }  | :backward            | 2
+}
 
-pub fn Judge.new(film: Film) -> Judge {
-  coarse = if estimate.can_hold(film.cues) {
-    Samples(film.speech, coarse_grid, :backward)
-  } else {
-    none
-  }
+table Level.cell(self, step: Step) -> Step {
+  :coarse | _          => coarse_step
+  :medium | _          => 64
+  :fine   | 100..=1000 => 100
+  :fine   | 50..=99    => 50
+  :fine   | _          => 20
+}
 
-  Judge { film, supply: Supply(film.speech), coarse }
+// A medium estimate's ceiling, which serves every speed in a range and every floor from this one
+// up.
+data Survey { slowest: Speed, fastest: Speed, floor: Int, ceiling: Ceiling }
+
+// It has samples for each level that it needs, or none if an estimate might not fit an i32.
+pub type Judge { film: Film, supply: Supply, samples: List<Samples>, survey: Survey? = none }
+
+// It will be asked about no step that's shorter than this one.
+pub fn Judge.new(film: Film, step: Step) -> Judge {
+  needed = if not estimate.can_hold(film.cues) { 0 } else if step >= coarse_step { 1 } else { 3 }
+  samples =
+    parallel.map(Level.all[..needed], level => Samples(film.speech, level.grid, level.direction))
+  Judge { film, supply: Supply(film.speech), samples }
+}
+
+// Does at once, for a narrow range of speeds, the work that each would otherwise repeat.
+pub fn Judge.survey_range(edit self, slowest: Speed, fastest: Speed, floor: Int) {
+  if @samples.size < Level.all.size { return }
+  found = @medium_estimate(@film.plans(slowest, fastest, 1), floor) else return
+  @survey = Survey { slowest, fastest, floor, ceiling: found.ceiling }
 }
 
 // The best of the speeds, where a tie goes to the earlier one. It's found soonest if the guess at
@@ -49,7 +74,8 @@ pub fn Judge.best_reaching(self, speeds: [Speed], step: Step, floor: Int) -> Tri
   top = try estimates.filter_map(found => found?.best).max()
 
   // A higher floor makes a search quicker, so start near the top and come down.
-  var shortfall = if @coarse is none { top } else { @film.cues.size * coarse_grid.tick }
+  level = if step >= coarse_step { Level.coarse } else { :fine }
+  var shortfall = if @samples.is_empty() { top } else { @film.cues.size * level.grid.tick }
   loop {
     hope = max(top - shortfall, floor)
     var finals = parallel.filled_by(speeds.size, index => {
@@ -70,20 +96,45 @@ pub fn Judge.best_reaching(self, speeds: [Speed], step: Step, floor: Int) -> Tri
   }
 }
 
+// The estimate that goes before a search, or none if no plan reaches the floor.
 fn Judge.estimate(self, speed: Speed, step: Step, floor: Int) -> Estimate? {
-  some(coarse) = @coarse
-    else return Estimate { best: i32.max_value(), ceiling: Ceiling.unlimited(@film.cues.size) }
-
-  plans = Plans {
-    cues: @film.cues,
-    speed,
-    step,
-    max_offset: @film.max_offset,
-    break_cost: @film.penalty + 1,
+  if @samples.is_empty() {
+    return Estimate { best: i32.max_value(), ceiling: Ceiling.unlimited(@film.cues.size) }
   }
 
-  ceiling = estimate.plain_ceiling(plans, @supply, coarse_detail.block)
-  estimate.estimate(plans, coarse, coarse_detail, Target { floor, ceiling })
+  plans = @film.plans(speed, speed, step)
+  if step >= coarse_step { return @coarse_estimate(plans, floor) }
+  if @survey is some(survey) and survey.covers(speed, floor) {
+    return @estimate_at(:fine, plans, Target { floor, ceiling: survey.ceiling })
+  }
+
+  medium = try @medium_estimate(plans, floor)
+  @estimate_at(:fine, plans, Target { floor, ceiling: medium.ceiling })
+}
+
+fn Survey.covers(self, speed: Speed, floor: Int) -> Bool {
+  @slowest.is_at_most(speed) and speed.is_at_most(@fastest) and floor >= @floor
+}
+
+fn Judge.coarse_estimate(self, plans: Plans, floor: Int) -> Estimate? {
+  ceiling = estimate.plain_ceiling(plans, @supply, Level.coarse.block)
+  @estimate_at(:coarse, plans, Target { floor, ceiling })
+}
+
+fn Judge.medium_estimate(self, plans: Plans, floor: Int) -> Estimate? {
+  coarse = try @coarse_estimate(plans, floor)
+  @estimate_at(:medium, plans, Target { floor, ceiling: coarse.ceiling })
+}
+
+fn Judge.estimate_at(self, level: Level, plans: Plans, target: Target) -> Estimate? {
+  // An estimate's slack grows with the cues, so a longer film loses little by longer blocks.
+  block = level.block * plans.cues.size.ceil_div(2500)
+  detail = Detail { cell: level.cell(plans.step), block }
+  estimate.estimate(plans, @samples[Int(level)], detail, target)
+}
+
+fn Film.plans(self, slowest: Speed, fastest: Speed, step: Step) -> Plans {
+  Plans { cues: @cues, slowest, fastest, step, max_offset: @max_offset, break_cost: @penalty + 1 }
 }
 
 pub fn Film.search_at(self, speed: Speed, step: Step) -> Search {

@@ -17,12 +17,20 @@ table Sweep | spacing: Int | each_way: Size | step: Step {
   fine      | 20           | 3              | 20
 }
 
+// A later sweep seldom scores this much less than the first. If it does, it's only slower.
+const survey_margin = 10_000
+
 // Returns the last sweep's winner. No sweep's offsets are closer than the step.
-pub fn measure(judge: Judge, step: Step) -> Trial {
+pub fn measure(edit judge: Judge, step: Step) -> Trial {
   var best = first_sweep(judge, max(Sweep.wide.step, step))
-  for sweep in Sweep.all[1..] {
+  later = Sweep.all[1..]
+  reach = later.sum(sweep => sweep.each_way * sweep.spacing)
+  center = best.speed.millionths()
+  floor = max(best.score() - survey_margin, 0)
+  judge.survey_range(of_millionths(center - reach), of_millionths(center + reach), floor)
+  for sweep in later {
     best =
-      judge.best(sweep.speeds_around(millionths(best.speed)), max(sweep.step, step), best.score())
+      judge.best(sweep.speeds_around(best.speed.millionths()), max(sweep.step, step), best.score())
   }
 
   best
@@ -53,9 +61,7 @@ fn first_sweep(judge: Judge, step: Step) -> Trial {
   best
 }
 
-fn distance(a: Speed, b: Speed) -> Int { (millionths(a) - millionths(b)).abs() }
-
-fn millionths(speed: Speed) -> Int { speed.numerator * million / speed.denominator }
+fn distance(a: Speed, b: Speed) -> Int { (a.millionths() - b.millionths()).abs() }
 
 // In the order that settles a tie: the nearest to the center first, and then the slower.
 fn Sweep.speeds_around(self, center: Int) -> List<Speed> {

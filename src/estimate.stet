@@ -6,20 +6,14 @@
 // - A plan may leave out cues at its start and its end.
 import ./ceiling { Ceiling, Demand, Outlook, Supply, Target }
 import ./endings { Endings }
+import ./outline { Outline, Plans, max_scored }
 import ./overlap { Step }
-import ./samples { Direction, Place, Samples, lanes }
-import ./speed { Speed }
-import ./timeline { Time, Timing }
+import ./samples { Place, Samples, lanes }
+import ./timeline { Timing }
 import ./window
 
-// The plans to consider. The cues are in order of time.
-pub data Plans { cues: [Timing], speed: Speed, step: Step, max_offset: Time, break_cost: Size }
-
-// A cue is scored for at most this long, before it's scaled. The rest is taken to be all speech.
-const max_scored = 10_000
-
-// A cue is widened by at most a cell and two ticks.
-const max_widening = 3000
+// A cue is widened by at most a cell, two ticks, a slip, and the drift over its own length.
+const max_widening = 5000
 const max_widened = 2 * max_scored + max_widening
 
 const max_cells_per_lane = 80
@@ -45,7 +39,10 @@ pub fn estimate(plans: Plans, samples: Samples, detail: Detail, target: Target) 
   for from in 0..plans.cues.size by detail.block {
     to = min(from + detail.block, plans.cues.size)
     cues.clear()
-    for index in from..to { cues.push(outline(plans, index, samples.direction)) }
+    for index in from..to {
+      cues.push(plans.outline(index, samples.direction, detail.cell))
+    }
+
     deadline = target.ceiling.outlook(to - 1).deadline()
     if not pass.choose_lanes(cues, target.ceiling.outlook(from), deadline, target.floor) {
       return none
@@ -61,13 +58,13 @@ pub fn estimate(plans: Plans, samples: Samples, detail: Detail, target: Target) 
 
 // The ceiling for a first estimate, which has to go backward.
 pub fn plain_ceiling(plans: Plans, supply: Supply, block: Int) -> Ceiling {
-  speed = plans.speed
+  speed = plans.fastest
   var demands = List<Demand>(), length = 0, shared = 0
   for from in 0..plans.cues.size by block {
     to = min(from + block, plans.cues.size)
     for index in from..to {
       length += plans.cues[index].end - plans.cues[index].start
-      shared += plans.cues[index].end - leaving_time(plans.cues, index)
+      shared += plans.cues[index].end - plans.leaving_time(index)
     }
 
     // Rounding can add up to two milliseconds to each cue.
@@ -85,7 +82,7 @@ type Pass {
   samples: read Samples,
   cell: Step,
   widening: Int,
-  max_offset: Int,
+  reach: Int,  // the largest offset in each direction, with its slips
   break_cost: i32,
 
   // A cue that arrives outside these times meets no speech.
@@ -95,23 +92,31 @@ type Pass {
   band: Band = Band {},
   endings: Endings,
   unscored: Int = 0,
+  slips: Int,
   earliest: Int,  // a plan that reaches the target has no later cue arrive before this
 }
 
 fn Pass.new(plans: Plans, samples: Samples, cell: Step) -> Pass {
   lane = samples.grid.lane
-  earliest = outline(plans, 0, samples.direction).arrives - plans.max_offset
+  first = plans.outline(0, samples.direction, cell)
+  last = plans.outline(plans.cues.size - 1, samples.direction, cell)
+  reach = plans.max_offset + max(first.slips.abs(), last.slips.abs()) * cell
+  earliest = first.first_arrival - reach
+
+  // At one speed, the offsets are multiples of the step, so a cell may have only its first in use.
+  grain = if plans.slowest == plans.fastest { cell.gcd(plans.step) } else { 0 }
   Pass {
     samples,
     cell,
-    widening: cell - cell.gcd(plans.step),
-    max_offset: plans.max_offset,
+    widening: cell - grain,
+    reach,
 
     // A cheaper break only makes the estimate higher.
     break_cost: i32(min(plans.break_cost, u16.max_value() - max_widened)),
     first_speech: samples.speech_start - max_widened,
     last_speech: samples.speech_end + max_widened,
-    endings: Endings(lane, earliest.floor_div(lane) - lanes),
+    endings: Endings(lane, (earliest - max_widening).floor_div(lane) - lanes),
+    slips: first.slips,
     earliest,
   }
 }
@@ -125,24 +130,25 @@ fn Pass.choose_lanes(
   deadline: Int,
   floor: Int,
 ) -> Bool {
-  (first, last) = (cues[0].arrives, cues[cues.size - 1].arrives)
+  var first = cues[0].first_arrival, last = cues[0].last_arrival
+  for cue in cues[1..] {
+    (first, last) = (min(first, cue.first_arrival), max(last, cue.last_arrival))
+  }
+
   needed = floor - @unscored
-  from = max(@earliest, first - @max_offset)
+  from = max(@earliest, first - @reach)
   @earliest = outlook.first_chance(edit @endings, from, needed, 0) else return false
 
   // The block's earlier cues may add to a plan's score before it breaks to a later time.
   early_gain = cues[..cues.size - 1].sum(cue => cue.end - cue.start + cue.unscored)
-  until = min(min(deadline, @last_speech), last + @max_offset)
+  until = min(min(deadline, @last_speech), last + @reach)
   start = max(@earliest, @first_speech)
   end = outlook.last_chance(edit @endings, until, needed - early_gain, 0) else (start - 1)
 
+  slipped = (cues[cues.size - 1].slips - @slips) * @cell
   tile = lanes * @samples.grid.lane
-  first_tile = max(start - last, -@max_offset).floor_div(tile)
-  end_tile = if end < start {
-    first_tile
-  } else {
-    min(end - first, @max_offset).floor_div(tile) + 1
-  }
+  first_tile = max(start - last - slipped, -@reach).floor_div(tile)
+  end_tile = if end < start { first_tile } else { min(end - first, @reach).floor_div(tile) + 1 }
 
   @band.cover(first_tile * lanes, max(end_tile, first_tile) * lanes, @samples.grid.lane / @cell)
   true
@@ -150,44 +156,17 @@ fn Pass.choose_lanes(
 
 fn Pass.add_cue(edit self, cue: Outline) {
   @unscored += cue.unscored
+  slips = cue.slips - replace(edit @slips, cue.slips)
   if @band.bases.is_empty() { return }
   lane = @samples.grid.lane
+  for _ in 0..slips { @band.slip(lane / @cell) }
   start = @samples.place_before(cue.start)
   end = @samples.place_after(cue.end + @widening)
-  @endings.with_run(cue.arrives.ceil_div(lane) + @band.first_lane, @band.bases.size, ended => {
+  @endings.with_run(cue.last_arrival.ceil_div(lane) + @band.first_lane, @band.bases.size, ended => {
     @band.add_cue(@samples, @cell, start, end, ended, @break_cost)
   })
 
   @endings.record(cue.leaves.floor_div(lane) + @band.first_lane, @band.peaks)
-}
-
-// A cue is scored from `start` to `end`. It has the timeline to itself from when it `arrives` until
-// it `leaves`, which is no later than the next cue arrives.
-data Outline { start: Int, end: Int, arrives: Int, leaves: Int, unscored: Int }
-
-// The index counts cues in the order that the pass meets them.
-fn outline(plans: Plans, index: Int, direction: Direction) -> Outline {
-  at = if direction is :forward { index } else { plans.cues.size - 1 - index }
-  cue = plans.cues[at]
-  scored = Timing { start: cue.start, end: min(cue.end, cue.start + max_scored) }
-  span = plans.speed.scale_cue(scored)
-  unscored = if scored == cue { 0 } else { plans.speed.scale(cue.end) - span.end + 1 }
-  leaves = plans.speed.scale(leaving_time(plans.cues, at))
-  match direction {
-    :forward => Outline { start: span.start, end: span.end, arrives: span.start, leaves, unscored }
-    :backward => Outline {
-      start: -span.end,
-      end: -span.start,
-      arrives: -leaves,
-      leaves: -span.start,
-      unscored,
-    }
-  }
-}
-
-fn leaving_time(cues: [Timing], index: Int) -> Time {
-  end = min(cues[index].end, cues[index].start + max_scored)
-  if cues.get(index + 1) is some(next) { min(end, next.start) } else { end }
 }
 
 // The best score for each cell, of a plan that puts the latest cue there.
@@ -210,6 +189,33 @@ fn Band.cover(edit self, from: Int, to: Int, rows: Int) {
   window.move(edit @peaks, @first_lane, from, to, 0)
   window.move(edit @leads, @first_lane * rows, from * rows, to * rows, 0)
   @first_lane = from
+
+  // A break that reaches one lane reaches the later ones too. Slips rely on the bases never
+  // falling.
+  for lane in 1..@bases.size { @bases[lane] = max(@bases[lane], @bases[lane - 1]) }
+}
+
+// Gives each cell the score of the one before it, if that's better.
+simd fn Band.slip(edit self, rows: Int) {
+  // The score of the last cell before each of a tile's lanes, and before the next tile's first.
+  var crossing = [i32(0); lanes + 1]
+  for first in 0..@bases.size by lanes {
+    bases = @bases[first..first + lanes]
+    edit leads = @leads[first * rows..(first + lanes) * rows]
+    crossing[0] = crossing[lanes]
+    last_row = leads[(rows - 1) * lanes..rows * lanes]
+    for k in 0..lanes { crossing[k + 1] = bases[k] +% i32(last_row[k]) }
+
+    var before = [u16(0); lanes]
+    for k in 0..lanes { before[k] = u16.wrap(max(crossing[k] -% bases[k], 0)) }
+    for row in 0..rows {
+      edit lead = leads[row * lanes..(row + 1) * lanes]
+      var own = [u16(0); lanes]
+      for k in 0..lanes { own[k] = lead[k] }
+      for k in 0..lanes { lead[k] = max(own[k], before[k]) }
+      before = copy own
+    }
+  }
 }
 
 simd fn Band.add_cue(

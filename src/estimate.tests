@@ -2,8 +2,9 @@ import ./alignment { Settings }
 import ./contest { Film }
 import ./exhaustive { Clip }
 import ./plan
+import ./speed { Speed }
 import ./plain { SmallProblem }
-import ./samples { Grid }
+import ./samples { Direction, Grid }
 import ./speech { Speech }
 import ./timeline { Span }
 
@@ -36,7 +37,8 @@ test "no plan beats the estimate, and its ceiling keeps the best one" (
   best = exhaustive.table_at(truth, clip.cues, clip.speech, settings).score()
   plans = Plans {
     cues: clip.cues,
-    speed: truth,
+    slowest: truth,
+    fastest: truth,
     step: small.step,
     max_offset,
     break_cost: small.penalty + 1,
@@ -55,6 +57,47 @@ test "no plan beats the estimate, and its ceiling keeps the best one" (
   }
 }
 
+test "a ceiling for a range of speeds keeps the best plan at each" (
+  seed: u32,
+  small: SmallProblem,
+) {
+  speeds = [980, 991, 1003, 1020].map(top => speed.ratio(top, 1000) else panic("it's near 1"))
+  truth = speeds[seed % 4]
+  clip = exhaustive.drawn_clip(seed, 24, 12, 1, truth)
+  max_offset = 10 * small.steps_each_way
+  settings = Settings { speeds: [], max_offset, step: small.step, penalty: small.penalty }
+  best = exhaustive.table_at(truth, clip.cues, clip.speech, settings).score()
+  plans = Plans {
+    cues: clip.cues,
+    slowest: speeds[0],
+    fastest: speeds[3],
+    step: 1,
+    max_offset,
+    break_cost: small.penalty + 1,
+  }
+
+  for (lane, cell, block) in [(1, 1, 1), (6, 2, 3)] {
+    var ceiling = plain_ceiling(plans, Supply(clip.speech), 2)
+    for direction in [Direction.backward, :forward, :backward] {
+      samples = Samples(clip.speech, Grid { lane, tick: 1 }, direction)
+      found = estimate(plans, samples, Detail { cell, block }, Target { floor: best, ceiling })
+        else panic("the best plan was lost")
+      ceiling = found.ceiling
+    }
+
+    expect_same_plan(clip, truth, settings, ceiling)
+  }
+}
+
+test "slips follow a long stretch across lanes and tiles, with no break" {
+  (slowest, fastest) = (speed.unchanged, Speed { numerator: 21, denominator: 20 })
+  cues = List.filled_by(30, i => Timing { start: 200 * i, end: 200 * i + 40 })
+  speech = Speech(cues.map(cue => fastest.scale_cue(cue).shifted(9)))
+  plans = Plans { cues, slowest, fastest, step: 1, max_offset: 9, break_cost: 5000 }
+  samples = Samples(speech, Grid { lane: each(1, 3), tick: 1 }, each(Direction.all))
+  expect best_possible(plans, samples, 1) == 30 * 42
+}
+
 fn best_possible(plans: Plans, samples: Samples, cell: Step) -> Int {
   target = Target { floor: 0, ceiling: Ceiling.unlimited(plans.cues.size) }
   estimate(plans, samples, Detail { cell, block: 1 }, target)?.best
@@ -64,7 +107,15 @@ fn best_possible(plans: Plans, samples: Samples, cell: Step) -> Int {
 test "with one millisecond to a lane, a plan that fits has its exact score" {
   cues = [Timing { start: 5, end: 15 }, Timing { start: 100, end: 130 }]
   speech = Speech(plain.spans([(10, 20), (170, 200)]))
-  plans = Plans { cues, speed: speed.unchanged, step: 1, max_offset: 100, break_cost: 4 }
+  plans = Plans {
+    cues,
+    slowest: speed.unchanged,
+    fastest: speed.unchanged,
+    step: 1,
+    max_offset: 100,
+    break_cost: 4,
+  }
+
   samples = Samples(speech, Grid { lane: 1, tick: 1 }, each(Direction.all))
   expect best_possible(plans, samples, 1) == 10 + 30 - 4
 }
@@ -72,7 +123,15 @@ test "with one millisecond to a lane, a plan that fits has its exact score" {
 test "a lead fits 16 bits, with long cues that overlap and a break that's never worth it" {
   cues = List.filled_by(12, i => Timing { start: 100 * i, end: 100 * i + 50_000 })
   double = Speed { numerator: 2, denominator: 1 }
-  plans = Plans { cues, speed: double, step: 7, max_offset: 0, break_cost: 3_600_000 }
+  plans = Plans {
+    cues,
+    slowest: double,
+    fastest: double,
+    step: 7,
+    max_offset: 0,
+    break_cost: 3_600_000,
+  }
+
   speech = Speech([Span { start: 0, end: 300_000 }])
   samples = Samples(speech, Grid { lane: 4000, tick: 1000 }, each(Direction.all))
   expect best_possible(plans, samples, 1000) >= 12 * 100_000

@@ -30,6 +30,13 @@ pub fn ratio(top: Int, bottom: Int) -> Speed? {
   Speed { numerator, denominator }
 }
 
+// Rounds down.
+pub fn Speed.millionths(self) -> Int { @numerator * 1_000_000 / @denominator }
+
+pub fn Speed.is_at_most(self, other: Speed) -> Bool {
+  @numerator * other.denominator <= other.numerator * @denominator
+}
+
 // Rounds to the nearest millisecond, and a half upward.
 pub fn Speed.scale(self, time: Time) -> Position {
   claim 2 * (result * @denominator - time * @numerator).abs() <= @denominator
