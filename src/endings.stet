@@ -106,7 +106,7 @@ simd fn raise(edit scores: [i32], totals: [i32]) -> i32 {
 
 // Raises each score to the best of `passed` and the scores before it. Within a vector, that takes
 // three shuffles, which spread it through pairs, fours and then all eight.
-simd fn keep_running_max(edit scores: [i32], passed: i32) {
+pub simd fn keep_running_max(edit scores: [i32], passed: i32) {
   var earlier = [passed; lanes], at: Size = 0
   while at + lanes <= scores.size {
     var row = [i32(0); lanes], spread = [i32(0); lanes]

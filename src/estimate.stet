@@ -4,19 +4,17 @@
 // - Offsets are grouped in cells, and a cue is widened to cover all that it could from its cell.
 // - Cells are grouped in lanes, and breaks only have to keep the cues in order to within a lane.
 // - A plan may leave out cues at its start and its end.
+import ./band { Band }
 import ./ceiling { Ceiling, Demand, Outlook, Supply, Target }
 import ./endings { Endings }
 import ./outline { Outline, Plans, max_scored }
 import ./overlap { Step }
-import ./samples { Place, Samples, lanes }
+import ./samples { Samples, lanes }
 import ./timeline { Timing }
-import ./window
 
 // A cue is widened by at most a cell, two ticks, a slip, and the drift over its own length.
 const max_widening = 5000
 const max_widened = 2 * max_scored + max_widening
-
-const max_cells_per_lane = 80
 
 // Whether an estimate is sure to fit an i32, even with every cue widened at double speed.
 pub fn can_hold(cues: [Timing]) -> Bool {
@@ -29,11 +27,8 @@ pub data Estimate { best: Int, ceiling: Ceiling }
 // A cell is in milliseconds. The offsets to keep are chosen once for each block of cues.
 pub data Detail { cell: Step, block: Int where it >= 1 }
 
-// Returns none if no plan reaches the target. A cell has to be whole ticks, and to divide a lane.
+// Returns none if no plan reaches the target.
 pub fn estimate(plans: Plans, samples: Samples, detail: Detail, target: Target) -> Estimate? {
-  require detail.cell % samples.grid.tick == 0, samples.grid.lane % detail.cell == 0
-  require samples.grid.lane / detail.cell <= max_cells_per_lane
-
   var pass = Pass(plans, samples, detail.cell), cues = List<Outline>()
   var ceiling = Ceiling(plans.cues.size, detail.block)
   for from in 0..plans.cues.size by detail.block {
@@ -89,7 +84,7 @@ type Pass {
   first_speech: Int,
   last_speech: Int,
 
-  band: Band = Band {},
+  band: Band,
   endings: Endings,
   unscored: Int = 0,
   slips: Int,
@@ -115,6 +110,7 @@ fn Pass.new(plans: Plans, samples: Samples, cell: Step) -> Pass {
     break_cost: i32(min(plans.break_cost, u16.max_value() - max_widened)),
     first_speech: samples.speech_start - max_widened,
     last_speech: samples.speech_end + max_widened,
+    band: Band(samples, cell),
     endings: Endings(lane, (earliest - max_widening).floor_div(lane) - lanes),
     slips: first.slips,
     earliest,
@@ -150,129 +146,21 @@ fn Pass.choose_lanes(
   first_tile = max(start - last - slipped, -@reach).floor_div(tile)
   end_tile = if end < start { first_tile } else { min(end - first, @reach).floor_div(tile) + 1 }
 
-  @band.cover(first_tile * lanes, max(end_tile, first_tile) * lanes, @samples.grid.lane / @cell)
+  @band.cover(first_tile, max(end_tile, first_tile))
   true
 }
 
 fn Pass.add_cue(edit self, cue: Outline) {
   @unscored += cue.unscored
   slips = cue.slips - replace(edit @slips, cue.slips)
-  if @band.bases.is_empty() { return }
+  if @band.peaks.is_empty() { return }
   lane = @samples.grid.lane
-  for _ in 0..slips { @band.slip(lane / @cell) }
+  for _ in 0..slips { @band.slip() }
   start = @samples.place_before(cue.start)
   end = @samples.place_after(cue.end + @widening)
-  @endings.with_run(cue.last_arrival.ceil_div(lane) + @band.first_lane, @band.bases.size, ended => {
-    @band.add_cue(@samples, @cell, start, end, ended, @break_cost)
+  @endings.with_run(cue.last_arrival.ceil_div(lane) + @band.first_lane, @band.peaks.size, ended => {
+    @band.add_cue(start, end, ended, @break_cost)
   })
 
   @endings.record(cue.leaves.floor_div(lane) + @band.first_lane, @band.peaks)
-}
-
-// The best score for each cell, of a plan that puts the latest cue there.
-//
-// A tile is a vector's worth of lanes, and has a row of `leads` for each cell of a lane. So no
-// vector needs a shuffle. A cell's score is its lane's base plus its lead. The base is what a break
-// can reach, and a lane's own peak is open to the next cue's break, so a lead is never more than a
-// break's cost and one cue. That's why it fits 16 bits, and the operators below never wrap.
-type Band {
-  first_lane: Int = 0,
-  bases: List<i32> = [],
-  peaks: List<i32> = [],
-  leads: List<u16> = [],
-}
-
-// Keeps the tiles that are in these lanes, and starts the others from zero.
-fn Band.cover(edit self, from: Int, to: Int, rows: Int) {
-  if from == @first_lane and to - from == @bases.size { return }
-  window.move(edit @bases, @first_lane, from, to, 0)
-  window.move(edit @peaks, @first_lane, from, to, 0)
-  window.move(edit @leads, @first_lane * rows, from * rows, to * rows, 0)
-  @first_lane = from
-
-  // A break that reaches one lane reaches the later ones too. Slips rely on the bases never
-  // falling.
-  for lane in 1..@bases.size { @bases[lane] = max(@bases[lane], @bases[lane - 1]) }
-}
-
-// Gives each cell the score of the one before it, if that's better.
-simd fn Band.slip(edit self, rows: Int) {
-  // The score of the last cell before each of a tile's lanes, and before the next tile's first.
-  var crossing = [i32(0); lanes + 1]
-  for first in 0..@bases.size by lanes {
-    bases = @bases[first..first + lanes]
-    edit leads = @leads[first * rows..(first + lanes) * rows]
-    crossing[0] = crossing[lanes]
-    last_row = leads[(rows - 1) * lanes..rows * lanes]
-    for k in 0..lanes { crossing[k + 1] = bases[k] +% i32(last_row[k]) }
-
-    var before = [u16(0); lanes]
-    for k in 0..lanes { before[k] = u16.wrap(max(crossing[k] -% bases[k], 0)) }
-    for row in 0..rows {
-      edit lead = leads[row * lanes..(row + 1) * lanes]
-      var own = [u16(0); lanes]
-      for k in 0..lanes { own[k] = lead[k] }
-      for k in 0..lanes { lead[k] = max(own[k], before[k]) }
-      before = copy own
-    }
-  }
-}
-
-simd fn Band.add_cue(
-  edit self,
-  samples: Samples,
-  cell: Step,
-  start: Place,
-  end: Place,
-  ended: [i32],
-  break_cost: i32,
-) {
-  rows = samples.grid.lane / cell
-  start_rows = row_starts(samples, start, cell)
-  end_rows = row_starts(samples, end, cell)
-  for first in 0..@bases.size by lanes {
-    edit bases = @bases[first..first + lanes]
-    edit peaks = @peaks[first..first + lanes]
-    edit leads = @leads[first * rows..(first + lanes) * rows]
-    entries = ended[first..first + lanes]
-    var base = [i32(0); lanes], rise = [u16(0); lanes], peak = [u16(0); lanes]
-    for k in 0..lanes { base[k] = max(bases[k], entries[k] -% break_cost) }
-    for k in 0..lanes {
-      rise[k] = u16.wrap(min(base[k] -% bases[k], i32(u16.max_value())))
-    }
-
-    for k in 0..lanes { bases[k] = base[k] }
-
-    at_start = samples.spoken[samples.nearest_column(start.column + @first_lane + first)..]
-    at_end = samples.spoken[samples.nearest_column(end.column + @first_lane + first)..]
-    for row in 0..rows {
-      edit lead = leads[row * lanes..(row + 1) * lanes]
-      before = at_start[start_rows[row]..start_rows[row] + lanes]
-      after = at_end[end_rows[row]..end_rows[row] + lanes]
-      var sum = [u16(0); lanes]
-      for k in 0..lanes {
-        sum[k] = lead[k].saturating_sub(rise[k]) +% (after[k] -% before[k])
-      }
-
-      for k in 0..lanes { lead[k] = sum[k] }
-      for k in 0..lanes { peak[k] = max(peak[k], sum[k]) }
-    }
-
-    for k in 0..lanes { peaks[k] = base[k] +% i32(peak[k]) }
-  }
-}
-
-// For each cell of a lane, how far its samples are from the top of the place's column. A cell
-// that's past the column's last row is near the top of the next one.
-inline fn row_starts(samples: Samples, place: Place, cell: Step) -> [u32; max_cells_per_lane] {
-  size = u32(samples.spoken.size)
-  stride = u32(cell / samples.grid.tick * samples.columns)
-  first = u32(place.row * samples.columns)
-  var starts = [u32(0); max_cells_per_lane]
-  for row in 0..max_cells_per_lane {
-    at = first +% u32(row) *% stride
-    starts[row] = if at < size { at } else { at -% size +% 1 }
-  }
-
-  starts
 }

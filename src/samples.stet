@@ -1,5 +1,5 @@
 // The speech before each tick of the timeline, laid out for the estimates to read as vectors.
-import ./overlap { Counts, Tally }
+import ./overlap { Counts, Step, Tally }
 import ./speech { Speech }
 
 // A vector holds this many samples, which are each a lane's length apart.
@@ -20,8 +20,8 @@ pub type Samples {
   pub readonly direction: Direction,
   pub readonly speech_start: Int,
   pub readonly speech_end: Int,
-  pub readonly columns: Size,
-  pub readonly spoken: List<u16>,
+  columns: Size,
+  spoken: List<u16>,
   origin: Int,
 }
 
@@ -87,5 +87,29 @@ pub fn Samples.place_before(self, time: Int) -> Place {
 
 pub fn Samples.place_after(self, time: Int) -> Place { @place_before(time + @grid.tick - 1) }
 
-// The column to read a vector from, in place of this one. The next column can be read too.
-pub fn Samples.nearest_column(self, column: Int) -> Size { column.clamp(0, @columns - margin) }
+// The samples from the top of this column on, or of one in the margin that stands for it.
+pub fn Samples.from_column(self, column: Int) -> [u16] {
+  @spoken[column.clamp(0, @columns - margin)..]
+}
+
+// For each row of a column, where to find it and the samples that are whole cells later, as far as
+// a lane goes. The rows that are a cell apart share one list, which runs on into the next column.
+pub type Routes { cells: Size, starts: List<u32>, distances: List<u32> }
+
+pub fn Samples.routes(self, cell: Step) -> Routes {
+  require cell % @grid.tick == 0, @grid.lane % cell == 0
+
+  (rows, ticks, cells) = (@grid.lane / @grid.tick, cell / @grid.tick, @grid.lane / cell)
+  Routes {
+    cells,
+    starts: List.filled_by(rows, row => u32(row % ticks * 2 * cells + row / ticks)),
+    distances: List.filled_by(2 * rows, at => {
+      row = at % (2 * cells) * ticks + at / (2 * cells)
+      u32(row % rows * @columns + row / rows)
+    }),
+  }
+}
+
+pub fn Routes.from(self, place: Place) -> [u32] {
+  @distances[Int(@starts[place.row])..Int(@starts[place.row]) + @cells]
+}
