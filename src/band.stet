@@ -62,13 +62,23 @@ pub simd fn Band.slip(edit self) {
   }
 }
 
-// Lets each lane take a break from its ending, and then adds the speech between the two places.
-pub simd fn Band.add_cue(edit self, start: Place, end: Place, ended: [i32], break_cost: i32) {
-  (start_route, end_route) = (@routes.from(start), @routes.from(end))
+// The speech between two places.
+pub data Cover { start: Place, end: Place }
+
+// Lets each lane take a break from its ending, and then adds what a cue covers. That's no more than
+// the outer cover, or than the inner one plus its allowance.
+pub simd fn Band.add_cue(
+  edit self,
+  outer: Cover,
+  inner: (Cover, u16)?,
+  ended: [i32],
+  break_cost: i32,
+) {
   for tile in 0..@bases.size / lanes {
     first = tile * lanes
     edit bases = @bases[first..first + lanes]
     edit peaks = @peaks[first..first + lanes]
+    edit leads = @leads[tile * @rows..(tile + 1) * @rows]
     entries = ended[first..first + lanes]
     var base = [i32(0); lanes], rise = [u16(0); lanes], peak = [u16(0); lanes]
     for k in 0..lanes { base[k] = max(bases[k], entries[k] -% break_cost) }
@@ -78,20 +88,46 @@ pub simd fn Band.add_cue(edit self, start: Place, end: Place, ended: [i32], brea
 
     for k in 0..lanes { bases[k] = base[k] }
 
-    at_start = @samples.from_column(start.column + @first_lane + first)
-    at_end = @samples.from_column(end.column + @first_lane + first)
-    for row, edit lead in @leads[tile * @rows..(tile + 1) * @rows] {
-      before = at_start[Int(start_route[row])..Int(start_route[row]) + lanes]
-      after = at_end[Int(end_route[row])..Int(end_route[row]) + lanes]
-      var sum = [u16(0); lanes]
-      for k in 0..lanes {
-        sum[k] = lead[k].saturating_sub(rise[k]) +% (after[k] -% before[k])
+    wide = Reader(@samples, @routes, outer, @first_lane + first)
+    if inner is some((cover, allowance)) {
+      narrow = Reader(@samples, @routes, cover, @first_lane + first)
+      for row, edit lead in leads {
+        var gain = wide.row(row)
+        other = narrow.row(row)
+        for k in 0..lanes { gain[k] = min(gain[k], other[k] +% allowance) }
+        advance(edit lead, rise, gain, edit peak)
       }
-
-      for k in 0..lanes { lead[k] = sum[k] }
-      for k in 0..lanes { peak[k] = max(peak[k], sum[k]) }
+    } else {
+      for row, edit lead in leads { advance(edit lead, rise, wide.row(row), edit peak) }
     }
 
     for k in 0..lanes { peaks[k] = base[k] +% i32(peak[k]) }
   }
+}
+
+inline fn advance(edit lead: Row, rise: Row, gain: Row, edit peak: Row) {
+  var sum = [u16(0); lanes]
+  for k in 0..lanes { sum[k] = lead[k].saturating_sub(rise[k]) +% gain[k] }
+  for k in 0..lanes { lead[k] = sum[k] }
+  for k in 0..lanes { peak[k] = max(peak[k], sum[k]) }
+}
+
+// Reads the speech between two places, for each row of one tile.
+type Reader { at_start: [u16], at_end: [u16], start_route: [u32], end_route: [u32] }
+
+inline fn Reader.new(samples: Samples, routes: Routes, cover: Cover, lane: Int) -> Reader {
+  Reader {
+    at_start: samples.from_column(cover.start.column + lane),
+    at_end: samples.from_column(cover.end.column + lane),
+    start_route: routes.from(cover.start),
+    end_route: routes.from(cover.end),
+  }
+}
+
+inline fn Reader.row(self, row: Size) -> Row {
+  before = @at_start[Int(@start_route[row])..Int(@start_route[row]) + lanes]
+  after = @at_end[Int(@end_route[row])..Int(@end_route[row]) + lanes]
+  var spoken = [u16(0); lanes]
+  for k in 0..lanes { spoken[k] = after[k] -% before[k] }
+  spoken
 }

@@ -4,7 +4,7 @@
 // - Offsets are grouped in cells, and a cue is widened to cover all that it could from its cell.
 // - Cells are grouped in lanes, and breaks only have to keep the cues in order to within a lane.
 // - A plan may leave out cues at its start and its end.
-import ./band { Band }
+import ./band { Band, Cover }
 import ./ceiling { Ceiling, Demand, Outlook, Supply, Target }
 import ./endings { Endings }
 import ./outline { Outline, Plans, max_scored }
@@ -156,10 +156,21 @@ fn Pass.add_cue(edit self, cue: Outline) {
   if @band.peaks.is_empty() { return }
   lane = @samples.grid.lane
   for _ in 0..slips { @band.slip() }
-  start = @samples.place_before(cue.start)
-  end = @samples.place_after(cue.end + @widening)
+  outer = Cover {
+    start: @samples.place_before(cue.start),
+    end: @samples.place_after(cue.end + @widening),
+  }
+
+  // The widened cue overstates most where both its ends are in speech. But no cue can cover more
+  // than its length, less the silence in its core.
+  inner = cue.core.map(core => {
+    start = @samples.place_after(core.start + @widening)
+    end = @samples.place_before(core.end)
+    (Cover { start, end }, u16(core.longest - @samples.time_between(start, end)))
+  })
+
   @endings.with_run(cue.last_arrival.ceil_div(lane) + @band.first_lane, @band.peaks.size, ended => {
-    @band.add_cue(start, end, ended, @break_cost)
+    @band.add_cue(outer, inner, ended, @break_cost)
   })
 
   @endings.record(cue.leaves.floor_div(lane) + @band.first_lane, @band.peaks)

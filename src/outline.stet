@@ -31,8 +31,12 @@ pub data Outline {
   last_arrival: Int,
   leaves: Int,
   unscored: Int,
+  core: Core? = none,
   slips: Int = 0,  // counted from time zero
 }
+
+// At every speed, the cue covers the time from `start` to `end`, and is no longer than `longest`.
+pub data Core { start: Int, end: Int, longest: Int }
 
 // The index counts cues in the order that the pass meets them. A slip is up to `slip` milliseconds.
 pub inline fn Plans.outline(self, index: Int, direction: Direction, slip: Step) -> Outline {
@@ -51,6 +55,11 @@ pub inline fn Plans.outline(self, index: Int, direction: Direction, slip: Step) 
     last_arrival: max(slow.last_arrival, fast.last_arrival - slipped) + rounding,
     leaves: min(slow.leaves, fast.leaves - slipped) - rounding,
     unscored: if slow.unscored == 0 { 0 } else { fast.unscored + rounding },
+    core: Core {
+      start: max(slow.start, fast.start - slipped) + rounding,
+      end: min(slow.end, fast.end - slipped) - rounding,
+      longest: fast.end - fast.start + rounding,
+    },
     slips,
   }
 }

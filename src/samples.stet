@@ -85,6 +85,10 @@ pub fn Samples.place_before(self, time: Int) -> Place {
   Place { row: (since - column * @grid.lane) / @grid.tick, column }
 }
 
+pub fn Samples.time_between(self, start: Place, end: Place) -> Int {
+  (end.column - start.column) * @grid.lane + (end.row - start.row) * @grid.tick
+}
+
 pub fn Samples.place_after(self, time: Int) -> Place { @place_before(time + @grid.tick - 1) }
 
 // The samples from the top of this column on, or of one in the margin that stands for it.
