@@ -1,6 +1,9 @@
 // Tries each candidate speed, and keeps the one whose plan scores best.
-import ./contest { Film, Judge, Trial }
-import ./drift
+import parallel
+import ./bounds { Bounds, coarse_step }
+import ./contest { Contest, Trial }
+import ./film { Film }
+import ./drift { Proposal }
 import ./edits { Gap }
 import ./overlap { Step }
 import ./plan { Stretch }
@@ -34,11 +37,11 @@ pub fn align(cues: [Timing], speech: Speech, settings: Settings) -> Alignment {
   if cues.sum(cue => max(cue.end - cue.start, 1)) > max_total_length { fail Unalignable.too_long }
 
   film = Film { cues, speech, max_offset: settings.max_offset, penalty: settings.penalty }
-  var judge = Judge(film, settings.step)
+  bounds = Bounds(film, settings.step)
   best = if settings.speeds.is_empty() {
-    find_speed(edit judge, settings)
+    find_speed(bounds, settings)
   } else {
-    choose_speed(judge, settings)
+    choose_speed(bounds, settings)
   }
 
   if best.score() == 0 { fail Unalignable.out_of_reach }
@@ -49,17 +52,29 @@ pub fn align(cues: [Timing], speech: Speech, settings: Settings) -> Alignment {
 }
 
 // The score at a coarse step is quick to find, and is a good guess at the score for a finer one.
-fn choose_speed(judge: Judge, settings: Settings) -> Trial {
-  rough = judge.best(settings.speeds, max(settings.step, contest.coarse_step))
-  if settings.step >= contest.coarse_step { return rough }
-  judge.best(settings.speeds, settings.step, rough.score())
+fn choose_speed(bounds: Bounds, settings: Settings) -> Trial {
+  listed = Contest { bounds, speeds: settings.speeds, step: settings.step }
+  if settings.step >= coarse_step { return listed.winner(0) }
+  listed.winner(Contest { ..listed, step: coarse_step }.winner(0).score())
 }
 
 // A measured speed can always fit the noise a little better than the true one. So, like a break, it
 // has to gain more than the penalty.
-fn find_speed(edit judge: Judge, settings: Settings) -> Trial {
-  proposal = drift.measure(edit judge, settings.step)
-  measured = judge.best([proposal.speed], settings.step, proposal.score())
-  floor = max(measured.score() - settings.penalty, 0)
-  judge.best_reaching(speed.frame_rate_speeds, settings.step, floor) else measured
+fn find_speed(bounds: Bounds, settings: Settings) -> Trial {
+  Proposal { speed: proposed, score: guess, surveys } = drift.measure(bounds, settings.step)
+  usual = Contest { bounds, speeds: speed.frame_rate_speeds, step: settings.step, surveys }
+
+  // The usual speeds don't wait for the measured one's score, but assume that it's near the guess.
+  assumed = max(guess - contest.likely_loss - settings.penalty, 0)
+  (measured, found) = parallel.both_complete(
+    () => Contest { ..usual, speeds: [proposed] }.winner(guess),
+    () => usual.winner_reaching(assumed, guess),
+  )
+
+  needed = max(measured.score() - settings.penalty, 0)
+  match take found {
+    some(best) => if best.score() >= needed { best } else { measured }
+    none if needed < assumed => usual.winner_reaching(needed, needed) else measured
+    none => measured
+  }
 }

@@ -12,7 +12,7 @@ fn film_of(cues: [Timing], speech: Speech, settings: Settings) -> Film {
 }
 
 fn best_score(cues: [Timing], speech: Speech, settings: Settings) -> Int {
-  Judge(film_of(cues, speech, settings), settings.step).best(settings.speeds, settings.step).score()
+  choose_speed(Bounds(film_of(cues, speech, settings), settings.step), settings).score()
 }
 
 test "finds each change of frame rate, and the offset with it" {

@@ -4,6 +4,7 @@
 // aims at a floor, and leaves out each place from which the floor can't be reached. A ceiling holds
 // only for the plans that reach the floor that it was made with.
 import ./endings { Endings }
+import ./samples { Direction }
 import ./speech { Speech }
 
 // Further from the timeline than any cue can be.
@@ -44,27 +45,29 @@ pub fn Ceiling.unlimited(cue_count: Size) -> Ceiling {
   Ceiling { cue_count, block: cue_count, rows: [row], scores: [0] }
 }
 
-// The speech that's left for a backward pass to meet, at evenly spaced times.
-pub type Supply { first: Int, left: List<i32> }
+// The speech that's left for a pass to meet, at evenly spaced times.
+pub type Supply { pub readonly direction: Direction, first: Int, left: List<i32> }
 
 const supply_spacing = 8000
 
-pub fn Supply.new(speech: Speech) -> Supply {
-  end = speech.spans[speech.spans.size - 1].end
-  var left = List.filled((end - speech.spans[0].start) / supply_spacing + 2, i32(0))
+pub fn Supply.new(speech: Speech, direction: Direction) -> Supply {
+  (start, end) = (speech.spans[0].start, speech.spans[speech.spans.size - 1].end)
+  first: Int = if direction is :forward { start } else { -end }
+  var left = List.filled((end - start) / supply_spacing + 2, i32(0))
   for span in speech.spans {
-    left[(end - span.start - 1) / supply_spacing] += i32(span.length())
+    last: Int = if direction is :forward { span.end - 1 } else { -span.start - 1 }
+    left[(last - first) / supply_spacing] += i32(span.length())
   }
 
   for j in reverse 1..left.size { left[j - 1] += left[j] }
-  Supply { first: -end, left }
+  Supply { direction, first, left }
 }
 
 // How long some cues last, and for how much of that they may cover the same speech as another.
 pub data Demand { length: Int, shared: Int }
 
-// The ceiling for a backward pass that has no estimate before it: the cues can't cover more than
-// their own length, or more speech than there is. Each demand is of all the cues up to a block's
+// The ceiling for a pass that has no estimate before it: the cues can't cover more than
+// their own length, or more speech than there is. Each demand is of one more block, from the far
 // end.
 pub fn Supply.ceiling(self, cue_count: Size, block: Int, demands: [Demand]) -> Ceiling {
   rows = demands.map(demand => Row {

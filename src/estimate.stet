@@ -51,13 +51,14 @@ pub fn estimate(plans: Plans, samples: Samples, detail: Detail, target: Target) 
   if best < target.floor { none } else { Estimate { best, ceiling } }
 }
 
-// The ceiling for a first estimate, which has to go backward.
+// The ceiling for a first estimate, in the supply's direction.
 pub fn plain_ceiling(plans: Plans, supply: Supply, block: Int) -> Ceiling {
   speed = plans.fastest
   var demands = List<Demand>(), length = 0, shared = 0
   for from in 0..plans.cues.size by block {
     to = min(from + block, plans.cues.size)
-    for index in from..to {
+    for back in from..to {
+      index = if supply.direction is :backward { back } else { plans.cues.size - 1 - back }
       length += plans.cues[index].end - plans.cues[index].start
       shared += plans.cues[index].end - plans.leaving_time(index)
     }

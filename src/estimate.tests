@@ -1,5 +1,5 @@
 import ./alignment { Settings }
-import ./contest { Film }
+import ./film { Film }
 import ./exhaustive { Clip }
 import ./plan
 import ./speed { Speed }
@@ -46,7 +46,7 @@ test "no plan beats the estimate, and its ceiling keeps the best one" (
 
   for (lane, tick, cell, block) in [(1, 1, 1, 1), (4, 1, 2, 3), (12, 2, 4, 2)] {
     // Each pass goes the other way, under the last one's ceiling, and with the highest floor.
-    var ceiling = plain_ceiling(plans, Supply(clip.speech), 2)
+    var ceiling = plain_ceiling(plans, Supply(clip.speech, :backward), 2)
     for direction in [Direction.backward, :forward, :backward] {
       samples = Samples(clip.speech, Grid { lane, tick }, direction)
       found = estimate(plans, samples, Detail { cell, block }, Target { floor: best, ceiling })
@@ -77,7 +77,7 @@ test "a ceiling for a range of speeds keeps the best plan at each" (
   }
 
   for (lane, cell, block) in [(1, 1, 1), (6, 2, 3)] {
-    var ceiling = plain_ceiling(plans, Supply(clip.speech), 2)
+    var ceiling = plain_ceiling(plans, Supply(clip.speech, :backward), 2)
     for direction in [Direction.backward, :forward, :backward] {
       samples = Samples(clip.speech, Grid { lane, tick: 1 }, direction)
       found = estimate(plans, samples, Detail { cell, block }, Target { floor: best, ceiling })
