@@ -30,6 +30,9 @@ pub table Unalignable | message: Str {
 // A score has to fit an i32, which is 596 hours, even when the speed doubles every length.
 const max_total_length = 250 * 3_600_000
 
+// With this many checkpoints, most parts of a film have no break to look for.
+const parts = 64
+
 // The cues have to be in order of time. With no speeds in the settings, it finds its own.
 pub fn align(cues: [Timing], speech: Speech, settings: Settings) -> Alignment {
   if cues.is_empty() { fail Unalignable.no_cues }
@@ -46,23 +49,23 @@ pub fn align(cues: [Timing], speech: Speech, settings: Settings) -> Alignment {
 
   if best.score() == 0 { fail Unalignable.out_of_reach }
   search = film.search_at(best.speed, settings.step)
-  var stretches = plan.best_plan(search, best.ceiling, best.final_scores)
+  var stretches = plan.best_plan(search, best.ceiling, best.solution)
   doubts = edits.settle_breaks(search, edit stretches)
   Alignment { speed: best.speed, cues: search.cues, stretches, doubts }
 }
 
 // The score at a coarse step is quick to find, and is a good guess at the score for a finer one.
 fn choose_speed(bounds: Bounds, settings: Settings) -> Trial {
-  listed = Contest { bounds, speeds: settings.speeds, step: settings.step }
+  listed = Contest { bounds, speeds: settings.speeds, step: settings.step, parts }
   if settings.step >= coarse_step { return listed.winner(0) }
-  listed.winner(Contest { ..listed, step: coarse_step }.winner(0).score())
+  listed.winner(Contest { ..listed, step: coarse_step, parts: 1 }.winner(0).score())
 }
 
 // A measured speed can always fit the noise a little better than the true one. So, like a break, it
 // has to gain more than the penalty.
 fn find_speed(bounds: Bounds, settings: Settings) -> Trial {
   Proposal { speed: proposed, score: guess, surveys } = drift.measure(bounds, settings.step)
-  usual = Contest { bounds, speeds: speed.frame_rate_speeds, step: settings.step, surveys }
+  usual = Contest { bounds, speeds: speed.frame_rate_speeds, step: settings.step, surveys, parts }
 
   // The usual speeds don't wait for the measured one's score, but assume that it's near the guess.
   assumed = max(guess - contest.likely_loss - settings.penalty, 0)

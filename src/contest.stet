@@ -3,15 +3,22 @@ import parallel
 import ./bounds { Bounds, Survey }
 import ./ceiling { Ceiling, Target }
 import ./overlap { Step }
-import ./search { Scores }
+import ./search { Solution }
 import ./speed { Speed }
 
-pub data Trial { speed: Speed, ceiling: Ceiling, final_scores: Scores }
+pub data Trial { speed: Speed, ceiling: Ceiling, solution: Solution }
 
-pub fn Trial.score(self) -> Int { @final_scores.best() }
+pub fn Trial.score(self) -> Int { @solution.final_scores.best() }
 
-// The surveys, and the guesses below, only affect how long it takes.
-pub data Contest { bounds: read Bounds, speeds: [Speed], step: Step, surveys: [Survey] = [] }
+// The surveys and the parts, like the guesses below, only affect how long things take. A search is
+// split in parts if its plan may be wanted, and not just its score.
+pub data Contest {
+  bounds: read Bounds,
+  speeds: [Speed],
+  step: Step,
+  surveys: [Survey] = [],
+  parts: Int where it >= 1 = 1,
+}
 
 // A finer step, or a slightly better speed, seldom scores this much less than the last one did.
 pub const likely_loss = 1000
@@ -38,13 +45,14 @@ pub fn Contest.winner_reaching(self, floor: Int, guess: Int) -> Trial? {
       some(found) = estimates[index] else return none
       if found.best < hope { return none }
       @bounds.film.search_at(@speeds[index], @step)
-        .final_scores(Target { floor: hope, ceiling: found.ceiling })
+        .solve(Target { floor: hope, ceiling: found.ceiling }, @parts)
     })
 
-    best = finals.find_max_by(scores => scores?.best() else -1) else panic("there's a speed")
-    if finals.swap_remove(best) is some(final_scores) {
+    best = finals.find_max_by(solved => solved?.final_scores.best() else -1)
+      else panic("there's a speed")
+    if finals.swap_remove(best) is some(solution) {
       found = estimates.swap_remove(best) else panic("only an estimated speed is searched")
-      return Trial { speed: @speeds[best], ceiling: found.ceiling, final_scores }
+      return Trial { speed: @speeds[best], ceiling: found.ceiling, solution }
     }
 
     if hope == floor { return none }

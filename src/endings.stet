@@ -19,6 +19,9 @@ pub type Endings {
 
 pub fn Endings.new(width: Int, first: Int) -> Endings { Endings { width, first } }
 
+// How many scores it holds.
+pub fn Endings.size(self) -> Size { @scores.size }
+
 // Notes that a plan with `totals[k]` ends in the cell `cell + k`.
 pub fn Endings.record(edit self, cell: Int, totals: [i32]) {
   at = cell - @first

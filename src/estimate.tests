@@ -20,9 +20,8 @@ fn expect_same_plan(clip: Clip, speed: Speed, settings: Settings, ceiling: Ceili
   }
 
   search = film.search_at(speed, settings.step)
-  expect search.final_scores(Target { floor: scores.score() + 1, ceiling }) is none
-  found =
-    search.final_scores(Target { floor: scores.score(), ceiling }) else panic("the plan was lost")
+  expect search.solve(Target { floor: scores.score() + 1, ceiling }, 1) is none
+  found = search.solve(Target { floor: scores.score(), ceiling }, 3) else panic("the plan was lost")
   expect plan.best_plan(search, ceiling, found) == scores.plan()
 }
 

@@ -117,8 +117,8 @@ fn of_millionths(count: Int) -> Speed { speed.ratio(count, 1_000_000) else panic
 // What the real search finds when nothing is ruled out.
 pub fn unpruned_plan(search: Search) -> List<Stretch> {
   ceiling = Ceiling.unlimited(search.cues.size)
-  scores = search.final_scores(Target { floor: 0, ceiling }) else panic("any plan reaches zero")
-  plan.best_plan(search, ceiling, scores)
+  solution = search.solve(Target { floor: 0, ceiling }, 1) else panic("any plan reaches zero")
+  plan.best_plan(search, ceiling, solution)
 }
 
 pub data Clip { cues: List<Timing>, speech: Speech }

@@ -1,28 +1,34 @@
 // Recovers the plan behind the search's best score.
 //
 // Keeping every cue's scores would take gigabytes for a film. So this walks back from the last cue,
-// and works out again only the frontiers that it needs, halving the cues to find each break.
+// and works out again only the frontiers that it needs, from the checkpoint before each break.
+// It halves the cues after that to find the break.
 import ./ceiling { Ceiling, Target }
 import ./overlap { Offset, Offsets }
-import ./search { Frontier, Scores, Search }
+import ./search { Frontier, Scores, Search, Solution }
 import ./timeline { Span }
 
 // The cues from `from` up to `to`, counted in order of time, which all move by one offset.
 pub data Stretch { from: Size, to: Size, offset: Offset } where from < to
 
 // Returns the stretches in order. The cues between two of them have been removed.
-pub fn best_plan(search: Search, ceiling: Ceiling, final_scores: Scores) -> List<Stretch> {
-  best = final_scores.best()
+pub fn best_plan(search: Search, ceiling: Ceiling, solution: Solution) -> List<Stretch> {
+  best = solution.final_scores.best()
 
   // The search may keep no offset at all if none meets any speech. Then they all tie.
   if best == 0 {
     return [Stretch { from: 0, to: search.cues.size, offset: 0 }]
   }
 
-  index = preferred_index(final_scores, search.offsets.count, best, search.offsets)
+  index = preferred_index(solution.final_scores, search.offsets.count, best, search.offsets)
     else panic("the best is a score")
   var walk = Walk { target: Target { floor: best, ceiling }, goal: :continues(index, best) }
-  walk.back_through(search, Frontier(search), 0, search.cues.size)
+  var to = search.cues.size
+  for checkpoint in reverse solution.checkpoints {
+    walk.back_through(search, checkpoint, to)
+    to = checkpoint.taken
+  }
+
   stretches = walk.stretches.reversed()
 
   covered = stretches.sum(stretch => stretch.overlap(search))
@@ -48,8 +54,9 @@ type Goal =
 // The stretches are in reverse order.
 type Walk { target: Target, goal: Goal, stretches: List<Stretch> = [] }
 
-// Settles the cues from `from` up to `to`, given the frontier before them.
-fn Walk.back_through(edit self, search: Search, before: Frontier, from: Int, to: Int) {
+// Settles the cues from a frontier up to `to`.
+fn Walk.back_through(edit self, search: Search, before: Frontier, to: Int) {
+  from = before.taken
   if @goal is :continues(index, score) {
     stretch = Stretch { from, to, offset: search.offsets.at(index) }
     score_before = score - stretch.overlap(search)
@@ -69,14 +76,14 @@ fn Walk.back_through(edit self, search: Search, before: Frontier, from: Int, to:
 
   middle = (from + to + 1) / 2
   var after = copy before
-  if not after.advance(search, @target, from, middle) { panic("the best plan has been lost") }
+  if not after.advance(search, @target, middle) { panic("the best plan has been lost") }
   if middle < to {
-    @back_through(search, after, middle, to)
+    @back_through(search, after, to)
   } else if not @ends_with(search, search.cues[from], after.scores) {
     return
   }
 
-  @back_through(search, before, from, middle)
+  @back_through(search, before, middle)
 }
 
 // If this cue can be the last one before the break, makes it the goal and returns true.

@@ -39,7 +39,8 @@ pub fn Scores.at(self, index: Int) -> Int { @totals.get(index - @first) else 0 }
 
 // All that the search has to remember about the cues so far.
 pub type Frontier {
-  pub readonly scores: Scores,  // of the latest cue
+  pub readonly taken: Size = 0,  // how many cues that is
+  pub readonly scores: Scores,   // of the latest cue
   endings: Endings,
 
   // A plan that reaches the target starts no later cue before this time, unless the plan has scored
@@ -59,11 +60,10 @@ pub fn Frontier.new(search: Search) -> Frontier {
   }
 }
 
-// Takes in the cues from `from` up to `to`, which have to be the next ones. Returns false if it
-// finds that no plan reaches the target.
-pub fn Frontier.advance(edit self, search: Search, target: Target, from: Int, to: Int) -> Bool {
+// Takes in the cues up to `to`. Returns false if it finds that no plan reaches the target.
+pub fn Frontier.advance(edit self, search: Search, target: Target, to: Size) -> Bool {
   var scratch = Scratch()
-  for index in from..to {
+  for index in @taken..to {
     cue = search.cues[index].shifted(search.offsets.first)
     if not @choose_offsets(search, cue, target.ceiling.outlook(index), target.floor) {
       return false
@@ -72,6 +72,7 @@ pub fn Frontier.advance(edit self, search: Search, target: Target, from: Int, to
     if not @scores.totals.is_empty() { @add_cue(search, cue, edit scratch) }
   }
 
+  @taken = to
   true
 }
 
@@ -166,12 +167,28 @@ fn Frontier.add_cue(edit self, search: Search, cue: Span, edit scratch: Scratch)
   }
 }
 
-// For each offset that's kept, the best score of a whole plan whose last stretch has that offset.
-// It's none if no plan reaches the target.
-pub fn Search.final_scores(self, target: Target) -> Scores? {
-  var frontier = Frontier(self)
-  if not frontier.advance(self, target, 0, @cues.size) { return none }
-  if frontier.scores.best() < target.floor { none } else { frontier.scores }
+// The last cue's scores are those of whole plans. The checkpoints are frontiers on the way, in
+// order, from which the best plan can be recovered without starting again.
+pub data Solution { final_scores: Scores, checkpoints: List<Frontier> }
+
+// A frontier with more scores than this isn't worth its memory as a checkpoint.
+const max_checkpoint_size = 4096
+
+// Returns none if no plan reaches the target. There's up to one checkpoint for each part.
+pub fn Search.solve(self, target: Target, parts: Int) -> Solution? {
+  var frontier = Frontier(self), checkpoints = List<Frontier>()
+  for part in 1..=parts {
+    to = @cues.size * part / parts
+    if to == frontier.taken { continue }
+    if frontier.scores.totals.size + frontier.endings.size() <= max_checkpoint_size {
+      checkpoints.push(frontier)
+    }
+
+    if not frontier.advance(self, target, to) { return none }
+  }
+
+  if frontier.scores.best() < target.floor { return none }
+  Solution { final_scores: frontier.scores, checkpoints }
 }
 
 pub fn Scores.best(self) -> Int { @best_of(@first, @run().to) }

@@ -12,7 +12,7 @@ fn expect_best_score(small: SmallProblem) {
   search = Search { cues: small.cues(), speech, offsets, penalty: small.penalty }
   scores = small.best_overlaps().map((breaks, covered) => covered - breaks * (small.penalty + 1))
   target = Target { floor: 0, ceiling: Ceiling.unlimited(search.cues.size) }
-  expect search.final_scores(target)?.best() == scores.max()
+  expect search.solve(target, 2)?.final_scores.best() == scores.max()
 }
 
 test "finds the best score of any plan" (small: SmallProblem, seed: u32) {
