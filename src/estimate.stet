@@ -7,7 +7,7 @@
 import ./band { Band, Cover }
 import ./ceiling { Ceiling, Demand, Outlook, Supply, Target }
 import ./endings { Endings }
-import ./outline { Outline, Plans, max_scored }
+import ./outline { Core, Outline, Plans, max_scored }
 import ./overlap { Step }
 import ./samples { Samples, lanes }
 import ./timeline { Timing }
@@ -151,6 +151,12 @@ fn Pass.choose_lanes(
   true
 }
 
+fn Pass.inner_cover(self, core: Core) -> (Cover, u16) {
+  start = @samples.place_after(core.start + @widening)
+  end = @samples.place_before(core.end)
+  (Cover { start, end }, u16(core.longest - @samples.time_between(start, end)))
+}
+
 fn Pass.add_cue(edit self, cue: Outline) {
   @unscored += cue.unscored
   slips = cue.slips - replace(edit @slips, cue.slips)
@@ -164,12 +170,7 @@ fn Pass.add_cue(edit self, cue: Outline) {
 
   // The widened cue overstates most where both its ends are in speech. But no cue can cover more
   // than its length, less the silence in its core.
-  inner = cue.core.map(core => {
-    start = @samples.place_after(core.start + @widening)
-    end = @samples.place_before(core.end)
-    (Cover { start, end }, u16(core.longest - @samples.time_between(start, end)))
-  })
-
+  inner = if @widening == 0 { none } else { some(@inner_cover(cue.core)) }
   @endings.with_run(cue.last_arrival.ceil_div(lane) + @band.first_lane, @band.peaks.size, ended => {
     @band.add_cue(outer, inner, ended, @break_cost)
   })

@@ -31,7 +31,7 @@ pub data Outline {
   last_arrival: Int,
   leaves: Int,
   unscored: Int,
-  core: Core? = none,
+  core: Core,
   slips: Int = 0,  // counted from time zero
 }
 
@@ -73,8 +73,17 @@ inline fn Plans.outline_at(self, speed: Speed, at: Int, direction: Direction) ->
   Span { start, end } = speed.scale_cue(scored)
   unscored = if scored == cue { 0 } else { speed.scale(cue.end) - end + 1 }
   leaves = speed.scale(@leaving_time(at))
+  longest = end - start
   match direction {
-    :forward => Outline { start, end, first_arrival: start, last_arrival: start, leaves, unscored }
+    :forward => Outline {
+      start,
+      end,
+      first_arrival: start,
+      last_arrival: start,
+      leaves,
+      unscored,
+      core: Core { start, end, longest },
+    }
     :backward => Outline {
       start: -end,
       end: -start,
@@ -82,6 +91,7 @@ inline fn Plans.outline_at(self, speed: Speed, at: Int, direction: Direction) ->
       last_arrival: -leaves,
       leaves: -start,
       unscored,
+      core: Core { start: -end, end: -start, longest },
     }
   }
 }
