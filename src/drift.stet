@@ -28,45 +28,80 @@ pub fn measure(bounds: Bounds, step: Step) -> Proposal {
   hunch = scout(bounds, wide_step)
 
   // The hunch is nearly always right, so the later sweeps don't wait for it to be confirmed.
-  (wide, hasty) = parallel.both_complete(
+  (wide, (start, hasty)) = parallel.both_complete(
     () => sweep_wide(bounds, wide_step, hunch),
-    () => close_in(bounds, step, hunch),
+    () => {
+      (start, surveys) = parallel.both_complete(
+        () => hunch.settled(bounds, wide_step),
+        () => survey_around(bounds, hunch.speeds, hunch.score),
+      )
+
+      (start, close_in(bounds, step, Proposal { speed: start, score: hunch.score, surveys }))
+    },
   )
 
-  var proposal = if wide.speed == hunch.speed { hasty } else { close_in(bounds, step, wide) }
+  var proposal = if wide.speed == start {
+    hasty
+  } else {
+    close_in(bounds, step, Proposal {
+      ..wide,
+      surveys: survey_around(bounds, [wide.speed], wide.score),
+    })
+  }
+
   proposal.surveys.append(wide.surveys)
   proposal
 }
 
+// The speed with the best estimate, followed by any that are too close to call, and about what it
+// scores. A true speed that's halfway between two of the wide sweep's makes them nearly tie.
+data Hunch { speeds: List<Speed>, score: Int }
+
+fn Hunch.settled(self, bounds: Bounds, step: Step) -> Speed {
+  if @speeds.size == 1 {
+    @speeds[0]
+  } else {
+    Contest { bounds, speeds: @speeds, step }.winner(@score).speed
+  }
+}
+
 // Guesses the wide sweep's winner from estimates alone. It starts with the speeds nearest to a
 // change of frame rate, and climbs from the best of them.
-fn scout(bounds: Bounds, step: Step) -> Proposal {
+fn scout(bounds: Bounds, step: Step) -> Hunch {
   var untried = Sweep.wide.speeds_around(million)
   var next = untried.filter(candidate => {
     speed.frame_rate_speeds.any(usual => distance(candidate, usual) < Sweep.wide.spacing / 2)
   })
 
-  var best = Proposal { speed: speed.unchanged, score: 0 }
+  slack = bounds.likely_slack(step)
+  var highs = List<(Speed, Int)>(), leader = speed.unchanged, top = 0
   while not next.is_empty() {
-    highs = parallel.map(next, candidate => bounds.estimate(candidate, step, best.score, [])?.best)
-    for index, high in highs {
-      score = (high else continue) - bounds.likely_slack(step)
-      if score > best.score { best = Proposal { speed: next[index], score } }
+    floor = max(top - slack, 0)
+    for index, high in parallel.map(
+      next,
+      candidate => bounds.estimate(candidate, step, floor, [])?.best,
+    ) {
+      highs.push((next[index], high else continue))
     }
 
+    (leader, top) = highs.max_by(pair => pair.1) else panic("the first floor is zero")
     untried.retain(candidate => not next.has(candidate))
-    next = untried.filter(candidate => distance(candidate, best.speed) <= 2 * Sweep.wide.spacing)
+    next = untried.filter(candidate => distance(candidate, leader) <= Sweep.wide.spacing)
   }
 
-  best
+  close = highs.filter(
+    ((other, high)) => distance(other, leader) == Sweep.wide.spacing and high >= top - slack / 2
+  )
+  Hunch { speeds: [leader] + close.map(pair => pair.0), score: max(top - slack, 0) }
 }
 
 // The wide sweep's speeds are surveyed in this many groups. Most groups fall well short of the
 // hunch's score, and then none of their speeds needs an estimate of its own.
 const groups = 5
 
-fn sweep_wide(bounds: Bounds, step: Step, hunch: Proposal) -> Proposal {
-  floor = Contest { bounds, speeds: [hunch.speed], step }.winner(hunch.score).score()
+fn sweep_wide(bounds: Bounds, step: Step, hunch: Hunch) -> Proposal {
+  favorite = hunch.speeds[0]
+  floor = Contest { bounds, speeds: [favorite], step }.winner(hunch.score).score()
   speeds = Sweep.wide.speeds_around(million)
   in_order = speeds.sorted_by(candidate => candidate.millionths())
   surveys = parallel
@@ -76,41 +111,54 @@ fn sweep_wide(bounds: Bounds, step: Step, hunch: Proposal) -> Proposal {
     })
     .filter_map(survey => survey)
 
-  rivals = speeds.filter(candidate => candidate != hunch.speed)
+  rivals = speeds.filter(candidate => candidate != favorite)
   if Contest { bounds, speeds: rivals, step, surveys }.winner_reaching(floor, floor)
       is some(rival) {
-    takes_tie = speeds.first_where(one => one == rival.speed or one == hunch.speed) == rival.speed
+    takes_tie = speeds.first_where(one => one == rival.speed or one == favorite) == rival.speed
     if rival.score() > floor or takes_tie {
       return Proposal { speed: rival.speed, score: rival.score(), surveys }
     }
   }
 
-  Proposal { speed: hunch.speed, score: floor, surveys }
-}
-
-// Runs the sweeps after the wide one.
-fn close_in(bounds: Bounds, step: Step, start: Proposal) -> Proposal {
-  sweeps = Sweep.all[1..]
-  reach = sweeps.sum(sweep => sweep.each_way * sweep.spacing)
-  center = start.speed.millionths()
-  floor = max(start.score - survey_margin, 0)
-  var surveys = List<Survey>(), best = start.speed, score = start.score
-  if bounds.close_survey(of_millionths(center - reach), of_millionths(center + reach), floor)
-      is some(survey) {
-    surveys.push(survey)
-  }
-
-  for sweep in sweeps {
-    speeds = sweep.speeds_around(best.millionths())
-    winner = Contest { bounds, speeds, step: max(sweep.step, step), surveys }.winner(score)
-    (best, score) = (winner.speed, winner.score())
-  }
-
-  Proposal { speed: best, score, surveys }
+  Proposal { speed: favorite, score: floor, surveys }
 }
 
 // A survey serves scores down to this far below the wide sweep's. Any lower one is only slower.
 const survey_margin = 10_000
+
+// Surveys all the speeds that the later sweeps could reach from any of these, if that's of use.
+fn survey_around(bounds: Bounds, centers: [Speed], score: Int) -> List<Survey> {
+  reach = Sweep.all[1..].sum(sweep => sweep.each_way * sweep.spacing)
+  in_order = centers.map(center => center.millionths()).sorted()
+  (slowest, fastest) =
+    (of_millionths(in_order[0] - reach), of_millionths(in_order[in_order.size - 1] + reach))
+  if bounds.close_survey(slowest, fastest, max(score - survey_margin, 0)) is some(survey) {
+    [survey]
+  } else {
+    []
+  }
+}
+
+// A survey is seldom above the best score by more than this many milliseconds for each cue.
+const survey_slack = 36
+
+// Runs the sweeps after the wide one.
+fn close_in(bounds: Bounds, step: Step, take start: Proposal) -> Proposal {
+  var best = start
+  for sweep in Sweep.all[1..] {
+    speeds = sweep.speeds_around(best.speed.millionths())
+    next = Contest { bounds, speeds, step: max(sweep.step, step), surveys: best.surveys }
+
+    // A sweep may gain a lot on the last one's score, and then the survey is a better guide.
+    hope = (best.surveys.first()?.best() else 0) - survey_slack * bounds.film.cues.size
+    hopeful = if hope > best.score { next.winner_reaching(hope, hope) } else { none }
+    winner = hopeful else next.winner(best.score)
+    best.speed = winner.speed
+    best.score = winner.score()
+  }
+
+  best
+}
 
 fn distance(a: Speed, b: Speed) -> Int { (a.millionths() - b.millionths()).abs() }
 
