@@ -1,8 +1,8 @@
 // The best score of a plan that has ended by each point of the reference timeline.
 import masks
 
-// The number of i32s in a 256-bit vector.
-const lanes = 8
+// The number of i32s in a 512-bit vector, or in two of 256 bits.
+const lanes = 16
 
 // The timeline is divided into cells that are `width` milliseconds long, and `scores[0]` is for the
 // cell `first` and all that come before it. A cell where no plan ends holds zero.
@@ -26,8 +26,13 @@ pub fn Endings.size(self) -> Size { @scores.size }
 pub fn Endings.record(edit self, cell: Int, totals: [i32]) {
   at = cell - @first
   @scores.grow_to(at + totals.size, 0)
-  @best = max(@best, raise(edit @scores[at..at + totals.size], totals))
-  @settled = min(@settled, max(at, 1))
+  edit scores = @scores[at..at + totals.size]
+
+  // Most plans are no better than ones that have ended already, and those leave the scores settled.
+  unchanged = count_no_better(totals, scores)
+  if unchanged == totals.size { return }
+  @best = max(@best, raise(edit scores[unchanged..], totals[unchanged..]))
+  @settled = min(@settled, max(at + unchanged, 1))
 }
 
 // Lends the best scores by `count` cells in a row, which have to be ones that aren't forgotten.
@@ -84,13 +89,25 @@ fn Endings.settle(edit self, count: Size) {
 // How many scores come before the first that's at least this high.
 simd fn count_below(scores: [i32], limit: i32) -> Size {
   var at: Size = 0
-  while at + 16 <= scores.size {
+  while at + lanes <= scores.size {
     reaching = masks.bitmask_x16(k => scores[at + k] >= limit)
     if reaching != 0 { return at + reaching.trailing_zeros() }
-    at += 16
+    at += lanes
   }
 
   while at < scores.size and scores[at] < limit { at += 1 }
+  at
+}
+
+// How many of the totals, in whole vectors, come before the first that's above its score.
+simd fn count_no_better(totals: [i32], scores: [i32]) -> Size {
+  require scores.size == totals.size
+
+  var at: Size = 0
+  while at + lanes <= totals.size and masks.bitmask_x16(k => totals[at + k] > scores[at + k]) == 0 {
+    at += lanes
+  }
+
   at
 }
 
@@ -108,20 +125,34 @@ simd fn raise(edit scores: [i32], totals: [i32]) -> i32 {
 }
 
 // Raises each score to the best of `passed` and the scores before it. Within a vector, that takes
-// three shuffles, which spread it through pairs, fours and then all eight.
+// four shuffles, which spread it through pairs, fours, eights and then all sixteen.
 pub simd fn keep_running_max(edit scores: [i32], passed: i32) {
   var earlier = [passed; lanes], at: Size = 0
   while at + lanes <= scores.size {
     var row = [i32(0); lanes], spread = [i32(0); lanes]
     for k in 0..lanes { row[k] = scores[at + k] }
-    for k in 0..lanes { spread[k] = row[[0, 0, 2, 2, 4, 4, 6, 6][k]] }
+    for k in 0..lanes {
+      spread[k] = row[[0, 0, 2, 2, 4, 4, 6, 6, 8, 8, 10, 10, 12, 12, 14, 14][k]]
+    }
+
     for k in 0..lanes { row[k] = max(row[k], spread[k]) }
-    for k in 0..lanes { spread[k] = row[[0, 1, 1, 1, 4, 5, 5, 5][k]] }
+    for k in 0..lanes {
+      spread[k] = row[[0, 1, 1, 1, 4, 5, 5, 5, 8, 9, 9, 9, 12, 13, 13, 13][k]]
+    }
+
     for k in 0..lanes { row[k] = max(row[k], spread[k]) }
-    for k in 0..lanes { spread[k] = row[[0, 1, 2, 3, 3, 3, 3, 3][k]] }
+    for k in 0..lanes {
+      spread[k] = row[[0, 1, 2, 3, 3, 3, 3, 3, 8, 9, 10, 11, 11, 11, 11, 11][k]]
+    }
+
+    for k in 0..lanes { row[k] = max(row[k], spread[k]) }
+    for k in 0..lanes {
+      spread[k] = row[[0, 1, 2, 3, 4, 5, 6, 7, 7, 7, 7, 7, 7, 7, 7, 7][k]]
+    }
+
     for k in 0..lanes { row[k] = max(row[k], spread[k]) }
     for k in 0..lanes { scores[at + k] = max(row[k], earlier[k]) }
-    for k in 0..lanes { spread[k] = row[[7, 7, 7, 7, 7, 7, 7, 7][k]] }
+    for k in 0..lanes { spread[k] = row[lanes - 1] }
     for k in 0..lanes { earlier[k] = max(earlier[k], spread[k]) }
     at += lanes
   }

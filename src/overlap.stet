@@ -30,11 +30,14 @@ pub type Scratch { at_start: Counts, at_end: Counts }
 
 pub fn Scratch.new() -> Scratch { Scratch { at_start: Counts(), at_end: Counts() } }
 
-// Adds to total k the milliseconds of speech that the cue covers when it's moved on by k steps. The
+// Adds to total k the milliseconds of speech that the cue covers when it's moved on by k steps. A
+// total is first raised to its entry, less the toll, if that's better. Neither is negative. The
 // spans are in order and apart. The caller keeps every total at least the cue's length below the
 // largest i32, so the wrapping operators only keep overflow tests out of the vector loop.
 pub simd fn add_overlaps(
   edit totals: [i32],
+  entries: [i32],
+  toll: i32,
   cue: Span,
   spans: [Span],
   step: Step,
@@ -46,8 +49,10 @@ pub simd fn add_overlaps(
     start.count_up_to(edit scratch.at_start, count, spans, cue.start + from * step, step)
     end.count_up_to(edit scratch.at_end, count, spans, cue.end + from * step, step)
     edit part = totals[from..from + count]
+    offered = entries[from..from + count]
     for k in 0..count {
-      part[k] = part[k] +% scratch.at_end.spoken[k] -% scratch.at_start.spoken[k]
+      part[k] =
+        max(part[k], offered[k] -% toll) +% scratch.at_end.spoken[k] -% scratch.at_start.spoken[k]
     }
   }
 }

@@ -11,7 +11,15 @@ fn totals_of(cues: [Span], intervals: [Span], offsets: Offsets) -> List<i32> {
   var totals = List.filled(offsets.count, i32(0)), scratch = Scratch()
   spans = Speech(intervals).spans
   for cue in cues {
-    add_overlaps(edit totals, cue.shifted(offsets.first), spans, offsets.step, edit scratch)
+    add_overlaps(
+      edit totals,
+      List.filled(offsets.count, 0),
+      0,
+      cue.shifted(offsets.first),
+      spans,
+      offsets.step,
+      edit scratch,
+    )
   }
 
   totals

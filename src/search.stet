@@ -153,13 +153,20 @@ fn Frontier.add_cue(edit self, search: Search, cue: Span, edit scratch: Scratch)
   moved = cue.shifted(@scores.first * search.offsets.step)
   edit totals = @scores.totals[..]
   @endings.forget_before(@earliest.floor_div(search.offsets.step))
-  @endings.with_run(search.start_cell(moved), totals.size, ended => {
-    take_breaks(edit totals, ended, i32(search.break_cost()))
-  })
-
   spans = search.speech.spans[..]
   while @passed < spans.size and spans[@passed].end <= @earliest { @passed += 1 }
-  add_overlaps(edit totals, moved, spans[@passed..], search.offsets.step, edit scratch)
+  cost = i32(search.break_cost())
+  @endings.with_run(search.start_cell(moved), totals.size, ended => {
+    add_overlaps(
+      edit totals,
+      ended,
+      cost,
+      moved,
+      spans[@passed..],
+      search.offsets.step,
+      edit scratch,
+    )
+  })
 
   // A cue that stays up for hours past the others would only fill memory with unread endings.
   if moved.end <= search.cues[search.cues.size - 1].start + search.offsets.last() {
@@ -192,12 +199,3 @@ pub fn Search.solve(self, target: Target, parts: Int) -> Solution? {
 }
 
 pub fn Scores.best(self) -> Int { @best_of(@first, @run().to) }
-
-// Neither an ending nor the cost is negative, so their difference never wraps.
-simd fn take_breaks(edit totals: [i32], endings: [i32], break_cost: i32) {
-  require endings.size == totals.size
-
-  for index in 0..totals.size {
-    totals[index] = max(totals[index], endings[index] -% break_cost)
-  }
-}
