@@ -1,6 +1,6 @@
 // Tries each candidate speed, and keeps the one whose plan scores best.
 import parallel
-import ./bounds { Bounds, coarse_step }
+import ./bounds { Bounds, are_worthwhile, coarse_step }
 import ./contest { Contest, Trial }
 import ./film { Film }
 import ./drift { Proposal }
@@ -39,8 +39,15 @@ pub fn align(cues: [Timing], speech: Speech, settings: Settings) -> Alignment {
   if speech.spans.is_empty() { fail Unalignable.no_speech }
   if cues.sum(cue => max(cue.end - cue.start, 1)) > max_total_length { fail Unalignable.too_long }
 
-  film = Film { cues, speech, max_offset: settings.max_offset, penalty: settings.penalty }
-  bounds = Bounds(film, settings.step)
+  film = Film(cues, speech, settings.max_offset, settings.penalty)
+  if are_worthwhile(film, settings.step) {
+    align_within(Bounds(film, settings.step), settings)
+  } else {
+    align_within(Bounds.without_estimates(film), settings)
+  }
+}
+
+fn align_within(bounds: Bounds, settings: Settings) -> Alignment {
   best = if settings.speeds.is_empty() {
     find_speed(bounds, settings)
   } else {
@@ -48,7 +55,7 @@ pub fn align(cues: [Timing], speech: Speech, settings: Settings) -> Alignment {
   }
 
   if best.score() == 0 { fail Unalignable.out_of_reach }
-  search = film.search_at(best.speed, settings.step)
+  search = bounds.film.search_at(best.speed, settings.step)
   var stretches = plan.best_plan(search, best.ceiling, best.solution)
   doubts = edits.settle_breaks(search, edit stretches)
   Alignment { speed: best.speed, cues: search.cues, stretches, doubts }
@@ -57,7 +64,7 @@ pub fn align(cues: [Timing], speech: Speech, settings: Settings) -> Alignment {
 // The score at a coarse step is quick to find, and is a good guess at the score for a finer one.
 fn choose_speed(bounds: Bounds, settings: Settings) -> Trial {
   listed = Contest { bounds, speeds: settings.speeds, step: settings.step, parts }
-  if settings.step >= coarse_step { return listed.winner(0) }
+  if settings.step >= coarse_step or not bounds.has_estimates() { return listed.winner(0) }
   listed.winner(Contest { ..listed, step: coarse_step, parts: 1 }.winner(0).score())
 }
 

@@ -8,7 +8,7 @@ fn timings(pairs: [(Int, Int)]) -> List<Timing> {
 }
 
 fn film_of(cues: [Timing], speech: Speech, settings: Settings) -> Film {
-  Film { cues, speech, max_offset: settings.max_offset, penalty: settings.penalty }
+  Film(cues, speech, settings.max_offset, settings.penalty)
 }
 
 fn best_score(cues: [Timing], speech: Speech, settings: Settings) -> Int {
@@ -77,16 +77,21 @@ test "250 hours of cues are scored exactly at double speed, and more are refused
 fn expect_exhaustive_answer(clip: Clip, settings: Settings) {
   speed = exhaustive.best_speed(clip.cues, clip.speech, settings)
   scores = exhaustive.table_at(speed, clip.cues, clip.speech, settings)
+  film = film_of(clip.cues, clip.speech, settings)
+  bounds = Bounds(film, settings.step)
   if scores.score() == 0 {
+    expect align_within(bounds, settings) fails :out_of_reach
     expect align(clip.cues, clip.speech, settings) fails :out_of_reach
     return
   }
 
   var stretches = scores.plan()
-  search = film_of(clip.cues, clip.speech, settings).search_at(speed, settings.step)
-  doubts = edits.settle_breaks(search, edit stretches)
-  expect align(clip.cues, clip.speech, settings)
-    == Alignment { speed, cues: scores.cues, stretches, doubts }
+  doubts = edits.settle_breaks(film.search_at(speed, settings.step), edit stretches)
+  expected = Alignment { speed, cues: scores.cues, stretches, doubts }
+
+  // A clip this small usually goes without estimates, so try it with them too.
+  expect align(clip.cues, clip.speech, settings) == expected
+  expect align_within(bounds, settings) == expected
 }
 
 test "the plan is the exhaustive search's, ties included" (seed: u32, small: SmallProblem) {

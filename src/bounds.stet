@@ -40,26 +40,39 @@ fn Survey.serves(self, level: Level, plans: Plans, floor: Int) -> Bool {
   @level == level and is_in_range and floor >= @floor
 }
 
-// It has samples for the levels that it needs, or none if an estimate might not fit an i32.
-pub type Bounds {
-  pub readonly film: Film,
-  samples: List<Samples>,
-  forward: Supply,
-  backward: Supply,
-}
+// The samples are for the levels that are needed, in order.
+pub type Bounds { pub readonly film: Film, samples: List<Samples>, supplies: List<Supply> }
 
 // It will be asked about no step that's shorter than this one.
 pub fn Bounds.new(film: Film, step: Step) -> Bounds {
-  needed = if not estimate.can_hold(film.cues) { 0 } else if step >= coarse_step { 2 } else { 4 }
+  spoken = film.reachable_speech()
+  if spoken.is_empty() or not estimate.can_hold(film.cues) { return Bounds.without_estimates(film) }
+  levels = Level.all[..Int(last_level(step)) + 1]
   Bounds {
     film,
-    samples: parallel.map(
-      Level.all[..needed],
-      level => Samples(film.speech, level.grid, level.direction),
-    ),
-    forward: Supply(film.speech, :forward),
-    backward: Supply(film.speech, :backward),
+    samples: parallel.map(levels, level => Samples(spoken, level.grid, level.direction)),
+    supplies: Direction.all.map(direction => Supply(spoken, direction)),
   }
+}
+
+// Every speed is then searched in full.
+pub fn Bounds.without_estimates(film: Film) -> Bounds { Bounds { film, samples: [], supplies: [] } }
+
+pub fn Bounds.has_estimates(self) -> Bool { not @samples.is_empty() }
+
+// Whether estimates are likely to save more time than they take.
+pub fn are_worthwhile(film: Film, step: Step) -> Bool {
+  spoken = film.reachable_speech()
+  if spoken.is_empty() { return false }
+  sample_count = (spoken[spoken.size - 1].end - spoken[0].start) / last_level(step).grid.tick
+
+  // A tile covers minutes of offsets, so it's slow and slack beside a search of a few seconds.
+  is_narrow = film.max_offset <= min(40_000, 4000 * step)
+
+  // An estimate's breaks can go back over a lane's worth of speech, which pays if they're cheap.
+  has_cheap_breaks = film.penalty < Level.coarse.grid.lane / 10
+  is_sparse = film.cues.size * (film.max_offset / step) < sample_count / 4
+  not is_narrow and not has_cheap_breaks and not is_sparse
 }
 
 // A survey that's quick to make, for speeds that are unlikely to reach the floor.
@@ -80,11 +93,15 @@ fn Bounds.survey(self, level: Level, slowest: Speed, fastest: Speed, floor: Int)
 
 // The estimate that goes before a search, or none if no plan reaches the floor.
 pub fn Bounds.estimate(self, speed: Speed, step: Step, floor: Int, surveys: [Survey]) -> Estimate? {
-  if @samples.is_empty() {
-    return Estimate { best: i32.max_value(), ceiling: Ceiling.unlimited(@film.cues.size) }
-  }
+  require @has_estimates()
 
   @estimate_at(last_level(step), @film.plans(speed, speed, step), floor, surveys)
+}
+
+// A ceiling for a search that has no estimate.
+pub fn Bounds.plain_ceiling(self, speed: Speed) -> Ceiling {
+  supply = Supply(@film.speech.spans, :forward)
+  estimate.plain_ceiling(@film.plans(speed, speed, 1), supply, Level.rough.block)
 }
 
 fn last_level(step: Step) -> Level {
@@ -94,7 +111,6 @@ fn last_level(step: Step) -> Level {
 // How far the estimate for this step is likely to be above the score, at most. Most of that comes
 // of rounding each cue out to whole ticks.
 pub fn Bounds.likely_slack(self, step: Step) -> Int {
-  if @samples.is_empty() { return i32.max_value() }
   @film.cues.size * last_level(step).grid.tick * 3 / 5
 }
 
@@ -118,8 +134,7 @@ fn Bounds.estimate_at(
 
   // For one speed, a rough estimate would cost more than it saves.
   ceiling = match level {
-    :rough => estimate.plain_ceiling(plans, @forward, block)
-    :coarse => estimate.plain_ceiling(plans, @backward, block)
+    :rough | :coarse => estimate.plain_ceiling(plans, @supplies[Int(level.direction)], block)
     :medium => (try @estimate_at(:coarse, plans, floor, surveys)).ceiling
     :fine => (try @estimate_at(:medium, plans, floor, surveys)).ceiling
   }

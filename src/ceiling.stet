@@ -5,7 +5,7 @@
 // only for the plans that reach the floor that it was made with.
 import ./endings { Endings }
 import ./samples { Direction }
-import ./speech { Speech }
+import ./timeline { Span }
 
 // Further from the timeline than any cue can be.
 const far = 1 << 40
@@ -50,11 +50,11 @@ pub type Supply { pub readonly direction: Direction, first: Int, left: List<i32>
 
 const supply_spacing = 8000
 
-pub fn Supply.new(speech: Speech, direction: Direction) -> Supply {
-  (start, end) = (speech.spans[0].start, speech.spans[speech.spans.size - 1].end)
+pub fn Supply.new(spans: [Span], direction: Direction) -> Supply {
+  (start, end) = (spans[0].start, spans[spans.size - 1].end)
   first: Int = if direction is :forward { start } else { -end }
   var left = List.filled((end - start) / supply_spacing + 2, i32(0))
-  for span in speech.spans {
+  for span in spans {
     last: Int = if direction is :forward { span.end - 1 } else { -span.start - 1 }
     left[(last - first) / supply_spacing] += i32(span.length())
   }

@@ -25,6 +25,7 @@ pub const likely_loss = 1000
 
 // The best of the speeds, where a tie goes to the earlier one. The guess is at its score.
 pub fn Contest.winner(self, guess: Int) -> Trial {
+  if not @bounds.has_estimates() { return @search_in_full() }
   var margin = likely_loss
   loop {
     if @winner_reaching(max(guess - margin, 0), guess) is some(best) { return best }
@@ -34,6 +35,11 @@ pub fn Contest.winner(self, guess: Int) -> Trial {
 
 // Like `winner`, but none if no speed's score reaches the floor.
 pub fn Contest.winner_reaching(self, floor: Int, guess: Int) -> Trial? {
+  if not @bounds.has_estimates() {
+    best = @search_in_full()
+    return if best.score() >= floor { best } else { none }
+  }
+
   var estimates = parallel.map(@speeds, speed => @bounds.estimate(speed, @step, floor, @surveys))
   top = try estimates.filter_map(found => found?.best).max()
 
@@ -56,6 +62,21 @@ pub fn Contest.winner_reaching(self, floor: Int, guess: Int) -> Trial? {
     }
 
     if hope == floor { return none }
-    shortfall *= 2
+    shortfall *= 3
   }
+}
+
+fn Contest.search_in_full(self) -> Trial {
+  ceiling = Ceiling.unlimited(@bounds.film.cues.size)
+  var solutions = parallel.map(@speeds, speed => {
+    @bounds.film.search_at(speed, @step).solve(Target { floor: 0, ceiling }, @parts)
+      else panic("any plan reaches zero")
+  })
+
+  best =
+    solutions.find_max_by(solution => solution.final_scores.best()) else panic("there's a speed")
+
+  // Once the score is known, even a plain ceiling makes the plan quicker to recover.
+  speed = @speeds[best]
+  Trial { speed, ceiling: @bounds.plain_ceiling(speed), solution: solutions.swap_remove(best) }
 }

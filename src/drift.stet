@@ -25,6 +25,11 @@ pub data Proposal { speed: Speed, score: Int, surveys: List<Survey> = [] }
 // Proposes the last sweep's winner. No sweep's offsets are closer than the step.
 pub fn measure(bounds: Bounds, step: Step) -> Proposal {
   wide_step = max(Sweep.wide.step, step)
+  if not bounds.has_estimates() {
+    best = Contest { bounds, speeds: Sweep.wide.speeds_around(million), step: wide_step }.winner(0)
+    return close_in(bounds, step, Proposal { speed: best.speed, score: best.score() })
+  }
+
   hunch = scout(bounds, wide_step)
 
   // The hunch is nearly always right, so the later sweeps don't wait for it to be confirmed.

@@ -45,9 +45,9 @@ test "no plan beats the estimate, and its ceiling keeps the best one" (
 
   for (lane, tick, cell, block) in [(1, 1, 1, 1), (4, 1, 2, 3), (12, 2, 4, 2)] {
     // Each pass goes the other way, under the last one's ceiling, and with the highest floor.
-    var ceiling = plain_ceiling(plans, Supply(clip.speech, :backward), 2)
+    var ceiling = plain_ceiling(plans, Supply(clip.speech.spans, :backward), 2)
     for direction in [Direction.backward, :forward, :backward] {
-      samples = Samples(clip.speech, Grid { lane, tick }, direction)
+      samples = Samples(clip.speech.spans, Grid { lane, tick }, direction)
       found = estimate(plans, samples, Detail { cell, block }, Target { floor: best, ceiling })
         else panic("the best plan was lost")
       ceiling = found.ceiling
@@ -76,9 +76,9 @@ test "a ceiling for a range of speeds keeps the best plan at each" (
   }
 
   for (lane, cell, block) in [(1, 1, 1), (6, 2, 3)] {
-    var ceiling = plain_ceiling(plans, Supply(clip.speech, :backward), 2)
+    var ceiling = plain_ceiling(plans, Supply(clip.speech.spans, :backward), 2)
     for direction in [Direction.backward, :forward, :backward] {
-      samples = Samples(clip.speech, Grid { lane, tick: 1 }, direction)
+      samples = Samples(clip.speech.spans, Grid { lane, tick: 1 }, direction)
       found = estimate(plans, samples, Detail { cell, block }, Target { floor: best, ceiling })
         else panic("the best plan was lost")
       ceiling = found.ceiling
@@ -93,7 +93,7 @@ test "slips follow a long stretch across lanes and tiles, with no break" {
   cues = List.filled_by(30, i => Timing { start: 200 * i, end: 200 * i + 40 })
   speech = Speech(cues.map(cue => fastest.scale_cue(cue).shifted(9)))
   plans = Plans { cues, slowest, fastest, step: 1, max_offset: 9, break_cost: 5000 }
-  samples = Samples(speech, Grid { lane: each(1, 3), tick: 1 }, each(Direction.all))
+  samples = Samples(speech.spans, Grid { lane: each(1, 3), tick: 1 }, each(Direction.all))
   expect best_possible(plans, samples, 1) == 30 * 42
 }
 
@@ -115,7 +115,7 @@ test "with one millisecond to a lane, a plan that fits has its exact score" {
     break_cost: 4,
   }
 
-  samples = Samples(speech, Grid { lane: 1, tick: 1 }, each(Direction.all))
+  samples = Samples(speech.spans, Grid { lane: 1, tick: 1 }, each(Direction.all))
   expect best_possible(plans, samples, 1) == 10 + 30 - 4
 }
 
@@ -132,6 +132,6 @@ test "a lead fits 16 bits, with long cues that overlap and a break that's never 
   }
 
   speech = Speech([Span { start: 0, end: 300_000 }])
-  samples = Samples(speech, Grid { lane: 4000, tick: 1000 }, each(Direction.all))
+  samples = Samples(speech.spans, Grid { lane: 4000, tick: 1000 }, each(Direction.all))
   expect best_possible(plans, samples, 1000) >= 12 * 100_000
 }

@@ -6,8 +6,23 @@ import ./speech { Speech }
 import ./speed { Speed }
 import ./timeline { Span, Time, Timing }
 
-// The cues are in order of time. There's at least one, and some speech.
 pub data Film { cues: [Timing], speech: read Speech, max_offset: Time, penalty: Time }
+
+// The cues are in order of time. There's at least one, and some speech.
+pub fn Film.new(cues: [Timing], speech: Speech, max_offset: Time, penalty: Time) -> Film {
+  // Any larger offset moves every cue clear of all the speech.
+  useful = max(latest_end(cues), speech.spans[speech.spans.size - 1].end)
+  Film { cues, speech, max_offset: min(max_offset, useful), penalty }
+}
+
+// The speech that some cue can meet, at any speed from a half to two.
+pub fn Film.reachable_speech(self) -> [Span] {
+  @speech.between(@cues[0].start / 2 - @max_offset, latest_end(@cues) + @max_offset)
+}
+
+fn latest_end(cues: [Timing]) -> Int {
+  2 * (cues.map(cue => cue.end).max() else panic("there's always a cue")) + 1
+}
 
 pub fn Film.plans(self, slowest: Speed, fastest: Speed, step: Step) -> Plans {
   Plans { cues: @cues, slowest, fastest, step, max_offset: @max_offset, break_cost: @penalty + 1 }

@@ -1,6 +1,6 @@
 // The speech before each tick of the timeline, laid out for the estimates to read as vectors.
 import ./overlap { Counts, Step, Tally }
-import ./speech { Speech }
+import ./timeline { Span }
 
 // A vector holds this many samples, which are each a lane's length apart.
 pub const lanes = 32
@@ -27,11 +27,12 @@ pub type Samples {
 
 const margin = lanes + 1
 
-pub fn Samples.new(speech: Speech, grid: Grid, direction: Direction) -> Samples {
-  (start, end) = (speech.spans[0].start, speech.spans[speech.spans.size - 1].end)
+// The spans are in order and apart, and there's at least one.
+pub fn Samples.new(spans: [Span], grid: Grid, direction: Direction) -> Samples {
+  (start, end) = (spans[0].start, spans[spans.size - 1].end)
   columns = (end - start).ceil_div(grid.lane) + 2 * margin
   origin = start - margin * grid.lane
-  var spoken = count_speech(speech, grid, origin, columns)
+  var spoken = count_speech(spans, grid, origin, columns)
   if direction is :forward {
     return Samples {
       grid,
@@ -57,11 +58,11 @@ pub fn Samples.new(speech: Speech, grid: Grid, direction: Direction) -> Samples 
   }
 }
 
-simd fn count_speech(speech: Speech, grid: Grid, origin: Int, columns: Size) -> List<u16> {
+simd fn count_speech(spans: [Span], grid: Grid, origin: Int, columns: Size) -> List<u16> {
   rows = grid.lane / grid.tick
   var spoken = List.filled(rows * columns, u16(0)), tally = Tally(), counts = Counts()
   for column in 0..columns {
-    tally.count_up_to(edit counts, rows, speech.spans, origin + column * grid.lane, grid.tick)
+    tally.count_up_to(edit counts, rows, spans, origin + column * grid.lane, grid.tick)
     for row in 0..rows {
       spoken[row * columns + column] = u16.wrap(counts.spoken[row])
     }
