@@ -31,7 +31,7 @@ pub table Unalignable | message: Str {
 const max_total_length = 250 * 3_600_000
 
 // With this many checkpoints, most parts of a film have no break to look for.
-const parts = 64
+const parts = 48
 
 // The cues have to be in order of time. With no speeds in the settings, it finds its own.
 pub fn align(cues: [Timing], speech: Speech, settings: Settings) -> Alignment {

@@ -14,11 +14,11 @@ import ./speed { Speed }
 // A search with a step this long follows a coarse estimate. Any other follows a fine one.
 pub const coarse_step = 250
 
-table Level | grid: Grid                    | direction: Direction | block: Int {
-  rough     | Grid { lane: 4000, tick: 50 } | :forward             | 4
-  coarse    | Grid { lane: 4000, tick: 25 } | :backward            | 4
-  medium    | Grid { lane: 1024, tick: 32 } | :forward             | 4
-  fine      | Grid { lane: 800, tick: 10 }  | :backward            | 2
+table Level | grid: Grid                     | direction: Direction | block: Int {
+  rough     | Grid { lane: 4000, tick: 125 } | :forward             | 4
+  coarse    | Grid { lane: 4000, tick: 25 }  | :backward            | 4
+  medium    | Grid { lane: 1024, tick: 32 }  | :forward             | 4
+  fine      | Grid { lane: 800, tick: 10 }   | :backward            | 2
 }
 
 table Level.cell(self, step: Step) -> Step {

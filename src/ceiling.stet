@@ -10,8 +10,8 @@ import ./timeline { Span }
 // Further from the timeline than any cue can be.
 const far = 1 << 40
 
-// A row is thinned out to this many scores, so memory doesn't grow with the range of offsets.
-const max_row_size = 64
+// A row is thinned out to about this many scores, so memory doesn't grow with the range of offsets.
+const max_row_size = 32
 
 // There's a row for each block of cues, in the order that the estimate met them.
 pub type Ceiling {
@@ -37,7 +37,13 @@ data Row {
 // Only a plan that scores at least the floor is wanted.
 pub data Target { floor: Int, ceiling: read Ceiling }
 
-pub fn Ceiling.new(cue_count: Size, block: Int) -> Ceiling { Ceiling { cue_count, block } }
+pub fn Ceiling.new(cue_count: Size, block: Int) -> Ceiling {
+  // Growing the lists would leave each of their old sizes behind in memory.
+  var ceiling = Ceiling { cue_count, block }
+  ceiling.rows.reserve_exact(cue_count.ceil_div(block))
+  ceiling.scores.reserve_exact(cue_count.ceil_div(block) * (max_row_size + 1))
+  ceiling
+}
 
 // A ceiling that rules nothing out.
 pub fn Ceiling.unlimited(cue_count: Size) -> Ceiling {
