@@ -2,6 +2,7 @@
 import parallel
 import ./bounds { Bounds, Survey }
 import ./ceiling { Ceiling, Target }
+import ./estimate { Estimate }
 import ./overlap { Step }
 import ./search { Solution }
 import ./speed { Speed }
@@ -26,11 +27,10 @@ pub const likely_loss = 1000
 // The best of the speeds, where a tie goes to the earlier one. The guess is at its score.
 pub fn Contest.winner(self, guess: Int) -> Trial {
   if not @bounds.has_estimates() { return @search_in_full() }
-  var margin = likely_loss
-  loop {
-    if @winner_reaching(max(guess - margin, 0), guess) is some(best) { return best }
-    margin *= 16
-  }
+  @winner_reaching(max(guess - likely_loss, 0), guess)
+    else @winner_above(max(guess - 2 * @bounds.likely_slack(@step) - likely_loss, 0))
+    else @winner_above(0)
+    else panic("any plan reaches zero")
 }
 
 // Like `winner`, but none if no speed's score reaches the floor.
@@ -40,30 +40,44 @@ pub fn Contest.winner_reaching(self, floor: Int, guess: Int) -> Trial? {
     return if best.score() >= floor { best } else { none }
   }
 
-  var estimates = parallel.map(@speeds, speed => @bounds.estimate(speed, @step, floor, @surveys))
+  // A higher floor makes a search quicker, so try near the top estimate first. But an estimate can
+  // be far too high, as with a cue that's minutes long, and then many tries would cost more than
+  // one.
+  var estimates = @estimates(floor)
   top = try estimates.filter_map(found => found?.best).max()
-
-  // A higher floor makes a search quicker, so start near the top and come down.
-  var shortfall = max(min(@bounds.likely_slack(@step), top - guess + likely_loss), likely_loss)
-  loop {
-    hope = max(top - shortfall, floor)
-    var finals = parallel.filled_by(@speeds.size, index => {
-      some(found) = estimates[index] else return none
-      if found.best < hope { return none }
-      @bounds.film.search_at(@speeds[index], @step)
-        .solve(Target { floor: hope, ceiling: found.ceiling }, @parts)
-    })
-
-    best = finals.find_max_by(solved => solved?.final_scores.best() else -1)
-      else panic("there's a speed")
-    if finals.swap_remove(best) is some(solution) {
-      found = estimates.swap_remove(best) else panic("only an estimated speed is searched")
-      return Trial { speed: @speeds[best], ceiling: found.ceiling, solution }
-    }
-
-    if hope == floor { return none }
-    shortfall *= 3
+  slack = @bounds.likely_slack(@step)
+  first_hope = max(top - slack, min(guess, top) - likely_loss)
+  for hope in [first_hope, min(top - 2 * slack, first_hope - slack)] {
+    if hope > floor and @search(edit estimates, hope) is some(best) { return best }
   }
+
+  @search(edit estimates, floor)
+}
+
+fn Contest.winner_above(self, floor: Int) -> Trial? {
+  var estimates = @estimates(floor)
+  @search(edit estimates, floor)
+}
+
+fn Contest.estimates(self, floor: Int) -> List<Estimate?> {
+  parallel.map(@speeds, speed => @bounds.estimate(speed, @step, floor, @surveys))
+}
+
+// Searches each speed whose estimate reaches the floor. If there's a winner, it takes that
+// estimate.
+fn Contest.search(self, edit estimates: List<Estimate?>, floor: Int) -> Trial? {
+  var solutions = parallel.filled_by(@speeds.size, index => {
+    some(found) = estimates[index] else return none
+    if found.best < floor { return none }
+    @bounds.film.search_at(@speeds[index], @step)
+      .solve(Target { floor, ceiling: found.ceiling }, @parts)
+  })
+
+  best = solutions.find_max_by(solved => solved?.final_scores.best() else -1)
+    else panic("there's a speed")
+  solution = try solutions.swap_remove(best)
+  found = estimates[best].take() else panic("only an estimated speed is searched")
+  Trial { speed: @speeds[best], ceiling: found.ceiling, solution }
 }
 
 fn Contest.search_in_full(self) -> Trial {

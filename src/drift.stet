@@ -154,9 +154,14 @@ fn close_in(bounds: Bounds, step: Step, take start: Proposal) -> Proposal {
     speeds = sweep.speeds_around(best.speed.millionths())
     next = Contest { bounds, speeds, step: max(sweep.step, step), surveys: best.surveys }
 
-    // A sweep may gain a lot on the last one's score, and then the survey is a better guide.
+    // The near sweep may gain a lot on the wide one's score, and then the survey is a better guide.
     hope = (best.surveys.first()?.best() else 0) - survey_slack * bounds.film.cues.size
-    hopeful = if hope > best.score { next.winner_reaching(hope, hope) } else { none }
+    hopeful = if sweep is :near and hope > best.score {
+      next.winner_reaching(hope, hope)
+    } else {
+      none
+    }
+
     winner = hopeful else next.winner(best.score)
     best.speed = winner.speed
     best.score = winner.score()

@@ -13,8 +13,7 @@ import ./samples { Samples, lanes }
 import ./timeline { Timing }
 
 // A cue is widened by at most a cell, two ticks, a slip, and the drift over its own length.
-const max_widening = 5000
-const max_widened = 2 * max_scored + max_widening
+const max_widening = 6000
 
 // Whether an estimate is sure to fit an i32, even with every cue widened at double speed.
 pub fn can_hold(cues: [Timing]) -> Bool {
@@ -99,6 +98,10 @@ fn Pass.new(plans: Plans, samples: Samples, cell: Step) -> Pass {
   reach = plans.max_offset + max(first.slips.abs(), last.slips.abs()) * cell
   earliest = first.first_arrival - reach
 
+  var longest = 0
+  for cue in plans.cues { longest = max(longest, cue.end - cue.start) }
+  widest = plans.fastest.scale(min(longest, max_scored)) + max_widening
+
   // At one speed, the offsets are multiples of the step, so a cell may have only its first in use.
   grain = if plans.slowest == plans.fastest { cell.gcd(plans.step) } else { 0 }
   Pass {
@@ -108,9 +111,9 @@ fn Pass.new(plans: Plans, samples: Samples, cell: Step) -> Pass {
     reach,
 
     // A cheaper break only makes the estimate higher.
-    break_cost: i32(min(plans.break_cost, u16.max_value() - max_widened)),
-    first_speech: samples.speech_start - max_widened,
-    last_speech: samples.speech_end + max_widened,
+    break_cost: i32(min(plans.break_cost, u16.max_value() - widest)),
+    first_speech: samples.speech_start - widest,
+    last_speech: samples.speech_end + widest,
     band: Band(samples, cell),
     endings: Endings(lane, (earliest - max_widening).floor_div(lane) - lanes),
     slips: first.slips,

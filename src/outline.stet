@@ -20,7 +20,7 @@ pub data Plans {
 } where slowest.is_at_most(fastest), fastest.millionths() - slowest.millionths() <= 50_000
 
 // A cue is scored for at most this long, before it's scaled. The rest is taken to be all speech.
-pub const max_scored = 10_000
+pub const max_scored = 25_000
 
 // A cue is scored from `start` to `end`. It has the timeline to itself from when it arrives until
 // it leaves, which is no later than the next cue arrives. Each time is the one that favors a plan.
