@@ -110,3 +110,41 @@ test "the speed is the exhaustive search's, ties included" {
   clip = exhaustive.drawn_clip(seed, 12, 1500, [1, 500][seed % 2], truth)
   expect_exhaustive_answer(clip, Settings { speeds: [], max_offset: 4000, step: 40, penalty: 300 })
 }
+
+test "every level of estimate keeps the exhaustive plan, across many tiles" (seed: u32) {
+  truth = speed.frame_rate_speeds[seed % 7]
+  clip = exhaustive.drawn_clip(seed, 14, [2000, 9000][seed / 7 % 2], [1, 250][seed / 14 % 2], truth)
+  expect_exhaustive_answer(clip, Settings {
+    speeds: [truth],
+    max_offset: 140_000,
+    step: [200, 249, 250, 999][seed / 28 % 4],
+    penalty: [0, 1500, 60_000][seed / 112 % 3],
+  })
+}
+
+test "a wrong hunch doesn't change the speed" {
+  // The cues are so short that no climb from a change of frame rate leads to the true speed.
+  truth = speed.ratio(each(978, 1022), 1000) else panic("it's in range")
+  cues = List.filled_by(16, i => Timing { start: i * i * 2500, end: i * i * 2500 + 400 + 50 * i })
+  speech = Speech(cues.map(cue => truth.scale_cue(cue).shifted(700)))
+  settings = Settings { speeds: [], max_offset: 3000, step: 100, penalty: 500 }
+  expect_exhaustive_answer(Clip { cues, speech }, settings)
+}
+
+test "a measured speed that gains exactly the penalty isn't used" {
+  cues = timings([(0, 2000), (800_000, 802_000)])
+  speech = Speech(spans([(0, 2000), (810_000, 812_000)]))
+  settings = Settings { speeds: [], max_offset: 0, step: 100, penalty: each(1999, 2000) }
+  expect (align(cues, speech, settings).speed == speed.unchanged) == (settings.penalty == 2000)
+  expect_exhaustive_answer(Clip { cues, speech }, settings)
+}
+
+test "a change of frame rate wins even if the last step scores well below the last sweep's" {
+  // The offset is a multiple of the last sweep's step, and 9 ms from any multiple of the real one.
+  truth = Speed { numerator: 25, denominator: 24 }
+  cues = List.filled_by(200, i => Timing { start: 240 * i + i * i % 97, end: 240 * i + 150 })
+  speech = Speech(cues.map(cue => truth.scale_cue(cue).shifted(200)))
+  settings = Settings { speeds: [], max_offset: 300, step: 19, penalty: 300 }
+  expect speed.frame_rate_speeds.has(align(cues, speech, settings).speed)
+  expect_exhaustive_answer(Clip { cues, speech }, settings)
+}

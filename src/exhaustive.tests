@@ -97,6 +97,13 @@ pub fn best_speed(cues: [Timing], speech: Speech, settings: Settings) -> Speed {
     else panic("there's a speed")
   if not settings.speeds.is_empty() { return usual }
 
+  measured = measured_speed(cues, speech, settings)
+  gain = table_at(measured, cues, speech, settings).score()
+    - table_at(usual, cues, speech, settings).score()
+  if gain > settings.penalty { measured } else { usual }
+}
+
+pub fn measured_speed(cues: [Timing], speech: Speech, settings: Settings) -> Speed {
   var center = 1_000_000
   for (spacing, each_way, step) in [(2000, 25, 250), (400, 4, 100), (80, 4, 50), (20, 3, 20)] {
     coarser = Settings { ..settings, step: max(step, settings.step) }
@@ -106,10 +113,7 @@ pub fn best_speed(cues: [Timing], speech: Speech, settings: Settings) -> Speed {
     }) else panic("there's a speed")
   }
 
-  measured = of_millionths(center)
-  gain = table_at(measured, cues, speech, settings).score()
-    - table_at(usual, cues, speech, settings).score()
-  if gain > settings.penalty { measured } else { usual }
+  of_millionths(center)
 }
 
 fn of_millionths(count: Int) -> Speed { speed.ratio(count, 1_000_000) else panic("it's near 1") }

@@ -1,17 +1,15 @@
 #!/usr/bin/env python3
-"""Times a day's batch of a dozen made-up two-hour films, one after another.
+"""Times a day's batch of a dozen made-up two-hour films, one after another, and checks each answer.
 
-Run it in an empty folder, with the built program's path in PROGRAM. If OTHER names another build,
-the two have to write the same bytes for every film.
+Run it in an empty folder, with the built program's path in PROGRAM.
 """
+import hashlib
 import os
 import pathlib
 import random
 import subprocess
-import sys
 import time
 
-sys.path.insert(0, str(pathlib.Path(__file__).resolve().parent.parent / "test"))
 from films import srt
 
 FRAME_RATE_SPEEDS = [1001 / 1000, 1000 / 1001, 25 / 24, 24 / 25, 1001 / 960, 960 / 1001]
@@ -19,6 +17,12 @@ FRAME_RATE_SPEEDS = [1001 / 1000, 1000 / 1001, 25 / 24, 24 / 25, 1001 / 960, 960
 # The share of the film that has a cue up, the longest gap in a run of dialogue, and the chance
 # that a scene ends after a cue. The denser the dialogue, the better a wrong speed scores.
 PACES = [(0.56, 1200, 0.1), (0.62, 600, 0.04), (0.6, 900, 0.06)]
+
+# The start of a SHA-256 of all that was written for each film by a search that left nothing out.
+EXHAUSTIVE_ANSWERS = """
+    606e365a07eb 0aaa80599fb7 59b4551f8942 c1dd3c6e16fb 293240a6e3b5 417da56092bf
+    2bb5faef4be4 a75197f9f0ea b398ccf96c4c 16ece660b573 6408b2f4529d 4c2d7498702e
+""".split()
 
 
 def make_film(seed, by_word, has_adverts):
@@ -69,26 +73,20 @@ def make_film(seed, by_word, has_adverts):
     return cues, sorted(speech)
 
 
-def run(program, arguments):
-    """Returns the seconds that one run took, and all that it wrote."""
-    began = time.monotonic()
-    done = subprocess.run([program, *arguments], capture_output=True, check=True)
-    return time.monotonic() - began, (done.stdout, done.stderr)
-
-
 def main():
     total = 0
-    for seed in range(12):
+    for seed, expected in enumerate(EXHAUSTIVE_ANSWERS):
         is_broadcast = seed >= 9
         cues, speech = make_film(seed, by_word=seed % 2 == 1, has_adverts=is_broadcast)
         pathlib.Path(f"{seed}.srt").write_text(srt(cues))
         pathlib.Path(f"{seed}.speech").write_text("".join(f"{a / 1000} {b / 1000}\n" for a, b in speech))
         arguments = [f"{seed}.srt", f"{seed}.speech"] + ["--max-offset", "60m"] * is_broadcast
-        seconds, written = run(os.environ["PROGRAM"], arguments)
+        began = time.monotonic()
+        done = subprocess.run([os.environ["PROGRAM"], *arguments], capture_output=True, check=True)
+        seconds = time.monotonic() - began
         total += seconds
         print(f"film {seed}: {len(cues)} cues, {len(speech)} intervals, {seconds * 1000:.1f} ms")
-        if "OTHER" in os.environ:
-            assert run(os.environ["OTHER"], arguments)[1] == written, "the builds differ"
+        assert hashlib.sha256(done.stdout + done.stderr).hexdigest().startswith(expected), done.stderr
     print(f"in all: {total:.3f} s")
 
 
