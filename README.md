@@ -54,14 +54,21 @@ The exit code is 0 if both results were written, 1 if the inputs are malformed o
 2 for a bad command line or an unreadable file, and 3 if a result couldn't be written.
 
 ## How it works
-At each speed, src/overlap.stet scores a cue against the speech at every offset, eight offsets to a
-vector. src/search.stet uses those scores to find the best division into stretches exactly, and
+src/overlap.stet scores a cue against the speech at a run of offsets, with vector code.
+src/search.stet uses those scores to find the best division into stretches exactly, and
 src/plan.stet recovers it. Cues can't run into each other across a break, which is how the cues of a
 cut scene come to be left out.
 
-On four cores with AVX2, a two-hour film of 1,500 cues takes about 2 seconds and 40 MB, and 100 hours
-of cues take 90 seconds. The time grows with the cues, with `--max-offset` divided by `--step`, and
-with how finely the speech is chopped up: that film takes 26 seconds against 20 ms fragments.
+Most speeds and offsets are never searched. src/estimate.stet quickly finds a score that no plan can
+beat, on an easier problem that fits 16-bit lanes, and src/bounds.stet chains such estimates from
+rough to fine. Only what might still reach the best score is kept, so the answer is the one that a
+search of everything would give, ties included. src/contest.stet and src/drift.stet guess at scores
+and try likely speeds first. A wrong guess only costs time.
+
+On four cores with AVX-512, the two-hour films of test/batch.py take about 60 ms and 10 MB each, or
+120 ms and 12 MB with half an hour of adverts and `--max-offset 60m`. The estimates help less when
+no plan stands out. Another film's speech takes about a second, and a `--penalty` near zero or of
+several minutes takes two. 100 hours of cues take 20 seconds and 180 MB.
 
 ## What's proved, checked and tested
 **Proved:**
@@ -81,6 +88,9 @@ with how finely the speech is chopped up: that film takes 26 seconds against 20 
 - That the vector scores at every offset equal a count of spoken milliseconds.
 - That no plan scores better, and that each break gains more than the penalty. A slow model finds
   the best plans for small generated problems.
+- That skipping speeds and offsets changes no answer. The speed and the plan are compared with an
+  exhaustive search's on generated clips, and with its recorded output on a dozen full films. The
+  check on every run would catch a wrong score, but not a better plan that was skipped.
 - Finding the true speed, edits and removed cues, on made-up noisy films (test/films.py). This can't
   be certain, since a cue from a cut scene may happen to fit other speech. Of 100 films with eight
   edits each, two had a misplaced cue that was not listed. It hasn't been tried on real films.
