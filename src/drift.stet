@@ -4,7 +4,7 @@
 // the score falls away gradually on each side of the true speed, and a coarse sweep can find it.
 import parallel
 import ./bounds { Bounds, Survey }
-import ./contest { Contest }
+import ./contest { Contest, Trial }
 import ./overlap { Step }
 import ./speed { Speed }
 
@@ -62,12 +62,18 @@ pub fn measure(bounds: Bounds, step: Step) -> Proposal {
 // scores. A true speed that's halfway between two of the wide sweep's makes them nearly tie.
 data Hunch { speeds: List<Speed>, score: Int }
 
+// The score is very seldom below this.
+fn Hunch.low(self, bounds: Bounds, step: Step) -> Int {
+  max(@score - 3 * bounds.likely_slack(step) / 2, 0)
+}
+
+fn Hunch.winner_of(self, speeds: [Speed], bounds: Bounds, step: Step) -> Trial {
+  leaders = Contest { bounds, speeds, step }
+  leaders.winner_reaching(@low(bounds, step), @score) else leaders.winner(0)
+}
+
 fn Hunch.settled(self, bounds: Bounds, step: Step) -> Speed {
-  if @speeds.size == 1 {
-    @speeds[0]
-  } else {
-    Contest { bounds, speeds: @speeds, step }.winner(@score).speed
-  }
+  if @speeds.size == 1 { @speeds[0] } else { @winner_of(@speeds, bounds, step).speed }
 }
 
 // Guesses the wide sweep's winner from estimates alone. It starts with the speeds nearest to a
@@ -82,12 +88,8 @@ fn scout(bounds: Bounds, step: Step) -> Hunch {
   var highs = List<(Speed, Int)>(), leader = speed.unchanged, top = 0
   while not next.is_empty() {
     floor = max(top - slack, 0)
-    for index, high in parallel.map(
-      next,
-      candidate => bounds.estimate(candidate, step, floor, [])?.best,
-    ) {
-      highs.push((next[index], high else continue))
-    }
+    found = parallel.map(next, candidate => bounds.estimate(candidate, step, floor, [])?.best)
+    for index, high in found { highs.push((next[index], high else continue)) }
 
     (leader, top) = highs.max_by(pair => pair.1) else panic("the first floor is zero")
     untried.retain(candidate => not next.has(candidate))
@@ -100,25 +102,18 @@ fn scout(bounds: Bounds, step: Step) -> Hunch {
   Hunch { speeds: [leader] + close.map(pair => pair.0), score: max(top - slack, 0) }
 }
 
-// The wide sweep's speeds are surveyed in this many groups. Most groups fall well short of the
-// hunch's score, and then none of their speeds needs an estimate of its own.
-const groups = 5
-
 fn sweep_wide(bounds: Bounds, step: Step, hunch: Hunch) -> Proposal {
   favorite = hunch.speeds[0]
-  floor = Contest { bounds, speeds: [favorite], step }.winner(hunch.score).score()
   speeds = Sweep.wide.speeds_around(million)
-  in_order = speeds.sorted_by(candidate => candidate.millionths())
-  surveys = parallel
-    .filled_by(groups, group => {
-      members = in_order[group * speeds.size / groups..(group + 1) * speeds.size / groups]
-      bounds.rough_survey(members[0], members[members.size - 1], floor)
-    })
-    .filter_map(survey => survey)
+  low = hunch.low(bounds, step)
+  (floor, surveys) = parallel.both_complete(
+    () => hunch.winner_of([favorite], bounds, step).score(),
+    () => survey_in_groups(bounds, speeds, low),
+  )
 
-  rivals = speeds.filter(candidate => candidate != favorite)
-  if Contest { bounds, speeds: rivals, step, surveys }.winner_reaching(floor, floor)
-      is some(rival) {
+  others = speeds.filter(candidate => candidate != favorite)
+  rivals = Contest { bounds, speeds: others, step, surveys }
+  if rivals.winner_reaching(floor, floor) is some(rival) {
     takes_tie = speeds.first_where(one => one == rival.speed or one == favorite) == rival.speed
     if rival.score() > floor or takes_tie {
       return Proposal { speed: rival.speed, score: rival.score(), surveys }
@@ -126,6 +121,20 @@ fn sweep_wide(bounds: Bounds, step: Step, hunch: Hunch) -> Proposal {
   }
 
   Proposal { speed: favorite, score: floor, surveys }
+}
+
+// The wide sweep's speeds are surveyed in this many groups. Most groups fall well short of the
+// hunch's score, and then none of their speeds needs an estimate of its own.
+const groups = 5
+
+fn survey_in_groups(bounds: Bounds, speeds: [Speed], floor: Int) -> List<Survey> {
+  in_order = speeds.sorted_by(candidate => candidate.millionths())
+  surveys = parallel.filled_by(groups, group => {
+    members = in_order[group * speeds.size / groups..(group + 1) * speeds.size / groups]
+    bounds.rough_survey(members[0], members[members.size - 1], floor)
+  })
+
+  surveys.filter_map(survey => survey)
 }
 
 // A survey serves scores down to this far below the wide sweep's. Any lower one is only slower.
