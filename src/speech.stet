@@ -1,17 +1,57 @@
 // The reference track: the times when someone is speaking.
+part proofs/speech
+
 import ./input { BadLine }
-import ./timeline { Span, Time }
+import ./timeline { Position, Span, Time }
 
 // The spans are in order, with silence between them, so no moment is counted twice.
 pub type Speech { pub readonly spans: List<Span> }
-  claim every j in 0..@spans.size {
-    every i in 0..j { @spans[i].end < @spans[j].start }
+  claim are_apart(@spans)
+
+// Whether the millisecond that begins at this time is in any of the intervals.
+pub spec fn is_spoken(intervals: [Span], time: Int) -> Bool {
+  any interval in intervals { interval.start <= time < interval.end }
+}
+
+// How many milliseconds from `start` up to `end` are in any of the intervals, counted one by one.
+pub spec fn spoken_count(intervals: [Span], start: Int, end: Int) -> Int {
+  range_list(start, end).count(time => is_spoken(intervals, time))
+}
+
+// What the time from `start` up to `end` shares with each span, added up.
+pub spec fn shared(spans: [Span], start: Int, end: Int) -> Int {
+  spans.sum(span => max(min(span.end, end) - max(span.start, start), 0))
+}
+
+pub spec fn are_apart(spans: [Span]) -> Bool {
+  every j in 0..spans.size {
+    every i in 0..j { spans[i].end < spans[j].start }
   }
+}
+
+// A cue's overlap is the count of its milliseconds that are in any of the given intervals, however
+// those were ordered, and however they overlapped.
+pub proof fn overlap_counts_milliseconds(intervals: [Span], cue: Span) {
+  claim Speech(intervals).overlap(cue) == spoken_count(intervals, cue.start, cue.end)
+
+  shared_is_count(Speech(intervals).spans, intervals, cue.start, cue.end)
+}
 
 // Sorts the intervals, and merges those that touch or overlap.
 pub fn Speech.new(intervals: [Span]) -> Speech {
+  // No spoken moment is lost, and no silent one is added.
+  claim every time: Position { is_spoken(result.spans, time) == is_spoken(intervals, time) }
+
   var spans = List<Span>()
-  for interval in intervals.sorted_by(span => span.start) {
+  sorted = intervals.sorted_by(span => span.start)
+  for index, interval in sorted {
+    invariant are_apart(spans)
+    invariant every span in spans {
+      every later in sorted[index..] { span.start <= later.start }
+    }
+
+    invariant every time: Position { is_spoken(spans, time) == is_spoken(sorted[..index], time) }
+
     if spans.last() is some(last) and interval.start <= last.end {
       spans[spans.size - 1] = Span { start: last.start, end: max(last.end, interval.end) }
     } else {
@@ -31,7 +71,7 @@ pub fn Speech.between(self, start: Int, end: Int) -> [Span] {
 // The milliseconds of the cue during which someone is speaking.
 pub fn Speech.overlap(self, cue: Span) -> Int {
   // That's what comparing the cue with every span would give.
-  claim result == @spans.sum(span => max(min(span.end, cue.end) - max(span.start, cue.start), 0))
+  claim result == shared(@spans, cue.start, cue.end)
 
   @between(cue.start, cue.end).sum(span => min(span.end, cue.end) - max(span.start, cue.start))
 }
