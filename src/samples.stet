@@ -1,6 +1,7 @@
 // The speech before each tick of the timeline, laid out for the estimates to read as vectors.
 import ./overlap { Counts, Step, Tally }
-import ./timeline { Span }
+import ./speech { are_apart }
+import ./timeline { Span, max_time }
 
 // A vector holds this many samples, which are each a lane's length apart.
 pub const lanes = 32
@@ -27,8 +28,10 @@ pub type Samples {
 
 const margin = lanes + 1
 
-// The spans are in order and apart, and there's at least one.
+// There has to be at least one span.
 pub fn Samples.new(spans: [Span], grid: Grid, direction: Direction) -> Samples {
+  proved require are_apart(spans)
+
   (start, end) = (spans[0].start, spans[spans.size - 1].end)
   columns = (end - start).ceil_div(grid.lane) + 2 * margin
   origin = start - margin * grid.lane
@@ -59,9 +62,13 @@ pub fn Samples.new(spans: [Span], grid: Grid, direction: Direction) -> Samples {
 }
 
 simd fn count_speech(spans: [Span], grid: Grid, origin: Int, columns: Size) -> List<u16> {
+  proved require are_apart(spans) and origin >= -2 * max_time
+
   rows = grid.lane / grid.tick
   var spoken = List.filled(rows * columns, u16(0)), tally = Tally(), counts = Counts()
   for column in 0..columns {
+    invariant tally.is_ready(spans, origin + column * grid.lane)
+
     tally.count_up_to(edit counts, rows, spans, origin + column * grid.lane, grid.tick)
     for row in 0..rows {
       spoken[row * columns + column] = u16.wrap(counts.spoken[row])

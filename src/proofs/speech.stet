@@ -25,3 +25,15 @@ proof fn shared_is_count(spans: [Span], intervals: [Span], start: Position, end:
     shared_once(spans, end - 1)
   }
 }
+
+pub proof fn shared_fits(spans: [Span], start: Int, end: Int) {
+  require are_apart(spans), start <= end
+  claim 0 <= shared(spans, start, end) <= end - start
+  decreases end - start
+
+  if start < end {
+    shared_fits(spans, start, end - 1)
+    shared_adds_up(spans, start, end - 1, end)
+    shared_once(spans, end - 1)
+  }
+}
