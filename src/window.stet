@@ -2,6 +2,11 @@
 
 // The items are numbered from `first`. Afterward they're the ones from `from` up to `to`.
 pub fn move<T: Plain>(edit items: List<T>, first: Int, from: Int, to: Int, blank: T) {
+  claim items.size == max(to - from, 0)
+  claim every at in 0..items.size {
+    identical(items[at], (old items).get(from + at - first) else blank)
+  }
+
   kept_from = max(from, first)
   kept = min(to, first + items.size) - kept_from
   if kept <= 0 {
