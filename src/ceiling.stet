@@ -4,11 +4,9 @@
 // aims at a floor, and leaves out each place from which the floor can't be reached. A ceiling holds
 // only for the plans that reach the floor that it was made with.
 import ./endings { Endings }
+import ./rival { Rival, far }
 import ./samples { Direction }
 import ./timeline { Span }
-
-// Further from the timeline than any cue can be.
-const far = 1 << 40
 
 // A row is thinned out to about this many scores, so memory doesn't grow with the range of offsets.
 const max_row_size = 32
@@ -34,8 +32,52 @@ data Row {
   latest: Int = far,
 }
 
+// Some cues that arrive at this time or later, and what they add to a plan's score.
+pub spec data Hope { time: Int, gain: Int }
+
+pub spec fn hope_at(rival: Rival, at: Int) -> Hope {
+  Hope { time: rival.mark(at).until, gain: rival.mark(at).left }
+}
+
+spec fn Row.allows(self, scores: [i32], hope: Hope) -> Bool {
+  opaque
+
+  -far <= hope.time <= far
+    and hope.gain <= @most
+    and scores.size > 0
+    and every at in 0..scores.size {
+      if at == 0 or @first + at * @spacing <= hope.time { hope.gain <= scores[at] + @extra }
+    }
+}
+
+// Whether the row for the cue with this index leaves room for all that the rival has still to do.
+spec fn Ceiling.admits_at(self, index: Int, rival: Rival) -> Bool {
+  some(row) = @rows.get((@cue_count - 1 - index) / @block) else return false
+  row.from <= row.to <= @scores.size and row.admits(@scores[row.from..row.to], index, rival)
+}
+
+spec fn Row.admits(self, scores: [i32], index: Int, rival: Rival) -> Bool {
+  (every at in index..rival.size() { @allows(scores, hope_at(rival, at)) })
+    and every at in 0..=index {
+      not rival.stop(at).is_placed or rival.mark(at).until <= @latest
+    }
+}
+
+// Whether it rules out no part of the rival.
+pub spec fn Ceiling.admits(self, rival: Rival) -> Bool {
+  opaque
+
+  every index in 0..rival.size() { @admits_at(index, rival) }
+}
+
 // Only a plan that scores at least the floor is wanted.
 pub data Target { floor: Int, ceiling: read Ceiling }
+
+// Whether a pass that aims at this target has to keep the rival. One that scores nothing is no
+// loss.
+pub spec fn Target.wants(self, rival: Rival) -> Bool {
+  rival.is_sound() and rival.score >= max(@floor, 1) and @ceiling.admits(rival)
+}
 
 pub fn Ceiling.new(cue_count: Size, block: Int) -> Ceiling {
   // Growing the lists would leave each of their old sizes behind in memory.
@@ -47,8 +89,27 @@ pub fn Ceiling.new(cue_count: Size, block: Int) -> Ceiling {
 
 // A ceiling that rules nothing out.
 pub fn Ceiling.unlimited(cue_count: Size) -> Ceiling {
+  claim every rival: Rival {
+    if rival.is_sound() and rival.size() == cue_count { result.admits(rival) }
+  }
+
   row = Row { first: 0, spacing: 1, from: 0, to: 1, extra: far }
-  Ceiling { cue_count, block: cue_count, rows: [row], scores: [0] }
+  ceiling = Ceiling { cue_count, block: cue_count, rows: [row], scores: [0] }
+  prove every rival: Rival {
+    if rival.is_sound() and rival.size() == cue_count { ceiling.admits(rival) }
+  } by {
+    prove every at in 0..cue_count {
+      row.allows(ceiling.scores, hope_at(rival, at)) and rival.mark(at).until <= far
+    } by {
+      rival.look_at(at)
+    }
+
+    prove every index in 0..cue_count { ceiling.admits_at(index, rival) } by {
+      prove (cue_count - 1 - index) / cue_count == 0
+    }
+  }
+
+  ceiling
 }
 
 // The speech that's left for a pass to meet, at evenly spaced times.
@@ -110,8 +171,36 @@ pub fn Ceiling.add_row(edit self, edit endings: Endings, earliest: Int, silent: 
 // What one cue, and those after it, can add.
 pub type Outlook { row: Row, scores: [i32] }
 
+pub spec fn Outlook.allows(self, hope: Hope) -> Bool { @row.allows(@scores, hope) }
+
+pub spec fn Outlook.admits(self, index: Int, rival: Rival) -> Bool {
+  @row.admits(@scores, index, rival)
+}
+
+// The block's row serves for all the later cues too.
+pub proof fn Outlook.serves(self, index: Int, rival: Rival, at: Int) {
+  require @admits(index, rival), 0 <= index <= at < rival.size()
+  claim @allows(hope_at(rival, at))
+  claim not rival.stop(index).is_placed or rival.mark(index).until <= @deadline()
+}
+
+// Whether the hope would bring a plan's score up to `needed`, from the endings or from nothing.
+pub spec fn Outlook.is_chance(self, hope: Hope, endings: Endings, needed: Int, toll: Int) -> Bool {
+  @allows(hope)
+    and -far <= hope.time <= far
+    and max(endings.ended_at(hope.time) - toll, 0) + hope.gain >= needed
+}
+
 // The index counts cues in the order that the pass which uses the ceiling meets them.
 pub fn Ceiling.outlook(self, index: Int) -> Outlook {
+  claim every rival: Rival {
+    if @admits(rival) and 0 <= index < rival.size() { result.admits(index, rival) }
+  }
+
+  prove every rival: Rival {
+    if @admits(rival) and 0 <= index < rival.size() { @admits_at(index, rival) }
+  }
+
   row = @rows[(@cue_count - 1 - index) / @block]
   Outlook { row, scores: @scores[row.from..row.to] }
 }
@@ -120,14 +209,32 @@ pub fn Ceiling.outlook(self, index: Int) -> Outlook {
 pub fn Outlook.deadline(self) -> Int { @row.latest }
 
 pub fn Outlook.most_from(self, time: Int) -> Int {
+  claim every hope: Hope {
+    if @allows(hope) and time <= hope.time { hope.gain <= result }
+  }
+
   at = ((time - @row.first) / @row.spacing).clamp(0, @scores.size - 1)
+  prove at == 0 or @row.first + at * @row.spacing <= time
   min(@scores[at] + @row.extra, @row.most)
 }
 
 // The last time from which the cues might add this much.
 fn Outlook.last_worth(self, wanted: Int) -> Int? {
+  claim every hope: Hope {
+    if @allows(hope) and hope.gain >= wanted { result is some(last) and hope.time <= last }
+  }
+
   count = @scores.partition_point(score => score + @row.extra >= wanted)
   if count == 0 or @row.most < wanted { return none }
+  prove count == @scores.size or @scores[count] + @row.extra < wanted
+  prove every hope: Hope {
+    if @allows(hope) and hope.gain >= wanted and count < @scores.size {
+      hope.time < @row.first + count * @row.spacing
+    }
+  } by {
+    unfold @row.allows(@scores, hope)
+  }
+
   if count == @scores.size { far } else { @row.first + count * @row.spacing - 1 }
 }
 
@@ -140,8 +247,20 @@ pub fn Outlook.first_chance(
   needed: Int,
   toll: Int,
 ) -> Int? {
+  claim endings.is_like(old endings) and (result else from) >= from
+  claim every hope: Hope {
+    if @is_chance(hope, old endings, needed, toll) and from <= hope.time {
+      result is some(first) and first <= hope.time
+    }
+  }
+
   var time = from
   loop {
+    invariant endings.is_like(old endings) and time >= from
+    invariant every hope: Hope {
+      if @is_chance(hope, old endings, needed, toll) and from <= hope.time { time <= hope.time }
+    }
+
     wanted = needed - @most_from(time)
     if wanted <= 0 { return time }
     reached = try endings.first_reaching(time, wanted + toll)
@@ -158,8 +277,28 @@ pub fn Outlook.last_chance(
   needed: Int,
   toll: Int,
 ) -> Int? {
+  claim endings.is_like(old endings)
+  claim every hope: Hope {
+    if @is_chance(hope, old endings, needed, toll) and hope.time <= until {
+      result is some(last) and hope.time <= last
+    }
+  }
+
   var time = min(until, try @last_worth(needed - max(endings.best - toll, 0)))
   loop {
+    invariant endings.is_like(old endings)
+    invariant every hope: Hope {
+      if @is_chance(hope, old endings, needed, toll) and hope.time <= until { hope.time <= time }
+    }
+
+    prove every hope: Hope {
+      if hope.time <= time {
+        (old endings).ended_at(hope.time) <= (old endings).ended_at(time)
+      }
+    } by {
+      (old endings).only_rise(hope.time, time)
+    }
+
     worthwhile = try @last_worth(needed - max(endings.best_by(time) - toll, 0))
     if worthwhile >= time { return time }
     time = worthwhile

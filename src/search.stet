@@ -7,10 +7,13 @@
 // The search is dynamic programming, one cue at a time, with the offsets side by side. It keeps
 // only the run of offsets from which its target might be reached. A score on the way to the target
 // is exact, so ties fall as they would in a full search. Any other score is never too high.
-import ./ceiling { Outlook, Target }
+part proofs/search
+
+import ./ceiling { Hope, Outlook, Target, hope_at }
 import ./endings { Endings }
-import ./overlap { Offsets, Scratch, add_overlaps }
-import ./speech { Speech }
+import ./overlap { Offsets, Scratch, Step, add_overlaps }
+import ./rival { Rival }
+import ./speech { Speech, shared }
 import ./timeline { Span, Time }
 import ./window
 
@@ -31,6 +34,35 @@ pub fn Search.start_cell(self, cue: Span) -> Int { cue.start.floor_div(@offsets.
 
 pub fn Search.end_cell(self, cue: Span) -> Int { cue.end.ceil_div(@offsets.step) }
 
+// Whether the rival is a plan for these cues, with these offsets, and has its true score.
+pub spec fn Search.has_plan(self, rival: Rival) -> Bool {
+  rival.is_sound()
+    and rival.size() == @cues.size
+    and rival.cost == @penalty + 1
+    and every at in 0..@cues.size { @has_stop(rival, at) }
+}
+
+pub spec fn Search.has_stop(self, rival: Rival, at: Int) -> Bool {
+  opaque
+
+  some(cue) = @cues.get(at) else return false
+  (mark, stop, step) = (rival.mark(at), rival.stop(at), @offsets.step)
+  index = @index_of(stop.offset)
+  if mark.toll > 0 and mark.ended.ceil_div(step) > mark.until.floor_div(step) { return false }
+  if not stop.is_placed { return true }
+  0 <= index < @offsets.count
+    and stop.offset == @offsets.first + index * step
+    and mark.until == cue.start + stop.offset
+    and rival.mark(at + 1).ended == cue.end + stop.offset
+    and stop.gain == shared(@speech.spans, cue.start + stop.offset, cue.end + stop.offset)
+}
+
+pub spec fn Search.index_of(self, offset: Int) -> Int {
+  opaque
+
+  (offset - @offsets.first) / @offsets.step
+}
+
 // For the offsets from the index `first` on, the best score of a plan that gives one to a cue.
 pub data Scores { first: Int, totals: List<i32> }
 
@@ -50,9 +82,20 @@ pub type Frontier {
 }
 
 pub fn Frontier.new(search: Search) -> Frontier {
+  claim result.taken == 0 and result.is_at(search, 0)
+  claim every rival: Rival {
+    if search.has_plan(rival) and rival.score > 0 { result.holds(search, rival, 0) }
+  }
+
   longest = search.cues.map(cue => cue.length()).max() else panic("there's always a cue")
   first_speech = search.speech.spans.first()?.start else 0
   earliest = max(search.cues[0].start + search.offsets.first, first_speech - longest)
+  prove every rival: Rival {
+    if search.has_plan(rival) and rival.score > 0 { earliest <= rival.mark(rival.opening(0)).until }
+  } by {
+    opens_in_speech(search, rival, longest)
+  }
+
   Frontier {
     scores: Scores { first: 0, totals: [] },
     endings: Endings(search.offsets.step, earliest.floor_div(search.offsets.step)),
@@ -62,17 +105,87 @@ pub fn Frontier.new(search: Search) -> Frontier {
 
 // Takes in the cues up to `to`. Returns false if it finds that no plan reaches the target.
 pub fn Frontier.advance(edit self, search: Search, target: Target, to: Size) -> Bool {
+  spec was_ready = old @taken <= to and (old self).is_at(search, old @taken)
+  claim if result { @taken == to }
+  claim if result and was_ready { @is_at(search, to) }
+  claim every rival: Rival {
+    if was_ready
+        and search.has_plan(rival)
+        and target.wants(rival)
+        and (old self).holds(search, rival, old @taken) {
+      result and @holds(search, rival, to)
+    }
+  }
+
   var scratch = Scratch()
   for index in @taken..to {
-    cue = search.cues[index].shifted(search.offsets.first)
-    if not @choose_offsets(search, cue, target.ceiling.outlook(index), target.floor) {
-      return false
+    invariant if was_ready { @is_at(search, index) }
+    invariant every rival: Rival {
+      if was_ready
+          and search.has_plan(rival)
+          and target.wants(rival)
+          and (old self).holds(search, rival, old @taken) {
+        @holds(search, rival, index)
+      }
     }
 
-    if not @scores.totals.is_empty() { @add_cue(search, cue, edit scratch) }
+    if not @take_cue(search, target, index, edit scratch) { return false }
   }
 
   @taken = to
+  true
+}
+
+inline fn Frontier.take_cue(
+  edit self,
+  search: Search,
+  target: Target,
+  index: Size,
+  edit scratch: Scratch,
+) -> Bool {
+  spec was = old self
+  spec was_ready = was.is_at(search, index)
+  claim if result and was_ready { @is_at(search, index + 1) }
+  claim every rival: Rival {
+    if was_ready
+        and search.has_plan(rival)
+        and target.wants(rival)
+        and was.holds(search, rival, index) {
+      result and @holds(search, rival, index + 1)
+    }
+  }
+
+  cue = search.cues[index].shifted(search.offsets.first)
+  outlook = target.ceiling.outlook(index)
+  has_place = @choose_offsets(search, cue, outlook, target.floor)
+  spec chosen = self
+  prove every rival: Rival {
+    if was_ready
+        and search.has_plan(rival)
+        and target.wants(rival)
+        and was.holds(search, rival, index) {
+      has_place and chosen.awaits(search, rival, index)
+    }
+  } by {
+    choice_keeps(was, chosen, has_place, search, cue, outlook, target.floor, rival, index)
+  }
+
+  if not has_place { return false }
+  prove if was_ready { chosen.is_at(search, index) }
+  if not @scores.totals.is_empty() { @add_cue(search, cue, index, edit scratch) }
+  prove if was_ready { @is_after(chosen, search, index) }
+  prove if was_ready { @is_at(search, index + 1) } by {
+    scores_still_fit(chosen, self, search, index)
+  }
+
+  prove every rival: Rival {
+    if was_ready and search.has_plan(rival) and chosen.awaits(search, rival, index) {
+      @holds(search, rival, index + 1)
+    }
+  } by {
+    cue_keeps(chosen, self, search, rival, index)
+  }
+
   true
 }
 
@@ -88,23 +201,20 @@ fn Frontier.choose_offsets(
   outlook: Outlook,
   floor: Int,
 ) -> Bool {
+  claim @is_chosen(old self, result, search, cue, outlook, floor)
+
   (step, cost) = (search.offsets.step, search.break_cost())
   from = max(@earliest, cue.start)
   first_entry = outlook.first_chance(edit @endings, from, floor, cost)
-  var entries: Run? = none
-  if first_entry is some(first) {
-    until = min(outlook.deadline(), cue.start + (search.offsets.count - 1) * step)
-    if outlook.last_chance(edit @endings, until, floor, cost) is some(last) and first <= last {
-      entries = Run { from: (first - cue.start).ceil_div(step), to: (last - cue.start) / step + 1 }
-    }
-  }
-
+  entries = @entries_from(first_entry, search, cue, outlook, floor)
   held = @scores.run()
   run = @scores.widen(
     entries,
     Run { ..held, from: max(held.from, (from - cue.start).ceil_div(step)) },
-    (index, best) => { best + outlook.most_from(cue.start + index * step) >= floor },
+    Prospect { outlook, start: cue.start, step, floor },
   )
+
+  prove run.from >= run.to or from <= cue.start + run.from * step
 
   @scores.cover(run)
   first_kept = if run.from < run.to { some(cue.start + run.from * step) } else { none }
@@ -112,23 +222,96 @@ fn Frontier.choose_offsets(
   true
 }
 
+// The offsets that may be worth a break, given the first time that is.
+inline fn Frontier.entries_from(
+  edit self,
+  first_entry: Int?,
+  search: Search,
+  cue: Span,
+  outlook: Outlook,
+  floor: Int,
+) -> Run? {
+  claim @endings.is_like(old @endings)
+  claim if result is some(run) {
+    first_entry is some(first) and first <= cue.start + run.from * search.offsets.step
+  }
+
+  claim every hope: Hope {
+    every index in 0..search.offsets.count {
+      if first_entry is some(first)
+          and first <= hope.time <= outlook.deadline()
+          and hope.time == cue.start + index * search.offsets.step
+          and outlook.is_chance(hope, old @endings, floor, search.penalty + 1) {
+        result is some(run) and run.has(index)
+      }
+    }
+  }
+
+  first = try first_entry
+  step = search.offsets.step
+  until = min(outlook.deadline(), cue.start + (search.offsets.count - 1) * step)
+  last = try outlook.last_chance(edit @endings, until, floor, search.break_cost())
+  if first > last { return none }
+  Run { from: (first - cue.start).ceil_div(step), to: (last - cue.start) / step + 1 }
+}
+
+// What's needed of a cue's offsets. With the index zero, the cue is at `start`.
+data Prospect { outlook: Outlook, start: Int, step: Step, floor: Int }
+
+// Whether a group of offsets may reach the floor, given its first index and its best score.
+inline fn Prospect.has_hope(self, index: Int, best: Int) -> Bool {
+  claim every hope: Hope {
+    if @outlook.allows(hope)
+        and @start + index * @step <= hope.time
+        and best + hope.gain >= @floor {
+      result
+    }
+  }
+
+  best + @outlook.most_from(@start + index * @step) >= @floor
+}
+
 fn Scores.run(self) -> Run { Run { from: @first, to: @first + @totals.size } }
 
 // Offsets are given up this many at a time.
 const group = 16
 
-// The run that covers the entries, and the outermost groups of `held` that have hope. That's asked
-// of a group's first index and its best score.
-inline fn Scores.widen(self, entries: Run?, held: Run, has_hope: fn(Int, Int) -> Bool) -> Run {
+// The run that covers the entries, and the outermost groups of `held` that have hope.
+inline fn Scores.widen(self, entries: Run?, held: Run, prospect: Prospect) -> Run {
+  claim result.from >= min(held.from, entries?.from else held.from)
+  claim every index: Int {
+    if entries is some(run) and run.has(index) { result.has(index) }
+  }
+
+  claim every hope: Hope {
+    every index in held.from..held.to {
+      if @is_hopeful(index, hope, prospect) { result.has(index) }
+    }
+  }
+
   var from = held.from, to = held.to
   while from < min(to, entries?.from else to) {
-    if has_hope(from, @best_of(from, min(from + group, to))) { break }
+    invariant from >= held.from
+    invariant every hope: Hope {
+      every index in held.from..held.to {
+        if @is_hopeful(index, hope, prospect) { from <= index }
+      }
+    }
+
+    if prospect.has_hope(from, @best_of(from, min(from + group, to))) { break }
     from += group
   }
 
   while to > max(from, entries?.to else from) {
+    invariant to <= held.to
+    invariant every hope: Hope {
+      every index in held.from..held.to {
+        if @is_hopeful(index, hope, prospect) { index < to }
+      }
+    }
+
     first = max(to - group, from)
-    if has_hope(first, @best_of(first, to)) { break }
+    if prospect.has_hope(first, @best_of(first, to)) { break }
     to = first
   }
 
@@ -137,6 +320,9 @@ inline fn Scores.widen(self, entries: Run?, held: Run, has_hope: fn(Int, Int) ->
 }
 
 fn Scores.best_of(self, from: Int, to: Int) -> Int {
+  claim result >= 0 and every index in from..to { @held(index) <= result }
+  claim result == 0 or any total in @totals { total == result }
+
   var best = i32(0)
   for total in @totals[from - @first..to - @first] { best = max(best, total) }
   best
@@ -144,17 +330,34 @@ fn Scores.best_of(self, from: Int, to: Int) -> Int {
 
 // Keeps the scores that are in the run, and gives its other offsets zero.
 fn Scores.cover(edit self, run: Run) {
+  claim @first == run.from and @totals.size == max(run.to - run.from, 0)
+  claim every index in run.from..run.to { @held(index) == (old self).held(index) }
+
   window.move(edit @totals, @first, run.from, run.to, 0)
   @first = run.from
 }
 
 // The cue is at the first offset.
-fn Frontier.add_cue(edit self, search: Search, cue: Span, edit scratch: Scratch) {
+fn Frontier.add_cue(edit self, search: Search, cue: Span, index: Size, edit scratch: Scratch) {
+  spec was = old self
+  proved require index < search.cues.size
+    and cue.start == search.cues[index].start + search.offsets.first
+    and cue.end == search.cues[index].end + search.offsets.first
+  proved require @earliest <= cue.start + @scores.first * search.offsets.step
+  claim if was.is_at(search, index) { @is_after(was, search, index) }
+
   moved = cue.shifted(@scores.first * search.offsets.step)
   edit totals = @scores.totals[..]
   @endings.forget_before(@earliest.floor_div(search.offsets.step))
   spans = search.speech.spans[..]
-  while @passed < spans.size and spans[@passed].end <= @earliest { @passed += 1 }
+  while @passed < spans.size and spans[@passed].end <= @earliest {
+    invariant if was.is_at(search, index) {
+      @passed <= spans.size and (@passed == 0 or spans[@passed - 1].end <= @earliest)
+    }
+
+    @passed += 1
+  }
+
   cost = i32(search.break_cost())
   @endings.with_run(search.start_cell(moved), totals.size, ended => {
     add_overlaps(
@@ -168,9 +371,53 @@ fn Frontier.add_cue(edit self, search: Search, cue: Span, edit scratch: Scratch)
     )
   })
 
+  spec ended = @endings
+  prove if was.is_at(search, index) {
+    every k in 0..totals.size {
+      totals[k]
+        == max(was.scores.totals[k], ended.ended_by(search.start_cell(moved) + k) - cost) + shared(
+          spans,
+          moved.start + k * search.offsets.step,
+          moved.end + k * search.offsets.step,
+        )
+    }
+  } by {
+    room_grows(search, index)
+    prove every k in 0..totals.size {
+      shared(
+        spans[@passed..],
+        moved.start + k * search.offsets.step,
+        moved.end + k * search.offsets.step,
+      ) == shared(spans, moved.start + k * search.offsets.step, moved.end + k * search.offsets.step)
+    } by {
+      passed_add_nothing(
+        spans,
+        @passed,
+        moved.start + k * search.offsets.step,
+        moved.end + k * search.offsets.step,
+      )
+    }
+  }
+
   // A cue that stays up for hours past the others would only fill memory with unread endings.
   if moved.end <= search.cues[search.cues.size - 1].start + search.offsets.last() {
     @endings.record(search.end_cell(moved), totals)
+  }
+
+  prove if was.is_at(search, index) {
+    every at in 0..@scores.totals.size { @follows(was, search, index, at) }
+  } by {
+    prove every at in 0..@scores.totals.size { @follows(was, search, index, at) } by {
+      step = search.offsets.step
+      offset = search.offsets.first + (@scores.first + at) * step
+      cells_move(moved.start, at, step)
+      cells_move(moved.end, at, step)
+      prove moved.start + at * step == search.cues[index].start + offset
+      prove moved.end + at * step == search.cues[index].end + offset
+      prove search.start_cell(moved) + at >= @earliest.floor_div(step)
+      prove ended.ended_by(search.start_cell(moved) + at)
+        == was.endings.ended_at(moved.start + at * step)
+    }
   }
 }
 
@@ -183,9 +430,23 @@ const max_checkpoint_size = 4096
 
 // Returns none if no plan reaches the target. There's up to one checkpoint for each part.
 pub fn Search.solve(self, target: Target, parts: Int) -> Solution? {
+  proved require parts >= 1
+  claim if result is some(solution) { solution.final_scores.top() >= target.floor }
+  claim every rival: Rival {
+    if @has_plan(rival) and target.wants(rival) {
+      result is some(solution) and solution.final_scores.top() >= rival.score
+    }
+  }
+
   var frontier = Frontier(self), checkpoints = List<Frontier>()
-  for part in 1..=parts {
-    to = @cues.size * part / parts
+  for part in 0..parts {
+    invariant frontier.taken == @cues.size * part / parts and frontier.is_at(self, frontier.taken)
+    invariant every rival: Rival {
+      if @has_plan(rival) and target.wants(rival) { frontier.holds(self, rival, frontier.taken) }
+    }
+
+    to = @cues.size * (part + 1) / parts
+    prove frontier.taken <= to
     if to == frontier.taken { continue }
     if frontier.scores.totals.size + frontier.endings.size() <= max_checkpoint_size {
       checkpoints.push(frontier)
@@ -194,8 +455,21 @@ pub fn Search.solve(self, target: Target, parts: Int) -> Solution? {
     if not frontier.advance(self, target, to) { return none }
   }
 
+  prove frontier.taken == @cues.size
+  prove every rival: Rival {
+    if @has_plan(rival) and target.wants(rival) { frontier.scores.top() >= rival.score }
+  } by {
+    prove rival.is_sound_mark(@cues.size)
+  }
+
   if frontier.scores.best() < target.floor { return none }
   Solution { final_scores: frontier.scores, checkpoints }
 }
 
-pub fn Scores.best(self) -> Int { @best_of(@first, @run().to) }
+pub spec fn Scores.top(self) -> Int { endings.peak(@totals, @totals.size, 0) }
+
+pub fn Scores.best(self) -> Int {
+  claim result == @top()
+
+  @best_of(@first, @run().to)
+}

@@ -36,3 +36,8 @@ proof fn peaks_after_removal(was: [i32], now: [i32], removed: Int) {
 }
 
 spec fn far_count() -> Int { 1 << 65 }
+
+pub proof fn Endings.only_rise(self, earlier: Int, later: Int) {
+  require earlier <= later
+  claim @ended_by(earlier) <= @ended_by(later) and @ended_at(earlier) <= @ended_at(later)
+}

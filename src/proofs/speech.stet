@@ -37,3 +37,8 @@ pub proof fn shared_fits(spans: [Span], start: Int, end: Int) {
     shared_once(spans, end - 1)
   }
 }
+
+pub proof fn shared_needs_speech(spans: [Span], start: Int, end: Int) {
+  require are_apart(spans), shared(spans, start, end) > 0
+  claim spans.size > 0 and spans[0].start < end and start < spans[spans.size - 1].end
+}

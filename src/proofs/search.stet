@@ -1,0 +1,287 @@
+// Why the search loses no plan that its target wants.
+part of search
+
+spec fn Run.has(self, index: Int) -> Bool { @from <= index < @to }
+
+spec fn Scores.has(self, index: Int) -> Bool { @first <= index < @first + @totals.size }
+
+spec fn Scores.held(self, index: Int) -> Int { @totals.get(index - @first) else 0 }
+
+// The most that the first cues can score.
+spec fn room(search: Search, count: Int) -> Int {
+  opaque
+
+  search.cues[..count.clamp(0, search.cues.size)].sum(cue => cue.end - cue.start)
+}
+
+proof fn room_grows(search: Search, index: Int) {
+  require 0 <= index < search.cues.size
+  claim room(search, index + 1)
+    == room(search, index) + search.cues[index].end - search.cues[index].start
+  claim 0 <= room(search, index) and room(search, index + 1) <= i32.max_value()
+}
+
+// What's true of a frontier that has taken this many cues, whatever the plan.
+spec fn Frontier.is_at(self, search: Search, taken: Int) -> Bool {
+  spans = search.speech.spans
+  @endings.width == search.offsets.step
+    and @endings.best <= room(search, taken)
+    and (every total in @scores.totals { 0 <= total <= room(search, taken) })
+    and @passed <= spans.size
+    and (@passed == 0 or spans[@passed - 1].end <= @earliest)
+}
+
+// The frontier has all that the rival has scored so far, where the rival will look for it.
+spec fn Frontier.holds(self, search: Search, rival: Rival, taken: Int) -> Bool {
+  opaque
+
+  mark = rival.mark(taken)
+  @earliest <= rival.mark(max(taken, rival.opening(0))).until
+    and (mark.done <= 0
+      or if mark.toll > 0 {
+        @endings.ended_by(mark.ended.ceil_div(search.offsets.step)) >= mark.done
+      } else {
+        @scores.held(search.index_of(rival.stop(taken - 1).offset)) >= mark.done
+      })
+}
+
+// It also has the rival's offset for the next cue, unless that comes before the rival's opening.
+spec fn Frontier.awaits(self, search: Search, rival: Rival, taken: Int) -> Bool {
+  @holds(search, rival, taken)
+    and (taken < rival.opening(0)
+      or not rival.stop(taken).is_placed
+      or @scores.has(search.index_of(rival.stop(taken).offset)))
+}
+
+spec fn Scores.is_hopeful(self, index: Int, hope: Hope, prospect: Prospect) -> Bool {
+  prospect.outlook.allows(hope)
+    and hope.time == prospect.start + index * prospect.step
+    and @held(index) + hope.gain >= prospect.floor
+}
+
+// What `choose_offsets` does. It keeps each offset and each time from which there's hope.
+spec fn Frontier.is_chosen(
+  self,
+  was: Frontier,
+  has_place: Bool,
+  search: Search,
+  cue: Span,
+  outlook: Outlook,
+  floor: Int,
+) -> Bool {
+  step = search.offsets.step
+  from = max(was.earliest, cue.start)
+  prospect = Prospect { outlook, start: cue.start, step, floor }
+  @endings.is_like(was.endings)
+    and @passed == was.passed
+    and @earliest >= was.earliest
+    and (not has_place or @scores.totals.size == 0 or @earliest <= cue.start + @scores.first * step)
+    and (every at in 0..@scores.totals.size {
+      @scores.totals[at] == was.scores.held(@scores.first + at)
+    })
+    and (every hope: Hope {
+      if from <= hope.time and outlook.is_chance(hope, was.endings, floor, search.penalty + 1) {
+        has_place and @earliest <= hope.time and every index in 0..search.offsets.count {
+          if hope.time == cue.start + index * step and hope.time <= outlook.deadline() {
+            @scores.has(index)
+          }
+        }
+      }
+    })
+    and every hope: Hope {
+      every index in 0..search.offsets.count {
+        if from <= hope.time
+            and was.scores.has(index)
+            and was.scores.is_hopeful(index, hope, prospect) {
+          has_place and @scores.has(index)
+        }
+      }
+    }
+}
+
+// What taking a cue does.
+spec fn Frontier.is_after(self, was: Frontier, search: Search, taken: Int) -> Bool {
+  spans = search.speech.spans
+  0 <= taken < search.cues.size
+    and @earliest == was.earliest
+    and @endings.width == search.offsets.step
+    and @passed <= spans.size
+    and (@passed == 0 or spans[@passed - 1].end <= @earliest)
+    and @scores.first == was.scores.first
+    and @scores.totals.size == was.scores.totals.size
+    and (@endings.best == was.endings.best or @scores.totals.has(@endings.best))
+    and (every cell: Int { @endings.ended_by(cell) >= was.endings.ended_by(cell) })
+    and every at in 0..@scores.totals.size { @follows(was, search, taken, at) }
+}
+
+// The score follows the recurrence exactly, and any later break can start from it.
+spec fn Frontier.follows(self, was: Frontier, search: Search, taken: Int, at: Int) -> Bool {
+  some(cue) = search.cues.get(taken) else return false
+  (some(total), some(before)) =
+    (@scores.totals.get(at), was.scores.totals.get(at)) else return false
+  Offsets { first, step, count } = search.offsets
+  offset = first + (@scores.first + at) * step
+  entry = was.endings.ended_at(cue.start + offset) - (search.penalty + 1)
+  last_start = search.cues[search.cues.size - 1].start + first + (count - 1) * step
+  total == max(before, entry) + shared(search.speech.spans, cue.start + offset, cue.end + offset)
+    and (cue.end + offset > last_start
+      or @endings.ended_by((cue.end + offset).ceil_div(step)) >= total)
+}
+
+proof fn cells_move(time: Int, count: Int, step: Int) {
+  require step >= 1
+  claim (time + count * step).floor_div(step) == time.floor_div(step) + count
+  claim (time + count * step).ceil_div(step) == time.ceil_div(step) + count
+}
+
+proof fn passed_add_nothing(spans: [Span], passed: Int, start: Int, end: Int) {
+  require speech.are_apart(spans),
+    0 <= passed <= spans.size,
+    passed == 0 or spans[passed - 1].end <= start
+  claim shared(spans[passed..], start, end) == shared(spans, start, end)
+
+  prove shared(spans[..passed], start, end) == 0
+}
+
+proof fn scores_still_fit(was: Frontier, now: Frontier, search: Search, taken: Int) {
+  require was.is_at(search, taken), now.is_after(was, search, taken)
+  claim now.is_at(search, taken + 1)
+
+  room_grows(search, taken)
+  cue = search.cues[taken]
+  prove every at in 0..now.scores.totals.size {
+    0 <= now.scores.totals[at] <= room(search, taken + 1)
+  } by {
+    offset = search.offsets.first + (now.scores.first + at) * search.offsets.step
+    prove now.follows(was, search, taken, at)
+    speech.shared_fits(search.speech.spans, cue.start + offset, cue.end + offset)
+  }
+}
+
+proof fn cues_in_order(search: Search, earlier: Int, later: Int) {
+  require 0 <= earlier <= later < search.cues.size
+  claim search.cues[earlier].start <= search.cues[later].start
+  decreases later - earlier
+
+  if earlier < later { cues_in_order(search, earlier, later - 1) }
+}
+
+// The next placed cue is this one or a later one, at one of the search's offsets.
+proof fn arrives_in_range(search: Search, rival: Rival, at: Int) {
+  require search.has_plan(rival), 0 <= at < search.cues.size
+  claim rival.mark(at).until >= search.cues[at].start + search.offsets.first
+  claim rival.mark(at).until
+    <= search.cues[search.cues.size - 1].start
+      + search.offsets.first
+      + (search.offsets.count - 1) * search.offsets.step
+  decreases search.cues.size - at
+
+  rival.look_at(at)
+  prove search.has_stop(rival, at)
+  cues_in_order(search, at, search.cues.size - 1)
+  if not rival.stop(at).is_placed {
+    arrives_in_range(search, rival, at + 1)
+    cues_in_order(search, at, at + 1)
+  }
+}
+
+proof fn opens_in_speech(search: Search, rival: Rival, longest: Int) {
+  require search.has_plan(rival),
+    rival.score > 0,
+    every cue in search.cues { cue.end - cue.start <= longest }
+  claim rival.mark(rival.opening(0)).until >= search.cues[0].start + search.offsets.first
+  claim search.speech.spans.first() is some(span)
+    and rival.mark(rival.opening(0)).until >= span.start - longest
+
+  at = rival.opening(0)
+  rival.has_an_opening()
+  arrives_in_range(search, rival, at)
+  cues_in_order(search, 0, at)
+  prove search.has_stop(rival, at)
+  offset = rival.stop(at).offset
+  speech.shared_needs_speech(
+    search.speech.spans,
+    search.cues[at].start + offset,
+    search.cues[at].end + offset,
+  )
+}
+
+proof fn choice_keeps(
+  was: Frontier,
+  now: Frontier,
+  has_place: Bool,
+  search: Search,
+  cue: Span,
+  outlook: Outlook,
+  floor: Int,
+  rival: Rival,
+  taken: Int,
+) {
+  require search.has_plan(rival), rival.score >= max(floor, 1), 0 <= taken < search.cues.size
+  require cue.start == search.cues[taken].start + search.offsets.first, outlook.admits(taken, rival)
+  require was.is_at(search, taken), was.holds(search, rival, taken)
+  require now.is_chosen(was, has_place, search, cue, outlook, floor)
+  claim has_place and now.awaits(search, rival, taken)
+
+  rival.has_an_opening()
+  at = max(taken, rival.opening(0))
+  (mark, hope, step) = (rival.mark(at), hope_at(rival, at), search.offsets.step)
+  index = search.index_of(rival.stop(at).offset)
+  rival.look_at(at)
+  rival.look_at(taken)
+  outlook.serves(taken, rival, at)
+  arrives_in_range(search, rival, at)
+  cues_in_order(search, taken, at)
+  prove search.has_stop(rival, at)
+  prove max(was.earliest, cue.start) <= hope.time
+  if taken <= rival.opening(0) {
+    rival.scores_nothing_before(taken)
+    rival.scores_nothing_before(at)
+  }
+
+  if mark.done > 0 and mark.toll == 0 {
+    prove was.scores.has(index) and hope.time == cue.start + index * step
+    prove was.scores.is_hopeful(index, hope, Prospect { outlook, start: cue.start, step, floor })
+    prove has_place and now.scores.has(index)
+    prove now.earliest <= hope.time
+    prove now.scores.held(index) == was.scores.held(index)
+  } else {
+    if mark.toll > 0 {
+      was.endings.only_rise(mark.ended.ceil_div(step), mark.until.floor_div(step))
+    }
+
+    prove outlook.is_chance(hope, was.endings, floor, search.penalty + 1)
+    prove has_place and now.earliest <= hope.time
+    prove if at == taken and rival.stop(at).is_placed { now.scores.has(index) }
+  }
+}
+
+proof fn cue_keeps(was: Frontier, now: Frontier, search: Search, rival: Rival, taken: Int) {
+  require search.has_plan(rival), 0 <= taken < search.cues.size, was.is_at(search, taken)
+  require was.awaits(search, rival, taken), now.is_after(was, search, taken)
+  claim now.holds(search, rival, taken + 1)
+
+  (mark, stop, next, step) =
+    (rival.mark(taken), rival.stop(taken), rival.mark(taken + 1), search.offsets.step)
+  rival.look_at(taken)
+  prove search.has_stop(rival, taken)
+  if taken < rival.opening(0) {
+    rival.scores_nothing_before(taken + 1)
+  } else if stop.is_placed {
+    index = search.index_of(stop.offset)
+    at = index - was.scores.first
+    prove now.follows(was, search, taken, at)
+    if mark.toll > 0 {
+      was.endings.only_rise(mark.ended.ceil_div(step), mark.until.floor_div(step))
+    }
+
+    prove max(was.scores.totals[at], was.endings.ended_at(mark.until) - rival.cost)
+      >= mark.done - mark.toll
+    prove now.scores.totals[at] >= next.done
+    if next.toll > 0 {
+      arrives_in_range(search, rival, taken + 1)
+      prove search.has_stop(rival, taken + 1)
+      prove next.ended <= next.until
+    }
+  }
+}
