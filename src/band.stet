@@ -7,7 +7,7 @@
 // and one cue. That's why it fits 16 bits, and the wrapping operators here never wrap a score.
 import ./endings
 import ./overlap { Step }
-import ./samples { Place, Routes, Samples, lanes }
+import ./samples { Cover, Reader, Routes, Samples, lanes }
 import ./window
 
 type Row = [u16; lanes]
@@ -62,9 +62,6 @@ pub simd fn Band.slip(edit self) {
   }
 }
 
-// The speech between two places.
-pub data Cover { start: Place, end: Place }
-
 // Lets each lane take a break from its ending, and then adds what a cue covers. That's no more than
 // the outer cover, or than the inner one plus its allowance.
 pub simd fn Band.add_cue(
@@ -110,24 +107,4 @@ inline fn advance(edit lead: Row, rise: Row, gain: Row, edit peak: Row) {
   for k in 0..lanes { sum[k] = lead[k].saturating_sub(rise[k]) +% gain[k] }
   for k in 0..lanes { lead[k] = sum[k] }
   for k in 0..lanes { peak[k] = max(peak[k], sum[k]) }
-}
-
-// Reads the speech between two places, for each row of one tile.
-type Reader { at_start: [u16], at_end: [u16], start_route: [u32], end_route: [u32] }
-
-inline fn Reader.new(samples: Samples, routes: Routes, cover: Cover, lane: Int) -> Reader {
-  Reader {
-    at_start: samples.from_column(cover.start.column + lane),
-    at_end: samples.from_column(cover.end.column + lane),
-    start_route: routes.from(cover.start),
-    end_route: routes.from(cover.end),
-  }
-}
-
-inline fn Reader.row(self, row: Size) -> Row {
-  before = @at_start[Int(@start_route[row])..Int(@start_route[row]) + lanes]
-  after = @at_end[Int(@end_route[row])..Int(@end_route[row]) + lanes]
-  var spoken = [u16(0); lanes]
-  for k in 0..lanes { spoken[k] = after[k] -% before[k] }
-  spoken
 }

@@ -4,12 +4,12 @@
 // - Offsets are grouped in cells, and a cue is widened to cover all that it could from its cell.
 // - Cells are grouped in lanes, and breaks only have to keep the cues in order to within a lane.
 // - A plan may leave out cues at its start and its end.
-import ./band { Band, Cover }
+import ./band { Band }
 import ./ceiling { Ceiling, Demand, Outlook, Supply, Target }
 import ./endings { Endings }
 import ./outline { Core, Outline, Plans, max_scored }
 import ./overlap { Step }
-import ./samples { Samples, lanes }
+import ./samples { Cover, Samples, lanes }
 import ./timeline { Timing }
 
 // A cue is widened by at most a cell, two ticks, a slip, and the drift over its own length.

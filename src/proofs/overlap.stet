@@ -1,7 +1,7 @@
 // Why a tally's counts are the speech before each time.
 part of overlap
 
-proof fn shared_is_difference(spans: [Span], start: Int, end: Int) {
+pub proof fn shared_is_difference(spans: [Span], start: Int, end: Int) {
   require are_apart(spans), start <= end
   claim shared(spans, start, end) == spoken_before(spans, end) - spoken_before(spans, start)
   claim 0 <= shared(spans, start, end) <= end - start
@@ -30,4 +30,10 @@ proof fn counted_into_span(tally: Tally, spans: [Span], time: Int) {
 proof fn counted_all(tally: Tally, spans: [Span], time: Int) {
   require are_apart(spans), tally.is_ready(spans, time), tally.passed == spans.size
   claim spoken_before(spans, time) == tally.spoken
+}
+
+pub proof fn stands_still(spans: [Span], one: Int, other: Int) {
+  require are_apart(spans), spans.size > 0
+  require max(one, other) <= spans[0].start or min(one, other) >= spans[spans.size - 1].end
+  claim spoken_before(spans, one) == spoken_before(spans, other)
 }
