@@ -4,7 +4,7 @@
 // - Offsets are grouped in cells, and a cue is widened to cover all that it could from its cell.
 // - Cells are grouped in lanes, and breaks only have to keep the cues in order to within a lane.
 // - A plan may leave out cues at its start and its end.
-import ./band { Band }
+import ./band { Band, Covers }
 import ./ceiling { Ceiling, Demand, Outlook, Supply, Target }
 import ./endings { Endings }
 import ./outline { Core, Outline, Plans, max_scored }
@@ -175,7 +175,7 @@ fn Pass.add_cue(edit self, cue: Outline) {
   // than its length, less the silence in its core.
   inner = if @widening == 0 { none } else { some(@inner_cover(cue.core)) }
   @endings.with_run(cue.last_arrival.ceil_div(lane) + @band.first_lane, @band.peaks.size, ended => {
-    @band.add_cue(outer, inner, ended, @break_cost)
+    @band.add_cue(Covers { outer, inner }, ended, @break_cost)
   })
 
   @endings.record(cue.leaves.floor_div(lane) + @band.first_lane, @band.peaks)

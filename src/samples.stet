@@ -255,7 +255,13 @@ pub data Cover { start: Place, end: Place }
 pub spec fn Samples.within(self, cover: Cover, shift: Int) -> Int {
   opaque
 
+  claim 0 <= result < 65_536
+
   (@at(@time_of(cover.end) + shift) - @at(@time_of(cover.start) + shift)).floor_mod(65_536)
+}
+
+pub spec fn Samples.length_of(self, cover: Cover) -> Int {
+  @time_of(cover.end) - @time_of(cover.start)
 }
 
 pub spec fn Samples.has_places(self, cover: Cover) -> Bool {

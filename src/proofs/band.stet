@@ -1,0 +1,126 @@
+// How the band's cells lie in its tiles.
+part of band
+
+spec fn lead_in(leads: [Row], rows: Int, lane: Int, row: Int) -> Int {
+  opaque
+
+  claim 0 <= result <= u16.max_value()
+
+  some(lead) = leads.get(lane / lanes * rows + row) else return 0
+  lead[lane.floor_mod(lanes)]
+}
+
+// The score of the cell before one of a tile's, less the lane's base.
+spec fn lead_before(leads: [Row], bases: [i32], first: Int, row: Int, k: Int) -> Int {
+  require 0 <= row <= leads.size, leads.size >= 1, bases.size == lanes, 0 <= k < lanes
+
+  if row > 0 { return leads[row - 1][k] }
+  max((if k == 0 { first } else { bases[k - 1] + leads[leads.size - 1][k - 1] }) - bases[k], 0)
+}
+
+// A cue's pass over the rows of a tile, with the leads as they were before it.
+spec data Sweep {
+  leads: [Row],
+  rise: Row,
+  samples: read Samples,
+  cell: Int,
+  covers: Covers,
+  lane: Int,
+}
+
+spec fn Sweep.gain(self, row: Int, k: Int) -> Int {
+  @covers.gain(@samples, (@lane + k) * @samples.grid.lane + row * @cell)
+}
+
+spec fn Sweep.has_reached(self, leads: [Row], top: Row, count: Int) -> Bool {
+  leads.size == @leads.size
+    and 0 <= count <= leads.size
+    and (every row in count..leads.size { leads[row] == @leads[row] })
+    and (every row in 0..count {
+      every k in 0..lanes {
+        leads[row][k] == (max(@leads[row][k] - @rise[k], 0) + @gain(row, k)) % 65_536
+          and leads[row][k] <= top[k]
+      }
+    })
+    and every k in 0..lanes {
+      top[k] == 0 or any row in 0..count { leads[row][k] == top[k] }
+    }
+}
+
+// The leads are the band's own from this tile on.
+proof fn Band.look_at_tile(self, tile: Int, leads: [Row]) {
+  require 0 <= tile < @bases.size / lanes, leads.size == @leads.size
+  require every at in tile * @rows..leads.size { leads[at] == @leads[at] }
+  claim (tile + 1) * @rows <= leads.size
+  claim every row in 0..@rows {
+    every k in 0..lanes {
+      @score(tile * lanes + k, row) == @bases[tile * lanes + k] + leads[tile * @rows + row][k]
+    }
+  }
+
+  claim tile == 0 or @score(tile * lanes - 1, @rows - 1) <= @bases[tile * lanes] + u16.max_value()
+
+  prove (tile + 1) * @rows <= leads.size
+}
+
+proof fn tile_is_apart(was: [Row], now: [Row], rows: Int, tile: Int) {
+  require now.size == was.size, rows >= 1, tile >= 0, (tile + 1) * rows <= now.size
+  require every at in 0..tile * rows { now[at] == was[at] }
+  claim every lane in 0..tile * lanes {
+    every row in 0..rows {
+      lead_in(now, rows, lane, row) == lead_in(was, rows, lane, row)
+    }
+  }
+
+  claim every lane in tile * lanes..(tile + 1) * lanes {
+    every row in 0..rows {
+      lead_in(now, rows, lane, row) == now[tile * rows + row][lane - tile * lanes]
+    }
+  }
+
+  prove every lane in 0..tile * lanes {
+    every row in 0..rows {
+      lead_in(now, rows, lane, row) == lead_in(was, rows, lane, row)
+    }
+  } by {
+    prove 0 <= lane / lanes * rows + row < tile * rows
+  }
+}
+
+// `moved` is the bases before their running maximum was taken.
+proof fn moved_cell(was: Band, now: Band, moved: [i32], lane: Int, row: Int) {
+  spec shift = now.first_lane - was.first_lane
+
+  require now.rows == was.rows, was.is_peaked(), moved.size == now.bases.size
+  require 0 <= lane < moved.size, 0 <= row < now.rows
+  require every at in 0..moved.size {
+    moved[at] == (was.bases.get(at + shift) else 0)
+      and now.peaks[at] == (was.peaks.get(at + shift) else 0)
+      and now.bases[at] == peak(moved, at + 1, 0)
+  }
+
+  require every at in 0..now.leads.size {
+    identical(now.leads[at], was.leads.get(at + shift / lanes * now.rows) else [0; lanes])
+  }
+
+  claim was.score(lane + shift, row) <= now.score(lane, row) <= peak(now.peaks, lane + 1, 0)
+
+  (rows, tile, was_tile) = (now.rows, lane / lanes, lane / lanes + shift / lanes)
+  prove 0 <= tile * rows + row < now.leads.size
+  prove tile * rows + row + shift / lanes * rows == was_tile * rows + row
+  prove every at in 0..moved.size { moved[at] <= now.peaks[at] } by {
+    prove if 0 <= at + shift < was.bases.size {
+      was.bases[at + shift] <= was.score(at + shift, 0) <= was.peaks[at + shift]
+    }
+  }
+
+  if 0 <= lane + shift < was.bases.size {
+    prove 0 <= was_tile * rows + row < was.leads.size and (lane + shift) / lanes == was_tile
+    prove lead_in(now.leads, rows, lane, row) == lead_in(was.leads, rows, lane + shift, row)
+    prove now.bases[lane] == was.bases[lane + shift]
+    prove was.score(lane + shift, row) <= now.peaks[lane]
+  } else {
+    prove not (0 <= was_tile * rows + row < was.leads.size)
+    prove lead_in(now.leads, rows, lane, row) == 0
+  }
+}
