@@ -40,6 +40,7 @@ pub spec fn Rival.mark(self, at: Int) -> Mark {
 // The marks agree with the stops. The first and the last cue are always placed.
 pub spec fn Rival.is_sound(self) -> Bool {
   @size() >= 1
+    and @marks.size == @size() + 1
     and @cost >= 1
     and @stop(0).is_placed
     and @stop(@size() - 1).is_placed
@@ -125,4 +126,55 @@ pub proof fn Rival.has_an_opening(self) {
   @scores_nothing_before(@opening(0))
   prove @is_sound_mark(@opening(0))
   @look_at(@opening(0))
+}
+
+// The same plan as a backward pass meets it.
+pub spec fn Rival.mirrored(self) -> Rival {
+  opaque
+
+  claim result.size() == @size()
+    and result.speed == @speed
+    and result.cost == @cost
+    and result.score == @score
+  claim result.marks.size == @marks.size
+
+  Rival {
+    ..self,
+    stops: @stops.reversed().map(stop => stop.mirrored()),
+    marks: @marks.reversed().map(mark => mark.mirrored()),
+  }
+}
+
+pub spec fn Stop.mirrored(self) -> Stop { Stop { ..self, offset: -@offset } }
+
+pub spec fn Mark.mirrored(self) -> Mark {
+  Mark { ..self, done: @left, left: @done, since: -@until, until: -@since }
+}
+
+pub proof fn Rival.look_in_mirror(self, at: Int) {
+  require @is_sound(), 0 <= at <= @size()
+  claim @mirrored().mark(at) == @mark(@size() - at).mirrored()
+  claim @mirrored().mark(at + 1) == @mark(@size() - at - 1).mirrored()
+  claim @mirrored().stop(at) == @stop(@size() - 1 - at).mirrored()
+  claim @mirrored().stop(at - 1) == @stop(@size() - at).mirrored()
+}
+
+pub proof fn Rival.mirror_is_sound(self) {
+  require @is_sound()
+  claim @mirrored().is_sound() and @mirrored().mirrored() == self
+
+  (mirror, size) = (@mirrored(), @size())
+  prove every at in 0..=size { mirror.is_sound_mark(at) } by {
+    @look_in_mirror(at)
+    prove @is_sound_mark(size - at)
+  }
+
+  prove every at in 0..size { mirror.is_sound_stop(at) } by {
+    @look_in_mirror(at)
+    @look_at(size - 1 - at)
+  }
+
+  @look_in_mirror(0)
+  @look_in_mirror(size)
+  prove mirror.mirrored().stops == @stops and mirror.mirrored().marks == @marks
 }

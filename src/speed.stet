@@ -1,4 +1,6 @@
 // The drift between two edits of a film, as an exact fraction that every time is multiplied by.
+part proofs/speed
+
 import ./timeline { Position, Span, Time, Timing }
 
 // Small enough that its product with any time fits an Int.
@@ -37,15 +39,24 @@ pub fn Speed.is_at_most(self, other: Speed) -> Bool {
   @numerator * other.denominator <= other.numerator * @denominator
 }
 
+pub spec fn Speed.scaled(self, time: Int) -> Int {
+  opaque
+
+  (2 * time * @numerator + @denominator).floor_div(2 * @denominator)
+}
+
 // Rounds to the nearest millisecond, and a half upward.
 pub fn Speed.scale(self, time: Time) -> Position {
   claim 2 * (result * @denominator - time * @numerator).abs() <= @denominator
+  claim result == @scaled(time)
 
   (2 * time * @numerator + @denominator) / (2 * @denominator)
 }
 
 // A cue that's empty, or would round to nothing, gets one millisecond.
 pub fn Speed.scale_cue(self, cue: Timing) -> Span {
+  claim result.start == @scaled(cue.start) and result.end == max(@scaled(cue.end), result.start + 1)
+
   start = @scale(cue.start)
   Span { start, end: max(@scale(cue.end), start + 1) }
 }

@@ -12,6 +12,12 @@ pub type Position = Int where -max_time <= it <= 3 * max_time + 1
 // An interval as a file gives it, which may be empty.
 pub data Timing { start: Time, end: Time } where start <= end
 
+pub spec fn are_in_order(cues: [Timing]) -> Bool {
+  every j in 0..cues.size {
+    every i in 0..j { cues[i].start <= cues[j].start }
+  }
+}
+
 // The milliseconds from start up to, but not including, end.
 pub data Span { start: Position, end: Position } where start < end
 
