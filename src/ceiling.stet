@@ -3,9 +3,13 @@
 // An estimate records this as it goes, for the next pass to use in the other direction. That pass
 // aims at a floor, and leaves out each place from which the floor can't be reached. A ceiling holds
 // only for the plans that reach the floor that it was made with.
+part proofs/ceiling
+
 import ./endings { Endings }
 import ./rival { Rival, far }
-import ./samples { Direction }
+import ./overlap { spoken_before }
+import ./samples { Direction, count_at }
+import ./speech { are_apart }
 import ./timeline { Span }
 
 // A row is thinned out to about this many scores, so memory doesn't grow with the range of offsets.
@@ -13,8 +17,8 @@ const max_row_size = 32
 
 // There's a row for each block of cues, in the order that the estimate met them.
 pub type Ceiling {
-  cue_count: Size,
-  block: Int where it >= 1,
+  pub readonly cue_count: Size,
+  pub readonly block: Int where it >= 1,
   rows: List<Row> = [],
   scores: List<i32> = [],
 }
@@ -70,6 +74,14 @@ pub spec fn Ceiling.admits(self, rival: Rival) -> Bool {
   every index in 0..rival.size() { @admits_at(index, rival) }
 }
 
+// How many cues it has rows for.
+pub spec fn Ceiling.filled(self) -> Int { min(@rows.size * @block, @cue_count) }
+
+// Like `admits`, for just those cues. They're the last that the next pass will meet.
+pub spec fn Ceiling.admits_so_far(self, rival: Rival) -> Bool {
+  every index in @cue_count - @filled()..@cue_count { @admits_at(index, rival) }
+}
+
 // Only a plan that scores at least the floor is wanted.
 pub data Target { floor: Int, ceiling: read Ceiling }
 
@@ -80,6 +92,8 @@ pub spec fn Target.wants(self, rival: Rival) -> Bool {
 }
 
 pub fn Ceiling.new(cue_count: Size, block: Int) -> Ceiling {
+  claim result.cue_count == cue_count and result.block == block and result.filled() == 0
+
   // Growing the lists would leave each of their old sizes behind in memory.
   var ceiling = Ceiling { cue_count, block }
   ceiling.rows.reserve_exact(cue_count.ceil_div(block))
@@ -113,30 +127,97 @@ pub fn Ceiling.unlimited(cue_count: Size) -> Ceiling {
 }
 
 // The speech that's left for a pass to meet, at evenly spaced times.
-pub type Supply { pub readonly direction: Direction, first: Int, left: List<i32> }
+pub type Supply {
+  pub readonly direction: Direction,
+  pub readonly spans: ProofOnly<List<Span>>,
+  first: Int,
+  left: List<i32>,
+}
+  claim @left.size >= 1 and are_apart(@spans)
+  claim @left[0] >= @spans.sum(span => span.end - span.start)
+  claim every at in 0..@left.size {
+    @left[at] >= spoken_after(@spans, @direction, @first + at * supply_spacing)
+  }
+
+// The speech that a pass meets from this time on.
+pub spec fn spoken_after(spans: [Span], direction: Direction, time: Int) -> Int {
+  spans.sum(span => span_after(span, direction, time))
+}
+
+spec fn span_after(span: Span, direction: Direction, time: Int) -> Int {
+  (if direction is :forward { span.end - time } else { -span.start - time }).clamp(
+    0,
+    span.end - span.start,
+  )
+}
 
 const supply_spacing = 8000
 
 pub fn Supply.new(spans: [Span], direction: Direction) -> Supply {
+  proved require are_apart(spans)
+  claim result.spans == spans and result.direction == direction
+
   (start, end) = (spans[0].start, spans[spans.size - 1].end)
   first: Int = if direction is :forward { start } else { -end }
   var left = List.filled((end - start) / supply_spacing + 2, i32(0))
-  for span in spans {
+  spec size = left.size
+  for index, span in spans {
+    invariant left.size == size
+    invariant every at in 0..size {
+      left[at] == slot_total(spans[..index], direction, first, at, at + 1)
+    }
+
     last: Int = if direction is :forward { span.end - 1 } else { -span.start - 1 }
+    prove (last - first) / supply_spacing == slot(span, direction, first)
     left[(last - first) / supply_spacing] += i32(span.length())
   }
 
-  for j in reverse 1..left.size { left[j - 1] += left[j] }
-  Supply { direction, first, left }
+  for j in reverse 1..left.size {
+    invariant left.size == size
+    invariant every at in 0..j - 1 { left[at] == slot_total(spans, direction, first, at, at + 1) }
+    invariant every at in j - 1..size { left[at] == slot_total(spans, direction, first, at, size) }
+
+    proof slots_add_up(spans, direction, first, j - 1, j, size)
+    left[j - 1] += left[j]
+  }
+
+  prove every span in spans { 0 <= slot(span, direction, first) < size }
+  prove every at in 0..size {
+    left[at] >= spoken_after(spans, direction, first + at * supply_spacing)
+  } by {
+    slots_hold_the_rest(spans, direction, first, at, size)
+  }
+
+  proof slots_hold_the_rest(spans, direction, first, 0, size)
+  Supply { direction, spans: proof_only(spans), first, left }
 }
 
 // How long some cues last, and for how much of that they may cover the same speech as another.
 pub data Demand { length: Int, shared: Int }
 
+// Whether it's enough for what the rival has left at each of these marks.
+pub spec fn Demand.covers(self, rival: Rival, supply: Supply, from: Int) -> Bool {
+  every at in from..rival.size() {
+    rival.mark(at).left
+      <= min(@length, @shared + spoken_after(supply.spans, supply.direction, rival.mark(at).until))
+  }
+}
+
+pub spec fn Supply.meets(self, demands: [Demand], rival: Rival, block: Int) -> Bool {
+  rival.is_sound() and every row in 0..demands.size {
+    demands[row].covers(rival, self, max(rival.size() - (row + 1) * block, 0))
+  }
+}
+
 // The ceiling for a pass that has no estimate before it: the cues can't cover more than
 // their own length, or more speech than there is. Each demand is of one more block, from the far
 // end.
 pub fn Supply.ceiling(self, cue_count: Size, block: Int, demands: [Demand]) -> Ceiling {
+  proved require demands.size * block >= cue_count
+  claim every rival: Rival {
+    if @meets(demands, rival, block) and rival.size() == cue_count { result.admits(rival) }
+  }
+
   rows = demands.map(demand => Row {
     first: @first,
     spacing: supply_spacing,
@@ -146,12 +227,44 @@ pub fn Supply.ceiling(self, cue_count: Size, block: Int, demands: [Demand]) -> C
     most: demand.length,
   })
 
-  Ceiling { cue_count, block, rows, scores: @left }
+  ceiling = Ceiling { cue_count, block, rows, scores: @left }
+  prove every rival: Rival {
+    if @meets(demands, rival, block) and rival.size() == cue_count { ceiling.admits(rival) }
+  } by {
+    prove every index in 0..cue_count { ceiling.admits_at(index, rival) } by {
+      row = (cue_count - 1 - index) / block
+      prove 0 <= row < demands.size and cue_count - (row + 1) * block <= index
+      @row_admits(ceiling.rows[row], demands[row], rival, index)
+    }
+  }
+
+  ceiling
+}
+
+// Whether the endings have the rival's score at each of its first marks, less the extra.
+pub spec fn are_ended(endings: Endings, extra: Int, rival: Rival, count: Int) -> Bool {
+  every at in 0..=count {
+    endings.ended_at(rival.mark(at).since) + extra >= rival.mark(at).done
+  }
 }
 
 // Records what an estimate has found by the end of a block, mirrored for the next pass. No cue of
 // this block or a later one arrives before `earliest`, and no plan scores anything before `silent`.
 pub fn Ceiling.add_row(edit self, edit endings: Endings, earliest: Int, silent: Int, extra: Int) {
+  spec was = old self
+  proved require @filled() < @cue_count
+  claim endings.is_like(old endings) and @cue_count == was.cue_count and @block == was.block
+  claim @filled() == min(was.filled() + @block, @cue_count)
+  claim every rival: Rival {
+    if rival.is_sound()
+        and rival.size() == @cue_count
+        and was.admits_so_far(rival.mirrored())
+        and earliest <= rival.mark(was.filled()).until
+        and are_ended(old endings, extra, rival, @filled()) {
+      @admits_so_far(rival.mirrored())
+    }
+  }
+
   low = max(earliest, silent)
   summit = endings.first_reaching(low, endings.best) else panic("some plan has the best score")
   cells = (summit - low) / endings.width
@@ -166,6 +279,28 @@ pub fn Ceiling.add_row(edit self, edit endings: Endings, earliest: Int, silent: 
     extra,
     latest: -earliest,
   })
+
+  spec row = @rows[@rows.size - 1]
+  prove every hope: Hope {
+    if -far <= hope.time <= far
+        and hope.gain <= min(far, (old endings).ended_at(-hope.time) + extra) {
+      row.allows(@scores[from..], hope)
+    }
+  } by {
+    samples_allow(row, @scores[from..], old endings, summit, stride, hope)
+  }
+
+  prove every rival: Rival {
+    if rival.is_sound()
+        and rival.size() == @cue_count
+        and was.admits_so_far(rival.mirrored())
+        and earliest <= rival.mark(was.filled()).until
+        and are_ended(old endings, extra, rival, @filled()) {
+      @admits_so_far(rival.mirrored())
+    }
+  } by {
+    new_row_admits(was, self, row, old endings, rival)
+  }
 }
 
 // What one cue, and those after it, can add.
