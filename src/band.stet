@@ -43,6 +43,30 @@ pub spec fn Band.score(self, lane: Int, row: Int) -> Int {
   if 0 <= lane < @bases.size { @bases[lane] + lead_in(@leads, @rows, lane, row) } else { 0 }
 }
 
+// The band has the offsets from `low` up to `high`.
+pub spec fn Band.low(self) -> Int { @first_lane * @samples.grid.lane }
+
+pub spec fn Band.high(self) -> Int { (@first_lane + @peaks.size) * @samples.grid.lane }
+
+pub spec fn Band.has(self, offset: Int) -> Bool { @low() <= offset < @high() }
+
+pub spec fn Band.lane_of(self, offset: Int) -> Int {
+  offset.floor_div(@samples.grid.lane) - @first_lane
+}
+
+pub spec fn Band.row_of(self, offset: Int) -> Int {
+  offset.floor_mod(@samples.grid.lane) / @routes.cell
+}
+
+// The score of the cell that this offset is in.
+pub spec fn Band.at(self, offset: Int) -> Int {
+  opaque
+
+  claim result >= 0
+
+  @score(@lane_of(offset), @row_of(offset))
+}
+
 // No cell is above the best peak up to its lane. The next cue's break can reach that peak.
 pub spec fn Band.is_under_peaks(self) -> Bool {
   every lane in 0..@peaks.size {
@@ -112,8 +136,41 @@ pub fn Band.cover(edit self, from: Int, to: Int) {
   }
 }
 
+// Lets each score move on by up to this many cells.
+pub fn Band.slip_by(edit self, count: Int) {
+  spec was = old self
+  proved require @is_under_peaks() and count >= 0
+  claim @has_shape_of(was) and @peaks == was.peaks and @is_under_peaks()
+  claim @has_slipped(was, count)
+
+  for done in 0..count {
+    invariant @has_shape_of(was) and @peaks == was.peaks and @is_under_peaks()
+    invariant @has_slipped(was, done)
+
+    spec before = self
+    @slip()
+    prove every to in @low()..@high() {
+      every from in @low()..=to {
+        if to <= from + (done + 1) * @routes.cell { @at(to) >= was.at(from) }
+      }
+    } by {
+      middle = max(from, to - @routes.cell)
+      prove before.at(middle) >= was.at(from)
+      slips_a_cell(before, self, middle, to)
+    }
+  }
+}
+
+pub spec fn Band.has_slipped(self, was: Band, count: Int) -> Bool {
+  every to in @low()..@high() {
+    every from in @low()..=to {
+      if to <= from + count * @routes.cell { @at(to) >= was.at(from) }
+    }
+  }
+}
+
 // Gives each cell the score of the one before it, if that's better.
-pub simd fn Band.slip(edit self) {
+simd fn Band.slip(edit self) {
   spec was = old self
   proved require @is_under_peaks()
   claim @has_shape_of(was) and @peaks == was.peaks and @is_under_peaks()

@@ -316,7 +316,9 @@ pub spec fn Outlook.admits(self, index: Int, rival: Rival) -> Bool {
 pub proof fn Outlook.serves(self, index: Int, rival: Rival, at: Int) {
   require @admits(index, rival), 0 <= index <= at < rival.size()
   claim @allows(hope_at(rival, at))
-  claim not rival.stop(index).is_placed or rival.mark(index).until <= @deadline()
+  claim every earlier in 0..=index {
+    not rival.stop(earlier).is_placed or rival.mark(earlier).until <= @deadline()
+  }
 }
 
 // Whether the hope would bring a plan's score up to `needed`, from the endings or from nothing.

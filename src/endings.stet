@@ -50,6 +50,7 @@ pub spec fn Endings.is_like(self, other: Endings) -> Bool {
   @width == other.width
     and @best == other.best
     and @first == other.first
+    and (every count in 0..=far_count() { peak(@scores, count, 0) == peak(other.scores, count, 0) })
     and every cell: Int { @ended_by(cell) == other.ended_by(cell) }
 }
 
@@ -61,6 +62,7 @@ pub fn Endings.size(self) -> Size { @scores.size }
 // Notes that a plan with `totals[k]` ends in the cell `cell + k`.
 pub fn Endings.record(edit self, cell: Int, totals: [i32]) {
   claim @width == old @width and @best == peak(totals, totals.size, old @best)
+  claim every k in 0..totals.size { @ended_by(cell + k) >= totals[k] }
   claim every other: Int {
     @ended_by(other) == peak(totals, max(other, @first) - cell + 1, (old self).ended_by(other))
   }
@@ -89,11 +91,15 @@ pub inline fn Endings.with_run(edit self, cell: Int, count: Size, use_scores: fn
 inline fn Endings.settle_run(edit self, cell: Int, count: Size) -> Int {
   claim @is_like(old self) and result + count <= @scores.size
   claim if result >= 0 {
-    every k in 0..count { @scores[result + k] == @ended_by(cell + k) }
+    every k in 0..count { @scores[result + k] == (old self).ended_by(cell + k) }
   }
 
   at = cell - @first
   @settle(at + count)
+  prove every k in 0..count { @ended_by(cell + k) == (old self).ended_by(cell + k) } by {
+    (old self).is_alike_at(self, cell + k)
+  }
+
   at
 }
 

@@ -135,6 +135,7 @@ pub spec fn Plans.is_outline(
 ) -> Bool {
   cue = @cue(index, direction)
   outline.slips == @slips(index, direction, slip)
+    and outline.core.longest <= outline.end - outline.start
     and 0 < outline.end - outline.start <= @fastest.scaled(scored_end(cue) - cue.start) + max_spread
     and every speed: Speed {
       if @has_speed(speed) {

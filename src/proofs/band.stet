@@ -124,3 +124,38 @@ proof fn moved_cell(was: Band, now: Band, moved: [i32], lane: Int, row: Int) {
     prove lead_in(now.leads, rows, lane, row) == 0
   }
 }
+
+// The first offset of the cell that this one is in.
+pub spec fn Band.cell_start(self, offset: Int) -> Int {
+  (@first_lane + @lane_of(offset)) * @samples.grid.lane + @row_of(offset) * @routes.cell
+}
+
+pub proof fn Band.locate(self, offset: Int) {
+  claim @has(offset) == (0 <= @lane_of(offset) < @peaks.size) and 0 <= @row_of(offset) < @rows
+  claim @cell_start(offset) <= offset < @cell_start(offset) + @routes.cell
+  claim @cell_start(offset)
+    == (offset.floor_div(@samples.grid.lane) * @rows + @row_of(offset)) * @routes.cell
+  claim @at(offset) == @score(@lane_of(offset), @row_of(offset))
+    and (@has(offset) or @at(offset) == 0)
+
+  prove @rows * @routes.cell == @samples.grid.lane
+}
+
+proof fn slips_a_cell(was: Band, now: Band, from: Int, to: Int) {
+  require now.has_shape_of(was), now.has(from), now.has(to), from <= to <= from + now.routes.cell
+  require every lane in 0..now.peaks.size {
+    every row in 0..now.rows {
+      now.score(lane, row) == max(was.score(lane, row), was.score_before(lane, row))
+    }
+  }
+
+  claim now.at(to) >= was.at(from)
+
+  was.locate(from)
+  now.locate(to)
+  (lanes_on, rows_on) = (now.lane_of(to) - was.lane_of(from), now.row_of(to) - was.row_of(from))
+  prove now.cell_start(to) - was.cell_start(from)
+    == (lanes_on * now.rows + rows_on) * now.routes.cell
+  prove 0 <= lanes_on * now.rows + rows_on <= 1
+  prove 0 <= lanes_on <= 1
+}

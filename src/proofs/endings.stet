@@ -41,3 +41,12 @@ pub proof fn Endings.only_rise(self, earlier: Int, later: Int) {
   require earlier <= later
   claim @ended_by(earlier) <= @ended_by(later) and @ended_at(earlier) <= @ended_at(later)
 }
+
+// What holds for every Int holds for a proof's larger numbers too.
+pub proof fn Endings.is_alike_at(self, other: Endings, place: Int) {
+  require other.is_like(self)
+  claim other.ended_by(place) == @ended_by(place) and other.ended_at(place) == @ended_at(place)
+
+  prove every count in 1..=far_count() { peak(@scores, count, 0) == peak(other.scores, count, 0) }
+  prove peak(@scores, far_count(), 0) == @best
+}

@@ -130,3 +130,21 @@ proof fn route_is_direct(ticks: Int, cells: Int, row: Int, step: Int) {
   prove at / (2 * cells) == row % ticks
   prove at % (2 * cells) == row / ticks + step
 }
+
+pub proof fn counts_rise_slowly(spans: [Span], direction: Direction, start: Int, end: Int) {
+  require are_apart(spans), start <= end
+  claim 0 <= count_at(spans, direction, end) - count_at(spans, direction, start) <= end - start
+
+  overlap.shared_is_difference(spans, start, end)
+  overlap.shared_is_difference(spans, -end, -start)
+}
+
+pub proof fn Samples.differences_wrap(self, cover: Cover, shift: Int) {
+  spec spoken = count_at(@spans, @direction, @time_of(cover.end) + shift)
+    - count_at(@spans, @direction, @time_of(cover.start) + shift)
+  claim @within(cover, shift) == spoken.floor_mod(65_536)
+  claim min(@length_of(cover), 0) <= spoken <= max(@length_of(cover), 0)
+
+  (start, end) = (@time_of(cover.start) + shift, @time_of(cover.end) + shift)
+  counts_rise_slowly(@spans, @direction, min(start, end), max(start, end))
+}
