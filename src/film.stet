@@ -1,48 +1,163 @@
 // What every speed is tried on.
-import ./outline { Plans }
+part proofs/film
+
+import ./outline { Plans, time_to_leave }
 import ./overlap { Offsets, Step }
+import ./rival { Rival }
+import ./samples { Direction }
 import ./search { Search }
-import ./speech { Speech }
+import ./speech { Speech, are_apart, shared }
 import ./speed { Speed }
-import ./timeline { Span, Time, Timing }
+import ./timeline { Span, Time, Timing, are_in_order }
 
 pub data Film { cues: [Timing], speech: read Speech, max_offset: Time, penalty: Time }
 
+// Whether the rival is a plan for these cues at its own speed, and has its true score.
+pub spec fn Film.has_plan(self, rival: Rival) -> Bool {
+  are_in_order(@cues)
+    and rival.is_sound()
+    and rival.size() == @cues.size
+    and rival.cost == @penalty + 1
+    and every at in 0..@cues.size { @has_stop(rival, at) }
+}
+
+pub spec fn Film.has_stop(self, rival: Rival, at: Int) -> Bool {
+  opaque
+
+  some(cue) = @cues.get(at) else return false
+  (speed, stop, next) = (rival.speed, rival.stop(at), rival.mark(at + 1))
+  if not stop.is_placed { return true }
+  stop.offset.abs() <= @max_offset
+    and is_useful(@cues, @speech, speed, stop.offset)
+    and rival.mark(at).until == speed.scaled(cue.start) + stop.offset
+    and next.since == speed.scaled(time_to_leave(@cues, at)) + stop.offset
+    and next.ended == speed.scaled_end(cue) + stop.offset
+    and stop.gain == shared(@speech.spans, rival.mark(at).until, next.ended)
+}
+
+// Whether the offset leaves some cue that's not clear of all the speech, on the side that it moves
+// to.
+pub spec fn is_useful(cues: [Timing], speech: Speech, speed: Speed, offset: Int) -> Bool {
+  opaque
+
+  (some(first), some(last)) = (speech.spans.first(), speech.spans.last()) else return false
+  if offset < 0 {
+    return any cue in cues { speed.scaled_end(cue) + offset >= first.start }
+  }
+
+  offset == 0 or any cue in cues { speed.scaled(cue.start) + offset <= last.end }
+}
+
 // The cues are in order of time. There's at least one, and some speech.
 pub fn Film.new(cues: [Timing], speech: Speech, max_offset: Time, penalty: Time) -> Film {
+  claim result.cues == cues and identical(result.speech, speech) and result.penalty == penalty
+  claim result.max_offset <= max_offset
+  claim every speed: Speed {
+    every offset in -max_offset..=max_offset {
+      if is_useful(cues, speech, speed, offset) { offset.abs() <= result.max_offset }
+    }
+  }
+
   // Any larger offset moves every cue clear of all the speech.
   useful = max(latest_end(cues), speech.spans[speech.spans.size - 1].end)
+  prove every speed: Speed {
+    every cue in cues {
+      0 <= speed.scaled(cue.start) and speed.scaled_end(cue) <= useful
+    }
+  } by {
+    speed.keeps_cue(cue)
+  }
+
   Film { cues, speech, max_offset: min(max_offset, useful), penalty }
+}
+
+// Whether every cue has the same overlap with these spans as with all the speech, wherever it's
+// put.
+pub spec fn Film.is_heard_in(self, spans: [Span]) -> Bool {
+  opaque
+
+  are_apart(spans) and every moved: Span {
+    if @can_reach(moved) {
+      shared(spans, moved.start, moved.end) == shared(@speech.spans, moved.start, moved.end)
+    }
+  }
+}
+
+spec fn Film.can_reach(self, moved: Span) -> Bool {
+  @cues.first() is some(first)
+    and first.start / 2 - @max_offset <= moved.start
+    and any cue in @cues { moved.end <= 2 * cue.end + 1 + @max_offset }
 }
 
 // The speech that some cue can meet, at any speed from a half to two.
 pub fn Film.reachable_speech(self) -> [Span] {
+  claim @is_heard_in(result) and are_apart(result)
+
   @speech.between(@cues[0].start / 2 - @max_offset, latest_end(@cues) + @max_offset)
 }
 
 fn latest_end(cues: [Timing]) -> Int {
+  claim every cue in cues { 2 * cue.end + 1 <= result }
+
   2 * (cues.map(cue => cue.end).max() else panic("there's always a cue")) + 1
+}
+
+pub spec fn Film.has_plans(self, plans: Plans) -> Bool {
+  plans.cues == @cues and plans.max_offset == @max_offset and plans.break_cost == @penalty + 1
 }
 
 pub fn Film.plans(self, slowest: Speed, fastest: Speed, step: Step) -> Plans {
   Plans { cues: @cues, slowest, fastest, step, max_offset: @max_offset, break_cost: @penalty + 1 }
 }
 
+pub spec fn are_scaled(scaled: [Span], cues: [Timing], speed: Speed) -> Bool {
+  scaled.size == cues.size and every at in 0..cues.size {
+    scaled[at].start == speed.scaled(cues[at].start)
+      and scaled[at].end == speed.scaled_end(cues[at])
+  }
+}
+
 pub fn Film.search_at(self, speed: Speed, step: Step) -> Search {
+  claim are_scaled(result.cues, @cues, speed) and identical(result.speech, @speech)
+  claim result.penalty == @penalty and result.offsets.step == step
+  claim -@max_offset
+    <= result.offsets.first
+    <= 0
+    <= result.offsets.first + (result.offsets.count - 1) * step
+    <= @max_offset
+  claim every rival: Rival {
+    if @has_plan(rival) and rival.is_on_grid(step) and rival.speed == speed {
+      result.has_plan(rival)
+    }
+  }
+
   scaled = @cues.map(cue => speed.scale_cue(cue))
 
   // allow(slow-guard): one pass over the cues is nothing beside the search
-  Search {
+  search = Search {
     cues: scaled,
     speech: @speech,
     offsets: @useful_offsets(scaled, step),
     penalty: @penalty,
   }
+
+  prove every rival: Rival {
+    if @has_plan(rival) and rival.is_on_grid(step) and rival.speed == speed {
+      search.has_plan(rival)
+    }
+  } by {
+    @is_searched(rival, search)
+  }
+
+  search
 }
 
 // The multiples of the step that are within the limit, without those that move every cue clear of
 // all the speech. No stretch of a best plan has one of those, as it would pay for no break.
 fn Film.useful_offsets(self, cues: [Span], step: Step) -> Offsets {
+  claim result.step == step and @are_useful_offsets(result, cues)
+  claim -@max_offset <= result.first <= 0 <= result.first + (result.count - 1) * step <= @max_offset
+
   spoken = @speech.spans[..]
   cues_end = cues.map(cue => cue.end).max() else panic("there's always a cue")
   speech_end = spoken[spoken.size - 1].end

@@ -55,11 +55,13 @@ pub spec fn Plans.position(self, index: Int, direction: Direction) -> Int {
 
 pub spec fn scored_end(cue: Timing) -> Int { min(cue.end, cue.start + max_scored) }
 
-pub spec fn Plans.leaving(self, at: Int) -> Int {
+pub spec fn Plans.leaving(self, at: Int) -> Int { time_to_leave(@cues, at) }
+
+pub spec fn time_to_leave(cues: [Timing], at: Int) -> Int {
   opaque
 
-  end = scored_end(@cue(at, :forward))
-  if @cues.get(at + 1) is some(next) { min(end, next.start) } else { end }
+  end = scored_end(cues.get(at) else Timing { start: 0, end: 0 })
+  if cues.get(at + 1) is some(next) { min(end, next.start) } else { end }
 }
 
 pub spec fn Plans.sighting(self, speed: Speed, index: Int, direction: Direction) -> Sighting {

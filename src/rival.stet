@@ -2,6 +2,7 @@
 //
 // A rival is any plan at all, laid out cue by cue. Each estimate and the search prove that they
 // keep every rival whose score reaches their floor, so the plan that wins is as good as any.
+import ./samples { Direction }
 import ./speed { Speed }
 
 // What the plan does with one cue. The gain is its overlap with the speech.
@@ -76,6 +77,16 @@ pub spec fn Rival.is_sound_stop(self, at: Int) -> Bool {
     and before.until <= after.since
 }
 
+// Its offsets are multiples of the step, and no cue starts in a step that's in use before a break.
+pub spec fn Rival.is_on_grid(self, step: Int) -> Bool {
+  opaque
+
+  step >= 1 and every at in 0..@size() {
+    (not @stop(at).is_placed or @stop(at).offset % step == 0)
+      and (@mark(at).toll == 0 or @mark(at).ended.ceil_div(step) <= @mark(at).until.floor_div(step))
+  }
+}
+
 pub proof fn Rival.look_at(self, at: Int) {
   require @is_sound(), 0 <= at < @size()
   claim @is_sound_mark(at) and @is_sound_stop(at) and @is_sound_mark(at + 1)
@@ -143,6 +154,10 @@ pub spec fn Rival.mirrored(self) -> Rival {
     stops: @stops.reversed().map(stop => stop.mirrored()),
     marks: @marks.reversed().map(mark => mark.mirrored()),
   }
+}
+
+pub spec fn Rival.facing(self, direction: Direction) -> Rival {
+  if direction is :forward { self } else { @mirrored() }
 }
 
 pub spec fn Stop.mirrored(self) -> Stop { Stop { ..self, offset: -@offset } }

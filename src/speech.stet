@@ -2,11 +2,11 @@
 part proofs/speech
 
 import ./input { BadLine }
-import ./timeline { Position, Span, Time }
+import ./timeline { Position, Span, Time, max_time }
 
 // The spans are in order, with silence between them, so no moment is counted twice.
 pub type Speech { pub readonly spans: List<Span> }
-  claim are_apart(@spans)
+  claim are_apart(@spans) and are_in_film(@spans)
 
 // Whether the millisecond that begins at this time is in any of the intervals.
 pub spec fn is_spoken(intervals: [Span], time: Int) -> Bool {
@@ -29,9 +29,14 @@ pub spec fn are_apart(spans: [Span]) -> Bool {
   }
 }
 
+pub spec fn are_in_film(spans: [Span]) -> Bool {
+  every span in spans { 0 <= span.start and span.end <= max_time }
+}
+
 // A cue's overlap is the count of its milliseconds that are in any of the given intervals, however
 // those were ordered, and however they overlapped.
 pub proof fn overlap_counts_milliseconds(intervals: [Span], cue: Span) {
+  require are_in_film(intervals)
   claim Speech(intervals).overlap(cue) == spoken_count(intervals, cue.start, cue.end)
 
   shared_is_count(Speech(intervals).spans, intervals, cue.start, cue.end)
@@ -39,13 +44,15 @@ pub proof fn overlap_counts_milliseconds(intervals: [Span], cue: Span) {
 
 // Sorts the intervals, and merges those that touch or overlap.
 pub fn Speech.new(intervals: [Span]) -> Speech {
+  proved require are_in_film(intervals)
+
   // No spoken moment is lost, and no silent one is added.
   claim every time: Position { is_spoken(result.spans, time) == is_spoken(intervals, time) }
 
   var spans = List<Span>()
   sorted = intervals.sorted_by(span => span.start)
   for index, interval in sorted {
-    invariant are_apart(spans)
+    invariant are_apart(spans) and are_in_film(spans)
     invariant every span in spans {
       every later in sorted[index..] { span.start <= later.start }
     }
@@ -64,8 +71,25 @@ pub fn Speech.new(intervals: [Span]) -> Speech {
 
 // The spans that share a millisecond with the time from start up to end.
 pub fn Speech.between(self, start: Int, end: Int) -> [Span] {
-  later = @spans[@spans.partition_point(span => span.end <= start)..]
-  later[..later.partition_point(span => span.start < end)]
+  claim are_apart(result) and every span in result { start < span.end and span.start < end }
+  claim every cue: Span {
+    if start <= cue.start and cue.end <= end {
+      shared(result, cue.start, cue.end) == shared(@spans, cue.start, cue.end)
+    }
+  }
+
+  from = @spans.partition_point(span => span.end <= start)
+  to = from + @spans[from..].partition_point(span => span.start < end)
+  prove every cue: Span {
+    if start <= cue.start and cue.end <= end {
+      shared(@spans[from..to], cue.start, cue.end) == shared(@spans, cue.start, cue.end)
+    }
+  } by {
+    prove shared(@spans[..from], cue.start, cue.end) == 0
+      and shared(@spans[to..], cue.start, cue.end) == 0
+  }
+
+  @spans[from..to]
 }
 
 // The milliseconds of the cue during which someone is speaking.
@@ -80,6 +104,8 @@ pub fn Speech.overlap(self, cue: Span) -> Int {
 pub fn parse(file: [u8]) -> Speech {
   var intervals = List<Span>()
   for index, line in input.without_mark(file).lines() {
+    invariant are_in_film(intervals)
+
     text = line.trim()
     if text.is_empty() or text.starts_with("#") { continue }
     number = index + 1

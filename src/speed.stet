@@ -45,6 +45,10 @@ pub spec fn Speed.scaled(self, time: Int) -> Int {
   (2 * time * @numerator + @denominator).floor_div(2 * @denominator)
 }
 
+pub spec fn Speed.scaled_end(self, cue: Timing) -> Int {
+  max(@scaled(cue.end), @scaled(cue.start) + 1)
+}
+
 // Rounds to the nearest millisecond, and a half upward.
 pub fn Speed.scale(self, time: Time) -> Position {
   claim 2 * (result * @denominator - time * @numerator).abs() <= @denominator
@@ -55,7 +59,7 @@ pub fn Speed.scale(self, time: Time) -> Position {
 
 // A cue that's empty, or would round to nothing, gets one millisecond.
 pub fn Speed.scale_cue(self, cue: Timing) -> Span {
-  claim result.start == @scaled(cue.start) and result.end == max(@scaled(cue.end), result.start + 1)
+  claim result.start == @scaled(cue.start) and result.end == @scaled_end(cue)
 
   start = @scale(cue.start)
   Span { start, end: max(@scale(cue.end), start + 1) }

@@ -120,3 +120,11 @@ proof fn cancel(error: Int, limit: Int, weight: Int) {
   require -limit * weight <= error * weight <= limit * weight, weight >= 1
   claim -limit <= error <= limit
 }
+
+pub proof fn Speed.keeps_cue(self, cue: Timing) {
+  claim cue.start / 2 <= @scaled(cue.start) <= 2 * cue.start and @scaled_end(cue) <= 2 * cue.end + 1
+  claim @scaled_end(cue) - @scaled(cue.start) <= 2 * max(cue.end - cue.start, 1)
+
+  @keeps_lengths(0, cue.start)
+  @keeps_lengths(cue.start, cue.end)
+}
