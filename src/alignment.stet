@@ -1,7 +1,7 @@
 // Tries each candidate speed, and keeps the one whose plan scores best.
 import parallel
 import ./bounds { Bounds, are_worthwhile, coarse_step }
-import ./contest { Contest, Trial }
+import ./contest { Contest, Trial, none_beats }
 import ./film { Film }
 import ./drift { Proposal }
 import ./edits { Gap }
@@ -9,7 +9,7 @@ import ./overlap { Step }
 import ./plan { Stretch }
 import ./speech { Speech }
 import ./speed { Speed }
-import ./timeline { Span, Time, Timing }
+import ./timeline { Span, Time, Timing, are_in_order }
 
 pub data Settings { speeds: List<Speed>, max_offset: Time, step: Step, penalty: Time }
 
@@ -33,8 +33,10 @@ const max_total_length = 250 * 3_600_000
 // With this many checkpoints, most parts of a film have no break to look for.
 const parts = 48
 
-// The cues have to be in order of time. With no speeds in the settings, it finds its own.
+// With no speeds in the settings, it finds its own.
 pub fn align(cues: [Timing], speech: Speech, settings: Settings) -> Alignment {
+  proved require are_in_order(cues)
+
   if cues.is_empty() { fail Unalignable.no_cues }
   if speech.spans.is_empty() { fail Unalignable.no_speech }
   if cues.sum(cue => max(cue.end - cue.start, 1)) > max_total_length { fail Unalignable.too_long }
@@ -63,6 +65,9 @@ fn align_within(bounds: Bounds, settings: Settings) -> Alignment {
 
 // The score at a coarse step is quick to find, and is a good guess at the score for a finer one.
 fn choose_speed(bounds: Bounds, settings: Settings) -> Trial {
+  claim settings.speeds.has(result.speed)
+    and none_beats(result.top(), bounds.film, settings.speeds, settings.step)
+
   listed = Contest { bounds, speeds: settings.speeds, step: settings.step, parts }
   if settings.step >= coarse_step or not bounds.has_estimates() { return listed.winner(0) }
   listed.winner(Contest { ..listed, step: coarse_step, parts: 1 }.winner(0).score())
@@ -71,6 +76,18 @@ fn choose_speed(bounds: Bounds, settings: Settings) -> Trial {
 // A measured speed can always fit the noise a little better than the true one. So, like a break, it
 // has to gain more than the penalty.
 fn find_speed(bounds: Bounds, settings: Settings) -> Trial {
+  claim none_beats(result.top(), bounds.film, [result.speed], settings.step)
+  claim none_beats(result.top(), bounds.film, speed.frame_rate_speeds, settings.step)
+
+  // A measured speed gains more than the penalty over every plan at a usual one.
+  claim speed.frame_rate_speeds.has(result.speed)
+    or none_beats(
+      max(result.top() - settings.penalty - 1, 0),
+      bounds.film,
+      speed.frame_rate_speeds,
+      settings.step,
+    )
+
   Proposal { speed: proposed, score: guess, surveys } = drift.measure(bounds, settings.step)
   usual = Contest { bounds, speeds: speed.frame_rate_speeds, step: settings.step, surveys, parts }
 

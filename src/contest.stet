@@ -4,12 +4,31 @@ import ./bounds { Bounds, Survey }
 import ./ceiling { Ceiling, Target }
 import ./estimate { Estimate }
 import ./overlap { Step }
+import ./film { Film }
+import ./rival { Rival }
 import ./search { Solution }
 import ./speed { Speed }
 
 pub data Trial { speed: Speed, ceiling: Ceiling, solution: Solution }
 
-pub fn Trial.score(self) -> Int { @solution.final_scores.best() }
+pub spec fn Trial.top(self) -> Int { @solution.final_scores.top() }
+
+pub fn Trial.score(self) -> Int {
+  claim result == @top()
+
+  @solution.final_scores.best()
+}
+
+// Whether no plan at any of these speeds scores more than the limit.
+pub spec fn none_beats(limit: Int, film: Film, speeds: [Speed], step: Step) -> Bool {
+  every rival: Rival {
+    if is_entered(rival, film, step) and speeds.has(rival.speed) { rival.score <= limit }
+  }
+}
+
+pub spec fn is_entered(rival: Rival, film: Film, step: Step) -> Bool {
+  film.has_plan(rival) and rival.is_on_grid(step)
+}
 
 // The surveys and the parts, like the guesses below, only affect how long things take. A search is
 // split in parts if its plan may be wanted, and not just its score.
@@ -21,11 +40,51 @@ pub data Contest {
   parts: Int where it >= 1 = 1,
 }
 
+pub spec fn Contest.is_won(self, trial: Trial) -> Bool {
+  @speeds.has(trial.speed) and none_beats(trial.top(), @bounds.film, @speeds, @step)
+}
+
+// There's a winner that reaches the floor, or else no plan that scores anything does.
+pub spec fn Contest.is_settled(self, winner: Trial?, floor: Int) -> Bool {
+  some(trial) = winner else return none_beats(max(floor - 1, 0), @bounds.film, @speeds, @step)
+  @is_won(trial) and trial.top() >= floor
+}
+
+// Whether the estimate for this speed has kept each plan that reaches the floor.
+spec fn Contest.is_estimate(self, found: Estimate?, speed: Speed, floor: Int) -> Bool {
+  every rival: Rival {
+    if is_entered(rival, @bounds.film, @step)
+        and rival.speed == speed
+        and rival.score >= max(floor, 1) {
+      found is some(estimate) and estimate.best >= rival.score and estimate.ceiling.admits(rival)
+    }
+  }
+}
+
+spec fn Contest.are_estimates(self, estimates: [Estimate?], floor: Int) -> Bool {
+  estimates.size == @speeds.size
+    and every at in 0..estimates.size { @is_estimate(estimates[at], @speeds[at], floor) }
+}
+
+// Whether the search at this speed has lost no plan that reaches the floor.
+spec fn Contest.is_solution(self, solved: Solution?, speed: Speed, floor: Int) -> Bool {
+  (solved?.final_scores.top() else floor) >= floor and every rival: Rival {
+    if is_entered(rival, @bounds.film, @step)
+        and rival.speed == speed
+        and rival.score >= max(floor, 1) {
+      solved is some(solution) and solution.final_scores.top() >= rival.score
+    }
+  }
+}
+
 // A finer step, or a slightly better speed, seldom scores this much less than the last one did.
 pub const likely_loss = 1000
 
 // The best of the speeds, where a tie goes to the earlier one. The guess is at its score.
 pub fn Contest.winner(self, guess: Int) -> Trial {
+  proved require @bounds.trusts(@surveys)
+  claim @is_won(result)
+
   if not @bounds.has_estimates() { return @search_in_full() }
   @winner_reaching(max(guess - likely_loss, 0), guess)
     else @winner_above(max(guess - 2 * @bounds.likely_slack(@step) - likely_loss, 0))
@@ -35,6 +94,9 @@ pub fn Contest.winner(self, guess: Int) -> Trial {
 
 // Like `winner`, but none if no speed's score reaches the floor.
 pub fn Contest.winner_reaching(self, floor: Int, guess: Int) -> Trial? {
+  proved require @bounds.trusts(@surveys)
+  claim @is_settled(result, floor)
+
   if not @bounds.has_estimates() {
     best = @search_in_full()
     return if best.score() >= floor { best } else { none }
@@ -48,6 +110,8 @@ pub fn Contest.winner_reaching(self, floor: Int, guess: Int) -> Trial? {
   slack = @bounds.likely_slack(@step)
   first_hope = max(top - slack, min(guess, top) - likely_loss)
   for hope in [first_hope, min(top - 2 * slack, first_hope - slack)] {
+    invariant @are_estimates(estimates, floor)
+
     if hope > floor and @search(edit estimates, hope) is some(best) { return best }
   }
 
@@ -55,42 +119,74 @@ pub fn Contest.winner_reaching(self, floor: Int, guess: Int) -> Trial? {
 }
 
 fn Contest.winner_above(self, floor: Int) -> Trial? {
+  proved require @bounds.trusts(@surveys)
+  claim @is_settled(result, floor)
+
   var estimates = @estimates(floor)
   @search(edit estimates, floor)
 }
 
 fn Contest.estimates(self, floor: Int) -> List<Estimate?> {
+  proved require @bounds.trusts(@surveys)
+  claim @are_estimates(result, floor)
+
   parallel.map(@speeds, speed => @bounds.estimate(speed, @step, floor, @surveys))
 }
 
 // Searches each speed whose estimate reaches the floor. If there's a winner, it takes that
 // estimate.
 fn Contest.search(self, edit estimates: List<Estimate?>, floor: Int) -> Trial? {
+  proved require @are_estimates(estimates, floor)
+  claim @is_settled(result, floor)
+  claim result is not none or identical(estimates, old estimates)
+
   var solutions = parallel.filled_by(@speeds.size, index => {
     some(found) = estimates[index] else return none
     if found.best < floor { return none }
-    @bounds.film.search_at(@speeds[index], @step)
-      .solve(Target { floor, ceiling: found.ceiling }, @parts)
+    @solve(@speeds[index], Target { floor, ceiling: found.ceiling })
   })
 
-  best = solutions.find_max_by(solved => solved?.final_scores.best() else -1)
-    else panic("there's a speed")
+  prove every at in 0..@speeds.size { @is_solution(solutions[at], @speeds[at], floor) } by {
+    prove @is_estimate(estimates[at], @speeds[at], floor)
+  }
+
+  best = best_of(solutions)
   solution = try solutions.swap_remove(best)
   found = estimates[best].take() else panic("only an estimated speed is searched")
   Trial { speed: @speeds[best], ceiling: found.ceiling, solution }
 }
 
 fn Contest.search_in_full(self) -> Trial {
-  ceiling = Ceiling.unlimited(@bounds.film.cues.size)
-  var solutions = parallel.map(@speeds, speed => {
-    @bounds.film.search_at(speed, @step).solve(Target { floor: 0, ceiling }, @parts)
-      else panic("any plan reaches zero")
-  })
+  claim @is_won(result)
 
-  best =
-    solutions.find_max_by(solution => solution.final_scores.best()) else panic("there's a speed")
+  ceiling = Ceiling.unlimited(@bounds.film.cues.size)
+  var solutions = parallel.map(@speeds, speed => @solve(speed, Target { floor: 0, ceiling }))
+  prove every at in 0..@speeds.size { @is_solution(solutions[at], @speeds[at], 0) }
+  best = best_of(solutions)
+  solution = solutions.swap_remove(best) else panic("any plan reaches zero")
 
   // Once the score is known, even a plain ceiling makes the plan quicker to recover.
   speed = @speeds[best]
-  Trial { speed, ceiling: @bounds.plain_ceiling(speed), solution: solutions.swap_remove(best) }
+  Trial { speed, ceiling: @bounds.plain_ceiling(speed), solution }
+}
+
+fn Contest.solve(self, speed: Speed, target: Target) -> Solution? {
+  claim (result?.final_scores.top() else target.floor) >= target.floor
+  claim every rival: Rival {
+    if is_entered(rival, @bounds.film, @step) and rival.speed == speed and target.wants(rival) {
+      result is some(solution) and solution.final_scores.top() >= rival.score
+    }
+  }
+
+  @bounds.film.search_at(speed, @step).solve(target, @parts)
+}
+
+// The index of the first with the best score.
+fn best_of(solutions: [Solution?]) -> Size {
+  claim result < solutions.size
+  claim every solved in solutions {
+    (solved?.final_scores.top() else -1) <= (solutions[result]?.final_scores.top() else -1)
+  }
+
+  solutions.find_max_by(solved => solved?.final_scores.best() else -1) else panic("there's a speed")
 }

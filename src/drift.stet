@@ -24,6 +24,8 @@ pub data Proposal { speed: Speed, score: Int, surveys: List<Survey> = [] }
 
 // Proposes the last sweep's winner. No sweep's offsets are closer than the step.
 pub fn measure(bounds: Bounds, step: Step) -> Proposal {
+  claim bounds.trusts(result.surveys)
+
   wide_step = max(Sweep.wide.step, step)
   if not bounds.has_estimates() {
     best = Contest { bounds, speeds: Sweep.wide.speeds_around(million), step: wide_step }.winner(0)
@@ -103,6 +105,8 @@ fn scout(bounds: Bounds, step: Step) -> Hunch {
 }
 
 fn sweep_wide(bounds: Bounds, step: Step, hunch: Hunch) -> Proposal {
+  claim bounds.trusts(result.surveys)
+
   favorite = hunch.speeds[0]
   speeds = Sweep.wide.speeds_around(million)
   low = hunch.low(bounds, step)
@@ -128,6 +132,8 @@ fn sweep_wide(bounds: Bounds, step: Step, hunch: Hunch) -> Proposal {
 const groups = 5
 
 fn survey_in_groups(bounds: Bounds, speeds: [Speed], floor: Int) -> List<Survey> {
+  claim bounds.trusts(result)
+
   in_order = speeds.sorted_by(candidate => candidate.millionths())
   surveys = parallel.filled_by(groups, group => {
     members = in_order[group * speeds.size / groups..(group + 1) * speeds.size / groups]
@@ -142,6 +148,8 @@ const survey_margin = 10_000
 
 // Surveys all the speeds that the later sweeps could reach from any of these, if that's of use.
 fn survey_around(bounds: Bounds, centers: [Speed], score: Int) -> List<Survey> {
+  claim bounds.trusts(result)
+
   reach = Sweep.all[1..].sum(sweep => sweep.each_way * sweep.spacing)
   in_order = centers.map(center => center.millionths()).sorted()
   (slowest, fastest) =
@@ -158,8 +166,13 @@ const survey_slack = 36
 
 // Runs the sweeps after the wide one.
 fn close_in(bounds: Bounds, step: Step, take start: Proposal) -> Proposal {
+  proved require bounds.trusts(start.surveys)
+  claim bounds.trusts(result.surveys)
+
   var best = start
   for sweep in Sweep.all[1..] {
+    invariant bounds.trusts(best.surveys)
+
     speeds = sweep.speeds_around(best.speed.millionths())
     next = Contest { bounds, speeds, step: max(sweep.step, step), surveys: best.surveys }
 
