@@ -2,11 +2,11 @@
 import parallel
 import ./bounds { Bounds, are_worthwhile, coarse_step }
 import ./contest { Contest, Trial, none_beats }
-import ./film { Film }
+import ./film { Film, are_scaled }
 import ./drift { Proposal }
 import ./edits { Gap }
 import ./overlap { Step }
-import ./plan { Stretch }
+import ./plan { Stretch, are_laid_out }
 import ./speech { Speech }
 import ./speed { Speed }
 import ./timeline { Span, Time, Timing, are_in_order }
@@ -18,6 +18,11 @@ pub data Alignment {
   cues: List<Span>,  // scaled by the speed, in order of time
   stretches: List<Stretch>,
   doubts: List<Gap>,  // for each break, the cues that it may have removed or misplaced
+}
+
+// Whether it has these cues at its speed, in stretches that don't run into each other.
+pub spec fn Alignment.is_of(self, cues: [Timing], step: Step) -> Bool {
+  are_scaled(@cues, cues, @speed) and are_laid_out(@stretches, @cues, step)
 }
 
 pub table Unalignable | message: Str {
@@ -36,6 +41,7 @@ const parts = 48
 // With no speeds in the settings, it finds its own.
 pub fn align(cues: [Timing], speech: Speech, settings: Settings) -> Alignment {
   proved require are_in_order(cues)
+  claim if succeeds { result.is_of(cues, settings.step) }
 
   if cues.is_empty() { fail Unalignable.no_cues }
   if speech.spans.is_empty() { fail Unalignable.no_speech }
@@ -50,6 +56,8 @@ pub fn align(cues: [Timing], speech: Speech, settings: Settings) -> Alignment {
 }
 
 fn align_within(bounds: Bounds, settings: Settings) -> Alignment {
+  claim if succeeds { result.is_of(bounds.film.cues, settings.step) }
+
   best = if settings.speeds.is_empty() {
     find_speed(bounds, settings)
   } else {

@@ -2,8 +2,8 @@
 //
 // Many cues vote for a stretch's offset, but only a few for its edge. A cue from a cut scene may
 // well cover the speech of the cue that really comes next, and then the two score about the same.
-import ./plan { Stretch }
-import ./search { Search }
+import ./plan { Stretch, are_laid_out, covered, covered_adds_up, total_overlap }
+import ./search { Search, cues_in_order }
 import ./timeline { Span }
 
 // The cues from `from` up to `to`, between two stretches. It's empty if no cue is removed.
@@ -12,16 +12,45 @@ pub data Gap { from: Int, to: Int }
 // `overlap` is that of both stretches, and `removed` is the total length of the cues in the gap.
 data Candidate { gap: Gap, overlap: Int, removed: Int }
 
+// The overlap of two stretches, if the cues from `from` up to `to` are between them.
+spec fn overlap_around(
+  search: Search,
+  earlier: Stretch,
+  later: Stretch,
+  from: Int,
+  to: Int,
+) -> Int {
+  covered(search.cues, search.speech, earlier.from, from, earlier.offset)
+    + covered(search.cues, search.speech, to, later.to, later.offset)
+}
+
+// Whether it leaves each stretch a cue, keeps them apart, and has its true overlap.
+spec fn Candidate.joins(self, search: Search, earlier: Stretch, later: Stretch) -> Bool {
+  earlier.from < @gap.from <= @gap.to < later.to
+    and fits(search, @gap.from, earlier.offset, @gap.to, later.offset)
+    and @overlap == overlap_around(search, earlier, later, @gap.from, @gap.to)
+}
+
 // Moves each break to the best fit among the places that score the same, which is the one that
 // leaves the least of the cues over silence. Returns the cues that each break may have removed or
 // put on the wrong side.
 pub fn settle_breaks(search: Search, edit stretches: [Stretch]) -> List<Gap> {
+  spec planned = total_overlap(old stretches, search.cues, search.speech)
+  proved require are_laid_out(stretches, search.cues, search.offsets.step)
+  claim are_laid_out(stretches, search.cues, search.offsets.step)
+  claim total_overlap(stretches, search.cues, search.speech) >= planned
+
   var doubts = List<Gap>()
   for index in 1..stretches.size {
+    invariant are_laid_out(stretches, search.cues, search.offsets.step)
+    invariant total_overlap(stretches, search.cues, search.speech) >= planned
+
     (earlier, later) = (stretches[index - 1], stretches[index])
     candidates = candidates_between(search, earlier, later)
     best = candidates.max_by(candidate => (candidate.overlap, candidate.removed))
       else panic("the plan's break fits")
+    prove best.joins(search, earlier, later)
+      and best.overlap >= overlap_around(search, earlier, later, earlier.to, later.from)
     stretches[index - 1] = Stretch { ..earlier, to: best.gap.from }
     stretches[index] = Stretch { ..later, from: best.gap.to }
 
@@ -55,26 +84,45 @@ fn doubt_margin(search: Search, stretches: [Stretch]) -> Int {
 // Each way to share the cues between two stretches, keeping their offsets. A gap has either as few
 // cues as will fit, or no more than the scene that was cut could have held.
 fn candidates_between(search: Search, earlier: Stretch, later: Stretch) -> List<Candidate> {
-  cues = search.cues[earlier.from..later.to]
-  before = running_overlaps(search, cues, earlier.offset)
-  after = running_overlaps(search, cues, later.offset)
+  spec planned = overlap_around(search, earlier, later, earlier.to, later.from)
+  proved require earlier.fits_before(later, search.cues, search.offsets.step)
+  claim every candidate in result { candidate.joins(search, earlier, later) }
+  claim any candidate in result { candidate.overlap >= planned }
+
+  (cues, first, last) = (search.cues[..], earlier.from, later.to)
+  before = running_overlaps(search, first, last, earlier.offset)
+  after = running_overlaps(search, first, last, later.offset)
   cut_length = earlier.offset - later.offset
 
   var candidates = List<Candidate>()
-  for from in 1..cues.size {
-    free_cell = search.end_cell(cues[from - 1].shifted(earlier.offset))
-    first_fit = from + cues[from..].partition_point(
-      cue => search.start_cell(cue.shifted(later.offset)) < free_cell
-    )
-    var removed = cues[from..first_fit].sum(cue => cue.length())
-    for to in first_fit..cues.size {
-      gap = Gap { from: earlier.from + from, to: earlier.from + to }
-      candidates.push(Candidate {
-        gap,
-        overlap: before[from] + after[cues.size] - after[to],
-        removed,
-      })
+  spec var found = 0
+  for from in first + 1..last {
+    invariant every candidate in candidates { candidate.joins(search, earlier, later) }
+    invariant from <= earlier.to
+      or (0 <= found < candidates.size and candidates[found].overlap >= planned)
 
+    first_fit = first_fitting(search, Stretch { ..earlier, to: from }, later)
+    spec found = if from == earlier.to { candidates.size } else { found }
+    proof if from == earlier.to {
+      covered_adds_up(cues, search.speech, first_fit, later.from, last, later.offset)
+    }
+
+    var removed = cues[from..first_fit].sum(cue => cue.length())
+    for to in first_fit..last {
+      invariant every candidate in candidates { candidate.joins(search, earlier, later) }
+      invariant if from == earlier.to and to == first_fit {
+        found == candidates.size
+      } else {
+        from < earlier.to or (0 <= found < candidates.size and candidates[found].overlap >= planned)
+      }
+
+      overlap = before[from - first] + after[last - first] - after[to - first]
+      candidate = Candidate { gap: Gap { from, to }, overlap, removed }
+      prove candidate.joins(search, earlier, later) by {
+        covered_adds_up(cues, search.speech, first, to, last, later.offset)
+      }
+
+      candidates.push(candidate)
       if cues[to].end - cues[from].start > cut_length { break }
       removed += cues[to].length()
     }
@@ -83,10 +131,53 @@ fn candidates_between(search: Search, earlier: Stretch, later: Stretch) -> List<
   candidates
 }
 
-// Item n is the overlap of the first n cues.
-fn running_overlaps(search: Search, cues: [Span], offset: Int) -> List<Int> {
+// The first cue after the earlier stretch that could begin the later one, or else that one's end.
+fn first_fitting(search: Search, earlier: Stretch, later: Stretch) -> Size {
+  claim earlier.to <= result <= later.to
+  claim every from in earlier.to..later.to {
+    (from >= result) == fits(search, earlier.to, earlier.offset, from, later.offset)
+  }
+
+  step = search.offsets.step
+  free_from = search.end_cell(search.cues[earlier.to - 1].shifted(earlier.offset)) * step
+  count =
+    search.cues[earlier.to..later.to].partition_point(cue => cue.start + later.offset < free_from)
+  prove every from in earlier.to..later.to {
+    (from >= earlier.to + count) == fits(search, earlier.to, earlier.offset, from, later.offset)
+  } by {
+    if from >= earlier.to + count {
+      cues_in_order(search, earlier.to + count, from)
+    } else {
+      cues_in_order(search, from, earlier.to + count - 1)
+    }
+
+    prove (from >= earlier.to + count) == (search.cues[from].start + later.offset >= free_from)
+  }
+
+  earlier.to + count
+}
+
+// Whether a stretch that ends with the cue before `to` leaves room for one that begins at `from`.
+spec fn fits(search: Search, to: Int, earlier_offset: Int, from: Int, later_offset: Int) -> Bool {
+  (some(last), some(first)) = (search.cues.get(to - 1), search.cues.get(from)) else return false
+  (last.end + earlier_offset).ceil_div(search.offsets.step)
+    <= (first.start + later_offset).floor_div(search.offsets.step)
+}
+
+// Item n is the overlap of the first n of the cues from `from` up to `to`.
+fn running_overlaps(search: Search, from: Size, to: Size, offset: Int) -> List<Int> {
+  claim result.size == to - from + 1
+  claim every n in 0..result.size {
+    result[n] == covered(search.cues, search.speech, from, from + n, offset)
+  }
+
   var totals: List<Int> = [0]
-  for index, cue in cues {
+  for index, cue in search.cues[from..to] {
+    invariant totals.size == index + 1
+    invariant every n in 0..=index {
+      totals[n] == covered(search.cues, search.speech, from, from + n, offset)
+    }
+
     totals.push(totals[index] + search.speech.overlap(cue.shifted(offset)))
   }
 

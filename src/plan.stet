@@ -5,14 +5,64 @@
 // It halves the cues after that to find the break.
 import ./ceiling { Ceiling, Target }
 import ./overlap { Offset, Offsets }
-import ./search { Frontier, Scores, Search, Solution }
+import ./search { Frontier, Scores, Search, Solution, cells_move }
+import ./speech { Speech, shared }
 import ./timeline { Span }
 
 // The cues from `from` up to `to`, counted in order of time, which all move by one offset.
 pub data Stretch { from: Size, to: Size, offset: Offset } where from < to
 
+// Whether the later stretch's first cue starts no earlier than the other's last one ends, when
+// that's rounded up to a step.
+pub spec fn Stretch.fits_before(self, later: Stretch, cues: [Span], step: Int) -> Bool {
+  step >= 1
+    and @to <= later.from
+    and later.to <= cues.size
+    and (cues[@to - 1].end + @offset).ceil_div(step)
+      <= (cues[later.from].start + later.offset).floor_div(step)
+}
+
+pub spec fn are_laid_out(stretches: [Stretch], cues: [Span], step: Int) -> Bool {
+  stretches.size >= 1
+    and (every stretch in stretches { stretch.to <= cues.size })
+    and every at in 1..stretches.size { stretches[at - 1].fits_before(stretches[at], cues, step) }
+}
+
+// The overlap of the cues from `from` up to `to`, at one offset.
+pub spec fn covered(cues: [Span], speech: Speech, from: Int, to: Int, offset: Int) -> Int {
+  opaque
+
+  claim result >= 0
+
+  if not 0 <= from <= to <= cues.size { return 0 }
+  cues[from..to].sum(cue => shared(speech.spans, cue.start + offset, cue.end + offset))
+}
+
+pub proof fn covered_adds_up(
+  cues: [Span],
+  speech: Speech,
+  from: Int,
+  middle: Int,
+  to: Int,
+  offset: Int,
+) {
+  require 0 <= from <= middle <= to <= cues.size
+  claim covered(cues, speech, from, to, offset)
+    == covered(cues, speech, from, middle, offset) + covered(cues, speech, middle, to, offset)
+}
+
+pub spec fn total_overlap(stretches: [Stretch], cues: [Span], speech: Speech) -> Int {
+  stretches.sum(stretch => covered(cues, speech, stretch.from, stretch.to, stretch.offset))
+}
+
 // Returns the stretches in order. The cues between two of them have been removed.
 pub fn best_plan(search: Search, ceiling: Ceiling, solution: Solution) -> List<Stretch> {
+  claim are_laid_out(result, search.cues, search.offsets.step)
+
+  // This holds because it's checked below.
+  claim total_overlap(result, search.cues, search.speech) - (result.size - 1) * (search.penalty + 1)
+    >= solution.final_scores.top()
+
   best = solution.final_scores.best()
 
   // The search may keep no offset at all if none meets any speech. Then they all tie.
@@ -25,14 +75,17 @@ pub fn best_plan(search: Search, ceiling: Ceiling, solution: Solution) -> List<S
   var walk = Walk { target: Target { floor: best, ceiling }, goal: :continues(index, best) }
   var to = search.cues.size
   for checkpoint in reverse solution.checkpoints {
+    invariant walk.is_at(search, to)
+
     walk.back_through(search, checkpoint, to)
     to = checkpoint.taken
   }
 
   stretches = walk.stretches.reversed()
 
-  covered = stretches.sum(stretch => stretch.overlap(search))
-  if covered - (stretches.size - 1) * search.break_cost() != best {
+  overlap = stretches.sum(stretch => stretch.overlap(search))
+  prove overlap == total_overlap(stretches, search.cues, search.speech)
+  if stretches.is_empty() or overlap - (stretches.size - 1) * search.break_cost() != best {
     panic("the vector score differs from the plain one")
   }
 
@@ -41,6 +94,8 @@ pub fn best_plan(search: Search, ceiling: Ceiling, solution: Solution) -> List<S
 
 // The milliseconds of speech that the stretch's cues cover, worked out without vectors.
 pub fn Stretch.overlap(self, search: Search) -> Int {
+  claim result == covered(search.cues, search.speech, @from, @to, @offset)
+
   search.cues[@from..@to].sum(cue => search.speech.overlap(cue.shifted(@offset)))
 }
 
@@ -54,8 +109,37 @@ type Goal =
 // The stretches are in reverse order.
 type Walk { target: Target, goal: Goal, stretches: List<Stretch> = [] }
 
+// The cues from `to` on are settled, and what the goal allows next will fit before them.
+spec fn Walk.is_at(self, search: Search, to: Int) -> Bool {
+  (cues, step) = (search.cues, search.offsets.step)
+  if not (0 <= to <= cues.size and every stretch in @stretches { stretch.to <= cues.size }) {
+    return false
+  }
+
+  if not (every at in 1..@stretches.size {
+    @stretches[at].fits_before(@stretches[at - 1], cues, step)
+  }) {
+    return false
+  }
+
+  some(next) = @stretches.last() else return @goal is :continues(_, _)
+  free = (cues[next.from].start + next.offset).floor_div(step)
+  to <= next.from and match @goal {
+    :ends_by(cell, _) => cell == free
+    :continues(index, _) => {
+      offset = search.offsets.first + index * step
+      (next.from == to and next.offset == offset)
+        or (to > 0 and (cues[to - 1].end + offset).ceil_div(step) <= free)
+    }
+  }
+}
+
 // Settles the cues from a frontier up to `to`.
 fn Walk.back_through(edit self, search: Search, before: Frontier, to: Int) {
+  require before.taken < to
+  proved require @is_at(search, to)
+  claim @is_at(search, before.taken)
+
   from = before.taken
   if @goal is :continues(index, score) {
     stretch = Stretch { from, to, offset: search.offsets.at(index) }
@@ -88,9 +172,20 @@ fn Walk.back_through(edit self, search: Search, before: Frontier, to: Int) {
 
 // If this cue can be the last one before the break, makes it the goal and returns true.
 fn Walk.ends_with(edit self, search: Search, cue: Span, scores: Scores) -> Bool {
+  claim old @goal is :ends_by(cell, _)
+    and if result {
+      @goal is :continues(index, _)
+        and (cue.end + search.offsets.first + index * search.offsets.step).ceil_div(
+          search.offsets.step
+        ) <= cell
+    } else {
+      @goal == old @goal
+    }
+
   :ends_by(cell, score) = @goal else panic("only a break is looking for its cue")
   fitting = cell - search.end_cell(cue.shifted(search.offsets.first)) + 1
   index = preferred_index(scores, fitting, score, search.offsets) else return false
+  proof cells_move(cue.end + search.offsets.first, index, search.offsets.step)
   @goal = :continues(index, score)
   true
 }
@@ -107,6 +202,8 @@ fn Walk.add(edit self, stretch: Stretch) {
 // are left alone. Otherwise it's the middle of the run nearest to zero, which centers the cues on
 // their speech.
 fn preferred_index(scores: Scores, count: Int, score: Int, offsets: Offsets) -> Int? {
+  claim if result is some(index) { index < count }
+
   totals = scores.totals.first_items(max(count - scores.first, 0))
   var tied = List<Int>()
   for at, total in totals {

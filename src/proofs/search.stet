@@ -128,7 +128,7 @@ spec fn Frontier.follows(self, was: Frontier, search: Search, taken: Int, at: In
       or @endings.ended_by((cue.end + offset).ceil_div(step)) >= total)
 }
 
-proof fn cells_move(time: Int, count: Int, step: Int) {
+pub proof fn cells_move(time: Int, count: Int, step: Int) {
   require step >= 1
   claim (time + count * step).floor_div(step) == time.floor_div(step) + count
   claim (time + count * step).ceil_div(step) == time.ceil_div(step) + count
@@ -158,7 +158,7 @@ proof fn scores_still_fit(was: Frontier, now: Frontier, search: Search, taken: I
   }
 }
 
-proof fn cues_in_order(search: Search, earlier: Int, later: Int) {
+pub proof fn cues_in_order(search: Search, earlier: Int, later: Int) {
   require 0 <= earlier <= later < search.cues.size
   claim search.cues[earlier].start <= search.cues[later].start
   decreases later - earlier
