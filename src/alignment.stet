@@ -2,11 +2,12 @@
 import parallel
 import ./bounds { Bounds, are_worthwhile, coarse_step }
 import ./contest { Contest, Trial, none_beats }
-import ./film { Film, are_scaled }
+import ./film { Film, are_scaled, is_useful }
 import ./drift { Proposal }
 import ./edits { Gap }
 import ./overlap { Step }
-import ./plan { Stretch, are_laid_out }
+import ./plan { Stretch, are_laid_out, total_overlap }
+import ./scheme { Scheme }
 import ./speech { Speech }
 import ./speed { Speed }
 import ./timeline { Span, Time, Timing, are_in_order }
@@ -23,6 +24,26 @@ pub data Alignment {
 // Whether it has these cues at its speed, in stretches that don't run into each other.
 pub spec fn Alignment.is_of(self, cues: [Timing], step: Step) -> Bool {
   are_scaled(@cues, cues, @speed) and are_laid_out(@stretches, @cues, step)
+}
+
+pub spec fn Alignment.breaks(self) -> Int { @stretches.size - 1 }
+
+pub spec fn Alignment.overlap(self, speech: Speech) -> Int {
+  total_overlap(@stretches, @cues, speech)
+}
+
+// Each break costs a millisecond more than the penalty, so one that only earns the penalty loses.
+pub spec fn Settings.score(self, overlap: Int, breaks: Int) -> Int {
+  overlap - breaks * (@penalty + 1)
+}
+
+pub spec fn Settings.allows(self, scheme: Scheme, cues: [Timing]) -> Bool {
+  scheme.cues == cues and scheme.is_allowed(@step, @max_offset)
+}
+
+// The speeds that are always tried.
+pub spec fn Settings.listed(self) -> [Speed] {
+  if @speeds.is_empty() { speed.frame_rate_speeds } else { @speeds }
 }
 
 pub table Unalignable | message: Str {
@@ -43,25 +64,88 @@ pub fn align(cues: [Timing], speech: Speech, settings: Settings) -> Alignment {
   proved require are_in_order(cues)
   claim if succeeds { result.is_of(cues, settings.step) }
 
+  // No scheme scores more, at the chosen speed or any listed one, whatever the search skipped.
+  claim every scheme: Scheme {
+    if succeeds
+        and settings.allows(scheme, cues)
+        and (scheme.speed == result.speed or settings.listed().has(scheme.speed)) {
+      settings.score(scheme.overlap(speech), scheme.breaks())
+        <= settings.score(result.overlap(speech), result.breaks())
+    }
+  }
+
+  // Beside any scheme with fewer breaks, each extra break gains more overlap than the penalty.
+  claim every scheme: Scheme {
+    if succeeds
+        and settings.allows(scheme, cues)
+        and scheme.speed == result.speed
+        and scheme.breaks() < result.breaks() {
+      result.overlap(speech) - scheme.overlap(speech)
+        > (result.breaks() - scheme.breaks()) * settings.penalty
+    }
+  }
+
+  // It refuses only for the reasons that it gives.
+  claim if fails :no_cues { cues.is_empty() }
+  claim if fails :no_speech { speech.spans.is_empty() }
+  claim if fails :too_long {
+    cues.sum(cue => max(cue.end - cue.start, 1)) > max_total_length
+  }
+
+  claim every scheme: Scheme {
+    if fails :out_of_reach
+        and settings.allows(scheme, cues)
+        and settings.listed().has(scheme.speed) {
+      settings.score(scheme.overlap(speech), scheme.breaks()) <= 0
+    }
+  }
+
   if cues.is_empty() { fail Unalignable.no_cues }
   if speech.spans.is_empty() { fail Unalignable.no_speech }
   if cues.sum(cue => max(cue.end - cue.start, 1)) > max_total_length { fail Unalignable.too_long }
 
   film = Film(cues, speech, settings.max_offset, settings.penalty)
-  if are_worthwhile(film, settings.step) {
-    align_within(Bounds(film, settings.step), settings)
+  bounds = if are_worthwhile(film, settings.step) {
+    Bounds(film, settings.step)
   } else {
-    align_within(Bounds.without_estimates(film), settings)
+    Bounds.without_estimates(film)
   }
+
+  align_within(bounds, settings)
 }
 
 fn align_within(bounds: Bounds, settings: Settings) -> Alignment {
-  claim if succeeds { result.is_of(bounds.film.cues, settings.step) }
+  spec film = bounds.film
+  proved require film.penalty == settings.penalty
+    and film.cues.sum(cue => max(cue.end - cue.start, 1)) <= max_total_length
+  proved require every speed: Speed {
+    every offset in -settings.max_offset..=settings.max_offset {
+      if is_useful(film.cues, film.speech, speed, offset) { offset.abs() <= film.max_offset }
+    }
+  }
+
+  claim if succeeds { result.is_of(film.cues, settings.step) } else { fails :out_of_reach }
+  claim every scheme: Scheme {
+    if settings.allows(scheme, film.cues)
+        and (settings.listed().has(scheme.speed) or (succeeds and scheme.speed == result.speed)) {
+      settings.score(scheme.overlap(film.speech), scheme.breaks())
+        <= if succeeds { settings.score(result.overlap(film.speech), result.breaks()) } else { 0 }
+    }
+  }
 
   best = if settings.speeds.is_empty() {
     find_speed(bounds, settings)
   } else {
     choose_speed(bounds, settings)
+  }
+
+  prove every scheme: Scheme {
+    if settings.allows(scheme, film.cues)
+        and (settings.listed().has(scheme.speed) or scheme.speed == best.speed) {
+      settings.score(scheme.overlap(film.speech), scheme.breaks()) <= best.top()
+    }
+  } by {
+    scheme.is_no_better(film, settings.step, settings.max_offset, best.top())
   }
 
   if best.score() == 0 { fail Unalignable.out_of_reach }
