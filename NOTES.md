@@ -33,5 +33,7 @@
   interval that ends before it starts is refused, with its line.
 - Times are under 100 hours, and the cues' lengths add up to at most 250 hours.
 - It's an error if there are no cues, there's no speech, or no cue can reach any speech.
+- The list names cues by their numbers. A range such as `1-3` means every cue in the file with a
+  number in it, so the cues of an unsorted file may take several, as in `cues 1-3, 5`.
 - The list of edits is written before the cues, and each file is replaced whole or not at all.
 - If over a third of the cues need review, the list begins with a warning. The exit code is still 0.

@@ -13,15 +13,20 @@ pub data Outcome { cue: read Cue, timing: Timing, reason: Reason? }
 // The outcomes are in order of time, as the alignment's cues are.
 pub fn text(alignment: Alignment, outcomes: [Outcome], speech: Speech) -> Text {
   stretches = alignment.stretches
+  var numbers = outcomes.map(outcome => outcome.cue.number).sorted()
+  numbers.dedup()
   multiplier = F64(alignment.speed.numerator) / F64(alignment.speed.denominator)
   var report = "Speed: times multiplied by {alignment.speed} ({multiplier.to_fixed(6)})\n"
   report += section(
     "Stretches",
-    stretches.map(stretch => stretch_line(stretch, alignment, outcomes, speech)),
+    stretches.map(stretch => stretch_line(stretch, alignment, outcomes, numbers, speech)),
   )
   report += section(
     "Suspected edits",
-    List.filled_by(stretches.size - 1, i => edit_line(stretches[i], stretches[i + 1], outcomes)),
+    List.filled_by(
+      stretches.size - 1,
+      i => edit_line(stretches[i], stretches[i + 1], outcomes, numbers),
+    ),
   )
   reviews = outcomes.filter_map(review_line)
   report += section("Cues to review", reviews)
@@ -47,23 +52,24 @@ fn stretch_line(
   stretch: Stretch,
   alignment: Alignment,
   outcomes: [Outcome],
+  numbers: [Int],
   speech: Speech,
 ) -> Text {
   spans = alignment.cues[stretch.from..stretch.to]
   overlap = spans.sum(span => speech.overlap(span.shifted(stretch.offset)))
   percent = 100 * overlap / spans.sum(span => span.length())
   sign = if stretch.offset < 0 { "-" } else { "+" }
-  "{cue_range(outcomes[stretch.from..stretch.to])}: offset {sign}{seconds(stretch.offset.abs())}, "
-    + "overlap {seconds(overlap)} ({percent}%)"
+  cue_ranges(outcomes[stretch.from..stretch.to], numbers)
+    + ": offset {sign}{seconds(stretch.offset.abs())}, overlap {seconds(overlap)} ({percent}%)"
 }
 
-fn edit_line(earlier: Stretch, later: Stretch, outcomes: [Outcome]) -> Text {
+fn edit_line(earlier: Stretch, later: Stretch, outcomes: [Outcome], numbers: [Int]) -> Text {
   last = outcomes[earlier.to - 1]
   jump = later.offset - earlier.offset
   kind = if jump < 0 { "cut" } else { "added" }
   line = "{clock_text(last.timing.end)}  {seconds(jump.abs())} {kind} after cue {last.cue.number}"
   removed = outcomes[earlier.to..later.from]
-  if removed.is_empty() { line } else { "{line}, removing {cue_range(removed)}" }
+  if removed.is_empty() { line } else { "{line}, removing {cue_ranges(removed, numbers)}" }
 }
 
 fn review_line(outcome: Outcome) -> Text? {
@@ -74,10 +80,24 @@ fn review_line(outcome: Outcome) -> Text? {
     + "cue {cue.number}, was {clock_text(cue.timing.start)}: {quote}"
 }
 
-fn cue_range(outcomes: [Outcome]) -> Text {
-  first = outcomes[0].cue.number
-  last = outcomes[outcomes.size - 1].cue.number
-  if outcomes.size == 1 { "cue {first}" } else { "cues {first}-{last}" }
+// Names these cues and no others, as in "cues 1-3, 5". A range stands for all of the file's numbers
+// that are within it, which are given once each and in order.
+fn cue_ranges(outcomes: [Outcome], numbers: [Int]) -> Text {
+  places = outcomes.map(outcome => numbers.partition_point(number => number < outcome.cue.number))
+  var runs = List<(Int, Int)>()
+  for place in places.sorted() {
+    if edit runs.last() is some(run) and place <= run.1 + 1 {
+      run.1 = place
+    } else {
+      runs.push((place, place))
+    }
+  }
+
+  ranges = runs.map(((first, last)) => {
+    if first == last { "{numbers[first]}" } else { "{numbers[first]}-{numbers[last]}" }
+  })
+
+  "{if outcomes.size == 1 { "cue" } else { "cues" }} {ranges.join(", ")}"
 }
 
 fn seconds(ms: Size) -> Text { "{ms / 1000}.{(ms % 1000).zero_pad(3)} s" }

@@ -1,0 +1,197 @@
+// Reads the list back as its user would, and compares every figure in it with the retimed file.
+import random
+import ./alignment { Settings }
+import ./exhaustive
+import ./plain
+import ./repair { repair }
+import ./speed { Speed }
+import ./timeline { Span }
+
+// A cue's number, and its times in the file that was given and in the one that was written.
+data Entry { number: Int, before: Timing, after: Timing }
+
+data ListedStretch { entries: List<Entry>, offset: Int }
+
+fn between(line: Str, opening: Str, closing: Str) -> Str {
+  rest = line.cut_text(opening).1 else panic("the line lacks a part")
+  if closing.is_empty() { rest } else { rest.cut_text(closing).0 }
+}
+
+fn number_in(text: Str) -> Int {
+  text.replace(".", "").to_int() else panic("that's no number")
+}
+
+fn lines_under(title: Str, listing: Str) -> List<Text> {
+  lines = between(listing, "\n{title}: ", "\n\n").lines()
+  expect number_in(lines[0]) == lines.size - 1
+  lines[1..].map(line => "{line.trim()}")
+}
+
+// The cues that a text such as "cues 1-3, 5" names.
+fn named(ranges: Str, entries: [Entry]) -> List<Entry> {
+  pairs = between(ranges, " ", "").split_text(", ").map(range => {
+    (first, last) = range.cut('-')
+    (number_in(first), number_in(last else first))
+  })
+
+  found = entries.filter(entry => pairs.any(((first, last)) => first <= entry.number <= last))
+  expect ranges.starts_with(if found.size == 1 { "cue " } else { "cues " })
+  found
+}
+
+// Where a cue would be at this speed and offset, if time could be negative.
+fn moved(cue: Timing, speed: Speed, offset: Int) -> Span {
+  [start, end] = [cue.start, cue.end].map(time => {
+    (2 * time * speed.numerator + speed.denominator) / (2 * speed.denominator) + offset
+  }) else panic("there are two")
+
+  Span { start, end: max(end, start + 1) }
+}
+
+fn spoken_in(timing: Timing, spoken: [Span]) -> Int {
+  plain.overlap(Span { start: timing.start, end: timing.end }, 0, spoken)
+}
+
+fn expect_stretch(line: Str, entries: [Entry], speed: Speed, spoken: [Span]) -> ListedStretch {
+  members = named(line.cut(':').0, entries)
+  offset = number_in(between(line, "offset ", " s"))
+  var overlap = 0, length = 0
+  for entry in members {
+    span = moved(entry.before, speed, offset)
+    length += span.length()
+    if span.end <= 0 { continue }
+    expect entry.after == Timing { start: max(span.start, 0), end: span.end }
+    overlap += spoken_in(entry.after, spoken)
+  }
+
+  expect number_in(between(line, "overlap ", " s")) == overlap
+  expect number_in(between(line, "(", "%")) == 100 * overlap / length
+  ListedStretch { entries: members, offset }
+}
+
+// Returns the cues that the edit removes.
+fn expect_edit(
+  line: Str,
+  earlier: ListedStretch,
+  later: ListedStretch,
+  entries: [Entry],
+) -> List<Entry> {
+  last = earlier.entries[earlier.entries.size - 1]
+  expect line.starts_with("{clock_text(last.after.end)}  ")
+  expect number_in(between(line, "after cue ", ",")) == last.number
+  jump = number_in(between(line, "  ", " s"))
+  expect later.offset - earlier.offset == if line.contains(" s cut ") { -jump } else { jump }
+  if line.contains("removing") { named(between(line, "removing ", ""), entries) } else { [] }
+}
+
+// The entries are in order of time. Returns how many cues the edits remove.
+fn expect_true_list(listing: Str, entries: [Entry], speed: Speed, spoken: [Span]) -> Int {
+  expect between(listing, "multiplied by ", " ") == "{speed}"
+  stretches =
+    lines_under("Stretches", listing).map(line => expect_stretch(line, entries, speed, spoken))
+  edits = lines_under("Suspected edits", listing)
+  expect edits.size == stretches.size - 1
+
+  // Each cue is in one stretch or one edit. It has the offset of its stretch, if it's in one.
+  var accounted = List<Entry>(), offsets = List<Int?>()
+  for index, stretch in stretches {
+    if index > 0 {
+      accounted += expect_edit(edits[index - 1], stretches[index - 1], stretch, entries)
+    }
+
+    offsets.grow_to(accounted.size, none)
+    accounted += stretch.entries
+    offsets.grow_to(accounted.size, stretch.offset)
+  }
+
+  expect accounted == entries
+
+  reviews = lines_under("Cues to review", listing)
+  var listed = 0
+  for index, entry in entries {
+    span = offsets[index].map(offset => moved(entry.before, speed, offset))
+    reason = reason_for(entry, span, spoken)
+    if reason == "removed" { expect entry.after.end == entry.after.start + 1 }
+    some(line) = reviews.first_where(line => line.contains("cue {entry.number}, ")) else {
+      expect reason is none
+      continue
+    }
+
+    label = if reason != "removed" and line.contains("near an edit") {
+      "near an edit"
+    } else {
+      reason else ""
+    }
+
+    expect line
+      == "{clock_text(entry.after.start)}  {label.pad_end(13)}  cue {entry.number}, "
+        + "was {clock_text(entry.before.start)}: Line {entry.number}"
+    listed += 1
+  }
+
+  expect listed == reviews.size and listing.starts_with("Warning") == (3 * listed > entries.size)
+  offsets.count(offset => offset is none)
+}
+
+fn reason_for(entry: Entry, span: Span?, spoken: [Span]) -> Str? {
+  some(whole) = span else return "removed"
+  if whole.end <= 0 { return "removed" }
+  if whole.start < 0 { return "shortened" }
+  if 4 * spoken_in(entry.after, spoken) < whole.length() { "little speech" } else { none }
+}
+
+type Numbering = by_place | by_time | in_tens | missing
+
+// Returns how many cues the edits remove.
+fn expect_true_list_for(seed: u32, is_shuffled: Bool, numbering: Numbering) -> Int {
+  truth = speed.frame_rate_speeds[seed % 7]
+  clip = exhaustive.drawn_clip(seed, 24, 12, 1, truth)
+  var rng = random.new(seed), ranks = List.filled_by(clip.cues.size, rank => rank)
+  if is_shuffled { rng.shuffle(edit ranks) }
+  numbers = List.filled_by(ranks.size, place => match numbering {
+    :by_place | :missing => place + 1
+    :by_time => ranks[place] + 1
+    :in_tens => 10 * place
+  })
+
+  var file = ""
+  for place, rank in ranks {
+    if numbering is not :missing { file.add("{numbers[place]}\n") }
+    file.add("{srt.timing_text(clip.cues[rank])}\nLine {numbers[place]}\n\n")
+  }
+
+  settings = Settings { speeds: [truth], max_offset: 90, step: 1 + seed % 3, penalty: 3 }
+  repaired = repair(srt.parse(file), clip.speech, settings)
+  written = srt.parse(repaired.retimed).cues
+  entries = List.filled_by(written.size, place => Entry {
+    number: numbers[place],
+    before: clip.cues[ranks[place]],
+    after: written[place].timing,
+  })
+
+  by_time = entries.sorted_by(entry => entry.before.start)
+  expect_true_list(repaired.report, by_time, truth, clip.speech.spans)
+}
+
+test "the list agrees with the retimed file" (seed: u32, is_shuffled: Bool, numbering: Numbering) {
+  _ = expect_true_list_for(seed, is_shuffled, numbering)
+}
+
+test "the list agrees with the retimed file where edits remove unsorted cues" {
+  numbering = each(Numbering.all)
+  removed = List.filled_by(20, seed => expect_true_list_for(u32(seed), true, numbering))
+  expect removed.count(count => count >= 2) >= 2
+}
+
+fn ranges_for(own: [Int], numbers: [Int]) -> Text {
+  timing = Timing { start: 0, end: 1 }
+  cues = own.map(number => Cue { lead: [], number, timing })
+  cue_ranges(cues.map(cue => Outcome { cue, timing, reason: none }), numbers)
+}
+
+test ranges_for {
+  [2], [1, 2, 3]                => "cue 2"
+  [5, 1, 3, 2], [1, 2, 3, 4, 5] => "cues 1-3, 5"
+  [10, 20, 30], [10, 20, 30]    => "cues 10-30"
+  [1, 2, 1, 2], [1, 2, 3]       => "cues 1-2"
+}
