@@ -13,6 +13,10 @@ const utf8_mark: [u8] = [0xef, 0xbb, 0xbf]
 
 // Returns the text after any byte-order mark. Every encoding that extends ASCII is accepted.
 pub fn without_mark(file: [u8]) -> [u8] {
+  claim if succeeds {
+    result.size <= file.size and result == file[file.size - result.size..]
+  }
+
   if file.first_items(4).has(0) { fail BadLine { number: 1, problem: :wide_encoding } }
   file.strip_prefix(utf8_mark) else file
 }

@@ -185,7 +185,7 @@ test "the list agrees with the retimed file where edits remove unsorted cues" {
 
 fn ranges_for(own: [Int], numbers: [Int]) -> Text {
   timing = Timing { start: 0, end: 1 }
-  cues = own.map(number => Cue { lead: [], number, timing })
+  cues = own.map(number => Cue { lead: [], times: [], number, timing })
   cue_ranges(cues.map(cue => Outcome { cue, timing, reason: none }), numbers)
 }
 

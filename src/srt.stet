@@ -1,10 +1,11 @@
 // SubRip files. Only the times are ever written anew. Every other byte is copied from the input, so
 // numbering, markup, line endings and the encoding all survive.
 import ./input { BadLine }
-import ./timeline { Span, Time, Timing, clock_text }
+import ./timeline { Span, Time, Timing, clock, clock_text }
 
 pub data Cue {
   lead: [u8],   // all the bytes between the previous cue's times and this one's
+  times: [u8],  // the bytes that a new timing replaces
   number: Int,  // as the file gives it, or else the cue's position
   timing: Timing,
   lines: List<[u8]> = [],  // the text, for quoting in the report
@@ -19,16 +20,53 @@ const arrow = "-->"
 const blanks = ascii_set(" \t")
 const clock_characters = ascii_set("0123456789:,.")
 
+// Whether these bytes could only be times. They have no letter, no markup and no end of a line.
+pub spec fn are_times(bytes: [u8]) -> Bool {
+  every byte in bytes {
+    byte is '0'..='9' | ':' | ',' | '.' | '-' | '>' | ' ' | '\t' | '\r' | 0x0c
+  }
+}
+
+// Whether the cues and the tail make up the file, and only times would be replaced.
+pub spec fn Subtitles.are_from(self, file: [u8]) -> Bool {
+  joined(@cues) + @tail == file and every cue in @cues { are_times(cue.times) }
+}
+
+spec fn joined(cues: [Cue]) -> [u8] { cues.flat_map(cue => cue.lead + cue.times) }
+
+// The same bytes, with these timings in place of the old times.
+pub spec fn Subtitles.rewritten(self, timings: [Timing]) -> [u8] {
+  rewritten(@cues, timings) + @tail
+}
+
+spec fn rewritten(cues: [Cue], timings: [Timing]) -> [u8] {
+  (some(cue), some(timing)) = (cues.last(), timings.last()) else return []
+  rewritten(cues[..cues.size - 1], timings[..timings.size - 1])
+    + cue.lead
+    + clock(timing.start)
+    + " --> ".bytes
+    + clock(timing.end)
+}
+
 pub fn parse(file: [u8]) -> Subtitles {
+  claim if succeeds { result.are_from(file) }
+
   body = input.without_mark(file)
   lines = body.split_inclusive('\n')
+  proof lines_rejoin(body)
   var cues = List<Cue>(), lead_start = 0, line_start = file.size - body.size
   for index, line in lines {
+    invariant 0 <= lead_start <= line_start <= file.size and joined(cues) == file[..lead_start]
+    invariant file[line_start..] == lines[index..].flat_map(rest => rest)
+    invariant every cue in cues { are_times(cue.times) }
+
+    prove line_start + line.size <= file.size and file[line_start..line_start + line.size] == line
     if starts_cue(lines, index) {
       times = parse_timing(line) else fail BadLine { number: index + 1, problem: :bad_timing }
       if times.end < times.start { fail BadLine { number: index + 1, problem: :backward } }
       cues.push(Cue {
         lead: file[lead_start..line_start],
+        times: line[..times.size],
         number: number_above(lines, index) else (cues.size + 1),
         timing: Timing { start: times.start, end: times.end },
       })
@@ -43,6 +81,13 @@ pub fn parse(file: [u8]) -> Subtitles {
   }
 
   Subtitles { cues, tail: file[lead_start..] }
+}
+
+proof fn lines_rejoin(text: [u8]) {
+  claim text.split_inclusive('\n').flat_map(line => line) == text
+  decreases text.size
+
+  if text.find('\n') is some(at) { lines_rejoin(text[at + 1..]) }
 }
 
 // Whether a line is meant as a cue's timing. Where it stands matters as well as what it says, so
@@ -73,6 +118,9 @@ fn number_above(lines: [[u8]], index: Int) -> Int? {
 
 // Screen coordinates or other settings may follow the times.
 fn parse_timing(line: [u8]) -> TimingLine? {
+  proved require every at in 0..line.size - 1 { line[at] != '\n' }
+  claim if result is some(times) { times.size <= line.size and are_times(line[..times.size]) }
+
   // A file whose lines end in a lone CR would otherwise read as one cue with long settings.
   if line.trim().has('\r') { return none }
   arrow_at = try line.find_bytes(arrow)
@@ -86,9 +134,12 @@ fn parse_timing(line: [u8]) -> TimingLine? {
 // Returns the file with a new timing for each cue.
 pub fn Subtitles.with_timings(self, timings: [Timing]) -> List<u8> {
   require timings.size == @cues.size
+  claim result == @rewritten(timings)
 
   var file = List<u8>()
   for index, cue in @cues {
+    invariant file == rewritten(@cues[..index], timings[..index])
+
     file.extend(cue.lead)
     file.extend(timing_text(timings[index]))
   }
@@ -98,5 +149,7 @@ pub fn Subtitles.with_timings(self, timings: [Timing]) -> List<u8> {
 }
 
 pub fn timing_text(timing: Timing) -> Text {
+  claim result.bytes == clock(timing.start) + " --> ".bytes + clock(timing.end)
+
   "{clock_text(timing.start)} {arrow} {clock_text(timing.end)}"
 }

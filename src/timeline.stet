@@ -36,8 +36,20 @@ pub fn parse_seconds(text: [u8]) -> Time? {
 
 // Reads H:MM:SS, with an optional fraction after a comma or a point.
 pub fn parse_clock(text: [u8]) -> Time? {
+  claim result is none or every byte in text { byte is '0'..='9' | ':' | ',' | '.' }
+  claim every time: Time {
+    if text == clock(time) { result == time }
+  }
+
+  prove every time: Time {
+    if text == clock(time) { is_clock(text, time) }
+  } by {
+    clock_has_its_parts(time)
+  }
+
   (whole, fraction) = text.cut_in(ascii_set(",."))
-  [hours, minutes, seconds] = whole.split(':').list() else return none
+  (hours, some(rest)) = whole.cut(':') else return none
+  (minutes, some(seconds)) = rest.cut(':') else return none
   total_minutes = (try hours.parse_digits_max(10, 99)) * 60 + (try minutes.parse_digits_max(10, 59))
   total_seconds = total_minutes * 60 + (try seconds.parse_digits_max(10, 59))
   Time.of(total_seconds * 1000 + try fraction_ms(fraction))
@@ -45,6 +57,11 @@ pub fn parse_clock(text: [u8]) -> Time? {
 
 // Rounds the digits after a decimal point to milliseconds. Only the first four can affect that.
 fn fraction_ms(fraction: [u8]?) -> Int? {
+  claim result is none or every byte in fraction else [] { byte is '0'..='9' }
+  claim if fraction is some(digits) and digits.size == 3 and digits.parse_digits(10) is some(ms) {
+    result == ms
+  }
+
   digits = fraction else return 0
   if not digits.all(digit => digit.is_digit()) { return none }
   leading = digits.first_items(4)
@@ -52,8 +69,55 @@ fn fraction_ms(fraction: [u8]?) -> Int? {
   (tenths_of_ms + 5) / 10
 }
 
+pub spec fn clock(time: Time) -> [u8] {
+  opaque
+
+  zero_padded(time / 3_600_000, 2)
+    + [':']
+    + zero_padded(time / 60_000 % 60, 2)
+    + [':']
+    + zero_padded(time / 1000 % 60, 2)
+    + [',']
+    + zero_padded(time % 1000, 3)
+}
+
+spec fn is_clock(text: [u8], time: Time) -> Bool {
+  text.size == 12
+    and text[2] == ':'
+    and text[5] == ':'
+    and text[8] == ','
+    and (every at in 0..12 { at is 2 | 5 | 8 or text[at] is '0'..='9' })
+    and text[..2].parse_digits(10) == time / 3_600_000
+    and text[3..5].parse_digits(10) == time / 60_000 % 60
+    and text[6..8].parse_digits(10) == time / 1000 % 60
+    and text[9..].parse_digits(10) == time % 1000
+}
+
+proof fn clock_has_its_parts(time: Time) {
+  claim is_clock(clock(time), time)
+
+  (hours, minutes, seconds, ms) =
+    (time / 3_600_000, time / 60_000 % 60, time / 1000 % 60, time % 1000)
+  padded_reads_back(hours, 2)
+  padded_reads_back(minutes, 2)
+  padded_reads_back(seconds, 2)
+  padded_reads_back(ms, 3)
+  prove clock(time)[..2] == zero_padded(hours, 2) and clock(time)[3..5] == zero_padded(minutes, 2)
+  prove clock(time)[6..8] == zero_padded(seconds, 2) and clock(time)[9..] == zero_padded(ms, 3)
+}
+
+proof fn padded_reads_back(number: Int, width: Int) {
+  require (width == 2 and 0 <= number < 100) or (width == 3 and 0 <= number < 1000)
+
+  spec digits = zero_padded(number, width)
+  claim digits.size == width and every digit in digits { digit is '0'..='9' }
+  claim digits.parse_digits(10) == number
+}
+
 // Writes HH:MM:SS,mmm.
 pub fn clock_text(time: Time) -> Text {
+  claim result.bytes == clock(time)
+
   hours = time / 3_600_000
   minutes = time / 60_000 % 60
   seconds = time / 1000 % 60
