@@ -55,7 +55,7 @@ pub spec fn are_shown(shown: [Timing?], cues: [Span], stretches: [Stretch]) -> B
   }
 }
 
-spec fn is_visible_part(showing: Timing?, cue: Span, offset: Int) -> Bool {
+pub spec fn is_visible_part(showing: Timing?, cue: Span, offset: Int) -> Bool {
   (start, end) = (max(cue.start + offset, 0), min(cue.end + offset, max_time))
   if showing is some(timing) {
     start < end and timing.start == start and timing.end == end

@@ -1,20 +1,55 @@
 // The whole job, from parsed inputs to what's written. It uses no ports.
-import ./alignment { Settings }
-import ./placement
-import ./report { Outcome }
+import ./alignment { Alignment, Settings }
+import ./placement { is_visible_part }
+import ./report { Outcome, lists_removed }
 import ./review
 import ./speech { Speech }
 import ./srt { Cue, Subtitles }
 import ./timeline { Timing }
 
-pub data Repair { retimed: List<u8>, report: Text }
+// The claims also know each cue's new timing and its rank in order of time, and the alignment.
+pub data Repair {
+  retimed: List<u8>,
+  report: Text,
+  timings: ProofOnly<List<Timing>>,
+  ranks: ProofOnly<List<Int>>,
+  aligned: ProofOnly<Alignment>,
+}
 
-spec fn keeps_order(cues: [Cue], written: [Timing]) -> Bool {
-  written.size == cues.size and every i, one in cues {
-    every j, other in cues {
-      if (one.timing.start, i) < (other.timing.start, j) { written[i].start <= written[j].start }
+pub spec fn Repair.keeps_the_rules(self, subtitles: Subtitles) -> Bool {
+  cues = subtitles.cues
+  @timings.size == cues.size
+    and @ranks.size == cues.size
+    // No cue is lost, and every byte but its times is as it was.
+    and @retimed == subtitles.rewritten(@timings)
+    // Each cue ends after it starts.
+    and (every timing in @timings { timing.start < timing.end })
+    // No cue starts before one that it used to follow. Of two that tied, that's the later in the
+    // file.
+    and (every i, one in cues {
+      every j, other in cues {
+        if (one.timing.start, i) < (other.timing.start, j) {
+          @ranks[i] < @ranks[j] and @timings[i].start <= @timings[j].start
+        }
+      }
+    })
+    // Each cue moves with its stretch, or else is listed as removed.
+    and every i, cue in cues {
+      @moves(cue, @ranks[i], @timings[i]) or @removes(cue, @timings[i])
     }
-  }
+}
+
+spec fn Repair.moves(self, cue: Cue, rank: Int, timing: Timing) -> Bool {
+  some(span) = @aligned.cues.get(rank) else return false
+  span.start == @aligned.speed.scaled(cue.timing.start)
+    and span.end == @aligned.speed.scaled_end(cue.timing)
+    and any stretch in @aligned.stretches {
+      stretch.from <= rank < stretch.to and is_visible_part(timing, span, stretch.offset)
+    }
+}
+
+spec fn Repair.removes(self, cue: Cue, timing: Timing) -> Bool {
+  timing.end == timing.start + 1 and lists_removed(@report.bytes, cue, timing)
 }
 
 pub fn repair(subtitles: Subtitles, speech: Speech, settings: Settings) -> Repair {
@@ -23,9 +58,12 @@ pub fn repair(subtitles: Subtitles, speech: Speech, settings: Settings) -> Repai
     written.size == subtitles.cues.size and every timing in written { timing.start < timing.end }
   }
 
-  // No cue starts before one that it used to follow. Of two that tied, that's the later in the
-  // file.
-  claim before Subtitles.with_timings(_, written) { keeps_order(subtitles.cues, written) }
+  claim if succeeds { result.keeps_the_rules(subtitles) }
+  claim if succeeds {
+    any alignment.align(_, spoken, used) returned aligned {
+      identical(spoken, speech) and used == settings and aligned == result.aligned
+    }
+  }
 
   // A file's cues needn't be in order of time. They're sorted to be aligned, and then put back.
   by_time = subtitles.cues.sorted_indexes((a, b) => a.timing.start < b.timing.start)
@@ -51,8 +89,25 @@ pub fn repair(subtitles: Subtitles, speech: Speech, settings: Settings) -> Repai
     0 <= ranks[index] < ranks.size and by_time[ranks[index]] == index
   }
 
-  Repair {
-    retimed: subtitles.with_timings(ranks.map(rank => timings[rank])),
+  written = ranks.map(rank => timings[rank])
+  repaired = Repair {
+    retimed: subtitles.with_timings(written),
     report: report.text(aligned, outcomes, speech),
+    timings: proof_only(written),
+    ranks: proof_only(ranks),
+    aligned: proof_only(aligned),
   }
+
+  prove every i, cue in subtitles.cues {
+    repaired.moves(cue, ranks[i], written[i]) or repaired.removes(cue, written[i])
+  } by {
+    prove identical(outcomes[ranks[i]].cue, cue) and outcomes[ranks[i]].timing == written[i]
+    if shown[ranks[i]] is none {
+      prove repaired.removes(cue, written[i])
+    } else {
+      prove repaired.moves(cue, ranks[i], written[i])
+    }
+  }
+
+  repaired
 }

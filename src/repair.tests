@@ -1,6 +1,6 @@
 import ./plain { SmallProblem, SmallSpan, spans }
 import ./speed
-import ./timeline { Span, Timing, max_time }
+import ./timeline { Span, max_time }
 
 fn file_of(cues: [(Int, Int)]) -> Text {
   var file = ""
@@ -96,7 +96,8 @@ fn expect_rules_hold(small: SmallProblem) {
   cues = small.small_cues.map(cue => (Int(cue.start), cue.start + cue.length - 1))
   settings = Settings { speeds: [], max_offset: 100, step: small.step, penalty: small.penalty }
   speech = Speech(small.intervals() + spans([(30, 40)]))
-  Repair { retimed: output, report: listing } = repair(srt.parse(file_of(cues)), speech, settings)
+  Repair { retimed: output, report: listing, .. } =
+    repair(srt.parse(file_of(cues)), speech, settings)
   after = times_in(output)
   expect after.size == cues.size and output == file_of(after).bytes
   for i in 0..cues.size {

@@ -5,13 +5,33 @@ import ./plan { Stretch }
 import ./review { Reason }
 import ./speech { Speech }
 import ./srt { Cue }
-import ./timeline { Timing, clock_text }
+import ./timeline { Timing, clock, clock_text }
 
 // What became of one cue.
 pub data Outcome { cue: read Cue, timing: Timing, reason: Reason? }
 
+// Whether the list has a line for the cue as a removed one, with its new time and its old one.
+pub spec fn lists_removed(report: [u8], cue: Cue, timing: Timing) -> Bool {
+  report.contains("\n  ".bytes + removal(cue, timing))
+}
+
+spec fn removal(cue: Cue, timing: Timing) -> [u8] {
+  opaque
+
+  clock(timing.start)
+    + "  removed        cue ".bytes
+    + signed_decimal(cue.number)
+    + ", was ".bytes
+    + clock(cue.timing.start)
+    + ": ".bytes
+}
+
 // The outcomes are in order of time, as the alignment's cues are.
 pub fn text(alignment: Alignment, outcomes: [Outcome], speech: Speech) -> Text {
+  claim every outcome in outcomes {
+    if outcome.reason == :removed { lists_removed(result.bytes, outcome.cue, outcome.timing) }
+  }
+
   stretches = alignment.stretches
   var numbers = outcomes.map(outcome => outcome.cue.number).sorted()
   numbers.dedup()
@@ -29,10 +49,23 @@ pub fn text(alignment: Alignment, outcomes: [Outcome], speech: Speech) -> Text {
     ),
   )
   reviews = outcomes.filter_map(review_line)
-  report += section("Cues to review", reviews)
+  to_review = section("Cues to review", reviews)
+  prove every outcome in outcomes {
+    if outcome.reason == :removed { lists_removed(to_review.bytes, outcome.cue, outcome.timing) }
+  } by {
+    if review_line(outcome) is some(line) {
+      prove reviews.has(line)
+      has_its_start(
+        to_review.bytes,
+        "\n  ".bytes + line.bytes,
+        "\n  ".bytes + removal(outcome.cue, outcome.timing),
+      )
+    }
+  }
 
   // Even another film's speech has a best plan, which follows chance matches through many breaks.
-  if 3 * reviews.size > outcomes.size { poor_match_warning + report } else { report }
+  opening = if 3 * reviews.size > outcomes.size { poor_match_warning + report } else { report }
+  opening + to_review
 }
 
 const poor_match_warning = """
@@ -43,9 +76,21 @@ const poor_match_warning = """
   """
 
 fn section(title: Str, lines: [Text]) -> Text {
-  var written = "\n{title}: {lines.size}\n"
-  for line in lines { written.add("  {line}\n") }
-  written
+  claim every line in lines { result.bytes.contains("\n  ".bytes + line.bytes) }
+
+  var written = "\n{title}: {lines.size}"
+  for at, line in lines {
+    invariant every earlier in lines[..at] { written.bytes.contains("\n  ".bytes + earlier.bytes) }
+
+    written.add("\n  {line}")
+  }
+
+  written + "\n"
+}
+
+proof fn has_its_start(text: [u8], line: [u8], start: [u8]) {
+  require text.contains(line), line.starts_with(start)
+  claim text.contains(start)
 }
 
 fn stretch_line(
@@ -73,11 +118,21 @@ fn edit_line(earlier: Stretch, later: Stretch, outcomes: [Outcome], numbers: [In
 }
 
 fn review_line(outcome: Outcome) -> Text? {
+  claim if outcome.reason == :removed {
+    result is some(line) and line.bytes.starts_with(removal(outcome.cue, outcome.timing))
+  }
+
   reason = try outcome.reason
   cue = outcome.cue
   quote = printf.replace_control_chars(cue.lines.map(line => line.utf8_lossy()).join(" / "))
-  "{clock_text(outcome.timing.start)}  {reason.label.pad_end(13)}  "
-    + "cue {cue.number}, was {clock_text(cue.timing.start)}: {quote}"
+  label = reason.label.pad_end(13)
+  heading = "{clock_text(outcome.timing.start)}  {label}  cue {cue.number}, was {clock_text(cue.timing.start)}: "
+  prove if reason is :removed { label.bytes == "removed      ".bytes }
+  prove if reason is :removed { heading.bytes == removal(cue, outcome.timing) } by {
+    unfold removal(cue, outcome.timing)
+  }
+
+  heading + quote
 }
 
 // Names these cues and no others, as in "cues 1-3, 5". A range stands for all of the file's numbers
