@@ -9,6 +9,9 @@ import ./speech
 import ./speed { Speed }
 import ./srt
 
+// Only `run` touches files, and it writes only through `write_output`.
+claim never uses files except [run]
+
 type Length = Duration
   where 0s <= it < 100h and it.micros() % 1000 == 0,
     "must be whole milliseconds, from 0s to under 100h"
@@ -62,6 +65,10 @@ fn read_input(path: Path) -> List<u8> {
 }
 
 fn refuse_same_file(output: Path?, other: Path?) {
+  claim if succeeds and output is some(first) and other is some(second) {
+    io.is_same_file(first, second) returned false
+  }
+
   (some(first), some(second)) = (output, other) else return
   is_same = io.is_same_file(first, second) catch e {
     fail Failure { fault: :cannot_start, message: "{e}" }
@@ -73,6 +80,35 @@ fn refuse_same_file(output: Path?, other: Path?) {
 }
 
 fn run(options: Options) {
+  claim never uses files except [files.read, write_output]
+
+  // Nothing is written to a path until it's been found to be neither of the inputs.
+  claim before write_output(path, _, _) {
+    if path is some(output) {
+      io.is_same_file(output, options.cues.path()) returned false
+        and io.is_same_file(output, options.speech.path()) returned false
+    }
+  }
+
+  // What's repaired is what was read.
+  claim before repair(subtitles, spoken, _) {
+    (any read_input(path) returned file {
+      path == options.cues.path() and subtitles.are_from(file)
+    })
+      and any read_input(path) returned file {
+        path == options.speech.path() and speech.parse(file) returned spoken
+      }
+  }
+
+  // The cues that are written are the repair's, and its list has been written first.
+  claim before write_cues(_, contents) {
+    any repair(_, _, _) returned repaired {
+      contents == repaired.retimed and write_report(_, repaired.report) returned _
+    }
+  }
+
+  claim if succeeds { write_cues(options.out?.path(), _) returned _ }
+
   cue_file = read_input(options.cues.path())
   speech_file = read_input(options.speech.path())
   refuse_same_file(options.out?.path(), options.cues.path())
@@ -92,10 +128,20 @@ fn run(options: Options) {
 
   // Two names for a new file can only be recognized now that it exists.
   refuse_same_file(options.out?.path(), options.edits?.path())
-  write_output(options.out?.path(), repaired.retimed, "the cues")
+  write_cues(options.out?.path(), repaired.retimed)
+}
+
+fn write_cues(path: Path?, contents: [u8]) {
+  claim if succeeds { write_output(path, contents, _) returned _ }
+
+  write_output(path, contents, "the cues")
 }
 
 fn write_report(path: Path?, report: Str) {
+  claim if succeeds {
+    write_output(path, report.bytes, _) returned _ or Stderr.write(report.bytes) returned :done
+  }
+
   if path is not none {
     write_output(path, report, "the list of edits")
   } else if Stderr.write(report) is not :done {
