@@ -148,3 +148,35 @@ test "a change of frame rate wins even if the last step scores well below the la
   expect speed.frame_rate_speeds.has(align(cues, speech, settings).speed)
   expect_exhaustive_answer(Clip { cues, speech }, settings)
 }
+
+// Compares the settled plan, found with estimates, with a model that shares none of the search's
+// code or reasoning. Returns the number of breaks.
+fn expect_breaks_to_pay(seed: u32, penalty: Time) -> Int {
+  truth = speed.frame_rate_speeds[seed % 7]
+  clip = exhaustive.drawn_clip(seed, 20, 12, 1, truth)
+  settings = Settings { speeds: [truth], max_offset: 48, step: 4, penalty }
+  found = align_within(Bounds(film_of(clip.cues, clip.speech, settings), settings.step), settings)
+  spoken = clip.speech.spans
+  covered = found.stretches.sum(part => {
+    found.cues[part.from..part.to].sum(cue => plain.overlap(cue, part.offset, spoken))
+  })
+
+  breaks = found.stretches.size - 1
+  best = plain.best_overlaps(found.cues, spoken, 4, 12)
+  expect best.get(breaks) == covered
+  for other_breaks, other_covered in best {
+    extra = breaks - other_breaks
+    if extra > 0 { expect covered - other_covered > extra * penalty }
+    if extra < 0 { expect other_covered - covered <= -extra * (penalty + 1) }
+  }
+
+  breaks
+}
+
+test "each break of a settled plan gains more than the penalty" (seed: u32, penalty: u8) {
+  _ = expect_breaks_to_pay(seed, penalty % 20)
+}
+
+test "each break gains more than the penalty in a plan that has several" {
+  expect expect_breaks_to_pay(u32(each(1..4)), 1) >= 2
+}

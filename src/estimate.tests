@@ -97,6 +97,23 @@ test "slips follow a long stretch across lanes and tiles, with no break" {
   expect best_possible(plans, samples, 1) == 30 * 42
 }
 
+test "a score stays in the band until its block's slips have moved it" {
+  (slowest, fastest) = (speed.unchanged, Speed { numerator: 21, denominator: 20 })
+  cues = [Timing { start: 0, end: 40 }, Timing { start: 4000, end: 4040 }]
+  speech = Speech(cues.map(cue => fastest.scale_cue(cue)))
+  plans = Plans { cues, slowest, fastest, step: 1, max_offset: 0, break_cost: 5000 }
+  samples = Samples(speech.spans, Grid { lane: 1, tick: 1 }, :forward)
+  ceiling = Ceiling.unlimited(cues.size)
+  var pass = Pass(plans, samples, 1), outlines = List<Outline>()
+  expect pass.take_block(edit outlines, 1, Target { floor: 0, ceiling })
+
+  // This is the most that a pass may know: the second cue arrives just when it does. That's 200
+  // slips, or six tiles, from where the first cue's score is.
+  pass.earliest = 4200
+  expect pass.take_block(edit outlines, 1, Target { floor: 0, ceiling })
+  expect pass.endings.best == 2 * 42
+}
+
 fn best_possible(plans: Plans, samples: Samples, cell: Step) -> Int {
   target = Target { floor: 0, ceiling: Ceiling.unlimited(plans.cues.size) }
   estimate(plans, samples, Detail { cell, block: 1 }, target)?.best

@@ -53,20 +53,26 @@ pub fn drawn_problem(seed: u32) -> SmallProblem {
   }
 }
 
-// For each number of breaks that's possible, the most overlap that a plan with that many can have.
 pub fn SmallProblem.best_overlaps(self) -> Map<Int, Int> {
-  cues = @cues()
-  intervals = @intervals()
+  best_overlaps(@cues(), @intervals(), @step, @steps_each_way)
+}
 
+// For each number of breaks that's possible, the most overlap that a plan with that many can have.
+pub fn best_overlaps(
+  cues: [Span],
+  intervals: [Span],
+  step: Int,
+  steps_each_way: Int,
+) -> Map<Int, Int> {
   // The key is a plan's last cue, that cue's offset and the number of breaks.
   var plans = Map<(Int, Int, Int), Int>(), whole_plans = Map<Int, Int>()
   for index, cue in cues {
-    for steps in -@steps_each_way..=@steps_each_way {
-      offset = steps * @step
+    for steps in -steps_each_way..=steps_each_way {
+      offset = steps * step
       var before: List<(Int, Int)> = if index == 0 { [(0, 0)] } else { [] }
       for (last, last_offset, breaks), total in plans {
         if last == index - 1 and last_offset == offset { before.push((breaks, total)) }
-        free_from = (cues[last].end + last_offset).ceil_div(@step) * @step
+        free_from = (cues[last].end + last_offset).ceil_div(step) * step
         if last < index and free_from <= cue.start + offset { before.push((breaks + 1, total)) }
       }
 

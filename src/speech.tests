@@ -24,3 +24,13 @@ test "a cue's overlap is the count of its spoken milliseconds" (
   intervals = spoken.map(interval => interval.span())
   expect Speech(intervals).overlap(cue.span()) == plain.overlap(cue.span(), 0, intervals)
 }
+
+test "a file's speech is the moments that its lines cover" (spoken: List<SmallSpan>) {
+  intervals = spoken.map(interval => interval.span())
+  lines = intervals.map(span => "0.{span.start.zero_pad(3)} 0:00:00,{span.end.zero_pad(3)} Ann\n")
+  speech = parse(lines.join(""))
+  for time in 0..90 {
+    moment = Span { start: time, end: time + 1 }
+    expect speech.overlap(moment) == plain.overlap(moment, 0, intervals)
+  }
+}

@@ -31,5 +31,9 @@ ln -s in.srt link
 expect_exit 2 "$PROGRAM" in.srt speech -o link
 expect_text err 'would overwrite'
 
+ln speech twin
+expect_exit 2 "$PROGRAM" in.srt speech -e twin
+expect_text err 'would overwrite'
+
 expect_exit 0 "$PROGRAM" --help
 expect_text out usage
