@@ -33,21 +33,17 @@ pub spec fn are_in_film(spans: [Span]) -> Bool {
   every span in spans { 0 <= span.start and span.end <= max_time }
 }
 
-// A cue's overlap is the count of its milliseconds that are in any of the given intervals, however
-// those were ordered, and however they overlapped.
-pub proof fn overlap_counts_milliseconds(intervals: [Span], cue: Span) {
-  require are_in_film(intervals)
-  claim Speech(intervals).overlap(cue) == spoken_count(intervals, cue.start, cue.end)
-
-  shared_is_count(Speech(intervals).spans, intervals, cue.start, cue.end)
-}
-
 // Sorts the intervals, and merges those that touch or overlap.
 pub fn Speech.new(intervals: [Span]) -> Speech {
   proved require are_in_film(intervals)
 
   // No spoken moment is lost, and no silent one is added.
   claim every time: Position { is_spoken(result.spans, time) == is_spoken(intervals, time) }
+
+  // So a cue's overlap is the count of its milliseconds that are in any of the given intervals.
+  claim every cue: Span {
+    shared(result.spans, cue.start, cue.end) == spoken_count(intervals, cue.start, cue.end)
+  }
 
   var spans = List<Span>()
   sorted = intervals.sorted_by(span => span.start)
@@ -64,6 +60,12 @@ pub fn Speech.new(intervals: [Span]) -> Speech {
     } else {
       spans.push(interval)
     }
+  }
+
+  prove every cue: Span {
+    shared(spans, cue.start, cue.end) == spoken_count(intervals, cue.start, cue.end)
+  } by {
+    shared_is_count(spans, intervals, cue.start, cue.end)
   }
 
   Speech { spans }
