@@ -124,7 +124,6 @@ pub fn Band.cover(edit self, from: Int, to: Int) {
   spec moved = @bases
   endings.keep_running_max(edit @bases, 0)
   prove @leads.size == @bases.size / lanes * @rows
-  prove are_rising(@bases)
   prove every lane in 0..@peaks.size {
     every row in 0..@rows {
       was.score(lane + @first_lane - was.first_lane, row)
@@ -144,9 +143,6 @@ pub fn Band.slip_by(edit self, count: Int) {
   claim @has_slipped(was, count)
 
   for done in 0..count {
-    invariant @has_shape_of(was) and @peaks == was.peaks and @is_under_peaks()
-    invariant @has_slipped(was, done)
-
     spec before = self
     @slip()
     prove every to in @low()..@high() {
@@ -155,7 +151,6 @@ pub fn Band.slip_by(edit self, count: Int) {
       }
     } by {
       middle = max(from, to - @routes.cell)
-      prove before.at(middle) >= was.at(from)
       slips_a_cell(before, self, middle, to)
     }
   }
@@ -184,7 +179,6 @@ simd fn Band.slip(edit self) {
   var crossing = i32(0)
   for tile in 0..@bases.size / lanes {
     invariant @leads.size == was.leads.size and crossing == was.score(tile * lanes - 1, @rows - 1)
-    invariant every at in tile * @rows..@leads.size { @leads[at] == was.leads[at] }
     invariant every lane in 0..tile * lanes {
       every row in 0..@rows {
         @bases[lane] + lead_in(@leads, @rows, lane, row)
@@ -234,12 +228,6 @@ inline fn slip_tile(edit leads: [Row], bases: [i32], first: i32) -> i32 {
   for row in 0..leads.size {
     invariant every k in 0..lanes { before[k] == lead_before(old leads, bases, first, row, k) }
     invariant every later in row..leads.size { leads[later] == (old leads)[later] }
-    invariant every done in 0..row {
-      every k in 0..lanes {
-        leads[done][k]
-          == max(Int((old leads)[done][k]), lead_before(old leads, bases, first, done, k))
-      }
-    }
 
     edit lead = leads[row]
     var own = [u16(0); lanes]
@@ -302,7 +290,6 @@ pub simd fn Band.add_cue(edit self, covers: Covers, ended: [i32], break_cost: i3
     invariant @leads.size == was.leads.size
       and @bases.size == ended.size
       and @peaks.size == ended.size
-    invariant every at in tile * @rows..@leads.size { @leads[at] == was.leads[at] }
     invariant every lane in tile * lanes..ended.size { @bases[lane] == was.bases[lane] }
     invariant every lane in 0..tile * lanes {
       @bases[lane] == max(Int(was.bases[lane]), ended[lane] - break_cost)
@@ -331,10 +318,6 @@ pub simd fn Band.add_cue(edit self, covers: Covers, ended: [i32], break_cost: i3
           == max(was.score(first + k, row), ended[first + k] - break_cost)
             + was.gain(covers, first + k, row)
       }
-    } by {
-      prove was.score(first + k, row) == was.bases[first + k] + earlier[tile * @rows + row][k]
-      prove was.score(first + k, row) <= ended[first + k]
-        and was.gain(covers, first + k, row) <= most
     }
 
     prove every k in 0..lanes { base[k] + top[k] <= ended[first + k] + most } by {
@@ -387,8 +370,6 @@ inline fn add_gains(
   if covers.inner is some((cover, allowance)) {
     narrow = Reader(samples, routes, cover, lane)
     for row in 0..leads.size {
-      invariant sweep.has_reached(leads, top, row)
-
       var gain = wide.row(row)
       other = narrow.row(row)
       for k in 0..lanes { gain[k] = min(gain[k], other[k] +% allowance) }

@@ -131,11 +131,6 @@ fn Bounds.survey(self, level: Level, slowest: Speed, fastest: Speed, floor: Int)
   if Int(level) >= @samples.size { return none }
   plans = @film.plans(slowest, fastest, 1)
   found = @estimate_at(level, plans, floor, [])
-  prove every rival: Rival {
-    if slowest.is_at_most(rival.speed) and rival.speed.is_at_most(fastest) {
-      plans.has_speed(rival.speed)
-    }
-  }
 
   Survey { level, slowest, fastest, floor, found }
 }
@@ -154,11 +149,8 @@ pub fn Bounds.estimate(self, speed: Speed, step: Step, floor: Int, surveys: [Sur
   }
 
   plans = @film.plans(speed, speed, step)
-  prove plans.has_speed(speed)
   prove every rival: Rival {
     if rival.is_sound() { rival.mirrored().mirrored() == rival }
-  } by {
-    rival.mirror_is_sound()
   }
 
   @estimate_at(last_level(step), plans, floor, surveys)
@@ -210,16 +202,8 @@ fn Bounds.estimate_at(
   previous = Level.all.get(Int(level) - 1)
   if previous is some(earlier)
       and surveys.first_where(survey => survey.serves(earlier, plans, floor)) is some(survey) {
-    prove earlier.direction != level.direction and survey.is_of(@film) by {
-      prove @trusts_survey(survey)
-    }
-
     prove every rival: Rival {
       if @wants(rival, plans, floor) { has_kept(survey.found, rival.facing(earlier.direction)) }
-    } by {
-      unfold plans.has_speed(rival.speed)
-      survey.slowest.order_is_transitive(plans.slowest, rival.speed)
-      rival.speed.order_is_transitive(plans.fastest, survey.fastest)
     }
 
     some(found) = survey.found else return none

@@ -109,19 +109,6 @@ pub fn Ceiling.unlimited(cue_count: Size) -> Ceiling {
 
   row = Row { first: 0, spacing: 1, from: 0, to: 1, extra: far }
   ceiling = Ceiling { cue_count, block: cue_count, rows: [row], scores: [0] }
-  prove every rival: Rival {
-    if rival.is_sound() and rival.size() == cue_count { ceiling.admits(rival) }
-  } by {
-    prove every at in 0..cue_count {
-      row.allows(ceiling.scores, hope_at(rival, at)) and rival.mark(at).until <= far
-    } by {
-      rival.look_at(at)
-    }
-
-    prove every index in 0..cue_count { ceiling.admits_at(index, rival) } by {
-      prove (cue_count - 1 - index) / cue_count == 0
-    }
-  }
 
   ceiling
 }
@@ -162,18 +149,15 @@ pub fn Supply.new(spans: [Span], direction: Direction) -> Supply {
   var left = List.filled((end - start) / supply_spacing + 2, i32(0))
   spec size = left.size
   for index, span in spans {
-    invariant left.size == size
     invariant every at in 0..size {
       left[at] == slot_total(spans[..index], direction, first, at, at + 1)
     }
 
     last: Int = if direction is :forward { span.end - 1 } else { -span.start - 1 }
-    prove (last - first) / supply_spacing == slot(span, direction, first)
     left[(last - first) / supply_spacing] += i32(span.length())
   }
 
   for j in reverse 1..left.size {
-    invariant left.size == size
     invariant every at in 0..j - 1 { left[at] == slot_total(spans, direction, first, at, at + 1) }
     invariant every at in j - 1..size { left[at] == slot_total(spans, direction, first, at, size) }
 
@@ -181,14 +165,12 @@ pub fn Supply.new(spans: [Span], direction: Direction) -> Supply {
     left[j - 1] += left[j]
   }
 
-  prove every span in spans { 0 <= slot(span, direction, first) < size }
   prove every at in 0..size {
     left[at] >= spoken_after(spans, direction, first + at * supply_spacing)
   } by {
     slots_hold_the_rest(spans, direction, first, at, size)
   }
 
-  proof slots_hold_the_rest(spans, direction, first, 0, size)
   Supply { direction, spans: proof_only(spans), first, left }
 }
 
@@ -233,7 +215,6 @@ pub fn Supply.ceiling(self, cue_count: Size, block: Int, demands: [Demand]) -> C
   } by {
     prove every index in 0..cue_count { ceiling.admits_at(index, rival) } by {
       row = (cue_count - 1 - index) / block
-      prove 0 <= row < demands.size and cue_count - (row + 1) * block <= index
       @row_admits(ceiling.rows[row], demands[row], rival, index)
     }
   }
@@ -334,10 +315,6 @@ pub fn Ceiling.outlook(self, index: Int) -> Outlook {
     if @admits(rival) and 0 <= index < rival.size() { result.admits(index, rival) }
   }
 
-  prove every rival: Rival {
-    if @admits(rival) and 0 <= index < rival.size() { @admits_at(index, rival) }
-  }
-
   row = @rows[(@cue_count - 1 - index) / @block]
   Outlook { row, scores: @scores[row.from..row.to] }
 }
@@ -351,7 +328,6 @@ pub fn Outlook.most_from(self, time: Int) -> Int {
   }
 
   at = ((time - @row.first) / @row.spacing).clamp(0, @scores.size - 1)
-  prove at == 0 or @row.first + at * @row.spacing <= time
   min(@scores[at] + @row.extra, @row.most)
 }
 
@@ -364,13 +340,6 @@ fn Outlook.last_worth(self, wanted: Int) -> Int? {
   count = @scores.partition_point(score => score + @row.extra >= wanted)
   if count == 0 or @row.most < wanted { return none }
   prove count == @scores.size or @scores[count] + @row.extra < wanted
-  prove every hope: Hope {
-    if @allows(hope) and hope.gain >= wanted and count < @scores.size {
-      hope.time < @row.first + count * @row.spacing
-    }
-  } by {
-    unfold @row.allows(@scores, hope)
-  }
 
   if count == @scores.size { far } else { @row.first + count * @row.spacing - 1 }
 }
@@ -393,11 +362,6 @@ pub fn Outlook.first_chance(
 
   var time = from
   loop {
-    invariant endings.is_like(old endings) and time >= from
-    invariant every hope: Hope {
-      if @is_chance(hope, old endings, needed, toll) and from <= hope.time { time <= hope.time }
-    }
-
     wanted = needed - @most_from(time)
     if wanted <= 0 { return time }
     reached = try endings.first_reaching(time, wanted + toll)
@@ -432,8 +396,6 @@ pub fn Outlook.last_chance(
       if hope.time <= time {
         (old endings).ended_at(hope.time) <= (old endings).ended_at(time)
       }
-    } by {
-      (old endings).only_rise(hope.time, time)
     }
 
     worthwhile = try @last_worth(needed - max(endings.best_by(time) - toll, 0))

@@ -146,9 +146,7 @@ fn Contest.search(self, edit estimates: List<Estimate?>, floor: Int) -> Trial? {
     @solve(@speeds[index], Target { floor, ceiling: found.ceiling })
   })
 
-  prove every at in 0..@speeds.size { @is_solution(solutions[at], @speeds[at], floor) } by {
-    prove @is_estimate(estimates[at], @speeds[at], floor)
-  }
+  prove every at in 0..@speeds.size { @is_solution(solutions[at], @speeds[at], floor) }
 
   best = best_of(solutions)
   solution = try solutions.swap_remove(best)
@@ -161,7 +159,6 @@ fn Contest.search_in_full(self) -> Trial {
 
   ceiling = Ceiling.unlimited(@bounds.film.cues.size)
   var solutions = parallel.map(@speeds, speed => @solve(speed, Target { floor: 0, ceiling }))
-  prove every at in 0..@speeds.size { @is_solution(solutions[at], @speeds[at], 0) }
   best = best_of(solutions)
   solution = solutions.swap_remove(best) else panic("any plan reaches zero")
 

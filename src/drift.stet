@@ -171,8 +171,6 @@ fn close_in(bounds: Bounds, step: Step, take start: Proposal) -> Proposal {
 
   var best = start
   for sweep in Sweep.all[1..] {
-    invariant bounds.trusts(best.surveys)
-
     speeds = sweep.speeds_around(best.speed.millionths())
     next = Contest { bounds, speeds, step: max(sweep.step, step), surveys: best.surveys }
 

@@ -42,15 +42,12 @@ pub fn settle_breaks(search: Search, edit stretches: [Stretch]) -> List<Gap> {
 
   var doubts = List<Gap>()
   for index in 1..stretches.size {
-    invariant are_laid_out(stretches, search.cues, search.offsets.step)
     invariant total_overlap(stretches, search.cues, search.speech) >= planned
 
     (earlier, later) = (stretches[index - 1], stretches[index])
     candidates = candidates_between(search, earlier, later)
     best = candidates.max_by(candidate => (candidate.overlap, candidate.removed))
       else panic("the plan's break fits")
-    prove best.joins(search, earlier, later)
-      and best.overlap >= overlap_around(search, earlier, later, earlier.to, later.from)
     stretches[index - 1] = Stretch { ..earlier, to: best.gap.from }
     stretches[index] = Stretch { ..later, from: best.gap.to }
 
@@ -109,7 +106,6 @@ fn candidates_between(search: Search, earlier: Stretch, later: Stretch) -> List<
 
     var removed = cues[from..first_fit].sum(cue => cue.length())
     for to in first_fit..last {
-      invariant every candidate in candidates { candidate.joins(search, earlier, later) }
       invariant if from == earlier.to and to == first_fit {
         found == candidates.size
       } else {
@@ -173,11 +169,6 @@ fn running_overlaps(search: Search, from: Size, to: Size, offset: Int) -> List<I
 
   var totals: List<Int> = [0]
   for index, cue in search.cues[from..to] {
-    invariant totals.size == index + 1
-    invariant every n in 0..=index {
-      totals[n] == covered(search.cues, search.speech, from, from + n, offset)
-    }
-
     totals.push(totals[index] + search.speech.overlap(cue.shifted(offset)))
   }
 

@@ -69,7 +69,6 @@ pub fn Endings.record(edit self, cell: Int, totals: [i32]) {
 
   at = cell - @first
   @scores.grow_to(at + totals.size, 0)
-  proof peaks_after_growth(old @scores, @scores)
   spec grown = @scores
   edit scores = @scores[at..at + totals.size]
 
@@ -96,9 +95,6 @@ inline fn Endings.settle_run(edit self, cell: Int, count: Size) -> Int {
 
   at = cell - @first
   @settle(at + count)
-  prove every k in 0..count { @ended_by(cell + k) == (old self).ended_by(cell + k) } by {
-    (old self).is_alike_at(self, cell + k)
-  }
 
   at
 }
@@ -167,7 +163,6 @@ fn Endings.settle(edit self, count: Size) {
 
   if count <= @settled { return }
   @scores.grow_to(count, 0)
-  proof peaks_after_growth(old @scores, @scores)
   spec grown = @scores
   keep_running_max(edit @scores[@settled..count], @scores[@settled - 1])
   proof peaks_after_settling(grown, @scores, @settled, count)
@@ -226,7 +221,6 @@ pub simd fn keep_running_max(edit scores: [i32], passed: i32) {
   while at + lanes <= scores.size {
     invariant at <= scores.size
       and every k in 0..lanes { earlier[k] == peak(old scores, at, passed) }
-    invariant every i in 0..at { scores[i] == peak(old scores, i + 1, passed) }
     invariant every i in at..scores.size { scores[i] == (old scores)[i] }
 
     var row = [i32(0); lanes], spread = [i32(0); lanes]
@@ -246,7 +240,6 @@ pub simd fn keep_running_max(edit scores: [i32], passed: i32) {
   for i in at..scores.size {
     invariant best == peak(old scores, i, passed)
     invariant every j in 0..i { scores[j] == peak(old scores, j + 1, passed) }
-    invariant every j in i..scores.size { scores[j] == (old scores)[j] }
 
     best = max(best, scores[i])
     scores[i] = best

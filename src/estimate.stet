@@ -181,7 +181,6 @@ fn Pass.new(plans: Plans, samples: Samples, cell: Step) -> Pass {
 
   var longest = 0
   for cue in plans.cues { longest = max(longest, cue.end - cue.start) }
-  prove every cue in plans.cues { cue.end - cue.start <= longest }
   widest = plans.fastest.scale(min(longest, max_scored)) + max_widening
 
   // At one speed, the offsets are multiples of the step, so a cell may have only its first in use.
@@ -203,7 +202,6 @@ fn Pass.new(plans: Plans, samples: Samples, cell: Step) -> Pass {
     earliest,
   }
 
-  proof plans.fastest.keeps_lengths(0, min(longest, max_scored))
   prove every cue in plans.cues {
     plans.fastest.scaled(scored_end(cue) - cue.start) + max_widening <= widest
   } by {
@@ -222,7 +220,6 @@ fn Pass.new(plans: Plans, samples: Samples, cell: Step) -> Pass {
     if pass.follows(rival) { pass.holds(rival) }
   } by {
     pass.arrives_within_reach(rival, first)
-    rival.look_at(0)
   }
 
   pass
@@ -253,23 +250,11 @@ fn Pass.take_block(edit self, edit cues: List<Outline>, block: Int, target: Targ
 
   (outlook, last_outlook) = (target.ceiling.outlook(from), target.ceiling.outlook(to - 1))
   deadline = last_outlook.deadline()
-  prove every rival: Rival {
-    if was.follows(rival) and target.wants(rival) {
-      is_expected(rival, outlook, deadline, from, to)
-    }
-  } by {
-    last_outlook.serves(to - 1, rival, to - 1)
-  }
-
   if not @choose_lanes(cues, outlook, deadline, target.floor) { return false }
 
   spec chosen = self
   for at, cue in cues {
     invariant @taken == from + at and @is_ready() and (at == 0 or @band.is_peaked())
-    invariant @band.has_shape_of(chosen.band) and @earliest == chosen.earliest
-    invariant every rival: Rival {
-      if was.follows(rival) and chosen.holds(rival) and chosen.has_room(rival, to) { @holds(rival) }
-    }
 
     prove every rival: Rival {
       if chosen.has_room(rival, to) { @has_room_for(rival, @taken) }
@@ -277,7 +262,6 @@ fn Pass.take_block(edit self, edit cues: List<Outline>, block: Int, target: Targ
       prove chosen.has_room_for(rival, @taken)
     }
 
-    prove was.is_outline(cue, from + at)
     @add_cue(cue)
   }
 
@@ -307,7 +291,6 @@ fn Pass.choose_lanes(
 
   var first = cues[0].first_arrival, last = cues[0].last_arrival
   for at, cue in cues {
-    invariant first <= cues[0].first_arrival
     invariant every earlier in cues[..at] {
       first <= earlier.first_arrival and earlier.last_arrival <= last
     }
@@ -334,7 +317,6 @@ fn Pass.choose_lanes(
 
   // The block's earlier cues may add to a plan's score before it breaks to a later time.
   early_gain = cues[..cues.size - 1].sum(cue => cue.end - cue.start + cue.unscored)
-  prove early_gain == most_gain(cues[..cues.size - 1])
   until = min(min(deadline, @last_speech), last + @reach)
   start = max(@earliest, @first_speech)
   spec looked = @endings
@@ -359,16 +341,13 @@ fn Pass.choose_lanes(
       @holds(rival) and @has_room(rival, @taken + cues.size)
     }
   } by {
-    prove @earliest <= rival.mark(@taken).until
     prove every at in @taken..@taken + cues.size {
       if was.meets_speech(rival, at) { start <= rival.mark(at).until <= end }
     } by {
       was.has_a_chance(rival, cues, outlook, at, floor)
       was.is_placed_within(rival, cues[at - @taken], at)
       rival.moves_forward(@taken, at)
-      prove outlook.is_chance(hope_at(rival, at), was.endings, needed - early_gain, 0)
       prove outlook.is_chance(hope_at(rival, at), looked, needed - early_gain, 0)
-      prove rival.mark(at).until <= until
     }
 
     was.has_room_in(self, rival, cues, first, last, start, end)
@@ -441,6 +420,5 @@ fn Pass.add_cue(edit self, cue: Outline) {
     }
   } by {
     if was.meets_speech(rival, was.taken) { was.band_keeps(self, slipped, cue, covers, rival) }
-    was.cue_keeps(self, cue, rival)
   }
 }

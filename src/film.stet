@@ -64,8 +64,6 @@ pub fn Film.new(cues: [Timing], speech: Speech, max_offset: Time, penalty: Time)
     every cue in cues {
       0 <= speed.scaled(cue.start) and speed.scaled_end(cue) <= useful
     }
-  } by {
-    speed.keeps_cue(cue)
   }
 
   Film { cues, speech, max_offset: min(max_offset, useful), penalty }

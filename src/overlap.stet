@@ -52,12 +52,7 @@ pub simd fn add_overlaps(
 
   var start = Tally(), end = Tally()
   for from in 0..totals.size by batch {
-    invariant start.is_ready(spans, cue.start + from * step)
-    invariant end.is_ready(spans, cue.end + from * step)
     invariant every k in from..totals.size { totals[k] == (old totals)[k] }
-    invariant every k in 0..from {
-      is_added(totals[k], (old totals)[k], entries[k], toll, cue, spans, k * step)
-    }
 
     count = min(totals.size - from, batch)
     start.count_up_to(edit scratch.at_start, count, spans, cue.start + from * step, step)
@@ -67,8 +62,6 @@ pub simd fn add_overlaps(
       is_added(totals[k], (old totals)[k], entries[k], toll, cue, spans, k * step)
     } by {
       shared_is_difference(spans, cue.start + k * step, cue.end + k * step)
-      prove scratch.at_start.spoken[k - from] == spoken_before(spans, cue.start + k * step)
-      prove scratch.at_end.spoken[k - from] == spoken_before(spans, cue.end + k * step)
     }
   }
 }
@@ -142,19 +135,16 @@ pub inline fn Tally.count_up_to(
   for k in 0..run { ramp[k] = i32(k) * i32(step) }
   while @passed < spans.size {
     invariant at <= count and @is_ready(spans, time + at * step)
-    invariant at == 0 or (@passed > 0 and time + (at - 1) * step < spans[@passed - 1].end)
     invariant every k in 0..at { counts.spoken[k] == spoken_before(spans, time + k * step) }
 
     span = spans[@passed]
     if span.end > time {
       to = min(Int(u32(span.end - time + step - 1) / u32(step)), count)
       spec first = at
-      prove first <= to
       prove every k in first..to {
         spoken_before(spans, time + k * step) == @spoken + max(time + k * step - span.start, 0)
           and time + k * step < span.end
       } by {
-        prove time + first * step <= time + k * step < span.end
         counted_into_span(self, spans, time + k * step)
       }
 
@@ -163,17 +153,12 @@ pub inline fn Tally.count_up_to(
       }
 
       while at < to {
-        invariant first <= at
         invariant every k in 0..min(at, to) {
           counts.spoken[k] == spoken_before(spans, time + k * step)
         }
 
         into_span = i32.wrap(time + at * step - span.start)
         for k in 0..run {
-          invariant every i in 0..min(at + k, to) {
-            counts.spoken[i] == spoken_before(spans, time + i * step)
-          }
-
           counts.spoken[at + k] = @spoken +% max(into_span +% ramp[k], 0)
         }
 

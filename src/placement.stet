@@ -22,26 +22,12 @@ pub fn showings(alignment: Alignment) -> List<Timing?> {
 
   var shown = List<Timing?>.filled(alignment.cues.size, none)
   proof stretches_keep_order(alignment)
-  for at, stretch in alignment.stretches {
-    invariant shown.size == alignment.cues.size and every showing in shown { is_positive(showing) }
-    invariant are_shown(shown, alignment.cues, alignment.stretches[..at])
-
-    spec before = shown
+  for stretch in alignment.stretches {
     for index in stretch.from..stretch.to {
-      invariant shown.size == before.size and every showing in shown { is_positive(showing) }
-      invariant every i in 0..shown.size {
-        if stretch.from <= i < index {
-          is_visible_part(shown[i], alignment.cues[i], stretch.offset)
-        } else {
-          shown[i] == before[i]
-        }
-      }
-
       shown[index] = visible_part(alignment.cues[index].shifted(stretch.offset))
     }
   }
 
-  proof shown_in_order(alignment, shown)
   shown
 }
 
@@ -95,9 +81,6 @@ pub fn timings(shown: [Timing?]) -> List<Timing> {
   var placed = List<Timing>(), previous = Timing { start: 0, end: 0 }
   for index, showing in shown {
     invariant placed.size <= index
-    invariant every i in 0..index {
-      shown[i] is none or (i < placed.size and shown[i] == placed[i])
-    }
 
     invariant every later in shown[index..] { (later?.start else max_time) >= previous.start }
     invariant every earlier in placed { earlier.start <= previous.start }

@@ -75,8 +75,6 @@ pub fn best_plan(search: Search, ceiling: Ceiling, solution: Solution) -> List<S
   var walk = Walk { target: Target { floor: best, ceiling }, goal: :continues(index, best) }
   var to = search.cues.size
   for checkpoint in reverse solution.checkpoints {
-    invariant walk.is_at(search, to)
-
     walk.back_through(search, checkpoint, to)
     to = checkpoint.taken
   }
@@ -84,7 +82,6 @@ pub fn best_plan(search: Search, ceiling: Ceiling, solution: Solution) -> List<S
   stretches = walk.stretches.reversed()
 
   overlap = stretches.sum(stretch => stretch.overlap(search))
-  prove overlap == total_overlap(stretches, search.cues, search.speech)
   if stretches.is_empty() or overlap - (stretches.size - 1) * search.break_cost() != best {
     panic("the vector score differs from the plain one")
   }
@@ -185,7 +182,6 @@ fn Walk.ends_with(edit self, search: Search, cue: Span, scores: Scores) -> Bool 
   :ends_by(cell, score) = @goal else panic("only a break is looking for its cue")
   fitting = cell - search.end_cell(cue.shifted(search.offsets.first)) + 1
   index = preferred_index(scores, fitting, score, search.offsets) else return false
-  proof cells_move(cue.end + search.offsets.first, index, search.offsets.step)
   @goal = :continues(index, score)
   true
 }

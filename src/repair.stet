@@ -100,13 +100,6 @@ pub fn repair(subtitles: Subtitles, speech: Speech, settings: Settings) -> Repai
 
   prove every i, cue in subtitles.cues {
     repaired.moves(cue, ranks[i], written[i]) or repaired.removes(cue, written[i])
-  } by {
-    prove identical(outcomes[ranks[i]].cue, cue) and outcomes[ranks[i]].timing == written[i]
-    if shown[ranks[i]] is none {
-      prove repaired.removes(cue, written[i])
-    } else {
-      prove repaired.moves(cue, ranks[i], written[i])
-    }
   }
 
   repaired

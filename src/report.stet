@@ -52,15 +52,6 @@ pub fn text(alignment: Alignment, outcomes: [Outcome], speech: Speech) -> Text {
   to_review = section("Cues to review", reviews)
   prove every outcome in outcomes {
     if outcome.reason == :removed { lists_removed(to_review.bytes, outcome.cue, outcome.timing) }
-  } by {
-    if review_line(outcome) is some(line) {
-      prove reviews.has(line)
-      has_its_start(
-        to_review.bytes,
-        "\n  ".bytes + line.bytes,
-        "\n  ".bytes + removal(outcome.cue, outcome.timing),
-      )
-    }
   }
 
   // Even another film's speech has a best plan, which follows chance matches through many breaks.
@@ -79,18 +70,9 @@ fn section(title: Str, lines: [Text]) -> Text {
   claim every line in lines { result.bytes.contains("\n  ".bytes + line.bytes) }
 
   var written = "\n{title}: {lines.size}"
-  for at, line in lines {
-    invariant every earlier in lines[..at] { written.bytes.contains("\n  ".bytes + earlier.bytes) }
-
-    written.add("\n  {line}")
-  }
+  for line in lines { written.add("\n  {line}") }
 
   written + "\n"
-}
-
-proof fn has_its_start(text: [u8], line: [u8], start: [u8]) {
-  require text.contains(line), line.starts_with(start)
-  claim text.contains(start)
 }
 
 fn stretch_line(
@@ -128,9 +110,6 @@ fn review_line(outcome: Outcome) -> Text? {
   label = reason.label.pad_end(13)
   heading = "{clock_text(outcome.timing.start)}  {label}  cue {cue.number}, was {clock_text(cue.timing.start)}: "
   prove if reason is :removed { label.bytes == "removed      ".bytes }
-  prove if reason is :removed { heading.bytes == removal(cue, outcome.timing) } by {
-    unfold removal(cue, outcome.timing)
-  }
 
   heading + quote
 }

@@ -92,8 +92,6 @@ pub proof fn Rival.look_at(self, at: Int) {
   claim @is_sound_mark(at) and @is_sound_stop(at) and @is_sound_mark(at + 1)
   claim @mark(at).since <= @mark(at + 1).since and @mark(at).until <= @mark(at + 1).until
   claim @mark(at + 1).done <= @mark(at).done + @stop(at).gain and @stop(at).gain >= 0
-
-  prove @is_sound_mark(at) and @is_sound_stop(at) and @is_sound_mark(at + 1)
 }
 
 pub proof fn Rival.moves_forward(self, from: Int, to: Int) {
@@ -101,10 +99,7 @@ pub proof fn Rival.moves_forward(self, from: Int, to: Int) {
   claim @mark(from).since <= @mark(to).since and @mark(from).until <= @mark(to).until
   decreases to - from
 
-  if from < to {
-    @moves_forward(from, to - 1)
-    @look_at(to - 1)
-  }
+  if from < to { @moves_forward(from, to - 1) }
 }
 
 // The first cue from this one on that meets any speech.
@@ -124,10 +119,7 @@ pub proof fn Rival.scores_nothing_before(self, at: Int) {
   claim @mark(at).done <= 0
   decreases at
 
-  if at > 0 {
-    @scores_nothing_before(at - 1)
-    @look_at(at - 1)
-  }
+  if at > 0 { @scores_nothing_before(at - 1) }
 }
 
 pub proof fn Rival.has_an_opening(self) {
@@ -135,8 +127,6 @@ pub proof fn Rival.has_an_opening(self) {
   claim @opening(0) < @size() and @stop(@opening(0)).is_placed and @mark(@opening(0)).left >= @score
 
   @scores_nothing_before(@opening(0))
-  prove @is_sound_mark(@opening(0))
-  @look_at(@opening(0))
 }
 
 // The same plan as a backward pass meets it.
@@ -179,17 +169,7 @@ pub proof fn Rival.mirror_is_sound(self) {
   claim @mirrored().is_sound() and @mirrored().mirrored() == self
 
   (mirror, size) = (@mirrored(), @size())
-  prove every at in 0..=size { mirror.is_sound_mark(at) } by {
-    @look_in_mirror(at)
-    prove @is_sound_mark(size - at)
-  }
+  prove every at in 0..=size { mirror.is_sound_mark(at) }
 
-  prove every at in 0..size { mirror.is_sound_stop(at) } by {
-    @look_in_mirror(at)
-    @look_at(size - 1 - at)
-  }
-
-  @look_in_mirror(0)
-  @look_in_mirror(size)
-  prove mirror.mirrored().stops == @stops and mirror.mirrored().marks == @marks
+  prove every at in 0..size { mirror.is_sound_stop(at) }
 }

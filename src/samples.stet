@@ -102,17 +102,8 @@ simd fn count_speech(spans: [Span], grid: Grid, origin: Int, columns: Size) -> L
   rows = grid.lane / grid.tick
   var spoken = List.filled(rows * columns, u16(0)), tally = Tally(), counts = Counts()
   for column in 0..columns {
-    invariant tally.is_ready(spans, origin + column * grid.lane)
-    invariant spoken.size == rows * columns
-    invariant every r in 0..rows {
-      every c in 0..column {
-        is_count(spoken, spans, :forward, grid, origin, columns, r, c)
-      }
-    }
-
     tally.count_up_to(edit counts, rows, spans, origin + column * grid.lane, grid.tick)
     for row in 0..rows {
-      invariant spoken.size == rows * columns
       invariant every r in 0..rows {
         every c in 0..column {
           is_count(spoken, spans, :forward, grid, origin, columns, r, c)
@@ -121,12 +112,6 @@ simd fn count_speech(spans: [Span], grid: Grid, origin: Int, columns: Size) -> L
 
       invariant every r in 0..row {
         is_count(spoken, spans, :forward, grid, origin, columns, r, column)
-      }
-
-      prove every r in 0..rows {
-        every c in 0..columns {
-          if r * columns + c == row * columns + column { r == row and c == column }
-        }
       }
 
       spoken[row * columns + column] = u16.wrap(counts.spoken[row])
@@ -225,14 +210,11 @@ pub fn Samples.routes(self, cell: Step) -> Routes {
     }),
   }
 
-  prove rows == ticks * cells by { ticks_in_cells(@grid, cell) }
+  prove rows == ticks * cells
   prove every row in 0..rows {
     every step in 0..cells { routes.distance(row, step) == @distance(row + step * ticks) }
   } by {
     route_is_direct(ticks, cells, row, step)
-    at = row % ticks * 2 * cells + row / ticks + step
-    prove routes.starts[row] + step == at
-    prove routes.distances[at] == @distance(row + step * ticks)
   }
 
   routes
@@ -301,17 +283,6 @@ inline fn Samples.along(self, routes: Routes, place: Place, lane: Int) -> ([u16]
 
   (samples, route) = (@from_column(place.column + lane), routes.from(place))
   proof ticks_in_cells(@grid, routes.cell)
-  prove every row in 0..routes.cells {
-    every k in 0..lanes {
-      sample_along(samples, route, row, k)
-        == @at(@time_of(place) + (lane + k) * @grid.lane + row * routes.cell)
-    }
-  } by {
-    ticks = place.row + row * (routes.cell / @grid.tick)
-    prove 0 <= ticks < 2 * @grid.rows()
-    prove route[row] == @distance(ticks)
-    prove ticks * @grid.tick == place.row * @grid.tick + row * routes.cell
-  }
 
   (samples, route)
 }

@@ -171,9 +171,7 @@ inline fn Frontier.take_cue(
   }
 
   if not has_place { return false }
-  prove if was_ready { chosen.is_at(search, index) }
   if not @scores.totals.is_empty() { @add_cue(search, cue, index, edit scratch) }
-  prove if was_ready { @is_after(chosen, search, index) }
   prove if was_ready { @is_at(search, index + 1) } by {
     scores_still_fit(chosen, self, search, index)
   }
@@ -291,25 +289,11 @@ inline fn Scores.widen(self, entries: Run?, held: Run, prospect: Prospect) -> Ru
 
   var from = held.from, to = held.to
   while from < min(to, entries?.from else to) {
-    invariant from >= held.from
-    invariant every hope: Hope {
-      every index in held.from..held.to {
-        if @is_hopeful(index, hope, prospect) { from <= index }
-      }
-    }
-
     if prospect.has_hope(from, @best_of(from, min(from + group, to))) { break }
     from += group
   }
 
   while to > max(from, entries?.to else from) {
-    invariant to <= held.to
-    invariant every hope: Hope {
-      every index in held.from..held.to {
-        if @is_hopeful(index, hope, prospect) { index < to }
-      }
-    }
-
     first = max(to - group, from)
     if prospect.has_hope(first, @best_of(first, to)) { break }
     to = first
@@ -409,11 +393,8 @@ fn Frontier.add_cue(edit self, search: Search, cue: Span, index: Size, edit scra
   } by {
     prove every at in 0..@scores.totals.size { @follows(was, search, index, at) } by {
       step = search.offsets.step
-      offset = search.offsets.first + (@scores.first + at) * step
       cells_move(moved.start, at, step)
       cells_move(moved.end, at, step)
-      prove moved.start + at * step == search.cues[index].start + offset
-      prove moved.end + at * step == search.cues[index].end + offset
       prove search.start_cell(moved) + at >= @earliest.floor_div(step)
       prove ended.ended_by(search.start_cell(moved) + at)
         == was.endings.ended_at(moved.start + at * step)
@@ -446,7 +427,6 @@ pub fn Search.solve(self, target: Target, parts: Int) -> Solution? {
     }
 
     to = @cues.size * (part + 1) / parts
-    prove frontier.taken <= to
     if to == frontier.taken { continue }
     if frontier.scores.totals.size + frontier.endings.size() <= max_checkpoint_size {
       checkpoints.push(frontier)
@@ -455,7 +435,6 @@ pub fn Search.solve(self, target: Target, parts: Int) -> Solution? {
     if not frontier.advance(self, target, to) { return none }
   }
 
-  prove frontier.taken == @cues.size
   prove every rival: Rival {
     if @has_plan(rival) and target.wants(rival) { frontier.scores.top() >= rival.score }
   } by {

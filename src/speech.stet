@@ -48,11 +48,6 @@ pub fn Speech.new(intervals: [Span]) -> Speech {
   var spans = List<Span>()
   sorted = intervals.sorted_by(span => span.start)
   for index, interval in sorted {
-    invariant are_apart(spans) and are_in_film(spans)
-    invariant every span in spans {
-      every later in sorted[index..] { span.start <= later.start }
-    }
-
     invariant every time: Position { is_spoken(spans, time) == is_spoken(sorted[..index], time) }
 
     if spans.last() is some(last) and interval.start <= last.end {
@@ -82,15 +77,6 @@ pub fn Speech.between(self, start: Int, end: Int) -> [Span] {
 
   from = @spans.partition_point(span => span.end <= start)
   to = from + @spans[from..].partition_point(span => span.start < end)
-  prove every cue: Span {
-    if start <= cue.start and cue.end <= end {
-      shared(@spans[from..to], cue.start, cue.end) == shared(@spans, cue.start, cue.end)
-    }
-  } by {
-    prove shared(@spans[..from], cue.start, cue.end) == 0
-      and shared(@spans[to..], cue.start, cue.end) == 0
-  }
-
   @spans[from..to]
 }
 
@@ -106,8 +92,6 @@ pub fn Speech.overlap(self, cue: Span) -> Int {
 pub fn parse(file: [u8]) -> Speech {
   var intervals = List<Span>()
   for index, line in input.without_mark(file).lines() {
-    invariant are_in_film(intervals)
-
     text = line.trim()
     if text.is_empty() or text.starts_with("#") { continue }
     number = index + 1

@@ -56,9 +56,7 @@ pub fn parse(file: [u8]) -> Subtitles {
   proof lines_rejoin(body)
   var cues = List<Cue>(), lead_start = 0, line_start = file.size - body.size
   for index, line in lines {
-    invariant 0 <= lead_start <= line_start <= file.size and joined(cues) == file[..lead_start]
     invariant file[line_start..] == lines[index..].flat_map(rest => rest)
-    invariant every cue in cues { are_times(cue.times) }
 
     prove line_start + line.size <= file.size and file[line_start..line_start + line.size] == line
     if starts_cue(lines, index) {

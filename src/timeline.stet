@@ -102,8 +102,6 @@ proof fn clock_has_its_parts(time: Time) {
   padded_reads_back(minutes, 2)
   padded_reads_back(seconds, 2)
   padded_reads_back(ms, 3)
-  prove clock(time)[..2] == zero_padded(hours, 2) and clock(time)[3..5] == zero_padded(minutes, 2)
-  prove clock(time)[6..8] == zero_padded(seconds, 2) and clock(time)[9..] == zero_padded(ms, 3)
 }
 
 proof fn padded_reads_back(number: Int, width: Int) {

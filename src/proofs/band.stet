@@ -59,8 +59,6 @@ proof fn Band.look_at_tile(self, tile: Int, leads: [Row]) {
   }
 
   claim tile == 0 or @score(tile * lanes - 1, @rows - 1) <= @bases[tile * lanes] + u16.max_value()
-
-  prove (tile + 1) * @rows <= leads.size
 }
 
 proof fn tile_is_apart(was: [Row], now: [Row], rows: Int, tile: Int) {
@@ -76,14 +74,6 @@ proof fn tile_is_apart(was: [Row], now: [Row], rows: Int, tile: Int) {
     every row in 0..rows {
       lead_in(now, rows, lane, row) == now[tile * rows + row][lane - tile * lanes]
     }
-  }
-
-  prove every lane in 0..tile * lanes {
-    every row in 0..rows {
-      lead_in(now, rows, lane, row) == lead_in(was, rows, lane, row)
-    }
-  } by {
-    prove 0 <= lane / lanes * rows + row < tile * rows
   }
 }
 
@@ -107,7 +97,6 @@ proof fn moved_cell(was: Band, now: Band, moved: [i32], lane: Int, row: Int) {
 
   (rows, tile, was_tile) = (now.rows, lane / lanes, lane / lanes + shift / lanes)
   prove 0 <= tile * rows + row < now.leads.size
-  prove tile * rows + row + shift / lanes * rows == was_tile * rows + row
   prove every at in 0..moved.size { moved[at] <= now.peaks[at] } by {
     prove if 0 <= at + shift < was.bases.size {
       was.bases[at + shift] <= was.score(at + shift, 0) <= was.peaks[at + shift]
@@ -116,12 +105,9 @@ proof fn moved_cell(was: Band, now: Band, moved: [i32], lane: Int, row: Int) {
 
   if 0 <= lane + shift < was.bases.size {
     prove 0 <= was_tile * rows + row < was.leads.size and (lane + shift) / lanes == was_tile
-    prove lead_in(now.leads, rows, lane, row) == lead_in(was.leads, rows, lane + shift, row)
-    prove now.bases[lane] == was.bases[lane + shift]
     prove was.score(lane + shift, row) <= now.peaks[lane]
   } else {
     prove not (0 <= was_tile * rows + row < was.leads.size)
-    prove lead_in(now.leads, rows, lane, row) == 0
   }
 }
 

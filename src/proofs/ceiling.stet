@@ -60,10 +60,8 @@ proof fn Supply.row_admits(self, row: Row, demand: Demand, rival: Rival, index: 
   require row.extra == demand.shared, row.most == demand.length
   claim row.admits(@left, index, rival)
 
-  prove every at in 0..rival.size() { rival.mark(at).until.abs() <= far } by { rival.look_at(at) }
   prove every at in index..rival.size() { row.allows(@left, hope_at(rival, at)) } by {
     until = rival.mark(at).until
-    speech_runs_out(@spans, @direction, until, until)
     prove every j in 0..@left.size {
       if @first + j * supply_spacing <= until {
         @left[j] >= spoken_after(@spans, @direction, until)
@@ -97,8 +95,6 @@ proof fn samples_allow(
   } by {
     cell = summit.floor_div(endings.width) - at * stride
     prove -hope.time < (cell + 1) * endings.width
-    prove (-hope.time).floor_div(endings.width) <= cell
-    endings.only_rise((-hope.time).floor_div(endings.width), cell)
   }
 }
 
@@ -119,31 +115,19 @@ proof fn new_row_admits(was: Ceiling, now: Ceiling, row: Row, endings: Endings, 
   claim now.admits_so_far(rival.mirrored())
 
   (mirror, size) = (rival.mirrored(), rival.size())
-  prove every index in size - was.filled()..size { now.admits_at(index, mirror) } by {
-    prove was.admits_at(index, mirror)
-    earlier = was.rows[(size - 1 - index) / was.block]
-    prove now.scores[earlier.from..earlier.to] == was.scores[earlier.from..earlier.to]
-  }
+  prove every index in size - was.filled()..size { now.admits_at(index, mirror) }
 
   prove every at in size - now.filled()..size {
     row.allows(now.scores[row.from..], hope_at(mirror, at))
   } by {
-    rival.look_in_mirror(at)
     prove rival.is_sound_mark(size - at)
   }
 
   prove every at in 0..size - was.filled() {
     not mirror.stop(at).is_placed or mirror.mark(at).until <= row.latest
   } by {
-    rival.look_in_mirror(at)
     rival.look_at(size - 1 - at)
     rival.moves_forward(was.filled(), size - 1 - at)
-  }
-
-  prove every index in size - now.filled()..size - was.filled() {
-    now.admits_at(index, mirror)
-  } by {
-    prove (size - 1 - index) / now.block == was.rows.size
   }
 }
 

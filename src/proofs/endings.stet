@@ -1,21 +1,12 @@
 // What each change to the scores does to their peaks.
 part of endings
 
-proof fn peaks_after_growth(was: [i32], now: [i32]) {
-  require was.is_prefix_of(now), every at in was.size..now.size { now[at] == 0 }
-  claim every count in 0..=far_count() { peak(now, count, 0) == peak(was, count, 0) }
-}
-
 proof fn peaks_after_settling(was: [i32], now: [i32], from: Int, to: Int) {
   require now.size == was.size, 1 <= from <= to <= was.size, was[from - 1] == peak(was, from, 0)
   require every at in 0..was.size { from <= at < to or now[at] == was[at] }
   require every at in from..to { now[at] == peak(was[from..to], at - from + 1, was[from - 1]) }
   claim every at in from..to { now[at] == peak(was, at + 1, 0) }
   claim every count in 0..=far_count() { peak(now, count, 0) == peak(was, count, 0) }
-
-  prove every at in from..to {
-    peak(was[from..to], at - from + 1, was[from - 1]) == peak(was, at + 1, 0)
-  }
 }
 
 proof fn peaks_after_raising(was: [i32], now: [i32], totals: [i32], from: Int) {
@@ -40,13 +31,4 @@ spec fn far_count() -> Int { 1 << 65 }
 pub proof fn Endings.only_rise(self, earlier: Int, later: Int) {
   require earlier <= later
   claim @ended_by(earlier) <= @ended_by(later) and @ended_at(earlier) <= @ended_at(later)
-}
-
-// What holds for every Int holds for a proof's larger numbers too.
-pub proof fn Endings.is_alike_at(self, other: Endings, place: Int) {
-  require other.is_like(self)
-  claim other.ended_by(place) == @ended_by(place) and other.ended_at(place) == @ended_at(place)
-
-  prove every count in 1..=far_count() { peak(@scores, count, 0) == peak(other.scores, count, 0) }
-  prove peak(@scores, far_count(), 0) == @best
 }

@@ -130,12 +130,6 @@ proof fn Pass.reading_keeps(self, now: Pass, rival: Rival) {
     @holds(rival)
   require now.taken == @taken, now.unscored == @unscored, now.earliest == @earliest
   claim now.holds(rival)
-
-  prove every at in 0..=@taken {
-    now.endings.ended_at(rival.mark(at).since) == @endings.ended_at(rival.mark(at).since)
-  } by {
-    @endings.is_alike_at(now.endings, rival.mark(at).since)
-  }
 }
 
 // What an outline says about the rival's speed.
@@ -152,7 +146,6 @@ proof fn Pass.look_at(self, cue: Outline, at: Int, speed: Speed) {
 
   @plans.look_at(speed, at, @samples.direction)
   @plans.lag_keeps_up(speed, min(@slips_at(at) * @cell, 0), max(@slips_at(at) * @cell, 0))
-  prove @plans.cues.has(@plans.cue(at, @samples.direction))
 }
 
 proof fn Pass.arrives_within_reach(self, rival: Rival, cue: Outline) {
@@ -214,7 +207,6 @@ proof fn Pass.gains_in_block(self, rival: Rival, cues: [Outline], count: Int) {
   if count > 0 {
     @gains_in_block(rival, cues, count - 1)
     @gains_little(rival, cues[count - 1], @taken + count - 1)
-    prove @is_outline(cues[count - 1], @taken + count - 1)
     rival.look_at(@taken + count - 1)
   }
 }
@@ -239,17 +231,13 @@ proof fn Pass.has_a_chance(
 
   prove @is_outline(cues[at - @taken], at)
 
-  outlook.serves(@taken, rival, at)
   @gains_in_block(rival, cues, at - @taken)
   rival.look_at(at)
-  rival.look_at(@taken)
   rival.moves_forward(@taken, at)
   @endings.only_rise(rival.mark(@taken).since, rival.mark(at).until)
   prove every k in 0..cues.size { cues[k].end - cues[k].start + cues[k].unscored >= 0 } by {
     @gains_little(rival, cues[k], @taken + k)
   }
-
-  prove most_gain(cues[at - @taken..cues.size - 1]) >= 0
 }
 
 // What `choose_lanes` does.
@@ -298,8 +286,6 @@ proof fn Pass.has_room_in(
       @is_placed_within(rival, cues[at - @taken], at)
       @plans.slips_only_grow(max(@taken - 1, 0), max(at - 1, 0), @samples.direction, @cell)
       @plans.slips_only_grow(at, @taken + cues.size - 1, @samples.direction, @cell)
-      prove @slips * @cell <= @slips_at(at - 1) * @cell
-      prove @slips_at(at) * @cell <= cues[cues.size - 1].slips * @cell
     }
   }
 }
@@ -319,8 +305,6 @@ proof fn Pass.moving_keeps_ready(self, now: Pass) {
   prove every k in 0..now.band.peaks.size {
     @taken == @plans.cues.size
       or now.band.peaks[k] <= now.endings.ended_by(cell + now.band.first_lane + k)
-  } by {
-    @endings.is_alike_at(now.endings, cell + now.band.first_lane + k)
   }
 }
 
@@ -334,11 +318,6 @@ proof fn Pass.moving_keeps(self, now: Pass, rival: Rival) {
   @band.locate(offset)
   now.band.locate(offset)
   prove not now.band.has(offset) or now.band.at(offset) >= @band.at(offset)
-  prove every at in 0..=@taken {
-    now.endings.ended_at(rival.mark(at).since) == @endings.ended_at(rival.mark(at).since)
-  } by {
-    @endings.is_alike_at(now.endings, rival.mark(at).since)
-  }
 }
 
 spec fn Pass.are_covers(self, covers: Covers, cue: Outline) -> Bool {
@@ -369,16 +348,6 @@ proof fn Pass.budget_grows(self, cue: Outline) {
   @plans.slowest_has_no_lag(0)
   @look_at(cue, @taken, @plans.slowest)
   @plans.fastest.keeps_lengths(0, scored_end(timing) - timing.start)
-  spends_one(@plans.cues, @samples.direction, @taken)
-}
-
-proof fn spends_one(cues: [Timing], direction: Direction, taken: Int) {
-  require 0 <= taken < cues.size
-
-  spec cue = cues[if direction is :forward { taken } else { cues.size - 1 - taken }]
-  claim spent(cues, direction, taken + 1)
-    == spent(cues, direction, taken) + 2 * min(cue.end - cue.start, max_scored) + max_widening
-  claim spent(cues, direction, taken + 1) <= budget(cues)
 }
 
 // The score that a lane can break from.
@@ -407,20 +376,15 @@ proof fn Pass.can_add(self, band: Band, cue: Outline, covers: Covers) {
   }
 
   lane = @samples.grid.lane
-  first = cue.last_arrival.ceil_div(lane) + @band.first_lane
   arrives = @plans.sighting(@plans.slowest, @taken, @samples.direction).arrives
   @plans.slowest_has_no_lag(@slips_at(@taken) * @cell)
   @look_at(cue, @taken, @plans.slowest)
   @budget_grows(cue)
-  prove 0 <= @widening <= 1000
   prove arrives.floor_div(lane) <= cue.last_arrival.ceil_div(lane)
   prove every k in 0..band.peaks.size {
     every j in 0..=k {
       @entry(cue, j) <= @entry(cue, k) and band.peaks[j] <= @entry(cue, k)
     }
-  } by {
-    @endings.only_rise(first + j, first + k)
-    @endings.only_rise(arrives.floor_div(lane) + @band.first_lane + j, first + k)
   }
 
   prove every k in 0..band.peaks.size {
@@ -509,17 +473,12 @@ proof fn Pass.covers_suffice(
     (@samples.spans, @samples.direction, seen.start + offset, seen.end + offset)
   @samples.differences_wrap(covers.outer, shift)
   samples.counts_rise_slowly(spans, direction, @samples.time_of(covers.outer.start) + shift, start)
-  samples.counts_rise_slowly(spans, direction, start, end)
   samples.counts_rise_slowly(spans, direction, end, @samples.time_of(covers.outer.end) + shift)
-  prove @samples.within(covers.outer, shift) >= seen.spoken(spans, direction, offset)
   if covers.inner is some((cover, allowance)) {
     (from, to) = (@samples.time_of(cover.start) + shift, @samples.time_of(cover.end) + shift)
     @samples.differences_wrap(cover, shift)
     samples.counts_rise_slowly(spans, direction, start, from)
     samples.counts_rise_slowly(spans, direction, to, end)
-    most = count_at(spans, direction, to) - count_at(spans, direction, from) + allowance
-    prove seen.spoken(spans, direction, offset) <= most <= u16.max_value()
-    prove (@samples.within(cover, shift) + allowance).floor_mod(65_536) == most
   }
 }
 
@@ -529,13 +488,8 @@ proof fn stays_in_grain(offset: Int, step: Step, cell: Step, index: Int) {
   claim offset <= index * cell + cell - cell.gcd(step)
 
   grain = cell.gcd(step)
-  prove cell == cell / grain * grain
-    and step == step / grain * grain
-    and offset == offset / step * step
   (grains, end) = (offset / step * (step / grain), (index + 1) * (cell / grain))
   prove grains * grain == offset and end * grain == index * cell + cell
-  prove grains < end
-  prove grains * grain <= (end - 1) * grain
 }
 
 // The band and the endings have the rival's score after a cue that meets the speech.
@@ -588,7 +542,6 @@ proof fn Pass.band_keeps(
     stays_in_grain(offset, @plans.step, @cell, offset.floor_div(lane) * @band.rows + row)
   }
 
-  prove 0 <= @widening <= 1000
   @covers_suffice(covers, cue, seen, offset - stop.offset, stop.offset, shift)
   prove slipped.gain(covers, k, row) + cue.unscored >= stop.gain
 
@@ -601,8 +554,6 @@ proof fn Pass.band_keeps(
   )
   prove @entry(cue, k) + @unscored >= mark.done
   prove slipped.at(offset) >= @band.at(@offset_of(rival, @taken, @taken - 1))
-  prove max(slipped.score(k, row), @entry(cue, k) - @break_cost) + @unscored
-    >= mark.done - mark.toll
   prove now.band.at(offset) + now.unscored >= next.done
 
   // And it's recorded in time.
@@ -624,18 +575,11 @@ proof fn Pass.cue_keeps(self, now: Pass, cue: Outline, rival: Rival) {
   require not @meets_speech(rival, @taken) or now.has_caught(rival)
   claim now.holds(rival)
 
-  (mark, next) = (rival.mark(@taken), rival.mark(@taken + 1))
   @gains_little(rival, cue, @taken)
   rival.look_at(@taken)
-  now.endings.only_rise(mark.since, next.since)
   prove every at in 0..=@taken {
     now.endings.ended_at(rival.mark(at).since) + now.unscored >= rival.mark(at).done
-  } by {
-    prove rival.is_sound_mark(at)
-    prove now.endings.ended_at(rival.mark(at).since) >= @endings.ended_at(rival.mark(at).since)
   }
-
-  prove now.endings.ended_at(next.since) + now.unscored >= next.done
 }
 
 // The total length of the last cues that a pass meets, before they're scaled.
@@ -697,8 +641,6 @@ proof fn gains_in_all(plans: Plans, supply: Supply, rival: Rival, count: Int) {
       prove mark.left - left <= next.left - later + length - (seen.leaves - seen.arrives)
       d = Int(plans.fastest.denominator)
       prove (mark.left - count) * d <= (next.left - (count - 1)) * d + (length - 1) * d
-      prove (mark.left - left - count) * d
-        <= (next.left - later - (count - 1)) * d + (length - (seen.leaves - seen.arrives) - 1) * d
     }
   }
 }
@@ -732,19 +674,12 @@ proof fn demand_suffices(plans: Plans, supply: Supply, rival: Rival, demand: Dem
     )
   } by {
     (fewer, mark) = (plans.cues.size - at, rival.mark(at))
-    left = ceiling.spoken_after(supply.spans, supply.direction, mark.until)
     gains_in_all(plans, supply, rival, fewer)
     totals_grow(plans, supply.direction, fewer, count)
     divides_out(
       mark.left - fewer,
       lengths(plans, supply.direction, fewer),
       lengths(plans, supply.direction, count),
-      fastest,
-    )
-    divides_out(
-      mark.left - left - fewer,
-      overhangs(plans, supply.direction, fewer),
-      overhangs(plans, supply.direction, count),
       fastest,
     )
   }

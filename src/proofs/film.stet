@@ -21,9 +21,6 @@ proof fn Film.is_searched(self, rival: Rival, search: Search) {
   claim search.has_plan(rival)
 
   Offsets { first, step, count } = search.offsets
-  prove every cue in @cues { rival.speed.scaled(cue.start) >= search.cues[0].start } by {
-    rival.speed.keeps_lengths(@cues[0].start, cue.start)
-  }
 
   prove every at in 0..@cues.size { search.has_stop(rival, at) } by {
     offset = rival.stop(at).offset
@@ -33,7 +30,6 @@ proof fn Film.is_searched(self, rival: Rival, search: Search) {
         unfold is_useful(@cues, @speech, rival.speed, offset)
       }
 
-      prove offset % step == 0
       is_an_offset(offset, first, step, count)
     }
   }
@@ -47,8 +43,6 @@ proof fn is_an_offset(offset: Int, first: Int, step: Int, count: Int) {
 
   spec index = (offset - first) / step
   claim 0 <= index < count and offset == first + index * step
-
-  prove offset - first == (offset / step - first / step) * step
 }
 
 // An estimate counts the part of a cue that it doesn't score as all speech.
@@ -78,10 +72,8 @@ pub proof fn Film.is_estimated(
 
       prove @can_reach(moved)
       prove moved.start == seen.start + offset and moved.end == seen.end + seen.unscored + offset
-      prove rival.stop(at).gain == shared(spans, moved.start, moved.end)
       overlap.shared_is_difference(spans, moved.start, moved.end)
       samples.counts_rise_slowly(spans, :forward, seen.end + offset, moved.end)
-      prove rival.stop(at).gain <= seen.spoken(spans, :forward, offset) + seen.unscored
     }
   }
 

@@ -31,15 +31,12 @@ pub proof fn Plans.lag_keeps_up(self, speed: Speed, earlier: Int, later: Int) {
   claim 0 <= @lag(speed, later) - @lag(speed, earlier) <= later - earlier and @lag(speed, 0) == 0
 
   share = speed.share(@slowest, @fastest)
-  prove 0 <= (later - earlier) * share.part <= (later - earlier) * share.whole
   prove 0 <= earlier * share.part - @lag(speed, earlier) * share.whole < share.whole
   prove 0 <= later * share.part - @lag(speed, later) * share.whole < share.whole
 }
 
 pub proof fn Plans.slowest_has_no_lag(self, slipped: Int) {
   claim @lag(@slowest, slipped) == 0 and @has_speed(@slowest) and @has_speed(@fastest)
-
-  prove @slowest.share(@slowest, @fastest).part == 0
 }
 
 pub proof fn Plans.one_speed_has_no_slips(self, index: Int, direction: Direction, slip: Step) {
@@ -69,7 +66,6 @@ pub proof fn Plans.look_at(self, speed: Speed, index: Int, direction: Direction)
     <= (cue.end - @leaving(@position(index, direction))) * @fastest.numerator
 
   leaving = @leaving(@position(index, direction))
-  @leaves_in_time(@position(index, direction))
   speed.keeps_lengths(cue.start, leaving)
   speed.keeps_lengths(leaving, scored_end(cue))
   speed.keeps_lengths(scored_end(cue), cue.end)
@@ -77,7 +73,6 @@ pub proof fn Plans.look_at(self, speed: Speed, index: Int, direction: Direction)
   speed.is_shorter(@fastest, cue.start, scored_end(cue))
   speed.is_shorter(@fastest, cue.start, cue.end)
   speed.is_shorter(@fastest, leaving, cue.end)
-  prove length == max(speed.scaled(cue.end) - speed.scaled(cue.start), 1)
   prove length - (seen.leaves - seen.arrives)
     <= max(speed.scaled(cue.end) - speed.scaled(leaving), 1)
 }
@@ -87,7 +82,6 @@ pub proof fn Plans.leaves_before_next(self, speed: Speed, index: Int, direction:
   claim @sighting(speed, index, direction).leaves <= @sighting(speed, index + 1, direction).arrives
 
   at = min(@position(index, direction), @position(index + 1, direction))
-  @leaves_in_time(at)
   speed.keeps_lengths(@leaving(at), @cues[at + 1].start)
 }
 
@@ -102,13 +96,8 @@ pub proof fn Plans.slips_only_grow(
   claim @slips(earlier, direction, slip) * slip <= @slips(later, direction, slip) * slip
   claim @slips(earlier, direction, slip) <= @slips(later, direction, slip)
 
-  @leaves_in_time(@position(earlier, direction))
   @leaves_in_time(@position(later, direction))
   @slowest.millionths_keep_order(@fastest)
-  range = @fastest.millionths() - @slowest.millionths()
-  prove @arrival(earlier, direction) <= @arrival(later, direction)
-  prove @arrival(earlier, direction) * range <= @arrival(later, direction) * range
-  prove @slips(earlier, direction, slip) <= @slips(later, direction, slip)
 }
 
 // The outline of a cue at one speed.
@@ -155,13 +144,7 @@ proof fn Plans.one_speed_suffices(
       outline.favors(@sighting(speed, index, direction), @lag(speed, 0))
     }
   } by {
-    @lag_keeps_up(speed, 0, 0)
     @scales_alike(speed, cue.start)
-    @scales_alike(speed, cue.end)
-    @scales_alike(speed, scored_end(cue))
-    @scales_alike(speed, @leaving(@position(index, direction)))
-    prove @sighting(speed, index, direction) == @sighting(@slowest, index, direction)
-    prove if scored_end(cue) == cue.end { @sighting(speed, index, direction).unscored == 0 }
   }
 }
 
@@ -171,12 +154,7 @@ proof fn Plans.scales_alike(self, speed: Speed, time: Int) {
 
   (d, ds) = (Int(speed.denominator), Int(@slowest.denominator))
   speed.rounds(time)
-  @slowest.rounds(time)
   prove speed.numerator * ds == @slowest.numerator * d
-  prove time * speed.numerator * ds == time * @slowest.numerator * d
-  prove -d * ds < 2 * (speed.scaled(time) * d - time * speed.numerator) * ds <= d * ds
-  prove -d * ds < 2 * (@slowest.scaled(time) * ds - time * @slowest.numerator) * d <= d * ds
-  prove -(d * ds) < (speed.scaled(time) - @slowest.scaled(time)) * (d * ds) < d * ds
 }
 
 spec fn is_near(time: Int, one: Int, other: Int, margin: Int) -> Bool {
@@ -198,7 +176,6 @@ proof fn Plans.time_is_between(self, speed: Speed, time: Int, slipped: Int) {
 
   share = speed.share(@slowest, @fastest)
   speed.blends(@slowest, @fastest, time)
-  prove 0 <= slipped * share.part - lag * share.whole < share.whole
   blend_is_between(
     speed.scaled(time),
     @slowest.scaled(time),
@@ -231,10 +208,6 @@ proof fn blend_is_between(
   require 0 <= part <= whole, 0 <= slipped * part - lag * whole < whole
   require (whole * time - ((whole - part) * slow + part * fast)).abs() <= whole
   claim is_near(time - lag, slow, fast - slipped, 1)
-
-  (low, high) = (min(slow, fast - slipped), max(slow, fast - slipped))
-  prove whole * low <= (whole - part) * slow + part * (fast - slipped) <= whole * high
-  prove whole * (low - 1) <= whole * (time - lag) < whole * (high + 2)
 }
 
 proof fn Plans.is_between(self, speed: Speed, index: Int, direction: Direction, slipped: Int) {
@@ -257,11 +230,8 @@ proof fn Plans.is_between(self, speed: Speed, index: Int, direction: Direction, 
   @time_is_between(speed, @leaving(@position(index, direction)), slipped)
   speed.is_shorter(@fastest, cue.start, scored_end(cue))
   speed.is_shorter(@fastest, scored_end(cue), cue.end)
-  speed.keeps_lengths(cue.start, scored_end(cue))
   speed.keeps_lengths(scored_end(cue), cue.end)
   @slowest.keeps_lengths(cue.start, scored_end(cue))
-  @fastest.keeps_lengths(cue.start, scored_end(cue))
-  @fastest.keeps_lengths(scored_end(cue), cue.end)
 }
 
 // The fastest speed puts a cue near where the slowest does with all the slips.
@@ -276,12 +246,9 @@ proof fn Plans.slips_keep_up(self, index: Int, direction: Direction, slip: Step)
 
   (start, leaving) = (@cue(index, direction).start, @leaving(@position(index, direction)))
   range = @fastest.millionths() - @slowest.millionths()
-  @leaves_in_time(@position(index, direction))
   @slowest.millionths_keep_order(@fastest)
   @slowest.millionths_are_close(start)
-  @fastest.millionths_are_close(start)
   prove 0 <= (leaving - start) * range <= max_scored * 50_000
-  prove 0 <= @arrival(index, direction) * range - 1_000_000 * slipped < 1_000_000 * slip
 }
 
 // A backward pass meets the mirror image of the plans that a forward one does.
@@ -302,13 +269,6 @@ pub proof fn Plans.has_mirror(
     offset = rival.stop(back).offset
     rival.look_in_mirror(at)
     prove @has_stop(rival, spans, direction, back)
-    prove mirror == Sighting {
-      start: -seen.end,
-      end: -seen.start,
-      arrives: -seen.leaves,
-      leaves: -seen.arrives,
-      unscored: seen.unscored,
-    }
 
     prove mirror.spoken(spans, other, -offset) == seen.spoken(spans, direction, offset)
   }

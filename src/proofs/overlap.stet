@@ -22,18 +22,9 @@ proof fn counted_into_span(tally: Tally, spans: [Span], time: Int) {
   require are_apart(spans), tally.is_ready(spans, time), tally.passed < spans.size
   require time < spans[tally.passed].end
   claim spoken_before(spans, time) == tally.spoken + max(time - spans[tally.passed].start, 0)
-
-  prove spoken_before(spans[..tally.passed], time) == tally.spoken
-  prove spoken_before(spans[tally.passed + 1..], time) == 0
 }
 
 proof fn counted_all(tally: Tally, spans: [Span], time: Int) {
   require are_apart(spans), tally.is_ready(spans, time), tally.passed == spans.size
   claim spoken_before(spans, time) == tally.spoken
-}
-
-pub proof fn stands_still(spans: [Span], one: Int, other: Int) {
-  require are_apart(spans), spans.size > 0
-  require max(one, other) <= spans[0].start or min(one, other) >= spans[spans.size - 1].end
-  claim spoken_before(spans, one) == spoken_before(spans, other)
 }

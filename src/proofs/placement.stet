@@ -18,30 +18,11 @@ pub proof fn aligned_is_orderly(alignment: Alignment, cues: [Timing], step: over
   }
 }
 
-proof fn stretch_comes_first(alignment: Alignment, first: Int, second: Int) {
-  require is_orderly(alignment), 0 <= first < second < alignment.stretches.size
-  claim alignment.stretches[first].fits_before(alignment.stretches[second], alignment.cues, 1)
-  decreases second
-
-  prove alignment.stretches[second - 1].fits_before(alignment.stretches[second], alignment.cues, 1)
-
-  if first + 1 < second { stretch_comes_first(alignment, first, second - 1) }
-}
-
 proof fn stretches_keep_order(alignment: Alignment) {
   require is_orderly(alignment)
   claim every second in 0..alignment.stretches.size {
     every first in 0..second {
       alignment.stretches[first].fits_before(alignment.stretches[second], alignment.cues, 1)
     }
-  } by {
-    stretch_comes_first(alignment, first, second)
   }
-}
-
-proof fn shown_in_order(alignment: Alignment, shown: [Timing?]) {
-  require is_orderly(alignment), are_shown(shown, alignment.cues, alignment.stretches)
-  claim are_in_order(shown)
-
-  stretches_keep_order(alignment)
 }

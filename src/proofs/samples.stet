@@ -62,9 +62,6 @@ proof fn mirrored_counts(
   } by {
     (r, c) = (grid.rows() - 1 - row, columns - 1 - column)
     prove is_count(was, spans, :forward, grid, origin, columns, r, c)
-    prove row * columns + column == now.size - 1 - (r * columns + c)
-    prove grid.rows() * grid.tick == grid.lane
-    prove -last + column * grid.lane + row * grid.tick == -(origin + c * grid.lane + r * grid.tick)
   }
 }
 
@@ -72,12 +69,6 @@ proof fn mirrored_counts(
 pub proof fn Samples.is_silent(self, one: Int, other: Int) {
   require max(one, other) <= @speech_start or min(one, other) >= @speech_end
   claim count_at(@spans, @direction, one) == count_at(@spans, @direction, other)
-
-  if @direction is :forward {
-    overlap.stands_still(@spans, one, other)
-  } else {
-    overlap.stands_still(@spans, -one, -other)
-  }
 }
 
 spec fn Samples.stands_in(self, column: Int, ticks: Int, k: Int) -> Bool {
@@ -97,10 +88,8 @@ proof fn Samples.margin_stands_in(self, column: Int, ticks: Int, k: Int) {
   prove ticks % rows == row and ticks / rows == over
   prove @distance(ticks) == row * @columns + over
   prove is_count(@spoken, @spans, @direction, @grid, @origin, @columns, row, top + k + over)
-  prove 0 <= ticks * tick <= 2 * lane - tick and 0 <= k * lane <= 31 * lane
   prove (top + k + over) * lane + row * tick == (top + k) * lane + ticks * tick
   if top != column {
-    prove if column < 0 { column * lane <= 0 } else { column * lane >= top * lane }
     @is_silent(
       @origin + (top + k) * lane + ticks * tick,
       @origin + (column + k) * lane + ticks * tick,
@@ -113,10 +102,6 @@ proof fn ticks_in_cells(grid: Grid, cell: Step) {
   claim grid.rows() == cell / grid.tick * (grid.lane / cell)
     and cell / grid.tick * grid.tick == cell
   claim cell / grid.tick >= 1 and grid.lane / cell >= 1
-
-  (ticks, cells) = (cell / grid.tick, grid.lane / cell)
-  prove ticks * grid.tick == cell and cells * cell == grid.lane
-  prove ticks * cells * grid.tick == grid.lane
 }
 
 proof fn route_is_direct(ticks: Int, cells: Int, row: Int, step: Int) {
@@ -125,10 +110,6 @@ proof fn route_is_direct(ticks: Int, cells: Int, row: Int, step: Int) {
   spec at = row % ticks * 2 * cells + row / ticks + step
   claim 0 <= at < 2 * ticks * cells
     and at % (2 * cells) * ticks + at / (2 * cells) == row + step * ticks
-
-  prove 0 <= row / ticks < cells
-  prove at / (2 * cells) == row % ticks
-  prove at % (2 * cells) == row / ticks + step
 }
 
 pub proof fn counts_rise_slowly(spans: [Span], direction: Direction, start: Int, end: Int) {

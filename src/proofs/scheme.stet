@@ -35,7 +35,6 @@ proof fn Scheme.useless_gains_nothing(self, speech: Speech, at: Int) {
 
   @speed.keeps_cue(@cue(at))
   shared_fits(speech.spans, @start(at), @end(at))
-  if @gain(speech, at) > 0 { shared_needs_speech(speech.spans, @start(at), @end(at)) }
 }
 
 // The cues up to `first` take its offset, and those from `last` on take that one's.
@@ -118,9 +117,7 @@ proof fn Scheme.trimming_loses_nothing(
   if count > 0 {
     @trimming_loses_nothing(speech, first, last, cost, count - 1)
     @useless_gains_nothing(speech, count - 1)
-    trimmed.useless_gains_nothing(speech, count - 1)
     prove trimmed.gain(speech, count - 1) >= @gain(speech, count - 1)
-    prove not trimmed.breaks_at(count - 1) or @breaks_at(count - 1)
   }
 }
 
@@ -146,10 +143,7 @@ proof fn Scheme.scores_nothing(self, speech: Speech, cost: Int, count: Int) {
   claim @score(speech, cost, count) <= 0
   decreases count
 
-  if count > 0 {
-    @scores_nothing(speech, cost, count - 1)
-    @useless_gains_nothing(speech, count - 1)
-  }
+  if count > 0 { @scores_nothing(speech, cost, count - 1) }
 }
 
 proof fn Scheme.score_is_bounded(self, speech: Speech, cost: Int, from: Int, to: Int) {
@@ -261,8 +255,6 @@ proof fn Scheme.stop_is_sound(self, film: Film, step: Int, at: Int) {
   @times_are_in_order(film, step, at)
   if @is_placed(at) {
     prove @next_useful(film.speech, at) == at and @last_useful(film.speech, at) == at
-    prove next.done == mark.done - mark.toll + @gain(film.speech, at)
-    prove mark.until == @start(at) and next.ended == @end(at) and mark.until <= next.since
   } else {
     prove 0 < at < @size() - 1 and next == mark
   }
@@ -317,8 +309,6 @@ pub proof fn Scheme.is_no_better(self, film: Film, step: Int, max_offset: Int, l
     trimmed = @trimmed(speech, first, last)
     @trimming_is_allowed(speech, first, last, step, max_offset)
     @trimming_loses_nothing(speech, first, last, cost, @size())
-    prove trimmed.is_for(film, step)
     trimmed.is_a_rival(film, step)
-    prove trimmed.as_rival(film).score <= limit
   }
 }

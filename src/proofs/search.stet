@@ -139,21 +139,17 @@ proof fn passed_add_nothing(spans: [Span], passed: Int, start: Int, end: Int) {
     0 <= passed <= spans.size,
     passed == 0 or spans[passed - 1].end <= start
   claim shared(spans[passed..], start, end) == shared(spans, start, end)
-
-  prove shared(spans[..passed], start, end) == 0
 }
 
 proof fn scores_still_fit(was: Frontier, now: Frontier, search: Search, taken: Int) {
   require was.is_at(search, taken), now.is_after(was, search, taken)
   claim now.is_at(search, taken + 1)
 
-  room_grows(search, taken)
   cue = search.cues[taken]
   prove every at in 0..now.scores.totals.size {
     0 <= now.scores.totals[at] <= room(search, taken + 1)
   } by {
     offset = search.offsets.first + (now.scores.first + at) * search.offsets.step
-    prove now.follows(was, search, taken, at)
     speech.shared_fits(search.speech.spans, cue.start + offset, cue.end + offset)
   }
 }
@@ -177,12 +173,8 @@ proof fn arrives_in_range(search: Search, rival: Rival, at: Int) {
   decreases search.cues.size - at
 
   rival.look_at(at)
-  prove search.has_stop(rival, at)
   cues_in_order(search, at, search.cues.size - 1)
-  if not rival.stop(at).is_placed {
-    arrives_in_range(search, rival, at + 1)
-    cues_in_order(search, at, at + 1)
-  }
+  if not rival.stop(at).is_placed { arrives_in_range(search, rival, at + 1) }
 }
 
 proof fn opens_in_speech(search: Search, rival: Rival, longest: Int) {
@@ -195,15 +187,8 @@ proof fn opens_in_speech(search: Search, rival: Rival, longest: Int) {
 
   at = rival.opening(0)
   rival.has_an_opening()
-  arrives_in_range(search, rival, at)
   cues_in_order(search, 0, at)
   prove search.has_stop(rival, at)
-  offset = rival.stop(at).offset
-  speech.shared_needs_speech(
-    search.speech.spans,
-    search.cues[at].start + offset,
-    search.cues[at].end + offset,
-  )
 }
 
 proof fn choice_keeps(
@@ -227,32 +212,23 @@ proof fn choice_keeps(
   at = max(taken, rival.opening(0))
   (mark, hope, step) = (rival.mark(at), hope_at(rival, at), search.offsets.step)
   index = search.index_of(rival.stop(at).offset)
-  rival.look_at(at)
   rival.look_at(taken)
   outlook.serves(taken, rival, at)
   arrives_in_range(search, rival, at)
   cues_in_order(search, taken, at)
   prove search.has_stop(rival, at)
   prove max(was.earliest, cue.start) <= hope.time
-  if taken <= rival.opening(0) {
-    rival.scores_nothing_before(taken)
-    rival.scores_nothing_before(at)
-  }
+  if taken <= rival.opening(0) { rival.scores_nothing_before(at) }
 
   if mark.done > 0 and mark.toll == 0 {
     prove was.scores.has(index) and hope.time == cue.start + index * step
     prove was.scores.is_hopeful(index, hope, Prospect { outlook, start: cue.start, step, floor })
-    prove has_place and now.scores.has(index)
-    prove now.earliest <= hope.time
-    prove now.scores.held(index) == was.scores.held(index)
   } else {
     if mark.toll > 0 {
       was.endings.only_rise(mark.ended.ceil_div(step), mark.until.floor_div(step))
     }
 
-    prove outlook.is_chance(hope, was.endings, floor, search.penalty + 1)
     prove has_place and now.earliest <= hope.time
-    prove if at == taken and rival.stop(at).is_placed { now.scores.has(index) }
   }
 }
 
@@ -275,9 +251,6 @@ proof fn cue_keeps(was: Frontier, now: Frontier, search: Search, rival: Rival, t
       was.endings.only_rise(mark.ended.ceil_div(step), mark.until.floor_div(step))
     }
 
-    prove max(was.scores.totals[at], was.endings.ended_at(mark.until) - rival.cost)
-      >= mark.done - mark.toll
-    prove now.scores.totals[at] >= next.done
     if next.toll > 0 {
       arrives_in_range(search, rival, taken + 1)
       prove search.has_stop(rival, taken + 1)

@@ -8,11 +8,6 @@ proof fn shared_once(spans: [Span], time: Int) {
   if spans.size > 0 { shared_once(spans[..spans.size - 1], time) }
 }
 
-pub proof fn shared_adds_up(spans: [Span], start: Int, middle: Int, end: Int) {
-  require start <= middle <= end
-  claim shared(spans, start, end) == shared(spans, start, middle) + shared(spans, middle, end)
-}
-
 proof fn shared_is_count(spans: [Span], intervals: [Span], start: Position, end: Position) {
   require are_apart(spans), start <= end
   require every time: Position { is_spoken(spans, time) == is_spoken(intervals, time) }
@@ -21,7 +16,6 @@ proof fn shared_is_count(spans: [Span], intervals: [Span], start: Position, end:
 
   if start < end {
     shared_is_count(spans, intervals, start, end - 1)
-    shared_adds_up(spans, start, end - 1, end)
     shared_once(spans, end - 1)
   }
 }
@@ -31,11 +25,7 @@ pub proof fn shared_fits(spans: [Span], start: Int, end: Int) {
   claim 0 <= shared(spans, start, end) <= end - start
   decreases end - start
 
-  if start < end {
-    shared_fits(spans, start, end - 1)
-    shared_adds_up(spans, start, end - 1, end)
-    shared_once(spans, end - 1)
-  }
+  if start < end { shared_fits(spans, start, end - 1) }
 }
 
 pub proof fn shared_needs_speech(spans: [Span], start: Int, end: Int) {

@@ -13,13 +13,6 @@ pub proof fn Speed.keeps_lengths(self, start: Int, end: Int) {
   claim (length * @denominator - (end - start) * @numerator).abs() < @denominator
   claim (end - start) / 2 <= length <= 2 * (end - start)
   claim @scaled(0) == 0 and length <= @scaled(end - start) + 1
-
-  @rounds(start)
-  @rounds(end)
-  @rounds(end - start)
-  prove (end - start) * @denominator
-    <= 2 * (end - start) * @numerator
-    <= 4 * (end - start) * @denominator
 }
 
 // The same holds of the exact length at any faster speed.
@@ -31,41 +24,20 @@ pub proof fn Speed.is_shorter(self, faster: Speed, start: Int, end: Int) {
   claim length <= faster.scaled(end) - faster.scaled(start) + 1
     and length <= faster.scaled(end - start) + 1
 
-  @keeps_lengths(start, end)
-  faster.keeps_lengths(start, end)
   faster.rounds(end - start)
-  prove (end - start) * @numerator * faster.denominator
-    <= (end - start) * faster.numerator * @denominator
-  prove (length - 1) * @denominator * faster.denominator
-    < (end - start) * @numerator * faster.denominator
-  prove (length - 1) * faster.denominator < (end - start) * faster.numerator
-}
-
-pub proof fn Speed.order_is_transitive(self, middle: Speed, fastest: Speed) {
-  require @is_at_most(middle), middle.is_at_most(fastest)
-  claim @is_at_most(fastest)
 }
 
 // A speed in millionths scales any time to within half a second of the real one.
 pub proof fn Speed.millionths_are_close(self, time: Time) {
   claim -500_000 <= 1_000_000 * @scaled(time) - time * @millionths() <= 361_000_000
-
-  @rounds(time)
-  prove 0 <= @numerator * 1_000_000 - @millionths() * @denominator < @denominator
-  prove 0 <= time * (@numerator * 1_000_000 - @millionths() * @denominator) <= time * @denominator
-  prove -500_000 * @denominator
-    <= (1_000_000 * @scaled(time) - time * @millionths()) * @denominator
-    <= (time + 500_000) * @denominator
 }
 
 pub proof fn Speed.millionths_keep_order(self, faster: Speed) {
   require @is_at_most(faster)
   claim @millionths() <= faster.millionths()
 
-  prove @millionths() * @denominator <= @numerator * 1_000_000
   prove @millionths() * @denominator * faster.denominator
     <= faster.numerator * 1_000_000 * @denominator
-  prove @millionths() * faster.denominator <= faster.numerator * 1_000_000
 }
 
 // How far a speed is along the way from a slower one to a faster one.
@@ -92,22 +64,12 @@ pub proof fn Speed.blends(self, slow: Speed, fast: Speed, time: Int) {
   (part, rest, whole) = (share.part, share.whole - share.part, share.whole)
   (d, ds, df) = (Int(@denominator), Int(slow.denominator), Int(fast.denominator))
   (n, ns, nf) = (Int(@numerator), Int(slow.numerator), Int(fast.numerator))
-  prove (n * df - nf * d) * ds <= 0
-  prove whole * n * ds * df == rest * ns * d * df + part * nf * d * ds by {
-    unfold @share(slow, fast)
-    cases n * ds == ns * d
-  }
+  prove whole * n * ds * df == rest * ns * d * df + part * nf * d * ds
 
   @rounds(time)
-  slow.rounds(time)
-  fast.rounds(time)
   weighted_error(2 * (@scaled(time) * d - time * n), d, whole * ds * df)
   weighted_error(2 * (slow.scaled(time) * ds - time * ns), ds, rest * d * df)
   weighted_error(2 * (fast.scaled(time) * df - time * nf), df, part * d * ds)
-  prove time * (whole * n * ds * df) == time * (rest * ns * d * df + part * nf * d * ds)
-  prove -whole * (d * ds * df)
-    <= (whole * @scaled(time) - blend) * (d * ds * df)
-    <= whole * (d * ds * df)
   cancel(whole * @scaled(time) - blend, whole, d * ds * df)
 }
 
@@ -124,7 +86,4 @@ proof fn cancel(error: Int, limit: Int, weight: Int) {
 pub proof fn Speed.keeps_cue(self, cue: Timing) {
   claim cue.start / 2 <= @scaled(cue.start) <= 2 * cue.start and @scaled_end(cue) <= 2 * cue.end + 1
   claim @scaled_end(cue) - @scaled(cue.start) <= 2 * max(cue.end - cue.start, 1)
-
-  @keeps_lengths(0, cue.start)
-  @keeps_lengths(cue.start, cue.end)
 }
