@@ -66,6 +66,29 @@ test "lists the sample's cut, and the cues that went with it" with scenarios {
   })
 }
 
+// The second cue's speech comes 3 s later than the first's offset would put it.
+fn stretches_with(options: Str) -> Text {
+  write_file("talk", "2.5 4.5\n9.5 10.5\n")
+  listing = run_command("in.srt talk {options}").stderr
+  listing.lines().filter(line => line.contains(": offset")).map(line => line.trim()).join("; ")
+}
+
+test "each option reaches the search" with scenarios {
+  with_tool(() => {
+    expect stretches_with("--speed 1 --penalty 1s")
+      == "cues 1-2: offset +1.500 s, overlap 2.000 s (66%)"
+    expect stretches_with("--speed 1 --penalty 998ms")
+      == "cue 1: offset +1.500 s, overlap 2.000 s (100%); "
+        + "cue 2: offset +4.500 s, overlap 1.000 s (100%)"
+    expect stretches_with("--speed 1 --max-offset 1200ms")
+      == "cues 1-2: offset +1.200 s, overlap 1.700 s (56%)"
+    expect stretches_with("--speed 1 --step 700ms")
+      == "cues 1-2: offset +1.400 s, overlap 1.900 s (63%)"
+    expect stretches_with("--speed 2 --max-offset 0s")
+      == "cues 1-2: offset +0.000 s, overlap 2.500 s (41%)"
+  })
+}
+
 test "an input is never overwritten" with scenarios {
   input = each("in.srt", "talk")
   option = each("--out", "--edits")
