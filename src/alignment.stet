@@ -190,6 +190,10 @@ fn find_speed(bounds: Bounds, settings: Settings) -> Trial {
     () => usual.winner_reaching(assumed, guess),
   )
 
+  // Each contest has accounted for all of its own plans.
+  prove none_beats(measured.top(), bounds.film, [measured.speed], settings.step)
+  prove usual.is_settled(found, assumed)
+
   needed = max(measured.score() - settings.penalty, 0)
   match take found {
     some(best) => if best.score() >= needed { best } else { measured }
