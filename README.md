@@ -71,26 +71,48 @@ no plan stands out. Another film's speech takes about a second, and a `--penalty
 several minutes takes two. 100 hours of cues take 20 seconds and 180 MB.
 
 ## What's proved, checked and tested
-**Proved:**
-- The writer is given a time for every cue, and each has a positive length in whole milliseconds.
-- A change of speed rounds each time to the nearest millisecond.
-- The merged speech intervals never overlap, and a cue's plain score is the sum of its overlaps with
-  every one of them.
-- A cue is marked as removed exactly when it was given no place.
+The proofs are about runs that finish. That a run never panics or hangs is only tested.
 
-**Checked on every run,** which stops without writing anything if a check fails:
+**Proved, of the two results** (src/repair.stet, src/srt.stet and src/main.stet):
+- The cues that are written are the input's bytes with a new timing for each cue. What a timing
+  replaces has only digits, blanks and the characters `:,.->`, and is within one line. Which lines
+  are timings, and what times they give, is only tested.
+- Each cue has a positive length in whole milliseconds, and each written time reads back as itself.
 - No cue starts before one that it used to follow.
-- The vector code's score for the chosen stretches equals the plain score.
+- Each cue is either scaled to the nearest millisecond and moved by its stretch's offset, as far as
+  that stays within 0 to 99:59:59,999, or else is 1 ms long and has a "removed" line in the list.
+  The list is written first. Whether those are the cues whose scene was really cut is only tested.
+- Nothing is written to a path until the system has said that it's neither input. That doesn't cover
+  a file that's swapped during the run, or the shell's own `>`.
+
+**Proved, of the scores** (src/speech.stet and src/overlap.stet):
+- The merged speech covers just the moments that the given intervals do, and a cue's plain score is
+  the count of its milliseconds that are in any of them. Reading the intervals is only tested.
+- In the search, the vector code adds exactly that score at each offset, and nothing overflows.
+
+**Proved, of the plan** (`align` in src/alignment.stet; src/scheme.stet says what a plan may be):
+- No plan scores more than the chosen one, at its speed or at any speed that was listed, by
+  `--speed` or as a change of frame rate. That's with any offsets that `--step` and `--max-offset`
+  allow, so the estimates and the skipping of those speeds and offsets lose no better plan.
+- Beside any plan with fewer breaks at its speed, each extra break gains more than the penalty.
+  This is of the plan that's written, after its breaks are settled.
+- It says that no cue can reach the speech only if no plan at a listed speed scores above zero.
+
+The first two rest on one **check on every run**: the plan that's recovered from the search has to
+have the search's score, when it's added up the plain way. If not, the run stops and writes nothing.
+
+The proof follows any one plan, a *rival* (src/rival.stet), through each estimate and the search,
+and shows that none of them drops it if it reaches their floor. Most lemmas are in src/proofs/.
+`stet doc FILE --code` prints a module without its proofs.
 
 **Only tested:**
-- Reading and writing the files and the list, merging the speech, that no byte of text changes, and
-  that an input is never overwritten.
-- That the vector scores at every offset equal a count of spoken milliseconds.
-- That no plan scores better, and that each break gains more than the penalty. A slow model finds
-  the best plans for small generated problems.
-- That skipping speeds and offsets changes no answer. The speed and the plan are compared with an
-  exhaustive search's on generated clips, and with its recorded output on a dozen full films. The
-  check on every run would catch a wrong score, but not a better plan that was skipped.
+- Which plan or speed wins a tie, and which drift is proposed. Both are compared with an exhaustive
+  search's on generated clips, and with its recorded output on a dozen full films. A drift that no
+  sweep tries may score better.
+- The rest of the list: its ranges of cues, offsets, scores and edits, and the other reasons for
+  review. It's read back and compared with the retimed file on generated clips, sorted and not.
+  Which cues are "near an edit" is tested by examples and on the films below.
+- Reading the options, refusing malformed files, and that a file is replaced whole or not at all.
 - Finding the true speed, edits and removed cues, on made-up noisy films (test/films.py). This can't
   be certain, since a cue from a cut scene may happen to fit other speech. Of 100 films with eight
   edits each, two had a misplaced cue that was not listed. It hasn't been tried on real films.
