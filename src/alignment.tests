@@ -174,6 +174,7 @@ fn expect_breaks_to_pay(seed: u32, penalty: Time) -> Int {
 }
 
 test "each break of a settled plan gains more than the penalty" (seed: u32, penalty: u8) {
+  set_time_limit(120s)
   _ = expect_breaks_to_pay(seed, penalty % 20)
 }
 

@@ -33,23 +33,19 @@ pub spec fn Repair.keeps_the_rules(self, subtitles: Subtitles) -> Bool {
         }
       }
     })
-    // Each cue moves with its stretch, or else is listed as removed.
-    and every i, cue in cues {
-      @moves(cue, @ranks[i], @timings[i]) or @removes(cue, @timings[i])
-    }
+    // Each cue moves with its stretch. One that has no place is listed as removed.
+    and every i, cue in cues { @accounts_for(cue, @ranks[i], @timings[i]) }
 }
 
-spec fn Repair.moves(self, cue: Cue, rank: Int, timing: Timing) -> Bool {
+spec fn Repair.accounts_for(self, cue: Cue, rank: Int, timing: Timing) -> Bool {
   some(span) = @aligned.cues.get(rank) else return false
-  span.start == @aligned.speed.scaled(cue.timing.start)
-    and span.end == @aligned.speed.scaled_end(cue.timing)
-    and any stretch in @aligned.stretches {
-      stretch.from <= rank < stretch.to and is_visible_part(timing, span, stretch.offset)
-    }
-}
-
-spec fn Repair.removes(self, cue: Cue, timing: Timing) -> Bool {
-  timing.end == timing.start + 1 and lists_removed(@report.bytes, cue, timing)
+  (speed, own) = (@aligned.speed, @aligned.stretches.filter(part => part.from <= rank < part.to))
+  if span.start != speed.scaled(cue.timing.start) { return false }
+  if span.end != speed.scaled_end(cue.timing) { return false }
+  if any stretch in own { is_visible_part(timing, span, stretch.offset) } { return true }
+  (every stretch in own { is_visible_part(none, span, stretch.offset) })
+    and timing.end == timing.start + 1
+    and lists_removed(@report.bytes, cue, timing)
 }
 
 pub fn repair(subtitles: Subtitles, speech: Speech, settings: Settings) -> Repair {
@@ -98,8 +94,8 @@ pub fn repair(subtitles: Subtitles, speech: Speech, settings: Settings) -> Repai
     aligned: proof_only(aligned),
   }
 
-  prove every i, cue in subtitles.cues {
-    repaired.moves(cue, ranks[i], written[i]) or repaired.removes(cue, written[i])
+  prove every i, cue in subtitles.cues { repaired.accounts_for(cue, ranks[i], written[i]) } by {
+    cases shown[ranks[i]] is none
   }
 
   repaired

@@ -108,7 +108,8 @@ fn review_line(outcome: Outcome) -> Text? {
   cue = outcome.cue
   quote = printf.replace_control_chars(cue.lines.map(line => line.utf8_lossy()).join(" / "))
   label = reason.label.pad_end(13)
-  heading = "{clock_text(outcome.timing.start)}  {label}  cue {cue.number}, was {clock_text(cue.timing.start)}: "
+  (now, was) = (clock_text(outcome.timing.start), clock_text(cue.timing.start))
+  heading = "{now}  {label}  cue {cue.number}, was {was}: "
   prove if reason is :removed { label.bytes == "removed      ".bytes }
 
   heading + quote
