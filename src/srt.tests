@@ -18,6 +18,15 @@ test "accepts a missing number, a missing blank line and a blank line in the tex
   expect summary("1\n{first}\nIn\n\n1984\n\nor so\n") == [(1, 1000, "In|1984|or so")]
 }
 
+test "reads the first cue of a file that was joined on, after its byte-order mark" {
+  expect summary("1\n{first}\nHi\n\n\u{feff}7\n{second}\nBye\n")
+    == [(1, 1000, "Hi"), (7, 3000, "Bye")]
+}
+
+test "a timing under a damaged number is refused" {
+  expect parse("1\n{first}\nHi\n\n2.\n{second}\nBye\n") fails BadLine { number: 6, .. }
+}
+
 test "an arrow in the dialogue is text" {
   expect summary("1\n{first}\nExit -->\n{second}\n") == [(1, 1000, "Exit -->|{second}")]
   expect summary("1\n{first}\n1942\nParis --> Oran\n") == [(1, 1000, "1942|Paris --> Oran")]
