@@ -65,3 +65,45 @@ test "new timings change no other byte, whatever the text" (cues: List<SampleCue
   expect subtitles.with_timings(cues.map(cue => cue.after))
     == sample_file(cues, newline, cue => cue.after)
 }
+
+// What may come between one cue's text and the next cue's timing.
+table Opening     | text: Str         | is_sound: Bool {
+  usual           | "\n\n7\n"         | true
+  unnumbered      | "\n\n"            | true
+  no_blank        | "\n7\n"           | true
+  joined          | "\n\n\u{feff}7\n" | true
+  joined_closely  | "\n\u{feff}7\n"   | true
+  joined_mid_line | "\u{feff}7\n"     | false
+  marked_timing   | "\n\n\u{feff}"    | false
+  neither         | "\n"              | false
+  dotted          | "\n\n7.\n"        | false
+  hard_space      | "\n\n7\u{a0}\n"   | false
+  hard_blank      | "\n\u{a0}\n"      | false
+  number_in_line  | "\n\n7 "          | false
+  lone_returns    | "\r\r7\r"         | false
+}
+
+data LooseCue { opening: Opening, timing: Timing, has_short_arrow: Bool }
+
+test "each cue is read, or else the file is refused at the first that can't be" (
+  cues: List<LooseCue>,
+) {
+  var file = "1\n{first}\nHi", first_bad: Int? = none
+  for cue in cues {
+    file.add(cue.opening.text)
+    if cue.has_short_arrow or not cue.opening.is_sound {
+      first_bad = first_bad else (file.count("\n") + 1)
+    }
+
+    file.add(timing_text(cue.timing).replace("-->", if cue.has_short_arrow { "->" } else { "-->" }))
+    file.add("\nTrains\n10:30 -> 11:45")
+  }
+
+  subtitles = parse(file) catch refused {
+    expect refused.number == first_bad
+    return
+  }
+
+  expect subtitles.cues[1..].map(cue => cue.timing) == cues.map(cue => cue.timing)
+  expect first_bad is none
+}
