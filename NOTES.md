@@ -31,6 +31,8 @@
   offsets that's nearest to zero.
 - Cues may be unsorted, overlapping, unnumbered or empty. An empty one gets 1 ms. A cue or a speech
   interval that ends before it starts is refused, with its line.
+- A timing has to begin its line, under a cue number or a blank line. One that's anywhere else is
+  refused, with its line, since it could be either a cue or dialogue.
 - Times are under 100 hours, and the cues' lengths add up to at most 250 hours.
 - It's an error if there are no cues, there's no speech, or no cue can reach any speech.
 - The list names cues by their numbers. A range such as `1-3` means every cue in the file with a

@@ -3,13 +3,14 @@
 pub table Problem | message: Str {
   wide_encoding   | "this is UTF-16 or UTF-32; save it as UTF-8 first"
   bad_timing      | "expected a timing such as 00:01:02,500 --> 00:01:04,000"
+  stray_timing    | "a timing has to begin its line, under a cue number or a blank line"
   bad_interval    | "expected a start and an end, in seconds or as HH:MM:SS.mmm, under 100 hours"
   backward        | "the end is before the start"
 }
 
 pub data BadLine { number: Int, problem: Problem }
 
-const utf8_mark: [u8] = [0xef, 0xbb, 0xbf]
+pub const utf8_mark: [u8] = [0xef, 0xbb, 0xbf]
 
 // Returns the text after any byte-order mark. Every encoding that extends ASCII is accepted.
 pub fn without_mark(file: [u8]) -> [u8] {

@@ -71,6 +71,11 @@ pub fn parse(file: [u8]) -> Subtitles {
 
       lead_start = line_start + times.size
     } else if is_text(lines, index) {
+      // A player would show this as a cue, so it can't be left with its old times.
+      if line.contains("->") and has_two_clocks(line) {
+        fail BadLine { number: index + 1, problem: :stray_timing }
+      }
+
       edit cue = cues.last() else fail BadLine { number: index + 1, problem: :bad_timing }
       cue.lines.push(line.trim())
     }
@@ -92,13 +97,18 @@ proof fn lines_rejoin(text: [u8]) {
 // that a damaged timing is an error and not text, and an arrow in the dialogue is text.
 fn starts_cue(lines: [[u8]], index: Int) -> Bool {
   line = lines[index]
-  if opens_block(lines, index) { return resembles_timing(line) }
+  if opens_block(lines, index) { return resembles_timing(line) or has_two_clocks(line) }
   if number_above(lines, index) is none { return false }
   resembles_timing(line) or (opens_block(lines, index - 1) and not is_blank(line))
 }
 
 fn resembles_timing(line: [u8]) -> Bool {
   line.contains("->") and line.count(byte => byte == ':') >= 2
+}
+
+fn has_two_clocks(line: [u8]) -> Bool {
+  words = line.split_where(byte => not clock_characters.has(byte))
+  words.count(word => timeline.parse_clock(word) is not none) >= 2
 }
 
 fn is_text(lines: [[u8]], index: Int) -> Bool {
@@ -110,8 +120,10 @@ fn opens_block(lines: [[u8]], index: Int) -> Bool { index == 0 or is_blank(lines
 
 fn is_blank(line: [u8]) -> Bool { line.trim().is_empty() }
 
+// Where two files were joined, the second one's byte-order mark comes before its first number.
 fn number_above(lines: [[u8]], index: Int) -> Int? {
-  (try lines.get(index - 1)).trim().parse_digits(10)
+  line = try lines.get(index - 1)
+  (line.strip_prefix(input.utf8_mark) else line).trim().parse_digits(10)
 }
 
 // Screen coordinates or other settings may follow the times.

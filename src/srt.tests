@@ -23,18 +23,32 @@ test "reads the first cue of a file that was joined on, after its byte-order mar
     == [(1, 1000, "Hi"), (7, 3000, "Bye")]
 }
 
-test "a timing under a damaged number is refused" {
-  expect parse("1\n{first}\nHi\n\n2.\n{second}\nBye\n") fails BadLine { number: 6, .. }
+test "a timing under a damaged number, or under text, is refused" {
+  above = each("Hi\n\n2.", "Hi\nyou\nExit -->")
+  expect parse("1\n{first}\n{above}\n{second}\n") fails BadLine {
+    number: 6,
+    problem: :stray_timing,
+  }
 }
 
 test "an arrow in the dialogue is text" {
-  expect summary("1\n{first}\nExit -->\n{second}\n") == [(1, 1000, "Exit -->|{second}")]
+  line = each("Exit -->", "9:00 -> 9:30, 10:00 -> 10:30", "From 10:00:00 to 11:00:00")
+  expect summary("1\n{first}\n{line}\n") == [(1, 1000, line)]
   expect summary("1\n{first}\n1942\nParis --> Oran\n") == [(1, 1000, "1942|Paris --> Oran")]
 }
 
 test "a damaged timing is refused, and never left behind as text" {
-  damaged = each("00:00:03,000 -> 00:00:04,000", "{second}x", "00:00:03,000 --> 100:00:04,000")
-  expect parse("1\n{first}\nHi\n\n2\n{damaged}\n") fails BadLine { number: 6, problem: :bad_timing }
+  damaged = each(
+    "00:00:03,000 -> 00:00:04,000",
+    "{second}x",
+    "00:00:03,000 --> 100:00:04,000",
+    "00:00:03,000 \u{2013}> 00:00:04,000",
+  )
+  number = each("2", "")
+  expect parse("1\n{first}\nHi\n\n{number}\n{damaged}\n") fails BadLine {
+    number: 6,
+    problem: :bad_timing,
+  }
 }
 
 test "refuses other formats, and a cue that ends before it starts" {
