@@ -66,6 +66,19 @@ test "lists the sample's cut, and the cues that went with it" with scenarios {
   })
 }
 
+test "where numbers repeat, the cues that are named as removed are the cut ones alone"
+    with scenarios {
+  with_tool(() => {
+    // The cues after the cut are numbered 7, 8 and 9, as the cut ones are.
+    repeated =
+      ferry_cues.replace("\n10\n", "\n7\n").replace("\n11\n", "\n8\n").replace("\n12\n", "\n9\n")
+    write_file("in.srt", repeated)
+    write_file("talk", ferry_speech)
+    listing = run_command("in.srt talk --step 100ms").stderr
+    expect listing.contains("removing cues 7-9") and listing.contains("cues 10-15: offset")
+  })
+}
+
 // The second cue's speech comes 3 s later than the first's offset would put it.
 fn stretches_with(options: Str) -> Text {
   write_file("talk", "2.5 4.5\n9.5 10.5\n")
