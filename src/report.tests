@@ -7,8 +7,9 @@ import ./repair { repair }
 import ./speed { Speed }
 import ./timeline { Span }
 
-// A cue's number, and its times in the file that was given and in the one that was written.
-data Entry { number: Int, before: Timing, after: Timing }
+// A cue's place and the number that the list would call it by, and its times in the file that was
+// given and in the one that was written.
+data Entry { place: Int, number: Int, before: Timing, after: Timing }
 
 data ListedStretch { entries: List<Entry>, offset: Int }
 
@@ -125,7 +126,7 @@ fn expect_true_list(listing: Str, entries: [Entry], speed: Speed, spoken: [Span]
 
     expect line
       == "{clock_text(entry.after.start)}  {label.pad_end(13)}  cue {entry.number}, "
-        + "was {clock_text(entry.before.start)}: Line {entry.number}"
+        + "was {clock_text(entry.before.start)}: Line {entry.place}"
     listed += 1
   }
 
@@ -140,7 +141,7 @@ fn reason_for(entry: Entry, span: Span?, spoken: [Span]) -> Str? {
   if 4 * spoken_in(entry.after, spoken) < whole.length() { "little speech" } else { none }
 }
 
-type Numbering = by_place | by_time | in_tens | missing
+type Numbering = by_place | by_time | in_tens | missing | restarting | all_one | partly_missing
 
 // Returns how many cues the edits remove.
 fn expect_true_list_for(seed: u32, is_shuffled: Bool, numbering: Numbering) -> Int {
@@ -149,22 +150,29 @@ fn expect_true_list_for(seed: u32, is_shuffled: Bool, numbering: Numbering) -> I
   var rng = random.new(seed), ranks = List.filled_by(clip.cues.size, rank => rank)
   if is_shuffled { rng.shuffle(edit ranks) }
   numbers = List.filled_by(ranks.size, place => match numbering {
-    :by_place | :missing => place + 1
+    :by_place => some(place + 1)
     :by_time => ranks[place] + 1
     :in_tens => 10 * place
+    :missing => none
+    :restarting => place % 9 + 1
+    :all_one => 1
+    :partly_missing => if place == 3 { none } else { place }
   })
 
   var file = ""
   for place, rank in ranks {
-    if numbering is not :missing { file.add("{numbers[place]}\n") }
-    file.add("{srt.timing_text(clip.cues[rank])}\nLine {numbers[place]}\n\n")
+    if numbers[place] is some(number) { file.add("{number}\n") }
+    file.add("{srt.timing_text(clip.cues[rank])}\nLine {place}\n\n")
   }
 
   settings = Settings { speeds: [truth], max_offset: 90, step: 1 + seed % 3, penalty: 3 }
   repaired = repair(srt.parse(file), clip.speech, settings)
   written = srt.parse(repaired.retimed).cues
+  is_by_place = repaired.report.contains("numbered here by their place in the file")
+  if is_by_place { expect numbering is :restarting | :all_one | :partly_missing }
   entries = List.filled_by(written.size, place => Entry {
-    number: numbers[place],
+    place,
+    number: if is_by_place { place + 1 } else { numbers[place] else (place + 1) },
     before: clip.cues[ranks[place]],
     after: written[place].timing,
   })
