@@ -37,5 +37,7 @@
 - It's an error if there are no cues, there's no speech, or no cue can reach any speech.
 - The list names cues by their numbers. A range such as `1-3` means every cue in the file with a
   number in it, so the cues of an unsorted file may take several, as in `cues 1-3, 5`.
+- A cue with no number is named by its place in the file. If any two cues would then share a number,
+  they're all named by their places, and the list says so. The file keeps its own numbers.
 - The list of edits is written before the cues, and each file is replaced whole or not at all.
 - If over a third of the cues need review, the list begins with a warning. The exit code is still 0.

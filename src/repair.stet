@@ -88,7 +88,7 @@ pub fn repair(subtitles: Subtitles, speech: Speech, settings: Settings) -> Repai
   written = ranks.map(rank => timings[rank])
   repaired = Repair {
     retimed: subtitles.with_timings(written),
-    report: report.text(aligned, outcomes, speech),
+    report: report.text(aligned, outcomes, speech, subtitles.is_renumbered),
     timings: proof_only(written),
     ranks: proof_only(ranks),
     aligned: proof_only(aligned),

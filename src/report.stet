@@ -27,7 +27,12 @@ spec fn removal(cue: Cue, timing: Timing) -> [u8] {
 }
 
 // The outcomes are in order of time, as the alignment's cues are.
-pub fn text(alignment: Alignment, outcomes: [Outcome], speech: Speech) -> Text {
+pub fn text(
+  alignment: Alignment,
+  outcomes: [Outcome],
+  speech: Speech,
+  is_renumbered: Bool,
+) -> Text {
   claim every outcome in outcomes {
     if outcome.reason == :removed { lists_removed(result.bytes, outcome.cue, outcome.timing) }
   }
@@ -37,6 +42,10 @@ pub fn text(alignment: Alignment, outcomes: [Outcome], speech: Speech) -> Text {
   numbers.dedup()
   multiplier = F64(alignment.speed.numerator) / F64(alignment.speed.denominator)
   var report = "Speed: times multiplied by {alignment.speed} ({multiplier.to_fixed(6)})\n"
+  if is_renumbered {
+    report += "Cues are numbered here by their place in the file, as its own numbers repeat.\n"
+  }
+
   report += section(
     "Stretches",
     stretches.map(stretch => stretch_line(stretch, alignment, outcomes, numbers, speech)),

@@ -6,12 +6,13 @@ import ./timeline { Span, Time, Timing, clock, clock_text }
 pub data Cue {
   lead: [u8],   // all the bytes between the previous cue's times and this one's
   times: [u8],  // the bytes that a new timing replaces
-  number: Int,  // as the file gives it, or else the cue's position
+  number: Int,  // as the file gives it, or else the cue's position. No other cue has it
   timing: Timing,
   lines: List<[u8]> = [],  // the text, for quoting in the report
 }
 
-pub data Subtitles { cues: List<Cue>, tail: [u8] }
+// If any numbers would repeat, it's renumbered: each cue's number is then its position.
+pub data Subtitles { cues: List<Cue>, tail: [u8], is_renumbered: Bool }
 
 // The two times at the start of a line, and the number of bytes that they take.
 data TimingLine { start: Time, end: Time, size: Size }
@@ -83,7 +84,16 @@ pub fn parse(file: [u8]) -> Subtitles {
     line_start += line.size
   }
 
-  Subtitles { cues, tail: file[lead_start..] }
+  is_renumbered = Set.of(cues.map(cue => cue.number)).size < cues.size
+  if is_renumbered { renumber(edit cues) }
+  Subtitles { cues, tail: file[lead_start..], is_renumbered }
+}
+
+fn renumber(edit cues: [Cue]) {
+  claim joined(cues) == joined(old cues)
+  claim every i, cue in cues { cue.times == (old cues)[i].times }
+
+  for index, edit cue in cues { cue.number = index + 1 }
 }
 
 proof fn lines_rejoin(text: [u8]) {
