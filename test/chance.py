@@ -27,5 +27,27 @@ def check_first_half():
     assert misplaced <= listed, f"these are misplaced and not listed: {sorted(misplaced - listed)}"
 
 
+def check_admitted(name, cues, speech):
+    """A stretch that's all wrong is all listed, and a film that's mostly wrong has a warning."""
+    misplaced, listed, report = review(cues, speech)
+    for first, last in re.findall(r"cues? (\d+)(?:-(\d+))?: offset", report):
+        stretch = set(range(int(first), int(last or first) + 1))
+        assert not stretch <= misplaced or stretch <= listed, f"{name}: cues {first}-{last} are wrong"
+    assert 2 * len(misplaced) <= len(cues) or report.startswith("Warning"), f"{name}: no warning"
+
+
+def check_kinds(seed):
+    cues, speech = make_film(seed, cue_count=1500, speed=1, edit_count=8)
+    _, other_speech = make_film(seed + 100, cue_count=1500, speed=1, edit_count=8)
+    strangers = [cue._replace(true_start=None) for cue in cues]
+    check_admitted(f"film {seed}, first half", cues[:750], speech)
+    check_admitted(f"film {seed}, second half", cues[750:], speech)
+    check_admitted(f"film {seed}, one cue in 50", cues[::50], speech)
+    check_admitted(f"film {seed}, another film's speech", strangers, other_speech)
+    check_admitted(f"film {seed}, speech with no pause", strangers, [(0, cues[-1].end + 600_000)])
+
+
 if __name__ == "__main__":
     check_first_half()
+    for seed in range(1, 7):
+        check_kinds(seed)
