@@ -39,5 +39,8 @@
   number in it, so the cues of an unsorted file may take several, as in `cues 1-3, 5`.
 - A cue with no number is named by its place in the file. If any two cues would then share a number,
   they're all named by their places, and the list says so. The file keeps its own numbers.
+- A stretch is a weak match if another offset loses no more overlap than the stretch spends over
+  silence, and no more than 15 s. The offsets are tried every 250 ms, from 3 s to 20 minutes on
+  either side of its own, within `--max-offset`. All of its cues are then listed.
 - The list of edits is written before the cues, and each file is replaced whole or not at all.
 - If over a third of the cues need review, the list begins with a warning. The exit code is still 0.

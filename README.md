@@ -49,6 +49,7 @@ for any other drift from 0.95 to 1.05.
 | near an edit | The edit could nearly as well be on its other side, or have removed it |
 | shortened | Part of it moved before time zero, or past 99:59:59,999 |
 | little speech | Under a quarter of it is over speech. It may be a sign, or from a scene cut at either end |
+| weak match | Its stretch fits nearly as well at an unrelated offset, so it may be in the wrong place |
 
 The exit code is 0 if both results were written, 1 if the inputs are malformed or can't be aligned,
 2 for a bad command line or an unreadable file, and 3 if a result couldn't be written.
@@ -57,7 +58,8 @@ The exit code is 0 if both results were written, 1 if the inputs are malformed o
 src/overlap.stet scores a cue against the speech at a run of offsets, with vector code.
 src/search.stet uses those scores to find the best division into stretches exactly, and
 src/plan.stet recovers it. Cues can't run into each other across a break, which is how the cues of a
-cut scene come to be left out.
+cut scene come to be left out. src/chance.stet then tries each stretch at other offsets, to see
+whether it fits only by chance.
 
 Most speeds and offsets are never searched. src/estimate.stet quickly finds a score that no plan can
 beat, on an easier problem that fits 16-bit lanes, and src/bounds.stet chains such estimates from

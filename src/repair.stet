@@ -69,7 +69,7 @@ pub fn repair(subtitles: Subtitles, speech: Speech, settings: Settings) -> Repai
   proof placement.aligned_is_orderly(aligned, given, settings.step)
   shown = placement.showings(aligned)
   timings = placement.timings(shown)
-  reasons = review.reasons(aligned, shown, speech)
+  reasons = review.reasons(aligned, shown, speech, settings.max_offset)
   outcomes =
     List.filled_by(cues.size, i => Outcome { cue: cues[i], timing: timings[i], reason: reasons[i] })
 

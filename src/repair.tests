@@ -92,6 +92,23 @@ test "the report has an added scene, each reason for review, and a poor match's 
     """
 }
 
+test "cues that would fit other speech just as well are listed" {
+  file = file_of([(1000, 3000), (4000, 5000)])
+  speech = Speech(spans([(1000, 3000), (4000, 5000), (21_000, 25_000)]))
+  near = Settings { speeds: [speed.unchanged], max_offset: 10_000, step: 500, penalty: 3000 }
+  expect repair(srt.parse(file), speech, near).report.ends_with("Cues to review: 0\n")
+
+  listed = """
+    Cues to review: 2
+      00:00:01,000  weak match     cue 1, was 00:00:01,000: Line 1
+      00:00:04,000  weak match     cue 2, was 00:00:04,000: Line 2
+
+    """
+
+  far = Settings { ..near, max_offset: 30_000 }
+  expect repair(srt.parse(file), speech, far).report.ends_with(listed)
+}
+
 fn expect_rules_hold(small: SmallProblem) {
   cues = small.small_cues.map(cue => (Int(cue.start), cue.start + cue.length - 1))
   settings = Settings { speeds: [], max_offset: 100, step: small.step, penalty: small.penalty }

@@ -1,19 +1,30 @@
 // Decides which cues a person should look at.
 import ./alignment { Alignment }
+import ./chance { is_weak_match }
 import ./speech { Speech }
-import ./timeline { Span, Timing }
+import ./timeline { Span, Time, Timing }
 
 pub table Reason | label: Str {
   removed        | "removed"
   near_edit      | "near an edit"
   shortened      | "shortened"
   little_speech  | "little speech"
+  weak_match     | "weak match"
 }
 
 // For each cue in order of time, why it needs review, if it does.
-pub fn reasons(alignment: Alignment, shown: [Timing?], speech: Speech) -> List<Reason?> {
+pub fn reasons(
+  alignment: Alignment,
+  shown: [Timing?],
+  speech: Speech,
+  max_offset: Time,
+) -> List<Reason?> {
   claim result.size == shown.size
   claim every i in 0..shown.size { (shown[i] is none) == (result[i] is some(:removed)) }
+
+  weak = alignment.stretches.filter(stretch => {
+    is_weak_match(alignment.cues[stretch.from..stretch.to], stretch.offset, speech, max_offset)
+  })
 
   List.filled_by(shown.size, index => {
     timing = shown[index] else return Reason.removed
@@ -24,6 +35,8 @@ pub fn reasons(alignment: Alignment, shown: [Timing?], speech: Speech) -> List<R
       :shortened
     } else if has_little_speech(span, speech) {
       :little_speech
+    } else if weak.any(stretch => stretch.from <= index < stretch.to) {
+      :weak_match
     } else {
       none
     }

@@ -20,8 +20,8 @@ PACES = [(0.56, 1200, 0.1), (0.62, 600, 0.04), (0.6, 900, 0.06)]
 
 # The start of a SHA-256 of all that was written for each film by a search that left nothing out.
 EXHAUSTIVE_ANSWERS = """
-    606e365a07eb 0aaa80599fb7 59b4551f8942 c1dd3c6e16fb 293240a6e3b5 417da56092bf
-    2bb5faef4be4 a75197f9f0ea b398ccf96c4c 16ece660b573 6408b2f4529d 4c2d7498702e
+    4c92783ca1b9 13d30d9940b7 59b4551f8942 a78ecebf4162 fba87b8e8a46 417da56092bf
+    d57dac5576fd 6cdb762a71aa d01907138e81 1a5c5db51123 41ce402b0d6e 80078950b2eb
 """.split()
 
 
