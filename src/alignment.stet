@@ -63,6 +63,9 @@ const parts = 48
 pub fn align(cues: [Timing], speech: Speech, settings: Settings) -> Alignment {
   proved require are_in_order(cues)
   claim if succeeds { result.is_of(cues, settings.step) }
+  claim if succeeds {
+    settings.speeds.is_empty() or settings.speeds.has(result.speed)
+  }
 
   // No scheme scores more, at the chosen speed or any listed one, whatever the search skipped.
   claim every scheme: Scheme {
@@ -125,6 +128,10 @@ fn align_within(bounds: Bounds, settings: Settings) -> Alignment {
   }
 
   claim if succeeds { result.is_of(film.cues, settings.step) } else { fails :out_of_reach }
+  claim if succeeds {
+    settings.speeds.is_empty() or settings.speeds.has(result.speed)
+  }
+
   claim every scheme: Scheme {
     if settings.allows(scheme, film.cues)
         and (settings.listed().has(scheme.speed) or (succeeds and scheme.speed == result.speed)) {

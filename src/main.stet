@@ -90,11 +90,15 @@ fn run(options: Options) {
     }
   }
 
-  // What's repaired is what was read.
-  claim before repair(subtitles, spoken, _) {
-    (any read_input(path) returned file {
-      path == options.cues.path() and subtitles.are_from(file)
-    })
+  // What's repaired is what was read, with the settings that were asked for.
+  claim before repair(subtitles, spoken, settings) {
+    settings.speeds == options.speed
+      and settings.max_offset == options.max_offset.ms()
+      and settings.step == options.step.ms()
+      and settings.penalty == options.penalty.ms()
+      and (any read_input(path) returned file {
+        path == options.cues.path() and subtitles.are_from(file)
+      })
       and any read_input(path) returned file {
         path == options.speech.path() and speech.parse(file) returned spoken
       }
@@ -150,6 +154,9 @@ fn write_report(path: Path?, report: Str) {
 }
 
 fn write_output(path: Path?, contents: [u8], what: Str) {
+  claim before io.save_or_print(output, _) { output == path }
+  claim if succeeds { io.save_or_print returned _ }
+
   io.save_or_print(path, add => add(contents)) catch e {
     fail Failure { fault: :output_lost, message: "couldn't write {what}: {e}" }
   }
