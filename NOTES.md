@@ -10,6 +10,19 @@
 - **How long may the review list be?** Timing alone can't show exactly where a cut falls, so rule 6
   can't be certain. The list errs on the long side: with noisy speech, about eight cues on each side
   of an edit. A cut that gains no more than the penalty isn't reported as an edit.
+  Some misplaced cues still go unlisted. In trials, that was up to 21 cues in 14 of 100 films with
+  subtitles for only their first half, and up to 12 in 18 of 100 whose speech intervals were all
+  300 ms too wide at each end. At 700 ms, one film had 162. Listing more around each edit would
+  catch more, but a noisy film's list already has 15 to 40% of its cues.
+- **Should a score count the silence under a cue against it?** The spec scores overlap alone, so
+  cues that cover little of the speech, such as those for just a film's foreign lines, are moved to
+  wherever they cover most, even if they were right. They're then nearly always listed as weak
+  matches, with the warning. `--speed 1` and a small `--max-offset` keep them near their places.
+- **Should a very long cue be left out of the score?** It counts in full. One whose end was mistyped
+  by ten hours outweighed 190 good cues, which were removed and listed, to move it over more speech.
+- **May a stretch begin under a long cue from before the break?** It may, if a shorter cue came
+  last. Both are then on the screen, and both score for the same speech. Ruling that out would let
+  one cue that stays up all through a film forbid every break.
 
 ## Rules that must always hold
 1. My subtitles' text never changes, and no cue is lost.

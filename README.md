@@ -41,7 +41,7 @@ A label may follow them, and lines that begin with `#` are skipped.
 | `--speed RATIO` | found | Try only this multiplier of time, such as `1` or `25/23.976`. Can be repeated |
 
 Without `--speed`, it tries each conversion between 23.976, 24 and 25 frames a second, and searches
-for any other drift from 0.95 to 1.05.
+for any other drift from about 0.95 to 1.05.
 
 | A cue is listed as | When |
 |-|-|
@@ -57,9 +57,9 @@ The exit code is 0 if both results were written, 1 if the inputs are malformed o
 ## How it works
 src/overlap.stet scores a cue against the speech at a run of offsets, with vector code.
 src/search.stet uses those scores to find the best division into stretches exactly, and
-src/plan.stet recovers it. Cues can't run into each other across a break, which is how the cues of a
-cut scene come to be left out. src/chance.stet then tries each stretch at other offsets, to see
-whether it fits only by chance.
+src/plan.stet recovers it. A stretch can't begin before the previous one's last cue has ended, which
+is how the cues of a cut scene come to be left out. src/chance.stet then tries each stretch at other
+offsets, to see whether it fits only by chance.
 
 Most speeds and offsets are never searched. src/estimate.stet quickly finds a score that no plan can
 beat, on an easier problem that fits 16-bit lanes, and src/bounds.stet chains such estimates from
@@ -67,10 +67,11 @@ rough to fine. Only what might still reach the best score is kept, so the answer
 search of everything would give, ties included. src/contest.stet and src/drift.stet guess at scores
 and try likely speeds first. A wrong guess only costs time.
 
-On four cores with AVX-512, the two-hour films of test/batch.py take about 60 ms and 10 MB each, or
-120 ms and 12 MB with half an hour of adverts and `--max-offset 60m`. The estimates help less when
-no plan stands out. Another film's speech takes about a second, and a `--penalty` near zero or of
-several minutes takes two. 100 hours of cues take 20 seconds and 180 MB.
+On four cores with AVX-512, the two-hour films of test/batch.py take about 100 ms and 10 MB each, or
+200 ms and 12 MB with half an hour of adverts and `--max-offset 60m`. The estimates help less when
+no plan stands out. Another film's speech takes a second or two, and a `--penalty` near zero or of
+several minutes takes up to seven. A film with a cue for each word takes about three, and one with
+a cue for each frame takes minutes. 100 hours of cues take half a minute and 180 MB.
 
 ## What's proved, checked and tested
 The proofs are about runs that finish. That a run never panics or hangs is only tested.
@@ -98,6 +99,7 @@ The proofs are about runs that finish. That a run never panics or hangs is only 
   allow, so the estimates and the skipping of those speeds and offsets lose no better plan.
 - Beside any plan with fewer breaks at its speed, each extra break gains more than the penalty.
   This is of the plan that's written, after its breaks are settled.
+- If `--speed` is given, the chosen speed is one of those.
 - It says that no cue can reach the speech only if no plan at a listed speed scores above zero.
 
 The first two rest on one **check on every run**: the plan that's recovered from the search has to
@@ -108,13 +110,17 @@ and shows that none of them drops it if it reaches their floor. Most lemmas are 
 `stet doc FILE --code` prints a module without its proofs.
 
 **Only tested:**
+- That the chosen plan's own offsets keep to `--step` and `--max-offset`, and that it removes cues
+  only between stretches.
 - Which plan or speed wins a tie, and which drift is proposed. Both are compared with an exhaustive
   search's on generated clips, and with its recorded output on a dozen full films. A drift that no
   sweep tries may score better.
 - The rest of the list: its ranges of cues, offsets, scores and edits, and the other reasons for
   review. It's read back and compared with the retimed file on generated clips, sorted and not.
-  Which cues are "near an edit" is tested by examples and on the films below.
+  A "weak match" is compared with a plain calculation. Which cues are "near an edit" is tested by
+  examples and on the films below.
 - Reading the options, refusing malformed files, and that a file is replaced whole or not at all.
-- Finding the true speed, edits and removed cues, on made-up noisy films (test/films.py). This can't
-  be certain, since a cue from a cut scene may happen to fit other speech. Of 100 films with eight
-  edits each, two had a misplaced cue that was not listed. It hasn't been tried on real films.
+- Finding the true speed, edits and removed cues, on made-up noisy films (test/films.py and
+  test/chance.py). This can't be certain, since a cue from a cut scene may happen to fit other
+  speech. Of 200 films with eight edits each, two had a misplaced cue that was not listed. It's more
+  common in the cases that NOTES.md names. It hasn't been tried on real films.
