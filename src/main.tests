@@ -66,6 +66,17 @@ test "lists the sample's cut, and the cues that went with it" with scenarios {
   })
 }
 
+test "a cue whose end was mistyped by an hour is named at the top of the list" with scenarios {
+  with_tool(() => {
+    write_file("in.srt", ferry_cues.replace("00:01:36,800", "01:01:36,800"))
+    write_file("talk", ferry_speech)
+    done = run_command("in.srt talk -o out.srt")
+    expect done.exit_code == 0 and done.stdout == ""
+    expect done.stderr.starts_with("Warning: check the end time of cue 15. ")
+    expect done.stderr.contains("  very long      cue 15, was 00:01:35,000: Next time, you row.\n")
+  })
+}
+
 test "where numbers repeat, the cues that are named as removed are the cut ones alone"
     with scenarios {
   with_tool(() => {
