@@ -1,7 +1,7 @@
 // The whole job, from parsed inputs to what's written. It uses no ports.
 import ./alignment { Alignment, Settings }
 import ./placement { is_visible_part }
-import ./report { Outcome, lists_removed }
+import ./report { Outcome, lists_removed, lists_very_long, warns_of_length }
 import ./review
 import ./speech { Speech }
 import ./srt { Cue, Subtitles }
@@ -33,7 +33,10 @@ pub spec fn Repair.keeps_the_rules(self, subtitles: Subtitles) -> Bool {
         }
       }
     })
-    // Each cue moves with its stretch. One that has no place is listed as removed.
+    // The list begins with a warning about length if any cue is over a minute long, and only then.
+    and warns_of_length(@report.bytes) == (any cue in cues { is_over_a_minute(cue) })
+    // Each cue moves with its stretch. One that has no place is listed as removed, and any other
+    // that's over a minute long is listed as very long.
     and every i, cue in cues { @accounts_for(cue, @ranks[i], @timings[i]) }
 }
 
@@ -42,11 +45,16 @@ spec fn Repair.accounts_for(self, cue: Cue, rank: Int, timing: Timing) -> Bool {
   (speed, own) = (@aligned.speed, @aligned.stretches.filter(part => part.from <= rank < part.to))
   if span.start != speed.scaled(cue.timing.start) { return false }
   if span.end != speed.scaled_end(cue.timing) { return false }
-  if any stretch in own { is_visible_part(timing, span, stretch.offset) } { return true }
+  if any stretch in own { is_visible_part(timing, span, stretch.offset) } {
+    return not is_over_a_minute(cue) or lists_very_long(@report.bytes, cue, timing)
+  }
+
   (every stretch in own { is_visible_part(none, span, stretch.offset) })
     and timing.end == timing.start + 1
     and lists_removed(@report.bytes, cue, timing)
 }
+
+spec fn is_over_a_minute(cue: Cue) -> Bool { cue.timing.end - cue.timing.start > 60_000 }
 
 pub fn repair(subtitles: Subtitles, speech: Speech, settings: Settings) -> Repair {
   // Every cue is written, and each ends after it starts.

@@ -12,14 +12,25 @@ pub data Outcome { cue: read Cue, timing: Timing, reason: Reason? }
 
 // Whether the list has a line for the cue as a removed one, with its new time and its old one.
 pub spec fn lists_removed(report: [u8], cue: Cue, timing: Timing) -> Bool {
-  report.contains("\n  ".bytes + removal(cue, timing))
+  report.contains("\n  ".bytes + entry("removed      ", cue, timing))
 }
 
-spec fn removal(cue: Cue, timing: Timing) -> [u8] {
+// The same, as a very long one.
+pub spec fn lists_very_long(report: [u8], cue: Cue, timing: Timing) -> Bool {
+  report.contains("\n  ".bytes + entry("very long    ", cue, timing))
+}
+
+pub spec fn warns_of_length(report: [u8]) -> Bool {
+  report.starts_with("Warning: check the end time of ")
+}
+
+spec fn entry(label: [u8], cue: Cue, timing: Timing) -> [u8] {
   opaque
 
   clock(timing.start)
-    + "  removed        cue ".bytes
+    + "  ".bytes
+    + label
+    + "  cue ".bytes
     + signed_decimal(cue.number)
     + ", was ".bytes
     + clock(cue.timing.start)
@@ -110,7 +121,8 @@ fn edit_line(earlier: Stretch, later: Stretch, outcomes: [Outcome], numbers: [In
 
 fn review_line(outcome: Outcome) -> Text? {
   claim if outcome.reason == :removed {
-    result is some(line) and line.bytes.starts_with(removal(outcome.cue, outcome.timing))
+    result is some(line)
+      and line.bytes.starts_with(entry("removed      ", outcome.cue, outcome.timing))
   }
 
   reason = try outcome.reason

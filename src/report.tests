@@ -49,9 +49,13 @@ fn moved(cue: Timing, speed: Speed, offset: Int) -> Span {
   Span { start, end: max(end, start + 1) }
 }
 
+// There's no need to count through the silence after the last speech, which may last hours.
 fn spoken_in(timing: Timing, spoken: [Span]) -> Int {
-  plain.overlap(Span { start: timing.start, end: timing.end }, 0, spoken)
+  end = min(timing.end, spoken[spoken.size - 1].end)
+  if timing.start < end { plain.overlap(Span { start: timing.start, end }, 0, spoken) } else { 0 }
 }
+
+fn Entry.is_over_a_minute(self) -> Bool { @before.end > @before.start + 60_000 }
 
 fn expect_stretch(line: Str, entries: [Entry], speed: Speed, spoken: [Span]) -> ListedStretch {
   members = named(line.cut(':').0, entries)
@@ -118,7 +122,7 @@ fn expect_true_list(listing: Str, entries: [Entry], speed: Speed, spoken: [Span]
       continue
     }
 
-    label = if reason != "removed" and line.contains("near an edit") {
+    label = if reason != "removed" and reason != "very long" and line.contains("near an edit") {
       "near an edit"
     } else {
       reason else ""
@@ -130,21 +134,46 @@ fn expect_true_list(listing: Str, entries: [Entry], speed: Speed, spoken: [Span]
     listed += 1
   }
 
-  expect listed == reviews.size and listing.starts_with("Warning") == (3 * listed > entries.size)
+  expect listed == reviews.size
+  rest = after_length_warning(listing, entries)
+  expect rest.starts_with(if 3 * listed > entries.size { "Warning: over a third" } else { "Speed" })
   offsets.count(offset => offset is none)
+}
+
+// The warning has to name just the cues that are over a minute long, if there are any.
+fn after_length_warning(listing: Str, entries: [Entry]) -> Text {
+  long = entries.filter(entry => entry.is_over_a_minute())
+  if long.is_empty() { return listing }
+  ranges = between(listing, "end time of ", ".")
+  expect named(ranges, entries) == long
+  warning = "Warning: check the end time of {ranges}. "
+    + "A cue over a minute long can move or remove the others.\n\n"
+  expect listing.starts_with(warning)
+  listing[warning.size..]
 }
 
 fn reason_for(entry: Entry, span: Span?, spoken: [Span]) -> Str? {
   some(whole) = span else return "removed"
   if whole.end <= 0 { return "removed" }
+  if entry.is_over_a_minute() { return "very long" }
   if whole.start < 0 { return "shortened" }
   if 4 * spoken_in(entry.after, spoken) < whole.length() { "little speech" } else { none }
 }
 
 type Numbering = by_place | by_time | in_tens | missing | restarting | all_one | partly_missing
 
-// Returns how many cues the edits remove.
-fn expect_true_list_for(seed: u32, is_shuffled: Bool, numbering: Numbering) -> Int {
+// A change of frame rate takes some of these across a minute, in each direction.
+const long_lengths = [58_000, 59_999, 60_000, 60_001, 62_000, 100_000]
+
+type LongCount = Int where 1 <= it <= 16
+
+// Up to `long_count` cues are given a long length. Returns how many cues the edits remove.
+fn expect_true_list_for(
+  seed: u32,
+  is_shuffled: Bool,
+  numbering: Numbering,
+  long_count: Int,
+) -> Int {
   truth = speed.frame_rate_speeds[seed % 7]
   clip = exhaustive.drawn_clip(seed, 24, 12, 1, truth)
   var rng = random.new(seed), ranks = List.filled_by(clip.cues.size, rank => rank)
@@ -159,10 +188,16 @@ fn expect_true_list_for(seed: u32, is_shuffled: Bool, numbering: Numbering) -> I
     :partly_missing => if place == 3 { none } else { place }
   })
 
+  var cues = copy clip.cues
+  for _ in 0..long_count {
+    edit cue = cues[rng.below(cues.size)]
+    cue.end = cue.start + long_lengths[rng.below(long_lengths.size)]
+  }
+
   var file = ""
   for place, rank in ranks {
     if numbers[place] is some(number) { file.add("{number}\n") }
-    file.add("{srt.timing_text(clip.cues[rank])}\nLine {place}\n\n")
+    file.add("{srt.timing_text(cues[rank])}\nLine {place}\n\n")
   }
 
   settings = Settings { speeds: [truth], max_offset: 90, step: 1 + seed % 3, penalty: 3 }
@@ -173,7 +208,7 @@ fn expect_true_list_for(seed: u32, is_shuffled: Bool, numbering: Numbering) -> I
   entries = List.filled_by(written.size, place => Entry {
     place,
     number: if is_by_place { place + 1 } else { numbers[place] else (place + 1) },
-    before: clip.cues[ranks[place]],
+    before: cues[ranks[place]],
     after: written[place].timing,
   })
 
@@ -182,12 +217,21 @@ fn expect_true_list_for(seed: u32, is_shuffled: Bool, numbering: Numbering) -> I
 }
 
 test "the list agrees with the retimed file" (seed: u32, is_shuffled: Bool, numbering: Numbering) {
-  _ = expect_true_list_for(seed, is_shuffled, numbering)
+  _ = expect_true_list_for(seed, is_shuffled, numbering, 0)
+}
+
+test "the list calls just the cues that are over a minute long very long" (
+  seed: u32,
+  is_shuffled: Bool,
+  numbering: Numbering,
+  long_count: LongCount,
+) {
+  _ = expect_true_list_for(seed, is_shuffled, numbering, long_count)
 }
 
 test "the list agrees with the retimed file where edits remove unsorted cues" {
   numbering = each(Numbering.all)
-  removed = List.filled_by(20, seed => expect_true_list_for(u32(seed), true, numbering))
+  removed = List.filled_by(20, seed => expect_true_list_for(u32(seed), true, numbering, 0))
   expect removed.count(count => count >= 2) >= 2
 }
 
