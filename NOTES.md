@@ -11,6 +11,9 @@ None.
 5. A break is introduced only when its gain exceeds the penalty.
 6. Every cue from a removed scene is listed for me to review.
 7. My input files are never overwritten.
+8. Every cue that's over a minute long in my file is named at the top of the list, and has a line
+   for review. No other cue is called very long.
+9. A removed cue is listed as removed, however long it is.
 
 ## Other rules
 - Cues are SubRip (.srt), and speech is a start and an end on each line.
@@ -45,4 +48,9 @@ None.
   can't show exactly where a cut falls, so rule 6 can't be certain, and a misplaced cue may go
   unlisted. With noisy speech, about eight cues on each side of an edit are listed.
 - The list of edits is written before the cues, and each file is replaced whole or not at all.
-- If over a third of the cues need review, the list begins with a warning. The exit code is still 0.
+- A cue is very long if its end is more than 60.000 s after its start, as they're read from the file
+  to the nearest millisecond, before any speed or offset. It may be meant, so it's scored and
+  retimed like any other. "Very long" comes before every other reason for review but "removed".
+- If any cues are very long, the list begins with a warning that names them all, even removed ones.
+- If over a third of the cues need review, counting very long ones, a warning says so. It comes
+  first, or after the one about length. With either warning, the exit code is still 0.

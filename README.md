@@ -46,10 +46,15 @@ for any other drift from about 0.95 to 1.05.
 | A cue is listed as | When |
 |-|-|
 | removed | The film has no place for it. It stays in the file, 1 ms long, for you to delete |
+| very long | It lasts over a minute in your file. Its end may be mistyped |
 | near an edit | The edit could nearly as well be on its other side, or have removed it |
 | shortened | Part of it moved before time zero, or past 99:59:59,999 |
 | little speech | Under a quarter of it is over speech. It may be a sign, or from a scene cut at either end |
 | weak match | Its stretch fits nearly as well at an unrelated offset, so it may be in the wrong place |
+
+A cue gets the first of those that applies. A very long cue is scored and retimed like any other, so
+it can move or remove good ones. The list therefore begins with a warning that names every such cue,
+even a removed one. If its end is wrong, correct it and run again.
 
 The exit code is 0 if both results were written, 1 if the inputs are malformed or can't be aligned,
 2 for a bad command line or an unreadable file, and 3 if a result couldn't be written.

@@ -62,6 +62,13 @@ pub fn repair(subtitles: Subtitles, speech: Speech, settings: Settings) -> Repai
     written.size == subtitles.cues.size and every timing in written { timing.start < timing.end }
   }
 
+  // No other cue is called very long.
+  claim before report.text(_, listed, _, _) {
+    every outcome in listed {
+      if outcome.reason == :very_long { is_over_a_minute(outcome.cue) }
+    }
+  }
+
   claim if succeeds { result.keeps_the_rules(subtitles) }
   claim if succeeds {
     any alignment.align(_, spoken, used) returned aligned {
@@ -77,7 +84,7 @@ pub fn repair(subtitles: Subtitles, speech: Speech, settings: Settings) -> Repai
   proof placement.aligned_is_orderly(aligned, given, settings.step)
   shown = placement.showings(aligned)
   timings = placement.timings(shown)
-  reasons = review.reasons(aligned, shown, speech, settings.max_offset)
+  reasons = review.reasons(aligned, given, shown, speech, settings.max_offset)
   outcomes =
     List.filled_by(cues.size, i => Outcome { cue: cues[i], timing: timings[i], reason: reasons[i] })
 

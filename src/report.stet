@@ -2,7 +2,7 @@
 import printf
 import ./alignment { Alignment }
 import ./plan { Stretch }
-import ./review { Reason }
+import ./review { Reason, is_very_long }
 import ./speech { Speech }
 import ./srt { Cue }
 import ./timeline { Timing, clock, clock_text }
@@ -48,6 +48,13 @@ pub fn text(
     if outcome.reason == :removed { lists_removed(result.bytes, outcome.cue, outcome.timing) }
   }
 
+  claim every outcome in outcomes {
+    if outcome.reason == :very_long { lists_very_long(result.bytes, outcome.cue, outcome.timing) }
+  }
+
+  claim warns_of_length(result.bytes)
+    == (any outcome in outcomes { is_very_long(outcome.cue.timing) })
+
   stretches = alignment.stretches
   var numbers = outcomes.map(outcome => outcome.cue.number).sorted()
   numbers.dedup()
@@ -74,9 +81,31 @@ pub fn text(
     if outcome.reason == :removed { lists_removed(to_review.bytes, outcome.cue, outcome.timing) }
   }
 
+  prove every outcome in outcomes {
+    if outcome.reason == :very_long {
+      lists_very_long(to_review.bytes, outcome.cue, outcome.timing)
+    }
+  }
+
   // Even another film's speech has a best plan, which follows chance matches through many breaks.
   opening = if 3 * reviews.size > outcomes.size { poor_match_warning + report } else { report }
-  opening + to_review
+  prove opening.bytes.starts_with("Speed") or opening.bytes.starts_with("Warning: over")
+
+  length_warning(outcomes, numbers) + opening + to_review
+}
+
+// It's empty if no cue is very long. It goes by length and not by reason, to name removed cues too.
+fn length_warning(outcomes: [Outcome], numbers: [Int]) -> Text {
+  claim if outcomes.any(outcome => is_very_long(outcome.cue.timing)) {
+    warns_of_length(result.bytes)
+  } else {
+    result.is_empty()
+  }
+
+  long = outcomes.filter(outcome => is_very_long(outcome.cue.timing))
+  if long.is_empty() { return "" }
+  "Warning: check the end time of {cue_ranges(long, numbers)}. "
+    + "A cue over a minute long can move or remove the others.\n\n"
 }
 
 const poor_match_warning = """
@@ -125,6 +154,11 @@ fn review_line(outcome: Outcome) -> Text? {
       and line.bytes.starts_with(entry("removed      ", outcome.cue, outcome.timing))
   }
 
+  claim if outcome.reason == :very_long {
+    result is some(line)
+      and line.bytes.starts_with(entry("very long    ", outcome.cue, outcome.timing))
+  }
+
   reason = try outcome.reason
   cue = outcome.cue
   quote = printf.replace_control_chars(cue.lines.map(line => line.utf8_lossy()).join(" / "))
@@ -132,6 +166,7 @@ fn review_line(outcome: Outcome) -> Text? {
   (now, was) = (clock_text(outcome.timing.start), clock_text(cue.timing.start))
   heading = "{now}  {label}  cue {cue.number}, was {was}: "
   prove if reason is :removed { label.bytes == "removed      ".bytes }
+  prove if reason is :very_long { label.bytes == "very long    ".bytes }
 
   heading + quote
 }

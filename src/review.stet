@@ -6,21 +6,30 @@ import ./timeline { Span, Time, Timing }
 
 pub table Reason | label: Str {
   removed        | "removed"
+  very_long      | "very long"
   near_edit      | "near an edit"
   shortened      | "shortened"
   little_speech  | "little speech"
   weak_match     | "weak match"
 }
 
+// The timing is the input file's, before any speed or offset. Its end may have been mistyped.
+pub fn is_very_long(given: Timing) -> Bool { given.end - given.start > 60_000 }
+
 // For each cue in order of time, why it needs review, if it does.
 pub fn reasons(
   alignment: Alignment,
+  given: [Timing],
   shown: [Timing?],
   speech: Speech,
   max_offset: Time,
 ) -> List<Reason?> {
+  require given.size == shown.size
   claim result.size == shown.size
   claim every i in 0..shown.size { (shown[i] is none) == (result[i] is some(:removed)) }
+  claim every i in 0..shown.size {
+    (shown[i] is not none and is_very_long(given[i])) == (result[i] is some(:very_long))
+  }
 
   weak = alignment.stretches.filter(stretch => {
     is_weak_match(alignment.cues[stretch.from..stretch.to], stretch.offset, speech, max_offset)
@@ -29,7 +38,9 @@ pub fn reasons(
   List.filled_by(shown.size, index => {
     timing = shown[index] else return Reason.removed
     span = Span { start: timing.start, end: timing.end }
-    if alignment.doubts.any(gap => gap.from <= index < gap.to) {
+    if is_very_long(given[index]) {
+      :very_long
+    } else if alignment.doubts.any(gap => gap.from <= index < gap.to) {
       :near_edit
     } else if span.length() < alignment.cues[index].length() {
       :shortened

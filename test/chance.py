@@ -33,7 +33,7 @@ def check_admitted(name, cues, speech):
     for first, last in re.findall(r"cues? (\d+)(?:-(\d+))?: offset", report):
         stretch = set(range(int(first), int(last or first) + 1))
         assert not stretch <= misplaced or stretch <= listed, f"{name}: cues {first}-{last} are wrong"
-    assert 2 * len(misplaced) <= len(cues) or report.startswith("Warning"), f"{name}: no warning"
+    assert 2 * len(misplaced) <= len(cues) or report.startswith("Warning: over"), f"{name}: no warning"
 
 
 def check_kinds(seed):
