@@ -109,9 +109,7 @@ pub fn repair(subtitles: Subtitles, speech: Speech, settings: Settings) -> Repai
     aligned: proof_only(aligned),
   }
 
-  prove every i, cue in subtitles.cues { repaired.accounts_for(cue, ranks[i], written[i]) } by {
-    cases shown[ranks[i]] is none
-  }
+  prove every i, cue in subtitles.cues { repaired.accounts_for(cue, ranks[i], written[i]) }
 
   repaired
 }

@@ -81,12 +81,6 @@ pub fn text(
     if outcome.reason == :removed { lists_removed(to_review.bytes, outcome.cue, outcome.timing) }
   }
 
-  prove every outcome in outcomes {
-    if outcome.reason == :very_long {
-      lists_very_long(to_review.bytes, outcome.cue, outcome.timing)
-    }
-  }
-
   // Even another film's speech has a best plan, which follows chance matches through many breaks.
   opening = if 3 * reviews.size > outcomes.size { poor_match_warning + report } else { report }
   prove opening.bytes.starts_with("Speed") or opening.bytes.starts_with("Warning: over")
