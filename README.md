@@ -90,6 +90,9 @@ The proofs are about runs that finish. That a run never panics or hangs is only 
 - Each cue is either scaled to the nearest millisecond and moved by its stretch's offset, as far as
   that stays within 0 to 99:59:59,999, or else is 1 ms long and has a "removed" line in the list.
   The list is written first. Whether those are the cues whose scene was really cut is only tested.
+- Any other cue that's over a minute long in the input has a "very long" line. The list begins with
+  the warning about length just when some cue is that long, removed or not. Which cues the warning
+  names, and that no shorter cue's line says "very long", is only tested.
 - Nothing is written to a path until the system has said that it's neither input. That doesn't cover
   a file that's swapped during the run, or the shell's own `>`.
 

@@ -113,8 +113,19 @@ def check_film(seed, cue_count, speed, edit_count):
     assert false_alarms <= 20 * edit_count, f"{false_alarms} good cues are listed at the edits"
 
 
+def check_mistyped_end(seed, number):
+    """One cue of an edited film ends an hour late."""
+    cues, speech = make_film(seed, cue_count=1500, speed=1, edit_count=8)
+    cues[number - 1] = cues[number - 1]._replace(end=cues[number - 1].end + 3_600_000)
+    _, report = retime(cues, speech)
+    assert report.startswith(f"Warning: check the end time of cue {number}. "), report[:2000]
+    assert re.findall(r"very long +cue (\d+)", report) == [str(number)], report[:2000]
+
+
 if __name__ == "__main__":
     check_film(seed=1, cue_count=1500, speed=1, edit_count=0)
     check_film(seed=2, cue_count=1500, speed=1001 / 960, edit_count=6)
     check_film(seed=3, cue_count=1500, speed=0.99937, edit_count=12)
     check_film(seed=4, cue_count=6000, speed=24 / 25, edit_count=15)
+    for number in [1, 750, 1500]:
+        check_mistyped_end(seed=6, number=number)
