@@ -59,6 +59,21 @@ even a removed one. If its end is wrong, correct it and run again.
 The exit code is 0 if both results were written, 1 if the inputs are malformed or can't be aligned,
 2 for a bad command line or an unreadable file, and 3 if a result couldn't be written.
 
+## Where the list can't be trusted
+A cue that isn't listed may still be in the wrong place. What follows was seen on made-up films.
+
+- **Loose speech intervals.** Misplaced cues go unlisted more often when the intervals start early
+  and end late. At 300 ms on each side, that happened in about one film in five, and at 700 ms in
+  most, usually with no warning. It helps to make the intervals tight: turn off your detector's
+  padding, or trim it from each end. A lower `--penalty` doesn't help.
+- **Subtitles for only part of a film.** Misplaced cues go unlisted more often here too, as they can
+  land on the speech that has no subtitles. No option reliably helps. Cutting the speech down to
+  that part, to within seconds, helps somewhat, but not with a minute to spare. Retime the whole
+  film's subtitles together if you have them, and otherwise watch the result.
+- **Sparse subtitles,** such as those for just a film's foreign lines, may be moved though they were
+  right, to wherever they cover the most speech. They're then nearly always listed as weak matches.
+  If you know that they're close already, `--speed 1 --max-offset 2s` keeps them near their places.
+
 ## How it works
 src/overlap.stet scores a cue against the speech at a run of offsets, with vector code.
 src/search.stet uses those scores to find the best division into stretches exactly, and
@@ -131,4 +146,4 @@ and shows that none of them drops it if it reaches their floor. Most lemmas are 
 - Finding the true speed, edits and removed cues, on made-up noisy films (test/films.py and
   test/chance.py). This can't be certain, since a cue from a cut scene may happen to fit other
   speech. Of 200 films with eight edits each, two had a misplaced cue that was not listed. It's more
-  common in the cases that NOTES.md names. It hasn't been tried on real films.
+  common in the cases under "Where the list can't be trusted". It hasn't been tried on real films.
