@@ -1,19 +1,24 @@
 # Notes
 
 ## Open questions
-None.
+1. If a cue is pinned, is a speech file with no intervals at all still an error? It is for now, as
+   it's more likely to be the wrong file than a silent film.
 
 ## Rules that must always hold
 1. My subtitles' text never changes, and no cue is lost.
 2. My cues stay in the same order, in the file and on the screen.
 3. Every retimed cue has a positive length in whole milliseconds.
 4. An overlap score is exactly what I'd get by comparing every cue with every speech interval.
-5. A break is introduced only when its gain exceeds the penalty.
+5. A break is introduced only when its gain exceeds the penalty, over every plan with fewer breaks
+   that keeps my pins.
 6. Every cue from a removed scene is listed for me to review.
-7. My input files are never overwritten.
+7. My input files are never overwritten, and the pins are one of them.
 8. Every cue that's over a minute long in my file is named at the top of the list, and has a line
    for review. No other cue is called very long.
 9. A removed cue is listed as removed, however long it is.
+10. Every cue that I pin keeps its whole length and starts within half a second of its pin, and
+    every cue that I cut is listed as removed. Otherwise nothing is written.
+11. No plan that keeps my pins scores better, at the chosen speed or a listed one.
 
 ## Other rules
 - Cues are SubRip (.srt), and speech is a start and an end on each line.
@@ -23,7 +28,8 @@ None.
   counts in full.
 - One speed applies to the whole film. A new time is the old one times the speed, plus an offset.
 - Gain is measured against every plan with fewer breaks at that speed: each extra break has to add
-  more overlap than the penalty. A cut that gains no more isn't reported as an edit.
+  more overlap than the penalty. A cut that gains no more isn't reported as an edit. Only plans that
+  keep the pins count, here and for speeds and ties, so pins can force a break.
 - Offsets are multiples of the step. Across a break, the next cue starts no earlier than the last
   one's end, rounded up to a step.
 - A stretch may begin under a long cue from before the break, if a shorter cue came last. Both are
@@ -35,15 +41,17 @@ None.
   interval that ends before it starts is refused, with its line.
 - A timing has to begin its line, under a cue number or a blank line. One that's anywhere else is
   refused, with its line, since it could be either a cue or dialogue.
-- Times are under 100 hours, and the cues' lengths add up to at most 250 hours.
-- It's an error if there are no cues, there's no speech, or no cue can reach any speech.
+- Times are under 100 hours, and the cues' lengths add up to at most 250 hours, without cut ones.
+- It's an error if there are no cues, every cue is cut, or there's no speech. So it is if no cue can
+  reach any speech, unless a cue is pinned.
 - The list names cues by their numbers. A range such as `1-3` means every cue in the file with a
   number in it, so the cues of an unsorted file may take several, as in `cues 1-3, 5`.
 - A cue with no number is named by its place in the file. If any two cues would then share a number,
   they're all named by their places, and the list says so. The file keeps its own numbers.
 - A stretch is a weak match if another offset loses no more overlap than the stretch spends over
   silence, and no more than 15 s. The offsets are tried every 250 ms, from 3 s to 20 minutes on
-  either side of its own, within `--max-offset`. All of its cues are then listed.
+  either side of its own, within `--max-offset`. All of its cues are then listed, but for the
+  pinned ones.
 - The list is long enough, so "near an edit" and "weak match" aren't to be tuned again. Timing alone
   can't show exactly where a cut falls, so rule 6 can't be certain, and a misplaced cue may go
   unlisted. With noisy speech, about eight cues on each side of an edit are listed.
@@ -52,5 +60,16 @@ None.
   to the nearest millisecond, before any speed or offset. It may be meant, so it's scored and
   retimed like any other. "Very long" comes before every other reason for review but "removed".
 - If any cues are very long, the list begins with a warning that names them all, even removed ones.
-- If over a third of the cues need review, counting very long ones, a warning says so. It comes
-  first, or after the one about length. With either warning, the exit code is still 0.
+- If over a third of the cues need review, counting very long ones, a warning says so. Cut cues are
+  in neither count. It comes first, or after the one about length. With either warning, the exit
+  code is still 0.
+- A line of the pins file has one cue or one range, and nothing after its time or `cut`. The first
+  faulty line is the one that's refused. Of two lines that pin a cue, or pin and cut it, that's the
+  later, even if their times agree. Cuts may overlap.
+- The other cues are aligned as if a cut one weren't in the file. A stretch's ranges skip it, and an
+  edit names it if it lies between that edit's two stretches.
+- With `--pins`, even an empty file, the line after `Speed:` counts the pinned and the cut cues.
+- An edit doesn't make a pinned cue, or any cue beyond it, "near an edit".
+- If no plan keeps the pins at any speed tried, the line that's refused is that of the earliest cue
+  whose pin can't be kept with those before it. That's by the cues' times in the subtitles, and then
+  by their places.
