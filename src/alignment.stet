@@ -48,6 +48,7 @@ pub spec fn Settings.listed(self) -> [Speed] {
 
 pub table Unalignable | message: Str {
   no_cues             | "there are no cues"
+  all_cut             | "every cue is cut"
   no_speech           | "there are no speech intervals"
   too_long            | "the cues last over 250 hours in all, which is more than a score can hold"
   out_of_reach        | "no cue comes within --max-offset of any speech"

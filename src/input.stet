@@ -1,4 +1,4 @@
-// What the readers of the two input files share.
+// What the readers of the input files share.
 
 pub table Problem | message: Str {
   wide_encoding   | "this is UTF-16 or UTF-32; save it as UTF-8 first"
@@ -6,6 +6,9 @@ pub table Problem | message: Str {
   stray_timing    | "a timing has to begin its line, under a cue number or a blank line"
   bad_interval    | "expected a start and an end, in seconds or as HH:MM:SS.mmm, under 100 hours"
   backward        | "the end is before the start"
+  bad_pin         | "expected a line such as 430-455 cut"
+  backward_range  | "the range ends before it begins"
+  no_such_cue     | "no cue has that number"
 }
 
 pub data BadLine { number: Int, problem: Problem }

@@ -5,6 +5,7 @@ import system
 import ./alignment { Settings }
 import ./input { BadLine }
 import ./repair { repair }
+import ./rulings
 import ./speech
 import ./speed { Speed }
 import ./srt
@@ -25,6 +26,7 @@ data Options {
   speech: cli.File,          // a start and an end on each line, in seconds or as HH:MM:SS.mmm
   out: cli.File?,            // write the retimed cues here, not to standard output
   edits: cli.File?,          // write the list of edits here, not to standard error
+  pins: cli.File?,           // what you know, on lines such as "430-455 cut"
   penalty: Length = 6s,      // a break has to gain more overlap than this
   max_offset: Length = 20m,  // the largest offset to try, in each direction
   step: StepLength = 10ms,   // the distance between the offsets that are tried
@@ -60,6 +62,10 @@ fn bad_line(file: cli.File, line: BadLine) -> Failure {
   Failure { fault: :bad_input, message: "{file.text()}:{line.number}: {line.problem.message}" }
 }
 
+fn Options.bad_pin(self, line: BadLine) -> Failure {
+  bad_line(@pins else panic("only a pins file has pins"), line)
+}
+
 fn read_input(path: Path) -> List<u8> {
   io.read(path) catch e { fail Failure { fault: :cannot_start, message: "{e}" } }
 }
@@ -82,16 +88,21 @@ fn refuse_same_file(output: Path?, other: Path?) {
 fn run(options: Options) {
   claim never uses files except [files.read, write_output]
 
-  // Nothing is written to a path until it's been found to be neither of the inputs.
+  // Nothing is written to a path until it's been found to be none of the inputs.
   claim before write_output(path, _, _) {
     if path is some(output) {
       io.is_same_file(output, options.cues.path()) returned false
         and io.is_same_file(output, options.speech.path()) returned false
+        and if options.pins is some(pins) {
+          io.is_same_file(output, pins.path()) returned false
+        } else {
+          true
+        }
     }
   }
 
   // What's repaired is what was read, with the settings that were asked for.
-  claim before repair(subtitles, spoken, settings) {
+  claim before repair(subtitles, spoken, settings, _) {
     settings.speeds == options.speed
       and settings.max_offset == options.max_offset.ms()
       and settings.step == options.step.ms()
@@ -106,7 +117,7 @@ fn run(options: Options) {
 
   // The cues that are written are the repair's, and its list has been written first.
   claim before write_cues(_, contents) {
-    any repair(_, _, _) returned repaired {
+    any repair(_, _, _, _) returned repaired {
       contents == repaired.retimed and write_report(_, repaired.report) returned _
     }
   }
@@ -115,15 +126,22 @@ fn run(options: Options) {
 
   cue_file = read_input(options.cues.path())
   speech_file = read_input(options.speech.path())
+  pins_file = if options.pins is some(pins) { some(read_input(pins.path())) } else { none }
   refuse_same_file(options.out?.path(), options.cues.path())
   refuse_same_file(options.out?.path(), options.speech.path())
+  refuse_same_file(options.out?.path(), options.pins?.path())
   refuse_same_file(options.edits?.path(), options.cues.path())
   refuse_same_file(options.edits?.path(), options.speech.path())
+  refuse_same_file(options.edits?.path(), options.pins?.path())
   refuse_same_file(options.out?.path(), options.edits?.path())
 
   subtitles = srt.parse(cue_file) catch line { fail bad_line(options.cues, line) }
   spoken = speech.parse(speech_file) catch line { fail bad_line(options.speech, line) }
-  repaired = repair(subtitles, spoken, options.settings()) catch reason {
+  ruled = pins_file.map(file => rulings.parse(file, subtitles.cues)) catch line {
+    fail options.bad_pin(line)
+  }
+
+  repaired = repair(subtitles, spoken, options.settings(), ruled) catch reason {
     fail Failure { fault: :bad_input, message: reason.message }
   }
 

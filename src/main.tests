@@ -289,3 +289,87 @@ test "whatever fails, the output is the old file or the new one" with scenarios 
     check_all_or_nothing("in.srt talk -o out.srt --speed 1 --step 500ms")
   })
 }
+
+const boat = "1\n00:00:10,000 --> 00:00:12,000\nIs anyone aboard?\n\n"
+  + "2\n00:00:13,000 --> 00:00:14,000\nOnly me.\n\n"
+  + "3\n00:00:16,000 --> 00:00:19,000\nThen help me with this rope.\n\n"
+
+fn run_with_pins(cues: [u8], spoken: [u8], pins: Str, options: Str = "") -> CommandResult {
+  write_file("in.srt", cues)
+  write_file("talk", spoken)
+  write_file("pins", pins)
+  run_command("in.srt talk --pins pins {options}")
+}
+
+test "a cut cue is removed however well it fits, with no break and no warning" with scenarios {
+  cues = boat
+    + "4\n00:00:20,000 --> 00:00:21,500\nMind your feet.\n\n"
+    + "5\n00:00:25,000 --> 00:00:27,000\nCast off.\n\n"
+  expected = """
+    Speed: times multiplied by 1 (1.000000)
+    Pins: 0 pinned, 2 cut
+
+    Stretches: 1
+      cues 1, 4-5: offset +5.000 s, overlap 5.500 s (100%)
+
+    Suspected edits: 0
+
+    Cues to review: 2
+      00:00:17,000  removed        cue 2, was 00:00:13,000: Only me.
+      00:00:17,000  removed        cue 3, was 00:00:16,000: Then help me with this rope.
+
+    """
+
+  with_tool(() => {
+    spoken = "15 17\n18 19\n21 24\n25 26.5\n30 32\n"
+    expect run_with_pins(cues, spoken, "2-3 cut\n3 cut\n", "--speed 1 -o out.srt")
+      == CommandResult { stderr: expected }
+  })
+}
+
+test "where numbers repeat, a cue is cut by its place, and the others ignore it" with scenarios {
+  cues = "1\n00:00:10,000 --> 00:00:11,000\nIs anyone aboard?\n\n"
+    + "2\n00:00:13,000 --> 00:00:14,500\nOnly me.\n\n"
+    + "1\n00:00:20,000 --> 00:00:30,000\nThen help me with this rope.\n\n"
+    + "2\n00:00:33,000 --> 00:00:35,000\nMind your feet.\n\n"
+  retimed = "1\n00:00:12,000 --> 00:00:13,000\nIs anyone aboard?\n\n"
+    + "2\n00:00:15,000 --> 00:00:16,500\nOnly me.\n\n"
+    + "1\n00:00:16,500 --> 00:00:16,501\nThen help me with this rope.\n\n"
+    + "2\n00:00:35,000 --> 00:00:37,000\nMind your feet.\n\n"
+  with_tool(() => {
+    done = run_with_pins(cues, "12 13\n15 16.5\n35 37\n50 60\n", "3 cut\n", "--speed 1")
+    expect done.exit_code == 0 and done.stdout == retimed
+    expect done.stderr.contains("(1.000000)\nPins: 0 pinned, 1 cut\nCues are numbered here")
+    expect done.stderr.contains("removed        cue 3,")
+  })
+}
+
+test "an edit names the cut cues that lie between its stretches, and no others" with scenarios {
+  with_tool(() => {
+    listing = run_with_pins(ferry_cues, ferry_speech, "2 cut\n6-7 cut\n10 cut\n12 cut\n").stderr
+    expect listing.contains("  cues 1, 3-5: offset")
+      and listing.contains("  cues 11, 13-15: offset")
+    expect listing.contains("20.000 s cut after cue 5, removing cues 6-10\n")
+  })
+}
+
+test "an empty pins file adds its line to the list, and changes nothing else" with scenarios {
+  with_tool(() => {
+    listing = no_edits.replace("(1.000000)\n", "(1.000000)\nPins: 0 pinned, 0 cut\n")
+    expect run_with_pins(early, talk, "") == CommandResult { stdout: on_time, stderr: listing }
+  })
+}
+
+test "a pins file that's faulty, missing or in a result's way is refused" with scenarios {
+  with_tool(() => {
+    expect run_with_pins(early, talk, "1 cut\n3 cut\n", "-o out.srt -e edits")
+      == refusal(1, "pins:2: no cue has that number")
+    expect run_with_pins(early, talk, "1-2 cut\n", "-o out.srt -e edits")
+      == refusal(1, "every cue is cut")
+    expect read_file("out.srt") is none and read_file("edits") is none
+    expect run_command("in.srt talk --pins x") == refusal(2, "\"x\": no such file or folder")
+    expect run_with_pins(early, talk, "1 cut\n", "{each("--out", "--edits")} ./pins")
+      == refusal(2, "writing ./pins would overwrite pins")
+    expect read_file("pins") == "1 cut\n"
+  })
+}

@@ -1,22 +1,24 @@
 // The whole job, from parsed inputs to what's written. It uses no ports.
-import ./alignment { Alignment, Settings }
+import ./alignment { Alignment, Settings, Unalignable }
 import ./placement { is_visible_part }
 import ./report { Outcome, lists_removed, lists_very_long, warns_of_length }
-import ./review
+import ./review { Reason }
+import ./rulings { Ruling }
 import ./speech { Speech }
 import ./srt { Cue, Subtitles }
 import ./timeline { Timing }
 
-// The claims also know each cue's new timing and its rank in order of time, and the alignment.
+// The claims also know the alignment, and each cue's new timing and its rank among the cues that
+// were aligned, which a cut one lacks.
 pub data Repair {
   retimed: List<u8>,
   report: Text,
   timings: ProofOnly<List<Timing>>,
-  ranks: ProofOnly<List<Int>>,
+  ranks: ProofOnly<List<Int?>>,
   aligned: ProofOnly<Alignment>,
 }
 
-pub spec fn Repair.keeps_the_rules(self, subtitles: Subtitles) -> Bool {
+pub spec fn Repair.keeps_the_rules(self, subtitles: Subtitles, rulings: [Ruling]?) -> Bool {
   cues = subtitles.cues
   @timings.size == cues.size
     and @ranks.size == cues.size
@@ -29,7 +31,7 @@ pub spec fn Repair.keeps_the_rules(self, subtitles: Subtitles) -> Bool {
     and (every i, one in cues {
       every j, other in cues {
         if (one.timing.start, i) < (other.timing.start, j) {
-          @ranks[i] < @ranks[j] and @timings[i].start <= @timings[j].start
+          are_rising(@ranks[i], @ranks[j]) and @timings[i].start <= @timings[j].start
         }
       }
     })
@@ -37,7 +39,23 @@ pub spec fn Repair.keeps_the_rules(self, subtitles: Subtitles) -> Bool {
     and warns_of_length(@report.bytes) == (any cue in cues { is_over_a_minute(cue) })
     // Each cue moves with its stretch. One that has no place is listed as removed, and any other
     // that's over a minute long is listed as very long.
-    and every i, cue in cues { @accounts_for(cue, @ranks[i], @timings[i]) }
+    and every i, cue in cues {
+      if ruling_at(rulings, i) is :cut {
+        @removes(cue, @timings[i])
+      } else {
+        @ranks[i] is some(rank) and @accounts_for(cue, rank, @timings[i])
+      }
+    }
+}
+
+spec fn ruling_at(rulings: [Ruling]?, index: Int) -> Ruling { rulings?.get(index) else :free }
+
+spec fn are_rising(rank: Int?, later: Int?) -> Bool {
+  if rank is some(low) and later is some(high) { low < high } else { true }
+}
+
+spec fn Repair.removes(self, cue: Cue, timing: Timing) -> Bool {
+  timing.end == timing.start + 1 and lists_removed(@report.bytes, cue, timing)
 }
 
 spec fn Repair.accounts_for(self, cue: Cue, rank: Int, timing: Timing) -> Bool {
@@ -49,27 +67,33 @@ spec fn Repair.accounts_for(self, cue: Cue, rank: Int, timing: Timing) -> Bool {
     return not is_over_a_minute(cue) or lists_very_long(@report.bytes, cue, timing)
   }
 
-  (every stretch in own { is_visible_part(none, span, stretch.offset) })
-    and timing.end == timing.start + 1
-    and lists_removed(@report.bytes, cue, timing)
+  (every stretch in own { is_visible_part(none, span, stretch.offset) }) and @removes(cue, timing)
 }
 
 spec fn is_over_a_minute(cue: Cue) -> Bool { cue.timing.end - cue.timing.start > 60_000 }
 
-pub fn repair(subtitles: Subtitles, speech: Speech, settings: Settings) -> Repair {
+// If there's a pins file, it has given a ruling for each cue.
+pub fn repair(
+  subtitles: Subtitles,
+  speech: Speech,
+  settings: Settings,
+  rulings: [Ruling]? = none,
+) -> Repair {
+  require rulings is none or rulings?.size == subtitles.cues.size
+
   // Every cue is written, and each ends after it starts.
   claim before Subtitles.with_timings(_, written) {
     written.size == subtitles.cues.size and every timing in written { timing.start < timing.end }
   }
 
   // No other cue is called very long.
-  claim before report.text(_, listed, _, _) {
+  claim before report.text(_, listed, _, _, _) {
     every outcome in listed {
       if outcome.reason == :very_long { is_over_a_minute(outcome.cue) }
     }
   }
 
-  claim if succeeds { result.keeps_the_rules(subtitles) }
+  claim if succeeds { result.keeps_the_rules(subtitles, rulings) }
   claim if succeeds {
     any alignment.align(_, spoken, used) returned aligned {
       identical(spoken, speech) and used == settings and aligned == result.aligned
@@ -79,37 +103,56 @@ pub fn repair(subtitles: Subtitles, speech: Speech, settings: Settings) -> Repai
   // A file's cues needn't be in order of time. They're sorted to be aligned, and then put back.
   by_time = subtitles.cues.sorted_indexes((a, b) => a.timing.start < b.timing.start)
   cues = by_time.map(index => subtitles.cues[index])
-  given = cues.map(cue => cue.timing)
+  ruled = by_time.map(index => rulings?.get(index) else Ruling.free)
+  (given, ranks) = uncut(cues, ruled)
+  if given.is_empty() and not cues.is_empty() { fail Unalignable.all_cut }
   aligned = alignment.align(given, speech, settings)
   proof placement.aligned_is_orderly(aligned, given, settings.step)
   shown = placement.showings(aligned)
-  timings = placement.timings(shown)
+  timings = placement.timings(ranks.map(rank => shown[try rank]))
   reasons = review.reasons(aligned, given, shown, speech, settings.max_offset)
-  outcomes =
-    List.filled_by(cues.size, i => Outcome { cue: cues[i], timing: timings[i], reason: reasons[i] })
+  outcomes = List.filled_by(cues.size, i => Outcome {
+    cue: cues[i],
+    ruling: ruled[i],
+    timing: timings[i],
+    reason: if ranks[i] is some(rank) { reasons[rank] } else { Reason.removed },
+  })
 
-  var ranks = List.filled(subtitles.cues.size, 0)
-  for rank, index in by_time {
-    invariant ranks.size == by_time.size
-      and every earlier in 0..rank { ranks[by_time[earlier]] == earlier }
+  var places = List.filled(subtitles.cues.size, 0)
+  for place, index in by_time {
+    invariant places.size == by_time.size
+      and every earlier in 0..place { places[by_time[earlier]] == earlier }
 
-    ranks[index] = rank
+    places[index] = place
   }
 
-  prove every index in 0..ranks.size {
-    0 <= ranks[index] < ranks.size and by_time[ranks[index]] == index
+  prove every index in 0..places.size {
+    0 <= places[index] < places.size and by_time[places[index]] == index
   }
 
-  written = ranks.map(rank => timings[rank])
+  written = places.map(place => timings[place])
   repaired = Repair {
     retimed: subtitles.with_timings(written),
-    report: report.text(aligned, outcomes, speech, subtitles.is_renumbered),
+    report: report.text(aligned, outcomes, speech, subtitles.is_renumbered, rulings is not none),
     timings: proof_only(written),
-    ranks: proof_only(ranks),
+    ranks: proof_only(places.map(place => ranks[place])),
     aligned: proof_only(aligned),
   }
 
-  prove every i, cue in subtitles.cues { repaired.accounts_for(cue, ranks[i], written[i]) }
-
   repaired
+}
+
+// The timings of the cues that aren't cut, and each cue's rank among those.
+fn uncut(cues: [Cue], rulings: [Ruling]) -> (List<Timing>, List<Int?>) {
+  var given = List<Timing>(), ranks = List<Int?>()
+  for index, cue in cues {
+    if rulings[index] is :cut {
+      ranks.push(none)
+    } else {
+      ranks.push(given.size)
+      given.push(cue.timing)
+    }
+  }
+
+  (given, ranks)
 }

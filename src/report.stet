@@ -3,12 +3,13 @@ import printf
 import ./alignment { Alignment }
 import ./plan { Stretch }
 import ./review { Reason, is_very_long }
+import ./rulings { Ruling }
 import ./speech { Speech }
 import ./srt { Cue }
 import ./timeline { Timing, clock, clock_text }
 
 // What became of one cue.
-pub data Outcome { cue: read Cue, timing: Timing, reason: Reason? }
+pub data Outcome { cue: read Cue, ruling: Ruling = :free, timing: Timing, reason: Reason? }
 
 // Whether the list has a line for the cue as a removed one, with its new time and its old one.
 pub spec fn lists_removed(report: [u8], cue: Cue, timing: Timing) -> Bool {
@@ -37,12 +38,13 @@ spec fn entry(label: [u8], cue: Cue, timing: Timing) -> [u8] {
     + ": ".bytes
 }
 
-// The outcomes are in order of time, as the alignment's cues are.
+// The outcomes are in order of time, as the alignment's cues are. It has all but the cut ones.
 pub fn text(
   alignment: Alignment,
   outcomes: [Outcome],
   speech: Speech,
   is_renumbered: Bool,
+  has_pins_file: Bool,
 ) -> Text {
   claim every outcome in outcomes {
     if outcome.reason == :removed { lists_removed(result.bytes, outcome.cue, outcome.timing) }
@@ -56,23 +58,26 @@ pub fn text(
     == (any outcome in outcomes { is_very_long(outcome.cue.timing) })
 
   stretches = alignment.stretches
+  places = List.filled_by(outcomes.size, i => i).filter(i => outcomes[i].ruling is not :cut)
+  cut = outcomes.size - places.size
   var numbers = outcomes.map(outcome => outcome.cue.number).sorted()
   numbers.dedup()
   multiplier = F64(alignment.speed.numerator) / F64(alignment.speed.denominator)
   var report = "Speed: times multiplied by {alignment.speed} ({multiplier.to_fixed(6)})\n"
+  if has_pins_file { report += "Pins: 0 pinned, {cut} cut\n" }
   if is_renumbered {
     report += "Cues are numbered here by their place in the file, as its own numbers repeat.\n"
   }
 
   report += section(
     "Stretches",
-    stretches.map(stretch => stretch_line(stretch, alignment, outcomes, numbers, speech)),
+    stretches.map(stretch => stretch_line(stretch, alignment, outcomes, places, numbers, speech)),
   )
   report += section(
     "Suspected edits",
     List.filled_by(
       stretches.size - 1,
-      i => edit_line(stretches[i], stretches[i + 1], outcomes, numbers),
+      i => edit_line(stretches[i], stretches[i + 1], outcomes, places, numbers),
     ),
   )
   reviews = outcomes.filter_map(review_line)
@@ -82,7 +87,8 @@ pub fn text(
   }
 
   // Even another film's speech has a best plan, which follows chance matches through many breaks.
-  opening = if 3 * reviews.size > outcomes.size { poor_match_warning + report } else { report }
+  is_poor = 3 * (reviews.size - cut) > outcomes.size - cut
+  opening = if is_poor { poor_match_warning + report } else { report }
   prove opening.bytes.starts_with("Speed") or opening.bytes.starts_with("Warning: over")
 
   length_warning(outcomes, numbers) + opening + to_review
@@ -118,10 +124,12 @@ fn section(title: Str, lines: [Text]) -> Text {
   written + "\n"
 }
 
+// The places say which outcome is that of each of the alignment's cues.
 fn stretch_line(
   stretch: Stretch,
   alignment: Alignment,
   outcomes: [Outcome],
+  places: [Int],
   numbers: [Int],
   speech: Speech,
 ) -> Text {
@@ -129,16 +137,22 @@ fn stretch_line(
   overlap = spans.sum(span => speech.overlap(span.shifted(stretch.offset)))
   percent = 100 * overlap / spans.sum(span => span.length())
   sign = if stretch.offset < 0 { "-" } else { "+" }
-  cue_ranges(outcomes[stretch.from..stretch.to], numbers)
+  cue_ranges(places[stretch.from..stretch.to].map(place => outcomes[place]), numbers)
     + ": offset {sign}{seconds(stretch.offset.abs())}, overlap {seconds(overlap)} ({percent}%)"
 }
 
-fn edit_line(earlier: Stretch, later: Stretch, outcomes: [Outcome], numbers: [Int]) -> Text {
-  last = outcomes[earlier.to - 1]
+fn edit_line(
+  earlier: Stretch,
+  later: Stretch,
+  outcomes: [Outcome],
+  places: [Int],
+  numbers: [Int],
+) -> Text {
+  last = outcomes[places[earlier.to - 1]]
   jump = later.offset - earlier.offset
   kind = if jump < 0 { "cut" } else { "added" }
   line = "{clock_text(last.timing.end)}  {seconds(jump.abs())} {kind} after cue {last.cue.number}"
-  removed = outcomes[earlier.to..later.from]
+  removed = outcomes[places[earlier.to - 1] + 1..places[later.from]]
   if removed.is_empty() { line } else { "{line}, removing {cue_ranges(removed, numbers)}" }
 }
 
