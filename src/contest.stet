@@ -11,12 +11,12 @@ import ./speed { Speed }
 
 pub data Trial { speed: Speed, ceiling: Ceiling, solution: Solution }
 
-pub spec fn Trial.top(self) -> Int { @solution.final_scores.top() }
+pub spec fn Trial.top(self) -> Int { @solution.top() }
 
 pub fn Trial.score(self) -> Int {
   claim result == @top()
 
-  @solution.final_scores.best()
+  @solution.score()
 }
 
 // Whether no plan at any of these speeds scores more than the limit.
@@ -68,11 +68,11 @@ spec fn Contest.are_estimates(self, estimates: [Estimate?], floor: Int) -> Bool 
 
 // Whether the search at this speed has lost no plan that reaches the floor.
 spec fn Contest.is_solution(self, solved: Solution?, speed: Speed, floor: Int) -> Bool {
-  (solved?.final_scores.top() else floor) >= floor and every rival: Rival {
+  (solved?.top() else floor) >= floor and every rival: Rival {
     if is_entered(rival, @bounds.film, @step)
         and rival.speed == speed
         and rival.score >= max(floor, 1) {
-      solved is some(solution) and solution.final_scores.top() >= rival.score
+      solved is some(solution) and solution.top() >= rival.score
     }
   }
 }
@@ -168,10 +168,10 @@ fn Contest.search_in_full(self) -> Trial {
 }
 
 fn Contest.solve(self, speed: Speed, target: Target) -> Solution? {
-  claim (result?.final_scores.top() else target.floor) >= target.floor
+  claim (result?.top() else target.floor) >= target.floor
   claim every rival: Rival {
     if is_entered(rival, @bounds.film, @step) and rival.speed == speed and target.wants(rival) {
-      result is some(solution) and solution.final_scores.top() >= rival.score
+      result is some(solution) and solution.top() >= rival.score
     }
   }
 
@@ -182,8 +182,8 @@ fn Contest.solve(self, speed: Speed, target: Target) -> Solution? {
 fn best_of(solutions: [Solution?]) -> Size {
   claim result < solutions.size
   claim every solved in solutions {
-    (solved?.final_scores.top() else -1) <= (solutions[result]?.final_scores.top() else -1)
+    (solved?.top() else -1) <= (solutions[result]?.top() else -1)
   }
 
-  solutions.find_max_by(solved => solved?.final_scores.best() else -1) else panic("there's a speed")
+  solutions.find_max_by(solved => solved?.score() else -1) else panic("there's a speed")
 }

@@ -3,6 +3,8 @@
 import random
 import ./alignment { Settings }
 import ./ceiling { Ceiling, Target }
+import ./pins { Pin }
+import ./plain
 import ./plan { Stretch }
 import ./search { Search }
 import ./speech { Speech }
@@ -19,27 +21,43 @@ pub data Table {
   totals: List<List<Int>> = [],
 }
 
-pub fn table_at(speed: Speed, timings: [Timing], speech: Speech, settings: Settings) -> Table {
+// Any score under half of this stands for no plan at all.
+const impossible = -(1 << 60)
+
+pub fn table_at(
+  speed: Speed,
+  timings: [Timing],
+  speech: Speech,
+  settings: Settings,
+  pins: [Pin] = [],
+) -> Table {
   cues = timings.map(cue => speed.scale_cue(cue))
   step = settings.step
-  back = (cues.map(cue => Int(cue.end)).max() else 0) - speech.spans[0].start
-  on = speech.spans[speech.spans.size - 1].end - cues[0].start
+  last_end = cues.map(cue => Int(cue.end)).max() else 0
+  (back, on) = if pins.is_empty() {
+    (last_end - speech.spans[0].start, speech.spans[speech.spans.size - 1].end - cues[0].start)
+  } else {
+    (Int(settings.max_offset), Int(settings.max_offset))
+  }
+
   first = -(back.clamp(0, settings.max_offset) / step)
   count = on.clamp(0, settings.max_offset) / step - first + 1
   offsets = List.filled_by(count, k => (first + k) * step)
   var scores = Table { cues, offsets, step, break_cost: settings.penalty + 1 }
 
   // For each cell, the best score of a plan that ends there.
-  var endings = List.filled((back + speech.spans[0].start) / step + count + 1, 0)
+  var endings = List.filled(last_end / step + count + 1, impossible)
   for i, cue in cues {
     start = cue.start / step
     overlaps = offsets.map(offset => speech.overlap(cue.shifted(offset)))
-    var ended = endings[..start].max() else 0, totals = List<Int>()
+    var ended = endings[..start].max() else impossible, totals = List<Int>()
     for k in 0..count {
       ended = max(ended, endings[start + k])
-      totals.push(max(scores.before(i, k), ended - scores.break_cost) + overlaps[k])
+      total = max(scores.before(i, k), ended - scores.break_cost) + overlaps[k]
+      totals.push(if plain.keeps_pin(pins, i, cue, offsets[k]) { total } else { impossible })
     }
 
+    if pins.any(pin => pin.cue == i) { endings.fill(impossible) }
     end = cue.end.ceil_div(step)
     for k in 0..count { endings[end + k] = max(endings[end + k], totals[k]) }
     scores.overlaps.push(overlaps)
@@ -56,6 +74,8 @@ fn Table.before(self, cue: Int, k: Int) -> Int {
 pub fn Table.score(self) -> Int {
   @totals[@cues.size - 1].max() else panic("there's an offset")
 }
+
+pub fn Table.has_plan(self) -> Bool { @score() > impossible / 2 }
 
 // Walks back from the last cue. It breaks only where it has to, and removes as few cues as it can.
 pub fn Table.plan(self) -> List<Stretch> {
@@ -145,4 +165,19 @@ pub fn drawn_clip(seed: u32, count: Int, length: Int, grain: Int, truth: Speed) 
   }
 
   Clip { cues, speech: Speech(spoken + [Span { start: 0, end: grain }]) }
+}
+
+// Pins for about one cue in `rarity`, and at least one. Each is up to `spread` from its cue's
+// start.
+pub fn drawn_pins(seed: u32, cues: [Timing], rarity: Int, spread: Int) -> List<Pin> {
+  var rng = random.new(seed), pins = List<Pin>()
+  certain = rng.below(cues.size)
+  for index, cue in cues {
+    time = max(cue.start + rng.between(-spread, spread), 0).round_down([1, 250][rng.below(2)])
+    if index == certain or rng.below(rarity) == 0 {
+      pins.push(Pin { cue: index, time, line: 100 - index })
+    }
+  }
+
+  pins
 }

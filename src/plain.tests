@@ -1,6 +1,7 @@
 // The slow and obvious calculations that the tests compare the real ones with, and small inputs for
 // them. Nothing here calls the program's own arithmetic.
 import random
+import ./pins { Pin }
 import ./timeline { Span }
 
 // An interval on a timeline so short that generated ones often touch, overlap and nest.
@@ -18,6 +19,14 @@ pub fn overlap(cue: Span, offset: Int, intervals: [Span]) -> Int {
   }
 
   count
+}
+
+// Whether this offset leaves the cue whole, and within half a second of any pin that it has.
+pub fn keeps_pin(pins: [Pin], index: Int, cue: Span, offset: Int) -> Bool {
+  pin = pins.first_where(pin => pin.cue == index) else return true
+  pin.time - 500 <= cue.start + offset <= pin.time + 500
+    and cue.start + offset >= 0
+    and cue.end + offset < 360_000_000
 }
 
 // A problem so small that every plan for it can be tried.
@@ -63,14 +72,17 @@ pub fn best_overlaps(
   intervals: [Span],
   step: Int,
   steps_each_way: Int,
+  pins: [Pin] = [],
 ) -> Map<Int, Int> {
   // The key is a plan's last cue, that cue's offset and the number of breaks.
   var plans = Map<(Int, Int, Int), Int>(), whole_plans = Map<Int, Int>()
   for index, cue in cues {
     for steps in -steps_each_way..=steps_each_way {
       offset = steps * step
+      if not keeps_pin(pins, index, cue, offset) { continue }
       var before: List<(Int, Int)> = if index == 0 { [(0, 0)] } else { [] }
       for (last, last_offset, breaks), total in plans {
+        if pins.any(pin => last < pin.cue < index) { continue }
         if last == index - 1 and last_offset == offset { before.push((breaks, total)) }
         free_from = (cues[last].end + last_offset).ceil_div(step) * step
         if last < index and free_from <= cue.start + offset { before.push((breaks + 1, total)) }

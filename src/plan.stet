@@ -5,6 +5,7 @@
 // It halves the cues after that to find the break.
 import ./ceiling { Ceiling, Target }
 import ./overlap { Offset, Offsets }
+import ./pins
 import ./search { Frontier, Scores, Search, Solution, cells_move }
 import ./speech { Speech, shared }
 import ./timeline { Span }
@@ -61,8 +62,9 @@ pub fn best_plan(search: Search, ceiling: Ceiling, solution: Solution) -> List<S
 
   // This holds because it's checked below.
   claim total_overlap(result, search.cues, search.speech) - (result.size - 1) * (search.penalty + 1)
-    >= solution.final_scores.top()
+    >= solution.top()
 
+  // Like each score in the walk, this includes any head start.
   best = solution.final_scores.best()
 
   // The search may keep no offset at all if none meets any speech. Then they all tie.
@@ -72,7 +74,11 @@ pub fn best_plan(search: Search, ceiling: Ceiling, solution: Solution) -> List<S
 
   index = preferred_index(solution.final_scores, search.offsets.count, best, search.offsets)
     else panic("the best is a score")
-  var walk = Walk { target: Target { floor: best, ceiling }, goal: :continues(index, best) }
+  var walk = Walk {
+    target: Target { floor: solution.score(), ceiling },
+    goal: :continues(index, best),
+  }
+
   var to = search.cues.size
   for checkpoint in reverse solution.checkpoints {
     walk.back_through(search, checkpoint, to)
@@ -82,7 +88,8 @@ pub fn best_plan(search: Search, ceiling: Ceiling, solution: Solution) -> List<S
   stretches = walk.stretches.reversed()
 
   overlap = stretches.sum(stretch => stretch.overlap(search))
-  if stretches.is_empty() or overlap - (stretches.size - 1) * search.break_cost() != best {
+  if stretches.is_empty()
+      or overlap - (stretches.size - 1) * search.break_cost() != solution.score() {
     panic("the vector score differs from the plain one")
   }
 
@@ -94,6 +101,10 @@ pub fn Stretch.overlap(self, search: Search) -> Int {
   claim result == covered(search.cues, search.speech, @from, @to, @offset)
 
   search.cues[@from..@to].sum(cue => search.speech.overlap(cue.shifted(@offset)))
+}
+
+pub fn Stretch.keeps_its_pins(self, search: Search) -> Bool {
+  pins.between(search.pins, @from, @to).all(pin => pin.allows(search.cues, @offset))
 }
 
 // What's known about the part of the plan that the walk hasn't reached.
@@ -141,7 +152,7 @@ fn Walk.back_through(edit self, search: Search, before: Frontier, to: Int) {
   if @goal is :continues(index, score) {
     stretch = Stretch { from, to, offset: search.offsets.at(index) }
     score_before = score - stretch.overlap(search)
-    is_unbroken = before.scores.at(index) == score_before
+    is_unbroken = before.scores.at(index) == score_before and stretch.keeps_its_pins(search)
     if is_unbroken or to - from == 1 {
       @add(stretch)
       @goal = if is_unbroken {

@@ -1,6 +1,9 @@
+import ./alignment { Settings }
 import ./exhaustive
+import ./pins { Pin }
 import ./plain { SmallProblem, spans }
 import ./speech { Speech }
+import ./speed
 
 fn plan_for(
   cues: [Span],
@@ -62,4 +65,44 @@ test "no plan is better, and each break gains more than the penalty" (
 ) {
   expect_best_plan(small)
   expect_best_plan(plain.drawn_problem(seed))
+}
+
+// The offsets go up to six seconds each way, in steps of 250 ms.
+fn pinned_plan(
+  cues: [Span],
+  speech: Speech,
+  penalty: Int,
+  pins: [Pin],
+  parts: Int = 1,
+) -> List<Stretch>? {
+  offsets = Offsets { first: -6000, step: 250, count: 49 }
+  search = Search { cues, speech, offsets, penalty, pins, head_start: 2_000_000 }
+  ceiling = Ceiling.unlimited(cues.size)
+  best_plan(search, ceiling, try search.solve(Target { floor: -1_000_000, ceiling }, parts))
+}
+
+test "pins force a break that gains nothing, and it's made though an unbroken plan would tie" {
+  cues = spans([(1000, 2000), (5000, 6000)])
+  pins = [Pin { cue: 0, time: 1000 }, Pin { cue: 1, time: 8000 }]
+  expect pinned_plan(cues, Speech(spans([(0, 1)])), 9000, pins)
+    == [stretch(0, 1, 0), stretch(1, 2, 3000)]
+
+  // The break gains just its cost over moving the first cue along with the second.
+  expect pinned_plan(cues, Speech(spans([(500, 1500), (4000, 4500)])), 499, pins)
+    == [stretch(0, 1, -500), stretch(1, 2, 3000)]
+}
+
+test "with pins, the plan is the exhaustive search's, ties included" (seed: u32) {
+  clip = exhaustive.drawn_clip(seed, 12, 1000, [1, 250][seed % 2], speed.unchanged)
+  pins = exhaustive.drawn_pins(seed, clip.cues, 2 + seed % 5, [700, 2000, 6000][seed / 2 % 3])
+  settings = Settings {
+    speeds: [],
+    max_offset: 6000,
+    step: 250,
+    penalty: [0, 249, 30_000][seed / 6 % 3],
+  }
+
+  scores = exhaustive.table_at(speed.unchanged, clip.cues, clip.speech, settings, pins)
+  expect pinned_plan(scores.cues, clip.speech, settings.penalty, pins, 1 + seed % 7)
+    == if scores.has_plan() { some(scores.plan()) } else { none }
 }

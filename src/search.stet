@@ -7,22 +7,35 @@
 // The search is dynamic programming, one cue at a time, with the offsets side by side. It keeps
 // only the run of offsets from which its target might be reached. A score on the way to the target
 // is exact, so ties fall as they would in a full search. Any other score is never too high.
+//
+// A pinned cue has only the offsets that its pin allows, and no plan from before it goes on without
+// it. An offset that no plan can then reach still counts up from zero, while pins may force a real
+// plan's score below that. So with pins, the real plans get a head start that can't be caught up.
 part proofs/search
 
 import ./ceiling { Hope, Outlook, Target, hope_at }
 import ./endings { Endings }
 import ./overlap { Offsets, Scratch, Step, add_overlaps }
+import ./pins { Pin }
 import ./rival { Rival }
 import ./speech { Speech, shared }
 import ./timeline { Span, Time }
 import ./window
 
-// Scores are kept in i32 lanes, and none can be more than the cues' total length.
-pub data Search { cues: List<Span>, speech: read Speech, offsets: Offsets, penalty: Time }
+// Scores are kept in i32 lanes, and none can be more than the head start and the cues' total
+// length.
+pub data Search {
+  cues: List<Span>,
+  speech: read Speech,
+  offsets: Offsets,
+  penalty: Time,
+  pins: [Pin] = [],
+  head_start: Size = 0,
+}
   where not cues.is_empty(),
     offsets.first % offsets.step == 0,
     cues.is_sorted_by(cue => cue.start),
-    cues.sum(cue => cue.length()) <= i32.max_value()
+    head_start + cues.sum(cue => cue.length()) <= i32.max_value()
 
 // Gains are whole milliseconds, so a break that earns this cost has exceeded the penalty. One that
 // only equals the penalty loses, however ties are settled.
@@ -63,10 +76,11 @@ pub spec fn Search.index_of(self, offset: Int) -> Int {
   (offset - @offsets.first) / @offsets.step
 }
 
-// For the offsets from the index `first` on, the best score of a plan that gives one to a cue.
+// For the offsets from the index `first` on, the best score of a plan that gives one to a cue. Each
+// includes the head start.
 pub data Scores { first: Int, totals: List<i32> }
 
-// Any offset has a plan that scores zero or more.
+// Any offset that isn't held has zero. Without pins, some plan scores that much there.
 pub fn Scores.at(self, index: Int) -> Int { @totals.get(index - @first) else 0 }
 
 // All that the search has to remember about the cues so far.
@@ -89,7 +103,15 @@ pub fn Frontier.new(search: Search) -> Frontier {
 
   longest = search.cues.map(cue => cue.length()).max() else panic("there's always a cue")
   first_speech = search.speech.spans.first()?.start else 0
-  earliest = max(search.cues[0].start + search.offsets.first, first_speech - longest)
+  first_start = search.cues[0].start + search.offsets.first
+
+  // A plan has scored something from the outset if it has a head start.
+  (earliest, totals) = if search.head_start == 0 {
+    (max(first_start, first_speech - longest), List<i32>())
+  } else {
+    (first_start, List.filled(search.offsets.count, i32(search.head_start)))
+  }
+
   prove every rival: Rival {
     if search.has_plan(rival) and rival.score > 0 { earliest <= rival.mark(rival.opening(0)).until }
   } by {
@@ -97,7 +119,7 @@ pub fn Frontier.new(search: Search) -> Frontier {
   }
 
   Frontier {
-    scores: Scores { first: 0, totals: [] },
+    scores: Scores { first: 0, totals },
     endings: Endings(search.offsets.step, earliest.floor_div(search.offsets.step)),
     earliest,
   }
@@ -157,7 +179,8 @@ inline fn Frontier.take_cue(
 
   cue = search.cues[index].shifted(search.offsets.first)
   outlook = target.ceiling.outlook(index)
-  has_place = @choose_offsets(search, cue, outlook, target.floor)
+  floor = target.floor + search.head_start
+  has_place = @choose_offsets(search, cue, search.limits(index), outlook, floor)
   spec chosen = self
   prove every rival: Rival {
     if was_ready
@@ -167,7 +190,7 @@ inline fn Frontier.take_cue(
       has_place and chosen.awaits(search, rival, index)
     }
   } by {
-    choice_keeps(was, chosen, has_place, search, cue, outlook, target.floor, rival, index)
+    choice_keeps(was, chosen, has_place, search, cue, outlook, floor, rival, index)
   }
 
   if not has_place { return false }
@@ -190,12 +213,31 @@ inline fn Frontier.take_cue(
 // The offsets with the indexes from `from` up to `to`.
 data Run { from: Int, to: Int }
 
+fn Run.within(self, other: Run) -> Run {
+  Run { from: max(@from, other.from), to: min(@to, other.to) }
+}
+
+// The offsets that the pins leave a cue.
+data Limits { run: Run, is_pinned: Bool }
+
+// No cue can start after the next pinned one.
+fn Search.limits(self, index: Size) -> Limits {
+  all = Run { from: 0, to: @offsets.count }
+  pin = pins.next(@pins, index) else return Limits { run: all, is_pinned: false }
+  (start, is_pinned) = (@cues[index].start + @offsets.first, pin.cue == index)
+  from = if is_pinned { (pin.first_start() - start).ceil_div(@offsets.step) } else { 0 }
+  to = (pin.last_start(@cues[pin.cue]) - start).floor_div(@offsets.step) + 1
+  Limits { run: Run { from, to }.within(all), is_pinned }
+}
+
 // Keeps the offsets that may be worth going on with, and adds those that may be worth a break.
-// Returns false if neither this cue nor any later one has a place. The cue is at the first offset.
+// Returns false if this cue has no place, and either it's pinned or no later one has a place. The
+// cue is at the first offset.
 fn Frontier.choose_offsets(
   edit self,
   search: Search,
   cue: Span,
+  limits: Limits,
   outlook: Outlook,
   floor: Int,
 ) -> Bool {
@@ -204,19 +246,20 @@ fn Frontier.choose_offsets(
   (step, cost) = (search.offsets.step, search.break_cost())
   from = max(@earliest, cue.start)
   first_entry = outlook.first_chance(edit @endings, from, floor, cost)
-  entries = @entries_from(first_entry, search, cue, outlook, floor)
+  entries = @entries_from(first_entry, search, cue, limits.run, outlook, floor)
   held = @scores.run()
   run = @scores.widen(
     entries,
     Run { ..held, from: max(held.from, (from - cue.start).ceil_div(step)) },
     Prospect { outlook, start: cue.start, step, floor },
-  )
+  ).within(limits.run)
 
   prove run.from >= run.to or from <= cue.start + run.from * step
 
   @scores.cover(run)
   first_kept = if run.from < run.to { some(cue.start + run.from * step) } else { none }
-  @earliest = min(first_entry else first_kept else return false, first_kept else Int.max_value())
+  next_entry = if limits.is_pinned { none } else { first_entry }
+  @earliest = min(next_entry else first_kept else return false, first_kept else Int.max_value())
   true
 }
 
@@ -226,6 +269,7 @@ inline fn Frontier.entries_from(
   first_entry: Int?,
   search: Search,
   cue: Span,
+  allowed: Run,
   outlook: Outlook,
   floor: Int,
 ) -> Run? {
@@ -235,7 +279,7 @@ inline fn Frontier.entries_from(
   }
 
   claim every hope: Hope {
-    every index in 0..search.offsets.count {
+    every index in 0..allowed.to {
       if first_entry is some(first)
           and first <= hope.time <= outlook.deadline()
           and hope.time == cue.start + index * search.offsets.step
@@ -247,7 +291,7 @@ inline fn Frontier.entries_from(
 
   first = try first_entry
   step = search.offsets.step
-  until = min(outlook.deadline(), cue.start + (search.offsets.count - 1) * step)
+  until = min(outlook.deadline(), cue.start + (allowed.to - 1) * step)
   last = try outlook.last_chance(edit @endings, until, floor, search.break_cost())
   if first > last { return none }
   Run { from: (first - cue.start).ceil_div(step), to: (last - cue.start) / step + 1 }
@@ -383,6 +427,11 @@ fn Frontier.add_cue(edit self, search: Search, cue: Span, index: Size, edit scra
     }
   }
 
+  // The plans that have ended so far would leave out a pinned cue.
+  if pins.is_pinned(search.pins, index) {
+    @endings = Endings(search.offsets.step, @earliest.floor_div(search.offsets.step))
+  }
+
   // A cue that stays up for hours past the others would only fill memory with unread endings.
   if moved.end <= search.cues[search.cues.size - 1].start + search.offsets.last() {
     @endings.record(search.end_cell(moved), totals)
@@ -404,18 +453,31 @@ fn Frontier.add_cue(edit self, search: Search, cue: Span, index: Size, edit scra
 
 // The last cue's scores are those of whole plans. The checkpoints are frontiers on the way, in
 // order, from which the best plan can be recovered without starting again.
-pub data Solution { final_scores: Scores, checkpoints: List<Frontier> }
+pub data Solution { final_scores: Scores, head_start: Size, checkpoints: List<Frontier> }
 
-// A frontier with more scores than this isn't worth its memory as a checkpoint.
+pub spec fn Solution.top(self) -> Int { @final_scores.top() - @head_start }
+
+// The best plan's own score.
+pub fn Solution.score(self) -> Int {
+  claim result == @top()
+
+  @final_scores.best() - @head_start
+}
+
+// A frontier with more scores than this isn't worth its memory as a checkpoint, unless it's
+// the first.
 const max_checkpoint_size = 4096
 
 // Returns none if no plan reaches the target. There's up to one checkpoint for each part.
 pub fn Search.solve(self, target: Target, parts: Int) -> Solution? {
   proved require parts >= 1
-  claim if result is some(solution) { solution.final_scores.top() >= target.floor }
+  claim if result is some(solution) {
+    solution.top() >= target.floor and solution.head_start == @head_start
+  }
+
   claim every rival: Rival {
     if @has_plan(rival) and target.wants(rival) {
-      result is some(solution) and solution.final_scores.top() >= rival.score
+      result is some(solution) and solution.top() >= rival.score
     }
   }
 
@@ -428,9 +490,8 @@ pub fn Search.solve(self, target: Target, parts: Int) -> Solution? {
 
     to = @cues.size * (part + 1) / parts
     if to == frontier.taken { continue }
-    if frontier.scores.totals.size + frontier.endings.size() <= max_checkpoint_size {
-      checkpoints.push(frontier)
-    }
+    size = frontier.scores.totals.size + frontier.endings.size()
+    if frontier.taken == 0 or size <= max_checkpoint_size { checkpoints.push(frontier) }
 
     if not frontier.advance(self, target, to) { return none }
   }
@@ -441,8 +502,8 @@ pub fn Search.solve(self, target: Target, parts: Int) -> Solution? {
     prove rival.is_sound_mark(@cues.size)
   }
 
-  if frontier.scores.best() < target.floor { return none }
-  Solution { final_scores: frontier.scores, checkpoints }
+  solution = Solution { final_scores: frontier.scores, head_start: @head_start, checkpoints }
+  if solution.score() < target.floor { none } else { solution }
 }
 
 pub spec fn Scores.top(self) -> Int { endings.peak(@totals, @totals.size, 0) }
