@@ -2,12 +2,15 @@
 //
 // Many cues vote for a stretch's offset, but only a few for its edge. A cue from a cut scene may
 // well cover the speech of the cue that really comes next, and then the two score about the same.
+import ./pins
 import ./plan { Stretch, are_laid_out, covered, covered_adds_up, total_overlap }
 import ./search { Search, cues_in_order }
 import ./timeline { Span }
 
 // The cues from `from` up to `to`, between two stretches. It's empty if no cue is removed.
 pub data Gap { from: Int, to: Int }
+
+fn Gap.holds(self, other: Gap) -> Bool { @from <= other.from and other.to <= @to }
 
 // `overlap` is that of both stretches, and `removed` is the total length of the cues in the gap.
 data Candidate { gap: Gap, overlap: Int, removed: Int }
@@ -33,7 +36,7 @@ spec fn Candidate.joins(self, search: Search, earlier: Stretch, later: Stretch) 
 
 // Moves each break to the best fit among the places that score the same, which is the one that
 // leaves the least of the cues over silence. Returns the cues that each break may have removed or
-// put on the wrong side.
+// put on the wrong side. Those stop short of any pinned cue.
 pub fn settle_breaks(search: Search, edit stretches: [Stretch]) -> List<Gap> {
   spec planned = total_overlap(old stretches, search.cues, search.speech)
   proved require are_laid_out(stretches, search.cues, search.offsets.step)
@@ -45,16 +48,21 @@ pub fn settle_breaks(search: Search, edit stretches: [Stretch]) -> List<Gap> {
     invariant total_overlap(stretches, search.cues, search.speech) >= planned
 
     (earlier, later) = (stretches[index - 1], stretches[index])
-    candidates = candidates_between(search, earlier, later)
+    candidates = keeping_pins(candidates_between(search, earlier, later), search, earlier, later)
     best = candidates.max_by(candidate => (candidate.overlap, candidate.removed))
       else panic("the plan's break fits")
     stretches[index - 1] = Stretch { ..earlier, to: best.gap.from }
     stretches[index] = Stretch { ..later, from: best.gap.to }
 
     margin = doubt_margin(search, stretches[index - 1..index + 1])
+    unpinned = Gap {
+      from: (pins.between(search.pins, 0, best.gap.from).last()?.cue else -1) + 1,
+      to: pins.next(search.pins, best.gap.to)?.cue else later.to,
+    }
+
     var doubt = best.gap
     for candidate in candidates {
-      if candidate.overlap < best.overlap - margin { continue }
+      if candidate.overlap < best.overlap - margin or not unpinned.holds(candidate.gap) { continue }
       doubt = Gap { from: min(doubt.from, candidate.gap.from), to: max(doubt.to, candidate.gap.to) }
     }
 
@@ -62,6 +70,26 @@ pub fn settle_breaks(search: Search, edit stretches: [Stretch]) -> List<Gap> {
   }
 
   doubts
+}
+
+// The candidates that remove no pinned cue, and move none to an offset that its pin doesn't allow.
+fn keeping_pins(
+  take candidates: List<Candidate>,
+  search: Search,
+  earlier: Stretch,
+  later: Stretch,
+) -> List<Candidate> {
+  last_fixed = pins.between(search.pins, earlier.from, earlier.to)
+    .last_where(pin => not pin.allows(search.cues, later.offset))
+  first_fixed = pins.between(search.pins, later.from, later.to)
+    .first_where(pin => not pin.allows(search.cues, earlier.offset))
+  movable = Gap { from: (last_fixed?.cue else -1) + 1, to: first_fixed?.cue else later.to }
+  candidates.retain(candidate => movable.holds(candidate.gap) and candidate.gap.spares_pins(search))
+  candidates
+}
+
+fn Gap.spares_pins(self, search: Search) -> Bool {
+  (pins.next(search.pins, @from)?.cue else search.cues.size) >= @to
 }
 
 // How much overlap another place for a break may lose, and still be plausible. A rough match leaves

@@ -1,5 +1,6 @@
 import ./exhaustive
 import ./overlap { Offsets }
+import ./pins { Pin }
 import ./plain { spans }
 import ./speech { Speech }
 
@@ -52,4 +53,36 @@ test "settling keeps the score and the order, and doubts every removed cue" (see
     expect cues[earlier.to - 1].end + earlier.offset <= cues[later.from].start + later.offset
     expect doubt.from <= earlier.to <= later.from <= doubt.to
   }
+}
+
+// The same, from a given plan. Each pin is a cue and its time in milliseconds.
+fn settled_from(
+  take stretches: List<Stretch>,
+  cues: [(Int, Int)],
+  spoken: [(Int, Int)],
+  pinned: [(Int, Int)],
+) -> (List<Stretch>, List<Gap>) {
+  speech = Speech(in_ms(spoken))
+  offsets = Offsets { first: -30_000, step: 100, count: 601 }
+  pins = pinned.map(((cue, time)) => Pin { cue, time })
+  search = Search { cues: in_ms(cues), speech, offsets, penalty: 500, pins }
+  doubts = settle_breaks(search, edit stretches)
+  (stretches, doubts)
+}
+
+test "a pinned cue isn't removed or moved across the break, though that would fit better" {
+  cues = [(0, 9), (12, 19), (25, 35), (60, 68), (80, 90)]
+  planned = [stretch(0, 3, 0), stretch(3, 5, -12_000)]
+  spoken = each([(0, 9), (12, 19), (48, 56), (68, 78)], [(0, 9), (13, 23), (48, 56), (68, 78)])
+  expect settled_from(planned, cues, spoken, []).0 != planned
+  expect settled_from(planned, cues, spoken, [(2, 25_000)]) == (planned, [Gap { from: 3, to: 3 }])
+}
+
+test "no pinned cue is in doubt, nor any beyond it, even if its pin allows both offsets" {
+  cues = [(0, 1), (2, 3), (4, 5), (6, 7), (8, 9), (10, 11)]
+  planned = [stretch(0, 3, 0), stretch(3, 6, 200)]
+  spoken = [(0, 1), (2, 3), (4, 5), (6, 12)]
+  expect settled_from(planned, cues, spoken, []) == (planned, [Gap { from: 1, to: 5 }])
+  expect settled_from(planned, cues, spoken, [(1, 2100), (4, 8100)])
+    == (planned, [Gap { from: 2, to: 4 }])
 }
