@@ -76,6 +76,28 @@ pub spec fn Search.index_of(self, offset: Int) -> Int {
   (offset - @offsets.first) / @offsets.step
 }
 
+// How many of the pins, from the first, one plan can keep. It takes no scores to tell.
+pub fn Search.pins_kept(self) -> Size {
+  // The offsets that the last pinned cue can have. Each run begins no earlier than the one before.
+  var open: List<Run> = [Run { from: 0, to: @offsets.count }]
+  for count, pin in @pins {
+    if count > 0 {
+      // A break leaves the most room if it follows the cue that ends first, and removes the rest.
+      between = @cues[@pins[count - 1].cue..pin.cue]
+      free = between.map(cue => @end_cell(cue)).min() else panic("no cue is pinned twice")
+      from = open[0].from + free - @start_cell(@cues[pin.cue])
+      open.retain(run => run.from < from)
+      open.push(Run { from, to: @offsets.count })
+    }
+
+    allowed = @limits(pin.cue).run
+    open = open.map(run => run.within(allowed)).filter(run => run.from < run.to)
+    if open.is_empty() { return count }
+  }
+
+  @pins.size
+}
+
 // For the offsets from the index `first` on, the best score of a plan that gives one to a cue. Each
 // includes the head start.
 pub data Scores { first: Int, totals: List<i32> }
@@ -481,6 +503,7 @@ pub fn Search.solve(self, target: Target, parts: Int) -> Solution? {
     }
   }
 
+  if @pins_kept() < @pins.size { return none }
   var frontier = Frontier(self), checkpoints = List<Frontier>()
   for part in 0..parts {
     invariant frontier.taken == @cues.size * part / parts and frontier.is_at(self, frontier.taken)
