@@ -3,6 +3,10 @@
 ## Open questions
 1. If a cue is pinned, is a speech file with no intervals at all still an error? It is for now, as
    it's more likely to be the wrong file than a silent film.
+2. Is it acceptable that pins are refused if the breaks that they force cost more than a score can
+   hold? That's 596 hours, less about twice the cues' total length, and a penalty counts for no more
+   than twice that length. So a two-hour film needs some 200 forced breaks and a `--penalty` of
+   hours. It exits 1, and says to lower the penalty. Wider scores would slow down every run.
 
 ## Rules that must always hold
 1. My subtitles' text never changes, and no cue is lost.
@@ -73,3 +77,4 @@
 - If no plan keeps the pins at any speed tried, the line that's refused is that of the earliest cue
   whose pin can't be kept with those before it. That's by the cues' times in the subtitles, and then
   by their places.
+- The search for a drift prefers the speeds that keep more pins, and then those that score more.

@@ -5,7 +5,9 @@ import ./contest { Contest, Trial, none_beats }
 import ./film { Film, are_scaled, is_useful }
 import ./drift { Proposal }
 import ./edits { Gap }
+import ./input { BadLine }
 import ./overlap { Step }
+import ./pins { Pin }
 import ./plan { Stretch, are_laid_out, total_overlap }
 import ./scheme { Scheme }
 import ./speech { Speech }
@@ -52,6 +54,7 @@ pub table Unalignable | message: Str {
   no_speech           | "there are no speech intervals"
   too_long            | "the cues last over 250 hours in all, which is more than a score can hold"
   out_of_reach        | "no cue comes within --max-offset of any speech"
+  too_costly          | "the breaks that the pins force cost more than a score can hold; lower --penalty"
 }
 
 // A score has to fit an i32, which is 596 hours, even when the speed doubles every length.
@@ -60,8 +63,9 @@ const max_total_length = 250 * 3_600_000
 // With this many checkpoints, most parts of a film have no break to look for.
 const parts = 48
 
-// With no speeds in the settings, it finds its own.
-pub fn align(cues: [Timing], speech: Speech, settings: Settings) -> Alignment {
+// With no speeds in the settings, it finds its own. The pins are in the order of their cues, with
+// no more than one for each. If they can't be kept, it fails with the line of the first that can't.
+pub fn align(cues: [Timing], speech: Speech, settings: Settings, pins: [Pin] = []) -> Alignment {
   proved require are_in_order(cues)
   claim if succeeds { result.is_of(cues, settings.step) }
   claim if succeeds {
@@ -106,16 +110,22 @@ pub fn align(cues: [Timing], speech: Speech, settings: Settings) -> Alignment {
 
   if cues.is_empty() { fail Unalignable.no_cues }
   if speech.spans.is_empty() { fail Unalignable.no_speech }
-  if cues.sum(cue => max(cue.end - cue.start, 1)) > max_total_length { fail Unalignable.too_long }
+  length = cues.sum(cue => max(cue.end - cue.start, 1))
+  if length > max_total_length { fail Unalignable.too_long }
 
-  film = Film(cues, speech, settings.max_offset, settings.penalty)
+  // No overlap can be more than twice the length, so all penalties from there up choose the same
+  // plan. The least of them leaves a score the most room for breaks that pins force.
+  penalty = min(settings.penalty, 2 * length)
+  fastest = settings.speeds.first_where(one => settings.speeds.all(other => other.is_at_most(one)))
+    else drift.top_speed
+  film = Film(cues, speech, settings.max_offset, penalty, pins, fastest)
   bounds = if are_worthwhile(film, settings.step) {
     Bounds(film, settings.step)
   } else {
     Bounds.without_estimates(film)
   }
 
-  align_within(bounds, settings)
+  align_within(bounds, Settings { ..settings, penalty })
 }
 
 fn align_within(bounds: Bounds, settings: Settings) -> Alignment {
@@ -141,11 +151,16 @@ fn align_within(bounds: Bounds, settings: Settings) -> Alignment {
     }
   }
 
-  best = if settings.speeds.is_empty() {
-    find_speed(bounds, settings)
+  found = if settings.speeds.is_empty() {
+    proposal = drift.measure(bounds, settings.step)
+    check_pins(bounds.film, speed.frame_rate_speeds + [proposal.speed], settings.step)
+    find_speed(bounds, settings, proposal)
   } else {
+    check_pins(bounds.film, settings.speeds, settings.step)
     choose_speed(bounds, settings)
   }
+
+  best = found else fail Unalignable.too_costly
 
   prove every scheme: Scheme {
     if settings.allows(scheme, film.cues)
@@ -156,55 +171,82 @@ fn align_within(bounds: Bounds, settings: Settings) -> Alignment {
     scheme.is_no_better(film, settings.step, settings.max_offset, best.top())
   }
 
-  if best.score() == 0 { fail Unalignable.out_of_reach }
+  if best.score() == 0 and bounds.film.pins.is_empty() { fail Unalignable.out_of_reach }
   search = bounds.film.search_at(best.speed, settings.step)
   var stretches = plan.best_plan(search, best.ceiling, best.solution)
   doubts = edits.settle_breaks(search, edit stretches)
+  if not plan.keeps_pins(stretches, search) { panic("the plan has lost a pin") }
   Alignment { speed: best.speed, cues: search.cues, stretches, doubts }
 }
 
+// Fails unless a plan at one of these speeds can keep all the pins.
+fn check_pins(film: Film, speeds: [Speed], step: Step) {
+  kept = speeds.map(speed => film.pins_kept(speed, step)).max() else panic("there's a speed")
+  if film.pins.get(kept) is some(pin) {
+    fail BadLine { number: pin.line, problem: :unkeepable_pin }
+  }
+}
+
 // The score at a coarse step is quick to find, and is a good guess at the score for a finer one.
-fn choose_speed(bounds: Bounds, settings: Settings) -> Trial {
-  claim settings.speeds.has(result.speed)
-    and none_beats(result.top(), bounds.film, settings.speeds, settings.step)
+fn choose_speed(bounds: Bounds, settings: Settings) -> Trial? {
+  claim if result is some(best) {
+    settings.speeds.has(best.speed)
+      and none_beats(best.top(), bounds.film, settings.speeds, settings.step)
+  }
 
   listed = Contest { bounds, speeds: settings.speeds, step: settings.step, parts }
-  if settings.step >= coarse_step or not bounds.has_estimates() { return listed.winner(0) }
-  listed.winner(Contest { ..listed, step: coarse_step, parts: 1 }.winner(0).score())
+  guess = if settings.step >= coarse_step or not bounds.has_estimates() {
+    0
+  } else {
+    Contest { ..listed, step: coarse_step, parts: 1 }.winner(0)?.score() else 0
+  }
+
+  listed.winner(guess)
 }
 
 // A measured speed can always fit the noise a little better than the true one. So, like a break, it
 // has to gain more than the penalty.
-fn find_speed(bounds: Bounds, settings: Settings) -> Trial {
-  claim none_beats(result.top(), bounds.film, [result.speed], settings.step)
-  claim none_beats(result.top(), bounds.film, speed.frame_rate_speeds, settings.step)
+fn find_speed(bounds: Bounds, settings: Settings, proposal: Proposal) -> Trial? {
+  proved require bounds.trusts(proposal.surveys)
+  claim if result is some(best) {
+    none_beats(best.top(), bounds.film, [best.speed], settings.step)
+  }
+
+  claim if result is some(best) {
+    none_beats(best.top(), bounds.film, speed.frame_rate_speeds, settings.step)
+  }
 
   // A measured speed gains more than the penalty over every plan at a usual one.
-  claim speed.frame_rate_speeds.has(result.speed)
-    or none_beats(
-      max(result.top() - settings.penalty - 1, 0),
+  claim if result is some(best) and not speed.frame_rate_speeds.has(best.speed) {
+    none_beats(
+      max(best.top() - settings.penalty - 1, bounds.film.lowest_score()),
       bounds.film,
       speed.frame_rate_speeds,
       settings.step,
     )
+  }
 
-  Proposal { speed: proposed, score: guess, surveys } = drift.measure(bounds, settings.step)
+  Proposal { speed: proposed, score: guess, surveys } = proposal
   usual = Contest { bounds, speeds: speed.frame_rate_speeds, step: settings.step, surveys, parts }
 
   // The usual speeds don't wait for the measured one's score, but assume that it's near the guess.
-  assumed = max(guess - contest.likely_loss - settings.penalty, 0)
+  lowest = bounds.film.lowest_score()
+  assumed = max(guess - contest.likely_loss - settings.penalty, lowest)
   (measured, found) = parallel.both_complete(
     () => Contest { ..usual, speeds: [proposed] }.winner(guess),
     () => usual.winner_reaching(assumed, guess),
   )
 
   // Each contest has accounted for all of its own plans.
-  prove none_beats(measured.top(), bounds.film, [measured.speed], settings.step)
+  prove if measured is some(trial) {
+    none_beats(trial.top(), bounds.film, [trial.speed], settings.step)
+  }
+
   prove usual.is_settled(found, assumed)
 
-  needed = max(measured.score() - settings.penalty, 0)
+  needed = max((measured?.score() else lowest) - settings.penalty, lowest)
   match take found {
-    some(best) => if best.score() >= needed { best } else { measured }
+    some(best) => if best.score() >= needed { some(best) } else { measured }
     none if needed < assumed => usual.winner_reaching(needed, needed) else measured
     none => measured
   }

@@ -7,12 +7,12 @@ fn timings(pairs: [(Int, Int)]) -> List<Timing> {
   pairs.map(((start, end)) => Timing { start, end })
 }
 
-fn film_of(cues: [Timing], speech: Speech, settings: Settings) -> Film {
-  Film(cues, speech, settings.max_offset, settings.penalty)
+fn film_of(cues: [Timing], speech: Speech, settings: Settings, pins: [Pin] = []) -> Film {
+  Film(cues, speech, settings.max_offset, settings.penalty, pins)
 }
 
-fn best_score(cues: [Timing], speech: Speech, settings: Settings) -> Int {
-  choose_speed(Bounds(film_of(cues, speech, settings), settings.step), settings).score()
+fn best_score(cues: [Timing], speech: Speech, settings: Settings) -> Int? {
+  choose_speed(Bounds(film_of(cues, speech, settings), settings.step), settings)?.score()
 }
 
 test "finds each change of frame rate, and the offset with it" {
@@ -74,12 +74,24 @@ test "250 hours of cues are scored exactly at double speed, and more are refused
   expect align(cues + timings([(0, 1)]), speech, settings) fails :too_long
 }
 
-fn expect_exhaustive_answer(clip: Clip, settings: Settings) {
-  speed = exhaustive.best_speed(clip.cues, clip.speech, settings)
-  scores = exhaustive.table_at(speed, clip.cues, clip.speech, settings)
-  film = film_of(clip.cues, clip.speech, settings)
+fn expect_exhaustive_answer(clip: Clip, settings: Settings, pins: [Pin] = []) {
+  speed = exhaustive.best_speed(clip.cues, clip.speech, settings, pins)
+  scores = exhaustive.table_at(speed, clip.cues, clip.speech, settings, pins)
+  film = film_of(clip.cues, clip.speech, settings, pins)
   bounds = Bounds(film, settings.step)
-  if scores.score() == 0 {
+  if not scores.has_plan() {
+    tried = exhaustive.tried_speeds(clip.cues, clip.speech, settings, pins)
+    kept = tried.map(other => exhaustive.pins_kept(other, clip.cues, clip.speech, settings, pins))
+    line = pins[kept.max() else panic("there's a speed")].line
+    refused = align(clip.cues, clip.speech, settings, pins) catch BadLine(bad) {
+      expect bad == BadLine { number: line, problem: :unkeepable_pin }
+      return
+    }
+
+    panic("the pins were kept in {refused.stretches.size} stretches")
+  }
+
+  if scores.score() == 0 and pins.is_empty() {
     expect align_within(bounds, settings) fails :out_of_reach
     expect align(clip.cues, clip.speech, settings) fails :out_of_reach
     return
@@ -90,7 +102,7 @@ fn expect_exhaustive_answer(clip: Clip, settings: Settings) {
   expected = Alignment { speed, cues: scores.cues, stretches, doubts }
 
   // A clip this small usually goes without estimates, so try it with them too.
-  expect align(clip.cues, clip.speech, settings) == expected
+  expect align(clip.cues, clip.speech, settings, pins) == expected
   expect align_within(bounds, settings) == expected
 }
 
@@ -156,13 +168,21 @@ fn expect_breaks_to_pay(seed: u32, penalty: Time) -> Int {
   clip = exhaustive.drawn_clip(seed, 20, 12, 1, truth)
   settings = Settings { speeds: [truth], max_offset: 48, step: 4, penalty }
   found = align_within(Bounds(film_of(clip.cues, clip.speech, settings), settings.step), settings)
-  spoken = clip.speech.spans
+  expect_best_trade(
+    found,
+    clip.speech.spans,
+    penalty,
+    plain.best_overlaps(found.cues, clip.speech.spans, 4, 12),
+  )
+}
+
+// `best` has the most overlap for each number of breaks.
+fn expect_best_trade(found: Alignment, spoken: [Span], penalty: Time, best: Map<Int, Int>) -> Int {
   covered = found.stretches.sum(part => {
     found.cues[part.from..part.to].sum(cue => plain.overlap(cue, part.offset, spoken))
   })
 
   breaks = found.stretches.size - 1
-  best = plain.best_overlaps(found.cues, spoken, 4, 12)
   expect best.get(breaks) == covered
   for other_breaks, other_covered in best {
     extra = breaks - other_breaks
@@ -180,4 +200,84 @@ test "each break of a settled plan gains more than the penalty" (seed: u32, pena
 
 test "each break gains more than the penalty in a plan that has several" {
   expect expect_breaks_to_pay(u32(each(1..4)), 1) >= 2
+}
+
+test "with pins, the plan or the refusal is the exhaustive search's, ties included" (seed: u32) {
+  truth = speed.frame_rate_speeds[seed % 7]
+  clip = exhaustive.drawn_clip(seed, 12, 1200, [1, 250][seed / 7 % 2], truth)
+  pins = exhaustive.drawn_pins(seed, clip.cues, 1 + seed % 9, [700, 2500, 70_000][seed / 14 % 3])
+  settings = Settings {
+    speeds: [speed.unchanged, truth],
+    max_offset: [3000, 70_000][seed / 42 % 2],
+    step: [200, 250, 999][seed / 84 % 3],
+    penalty: [0, 1500, 20_000, 200_000][seed / 252 % 4],
+  }
+
+  expect_exhaustive_answer(clip, settings, pins)
+}
+
+test "with pins, the speed or the refusal is the exhaustive search's" {
+  seed = u32(each(0..12))
+  truth = speed.ratio(960 + 7 * seed, 1000) else panic("it's in range")
+  clip = exhaustive.drawn_clip(seed, 8, 1500, [1, 500][seed % 2], truth)
+  pins = exhaustive.drawn_pins(seed, clip.cues, 3, [800, 2000][seed / 2 % 2])
+  settings = Settings {
+    speeds: [],
+    max_offset: [200, 1000, 3000][seed % 3],
+    step: 80,
+    penalty: 300,
+  }
+
+  expect_exhaustive_answer(clip, settings, pins)
+}
+
+test "pins that only a measured drift can keep choose it, though it gains nothing" {
+  cues = timings([(0, 2000), (1_000_000, 1_002_000), (2_000_000, 2_002_000)])
+  speech = Speech(cues.map(cue => speed.unchanged.scale_cue(cue)))
+  pins = [Pin { cue: 1, time: 1_012_000, line: 1 }, Pin { cue: 2, time: 2_024_000, line: 2 }]
+  settings = Settings { ..usual, max_offset: 0 }
+  expect align(cues, speech, settings, pins).speed == speed.ratio(1012, 1000)
+
+  // The first pin can be kept at that speed, so it's the second that's at fault.
+  wrong = [pins[0], Pin { ..pins[1], time: 2_000_000 }]
+  expect align(cues, speech, settings, wrong) fails BadLine { number: 2, .. }
+}
+
+// Each cue is pinned two seconds later than the one before it would put it, away from the speech.
+fn align_staircase(count: Int, length: Int, penalty: Time) -> Alignment {
+  cues = List.filled_by(count, i => Timing { start: i * length, end: (i + 1) * length })
+  pins = List.filled_by(count, cue => Pin { cue, time: cue * (length + 2000) + 1000 })
+  settings = Settings { speeds: [speed.unchanged], max_offset: 200_000, step: 1000, penalty }
+  align(cues, Speech(spans([(0, 1)])), settings, pins)
+}
+
+test "pins force their breaks at any penalty, for as long as a score can hold the cost" {
+  found = align_staircase(60, 3000, each(0, 6000, timeline.max_time))
+  expect found.stretches
+    == List.filled_by(60, i => Stretch { from: i, to: i + 1, offset: 1000 + 2000 * i })
+  expect align_staircase(60, 3_600_000, 6000).stretches.size == 60
+  expect align_staircase(60, 3_600_000, timeline.max_time) fails :too_costly
+}
+
+test "250 hours of cues can be pinned" {
+  hour = 3_600_000
+  cues = timings([(0, 25 * hour)]).repeat(10)
+  settings = Settings { ..usual, speeds: each(List<Speed>(), [speed.double]) }
+  found = align(cues, Speech(spans([(0, 50 * hour)])), settings, [Pin { cue: 3, time: 3000 }])
+  expect found.stretches.size == 1 and 2500 <= found.stretches[0].offset <= 3500
+}
+
+test "each break gains more than the penalty over the plans that keep the pins" (seed: u32) {
+  clip = exhaustive.drawn_clip(seed, 8, 300, 1, speed.unchanged)
+  pins = exhaustive.drawn_pins(seed, clip.cues, 2, 1000)
+  penalty = [0, 150, timeline.max_time][seed % 3]
+  settings = Settings { speeds: [speed.unchanged], max_offset: 1200, step: 300, penalty }
+  cues = clip.cues.map(cue => speed.unchanged.scale_cue(cue))
+  best = plain.best_overlaps(cues, clip.speech.spans, 300, 4, pins)
+  found = align(clip.cues, clip.speech, settings, pins) catch BadLine(_) {
+    expect best.is_empty()
+    return
+  }
+
+  _ = expect_best_trade(found, clip.speech.spans, penalty, best)
 }

@@ -46,7 +46,12 @@ pub spec fn Contest.is_won(self, trial: Trial) -> Bool {
 
 // There's a winner that reaches the floor, or else no plan that scores anything does.
 pub spec fn Contest.is_settled(self, winner: Trial?, floor: Int) -> Bool {
-  some(trial) = winner else return none_beats(max(floor - 1, 0), @bounds.film, @speeds, @step)
+  some(trial) = winner else return none_beats(
+    max(floor - 1, @bounds.film.lowest_score()),
+    @bounds.film,
+    @speeds,
+    @step,
+  )
   @is_won(trial) and trial.top() >= floor
 }
 
@@ -80,16 +85,21 @@ spec fn Contest.is_solution(self, solved: Solution?, speed: Speed, floor: Int) -
 // A finer step, or a slightly better speed, seldom scores this much less than the last one did.
 pub const likely_loss = 1000
 
-// The best of the speeds, where a tie goes to the earlier one. The guess is at its score.
-pub fn Contest.winner(self, guess: Int) -> Trial {
+// The best of the speeds, where a tie goes to the earlier one. The guess is at its score. Only pins
+// can leave it with no winner.
+pub fn Contest.winner(self, guess: Int) -> Trial? {
   proved require @bounds.trusts(@surveys)
-  claim @is_won(result)
+  claim @is_settled(result, @bounds.film.lowest_score())
+  claim result is not none or not @bounds.film.pins.is_empty()
 
-  if not @bounds.has_estimates() { return @search_in_full() }
-  @winner_reaching(max(guess - likely_loss, 0), guess)
-    else @winner_above(max(guess - 2 * @bounds.likely_slack(@step) - likely_loss, 0))
-    else @winner_above(0)
-    else panic("any plan reaches zero")
+  if not @bounds.has_estimates() or guess < 0 { return @search_in_full() }
+  lowest = @bounds.film.lowest_estimate()
+  likely = max(guess - likely_loss, lowest)
+  if @winner_reaching(likely, guess) is some(best) { return best }
+  safe = max(likely - 2 * @bounds.likely_slack(@step), lowest)
+  if safe < likely and @winner_above(safe) is some(best) { return best }
+  if lowest < safe and @winner_above(lowest) is some(best) { return best }
+  @search_in_full()
 }
 
 // Like `winner`, but none if no speed's score reaches the floor.
@@ -97,8 +107,8 @@ pub fn Contest.winner_reaching(self, floor: Int, guess: Int) -> Trial? {
   proved require @bounds.trusts(@surveys)
   claim @is_settled(result, floor)
 
-  if not @bounds.has_estimates() {
-    best = @search_in_full()
+  if not @bounds.has_estimates() or floor < @bounds.film.lowest_estimate() {
+    best = try @search_in_full()
     return if best.score() >= floor { best } else { none }
   }
 
@@ -154,13 +164,17 @@ fn Contest.search(self, edit estimates: List<Estimate?>, floor: Int) -> Trial? {
   Trial { speed: @speeds[best], ceiling: found.ceiling, solution }
 }
 
-fn Contest.search_in_full(self) -> Trial {
-  claim @is_won(result)
+fn Contest.search_in_full(self) -> Trial? {
+  claim @is_settled(result, @bounds.film.lowest_score())
+  claim result is not none or not @bounds.film.pins.is_empty()
 
-  ceiling = Ceiling.unlimited(@bounds.film.cues.size)
-  var solutions = parallel.map(@speeds, speed => @solve(speed, Target { floor: 0, ceiling }))
+  (floor, ceiling) = (@bounds.film.lowest_score(), Ceiling.unlimited(@bounds.film.cues.size))
+  var solutions = parallel.map(@speeds, speed => @solve(speed, Target { floor, ceiling }))
   best = best_of(solutions)
-  solution = solutions.swap_remove(best) else panic("any plan reaches zero")
+  solution = solutions.swap_remove(best) else {
+    if @bounds.film.pins.is_empty() { panic("any plan reaches zero") }
+    return none
+  }
 
   // Once the score is known, even a plain ceiling makes the plan quicker to recover.
   speed = @speeds[best]
@@ -182,8 +196,11 @@ fn Contest.solve(self, speed: Speed, target: Target) -> Solution? {
 fn best_of(solutions: [Solution?]) -> Size {
   claim result < solutions.size
   claim every solved in solutions {
-    (solved?.top() else -1) <= (solutions[result]?.top() else -1)
+    if solved is some(solution) {
+      solutions[result] is some(best) and solution.top() <= best.top()
+    }
   }
 
-  solutions.find_max_by(solved => solved?.score() else -1) else panic("there's a speed")
+  solutions.find_max_by(solved => solved?.score() else Int.min_value())
+    else panic("there's a speed")
 }

@@ -5,6 +5,7 @@
 import parallel
 import ./bounds { Bounds, Survey }
 import ./contest { Contest, Trial }
+import ./film { Film }
 import ./overlap { Step }
 import ./speed { Speed }
 
@@ -19,6 +20,10 @@ table Sweep | spacing: Int | each_way: Size | step: Step {
   fine      | 20           | 3              | 20
 }
 
+// No sweep goes above this speed.
+pub const top_speed =
+  of_millionths(million + Sweep.all.sum(sweep => sweep.each_way * sweep.spacing))
+
 // A speed and about what it scores, with the surveys that were made on the way to it.
 pub data Proposal { speed: Speed, score: Int, surveys: List<Survey> = [] }
 
@@ -27,9 +32,12 @@ pub fn measure(bounds: Bounds, step: Step) -> Proposal {
   claim bounds.trusts(result.surveys)
 
   wide_step = max(Sweep.wide.step, step)
-  if not bounds.has_estimates() {
-    best = Contest { bounds, speeds: Sweep.wide.speeds_around(million), step: wide_step }.winner(0)
-    return close_in(bounds, step, Proposal { speed: best.speed, score: best.score() })
+
+  // A hunch comes from estimates, which know nothing of pins.
+  if not bounds.has_estimates() or not bounds.film.pins.is_empty() {
+    var start = Proposal { speed: speed.unchanged, score: 0 }
+    Sweep.wide.improve(edit start, bounds, step)
+    return close_in(bounds, step, start)
   }
 
   hunch = scout(bounds, wide_step)
@@ -71,7 +79,9 @@ fn Hunch.low(self, bounds: Bounds, step: Step) -> Int {
 
 fn Hunch.winner_of(self, speeds: [Speed], bounds: Bounds, step: Step) -> Trial {
   leaders = Contest { bounds, speeds, step }
-  leaders.winner_reaching(@low(bounds, step), @score) else leaders.winner(0)
+  leaders.winner_reaching(@low(bounds, step), @score)
+    else leaders.winner(0)
+    else panic("there are no pins")
 }
 
 fn Hunch.settled(self, bounds: Bounds, step: Step) -> Speed {
@@ -170,24 +180,38 @@ fn close_in(bounds: Bounds, step: Step, take start: Proposal) -> Proposal {
   claim bounds.trusts(result.surveys)
 
   var best = start
-  for sweep in Sweep.all[1..] {
-    speeds = sweep.speeds_around(best.speed.millionths())
-    next = Contest { bounds, speeds, step: max(sweep.step, step), surveys: best.surveys }
-
-    // The near sweep may gain a lot on the wide one's score, and then the survey is a better guide.
-    hope = (best.surveys.first()?.best() else 0) - survey_slack * bounds.film.cues.size
-    hopeful = if sweep is :near and hope > best.score {
-      next.winner_reaching(hope, hope)
-    } else {
-      none
-    }
-
-    winner = hopeful else next.winner(best.score)
-    best.speed = winner.speed
-    best.score = winner.score()
-  }
+  for sweep in Sweep.all[1..] { sweep.improve(edit best, bounds, step) }
 
   best
+}
+
+// Moves the proposal to the best of the speeds around it.
+fn Sweep.improve(self, edit best: Proposal, bounds: Bounds, step: Step) {
+  proved require bounds.trusts(best.surveys)
+  claim bounds.trusts(best.surveys)
+
+  speeds = keeping_most_pins(@speeds_around(best.speed.millionths()), bounds.film, step)
+  next = Contest { bounds, speeds, step: max(@step, step), surveys: best.surveys }
+
+  // The near sweep may gain a lot on the wide one's score, and then the survey is a better guide.
+  hope = (best.surveys.first()?.best() else 0) - survey_slack * bounds.film.cues.size
+  hopeful = if self is :near and hope > max(best.score, 0) {
+    next.winner_reaching(hope, hope)
+  } else {
+    none
+  }
+
+  winner = hopeful else next.winner(best.score)
+  best.speed = winner?.speed else speeds[0]
+  best.score = winner?.score() else best.score
+}
+
+// This goes by the real step and not a sweep's. So the proposal keeps all the pins if any speed
+// that was tried does, and otherwise as many as any.
+fn keeping_most_pins(speeds: [Speed], film: Film, step: Step) -> List<Speed> {
+  counted = speeds.map(candidate => (candidate, film.pins_kept(candidate, step)))
+  most = counted.map(pair => pair.1).max()
+  counted.filter(pair => pair.1 == most).map(pair => pair.0)
 }
 
 fn distance(a: Speed, b: Speed) -> Int { (a.millionths() - b.millionths()).abs() }

@@ -72,10 +72,11 @@ fn Table.before(self, cue: Int, k: Int) -> Int {
 }
 
 pub fn Table.score(self) -> Int {
-  @totals[@cues.size - 1].max() else panic("there's an offset")
+  best = @totals[@cues.size - 1].max() else panic("there's an offset")
+  if best > impossible / 2 { best } else { impossible }
 }
 
-pub fn Table.has_plan(self) -> Bool { @score() > impossible / 2 }
+pub fn Table.has_plan(self) -> Bool { @score() != impossible }
 
 // Walks back from the last cue. It breaks only where it has to, and removes as few cues as it can.
 pub fn Table.plan(self) -> List<Stretch> {
@@ -111,29 +112,63 @@ fn Table.preferred(self, totals: [Int], score: Int) -> Int? {
   (low + high - 1) / 2
 }
 
-pub fn best_speed(cues: [Timing], speech: Speech, settings: Settings) -> Speed {
+// The speeds that are compared at the real step. Any measured one comes last.
+pub fn tried_speeds(
+  cues: [Timing],
+  speech: Speech,
+  settings: Settings,
+  pins: [Pin],
+) -> List<Speed> {
+  if not settings.speeds.is_empty() { return settings.speeds }
+  speed.frame_rate_speeds + [measured_speed(cues, speech, settings, pins)]
+}
+
+pub fn best_speed(cues: [Timing], speech: Speech, settings: Settings, pins: [Pin] = []) -> Speed {
   listed = if settings.speeds.is_empty() { speed.frame_rate_speeds } else { settings.speeds }
-  usual = listed.min_by(speed => -table_at(speed, cues, speech, settings).score())
+  usual = listed.min_by(speed => -table_at(speed, cues, speech, settings, pins).score())
     else panic("there's a speed")
   if not settings.speeds.is_empty() { return usual }
 
-  measured = measured_speed(cues, speech, settings)
-  gain = table_at(measured, cues, speech, settings).score()
-    - table_at(usual, cues, speech, settings).score()
+  measured = measured_speed(cues, speech, settings, pins)
+  gain = table_at(measured, cues, speech, settings, pins).score()
+    - table_at(usual, cues, speech, settings, pins).score()
   if gain > settings.penalty { measured } else { usual }
 }
 
-pub fn measured_speed(cues: [Timing], speech: Speech, settings: Settings) -> Speed {
+pub fn measured_speed(
+  cues: [Timing],
+  speech: Speech,
+  settings: Settings,
+  pins: [Pin] = [],
+) -> Speed {
   var center = 1_000_000
   for (spacing, each_way, step) in [(2000, 25, 250), (400, 4, 100), (80, 4, 50), (20, 3, 20)] {
     coarser = Settings { ..settings, step: max(step, settings.step) }
     moves = List.filled_by(2 * each_way + 1, i => (i - each_way) * spacing)
     center += moves.max_by(move => {
-      (table_at(of_millionths(center + move), cues, speech, coarser).score(), -move.abs())
+      candidate = of_millionths(center + move)
+      kept = pins_kept(candidate, cues, speech, settings, pins)
+      (kept, table_at(candidate, cues, speech, coarser, pins).score(), -move.abs())
     }) else panic("there's a speed")
   }
 
   of_millionths(center)
+}
+
+// How many of the pins, from the first, a plan can keep.
+pub fn pins_kept(
+  speed: Speed,
+  cues: [Timing],
+  speech: Speech,
+  settings: Settings,
+  pins: [Pin],
+) -> Int {
+  var count = pins.size
+  while count > 0 and not table_at(speed, cues, speech, settings, pins[..count]).has_plan() {
+    count -= 1
+  }
+
+  count
 }
 
 fn of_millionths(count: Int) -> Speed { speed.ratio(count, 1_000_000) else panic("it's near 1") }

@@ -3,6 +3,7 @@ part proofs/film
 
 import ./outline { Plans, time_to_leave }
 import ./overlap { Offsets, Step }
+import ./pins { Pin, leeway }
 import ./rival { Rival }
 import ./samples { Direction }
 import ./search { Search }
@@ -10,7 +11,27 @@ import ./speech { Speech, are_apart, shared }
 import ./speed { Speed }
 import ./timeline { Span, Time, Timing, are_in_order }
 
-pub data Film { cues: [Timing], speech: read Speech, max_offset: Time, penalty: Time }
+// The head start is the search's. With pins, it's all the room that the cues leave in an i32.
+pub data Film {
+  cues: [Timing],
+  speech: read Speech,
+  max_offset: Time,
+  penalty: Time,
+  pins: [Pin] = [],
+  head_start: Size = 0,
+}
+
+// The lowest score that a search can tell from no plan at all. Without pins, that's any plan's.
+pub fn Film.lowest_score(self) -> Int {
+  if @pins.is_empty() { return 0 }
+  longest = i32.max_value() - @head_start
+  longest - @head_start + 1
+}
+
+// An estimate may lose a plan that scores zero or less. Without pins, no such plan is wanted.
+pub fn Film.lowest_estimate(self) -> Int {
+  if @pins.is_empty() { 0 } else { max(@lowest_score(), 1) }
+}
 
 // Whether the rival is a plan for these cues at its own speed, and has its true score.
 pub spec fn Film.has_plan(self, rival: Rival) -> Bool {
@@ -48,8 +69,16 @@ pub spec fn is_useful(cues: [Timing], speech: Speech, speed: Speed, offset: Int)
   offset == 0 or any cue in cues { speed.scaled(cue.start) + offset <= last.end }
 }
 
-// The cues are in order of time. There's at least one, and some speech.
-pub fn Film.new(cues: [Timing], speech: Speech, max_offset: Time, penalty: Time) -> Film {
+// The cues are in order of time. There's at least one, and some speech. No speed will be faster
+// than `fastest`.
+pub fn Film.new(
+  cues: [Timing],
+  speech: Speech,
+  max_offset: Time,
+  penalty: Time,
+  pins: [Pin] = [],
+  fastest: Speed = speed.double,
+) -> Film {
   claim result.cues == cues and identical(result.speech, speech) and result.penalty == penalty
   claim result.max_offset <= max_offset
   claim every speed: Speed {
@@ -58,15 +87,32 @@ pub fn Film.new(cues: [Timing], speech: Speech, max_offset: Time, penalty: Time)
     }
   }
 
-  // Any larger offset moves every cue clear of all the speech.
-  useful = max(latest_end(cues), speech.spans[speech.spans.size - 1].end)
+  // Any larger offset moves every cue clear of all the speech and all the pins.
+  useful = max(latest_end(cues), extent(speech, pins).1)
   prove every speed: Speed {
     every cue in cues {
       0 <= speed.scaled(cue.start) and speed.scaled_end(cue) <= useful
     }
   }
 
-  Film { cues, speech, max_offset: min(max_offset, useful), penalty }
+  // Rounding can add a millisecond to each cue.
+  head_start = if pins.is_empty() {
+    0
+  } else {
+    i32.max_value() - cues.sum(cue => fastest.scale(cue.end - cue.start) + 1)
+  }
+
+  Film { cues, speech, max_offset: min(max_offset, useful), penalty, pins, head_start }
+}
+
+// The first and the last time at which there's speech, or a pinned cue may start.
+fn extent(speech: Speech, pins: [Pin]) -> (Int, Int) {
+  var first: Int = speech.spans[0].start, last: Int = speech.spans[speech.spans.size - 1].end
+  for pin in pins {
+    (first, last) = (min(first, pin.time - leeway), max(last, pin.time + leeway))
+  }
+
+  (first, last)
 }
 
 // Whether every cue has the same overlap with these spans as with all the speech, wherever it's
@@ -137,6 +183,8 @@ pub fn Film.search_at(self, speed: Speed, step: Step) -> Search {
     speech: @speech,
     offsets: @useful_offsets(scaled, step),
     penalty: @penalty,
+    pins: @pins,
+    head_start: @head_start,
   }
 
   prove every rival: Rival {
@@ -150,16 +198,21 @@ pub fn Film.search_at(self, speed: Speed, step: Step) -> Search {
   search
 }
 
+// How many of the pins, from the first, one plan at this speed can keep.
+pub fn Film.pins_kept(self, speed: Speed, step: Step) -> Size {
+  if @pins.is_empty() { 0 } else { @search_at(speed, step).pins_kept() }
+}
+
 // The multiples of the step that are within the limit, without those that move every cue clear of
-// all the speech. No stretch of a best plan has one of those, as it would pay for no break.
+// all the speech and all the pins. No stretch of a best plan has one of those, as it would pay for
+// no break.
 fn Film.useful_offsets(self, cues: [Span], step: Step) -> Offsets {
   claim result.step == step and @are_useful_offsets(result, cues)
   claim -@max_offset <= result.first <= 0 <= result.first + (result.count - 1) * step <= @max_offset
 
-  spoken = @speech.spans[..]
+  (first, last) = extent(@speech, @pins)
   cues_end = cues.map(cue => cue.end).max() else panic("there's always a cue")
-  speech_end = spoken[spoken.size - 1].end
-  steps_back = (cues_end - spoken[0].start).clamp(0, @max_offset) / step
-  steps_on = (speech_end - cues[0].start).clamp(0, @max_offset) / step
+  steps_back = (cues_end - first).clamp(0, @max_offset) / step
+  steps_on = (last - cues[0].start).clamp(0, @max_offset) / step
   Offsets { first: -steps_back * step, step, count: steps_back + steps_on + 1 }
 }

@@ -9,6 +9,7 @@ pub table Problem | message: Str {
   bad_pin         | "expected a line such as 430-455 cut"
   backward_range  | "the range ends before it begins"
   no_such_cue     | "no cue has that number"
+  unkeepable_pin  | "this pin can't be kept with those of any earlier cues; check the pins and --max-offset"
 }
 
 pub data BadLine { number: Int, problem: Problem }

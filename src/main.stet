@@ -2,7 +2,7 @@
 import cli
 import io
 import system
-import ./alignment { Settings }
+import ./alignment { Settings, Unalignable }
 import ./input { BadLine }
 import ./repair { repair }
 import ./rulings
@@ -141,8 +141,11 @@ fn run(options: Options) {
     fail options.bad_pin(line)
   }
 
-  repaired = repair(subtitles, spoken, options.settings(), ruled) catch reason {
-    fail Failure { fault: :bad_input, message: reason.message }
+  repaired = repair(subtitles, spoken, options.settings(), ruled) catch e {
+    fail match e {
+      Unalignable(reason) => Failure { fault: :bad_input, message: reason.message }
+      BadLine(line) => options.bad_pin(line)
+    }
   }
 
   // The list goes first, so that parked cues are never delivered without it.

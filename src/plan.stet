@@ -103,7 +103,14 @@ pub fn Stretch.overlap(self, search: Search) -> Int {
   search.cues[@from..@to].sum(cue => search.speech.overlap(cue.shifted(@offset)))
 }
 
-pub fn Stretch.keeps_its_pins(self, search: Search) -> Bool {
+// Whether each pinned cue is in a stretch whose offset its pin allows.
+pub fn keeps_pins(stretches: [Stretch], search: Search) -> Bool {
+  search.pins.all(pin => stretches.any(stretch => {
+    stretch.from <= pin.cue < stretch.to and pin.allows(search.cues, stretch.offset)
+  }))
+}
+
+fn Stretch.keeps_its_pins(self, search: Search) -> Bool {
   pins.between(search.pins, @from, @to).all(pin => pin.allows(search.cues, @offset))
 }
 

@@ -95,7 +95,7 @@ pub fn repair(
 
   claim if succeeds { result.keeps_the_rules(subtitles, rulings) }
   claim if succeeds {
-    any alignment.align(_, spoken, used) returned aligned {
+    any alignment.align(_, spoken, used, _) returned aligned {
       identical(spoken, speech) and used == settings and aligned == result.aligned
     }
   }

@@ -10,6 +10,7 @@ pub data Speed { numerator: Term, denominator: Term }
   where denominator <= 2 * numerator and numerator <= 2 * denominator
 
 pub const unchanged = Speed { numerator: 1, denominator: 1 }
+pub const double = Speed { numerator: 2, denominator: 1 }
 
 // No change, and then each conversion between 23.976, 24 and 25 frames a second, smallest first.
 pub const frame_rate_speeds: List<Speed> = [
