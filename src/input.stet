@@ -6,9 +6,12 @@ pub table Problem | message: Str {
   stray_timing    | "a timing has to begin its line, under a cue number or a blank line"
   bad_interval    | "expected a start and an end, in seconds or as HH:MM:SS.mmm, under 100 hours"
   backward        | "the end is before the start"
-  bad_pin         | "expected a line such as 430-455 cut"
+  bad_pin         | "expected a line such as 412 at 00:31:07,250 or 430-455 cut"
   backward_range  | "the range ends before it begins"
   no_such_cue     | "no cue has that number"
+  pinned_range    | "a range can be cut, but only a single cue can be pinned"
+  pinned_twice    | "an earlier line has pinned this cue"
+  pinned_and_cut  | "a cue can't be both pinned and cut"
   unkeepable_pin  | "this pin can't be kept with those of any earlier cues; check the pins and --max-offset"
 }
 

@@ -26,7 +26,7 @@ data Options {
   speech: cli.File,          // a start and an end on each line, in seconds or as HH:MM:SS.mmm
   out: cli.File?,            // write the retimed cues here, not to standard output
   edits: cli.File?,          // write the list of edits here, not to standard error
-  pins: cli.File?,           // what you know, on lines such as "430-455 cut"
+  pins: cli.File?,           // what you know, as in "412 at 00:31:07,250" and "430-455 cut"
   penalty: Length = 6s,      // a break has to gain more overlap than this
   max_offset: Length = 20m,  // the largest offset to try, in each direction
   step: StepLength = 10ms,   // the distance between the offsets that are tried

@@ -373,3 +373,90 @@ test "a pins file that's faulty, missing or in a result's way is refused" with s
     expect read_file("pins") == "1 cut\n"
   })
 }
+
+// The cues of `boat`, moved to these times in the first minutes.
+fn boat_at(times: [Str]) -> Text {
+  "1\n00:{times[0]} --> 00:{times[1]}\nIs anyone aboard?\n\n"
+    + "2\n00:{times[2]} --> 00:{times[3]}\nOnly me.\n\n"
+    + "3\n00:{times[4]} --> 00:{times[5]}\nThen help me with this rope.\n\n"
+}
+
+const boat_talk = "15 17\n18 19\n21 24\n"
+
+test "a pin brings its neighbors along, though other speech fits them better" with scenarios {
+  with_tool(() => {
+    spoken = boat_talk + "70 72\n73 73.8\n76 79\n"
+    done = run_with_pins(boat, spoken, "2 at 73.3\n", "--speed 1")
+    expect done.exit_code == 0 and done.stderr.contains("Pins: 1 pinned, 0 cut")
+    expect done.stdout
+      == boat_at(["01:10,000", "01:12,000", "01:13,000", "01:14,000", "01:16,000", "01:19,000"])
+  })
+}
+
+test "the speech moves a pinned cue by half a second, and no further" with scenarios {
+  with_tool(() => {
+    done = run_with_pins(boat, boat_talk, "2 at 00:00:18,700\n", "--speed 1")
+    expect done.exit_code == 0
+    expect done.stdout
+      == boat_at(["00:15,200", "00:17,200", "00:18,200", "00:19,200", "00:21,200", "00:24,200"])
+  })
+}
+
+test "pins force a break that gains less than the penalty, and settle where it is" with scenarios {
+  expected = """
+    Speed: times multiplied by 1 (1.000000)
+    Pins: 2 pinned, 0 cut
+
+    Stretches: 2
+      cues 1-6: offset +2.500 s, overlap 16.300 s (100%)
+      cues 10-15: offset -17.500 s, overlap 17.700 s (100%)
+
+    Suspected edits: 1
+      00:00:37,100  20.000 s cut after cue 6, removing cues 7-9
+
+    Cues to review: 3
+      00:00:37,100  removed        cue 7, was 00:00:37,000: Who's out there?
+      00:00:37,100  removed        cue 8, was 00:00:40,200: It's me, Uncle. We need the boat.
+      00:00:37,100  removed        cue 9, was 00:00:47,000: Bring it back dry.
+
+    """
+
+  with_tool(() => {
+    pins = "# either side of the cut\n10 at 00:00:38.900\n\n6 at 35.3\n"
+    expect run_with_pins(ferry_cues, ferry_speech, pins, "--penalty 60s -o out.srt")
+      == CommandResult { stderr: expected }
+  })
+}
+
+test "it's no error that nothing overlaps the speech, if a cue is pinned" with scenarios {
+  with_tool(() => {
+    done = run_with_pins(boat, "3000 3001\n", "1 at 25\n", "--speed 1")
+    expect done.exit_code == 0 and done.stderr.contains("little speech  cue 1,")
+    expect done.stdout
+      == boat_at(["00:25,000", "00:27,000", "00:28,000", "00:29,000", "00:31,000", "00:34,000"])
+    expect run_with_pins(boat, "3000 3001\n", "1 cut\n", "--speed 1")
+      == refusal(1, "no cue comes within --max-offset of any speech")
+  })
+}
+
+test "a pinned cue is no weak match, though its neighbors still are" with scenarios {
+  with_tool(() => {
+    listing = run_with_pins(boat, "0 100\n", "2 at 13\n", "--speed 1").stderr
+    expect listing.contains("weak match     cue 1,") and listing.contains("weak match     cue 3,")
+    expect listing.contains("Cues to review: 2\n")
+  })
+}
+
+test "pins that clash or can't be kept are refused, and nothing is written" with scenarios {
+  unkeepable =
+    "this pin can't be kept with those of any earlier cues; check the pins and --max-offset"
+  with_tool(() => {
+    expect run_with_pins(boat, boat_talk, "3 at 21\n1 at 15\n2 at 40\n", "-o out.srt -e edits")
+      == refusal(1, "pins:1: {unkeepable}")
+    expect run_with_pins(boat, boat_talk, "1 cut\n2 at 1:00:00\n", "-o out.srt -e edits")
+      == refusal(1, "pins:2: {unkeepable}")
+    expect run_with_pins(boat, boat_talk, "2 at 18\n\n1-2 cut\n", "-o out.srt -e edits")
+      == refusal(1, "pins:3: a cue can't be both pinned and cut")
+    expect read_file("out.srt") is none and read_file("edits") is none
+  })
+}

@@ -1,5 +1,6 @@
 // The whole job, from parsed inputs to what's written. It uses no ports.
 import ./alignment { Alignment, Settings, Unalignable }
+import ./pins { Pin }
 import ./placement { is_visible_part }
 import ./report { Outcome, lists_removed, lists_very_long, warns_of_length }
 import ./review { Reason }
@@ -104,13 +105,13 @@ pub fn repair(
   by_time = subtitles.cues.sorted_indexes((a, b) => a.timing.start < b.timing.start)
   cues = by_time.map(index => subtitles.cues[index])
   ruled = by_time.map(index => rulings?.get(index) else Ruling.free)
-  (given, ranks) = uncut(cues, ruled)
+  Uncut { given, pins, ranks } = uncut(cues, ruled)
   if given.is_empty() and not cues.is_empty() { fail Unalignable.all_cut }
-  aligned = alignment.align(given, speech, settings)
+  aligned = alignment.align(given, speech, settings, pins)
   proof placement.aligned_is_orderly(aligned, given, settings.step)
   shown = placement.showings(aligned)
   timings = placement.timings(ranks.map(rank => shown[try rank]))
-  reasons = review.reasons(aligned, given, shown, speech, settings.max_offset)
+  reasons = review.reasons(aligned, given, shown, pins, speech, settings.max_offset)
   outcomes = List.filled_by(cues.size, i => Outcome {
     cue: cues[i],
     ruling: ruled[i],
@@ -142,10 +143,13 @@ pub fn repair(
   repaired
 }
 
-// The timings of the cues that aren't cut, and each cue's rank among those.
-fn uncut(cues: [Cue], rulings: [Ruling]) -> (List<Timing>, List<Int?>) {
-  var given = List<Timing>(), ranks = List<Int?>()
+// The timings and the pins of the cues that aren't cut, and each cue's rank among those.
+data Uncut { given: List<Timing>, pins: List<Pin>, ranks: List<Int?> }
+
+fn uncut(cues: [Cue], rulings: [Ruling]) -> Uncut {
+  var given = List<Timing>(), pins = List<Pin>(), ranks = List<Int?>()
   for index, cue in cues {
+    if rulings[index] is :pinned(time, line) { pins.push(Pin { cue: given.size, time, line }) }
     if rulings[index] is :cut {
       ranks.push(none)
     } else {
@@ -154,5 +158,5 @@ fn uncut(cues: [Cue], rulings: [Ruling]) -> (List<Timing>, List<Int?>) {
     }
   }
 
-  (given, ranks)
+  Uncut { given, pins, ranks }
 }

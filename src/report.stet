@@ -64,7 +64,8 @@ pub fn text(
   numbers.dedup()
   multiplier = F64(alignment.speed.numerator) / F64(alignment.speed.denominator)
   var report = "Speed: times multiplied by {alignment.speed} ({multiplier.to_fixed(6)})\n"
-  if has_pins_file { report += "Pins: 0 pinned, {cut} cut\n" }
+  pinned = outcomes.count(outcome => outcome.ruling is :pinned(_, _))
+  if has_pins_file { report += "Pins: {pinned} pinned, {cut} cut\n" }
   if is_renumbered {
     report += "Cues are numbered here by their place in the file, as its own numbers repeat.\n"
   }

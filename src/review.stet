@@ -1,6 +1,7 @@
 // Decides which cues a person should look at.
 import ./alignment { Alignment }
 import ./chance { is_weak_match }
+import ./pins { Pin, is_pinned }
 import ./speech { Speech }
 import ./timeline { Span, Time, Timing }
 
@@ -21,6 +22,7 @@ pub fn reasons(
   alignment: Alignment,
   given: [Timing],
   shown: [Timing?],
+  pins: [Pin],
   speech: Speech,
   max_offset: Time,
 ) -> List<Reason?> {
@@ -46,7 +48,8 @@ pub fn reasons(
       :shortened
     } else if has_little_speech(span, speech) {
       :little_speech
-    } else if weak.any(stretch => stretch.from <= index < stretch.to) {
+    } else if weak.any(stretch => stretch.from <= index < stretch.to)
+        and not is_pinned(pins, index) {
       :weak_match
     } else {
       none

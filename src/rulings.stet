@@ -1,8 +1,9 @@
 // The pins file, in which a person says what they know about some of the cues.
-import ./input { BadLine }
+import ./input { BadLine, Problem }
 import ./srt { Cue }
+import ./timeline { Time }
 
-pub type Ruling = free | cut
+pub type Ruling = free | pinned(time: Time, line: Int) | cut
 
 // Returns a ruling for each cue. Blank lines and # comments are skipped.
 pub fn parse(file: [u8], cues: [Cue]) -> List<Ruling> {
@@ -17,27 +18,47 @@ pub fn parse(file: [u8], cues: [Cue]) -> List<Ruling> {
     // A file whose lines end in a lone CR would otherwise read as one long comment.
     if text.has('\r') { fail BadLine { number, problem: :bad_pin } }
     if text.is_empty() or text.starts_with("#") { continue }
-    entry = parse_entry(text) else fail BadLine { number, problem: :bad_pin }
+    entry = parse_entry(text, number) else fail BadLine { number, problem: :bad_pin }
+    if entry.ruling is :pinned(_, _) and entry.is_range {
+      fail BadLine { number, problem: :pinned_range }
+    }
+
     if entry.last < entry.first { fail BadLine { number, problem: :backward_range } }
     (some(first), some(last)) = (place_of(entry.first, numbers), place_of(entry.last, numbers))
       else fail BadLine { number, problem: :no_such_cue }
-    for cue in by_number[first..last + 1] { rulings[cue] = entry.ruling }
+    for cue in by_number[first..last + 1] {
+      if clash(rulings[cue], entry.ruling) is some(problem) { fail BadLine { number, problem } }
+      rulings[cue] = entry.ruling
+    }
   }
 
   rulings
 }
 
 // What one line says of the cues that are numbered from `first` to `last`.
-data Entry { first: Int, last: Int, ruling: Ruling }
+data Entry { first: Int, last: Int, is_range: Bool, ruling: Ruling }
 
-fn parse_entry(line: [u8]) -> Entry? {
-  [named, "cut"] = line.words_n(3) else return none
+fn parse_entry(line: [u8], number: Int) -> Entry? {
+  (named, ruling) = match line.words_n(4) {
+    [cues, "cut"] => (cues, Ruling.cut)
+    [cue, "at", time] => (cue, Ruling.pinned(try timeline.parse_time(time), number))
+    else => return none
+  }
+
   (first, last) = named.cut('-')
   Entry {
     first: try first.parse_digits(10),
     last: try (last else first).parse_digits(10),
-    ruling: :cut,
+    is_range: last is not none,
+    ruling,
   }
+}
+
+table clash(earlier: Ruling, later: Ruling) -> Problem? {
+  :free         | _             => none
+  :cut          | :cut          => none
+  :pinned(_, _) | :pinned(_, _) => Problem.pinned_twice
+  _             | _             => Problem.pinned_and_cut
 }
 
 // The numbers are in order.

@@ -107,7 +107,5 @@ fn parse_interval(line: [u8]) -> (Time, Time)? {
   // A file whose lines end in a lone CR would otherwise read as one interval with a long label.
   if line.has('\r') { return none }
   [start, end, ..] = line.words_n(3) else return none
-  (try parse_time(start), try parse_time(end))
+  (try timeline.parse_time(start), try timeline.parse_time(end))
 }
-
-fn parse_time(word: [u8]) -> Time? { timeline.parse_seconds(word) else timeline.parse_clock(word) }

@@ -27,6 +27,9 @@ pub fn Span.shifted(self, offset: Int) -> Span {
   Span { start: @start + offset, end: @end + offset }
 }
 
+// Reads either seconds or a clock's time.
+pub fn parse_time(word: [u8]) -> Time? { parse_seconds(word) else parse_clock(word) }
+
 // Reads seconds, such as 12 or 12.345678, to the nearest millisecond.
 pub fn parse_seconds(text: [u8]) -> Time? {
   (whole, fraction) = text.cut('.')
