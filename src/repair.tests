@@ -1,3 +1,6 @@
+import random
+import ./exhaustive
+import ./input { BadLine }
 import ./plain { SmallProblem, SmallSpan, spans }
 import ./speed
 import ./timeline { Span, max_time }
@@ -131,4 +134,56 @@ fn expect_rules_hold(small: SmallProblem) {
 test "text and order never change, and every length is positive" (small: SmallProblem, seed: u32) {
   expect_rules_hold(small)
   expect_rules_hold(plain.drawn_problem(seed))
+}
+
+// The new times of a clip's cues, or none if its pins are refused.
+fn ruled_times(cues: [Timing], speech: Speech, rulings: [Ruling]) -> List<(Int, Int)>? {
+  file = file_of(cues.map(cue => (Int(cue.start), Int(cue.end))))
+  settings = Settings { speeds: [speed.unchanged], max_offset: 8000, step: 50, penalty: 500 }
+  repaired = repair(srt.parse(file), speech, settings, some(rulings)) catch BadLine(_) {
+    return none
+  }
+
+  times = times_in(repaired.retimed)
+  expect repaired.retimed == file_of(times).bytes
+  times
+}
+
+test "whatever is pinned or cut, the order is kept, and a cut cue might not be there" (seed: u32) {
+  var rng = random.new(seed)
+  clip = exhaustive.drawn_clip(seed, 12, 1000, 1, speed.unchanged)
+  var rulings = List.filled_by(12, _ => if rng.below(3) == 0 { Ruling.cut } else { :free })
+  for pin in exhaustive.drawn_pins(seed, clip.cues, 5, 2500) {
+    rulings[pin.cue] = :pinned(pin.time, pin.line)
+  }
+
+  kept = List.filled_by(12, i => i).filter(i => rulings[i] is not :cut)
+  alone = ruled_times(kept.map(i => clip.cues[i]), clip.speech, kept.map(i => rulings[i]))
+  some(times) = ruled_times(clip.cues, clip.speech, rulings) else {
+    expect alone is none
+    return
+  }
+
+  expect alone == kept.map(i => times[i])
+  expect times.is_sorted_by(time => time.0) and times.all(((start, end)) => start < end)
+  for i, (start, end) in times {
+    match rulings[i] {
+      :pinned(time, _) => {
+        expect (start - time).abs() <= 500
+        expect end - start == max(clip.cues[i].end - clip.cues[i].start, 1)
+      }
+      :cut => expect end == start + 1
+      :free => {}
+    }
+  }
+}
+
+test "a pinned cue keeps its whole length at either end of time, or is refused" {
+  speech = Speech(spans([(0, 1000), (max_time - 1000, max_time)]))
+  early = [Timing { start: 5000, end: 7000 }]
+  expect ruled_times(early, speech, [:pinned(0, 1)]) == [(0, 2000)]
+  late = [Timing { start: max_time - 6999, end: max_time - 4999 }]
+  expect ruled_times(late, speech, [:pinned(max_time - 1600, 1)])
+    == [(max_time - 2049, max_time - 49)]
+  expect ruled_times(late, speech, [:pinned(max_time - 1000, 1)]) is none
 }

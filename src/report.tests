@@ -9,7 +9,7 @@ import ./timeline { Span }
 
 // A cue's place and the number that the list would call it by, and its times in the file that was
 // given and in the one that was written.
-data Entry { place: Int, number: Int, before: Timing, after: Timing }
+data Entry { place: Int, number: Int, ruling: Ruling, before: Timing, after: Timing }
 
 data ListedStretch { entries: List<Entry>, offset: Int }
 
@@ -98,10 +98,16 @@ fn expect_true_list(listing: Str, entries: [Entry], speed: Speed, spoken: [Span]
   expect edits.size == stretches.size - 1
 
   // Each cue is in one stretch or one edit. It has the offset of its stretch, if it's in one.
+  // An edit also names the cut cues that are between its stretches, and nothing names the others.
   var accounted = List<Entry>(), offsets = List<Int?>()
   for index, stretch in stretches {
     if index > 0 {
-      accounted += expect_edit(edits[index - 1], stretches[index - 1], stretch, entries)
+      earlier = stretches[index - 1]
+      removed = expect_edit(edits[index - 1], earlier, stretch, entries)
+      last = entries.find(earlier.entries[earlier.entries.size - 1]) else panic("it's a cue")
+      next = entries.find(stretch.entries[0]) else panic("it's a cue")
+      expect removed == entries[last + 1..next]
+      accounted += removed.filter(entry => entry.ruling is not :cut)
     }
 
     offsets.grow_to(accounted.size, none)
@@ -109,12 +115,19 @@ fn expect_true_list(listing: Str, entries: [Entry], speed: Speed, spoken: [Span]
     offsets.grow_to(accounted.size, stretch.offset)
   }
 
-  expect accounted == entries
+  expect accounted == entries.filter(entry => entry.ruling is not :cut)
+  cut = entries.size - accounted.size
 
   reviews = lines_under("Cues to review", listing)
   var listed = 0
-  for index, entry in entries {
-    span = offsets[index].map(offset => moved(entry.before, speed, offset))
+  for entry in entries {
+    stretch_offset = if accounted.find(entry) is some(index) { offsets[index] } else { none }
+    span = stretch_offset.map(offset => moved(entry.before, speed, offset))
+    if entry.ruling is :pinned(time, _) {
+      expect span == Span { start: entry.after.start, end: entry.after.end }
+      expect (entry.after.start - time).abs() <= 500
+    }
+
     reason = reason_for(entry, span, spoken)
     if reason == "removed" { expect entry.after.end == entry.after.start + 1 }
     some(line) = reviews.first_where(line => line.contains("cue {entry.number}, ")) else {
@@ -122,11 +135,8 @@ fn expect_true_list(listing: Str, entries: [Entry], speed: Speed, spoken: [Span]
       continue
     }
 
-    label = if reason != "removed" and reason != "very long" and line.contains("near an edit") {
-      "near an edit"
-    } else {
-      reason else ""
-    }
+    is_free = entry.ruling is :free and reason != "removed" and reason != "very long"
+    label = if is_free and line.contains("near an edit") { "near an edit" } else { reason else "" }
 
     expect line
       == "{clock_text(entry.after.start)}  {label.pad_end(13)}  cue {entry.number}, "
@@ -136,7 +146,9 @@ fn expect_true_list(listing: Str, entries: [Entry], speed: Speed, spoken: [Span]
 
   expect listed == reviews.size
   rest = after_length_warning(listing, entries)
-  expect rest.starts_with(if 3 * listed > entries.size { "Warning: over a third" } else { "Speed" })
+  expect rest.starts_with(
+    if 3 * (listed - cut) > entries.size - cut { "Warning: over a third" } else { "Speed" }
+  )
   offsets.count(offset => offset is none)
 }
 
@@ -167,12 +179,14 @@ const long_lengths = [58_000, 59_999, 60_000, 60_001, 62_000, 100_000]
 
 type LongCount = Int where 1 <= it <= 16
 
-// Up to `long_count` cues are given a long length. Returns how many cues the edits remove.
+// Up to `long_count` cues are given a long length. With `has_pins`, some are pinned and some cut.
+// Returns how many cues the edits remove.
 fn expect_true_list_for(
   seed: u32,
   is_shuffled: Bool,
   numbering: Numbering,
   long_count: Int,
+  has_pins: Bool = false,
 ) -> Int {
   truth = speed.frame_rate_speeds[seed % 7]
   clip = exhaustive.drawn_clip(seed, 24, 12, 1, truth)
@@ -201,13 +215,25 @@ fn expect_true_list_for(
   }
 
   settings = Settings { speeds: [truth], max_offset: 90, step: 1 + seed % 3, penalty: 3 }
-  repaired = repair(srt.parse(file), clip.speech, settings)
+  ruled = ranks.map(rank => match if has_pins { rng.below(8) } else { 7 } {
+    0 | 1 if rank > 0 => Ruling.cut
+
+    // These clips are so short that a pin only sets the earliest start.
+    2 => :pinned(max(truth.scale(cues[rank].start) + 500 + rng.between(-60, 60), 0), rank)
+    else => :free
+  })
+
+  repaired =
+    repair(srt.parse(file), clip.speech, settings, if has_pins { some(ruled) } else { none })
+  counts = "\nPins: {ruled.count(ruling => ruling is :pinned(_, _))} pinned, {ruled.count(ruling => ruling is :cut)} cut\n"
+  expect repaired.report.contains(counts) == has_pins
   written = srt.parse(repaired.retimed).cues
   is_by_place = repaired.report.contains("numbered here by their place in the file")
   if is_by_place { expect numbering is :restarting | :all_one | :partly_missing }
   entries = List.filled_by(written.size, place => Entry {
     place,
     number: if is_by_place { place + 1 } else { numbers[place] else (place + 1) },
+    ruling: ruled[place],
     before: cues[ranks[place]],
     after: written[place].timing,
   })
@@ -227,6 +253,14 @@ test "the list calls just the cues that are over a minute long very long" (
   long_count: LongCount,
 ) {
   _ = expect_true_list_for(seed, is_shuffled, numbering, long_count)
+}
+
+test "the list agrees with the retimed file and the pins" (
+  seed: u32,
+  is_shuffled: Bool,
+  numbering: Numbering,
+) {
+  _ = expect_true_list_for(seed, is_shuffled, numbering, seed % 3, has_pins: true)
 }
 
 test "the list agrees with the retimed file where edits remove unsorted cues" {
