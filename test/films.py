@@ -68,12 +68,12 @@ def srt(times):
     return "".join(f"{n}\n{clock(t[0])} --> {clock(t[1])}\nLine {n}\n\n" for n, t in enumerate(times, 1))
 
 
-def retime(cues, speech):
+def retime(cues, speech, *options):
     with open("film.srt", "w") as file:
         file.write(srt(cues))
     with open("film.speech", "w") as file:
         file.writelines(f"{start / 1000:.3f} {end / 1000:.3f}\n" for start, end in speech)
-    command = [os.environ["PROGRAM"], "film.srt", "film.speech"]
+    command = [os.environ["PROGRAM"], "film.srt", "film.speech", *options]
     done = subprocess.run(command, capture_output=True, text=True)
     assert done.returncode == 0, done.stderr
     return done.stdout, done.stderr

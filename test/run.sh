@@ -35,5 +35,13 @@ ln speech twin
 expect_exit 2 "$PROGRAM" in.srt speech -e twin
 expect_text err 'would overwrite'
 
+echo '1 at 2.2' | expect_exit 0 "$PROGRAM" in.srt speech --pins /dev/stdin
+cmp expected out
+
+echo '1 at 2.2' > pins
+ln -s pins pins-link
+expect_exit 2 "$PROGRAM" in.srt speech --pins pins -o pins-link
+expect_text err 'would overwrite'
+
 expect_exit 0 "$PROGRAM" --help
 expect_text out usage
