@@ -1,14 +1,15 @@
 // Tries each candidate speed, and keeps the one whose plan scores best.
 import parallel
 import ./bounds { Bounds, are_worthwhile, coarse_step }
-import ./contest { Contest, Trial, none_beats }
+import ./contest { Contest, Trial, is_entered, none_beats }
 import ./film { Film, are_scaled, is_useful }
 import ./drift { Proposal }
 import ./edits { Gap }
 import ./input { BadLine }
 import ./overlap { Step }
 import ./pins { Pin }
-import ./plan { Stretch, are_laid_out, total_overlap }
+import ./plan { Stretch, are_kept, are_laid_out, total_overlap }
+import ./rival { Rival }
 import ./scheme { Scheme }
 import ./speech { Speech }
 import ./speed { Speed }
@@ -39,8 +40,11 @@ pub spec fn Settings.score(self, overlap: Int, breaks: Int) -> Int {
   overlap - breaks * (@penalty + 1)
 }
 
-pub spec fn Settings.allows(self, scheme: Scheme, cues: [Timing]) -> Bool {
-  scheme.cues == cues and scheme.is_allowed(@step, @max_offset)
+pub spec fn Settings.allows(self, scheme: Scheme, cues: [Timing], pins: [Pin]) -> Bool {
+  scheme.cues == cues
+    and scheme.pins == pins
+    and scheme.is_allowed(@step, @max_offset)
+    and scheme.keeps_its_pins()
 }
 
 // The speeds that are always tried.
@@ -72,20 +76,24 @@ pub fn align(cues: [Timing], speech: Speech, settings: Settings, pins: [Pin] = [
     settings.speeds.is_empty() or settings.speeds.has(result.speed)
   }
 
-  // No scheme scores more, at the chosen speed or any listed one, whatever the search skipped.
+  // This holds because it's checked on every call.
+  claim if succeeds { are_kept(pins, result.stretches, result.cues) }
+
+  // No scheme that keeps the pins scores more, at the chosen speed or any listed one, whatever the
+  // search skipped.
   claim every scheme: Scheme {
     if succeeds
-        and settings.allows(scheme, cues)
+        and settings.allows(scheme, cues, pins)
         and (scheme.speed == result.speed or settings.listed().has(scheme.speed)) {
       settings.score(scheme.overlap(speech), scheme.breaks())
         <= settings.score(result.overlap(speech), result.breaks())
     }
   }
 
-  // Beside any scheme with fewer breaks, each extra break gains more overlap than the penalty.
+  // Beside any such scheme with fewer breaks, each extra break gains more overlap than the penalty.
   claim every scheme: Scheme {
     if succeeds
-        and settings.allows(scheme, cues)
+        and settings.allows(scheme, cues, pins)
         and scheme.speed == result.speed
         and scheme.breaks() < result.breaks() {
       result.overlap(speech) - scheme.overlap(speech)
@@ -102,9 +110,17 @@ pub fn align(cues: [Timing], speech: Speech, settings: Settings, pins: [Pin] = [
 
   claim every scheme: Scheme {
     if fails :out_of_reach
-        and settings.allows(scheme, cues)
+        and settings.allows(scheme, cues, pins)
         and settings.listed().has(scheme.speed) {
       settings.score(scheme.overlap(speech), scheme.breaks()) <= 0
+    }
+  }
+
+  claim if fails :out_of_reach { pins.is_empty() }
+  claim if fails :too_costly { not pins.is_empty() }
+  claim every scheme: Scheme {
+    if fails BadLine and settings.listed().has(scheme.speed) {
+      not settings.allows(scheme, cues, pins)
     }
   }
 
@@ -125,7 +141,53 @@ pub fn align(cues: [Timing], speech: Speech, settings: Settings, pins: [Pin] = [
     Bounds.without_estimates(film)
   }
 
-  align_within(bounds, Settings { ..settings, penalty })
+  aligned = align_within(bounds, Settings { ..settings, penalty })
+  proof aligned.overlap_fits(cues, speech, settings.step)
+  prove every scheme: Scheme {
+    if settings.allows(scheme, cues, pins)
+        and (scheme.speed == aligned.speed or settings.listed().has(scheme.speed)) {
+      settings.score(scheme.overlap(speech), scheme.breaks())
+        <= settings.score(aligned.overlap(speech), aligned.breaks())
+    }
+  } by {
+    prove scheme.overlap(speech) >= 0
+    if penalty < settings.penalty {
+      dearer_breaks(
+        scheme.overlap(speech) - aligned.overlap(speech),
+        scheme.breaks() - aligned.breaks(),
+        penalty,
+        settings.penalty,
+      )
+    }
+  }
+
+  aligned
+}
+
+proof fn Alignment.overlap_fits(self, cues: [Timing], speech: Speech, step: Step) {
+  require @is_of(cues, step)
+  claim @overlap(speech) <= 2 * cues.sum(cue => max(cue.end - cue.start, 1))
+
+  plan.overlap_fits(@stretches, @cues, speech, step)
+  @lengths_fit(cues, cues.size)
+}
+
+proof fn Alignment.lengths_fit(self, cues: [Timing], count: Int) {
+  require are_scaled(@cues, cues, @speed), 0 <= count <= cues.size
+  claim @cues[..count].sum(cue => cue.end - cue.start)
+    <= 2 * cues[..count].sum(cue => max(cue.end - cue.start, 1))
+  decreases count
+
+  if count > 0 {
+    @lengths_fit(cues, count - 1)
+    @speed.keeps_cue(cues[count - 1])
+  }
+}
+
+// A scheme that loses, at a penalty that's more than any overlap, loses at a higher one too.
+proof fn dearer_breaks(gain: Int, extra_breaks: Int, penalty: Int, higher: Int) {
+  require 0 <= penalty <= higher, -penalty <= gain <= extra_breaks * (penalty + 1)
+  claim gain <= extra_breaks * (higher + 1)
 }
 
 fn align_within(bounds: Bounds, settings: Settings) -> Alignment {
@@ -134,36 +196,79 @@ fn align_within(bounds: Bounds, settings: Settings) -> Alignment {
     and film.cues.sum(cue => max(cue.end - cue.start, 1)) <= max_total_length
   proved require every speed: Speed {
     every offset in -settings.max_offset..=settings.max_offset {
-      if is_useful(film.cues, film.speech, speed, offset) { offset.abs() <= film.max_offset }
+      if is_useful(film.cues, film.pins, film.speech, speed, offset) {
+        offset.abs() <= film.max_offset
+      }
     }
   }
 
-  claim if succeeds { result.is_of(film.cues, settings.step) } else { fails :out_of_reach }
+  claim if succeeds {
+    result.is_of(film.cues, settings.step) and are_kept(film.pins, result.stretches, result.cues)
+  } else if fails :out_of_reach {
+    film.pins.is_empty()
+  } else {
+    fails BadLine or (fails :too_costly and not film.pins.is_empty())
+  }
+
+  claim every scheme: Scheme {
+    if fails BadLine and settings.listed().has(scheme.speed) {
+      not settings.allows(scheme, film.cues, film.pins)
+    }
+  }
+
   claim if succeeds {
     settings.speeds.is_empty() or settings.speeds.has(result.speed)
   }
 
   claim every scheme: Scheme {
-    if settings.allows(scheme, film.cues)
+    if (succeeds or fails :out_of_reach)
+        and settings.allows(scheme, film.cues, film.pins)
         and (settings.listed().has(scheme.speed) or (succeeds and scheme.speed == result.speed)) {
       settings.score(scheme.overlap(film.speech), scheme.breaks())
         <= if succeeds { settings.score(result.overlap(film.speech), result.breaks()) } else { 0 }
     }
   }
 
-  found = if settings.speeds.is_empty() {
-    proposal = drift.measure(bounds, settings.step)
-    check_pins(bounds.film, speed.frame_rate_speeds + [proposal.speed], settings.step)
-    find_speed(bounds, settings, proposal)
+  proposal = if settings.speeds.is_empty() {
+    some(drift.measure(bounds, settings.step))
   } else {
-    check_pins(bounds.film, settings.speeds, settings.step)
+    none
+  }
+
+  tried = if proposal is some(measured) {
+    speed.frame_rate_speeds + [measured.speed]
+  } else {
+    settings.speeds
+  }
+
+  if first_unkept(bounds.film, tried, settings.step) is some(pin) {
+    prove every scheme: Scheme {
+      if settings.allows(scheme, film.cues, film.pins) { not settings.listed().has(scheme.speed) }
+    } by {
+      if settings.listed().has(scheme.speed) {
+        prove tried.has(scheme.speed)
+        scheme.is_no_better(
+          film,
+          settings.step,
+          settings.max_offset,
+          settings.score(scheme.overlap(film.speech), scheme.breaks()) - 1,
+        )
+      }
+    }
+
+    fail BadLine { number: pin.line, problem: :unkeepable_pin }
+  }
+
+  found = if proposal is some(measured) {
+    find_speed(bounds, settings, measured)
+  } else {
     choose_speed(bounds, settings)
   }
 
   best = found else fail Unalignable.too_costly
 
   prove every scheme: Scheme {
-    if settings.allows(scheme, film.cues)
+    if settings.allows(scheme, film.cues, film.pins)
         and (settings.listed().has(scheme.speed) or scheme.speed == best.speed) {
       settings.score(scheme.overlap(film.speech), scheme.breaks()) <= best.top()
     }
@@ -179,16 +284,25 @@ fn align_within(bounds: Bounds, settings: Settings) -> Alignment {
   Alignment { speed: best.speed, cues: search.cues, stretches, doubts }
 }
 
-// Fails unless a plan at one of these speeds can keep all the pins.
-fn check_pins(film: Film, speeds: [Speed], step: Step) {
-  kept = speeds.map(speed => film.pins_kept(speed, step)).max() else panic("there's a speed")
-  if film.pins.get(kept) is some(pin) {
-    fail BadLine { number: pin.line, problem: :unkeepable_pin }
+// The first pin that no plan at any of these speeds can keep, along with those before it.
+fn first_unkept(film: Film, speeds: [Speed], step: Step) -> Pin? {
+  claim result is none or not film.pins.is_empty()
+  claim every rival: Rival {
+    if is_entered(rival, film, step) and speeds.has(rival.speed) { result is none }
   }
+
+  kept = speeds.map(speed => film.pins_kept(speed, step)).max() else panic("there's a speed")
+  film.pins.get(kept)
+}
+
+// Without pins there's always a winner, and its score isn't negative.
+spec fn is_usable(winner: Trial?, film: Film) -> Bool {
+  not film.pins.is_empty() or (winner is some(trial) and trial.top() >= 0)
 }
 
 // The score at a coarse step is quick to find, and is a good guess at the score for a finer one.
 fn choose_speed(bounds: Bounds, settings: Settings) -> Trial? {
+  claim is_usable(result, bounds.film)
   claim if result is some(best) {
     settings.speeds.has(best.speed)
       and none_beats(best.top(), bounds.film, settings.speeds, settings.step)
@@ -208,6 +322,7 @@ fn choose_speed(bounds: Bounds, settings: Settings) -> Trial? {
 // has to gain more than the penalty.
 fn find_speed(bounds: Bounds, settings: Settings, proposal: Proposal) -> Trial? {
   proved require bounds.trusts(proposal.surveys)
+  claim is_usable(result, bounds.film)
   claim if result is some(best) {
     none_beats(best.top(), bounds.film, [best.speed], settings.step)
   }

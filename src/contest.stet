@@ -44,7 +44,7 @@ pub spec fn Contest.is_won(self, trial: Trial) -> Bool {
   @speeds.has(trial.speed) and none_beats(trial.top(), @bounds.film, @speeds, @step)
 }
 
-// There's a winner that reaches the floor, or else no plan that scores anything does.
+// There's a winner that reaches the floor, or else no plan above the lowest score does.
 pub spec fn Contest.is_settled(self, winner: Trial?, floor: Int) -> Bool {
   some(trial) = winner else return none_beats(
     max(floor - 1, @bounds.film.lowest_score()),
@@ -129,7 +129,7 @@ pub fn Contest.winner_reaching(self, floor: Int, guess: Int) -> Trial? {
 }
 
 fn Contest.winner_above(self, floor: Int) -> Trial? {
-  proved require @bounds.trusts(@surveys)
+  proved require @bounds.trusts(@surveys) and floor >= @bounds.film.lowest_estimate()
   claim @is_settled(result, floor)
 
   var estimates = @estimates(floor)
@@ -146,7 +146,7 @@ fn Contest.estimates(self, floor: Int) -> List<Estimate?> {
 // Searches each speed whose estimate reaches the floor. If there's a winner, it takes that
 // estimate.
 fn Contest.search(self, edit estimates: List<Estimate?>, floor: Int) -> Trial? {
-  proved require @are_estimates(estimates, floor)
+  proved require @are_estimates(estimates, floor) and floor >= @bounds.film.lowest_estimate()
   claim @is_settled(result, floor)
   claim result is not none or identical(estimates, old estimates)
 
@@ -184,7 +184,10 @@ fn Contest.search_in_full(self) -> Trial? {
 fn Contest.solve(self, speed: Speed, target: Target) -> Solution? {
   claim (result?.top() else target.floor) >= target.floor
   claim every rival: Rival {
-    if is_entered(rival, @bounds.film, @step) and rival.speed == speed and target.wants(rival) {
+    if is_entered(rival, @bounds.film, @step)
+        and rival.speed == speed
+        and rival.score >= max(target.floor, 1 - @bounds.film.head_start)
+        and target.ceiling.admits(rival) {
       result is some(solution) and solution.top() >= rival.score
     }
   }

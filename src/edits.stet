@@ -34,6 +34,11 @@ spec fn Candidate.joins(self, search: Search, earlier: Stretch, later: Stretch) 
     and @overlap == overlap_around(search, earlier, later, @gap.from, @gap.to)
 }
 
+// Whether it's as good as the planned break, and removes no other cues.
+spec fn Candidate.matches(self, earlier: Stretch, later: Stretch, planned: Int) -> Bool {
+  @overlap >= planned and @gap.from == earlier.to and @gap.to <= later.from
+}
+
 // Moves each break to the best fit among the places that score the same, which is the one that
 // leaves the least of the cues over silence. Returns the cues that each break may have removed or
 // put on the wrong side. Those stop short of any pinned cue.
@@ -79,11 +84,21 @@ fn keeping_pins(
   earlier: Stretch,
   later: Stretch,
 ) -> List<Candidate> {
+  claim every candidate in result { (old candidates).has(candidate) }
+  claim every candidate in old candidates {
+    if candidate.gap.from == earlier.to and candidate.gap.to <= later.from { result.has(candidate) }
+  }
+
   last_fixed = pins.between(search.pins, earlier.from, earlier.to)
     .last_where(pin => not pin.allows(search.cues, later.offset))
   first_fixed = pins.between(search.pins, later.from, later.to)
     .first_where(pin => not pin.allows(search.cues, earlier.offset))
   movable = Gap { from: (last_fixed?.cue else -1) + 1, to: first_fixed?.cue else later.to }
+  planned = Gap { from: earlier.to, to: later.from }
+  if not (movable.holds(planned) and planned.spares_pins(search)) {
+    panic("the plan has lost a pin")
+  }
+
   candidates.retain(candidate => movable.holds(candidate.gap) and candidate.gap.spares_pins(search))
   candidates
 }
@@ -112,7 +127,7 @@ fn candidates_between(search: Search, earlier: Stretch, later: Stretch) -> List<
   spec planned = overlap_around(search, earlier, later, earlier.to, later.from)
   proved require earlier.fits_before(later, search.cues, search.offsets.step)
   claim every candidate in result { candidate.joins(search, earlier, later) }
-  claim any candidate in result { candidate.overlap >= planned }
+  claim any candidate in result { candidate.matches(earlier, later, planned) }
 
   (cues, first, last) = (search.cues[..], earlier.from, later.to)
   before = running_overlaps(search, first, last, earlier.offset)
@@ -124,7 +139,7 @@ fn candidates_between(search: Search, earlier: Stretch, later: Stretch) -> List<
   for from in first + 1..last {
     invariant every candidate in candidates { candidate.joins(search, earlier, later) }
     invariant from <= earlier.to
-      or (0 <= found < candidates.size and candidates[found].overlap >= planned)
+      or (0 <= found < candidates.size and candidates[found].matches(earlier, later, planned))
 
     first_fit = first_fitting(search, Stretch { ..earlier, to: from }, later)
     spec found = if from == earlier.to { candidates.size } else { found }
@@ -137,7 +152,8 @@ fn candidates_between(search: Search, earlier: Stretch, later: Stretch) -> List<
       invariant if from == earlier.to and to == first_fit {
         found == candidates.size
       } else {
-        from < earlier.to or (0 <= found < candidates.size and candidates[found].overlap >= planned)
+        from < earlier.to
+          or (0 <= found < candidates.size and candidates[found].matches(earlier, later, planned))
       }
 
       overlap = before[from - first] + after[last - first] - after[to - first]

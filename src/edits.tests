@@ -65,7 +65,7 @@ fn settled_from(
   speech = Speech(in_ms(spoken))
   offsets = Offsets { first: -30_000, step: 100, count: 601 }
   pins = pinned.map(((cue, time)) => Pin { cue, time })
-  search = Search { cues: in_ms(cues), speech, offsets, penalty: 500, pins }
+  search = Search { cues: in_ms(cues), speech, offsets, penalty: 500, pins, head_start: pins.size }
   doubts = settle_breaks(search, edit stretches)
   (stretches, doubts)
 }

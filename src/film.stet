@@ -18,7 +18,7 @@ pub data Film {
   max_offset: Time,
   penalty: Time,
   pins: [Pin] = [],
-  head_start: Size = 0,
+  head_start: Int where 0 <= it <= i32.max_value() = 0,
 }
 
 // The lowest score that a search can tell from no plan at all. Without pins, that's any plan's.
@@ -33,12 +33,13 @@ pub fn Film.lowest_estimate(self) -> Int {
   if @pins.is_empty() { 0 } else { max(@lowest_score(), 1) }
 }
 
-// Whether the rival is a plan for these cues at its own speed, and has its true score.
+// Whether the rival is a plan for these cues and pins at its own speed, and has its true score.
 pub spec fn Film.has_plan(self, rival: Rival) -> Bool {
   are_in_order(@cues)
     and rival.is_sound()
     and rival.size() == @cues.size
     and rival.cost == @penalty + 1
+    and rival.keeps_pins(@pins)
     and every at in 0..@cues.size { @has_stop(rival, at) }
 }
 
@@ -49,24 +50,36 @@ pub spec fn Film.has_stop(self, rival: Rival, at: Int) -> Bool {
   (speed, stop, next) = (rival.speed, rival.stop(at), rival.mark(at + 1))
   if not stop.is_placed { return true }
   stop.offset.abs() <= @max_offset
-    and is_useful(@cues, @speech, speed, stop.offset)
+    and is_useful(@cues, @pins, @speech, speed, stop.offset)
     and rival.mark(at).until == speed.scaled(cue.start) + stop.offset
     and next.since == speed.scaled(time_to_leave(@cues, at)) + stop.offset
     and next.ended == speed.scaled_end(cue) + stop.offset
     and stop.gain == shared(@speech.spans, rival.mark(at).until, next.ended)
 }
 
-// Whether the offset leaves some cue that's not clear of all the speech, on the side that it moves
-// to.
-pub spec fn is_useful(cues: [Timing], speech: Speech, speed: Speed, offset: Int) -> Bool {
+// Whether the offset keeps some pin, or leaves some cue that's not clear of all the speech, on the
+// side that it moves to.
+pub spec fn is_useful(
+  cues: [Timing],
+  pins: [Pin],
+  speech: Speech,
+  speed: Speed,
+  offset: Int,
+) -> Bool {
   opaque
 
+  if any pin in pins { suits(pin, cues, speed, offset) } { return true }
   (some(first), some(last)) = (speech.spans.first(), speech.spans.last()) else return false
   if offset < 0 {
     return any cue in cues { speed.scaled_end(cue) + offset >= first.start }
   }
 
   offset == 0 or any cue in cues { speed.scaled(cue.start) + offset <= last.end }
+}
+
+pub spec fn suits(pin: Pin, cues: [Timing], speed: Speed, offset: Int) -> Bool {
+  cues.get(pin.cue) is some(cue)
+    and pin.is_kept(speed.scaled(cue.start) + offset, speed.scaled_end(cue) + offset)
 }
 
 // The cues are in order of time. There's at least one, and some speech. No speed will be faster
@@ -80,10 +93,10 @@ pub fn Film.new(
   fastest: Speed = speed.double,
 ) -> Film {
   claim result.cues == cues and identical(result.speech, speech) and result.penalty == penalty
-  claim result.max_offset <= max_offset
+  claim result.max_offset <= max_offset and result.pins == pins
   claim every speed: Speed {
     every offset in -max_offset..=max_offset {
-      if is_useful(cues, speech, speed, offset) { offset.abs() <= result.max_offset }
+      if is_useful(cues, pins, speech, speed, offset) { offset.abs() <= result.max_offset }
     }
   }
 
@@ -107,6 +120,11 @@ pub fn Film.new(
 
 // The first and the last time at which there's speech, or a pinned cue may start.
 fn extent(speech: Speech, pins: [Pin]) -> (Int, Int) {
+  claim result.0 <= speech.spans[0].start and speech.spans[speech.spans.size - 1].end <= result.1
+  claim every pin in pins {
+    result.0 <= pin.time - leeway and pin.time + leeway <= result.1
+  }
+
   var first: Int = speech.spans[0].start, last: Int = speech.spans[speech.spans.size - 1].end
   for pin in pins {
     (first, last) = (min(first, pin.time - leeway), max(last, pin.time + leeway))
@@ -164,6 +182,7 @@ pub spec fn are_scaled(scaled: [Span], cues: [Timing], speed: Speed) -> Bool {
 pub fn Film.search_at(self, speed: Speed, step: Step) -> Search {
   claim are_scaled(result.cues, @cues, speed) and identical(result.speech, @speech)
   claim result.penalty == @penalty and result.offsets.step == step
+  claim result.pins == @pins and result.head_start == @head_start
   claim -@max_offset
     <= result.offsets.first
     <= 0
@@ -200,6 +219,10 @@ pub fn Film.search_at(self, speed: Speed, step: Step) -> Search {
 
 // How many of the pins, from the first, one plan at this speed can keep.
 pub fn Film.pins_kept(self, speed: Speed, step: Step) -> Size {
+  claim every rival: Rival {
+    if @has_plan(rival) and rival.is_on_grid(step) and rival.speed == speed { result == @pins.size }
+  }
+
   if @pins.is_empty() { 0 } else { @search_at(speed, step).pins_kept() }
 }
 

@@ -115,6 +115,16 @@ fn run(options: Options) {
       }
   }
 
+  claim before repair(subtitles, _, _, ruled) {
+    if options.pins is some(pins) {
+      ruled is some(given) and any read_input(path) returned file {
+        path == pins.path() and rulings.parse(file, subtitles.cues) returned given
+      }
+    } else {
+      ruled is none
+    }
+  }
+
   // The cues that are written are the repair's, and its list has been written first.
   claim before write_cues(_, contents) {
     any repair(_, _, _, _) returned repaired {
@@ -137,8 +147,10 @@ fn run(options: Options) {
 
   subtitles = srt.parse(cue_file) catch line { fail bad_line(options.cues, line) }
   spoken = speech.parse(speech_file) catch line { fail bad_line(options.speech, line) }
-  ruled = pins_file.map(file => rulings.parse(file, subtitles.cues)) catch line {
-    fail options.bad_pin(line)
+  ruled = if pins_file is some(file) {
+    some(rulings.parse(file, subtitles.cues) catch line { fail options.bad_pin(line) })
+  } else {
+    none
   }
 
   repaired = repair(subtitles, spoken, options.settings(), ruled) catch e {

@@ -35,4 +35,8 @@ pub fn between(pins: [Pin], from: Int, to: Int) -> [Pin] {
   later[..later.partition_point(pin => pin.cue < to)]
 }
 
-pub fn is_pinned(pins: [Pin], cue: Int) -> Bool { next(pins, cue)?.cue == cue }
+pub fn is_pinned(pins: [Pin], cue: Int) -> Bool {
+  claim not result or any pin in pins { pin.cue == cue }
+
+  next(pins, cue)?.cue == cue
+}

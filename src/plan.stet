@@ -5,9 +5,9 @@
 // It halves the cues after that to find the break.
 import ./ceiling { Ceiling, Target }
 import ./overlap { Offset, Offsets }
-import ./pins
+import ./pins { Pin }
 import ./search { Frontier, Scores, Search, Solution, cells_move }
-import ./speech { Speech, shared }
+import ./speech { Speech, shared, shared_fits }
 import ./timeline { Span }
 
 // The cues from `from` up to `to`, counted in order of time, which all move by one offset.
@@ -54,6 +54,32 @@ pub proof fn covered_adds_up(
 
 pub spec fn total_overlap(stretches: [Stretch], cues: [Span], speech: Speech) -> Int {
   stretches.sum(stretch => covered(cues, speech, stretch.from, stretch.to, stretch.offset))
+}
+
+// Stretches that are laid out cover no more than their cues' length.
+pub proof fn overlap_fits(stretches: [Stretch], cues: [Span], speech: Speech, step: Int) {
+  require are_laid_out(stretches, cues, step)
+
+  spec last = stretches[stretches.size - 1]
+  claim total_overlap(stretches, cues, speech) <= cues[..last.to].sum(cue => cue.end - cue.start)
+
+  decreases stretches.size
+
+  covered_fits(cues, speech, last.from, last.to, last.offset)
+  if stretches.size > 1 {
+    overlap_fits(stretches[..stretches.size - 1], cues, speech, step)
+  }
+}
+
+proof fn covered_fits(cues: [Span], speech: Speech, from: Int, to: Int, offset: Int) {
+  require 0 <= from <= to <= cues.size
+  claim covered(cues, speech, from, to, offset) <= cues[from..to].sum(cue => cue.end - cue.start)
+
+  prove every cue in cues {
+    shared(speech.spans, cue.start + offset, cue.end + offset) <= cue.end - cue.start
+  } by {
+    shared_fits(speech.spans, cue.start + offset, cue.end + offset)
+  }
 }
 
 // Returns the stretches in order. The cues between two of them have been removed.
@@ -104,7 +130,18 @@ pub fn Stretch.overlap(self, search: Search) -> Int {
 }
 
 // Whether each pinned cue is in a stretch whose offset its pin allows.
+pub spec fn are_kept(pins: [Pin], stretches: [Stretch], cues: [Span]) -> Bool {
+  every pin in pins {
+    cues.get(pin.cue) is some(cue) and any stretch in stretches {
+      stretch.from <= pin.cue < stretch.to
+        and pin.is_kept(cue.start + stretch.offset, cue.end + stretch.offset)
+    }
+  }
+}
+
 pub fn keeps_pins(stretches: [Stretch], search: Search) -> Bool {
+  claim not result or are_kept(search.pins, stretches, search.cues)
+
   search.pins.all(pin => stretches.any(stretch => {
     stretch.from <= pin.cue < stretch.to and pin.allows(search.cues, stretch.offset)
   }))

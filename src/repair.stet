@@ -40,13 +40,36 @@ pub spec fn Repair.keeps_the_rules(self, subtitles: Subtitles, rulings: [Ruling]
     and warns_of_length(@report.bytes) == (any cue in cues { is_over_a_minute(cue) })
     // Each cue moves with its stretch. One that has no place is listed as removed, and any other
     // that's over a minute long is listed as very long.
-    and every i, cue in cues {
-      if ruling_at(rulings, i) is :cut {
-        @removes(cue, @timings[i])
-      } else {
-        @ranks[i] is some(rank) and @accounts_for(cue, rank, @timings[i])
-      }
+    // A cut cue is always removed, and a pinned one never is.
+    and every i, cue in cues { @obeys(ruling_at(rulings, i), cue, @ranks[i], @timings[i]) }
+}
+
+spec fn Repair.obeys(self, ruling: Ruling, cue: Cue, rank: Int?, timing: Timing) -> Bool {
+  some(own) = rank else return ruling is :cut and @removes(cue, timing)
+  @accounts_for(cue, own, timing) and match ruling {
+    :free => true
+    :pinned(time, _) => (timing.start - time).abs() <= 500 and @is_whole(cue, timing)
+    :cut => false
+  }
+}
+
+spec fn Repair.is_whole(self, cue: Cue, timing: Timing) -> Bool {
+  timing.end - timing.start
+    == @aligned.speed.scaled_end(cue.timing) - @aligned.speed.scaled(cue.timing.start)
+}
+
+// Whether each cue that was aligned is one of the file's, and each pin is one of the rulings.
+spec fn Repair.adds_nothing(self, pins: [Pin], rulings: [Ruling]?) -> Bool {
+  (every rank in 0..@aligned.cues.size {
+    any own in @ranks { own == rank }
+  })
+    and every pin in pins {
+      any i in 0..@ranks.size { is_pin_of(pin, ruling_at(rulings, i), @ranks[i]) }
     }
+}
+
+spec fn is_pin_of(pin: Pin, ruling: Ruling, rank: Int?) -> Bool {
+  rank == pin.cue and ruling is :pinned(time, line) and time == pin.time and line == pin.line
 }
 
 spec fn ruling_at(rulings: [Ruling]?, index: Int) -> Ruling { rulings?.get(index) else :free }
@@ -96,8 +119,11 @@ pub fn repair(
 
   claim if succeeds { result.keeps_the_rules(subtitles, rulings) }
   claim if succeeds {
-    any alignment.align(_, spoken, used, _) returned aligned {
-      identical(spoken, speech) and used == settings and aligned == result.aligned
+    any alignment.align(_, spoken, used, pinned) returned aligned {
+      identical(spoken, speech)
+        and used == settings
+        and aligned == result.aligned
+        and result.adds_nothing(pinned, rulings)
     }
   }
 
@@ -110,7 +136,8 @@ pub fn repair(
   aligned = alignment.align(given, speech, settings, pins)
   proof placement.aligned_is_orderly(aligned, given, settings.step)
   shown = placement.showings(aligned)
-  timings = placement.timings(ranks.map(rank => shown[try rank]))
+  all_shown = ranks.map(rank => shown[try rank])
+  timings = placement.timings(all_shown)
   reasons = review.reasons(aligned, given, shown, pins, speech, settings.max_offset)
   outcomes = List.filled_by(cues.size, i => Outcome {
     cue: cues[i],
@@ -140,15 +167,57 @@ pub fn repair(
     aligned: proof_only(aligned),
   }
 
+  prove every place, cue in cues {
+    repaired.obeys(ruled[place], cue, ranks[place], timings[place])
+  }
+
+  prove every i, cue in subtitles.cues {
+    repaired.obeys(ruling_at(rulings, i), cue, repaired.ranks[i], written[i])
+  }
+
+  prove every place in 0..cues.size {
+    places[by_time[place]] == place and repaired.ranks[by_time[place]] == ranks[place]
+  }
+
   repaired
 }
 
 // The timings and the pins of the cues that aren't cut, and each cue's rank among those.
 data Uncut { given: List<Timing>, pins: List<Pin>, ranks: List<Int?> }
 
+// Whether it's right for the first `count` of these cues.
+spec fn Uncut.is_of(self, cues: [Cue], rulings: [Ruling], count: Int) -> Bool {
+  0 <= count <= min(cues.size, rulings.size)
+    and @ranks.size == count
+    and (every i in 0..count {
+      if @ranks[i] is some(rank) {
+        rulings[i] is not :cut and @given.get(rank) == cues[i].timing
+      } else {
+        rulings[i] is :cut
+      }
+    })
+    and (every j in 0..count {
+      every i in 0..j { are_rising(@ranks[i], @ranks[j]) }
+    })
+    and (every rank in 0..@given.size {
+      any i in 0..count { @ranks[i] == rank }
+    })
+    and (every pin in @pins {
+      any i in 0..count { is_pin_of(pin, rulings[i], @ranks[i]) }
+    })
+    and every i in 0..count {
+      rulings[i] is not :pinned(_, _) or any pin in @pins { is_pin_of(pin, rulings[i], @ranks[i]) }
+    }
+}
+
 fn uncut(cues: [Cue], rulings: [Ruling]) -> Uncut {
+  require rulings.size == cues.size
+  claim result.is_of(cues, rulings, cues.size)
+
   var given = List<Timing>(), pins = List<Pin>(), ranks = List<Int?>()
   for index, cue in cues {
+    invariant Uncut { given, pins, ranks }.is_of(cues, rulings, index)
+
     if rulings[index] is :pinned(time, line) { pins.push(Pin { cue: given.size, time, line }) }
     if rulings[index] is :cut {
       ranks.push(none)

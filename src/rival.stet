@@ -2,6 +2,7 @@
 //
 // A rival is any plan at all, laid out cue by cue. Each estimate and the search prove that they
 // keep every rival whose score reaches their floor, so the plan that wins is as good as any.
+import ./pins { Pin }
 import ./samples { Direction }
 import ./speed { Speed }
 
@@ -85,6 +86,18 @@ pub spec fn Rival.is_on_grid(self, step: Int) -> Bool {
     (not @stop(at).is_placed or @stop(at).offset % step == 0)
       and (@mark(at).toll == 0 or @mark(at).ended.ceil_div(step) <= @mark(at).until.floor_div(step))
   }
+}
+
+pub spec fn Rival.keeps(self, pin: Pin) -> Bool {
+  pin.cue < @size()
+    and @stop(pin.cue).is_placed
+    and pin.is_kept(@mark(pin.cue).until, @mark(pin.cue + 1).ended)
+}
+
+pub spec fn Rival.keeps_pins(self, pins: [Pin]) -> Bool {
+  opaque
+
+  every pin in pins { @keeps(pin) }
 }
 
 pub proof fn Rival.look_at(self, at: Int) {

@@ -2,15 +2,16 @@
 // The claims on `align` compare its answer with all of these. Nothing here is compiled.
 part proofs/scheme
 
-import ./film { Film, is_useful }
+import ./film { Film, is_useful, suits }
 import ./outline { time_to_leave }
+import ./pins { Pin }
 import ./rival { Mark, Rival, Stop, far }
 import ./speech { Speech, shared, shared_fits, shared_needs_speech }
 import ./speed { Speed }
 import ./timeline { Timing, are_in_order }
 
 // A speed for the cues, which are in order of time, and an offset for each one that isn't removed.
-pub spec data Scheme { cues: [Timing], speed: Speed, offsets: List<Int?> }
+pub spec data Scheme { cues: [Timing], pins: [Pin], speed: Speed, offsets: List<Int?> }
 
 pub spec fn Scheme.size(self) -> Int { @cues.size }
 
@@ -56,6 +57,13 @@ pub spec fn Scheme.is_allowed(self, step: Int, max_offset: Int) -> Bool {
     }
 }
 
+// No pinned cue is removed, and each is whole and starts near its pin.
+pub spec fn Scheme.keeps_its_pins(self) -> Bool {
+  every pin in @pins {
+    @is_placed(pin.cue) and pin.is_kept(@start(pin.cue), @end(pin.cue))
+  }
+}
+
 pub spec fn Scheme.keeps_apart(self, at: Int, later: Int, step: Int) -> Bool {
   opaque
 
@@ -66,9 +74,11 @@ pub spec fn Scheme.keeps_apart(self, at: Int, later: Int, step: Int) -> Bool {
       or @end(at).ceil_div(step) <= @start(later).floor_div(step))
 }
 
-// So there's always something to compare with: moving every cue by any one offset is allowed.
+// So without pins there's always something to compare with: moving every cue by any one offset is
+// allowed.
 pub proof fn Scheme.may_have_one_offset(self, offset: Int, step: Int, max_offset: Int) {
   require step >= 1, offset % step == 0, offset.abs() <= max_offset, @size() >= 1
   require @offsets.size == @size(), every own in @offsets { own == offset }
   claim @is_allowed(step, max_offset) and @breaks() == 0
+  claim not @pins.is_empty() or @keeps_its_pins()
 }

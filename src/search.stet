@@ -35,6 +35,7 @@ pub data Search {
   where not cues.is_empty(),
     offsets.first % offsets.step == 0,
     cues.is_sorted_by(cue => cue.start),
+    pins.is_empty() == (head_start == 0),
     head_start + cues.sum(cue => cue.length()) <= i32.max_value()
 
 // Gains are whole milliseconds, so a break that earns this cost has exceeded the penalty. One that
@@ -47,12 +48,21 @@ pub fn Search.start_cell(self, cue: Span) -> Int { cue.start.floor_div(@offsets.
 
 pub fn Search.end_cell(self, cue: Span) -> Int { cue.end.ceil_div(@offsets.step) }
 
-// Whether the rival is a plan for these cues, with these offsets, and has its true score.
+// Whether the rival is a plan for these cues, with these offsets and pins, and has its true score.
 pub spec fn Search.has_plan(self, rival: Rival) -> Bool {
   rival.is_sound()
     and rival.size() == @cues.size
     and rival.cost == @penalty + 1
+    and rival.keeps_pins(@pins)
     and every at in 0..@cues.size { @has_stop(rival, at) }
+}
+
+// Whether a search that aims at this target has to keep the rival. One that scores nothing, even
+// with the head start, is no loss.
+pub spec fn Search.wants(self, target: Target, rival: Rival) -> Bool {
+  @has_plan(rival)
+    and rival.score >= max(target.floor, 1 - @head_start)
+    and target.ceiling.admits(rival)
 }
 
 pub spec fn Search.has_stop(self, rival: Rival, at: Int) -> Bool {
@@ -78,20 +88,45 @@ pub spec fn Search.index_of(self, offset: Int) -> Int {
 
 // How many of the pins, from the first, one plan can keep. It takes no scores to tell.
 pub fn Search.pins_kept(self) -> Size {
-  // The offsets that the last pinned cue can have. Each run begins no earlier than the one before.
+  claim result <= @pins.size
+  claim every rival: Rival { not @has_plan(rival) or result == @pins.size }
+
+  // The offsets that the last pinned cue can have.
   var open: List<Run> = [Run { from: 0, to: @offsets.count }]
   for count, pin in @pins {
+    invariant every rival: Rival {
+      if @has_plan(rival) and count > 0 {
+        are_open(open, @index_of(rival.stop(@pins[count - 1].cue).offset))
+      }
+    }
+
+    invariant count > 0 or open == [Run { from: 0, to: @offsets.count }]
+
     if count > 0 {
       // A break leaves the most room if it follows the cue that ends first, and removes the rest.
       between = @cues[@pins[count - 1].cue..pin.cue]
       free = between.map(cue => @end_cell(cue)).min() else panic("no cue is pinned twice")
-      from = open[0].from + free - @start_cell(@cues[pin.cue])
+      lowest = open.map(run => run.from).min() else panic("the last pin was kept")
+      from = lowest + free - @start_cell(@cues[pin.cue])
       open.retain(run => run.from < from)
       open.push(Run { from, to: @offsets.count })
+      prove every rival: Rival {
+        if @has_plan(rival) { are_open(open, @index_of(rival.stop(pin.cue).offset)) }
+      } by {
+        pin_is_placed(self, rival, pin)
+        pin_is_placed(self, rival, @pins[count - 1])
+        stays_or_clears(self, rival, @pins[count - 1].cue, pin.cue, free)
+      }
     }
 
     allowed = @limits(pin.cue).run
     open = open.map(run => run.within(allowed)).filter(run => run.from < run.to)
+    prove every rival: Rival {
+      if @has_plan(rival) { are_open(open, @index_of(rival.stop(pin.cue).offset)) }
+    } by {
+      pin_is_placed(self, rival, pin)
+    }
+
     if open.is_empty() { return count }
   }
 
@@ -120,7 +155,9 @@ pub type Frontier {
 pub fn Frontier.new(search: Search) -> Frontier {
   claim result.taken == 0 and result.is_at(search, 0)
   claim every rival: Rival {
-    if search.has_plan(rival) and rival.score > 0 { result.holds(search, rival, 0) }
+    if search.has_plan(rival) and rival.score + search.head_start > 0 {
+      result.holds(search, rival, 0)
+    }
   }
 
   longest = search.cues.map(cue => cue.length()).max() else panic("there's always a cue")
@@ -135,9 +172,15 @@ pub fn Frontier.new(search: Search) -> Frontier {
   }
 
   prove every rival: Rival {
-    if search.has_plan(rival) and rival.score > 0 { earliest <= rival.mark(rival.opening(0)).until }
+    if search.has_plan(rival) and rival.score + search.head_start > 0 {
+      earliest <= rival.mark(search.opening(rival)).until
+    }
   } by {
-    opens_in_speech(search, rival, longest)
+    if search.head_start == 0 {
+      opens_in_speech(search, rival, longest)
+    } else {
+      arrives_in_range(search, rival, 0)
+    }
   }
 
   Frontier {
@@ -153,10 +196,7 @@ pub fn Frontier.advance(edit self, search: Search, target: Target, to: Size) -> 
   claim if result { @taken == to }
   claim if result and was_ready { @is_at(search, to) }
   claim every rival: Rival {
-    if was_ready
-        and search.has_plan(rival)
-        and target.wants(rival)
-        and (old self).holds(search, rival, old @taken) {
+    if was_ready and search.wants(target, rival) and (old self).holds(search, rival, old @taken) {
       result and @holds(search, rival, to)
     }
   }
@@ -165,10 +205,7 @@ pub fn Frontier.advance(edit self, search: Search, target: Target, to: Size) -> 
   for index in @taken..to {
     invariant if was_ready { @is_at(search, index) }
     invariant every rival: Rival {
-      if was_ready
-          and search.has_plan(rival)
-          and target.wants(rival)
-          and (old self).holds(search, rival, old @taken) {
+      if was_ready and search.wants(target, rival) and (old self).holds(search, rival, old @taken) {
         @holds(search, rival, index)
       }
     }
@@ -191,10 +228,7 @@ inline fn Frontier.take_cue(
   spec was_ready = was.is_at(search, index)
   claim if result and was_ready { @is_at(search, index + 1) }
   claim every rival: Rival {
-    if was_ready
-        and search.has_plan(rival)
-        and target.wants(rival)
-        and was.holds(search, rival, index) {
+    if was_ready and search.wants(target, rival) and was.holds(search, rival, index) {
       result and @holds(search, rival, index + 1)
     }
   }
@@ -202,17 +236,15 @@ inline fn Frontier.take_cue(
   cue = search.cues[index].shifted(search.offsets.first)
   outlook = target.ceiling.outlook(index)
   floor = target.floor + search.head_start
-  has_place = @choose_offsets(search, cue, search.limits(index), outlook, floor)
+  limits = search.limits(index)
+  has_place = @choose_offsets(search, cue, limits, outlook, floor)
   spec chosen = self
   prove every rival: Rival {
-    if was_ready
-        and search.has_plan(rival)
-        and target.wants(rival)
-        and was.holds(search, rival, index) {
+    if was_ready and search.wants(target, rival) and was.holds(search, rival, index) {
       has_place and chosen.awaits(search, rival, index)
     }
   } by {
-    choice_keeps(was, chosen, has_place, search, cue, outlook, floor, rival, index)
+    choice_keeps(was, chosen, has_place, search, cue, limits, outlook, floor, rival, index)
   }
 
   if not has_place { return false }
@@ -244,12 +276,24 @@ data Limits { run: Run, is_pinned: Bool }
 
 // No cue can start after the next pinned one.
 fn Search.limits(self, index: Size) -> Limits {
+  claim 0 <= result.run.from and result.run.to <= @offsets.count
+  claim every rival: Rival {
+    if @has_plan(rival) and index < @cues.size { result.allow(self, rival, index) }
+  }
+
   all = Run { from: 0, to: @offsets.count }
   pin = pins.next(@pins, index) else return Limits { run: all, is_pinned: false }
   (start, is_pinned) = (@cues[index].start + @offsets.first, pin.cue == index)
   from = if is_pinned { (pin.first_start() - start).ceil_div(@offsets.step) } else { 0 }
   to = (pin.last_start(@cues[pin.cue]) - start).floor_div(@offsets.step) + 1
-  Limits { run: Run { from, to }.within(all), is_pinned }
+  limits = Limits { run: Run { from, to }.within(all), is_pinned }
+  prove every rival: Rival {
+    if @has_plan(rival) { limits.allow(self, rival, index) }
+  } by {
+    starts_by_pin(self, rival, pin, index)
+  }
+
+  limits
 }
 
 // Keeps the offsets that may be worth going on with, and adds those that may be worth a break.
@@ -263,7 +307,8 @@ fn Frontier.choose_offsets(
   outlook: Outlook,
   floor: Int,
 ) -> Bool {
-  claim @is_chosen(old self, result, search, cue, outlook, floor)
+  proved require 0 <= limits.run.from
+  claim @is_chosen(old self, result, search, cue, limits, outlook, floor)
 
   (step, cost) = (search.offsets.step, search.break_cost())
   from = max(@earliest, cue.start)
@@ -498,9 +543,7 @@ pub fn Search.solve(self, target: Target, parts: Int) -> Solution? {
   }
 
   claim every rival: Rival {
-    if @has_plan(rival) and target.wants(rival) {
-      result is some(solution) and solution.top() >= rival.score
-    }
+    if @wants(target, rival) { result is some(solution) and solution.top() >= rival.score }
   }
 
   if @pins_kept() < @pins.size { return none }
@@ -508,7 +551,7 @@ pub fn Search.solve(self, target: Target, parts: Int) -> Solution? {
   for part in 0..parts {
     invariant frontier.taken == @cues.size * part / parts and frontier.is_at(self, frontier.taken)
     invariant every rival: Rival {
-      if @has_plan(rival) and target.wants(rival) { frontier.holds(self, rival, frontier.taken) }
+      if @wants(target, rival) { frontier.holds(self, rival, frontier.taken) }
     }
 
     to = @cues.size * (part + 1) / parts
@@ -520,7 +563,7 @@ pub fn Search.solve(self, target: Target, parts: Int) -> Solution? {
   }
 
   prove every rival: Rival {
-    if @has_plan(rival) and target.wants(rival) { frontier.scores.top() >= rival.score }
+    if @wants(target, rival) { frontier.scores.top() >= rival.score + @head_start }
   } by {
     prove rival.is_sound_mark(@cues.size)
   }

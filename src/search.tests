@@ -32,7 +32,15 @@ test "counts the pins that can be kept, even where cues overlap or nest" (seed: 
   })
 
   offsets = Offsets { first: -2000, step: settings.step, count: 4000 / settings.step + 1 }
-  search = Search { cues: tables[0].cues, speech: clip.speech, offsets, penalty: 0, pins }
+  search = Search {
+    cues: tables[0].cues,
+    speech: clip.speech,
+    offsets,
+    penalty: 0,
+    pins,
+    head_start: 1,
+  }
+
   expect search.pins_kept() == tables.count(scores => scores.has_plan())
 }
 
@@ -42,6 +50,6 @@ test "a pinned cue that overlaps the one before has to keep its offset, or else 
   (time, kept) = each((999, 1), (1000, 2), (3000, 2), (3001, 1), (3999, 1), (4000, 2))
   pins = [Pin { cue: 0, time: 1000 }, Pin { cue: 1, time }]
   offsets = Offsets { first: -5000, step: 1, count: 10_001 }
-  search = Search { cues, speech, offsets, penalty: 0, pins }
+  search = Search { cues, speech, offsets, penalty: 0, pins, head_start: 1 }
   expect search.pins_kept() == kept
 }

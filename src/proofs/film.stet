@@ -7,8 +7,12 @@ spec fn Film.are_useful_offsets(self, offsets: Offsets, cues: [Span]) -> Bool {
   (before, after) = (offsets.first - offsets.step, offsets.first + offsets.count * offsets.step)
   cues.size > 0
     and before < 0 < after
-    and (before < -@max_offset or every cue in cues { cue.end + before < first.start })
-    and (after > @max_offset or cues[0].start + after > last.end)
+    and (before < -@max_offset or every cue in cues {
+      cue.end + before < first.start and every pin in @pins { cue.end + before < pin.time - 500 }
+    })
+    and (after > @max_offset
+      or (cues[0].start + after > last.end
+        and every pin in @pins { cues[0].start + after > pin.time + 500 }))
 }
 
 proof fn Film.is_searched(self, rival: Rival, search: Search) {
@@ -17,6 +21,7 @@ proof fn Film.is_searched(self, rival: Rival, search: Search) {
     are_scaled(search.cues, @cues, rival.speed)
   require identical(search.speech, @speech),
     search.penalty == @penalty,
+    search.pins == @pins,
     @are_useful_offsets(search.offsets, search.cues)
   claim search.has_plan(rival)
 
@@ -26,13 +31,41 @@ proof fn Film.is_searched(self, rival: Rival, search: Search) {
     offset = rival.stop(at).offset
     prove @has_stop(rival, at)
     if rival.stop(at).is_placed {
-      prove first - step < offset < first + count * step by {
-        unfold is_useful(@cues, @speech, rival.speed, offset)
-      }
-
+      @useful_is_in_range(search.offsets, search.cues, rival.speed, offset)
       is_an_offset(offset, first, step, count)
     }
   }
+}
+
+proof fn Film.useful_is_in_range(
+  self,
+  offsets: Offsets,
+  scaled: [Span],
+  speed: Speed,
+  offset: Int,
+) {
+  require are_in_order(@cues),
+    are_scaled(scaled, @cues, speed),
+    @are_useful_offsets(offsets, scaled)
+  require offset.abs() <= @max_offset, is_useful(@cues, @pins, @speech, speed, offset)
+
+  spec (before, after) =
+    (offsets.first - offsets.step, offsets.first + offsets.count * offsets.step)
+  claim before < offset < after
+
+  prove every at in 0..@cues.size { scaled[0].start <= scaled[at].start } by {
+    speed.keeps_lengths(@cues[0].start, @cues[at].start)
+  }
+
+  prove every pin in @pins {
+    not suits(pin, @cues, speed, offset) or before < offset < after
+  } by {
+    if pin.cue < @cues.size {
+      prove scaled[0].start <= scaled[pin.cue].start < scaled[pin.cue].end
+    }
+  }
+
+  prove before < offset < after by { unfold is_useful(@cues, @pins, @speech, speed, offset) }
 }
 
 proof fn is_an_offset(offset: Int, first: Int, step: Int, count: Int) {

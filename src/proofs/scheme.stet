@@ -1,7 +1,7 @@
-// Why each scheme that scores anything has a rival that's at least as good.
+// Why each scheme that scores anything, or has a pin, has a rival that's at least as good.
 //
-// A stretch that's clear of all the speech is dropped first, since the search leaves out its
-// offset.
+// A stretch that's clear of all the speech, and keeps no pin, is dropped first, since the search
+// leaves out its offset.
 part of scheme
 
 // The score of the first cues.
@@ -25,7 +25,7 @@ proof fn Scheme.score_adds_up(self, speech: Speech, cost: Int, count: Int) {
 }
 
 spec fn Scheme.is_useful_at(self, speech: Speech, at: Int) -> Bool {
-  @offset(at) is some(offset) and is_useful(@cues, speech, @speed, offset)
+  @offset(at) is some(offset) and is_useful(@cues, @pins, speech, @speed, offset)
 }
 
 proof fn Scheme.useless_gains_nothing(self, speech: Speech, at: Int) {
@@ -49,7 +49,10 @@ spec fn Scheme.trimmed_offset(self, speech: Speech, first: Int, last: Int, at: I
 spec fn Scheme.trimmed(self, speech: Speech, first: Int, last: Int) -> Scheme {
   opaque
 
-  claim result.cues == @cues and result.speed == @speed and result.offsets.size == @size()
+  claim result.cues == @cues
+    and result.pins == @pins
+    and result.speed == @speed
+    and result.offsets.size == @size()
   claim every at in 0..@size() {
     result.offset(at) == @trimmed_offset(speech, first, last, at)
   }
@@ -96,6 +99,25 @@ proof fn Scheme.trimming_is_allowed(
       prove @start(min(later, last)) <= trimmed.start(later) and trimmed.end(at) == @end(at)
       prove @start(min(later, last)).floor_div(step) <= trimmed.start(later).floor_div(step)
     }
+  }
+}
+
+proof fn Scheme.pins_are_useful(self, speech: Speech) {
+  require @keeps_its_pins(), @offsets.size == @size()
+  claim every pin in @pins { pin.cue < @size() and @is_useful_at(speech, pin.cue) }
+
+  prove every pin in @pins { pin.cue < @size() and @is_useful_at(speech, pin.cue) } by {
+    prove suits(pin, @cues, @speed, @offset(pin.cue) else 0)
+  }
+}
+
+proof fn Scheme.trimming_keeps_pins(self, speech: Speech, first: Int, last: Int) {
+  require @keeps_its_pins(), @offsets.size == @size(), @has_useful_part(speech, first, last)
+  claim @trimmed(speech, first, last).keeps_its_pins()
+
+  @pins_are_useful(speech)
+  prove every pin in @pins {
+    @trimmed(speech, first, last).offset(pin.cue) == @offset(pin.cue)
   }
 }
 
@@ -161,6 +183,7 @@ proof fn Scheme.score_is_bounded(self, speech: Speech, cost: Int, from: Int, to:
 // The rest is about a scheme whose placed cues all have useful offsets.
 spec fn Scheme.is_for(self, film: Film, step: Int) -> Bool {
   @cues == film.cues
+    and @pins == film.pins
     and are_in_order(@cues)
     and @is_allowed(step, film.max_offset)
     and @cues.sum(cue => max(cue.end - cue.start, 1)) <= i32.max_value()
@@ -261,7 +284,7 @@ proof fn Scheme.stop_is_sound(self, film: Film, step: Int, at: Int) {
 }
 
 proof fn Scheme.is_a_rival(self, film: Film, step: Int) {
-  require @is_for(film, step)
+  require @is_for(film, step), @keeps_its_pins()
 
   spec rival = @as_rival(film)
   claim film.has_plan(rival) and rival.is_on_grid(step)
@@ -282,14 +305,19 @@ proof fn Scheme.is_a_rival(self, film: Film, step: Int) {
     and rival.mark(0).toll == 0
     and rival.mark(@size()).left == 0
     and rival.mark(@size()).toll == 0
+
+  prove every pin in @pins { rival.keeps(pin) } by {
+    prove pin.cue < @size() and film.has_stop(rival, pin.cue)
+  }
 }
 
 // The film's limit on offsets may be less than the scheme's, if it leaves out only useless ones.
 pub proof fn Scheme.is_no_better(self, film: Film, step: Int, max_offset: Int, limit: Int) {
-  require @cues == film.cues, are_in_order(@cues), @is_allowed(step, max_offset), limit >= 0
+  require @cues == film.cues, are_in_order(@cues), @is_allowed(step, max_offset)
+  require @pins == film.pins, @keeps_its_pins(), limit >= 0 or not @pins.is_empty()
   require @cues.sum(cue => max(cue.end - cue.start, 1)) <= i32.max_value()
   require every offset in -max_offset..=max_offset {
-    if is_useful(@cues, film.speech, @speed, offset) { offset.abs() <= film.max_offset }
+    if is_useful(@cues, @pins, film.speech, @speed, offset) { offset.abs() <= film.max_offset }
   }
 
   require every rival: Rival {
@@ -303,12 +331,18 @@ pub proof fn Scheme.is_no_better(self, film: Film, step: Int, max_offset: Int, l
   (speech, cost) = (film.speech, film.penalty + 1)
   (first, last) = (@next_useful(speech, 0), @last_useful(speech, @size() - 1))
   @score_adds_up(speech, cost, @size())
+  @pins_are_useful(speech)
   if first >= @size() {
+    prove @pins.is_empty() by {
+      if @pins.size > 0 { prove @is_useful_at(speech, @pins[0].cue) }
+    }
+
     @scores_nothing(speech, cost, @size())
   } else {
     trimmed = @trimmed(speech, first, last)
     @trimming_is_allowed(speech, first, last, step, max_offset)
     @trimming_loses_nothing(speech, first, last, cost, @size())
+    @trimming_keeps_pins(speech, first, last)
     trimmed.is_a_rival(film, step)
   }
 }

@@ -11,7 +11,8 @@ spec fn Scores.held(self, index: Int) -> Int { @totals.get(index - @first) else 
 spec fn room(search: Search, count: Int) -> Int {
   opaque
 
-  search.cues[..count.clamp(0, search.cues.size)].sum(cue => cue.end - cue.start)
+  search.head_start
+    + search.cues[..count.clamp(0, search.cues.size)].sum(cue => cue.end - cue.start)
 }
 
 proof fn room_grows(search: Search, index: Int) {
@@ -19,6 +20,20 @@ proof fn room_grows(search: Search, index: Int) {
   claim room(search, index + 1)
     == room(search, index) + search.cues[index].end - search.cues[index].start
   claim 0 <= room(search, index) and room(search, index + 1) <= i32.max_value()
+}
+
+// The first cue that the search has to hold the rival's offset for.
+spec fn Search.opening(self, rival: Rival) -> Int {
+  if @head_start == 0 { rival.opening(0) } else { 0 }
+}
+
+// Whether they leave room for what the rival does with this cue.
+spec fn Limits.allow(self, search: Search, rival: Rival, at: Int) -> Bool {
+  if rival.stop(at).is_placed {
+    @run.has(search.index_of(rival.stop(at).offset)) and (not @is_pinned or search.head_start > 0)
+  } else {
+    not @is_pinned
+  }
 }
 
 // What's true of a frontier that has taken this many cues, whatever the plan.
@@ -36,19 +51,20 @@ spec fn Frontier.holds(self, search: Search, rival: Rival, taken: Int) -> Bool {
   opaque
 
   mark = rival.mark(taken)
-  @earliest <= rival.mark(max(taken, rival.opening(0))).until
-    and (mark.done <= 0
+  done = mark.done + search.head_start
+  @earliest <= rival.mark(max(taken, search.opening(rival))).until
+    and (done <= 0
       or if mark.toll > 0 {
-        @endings.ended_by(mark.ended.ceil_div(search.offsets.step)) >= mark.done
+        @endings.ended_by(mark.ended.ceil_div(search.offsets.step)) >= done
       } else {
-        @scores.held(search.index_of(rival.stop(taken - 1).offset)) >= mark.done
+        @scores.held(search.index_of(rival.stop(max(taken - 1, 0)).offset)) >= done
       })
 }
 
 // It also has the rival's offset for the next cue, unless that comes before the rival's opening.
 spec fn Frontier.awaits(self, search: Search, rival: Rival, taken: Int) -> Bool {
   @holds(search, rival, taken)
-    and (taken < rival.opening(0)
+    and (taken < search.opening(rival)
       or not rival.stop(taken).is_placed
       or @scores.has(search.index_of(rival.stop(taken).offset)))
 }
@@ -66,6 +82,7 @@ spec fn Frontier.is_chosen(
   has_place: Bool,
   search: Search,
   cue: Span,
+  limits: Limits,
   outlook: Outlook,
   floor: Int,
 ) -> Bool {
@@ -75,25 +92,26 @@ spec fn Frontier.is_chosen(
   @endings.is_like(was.endings)
     and @passed == was.passed
     and @earliest >= was.earliest
-    and (not has_place or @scores.totals.size == 0 or @earliest <= cue.start + @scores.first * step)
+    and (@scores.totals.size == 0 or (has_place and @earliest <= cue.start + @scores.first * step))
     and (every at in 0..@scores.totals.size {
       @scores.totals[at] == was.scores.held(@scores.first + at)
     })
     and (every hope: Hope {
       if from <= hope.time and outlook.is_chance(hope, was.endings, floor, search.penalty + 1) {
-        has_place and @earliest <= hope.time and every index in 0..search.offsets.count {
-          if hope.time == cue.start + index * step and hope.time <= outlook.deadline() {
-            @scores.has(index)
+        (limits.is_pinned or (has_place and @earliest <= hope.time))
+          and every index in limits.run.from..limits.run.to {
+            if hope.time == cue.start + index * step and hope.time <= outlook.deadline() {
+              @scores.has(index)
+            }
           }
-        }
       }
     })
     and every hope: Hope {
-      every index in 0..search.offsets.count {
+      every index in limits.run.from..limits.run.to {
         if from <= hope.time
             and was.scores.has(index)
             and was.scores.is_hopeful(index, hope, prospect) {
-          has_place and @scores.has(index)
+          @scores.has(index)
         }
       }
     }
@@ -109,8 +127,9 @@ spec fn Frontier.is_after(self, was: Frontier, search: Search, taken: Int) -> Bo
     and (@passed == 0 or spans[@passed - 1].end <= @earliest)
     and @scores.first == was.scores.first
     and @scores.totals.size == was.scores.totals.size
-    and (@endings.best == was.endings.best or @scores.totals.has(@endings.best))
-    and (every cell: Int { @endings.ended_by(cell) >= was.endings.ended_by(cell) })
+    and (@endings.best <= max(was.endings.best, 0) or @scores.totals.has(@endings.best))
+    and ((any pin in search.pins { pin.cue == taken })
+      or every cell: Int { @endings.ended_by(cell) >= was.endings.ended_by(cell) })
     and every at in 0..@scores.totals.size { @follows(was, search, taken, at) }
 }
 
@@ -177,6 +196,64 @@ proof fn arrives_in_range(search: Search, rival: Rival, at: Int) {
   if not rival.stop(at).is_placed { arrives_in_range(search, rival, at + 1) }
 }
 
+proof fn pin_is_placed(search: Search, rival: Rival, pin: Pin) {
+  require search.has_plan(rival), search.pins.has(pin)
+  claim rival.keeps(pin) and search.has_stop(rival, pin.cue) and search.head_start > 0
+  claim 0 <= search.index_of(rival.stop(pin.cue).offset) < search.offsets.count
+}
+
+// No placed cue starts after a later one's pin allows.
+proof fn starts_by_pin(search: Search, rival: Rival, pin: Pin, at: Int) {
+  require search.has_plan(rival), search.pins.has(pin), 0 <= at <= pin.cue
+
+  spec (index, step) = (search.index_of(rival.stop(at).offset), search.offsets.step)
+  claim pin.cue < search.cues.size and search.head_start > 0
+  claim at < pin.cue or rival.stop(at).is_placed
+  claim if rival.stop(at).is_placed {
+    start = search.cues[at].start + search.offsets.first + index * step
+    0 <= index < search.offsets.count
+      and start <= min(pin.time + 500, timeline.max_time - search.cues[pin.cue].length())
+      and (at < pin.cue or start >= max(pin.time - 500, 0))
+  }
+
+  pin_is_placed(search, rival, pin)
+  rival.moves_forward(at, pin.cue)
+  prove search.has_stop(rival, at)
+}
+
+spec fn are_open(runs: [Run], index: Int) -> Bool {
+  any run in runs { run.has(index) }
+}
+
+// A later cue has the same offset, or else starts after some cue between them has ended at that
+// one.
+proof fn stays_or_clears(search: Search, rival: Rival, from: Int, to: Int, free: Int) {
+  require search.has_plan(rival), 0 <= from < to < search.cues.size
+  require rival.stop(from).is_placed, rival.stop(to).is_placed
+  require every at in from..to { free <= search.cues[at].end.ceil_div(search.offsets.step) }
+
+  spec (earlier, later) =
+    (search.index_of(rival.stop(from).offset), search.index_of(rival.stop(to).offset))
+  claim later == earlier
+    or free + earlier <= search.cues[to].start.floor_div(search.offsets.step) + later
+
+  decreases to - from
+
+  Offsets { first, step, .. } = search.offsets
+  rival.look_at(from)
+  prove search.has_stop(rival, from)
+    and search.has_stop(rival, from + 1)
+    and search.has_stop(rival, to)
+  if rival.mark(from + 1).toll > 0 {
+    rival.moves_forward(from + 1, to)
+    prove rival.mark(from + 1).ended.ceil_div(step) <= rival.mark(to).until.floor_div(step)
+    cells_move(search.cues[from].end, first / step + earlier, step)
+    cells_move(search.cues[to].start, first / step + later, step)
+  } else if from + 1 < to {
+    stays_or_clears(search, rival, from + 1, to, free)
+  }
+}
+
 proof fn opens_in_speech(search: Search, rival: Rival, longest: Int) {
   require search.has_plan(rival),
     rival.score > 0,
@@ -197,19 +274,24 @@ proof fn choice_keeps(
   has_place: Bool,
   search: Search,
   cue: Span,
+  limits: Limits,
   outlook: Outlook,
   floor: Int,
   rival: Rival,
   taken: Int,
 ) {
-  require search.has_plan(rival), rival.score >= max(floor, 1), 0 <= taken < search.cues.size
+  require search.has_plan(rival),
+    rival.score + search.head_start >= max(floor, 1),
+    0 <= taken < search.cues.size
   require cue.start == search.cues[taken].start + search.offsets.first, outlook.admits(taken, rival)
   require was.is_at(search, taken), was.holds(search, rival, taken)
-  require now.is_chosen(was, has_place, search, cue, outlook, floor)
+  require now.is_chosen(was, has_place, search, cue, limits, outlook, floor),
+    limits.allow(search, rival, taken)
   claim has_place and now.awaits(search, rival, taken)
 
-  rival.has_an_opening()
-  at = max(taken, rival.opening(0))
+  if search.head_start == 0 { rival.has_an_opening() }
+  prove search.head_start > 0 or not limits.is_pinned
+  at = max(taken, search.opening(rival))
   (mark, hope, step) = (rival.mark(at), hope_at(rival, at), search.offsets.step)
   index = search.index_of(rival.stop(at).offset)
   rival.look_at(taken)
@@ -218,14 +300,20 @@ proof fn choice_keeps(
   cues_in_order(search, taken, at)
   prove search.has_stop(rival, at)
   prove max(was.earliest, cue.start) <= hope.time
-  if taken <= rival.opening(0) { rival.scores_nothing_before(at) }
+  if search.head_start == 0 and taken <= rival.opening(0) { rival.scores_nothing_before(at) }
 
-  if mark.done > 0 and mark.toll == 0 {
+  if mark.done + search.head_start > 0 and mark.toll == 0 {
     prove was.scores.has(index) and hope.time == cue.start + index * step
     prove was.scores.is_hopeful(index, hope, Prospect { outlook, start: cue.start, step, floor })
   } else {
     if mark.toll > 0 {
       was.endings.only_rise(mark.ended.ceil_div(step), mark.until.floor_div(step))
+    }
+
+    prove outlook.is_chance(hope, was.endings, floor, search.penalty + 1)
+    if at == taken and rival.stop(at).is_placed {
+      prove limits.run.has(index) and hope.time == cue.start + index * step
+      prove now.scores.has(index)
     }
 
     prove has_place and now.earliest <= hope.time
@@ -241,7 +329,8 @@ proof fn cue_keeps(was: Frontier, now: Frontier, search: Search, rival: Rival, t
     (rival.mark(taken), rival.stop(taken), rival.mark(taken + 1), search.offsets.step)
   rival.look_at(taken)
   prove search.has_stop(rival, taken)
-  if taken < rival.opening(0) {
+  prove rival.stop(taken).is_placed or every pin in search.pins { pin.cue != taken }
+  if taken < search.opening(rival) {
     rival.scores_nothing_before(taken + 1)
   } else if stop.is_placed {
     index = search.index_of(stop.offset)
