@@ -119,6 +119,15 @@ pub fn align(cues: [Timing], speech: Speech, settings: Settings, pins: [Pin] = [
   claim if fails :out_of_reach { pins.is_empty() }
   claim if fails :too_costly { not pins.is_empty() }
   claim every scheme: Scheme {
+    if fails :too_costly
+        and settings.allows(scheme, cues, pins)
+        and settings.listed().has(scheme.speed) {
+      settings.score(scheme.overlap(speech), scheme.breaks())
+        <= 6 * cues.sum(cue => max(cue.end - cue.start, 1)) - i32.max_value() + 1
+    }
+  }
+
+  claim every scheme: Scheme {
     if fails BadLine and settings.listed().has(scheme.speed) {
       not settings.allows(scheme, cues, pins)
     }
@@ -216,6 +225,14 @@ fn align_within(bounds: Bounds, settings: Settings) -> Alignment {
     }
   }
 
+  claim every scheme: Scheme {
+    if fails :too_costly
+        and settings.allows(scheme, film.cues, film.pins)
+        and settings.listed().has(scheme.speed) {
+      settings.score(scheme.overlap(film.speech), scheme.breaks()) <= film.lowest_score()
+    }
+  }
+
   claim if succeeds {
     settings.speeds.is_empty() or settings.speeds.has(result.speed)
   }
@@ -265,17 +282,17 @@ fn align_within(bounds: Bounds, settings: Settings) -> Alignment {
     choose_speed(bounds, settings)
   }
 
-  best = found else fail Unalignable.too_costly
-
+  spec top = found?.top() else film.lowest_score()
   prove every scheme: Scheme {
     if settings.allows(scheme, film.cues, film.pins)
-        and (settings.listed().has(scheme.speed) or scheme.speed == best.speed) {
-      settings.score(scheme.overlap(film.speech), scheme.breaks()) <= best.top()
+        and (settings.listed().has(scheme.speed) or scheme.speed == found?.speed) {
+      settings.score(scheme.overlap(film.speech), scheme.breaks()) <= top
     }
   } by {
-    scheme.is_no_better(film, settings.step, settings.max_offset, best.top())
+    scheme.is_no_better(film, settings.step, settings.max_offset, top)
   }
 
+  best = found else fail Unalignable.too_costly
   if best.score() == 0 and bounds.film.pins.is_empty() { fail Unalignable.out_of_reach }
   search = bounds.film.search_at(best.speed, settings.step)
   var stretches = plan.best_plan(search, best.ceiling, best.solution)
@@ -303,10 +320,13 @@ spec fn is_usable(winner: Trial?, film: Film) -> Bool {
 // The score at a coarse step is quick to find, and is a good guess at the score for a finer one.
 fn choose_speed(bounds: Bounds, settings: Settings) -> Trial? {
   claim is_usable(result, bounds.film)
-  claim if result is some(best) {
-    settings.speeds.has(best.speed)
-      and none_beats(best.top(), bounds.film, settings.speeds, settings.step)
-  }
+  claim if result is some(best) { settings.speeds.has(best.speed) }
+  claim none_beats(
+    result?.top() else bounds.film.lowest_score(),
+    bounds.film,
+    settings.speeds,
+    settings.step,
+  )
 
   listed = Contest { bounds, speeds: settings.speeds, step: settings.step, parts }
   guess = if settings.step >= coarse_step or not bounds.has_estimates() {
@@ -327,9 +347,12 @@ fn find_speed(bounds: Bounds, settings: Settings, proposal: Proposal) -> Trial? 
     none_beats(best.top(), bounds.film, [best.speed], settings.step)
   }
 
-  claim if result is some(best) {
-    none_beats(best.top(), bounds.film, speed.frame_rate_speeds, settings.step)
-  }
+  claim none_beats(
+    result?.top() else bounds.film.lowest_score(),
+    bounds.film,
+    speed.frame_rate_speeds,
+    settings.step,
+  )
 
   // A measured speed gains more than the penalty over every plan at a usual one.
   claim if result is some(best) and not speed.frame_rate_speeds.has(best.speed) {

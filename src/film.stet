@@ -94,6 +94,8 @@ pub fn Film.new(
 ) -> Film {
   claim result.cues == cues and identical(result.speech, speech) and result.penalty == penalty
   claim result.max_offset <= max_offset and result.pins == pins
+  claim pins.is_empty()
+    or result.head_start >= i32.max_value() - 3 * cues.sum(cue => max(cue.end - cue.start, 1))
   claim every speed: Speed {
     every offset in -max_offset..=max_offset {
       if is_useful(cues, pins, speech, speed, offset) { offset.abs() <= result.max_offset }
