@@ -263,7 +263,6 @@ fn align_within(bounds: Bounds, settings: Settings) -> Alignment {
       if settings.allows(scheme, film.cues, film.pins) { not settings.listed().has(scheme.speed) }
     } by {
       if settings.listed().has(scheme.speed) {
-        prove tried.has(scheme.speed)
         scheme.is_no_better(
           film,
           settings.step,

@@ -77,7 +77,7 @@ pub spec fn is_useful(
   offset == 0 or any cue in cues { speed.scaled(cue.start) + offset <= last.end }
 }
 
-pub spec fn suits(pin: Pin, cues: [Timing], speed: Speed, offset: Int) -> Bool {
+spec fn suits(pin: Pin, cues: [Timing], speed: Speed, offset: Int) -> Bool {
   cues.get(pin.cue) is some(cue)
     and pin.is_kept(speed.scaled(cue.start) + offset, speed.scaled_end(cue) + offset)
 }

@@ -39,8 +39,8 @@ pub spec fn Repair.keeps_the_rules(self, subtitles: Subtitles, rulings: [Ruling]
     // The list begins with a warning about length if any cue is over a minute long, and only then.
     and warns_of_length(@report.bytes) == (any cue in cues { is_over_a_minute(cue) })
     // Each cue moves with its stretch. One that has no place is listed as removed, and any other
-    // that's over a minute long is listed as very long.
-    // A cut cue is always removed, and a pinned one never is.
+    // that's over a minute long is listed as very long. A cut cue is always removed, and a pinned
+    // one never is.
     and every i, cue in cues { @obeys(ruling_at(rulings, i), cue, @ranks[i], @timings[i]) }
 }
 
@@ -216,6 +216,7 @@ fn uncut(cues: [Cue], rulings: [Ruling]) -> Uncut {
 
   var given = List<Timing>(), pins = List<Pin>(), ranks = List<Int?>()
   for index, cue in cues {
+    // It's right for the cues so far.
     invariant Uncut { given, pins, ranks }.is_of(cues, rulings, index)
 
     if rulings[index] is :pinned(time, line) { pins.push(Pin { cue: given.size, time, line }) }

@@ -2,7 +2,7 @@
 // The claims on `align` compare its answer with all of these. Nothing here is compiled.
 part proofs/scheme
 
-import ./film { Film, is_useful, suits }
+import ./film { Film, is_useful }
 import ./outline { time_to_leave }
 import ./pins { Pin }
 import ./rival { Mark, Rival, Stop, far }

@@ -56,16 +56,6 @@ proof fn Film.useful_is_in_range(
   prove every at in 0..@cues.size { scaled[0].start <= scaled[at].start } by {
     speed.keeps_lengths(@cues[0].start, @cues[at].start)
   }
-
-  prove every pin in @pins {
-    not suits(pin, @cues, speed, offset) or before < offset < after
-  } by {
-    if pin.cue < @cues.size {
-      prove scaled[0].start <= scaled[pin.cue].start < scaled[pin.cue].end
-    }
-  }
-
-  prove before < offset < after by { unfold is_useful(@cues, @pins, @speech, speed, offset) }
 }
 
 proof fn is_an_offset(offset: Int, first: Int, step: Int, count: Int) {

@@ -105,20 +105,11 @@ proof fn Scheme.trimming_is_allowed(
 proof fn Scheme.pins_are_useful(self, speech: Speech) {
   require @keeps_its_pins(), @offsets.size == @size()
   claim every pin in @pins { pin.cue < @size() and @is_useful_at(speech, pin.cue) }
-
-  prove every pin in @pins { pin.cue < @size() and @is_useful_at(speech, pin.cue) } by {
-    prove suits(pin, @cues, @speed, @offset(pin.cue) else 0)
-  }
 }
 
 proof fn Scheme.trimming_keeps_pins(self, speech: Speech, first: Int, last: Int) {
   require @keeps_its_pins(), @offsets.size == @size(), @has_useful_part(speech, first, last)
   claim @trimmed(speech, first, last).keeps_its_pins()
-
-  @pins_are_useful(speech)
-  prove every pin in @pins {
-    @trimmed(speech, first, last).offset(pin.cue) == @offset(pin.cue)
-  }
 }
 
 proof fn Scheme.trimming_loses_nothing(
@@ -306,9 +297,7 @@ proof fn Scheme.is_a_rival(self, film: Film, step: Int) {
     and rival.mark(@size()).left == 0
     and rival.mark(@size()).toll == 0
 
-  prove every pin in @pins { rival.keeps(pin) } by {
-    prove pin.cue < @size() and film.has_stop(rival, pin.cue)
-  }
+  prove every pin in @pins { rival.keeps(pin) }
 }
 
 // The film's limit on offsets may be less than the scheme's, if it leaves out only useless ones.
@@ -333,10 +322,7 @@ pub proof fn Scheme.is_no_better(self, film: Film, step: Int, max_offset: Int, l
   @score_adds_up(speech, cost, @size())
   @pins_are_useful(speech)
   if first >= @size() {
-    prove @pins.is_empty() by {
-      if @pins.size > 0 { prove @is_useful_at(speech, @pins[0].cue) }
-    }
-
+    prove @pins.is_empty()
     @scores_nothing(speech, cost, @size())
   } else {
     trimmed = @trimmed(speech, first, last)

@@ -218,7 +218,6 @@ proof fn starts_by_pin(search: Search, rival: Rival, pin: Pin, at: Int) {
 
   pin_is_placed(search, rival, pin)
   rival.moves_forward(at, pin.cue)
-  prove search.has_stop(rival, at)
 }
 
 spec fn are_open(runs: [Run], index: Int) -> Bool {
@@ -290,7 +289,6 @@ proof fn choice_keeps(
   claim has_place and now.awaits(search, rival, taken)
 
   if search.head_start == 0 { rival.has_an_opening() }
-  prove search.head_start > 0 or not limits.is_pinned
   at = max(taken, search.opening(rival))
   (mark, hope, step) = (rival.mark(at), hope_at(rival, at), search.offsets.step)
   index = search.index_of(rival.stop(at).offset)
@@ -311,10 +309,7 @@ proof fn choice_keeps(
     }
 
     prove outlook.is_chance(hope, was.endings, floor, search.penalty + 1)
-    if at == taken and rival.stop(at).is_placed {
-      prove limits.run.has(index) and hope.time == cue.start + index * step
-      prove now.scores.has(index)
-    }
+    if at == taken and rival.stop(at).is_placed { prove now.scores.has(index) }
 
     prove has_place and now.earliest <= hope.time
   }
@@ -329,7 +324,6 @@ proof fn cue_keeps(was: Frontier, now: Frontier, search: Search, rival: Rival, t
     (rival.mark(taken), rival.stop(taken), rival.mark(taken + 1), search.offsets.step)
   rival.look_at(taken)
   prove search.has_stop(rival, taken)
-  prove rival.stop(taken).is_placed or every pin in search.pins { pin.cue != taken }
   if taken < search.opening(rival) {
     rival.scores_nothing_before(taken + 1)
   } else if stop.is_placed {
