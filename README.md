@@ -35,6 +35,7 @@ A label may follow them, and lines that begin with `#` are skipped.
 |-|-|-|
 | `-o`, `--out PATH` | standard output | Where the retimed cues go |
 | `-e`, `--edits PATH` | standard error | Where the list of edits goes |
+| `--pins PATH` | none | A file of cues that you've found in the picture, or know to be cut |
 | `--penalty TIME` | `6s` | A break has to gain more overlap than this. Lower it for a short clip |
 | `--max-offset TIME` | `20m` | The largest offset to try, in each direction |
 | `--step TIME` | `10ms` | The distance between offsets, from `1ms` to `1s` |
@@ -45,7 +46,7 @@ for any other drift from about 0.95 to 1.05.
 
 | A cue is listed as | When |
 |-|-|
-| removed | The film has no place for it. It stays in the file, 1 ms long, for you to delete |
+| removed | The film has no place for it, or you cut it. It stays in the file, 1 ms long, for you to delete |
 | very long | It lasts over a minute in your file. Its end may be mistyped |
 | near an edit | The edit could nearly as well be on its other side, or have removed it |
 | shortened | Part of it moved before time zero, or past 99:59:59,999 |
@@ -58,6 +59,57 @@ even a removed one. If its end is wrong, correct it and run again.
 
 The exit code is 0 if both results were written, 1 if the inputs are malformed or can't be aligned,
 2 for a bad command line or an unreadable file, and 3 if a result couldn't be written.
+
+## Correcting a run with pins
+If a run has guessed wrong, tell it what you know, and run it again on the **original** subtitles.
+Here too high a penalty hides the sample's cut, so its first nine cues are misplaced:
+
+```
+$ tmp/retime sample/ferry.srt sample/ferry.speech --penalty 60s -o tmp/ferry.srt
+...
+Stretches: 1
+  cues 1-15: offset -17.500 s, overlap 23.600 s (56%)
+...
+```
+
+Find a misplaced line in the picture, and pin it at about the time when it starts. Its neighbors
+follow it. Cut the cues of any scene that's gone. A pin on each side of an edit settles where it is.
+
+```
+$ cat sample/ferry.pins
+# checked against the picture
+6 at 35.3
+7-9 cut
+10 at 00:00:38,900
+$ tmp/retime sample/ferry.srt sample/ferry.speech --penalty 60s --pins sample/ferry.pins -o tmp/ferry.srt
+Speed: times multiplied by 1 (1.000000)
+Pins: 2 pinned, 3 cut
+
+Stretches: 2
+  cues 1-6: offset +2.500 s, overlap 16.300 s (100%)
+  cues 10-15: offset -17.500 s, overlap 17.700 s (100%)
+
+Suspected edits: 1
+  00:00:37,100  20.000 s cut after cue 6, removing cues 7-9
+
+Cues to review: 3
+  00:00:37,100  removed        cue 7, was 00:00:37,000: Who's out there?
+  00:00:37,100  removed        cue 8, was 00:00:40,200: It's me, Uncle. We need the boat.
+  00:00:37,100  removed        cue 9, was 00:00:47,000: Bring it back dry.
+```
+
+Lines come in any order, and blank ones and those that begin with `#` are skipped. Name cues as the
+list does, with one cue or range on a line, and write times as in SPEECH or as the list prints them.
+
+- **A pinned cue** keeps its whole length, and starts within half a second of its pin, where the
+  speech suits it best. Pins can force a break, whatever the penalty, so a wrong pin is obeyed too.
+  A pinned cue is never "near an edit" or a "weak match".
+- **A cut cue** is removed, and the others are aligned as if it weren't in the file.
+
+A faulty line is refused with its number, as is a cue that's pinned twice, or pinned and cut. If no
+plan can keep all the pins, the line is that of the earliest cue whose pin doesn't go with those
+before it. The mistake may be in one of those, or `--max-offset` may be too small. Pins are also
+refused if the breaks that they force cost nearly 600 hours of penalty, which a score can't hold.
 
 ## Where the list can't be trusted
 A cue that isn't listed may still be in the wrong place. What follows was seen on made-up films.
@@ -87,11 +139,19 @@ rough to fine. Only what might still reach the best score is kept, so the answer
 search of everything would give, ties included. src/contest.stet and src/drift.stet guess at scores
 and try likely speeds first. A wrong guess only costs time.
 
+With pins, the search gives a pinned cue only the offsets that its pin allows, and drops every plan
+that leaves it out. The estimates ignore pins, so they rule out less when the pins are wrong.
+
 On four cores with AVX-512, the two-hour films of test/batch.py take about 100 ms and 10 MB each, or
 200 ms and 12 MB with half an hour of adverts and `--max-offset 60m`. The estimates help less when
 no plan stands out. Another film's speech takes a second or two, and a `--penalty` near zero or of
 several minutes takes up to seven. A film with a cue for each word takes about three, and one with
 a cue for each frame takes minutes. 100 hours of cues take half a minute and 180 MB.
+
+With fifty right pins, a two-hour film takes about 200 ms, and with fifty wrong ones under a second
+if they're spread through it. The slowest that were found are all at its end, and take up to four
+seconds, or sixteen with `--max-offset 60m` and `--penalty 99h`. Fifty wrong pins take 100 hours of
+cues from half a minute to just over one.
 
 ## What's proved, checked and tested
 The proofs are about runs that finish. That a run never panics or hangs is only tested.
@@ -105,28 +165,37 @@ The proofs are about runs that finish. That a run never panics or hangs is only 
 - Each cue is either scaled to the nearest millisecond and moved by its stretch's offset, as far as
   that stays within 0 to 99:59:59,999, or else is 1 ms long and has a "removed" line in the list.
   The list is written first. Whether those are the cues whose scene was really cut is only tested.
-- Any other cue that's over a minute long in the input has a "very long" line. The list begins with
-  the warning about length just when some cue is that long, removed or not. Which cues the warning
-  names, and that no shorter cue's line says "very long", is only tested.
-- Nothing is written to a path until the system has said that it's neither input. That doesn't cover
-  a file that's swapped during the run, or the shell's own `>`.
+- Each cut cue is 1 ms long and has a "removed" line. Each pinned cue has its whole scaled length,
+  and starts within half a second of its pin, which rests on a check below. Which cues the pins file
+  names, and what times it gives, is only tested.
+- Any cue that's over a minute long in the input, and isn't removed, has a "very long" line. The
+  list begins with the warning about length just when some cue is that long, removed or not. Which
+  cues the warning names, and that no shorter cue's line says "very long", is only tested.
+- Nothing is written to a path until the system has said that it's none of the inputs. That doesn't
+  cover a file that's swapped during the run, or the shell's own `>`.
 
 **Proved, of the scores** (src/speech.stet and src/overlap.stet):
 - The merged speech covers just the moments that the given intervals do, and a cue's plain score is
   the count of its milliseconds that are in any of them. Reading the intervals is only tested.
 - In the search, the vector code adds exactly that score at each offset, and nothing overflows.
 
-**Proved, of the plan** (`align` in src/alignment.stet; src/scheme.stet says what a plan may be):
+**Proved, of the plan** (`align` in src/alignment.stet; src/scheme.stet says what a plan may be). Here
+a plan is one that keeps every pin, for the cues that aren't cut:
 - No plan scores more than the chosen one, at its speed or at any speed that was listed, by
   `--speed` or as a change of frame rate. That's with any offsets that `--step` and `--max-offset`
   allow, so the estimates and the skipping of those speeds and offsets lose no better plan.
 - Beside any plan with fewer breaks at its speed, each extra break gains more than the penalty.
   This is of the plan that's written, after its breaks are settled.
 - If `--speed` is given, the chosen speed is one of those.
-- It says that no cue can reach the speech only if no plan at a listed speed scores above zero.
+- It says that no cue can reach the speech only if no cue is pinned, and no plan at a listed speed
+  scores above zero.
+- It says that a pin can't be kept only if there's no plan at a listed speed. It says that the
+  breaks cost too much only if every such plan scores at most six times the cues' length, minus
+  596 hours. Which line it names, and that no other speed that it tried would do, is only tested.
 
-The first two rest on one **check on every run**: the plan that's recovered from the search has to
-have the search's score, when it's added up the plain way. If not, the run stops and writes nothing.
+Two things are **checked on every run**, and if either fails, the run stops and writes nothing. The
+plan that's recovered from the search has to have the search's score, when it's added up the plain
+way, which the rules about scores and breaks rest on. And the plan has to keep every pin.
 
 The proof follows any one plan, a *rival* (src/rival.stet), through each estimate and the search,
 and shows that none of them drops it if it reaches their floor. Most lemmas are in src/proofs/.
@@ -136,13 +205,15 @@ and shows that none of them drops it if it reaches their floor. Most lemmas are 
 - That the chosen plan's own offsets keep to `--step` and `--max-offset`, and that it removes cues
   only between stretches.
 - Which plan or speed wins a tie, and which drift is proposed. Both are compared with an exhaustive
-  search's on generated clips, and with its recorded output on a dozen full films. A drift that no
-  sweep tries may score better.
-- The rest of the list: its ranges of cues, offsets, scores and edits, and the other reasons for
-  review. It's read back and compared with the retimed file on generated clips, sorted and not.
+  search's on generated clips, with pins and without, and with its recorded output on a dozen full
+  films. A drift that no sweep tries may score better.
+- The rest of the list: its ranges of cues, offsets, scores, edits and counts of pins, and the other
+  reasons for review. It's read back and compared with the retimed file on generated clips, sorted
+  and not, with pins and without.
   A "weak match" is compared with a plain calculation. Which cues are "near an edit" is tested by
   examples and on the films below.
 - Reading the options, refusing malformed files, and that a file is replaced whole or not at all.
+- That pins put their neighbors right, and how long they take, on made-up films (test/pins.py).
 - Finding the true speed, edits and removed cues, on made-up noisy films (test/films.py and
   test/chance.py). This can't be certain, since a cue from a cut scene may happen to fit other
   speech. Of 200 films with eight edits each, two had a misplaced cue that was not listed. It's more

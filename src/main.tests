@@ -294,7 +294,7 @@ const boat = "1\n00:00:10,000 --> 00:00:12,000\nIs anyone aboard?\n\n"
   + "2\n00:00:13,000 --> 00:00:14,000\nOnly me.\n\n"
   + "3\n00:00:16,000 --> 00:00:19,000\nThen help me with this rope.\n\n"
 
-fn run_with_pins(cues: [u8], spoken: [u8], pins: Str, options: Str = "") -> CommandResult {
+fn run_with_pins(cues: [u8], spoken: [u8], pins: [u8], options: Str = "") -> CommandResult {
   write_file("in.srt", cues)
   write_file("talk", spoken)
   write_file("pins", pins)
@@ -425,6 +425,18 @@ test "pins force a break that gains less than the penalty, and settle where it i
     pins = "# either side of the cut\n10 at 00:00:38.900\n\n6 at 35.3\n"
     expect run_with_pins(ferry_cues, ferry_speech, pins, "--penalty 60s -o out.srt")
       == CommandResult { stderr: expected }
+  })
+}
+
+const ferry_pins: [u8] = embed "../sample/ferry.pins"
+
+test "the sample's pins find the cut that a high penalty hides" with scenarios {
+  with_tool(() => {
+    expect run_with_pins(ferry_cues, ferry_speech, "", "--penalty 60s").stderr
+      .contains("cues 1-15: offset")
+    listing = run_with_pins(ferry_cues, ferry_speech, ferry_pins, "--penalty 60s").stderr
+    expect listing.contains("Pins: 2 pinned, 3 cut\n") and listing.contains("Cues to review: 3\n")
+    expect listing.contains("20.000 s cut after cue 6, removing cues 7-9\n")
   })
 }
 
