@@ -179,8 +179,8 @@ The proofs are about runs that finish. That a run never panics or hangs is only 
   the count of its milliseconds that are in any of them. Reading the intervals is only tested.
 - In the search, the vector code adds exactly that score at each offset, and nothing overflows.
 
-**Proved, of the plan** (`align` in src/alignment.stet; src/scheme.stet says what a plan may be). Here
-a plan is one that keeps every pin, for the cues that aren't cut:
+**Proved, of the plan** (`align` in src/alignment.stet; src/scheme.stet says what a plan may be).
+Here a plan is one that keeps every pin, for the cues that aren't cut:
 - No plan scores more than the chosen one, at its speed or at any speed that was listed, by
   `--speed` or as a change of frame rate. That's with any offsets that `--step` and `--max-offset`
   allow, so the estimates and the skipping of those speeds and offsets lose no better plan.
