@@ -1,12 +1,14 @@
 # Notes
 
 ## Open questions
-1. If a cue is pinned, is a speech file with no intervals at all still an error? It is for now, as
-   it's more likely to be the wrong file than a silent film.
-2. Is it acceptable that pins are refused if the breaks that they force cost more than a score can
-   hold? That's 596 hours, less about twice the cues' total length, and a penalty counts for no more
-   than twice that length. So a two-hour film needs some 200 forced breaks and a `--penalty` of
-   hours. It exits 1, and says to lower the penalty. Wider scores would slow down every run.
+1. With `--fps`, has a pinned cue kept its "whole length" (rule 10) if its ends have only moved to
+   frames? It's taken to have, as that doesn't make a cue `shortened`, and few lengths fit frames.
+2. With `--fps`, is it right to refuse two pins that no frames can keep? It takes a later cue that's
+   pinned nearly a second before an earlier one, which leaves them no frame to start on in order.
+   Rules 2, 10 and 12 can't all hold then, so it exits 1 with the later cue's line.
+3. With `--fps`, may cues that didn't overlap come to share a frame or two? They can if one is
+   under a frame long, or a pin keeps one off its nearest frame. The other's time stays on its own
+   nearest frame, as no rule forbids an overlap.
 
 ## Rules that must always hold
 1. My subtitles' text never changes, and no cue is lost.
@@ -21,8 +23,12 @@
    for review. No other cue is called very long.
 9. A removed cue is listed as removed, however long it is.
 10. Every cue that I pin keeps its whole length and starts within half a second of its pin, and
-    every cue that I cut is listed as removed. Otherwise nothing is written.
+    every cue that I cut is listed as removed. Otherwise nothing is written. With `--fps`, its
+    length changes only by its ends' moves to frames, and the half second is of the written start.
 11. No plan that keeps my pins scores better, at the chosen speed or a listed one.
+12. With `--fps`, every cue that isn't removed starts and ends on a frame, each less than two frames
+    from where it would have without it.
+13. Without `--fps`, nothing is moved to a frame, in the cues or in the list.
 
 ## Other rules
 - Cues are SubRip (.srt), and speech is a start and an end on each line.
@@ -46,8 +52,10 @@
 - A timing has to begin its line, under a cue number or a blank line. One that's anywhere else is
   refused, with its line, since it could be either a cue or dialogue.
 - Times are under 100 hours, and the cues' lengths add up to at most 250 hours, without cut ones.
-- It's an error if there are no cues, every cue is cut, or there's no speech. So it is if no cue can
-  reach any speech, unless a cue is pinned.
+- It's an error if there are no cues, every cue is cut, or there's no speech, even with pins. So it
+  is if no cue can reach any speech, unless a cue is pinned.
+- Pins are refused if the breaks that they force cost more than a score can hold. That's 596 hours,
+  less about twice the cues' total length, and a penalty counts for no more than twice that length.
 - The list names cues by their numbers. A range such as `1-3` means every cue in the file with a
   number in it, so the cues of an unsorted file may take several, as in `cues 1-3, 5`.
 - A cue with no number is named by its place in the file. If any two cues would then share a number,
@@ -78,3 +86,12 @@
   whose pin can't be kept with those before it. That's by the cues' times in the subtitles, and then
   by their places.
 - The search for a drift prefers the speeds that keep more pins, and then those that score more.
+- `--fps` takes its eight rates only as they're spelled, so `24.0` and `24000/1001` are refused.
+- Frame n's time is n over the rate, to the nearest millisecond, with halves going up. A cue's start
+  or end goes to the nearest of those rounded times, or the later of two, with three exceptions:
+  - A start goes to the frame on its other side if the nearest is over half a second from its pin.
+    So does any other start that would then be out of order.
+  - No end is after the last frame under 100 hours, and no start is on that frame or after it.
+  - An end that wouldn't be after its start goes to the frame after the start.
+- With `--fps`, a removed cue is parked by its neighbors' written times, and the list's times for
+  edits and reviews are the written ones. The plan and the rest of the list are as without it.
