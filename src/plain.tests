@@ -102,3 +102,23 @@ pub fn best_overlaps(
 }
 
 fn raise(edit best: Int, candidate: Int) { best = max(best, candidate) }
+
+// The times of the frames that are within a few of this time, at a rate as `--fps` spells it.
+pub fn frames_around(rate: Str, time: Int) -> List<Int> {
+  (count, ms) = match rate {
+    "23.976" => (24, 1001)
+    "29.97" => (30, 1001)
+    "59.94" => (60, 1001)
+    else => (rate.to_int() else panic("that's no rate"), 1000)
+  }
+
+  first = max(time * count / ms - 3, 0)
+  List.filled_by(8, n => (first + n) * ms).map(whole => {
+    whole / count + if 2 * (whole % count) >= count { 1 } else { 0 }
+  })
+}
+
+// Of two that are equally near, it's the later.
+pub fn nearest_of(frames: [Int], time: Int) -> Int {
+  frames.min_by(frame => ((frame - time).abs(), -frame)) else panic("there's a frame")
+}
