@@ -13,6 +13,7 @@ pub table Problem | message: Str {
   pinned_twice    | "an earlier line has pinned this cue"
   pinned_and_cut  | "a cue can't be both pinned and cut"
   unkeepable_pin  | "this pin can't be kept with those of any earlier cues; check the pins and --max-offset"
+  frameless_pin   | "no frame of --fps keeps this pin with those of the earlier cues; check the pins"
 }
 
 pub data BadLine { number: Int, problem: Problem }

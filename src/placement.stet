@@ -2,8 +2,12 @@
 part proofs/placement
 
 import ./alignment { Alignment }
+import ./frames { Rate }
+import ./input { BadLine }
 import ./overlap
+import ./pins { leeway }
 import ./plan { Stretch, are_laid_out }
+import ./rulings { Ruling }
 import ./timeline { Span, Time, Timing, max_time }
 
 // Its cues are in order, and so are its stretches, even with the finest step.
@@ -66,6 +70,42 @@ fn visible_part(span: Span) -> Timing? {
   start = max(span.start, 0)
   end = min(span.end, max_time)
   if start < end { Timing { start, end } } else { none }
+}
+
+// Moves each start and end to its nearest frame, or else as far as it takes to keep the pins, the
+// order and a positive length. It fails with the first pin that no frames can keep.
+pub fn on_frames(shown: [Timing?], rulings: [Ruling], rate: Rate) -> List<Timing?> {
+  require rulings.size == shown.size
+
+  last_end = rate.at_or_before(max_time)
+  starts = unlate_starts(shown, rulings, rate, rate.at_or_before(last_end - 1))
+  var framed = List<Timing?>.filled(shown.size, none), start = 0
+  for index, showing in shown {
+    timing = showing else continue
+    start = max(start, starts[index])
+    if rulings[index] is :pinned(time, line) {
+      start = max(start, rate.at_or_after(max(time - leeway, 0)))
+      if start > time + leeway { fail BadLine { number: line, problem: :frameless_pin } }
+    }
+
+    end = max(min(rate.nearest(timing.end), last_end), rate.at_or_after(start + 1))
+    framed[index] = Timing { start, end }
+  }
+
+  framed
+}
+
+// Each shown cue's nearest frame to start on, unless that's too late for its pin or a later cue's.
+fn unlate_starts(shown: [Timing?], rulings: [Ruling], rate: Rate, last_start: Int) -> List<Int> {
+  var starts = List.filled(shown.size, 0), start = last_start
+  for index, showing in reverse shown {
+    timing = showing else continue
+    start = min(start, rate.nearest(timing.start))
+    if rulings[index] is :pinned(time, _) { start = min(start, rate.at_or_before(time + leeway)) }
+    starts[index] = start
+  }
+
+  starts
 }
 
 // Parks each cue that has no place for one millisecond, where the last shown cue ends or the next
