@@ -3,6 +3,7 @@ import cli
 import io
 import system
 import ./alignment { Settings, Unalignable }
+import ./frames { Rate }
 import ./input { BadLine }
 import ./repair { repair }
 import ./rulings
@@ -31,6 +32,7 @@ data Options {
   max_offset: Length = 20m,  // the largest offset to try, in each direction
   step: StepLength = 10ms,   // the distance between the offsets that are tried
   speed: List<Speed>,        // try only these multipliers of time, such as 1 or 25/23.976
+  fps: Rate?,                // put the times on the film's frames, at a rate such as 23.976 or 25
 }
 
 Options is cli.Cli {
@@ -38,7 +40,8 @@ Options is cli.Cli {
   speech as "SPEECH",
   out as "-o --out",
   edits as "-e --edits",
-  speed as "--speed RATIO"
+  speed as "--speed RATIO",
+  fps as "--fps RATE"
 }
 
 fn Options.settings(self) -> Settings {
@@ -102,8 +105,9 @@ fn run(options: Options) {
   }
 
   // What's repaired is what was read, with the settings that were asked for.
-  claim before repair(subtitles, spoken, settings, _) {
-    settings.speeds == options.speed
+  claim before repair(subtitles, spoken, settings, _, rate) {
+    rate == options.fps
+      and settings.speeds == options.speed
       and settings.max_offset == options.max_offset.ms()
       and settings.step == options.step.ms()
       and settings.penalty == options.penalty.ms()
@@ -115,7 +119,7 @@ fn run(options: Options) {
       }
   }
 
-  claim before repair(subtitles, _, _, ruled) {
+  claim before repair(subtitles, _, _, ruled, _) {
     if options.pins is some(pins) {
       ruled is some(given) and any read_input(path) returned file {
         path == pins.path() and rulings.parse(file, subtitles.cues) returned given
@@ -127,7 +131,7 @@ fn run(options: Options) {
 
   // The cues that are written are the repair's, and its list has been written first.
   claim before write_cues(_, contents) {
-    any repair(_, _, _, _) returned repaired {
+    any repair(_, _, _, _, _) returned repaired {
       contents == repaired.retimed and write_report(_, repaired.report) returned _
     }
   }
@@ -153,7 +157,7 @@ fn run(options: Options) {
     none
   }
 
-  repaired = repair(subtitles, spoken, options.settings(), ruled) catch e {
+  repaired = repair(subtitles, spoken, options.settings(), ruled, options.fps) catch e {
     fail match e {
       Unalignable(reason) => Failure { fault: :bad_input, message: reason.message }
       BadLine(line) => options.bad_pin(line)

@@ -1,5 +1,6 @@
 // The whole job, from parsed inputs to what's written. It uses no ports.
 import ./alignment { Alignment, Settings, Unalignable }
+import ./frames { Rate }
 import ./pins { Pin }
 import ./placement { is_visible_part }
 import ./report { Outcome, lists_removed, lists_very_long, warns_of_length }
@@ -96,12 +97,14 @@ spec fn Repair.accounts_for(self, cue: Cue, rank: Int, timing: Timing) -> Bool {
 
 spec fn is_over_a_minute(cue: Cue) -> Bool { cue.timing.end - cue.timing.start > 60_000 }
 
-// If there's a pins file, it has given a ruling for each cue.
+// If there's a pins file, it has given a ruling for each cue. A frame rate has no say in the plan
+// or in the reasons for review.
 pub fn repair(
   subtitles: Subtitles,
   speech: Speech,
   settings: Settings,
   rulings: [Ruling]? = none,
+  fps: Rate? = none,
 ) -> Repair {
   require rulings is none or rulings?.size == subtitles.cues.size
 
@@ -137,7 +140,8 @@ pub fn repair(
   proof placement.aligned_is_orderly(aligned, given, settings.step)
   shown = placement.showings(aligned)
   all_shown = ranks.map(rank => shown[try rank])
-  timings = placement.timings(all_shown)
+  framed = if fps is some(rate) { placement.on_frames(all_shown, ruled, rate) } else { all_shown }
+  timings = placement.timings(framed)
   reasons = review.reasons(aligned, given, shown, pins, speech, settings.max_offset)
   outcomes = List.filled_by(cues.size, i => Outcome {
     cue: cues[i],
