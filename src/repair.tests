@@ -187,3 +187,76 @@ test "a pinned cue keeps its whole length at either end of time, or is refused" 
     == [(max_time - 2049, max_time - 49)]
   expect ruled_times(late, speech, [:pinned(max_time - 1000, 1)]) is none
 }
+
+fn expect_on_frame(time: Int, unframed: Int, rate: Rate) {
+  expect plain.frames_around(rate.label, time).has(time)
+  expect (time - unframed).abs() * rate.frames < 2000 * rate.seconds
+}
+
+// The same list, with the times of these cues at the start of its edits' and its reviews' lines.
+fn with_times(listing: Str, times: [(Int, Int)]) -> Text {
+  lines = listing.split('\n').map(line => {
+    if not line.starts_with("  0") { return "{line}" }
+    after_cue = line.cut_text(" cue ").1 else panic("it names a cue")
+    (start, end) = times[(after_cue.cut(',').0.to_int() else panic("that's no number")) - 1]
+    "  {timeline.clock_text(if line.contains("after cue") { end } else { start })}{line[14..]}"
+  })
+
+  lines.join("\n")
+}
+
+// Runs an unsorted clip with frames and without. Its cues last about `length`, and its pins hold
+// them back from their speech. Returns how many pinned cues aren't on their nearest frames.
+fn expect_only_times_move(seed: u32, length: Int, rate: Rate) -> Int {
+  var rng = random.new(seed)
+  clip = exhaustive.drawn_clip(seed, 16, length, 1, speed.unchanged)
+  var cues = clip.cues.map(cue => (Int(cue.start), Int(cue.end)))
+  rng.shuffle(edit cues)
+  rulings = List.filled_by(cues.size, i => match rng.below(8) {
+    0 if i > 0 => Ruling.cut
+    1 => :pinned(cues[i].0 + 500 + length, i)
+    else => :free
+  })
+
+  file = file_of(cues)
+  settings = Settings { speeds: [speed.unchanged], max_offset: 8 * length, step: 1, penalty: 3 }
+  unframed = repair(srt.parse(file), clip.speech, settings, some(rulings))
+  framed = repair(srt.parse(file), clip.speech, settings, some(rulings), rate)
+  (before, after) = (times_in(unframed.retimed), times_in(framed.retimed))
+  expect framed.retimed == file_of(after).bytes
+  expect framed.report == with_times(unframed.report, after)
+
+  by_time = List.filled_by(cues.size, i => i).sorted_by(i => cues[i].0)
+  is_shown =
+    List.filled_by(cues.size, i => { not unframed.report.contains("removed        cue {i + 1},") })
+
+  expect by_time.map(i => after[i].0).is_sorted()
+  var held_back = 0
+  for place, i in by_time {
+    (start, end) = after[i]
+    if not is_shown[i] {
+      last_end = by_time[..place].last_where(j => is_shown[j]).map(j => after[j].1) else 0
+      next_start = by_time[place..].first_where(j => is_shown[j]).map(j => after[j].0)
+      expect start == min(last_end, next_start else last_end) and end == start + 1
+      continue
+    }
+
+    expect start < end
+    expect_on_frame(start, before[i].0, rate)
+    expect_on_frame(end, before[i].1, rate)
+    :pinned(time, _) = rulings[i] else continue
+    expect (start - time).abs() <= 500
+    if start != rate.nearest(before[i].0) { held_back += 1 }
+  }
+
+  held_back
+}
+
+test "frames move the times a little, and change nothing else" (seed: u32, rate: Rate) {
+  for length in [8, 60] { _ = expect_only_times_move(seed, length, rate) }
+}
+
+test "so they do where pins keep cues off their nearest frames" {
+  rate = each(Rate.all)
+  expect List.filled_by(20, seed => expect_only_times_move(u32(seed), 30, rate)).sum() > 0
+}

@@ -1,0 +1,45 @@
+#!/usr/bin/env python3
+"""Retimes a made-up two-hour film at each frame rate, and compares that with a run without --fps.
+
+Run it in an empty folder, with the built program's path in PROGRAM.
+"""
+import math
+import re
+from fractions import Fraction
+
+from films import clock, make_film, read_clock, retime, srt
+
+RATES = {label: Fraction(label) for label in ["24", "25", "30", "50", "60"]} | {
+    "23.976": Fraction(24000, 1001),
+    "29.97": Fraction(30000, 1001),
+    "59.94": Fraction(60000, 1001),
+}
+
+
+def nearest_frame(ms, rate):
+    frame = math.floor(ms * rate / 1000)
+    times = [math.floor(1000 * n / rate + Fraction(1, 2)) for n in (frame + 1, frame)]
+    return min(times, key=lambda time: abs(time - ms))
+
+
+def check_frames(cues, speech, labels):
+    """The film has no pins and no cue under a frame long, so each time goes to its nearest frame."""
+    output, report = retime(cues, speech)
+    before = [(read_clock(a), read_clock(b)) for a, b in re.findall(r"(\S+) --> (\S+)", output)]
+    removed = {int(number) - 1 for number in re.findall(r"removed +cue (\d+),", report)}
+    assert removed, "no cue is parked"
+    for label in labels:
+        times = [tuple(nearest_frame(ms, RATES[label]) for ms in timing) for timing in before]
+        for index in removed:
+            times[index] = (times[index][0], times[index][0] + 1)
+
+        def with_new_time(line):
+            start, end = times[int(line[2]) - 1]
+            return f"  {clock(end if 'after' in line[1] else start)}{line[1]}"
+
+        listed = re.sub(r"(?m)^  \d\S+(.*? cue (\d+))", with_new_time, report)
+        assert retime(cues, speech, "--fps", label) == (srt(times), listed), f"at {label}"
+
+
+if __name__ == "__main__":
+    check_frames(*make_film(seed=2, cue_count=1500, speed=1001 / 960, edit_count=6), RATES)
