@@ -76,15 +76,51 @@ fn visible_part(span: Span) -> Timing? {
 // order and a positive length. It fails with the first pin that no frames can keep.
 pub fn on_frames(shown: [Timing?], rulings: [Ruling], rate: Rate) -> List<Timing?> {
   require rulings.size == shown.size
+  proved require are_in_order(shown) and every showing in shown { is_positive(showing) }
+  proved require every i in 0..shown.size { is_near_pin(shown[i], rulings[i]) }
+  claim if succeeds { result.size == shown.size and are_in_order(result) }
+  claim if succeeds {
+    every i in 0..shown.size {
+      is_framed(result[i], shown[i], rate) and is_near_pin(result[i], rulings[i])
+    }
+  }
 
+  // It only refuses two pins that leave no frames to start on in order, whatever the plan.
+  claim if fails {
+    any j in 0..shown.size {
+      any i in 0..j { leave_no_frame(rulings[i], rulings[j], rate) }
+    }
+  }
+
+  proof rate.two_gaps_are_close()
   last_end = rate.at_or_before(max_time)
   starts = unlate_starts(shown, rulings, rate, rate.at_or_before(last_end - 1))
   var framed = List<Timing?>.filled(shown.size, none), start = 0
+  spec var setter = -1  // The cue that last raised `start`.
   for index, showing in shown {
+    invariant framed.size == shown.size and every i in index..shown.size { framed[i] is none }
+    invariant every i in 0..index {
+      is_framed(framed[i], shown[i], rate) and is_near_pin(framed[i], rulings[i])
+    }
+
+    invariant are_in_order(framed) and every earlier in framed { (earlier?.start else 0) <= start }
+    invariant -1 <= setter < index and 0 <= start < last_end
+    invariant if setter < 0 {
+      start == 0
+    } else {
+      shown[setter] is some(own)
+        and rate.is_frame(start)
+        and start < own.start + rate.gap()
+        and (start == starts[setter] or is_first_for(start, rulings[setter], rate))
+    }
+
     timing = showing else continue
+    spec setter = if starts[index] >= start { index } else { setter }
     start = max(start, starts[index])
     if rulings[index] is :pinned(time, line) {
-      start = max(start, rate.at_or_after(max(time - leeway, 0)))
+      earliest = rate.at_or_after(max(time - leeway, 0))
+      spec setter = if earliest > start { index } else { setter }
+      start = max(start, earliest)
       if start > time + leeway { fail BadLine { number: line, problem: :frameless_pin } }
     }
 
@@ -95,10 +131,57 @@ pub fn on_frames(shown: [Timing?], rulings: [Ruling], rate: Rate) -> List<Timing
   framed
 }
 
+pub spec fn is_framed(framed: Timing?, showing: Timing?, rate: Rate) -> Bool {
+  some(timing) = showing else return framed is none
+  framed is some(moved)
+    and moved.start < moved.end
+    and rate.stands_for(moved.start, timing.start)
+    and rate.stands_for(moved.end, timing.end)
+}
+
+pub spec fn is_near_pin(showing: Timing?, ruling: Ruling) -> Bool {
+  :pinned(time, _) = ruling else return true
+  showing is some(timing) and (timing.start - time).abs() <= 500
+}
+
+spec fn leave_no_frame(earlier: Ruling, later: Ruling, rate: Rate) -> Bool {
+  (:pinned(first, _), :pinned(second, _)) = (earlier, later) else return false
+  every time: Int {
+    not (rate.is_frame(time) and max(first - 500, 0) <= time <= second + 500)
+  }
+}
+
 // Each shown cue's nearest frame to start on, unless that's too late for its pin or a later cue's.
 fn unlate_starts(shown: [Timing?], rulings: [Ruling], rate: Rate, last_start: Int) -> List<Int> {
+  proved require rulings.size == shown.size and are_in_order(shown)
+  proved require every i in 0..shown.size { is_near_pin(shown[i], rulings[i]) }
+  proved require rate.is_frame(last_start) and last_start >= 0
+  claim result.size == shown.size
+  claim every i in 0..shown.size { is_unlate(result[i], shown[i], rulings[i], rate, last_start) }
+  claim every j in 0..shown.size {
+    every i in 0..j {
+      shown[i] is none or shown[j] is none or result[i] <= result[j]
+    }
+  }
+
   var starts = List.filled(shown.size, 0), start = last_start
   for index, showing in reverse shown {
+    invariant starts.size == shown.size and rate.is_frame(start) and 0 <= start <= last_start
+    invariant every i in 0..index {
+      if shown[i] is some(earlier) { min(earlier.start - rate.gap() + 1, last_start) <= start }
+    }
+
+    invariant every j in index..shown.size {
+      is_unlate(starts[j], shown[j], rulings[j], rate, last_start)
+        and (shown[j] is none or start <= starts[j])
+    }
+
+    invariant every j in index..shown.size {
+      every i in index..j {
+        shown[i] is none or shown[j] is none or starts[i] <= starts[j]
+      }
+    }
+
     timing = showing else continue
     start = min(start, rate.nearest(timing.start))
     if rulings[index] is :pinned(time, _) { start = min(start, rate.at_or_before(time + leeway)) }

@@ -8,16 +8,17 @@ import ./review { Reason }
 import ./rulings { Ruling }
 import ./speech { Speech }
 import ./srt { Cue, Subtitles }
-import ./timeline { Timing }
+import ./timeline { Span, Timing }
 
-// The claims also know the alignment, and each cue's new timing and its rank among the cues that
-// were aligned, which a cut one lacks.
+// The claims also know the alignment, the frame rate, and each cue's new timing and its rank among
+// the cues that were aligned, which a cut one lacks.
 pub data Repair {
   retimed: List<u8>,
   report: Text,
   timings: ProofOnly<List<Timing>>,
   ranks: ProofOnly<List<Int?>>,
   aligned: ProofOnly<Alignment>,
+  fps: ProofOnly<Rate?>,
 }
 
 pub spec fn Repair.keeps_the_rules(self, subtitles: Subtitles, rulings: [Ruling]?) -> Bool {
@@ -49,14 +50,28 @@ spec fn Repair.obeys(self, ruling: Ruling, cue: Cue, rank: Int?, timing: Timing)
   some(own) = rank else return ruling is :cut and @removes(cue, timing)
   @accounts_for(cue, own, timing) and match ruling {
     :free => true
-    :pinned(time, _) => (timing.start - time).abs() <= 500 and @is_whole(cue, timing)
+    :pinned(time, _) => (timing.start - time).abs() <= 500 and @is_whole(cue, own, timing)
     :cut => false
   }
 }
 
-spec fn Repair.is_whole(self, cue: Cue, timing: Timing) -> Bool {
-  timing.end - timing.start
-    == @aligned.speed.scaled_end(cue.timing) - @aligned.speed.scaled(cue.timing.start)
+// Whether both of its ends have moved by its stretch's offset, with neither cut short.
+spec fn Repair.is_whole(self, cue: Cue, rank: Int, timing: Timing) -> Bool {
+  any stretch in @aligned.stretches {
+    stretch.from <= rank < stretch.to
+      and @stands_for(timing.start, @aligned.speed.scaled(cue.timing.start) + stretch.offset)
+      and @stands_for(timing.end, @aligned.speed.scaled_end(cue.timing) + stretch.offset)
+  }
+}
+
+// A time is written as it is, unless there's a frame rate. It's then on a frame that's close by.
+spec fn Repair.stands_for(self, written: Int, time: Int) -> Bool {
+  if @fps is some(rate) { rate.stands_for(written, time) } else { written == time }
+}
+
+spec fn Repair.shows(self, timing: Timing, span: Span, offset: Int) -> Bool {
+  (start, end) = (max(span.start + offset, 0), min(span.end + offset, timeline.max_time))
+  start < end and @stands_for(timing.start, start) and @stands_for(timing.end, end)
 }
 
 // Whether each cue that was aligned is one of the file's, and each pin is one of the rulings.
@@ -88,7 +103,7 @@ spec fn Repair.accounts_for(self, cue: Cue, rank: Int, timing: Timing) -> Bool {
   (speed, own) = (@aligned.speed, @aligned.stretches.filter(part => part.from <= rank < part.to))
   if span.start != speed.scaled(cue.timing.start) { return false }
   if span.end != speed.scaled_end(cue.timing) { return false }
-  if any stretch in own { is_visible_part(timing, span, stretch.offset) } {
+  if any stretch in own { @shows(timing, span, stretch.offset) } {
     return not is_over_a_minute(cue) or lists_very_long(@report.bytes, cue, timing)
   }
 
@@ -120,7 +135,10 @@ pub fn repair(
     }
   }
 
-  claim if succeeds { result.keeps_the_rules(subtitles, rulings) }
+  claim if succeeds {
+    result.fps == fps and result.keeps_the_rules(subtitles, rulings)
+  }
+
   claim if succeeds {
     any alignment.align(_, spoken, used, pinned) returned aligned {
       identical(spoken, speech)
@@ -140,6 +158,7 @@ pub fn repair(
   proof placement.aligned_is_orderly(aligned, given, settings.step)
   shown = placement.showings(aligned)
   all_shown = ranks.map(rank => shown[try rank])
+  spec unframed = all_shown
   framed = if fps is some(rate) { placement.on_frames(all_shown, ruled, rate) } else { all_shown }
   timings = placement.timings(framed)
   reasons = review.reasons(aligned, given, shown, pins, speech, settings.max_offset)
@@ -169,6 +188,27 @@ pub fn repair(
     timings: proof_only(written),
     ranks: proof_only(places.map(place => ranks[place])),
     aligned: proof_only(aligned),
+    fps: proof_only(fps),
+  }
+
+  prove every place in 0..cues.size {
+    if unframed[place] is some(showing) {
+      repaired.stands_for(timings[place].start, showing.start)
+        and repaired.stands_for(timings[place].end, showing.end)
+    } else {
+      timings[place].end == timings[place].start + 1
+    }
+  }
+
+  prove every place in 0..cues.size { placement.is_near_pin(timings[place], ruled[place]) }
+  prove every place, cue in cues {
+    if ruled[place] is :pinned(_, _) and ranks[place] is some(rank) {
+      repaired.is_whole(cue, rank, timings[place])
+    }
+  }
+
+  prove every place, cue in cues {
+    if ranks[place] is some(rank) { repaired.accounts_for(cue, rank, timings[place]) }
   }
 
   prove every place, cue in cues {
@@ -183,6 +223,17 @@ pub fn repair(
     places[by_time[place]] == place and repaired.ranks[by_time[place]] == ranks[place]
   }
 
+  prove every rank in 0..given.size {
+    any place in 0..cues.size { repaired.ranks[by_time[place]] == rank }
+  }
+
+  prove every pin in pins {
+    any place in 0..cues.size {
+      is_pin_of(pin, ruling_at(rulings, by_time[place]), repaired.ranks[by_time[place]])
+    }
+  }
+
+  prove repaired.adds_nothing(pins, rulings)
   repaired
 }
 
