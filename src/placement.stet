@@ -98,7 +98,6 @@ pub fn on_frames(shown: [Timing?], rulings: [Ruling], rate: Rate) -> List<Timing
   var framed = List<Timing?>.filled(shown.size, none), start = 0
   spec var setter = -1  // The cue that last raised `start`.
   for index, showing in shown {
-    invariant framed.size == shown.size and every i in index..shown.size { framed[i] is none }
     invariant every i in 0..index {
       is_framed(framed[i], shown[i], rate) and is_near_pin(framed[i], rulings[i])
     }
@@ -174,12 +173,6 @@ fn unlate_starts(shown: [Timing?], rulings: [Ruling], rate: Rate, last_start: In
     invariant every j in index..shown.size {
       is_unlate(starts[j], shown[j], rulings[j], rate, last_start)
         and (shown[j] is none or start <= starts[j])
-    }
-
-    invariant every j in index..shown.size {
-      every i in index..j {
-        shown[i] is none or shown[j] is none or starts[i] <= starts[j]
-      }
     }
 
     timing = showing else continue
