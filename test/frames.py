@@ -1,5 +1,5 @@
 #!/usr/bin/env python3
-"""Retimes a made-up two-hour film at each frame rate, and compares that with a run without --fps.
+"""Retimes made-up films of two and of nearly 100 hours, and compares runs with --fps and without.
 
 Run it in an empty folder, with the built program's path in PROGRAM.
 """
@@ -22,9 +22,9 @@ def nearest_frame(ms, rate):
     return min(times, key=lambda time: abs(time - ms))
 
 
-def check_frames(cues, speech, labels):
+def check_frames(cues, speech, labels, *options):
     """The film has no pins and no cue under a frame long, so each time goes to its nearest frame."""
-    output, report = retime(cues, speech)
+    output, report = retime(cues, speech, *options)
     before = [(read_clock(a), read_clock(b)) for a, b in re.findall(r"(\S+) --> (\S+)", output)]
     removed = {int(number) - 1 for number in re.findall(r"removed +cue (\d+),", report)}
     assert removed, "no cue is parked"
@@ -38,8 +38,10 @@ def check_frames(cues, speech, labels):
             return f"  {clock(end if 'after' in line[1] else start)}{line[1]}"
 
         listed = re.sub(r"(?m)^  \d\S+(.*? cue (\d+))", with_new_time, report)
-        assert retime(cues, speech, "--fps", label) == (srt(times), listed), f"at {label}"
+        assert retime(cues, speech, *options, "--fps", label) == (srt(times), listed), f"at {label}"
 
 
 if __name__ == "__main__":
     check_frames(*make_film(seed=2, cue_count=1500, speed=1001 / 960, edit_count=6), RATES)
+    longest = make_film(seed=5, cue_count=74_000, speed=1, edit_count=20)
+    check_frames(*longest, ["59.94"], "--speed", "1", "--step", "100ms")
