@@ -40,6 +40,7 @@ A label may follow them, and lines that begin with `#` are skipped.
 | `--max-offset TIME` | `20m` | The largest offset to try, in each direction |
 | `--step TIME` | `10ms` | The distance between offsets, from `1ms` to `1s` |
 | `--speed RATIO` | found | Try only this multiplier of time, such as `1` or `25/23.976`. Can be repeated |
+| `--fps RATE` | none | Put the times on the film's frames. It doesn't choose the speed |
 
 Without `--speed`, it tries each conversion between 23.976, 24 and 25 frames a second, and searches
 for any other drift from about 0.95 to 1.05.
@@ -111,6 +112,32 @@ plan can keep all the pins, the line is that of the earliest cue whose pin doesn
 before it. The mistake may be in one of those, or `--max-offset` may be too small. Pins are also
 refused if the breaks that they force cost nearly 600 hours of penalty, which a score can't hold.
 
+## Putting the times on frames
+`--fps` takes the frame rate of the film that the speech is from: `23.976`, `24`, `25`, `29.97`,
+`30`, `50`, `59.94` or `60`. The three with a point stand for 24000/1001, 30000/1001 and 60000/1001.
+**It doesn't choose the speed.** The cues are retimed as they would be without it, and then each
+start and end moves to the nearest frame's time, to the millisecond, or to the later of two.
+
+```
+$ tmp/retime sample/ferry.srt sample/ferry.speech --fps 23.976 -o tmp/ferry.srt
+...
+Suspected edits: 1
+  00:00:37,120  20.000 s cut after cue 6, removing cues 7-9
+...
+```
+
+The list's times for edits and for cues to review are the written ones, and the rest of it doesn't
+change. A cue's length may change a little, even a pinned one's, which doesn't make it "shortened".
+A removed cue is still 1 ms long, so delete those before a delivery check.
+
+A time goes to another frame, still less than two away, where the nearest won't do:
+- A cue that would have no length ends on the frame after its start.
+- A pinned cue still starts within half a second of its pin, and takes along any start that it would
+  pass. If two pins leave their cues no frames to start on in order, the later cue's is refused.
+- No cue ends after the last frame under 100 hours.
+
+The first two can make a cue overlap its neighbor by a frame or two.
+
 ## Where the list can't be trusted
 A cue that isn't listed may still be in the wrong place. What follows was seen on made-up films.
 
@@ -131,7 +158,8 @@ src/overlap.stet scores a cue against the speech at a run of offsets, with vecto
 src/search.stet uses those scores to find the best division into stretches exactly, and
 src/plan.stet recovers it. A stretch can't begin before the previous one's last cue has ended, which
 is how the cues of a cut scene come to be left out. src/chance.stet then tries each stretch at other
-offsets, to see whether it fits only by chance.
+offsets, to see whether it fits only by chance. src/placement.stet turns the plan into times, and
+puts them on the frames of src/frames.stet.
 
 Most speeds and offsets are never searched. src/estimate.stet quickly finds a score that no plan can
 beat, on an easier problem that fits 16-bit lanes, and src/bounds.stet chains such estimates from
@@ -168,6 +196,10 @@ The proofs are about runs that finish. That a run never panics or hangs is only 
 - Each cut cue is 1 ms long and has a "removed" line. Each pinned cue has its whole scaled length,
   and starts within half a second of its pin, which rests on a check below. Which cues the pins file
   names, and what times it gives, is only tested.
+- With `--fps`, those last two hold but for this: each cue that isn't removed starts and ends on a
+  frame, less than two frames from where its stretch puts it. A pinned cue's written start is still
+  within half a second. Frames make it refuse pins only if two of them leave no frames to start on
+  in order. Which frame is taken, which line is refused, and reading the rate are only tested.
 - Any cue that's over a minute long in the input, and isn't removed, has a "very long" line. The
   list begins with the warning about length just when some cue is that long, removed or not. Which
   cues the warning names, and that no shorter cue's line says "very long", is only tested.
@@ -212,6 +244,9 @@ and shows that none of them drops it if it reaches their floor. Most lemmas are 
   and not, with pins and without.
   A "weak match" is compared with a plain calculation. Which cues are "near an edit" is tested by
   examples and on the films below.
+- That `--fps` takes the nearest frame that the rules allow, which is compared with a plain
+  calculation. That it changes nothing in the list but its times, and where it parks removed cues,
+  are compared with runs without it, on generated clips and full films (test/frames.py).
 - Reading the options, refusing malformed files, and that a file is replaced whole or not at all.
 - That pins put their neighbors right, and how long they take, on made-up films (test/pins.py).
 - Finding the true speed, edits and removed cues, on made-up noisy films (test/films.py and
