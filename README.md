@@ -182,52 +182,55 @@ seconds, or sixteen with `--max-offset 60m` and `--penalty 99h`. Fifty wrong pin
 cues from half a minute to just over one.
 
 ## What's proved, checked and tested
-The proofs are about runs that finish. That a run never panics or hangs is only tested.
+The proofs take the input as it was read, and are about runs that finish. So these are only tested:
+which lines are cues, the numbers and times that are read from the three files, what each option's
+value stands for, and that a run never panics, hangs or refuses good input.
 
 **Proved, of the two results** (src/repair.stet, src/srt.stet and src/main.stet):
-- The cues that are written are the input's bytes with a new timing for each cue. What a timing
-  replaces has only digits, blanks and the characters `:,.->`, and is within one line. Which lines
-  are timings, and what times they give, is only tested.
+- Only the cues' times change. Every other byte is copied, and what a new timing replaces has only
+  digits, blanks and the characters `:,.->`, within one line.
 - Each cue has a positive length in whole milliseconds, and each written time reads back as itself.
 - No cue starts before one that it used to follow.
-- Each cue is either scaled to the nearest millisecond and moved by its stretch's offset, as far as
-  that stays within 0 to 99:59:59,999, or else is 1 ms long and has a "removed" line in the list.
-  The list is written first. Whether those are the cues whose scene was really cut is only tested.
-- Each cut cue is 1 ms long and has a "removed" line. Each pinned cue has its whole scaled length,
-  and starts within half a second of its pin, which rests on a check below. Which cues the pins file
-  names, and what times it gives, is only tested.
-- With `--fps`, those last two hold but for this: each cue that isn't removed starts and ends on a
-  frame, less than two frames from where its stretch puts it. A pinned cue's written start is still
-  within half a second. Frames make it refuse pins only if two of them leave no frames to start on
-  in order. Which frame is taken, which line is refused, and reading the rate are only tested.
-- Any cue that's over a minute long in the input, and isn't removed, has a "very long" line. The
-  list begins with the warning about length just when some cue is that long, removed or not. Which
-  cues the warning names, and that no shorter cue's line says "very long", is only tested.
+- Each cue is either retimed or removed. A retimed one is scaled by the speed, moved by its
+  stretch's offset, and trimmed to fit from 0 to 99:59:59,999. A removed one is 1 ms long, and has a
+  "removed" line in the list. Whether its scene was really cut is only tested.
+- Each cue that you cut is removed. Each that you pin keeps its whole scaled length, and starts
+  within half a second of its pin, which rests on a check below.
+- With `--fps`, each retimed cue's start and end then move to frames, by less than two frames. A
+  pinned cue still starts within half a second of its pin. Frames make it refuse pins only if two
+  of them leave their cues no frames to start on in order.
+- A cue that's over a minute long in your file has a "very long" line, unless it's removed. The list
+  begins with the warning about length if any cue is that long, removed or not, and only then.
+- The list is written before the cues. That the cues don't then overwrite it is only tested.
 - Nothing is written to a path until the system has said that it's none of the inputs. That doesn't
   cover a file that's swapped during the run, or the shell's own `>`.
 
 **Proved, of the scores** (src/speech.stet and src/overlap.stet):
-- The merged speech covers just the moments that the given intervals do, and a cue's plain score is
-  the count of its milliseconds that are in any of them. Reading the intervals is only tested.
-- In the search, the vector code adds exactly that score at each offset, and nothing overflows.
+- A cue's overlap is the count of its milliseconds that are in any speech interval.
+- The search's vector code adds exactly that overlap at each offset, and the totals never overflow.
 
-**Proved, of the plan** (`align` in src/alignment.stet; src/scheme.stet says what a plan may be).
-Here a plan is one that keeps every pin, for the cues that aren't cut:
-- No plan scores more than the chosen one, at its speed or at any speed that was listed, by
-  `--speed` or as a change of frame rate. That's with any offsets that `--step` and `--max-offset`
-  allow, so the estimates and the skipping of those speeds and offsets lose no better plan.
-- Beside any plan with fewer breaks at its speed, each extra break gains more than the penalty.
-  This is of the plan that's written, after its breaks are settled.
+**Proved, of the plan** (`align` in src/alignment.stet, and src/scheme.stet). A *plan* keeps every
+pin, and divides the cues that you haven't cut into stretches, with offsets that `--step` and
+`--max-offset` allow. It removes cues only between stretches, and no stretch begins until the last
+cue of the one before has ended, rounded up to a step. Its *score* is its overlap, and each break
+takes off 1 ms more than the penalty. The best score isn't always the true timing: see "Where the
+list can't be trusted".
+
+The *listed speeds* are those that you give by `--speed`, or else 1 and the conversions between
+23.976, 24 and 25 frames a second.
+- No plan scores more than the chosen one, at its speed or at a listed speed.
+- Beside any plan with fewer breaks at that same speed, the chosen one gains more than the penalty
+  for each extra break.
 - If `--speed` is given, the chosen speed is one of those.
 - It says that no cue can reach the speech only if no cue is pinned, and no plan at a listed speed
   scores above zero.
-- It says that a pin can't be kept only if there's no plan at a listed speed. It says that the
-  breaks cost too much only if every such plan scores at most six times the cues' length, minus
-  596 hours. Which line it names, and that no other speed that it tried would do, is only tested.
+- It says that a pin can't be kept only if no plan at a listed speed keeps all the pins.
+- It says that the pins' breaks cost too much only if they do in every plan at a listed speed. Too
+  much is at least 596 hours of penalty, less six times the cues' total length.
 
 Two things are **checked on every run**, and if either fails, the run stops and writes nothing. The
-plan that's recovered from the search has to have the search's score, when it's added up the plain
-way, which the rules about scores and breaks rest on. And the plan has to keep every pin.
+chosen plan, added up the plain way, has to have the score that the search found. The rules about
+best scores and breaks rest on that. And the plan has to keep every pin.
 
 The proof follows any one plan, a *rival* (src/rival.stet), through each estimate and the search,
 and shows that none of them drops it if it reaches their floor. Most lemmas are in src/proofs/.
@@ -239,15 +242,18 @@ and shows that none of them drops it if it reaches their floor. Most lemmas are 
 - Which plan or speed wins a tie, and which drift is proposed. Both are compared with an exhaustive
   search's on generated clips, with pins and without, and with its recorded output on a dozen full
   films. A drift that no sweep tries may score better.
-- The rest of the list: its ranges of cues, offsets, scores, edits and counts of pins, and the other
-  reasons for review. It's read back and compared with the retimed file on generated clips, sorted
-  and not, with pins and without.
+- Which line of the pins file is named when pins can't be kept, and that no drift that was tried
+  would have kept them.
+- The rest of the list: its speed, ranges of cues, offsets, scores, edits and counts of pins, the
+  cues that a warning names, the other reasons for review, and that no shorter cue is called "very
+  long". The list is read back and compared with the retimed file on generated clips, sorted and
+  not, with pins and without.
   A "weak match" is compared with a plain calculation. Which cues are "near an edit" is tested by
   examples and on the films below.
 - That `--fps` takes the nearest frame that the rules allow, which is compared with a plain
   calculation. That it changes nothing in the list but its times, and where it parks removed cues,
   are compared with runs without it, on generated clips and full films (test/frames.py).
-- Reading the options, refusing malformed files, and that a file is replaced whole or not at all.
+- Refusing malformed files and options, and that a file is replaced whole or not at all.
 - That pins put their neighbors right, and how long they take, on made-up films (test/pins.py).
 - Finding the true speed, edits and removed cues, on made-up noisy films (test/films.py and
   test/chance.py). This can't be certain, since a cue from a cut scene may happen to fit other
