@@ -206,6 +206,53 @@ test "a very long cue is retimed like any other" with scenarios {
   })
 }
 
+test "each interval that's over a minute long on its own line is named at the top of the list"
+    with scenarios {
+  cues = numbered_lines([(10_000, 12_000), (13_000, 14_000), (16_000, 19_000)])
+  spoken = "# from the detector\n12 14\n100 160.001 music\n\n15 16\n200 260\n"
+    + "00:05:00.000 00:06:30.000\n400 4000\n18 21\n5000 5040\n5040 5080\n"
+  expected = """
+    Warning: check lines 3, 7-8 of the speech. An interval over a minute long can hide an edit.
+
+    Speed: times multiplied by 1 (1.000000)
+
+    Stretches: 1
+      cues 1-3: offset +2.000 s, overlap 6.000 s (100%)
+
+    Suspected edits: 0
+
+    Cues to review: 0
+
+    """
+
+  expect_list(cues, spoken, "--speed 1 --max-offset 10s", expected)
+}
+
+test "the warning about the speech comes between the other two" with scenarios {
+  cues = numbered_lines([(10_000, 80_000), (90_000, 92_000)])
+  expected = """
+    Warning: check the end time of cue 1. A cue over a minute long can move or remove the others.
+
+    Warning: check line 1 of the speech. An interval over a minute long can hide an edit.
+
+    Warning: over a third of the cues need review. Check that the speech is from this film,
+    and that --max-offset is large enough.
+
+    Speed: times multiplied by 1 (1.000000)
+
+    Stretches: 1
+      cues 1-2: offset +1.000 s, overlap 72.000 s (100%)
+
+    Suspected edits: 0
+
+    Cues to review: 1
+      00:00:11,000  very long      cue 1, was 00:00:10,000: Line 1
+
+    """
+
+  expect_list(cues, "11 81\n91 93\n", "--speed 1", expected)
+}
+
 test "where numbers repeat, the cues that are named as removed are the cut ones alone"
     with scenarios {
   with_tool(() => {

@@ -122,6 +122,15 @@ def check_mistyped_end(seed, number):
     assert re.findall(r"very long +cue (\d+)", report) == [str(number)], report[:2000]
 
 
+def check_mistyped_speech(seed, line):
+    """One interval of an edited film's speech ends an hour late."""
+    cues, speech = make_film(seed, cue_count=1500, speed=1, edit_count=6)
+    start, end = speech[line - 1]
+    speech[line - 1] = (start, end + 3_600_000)
+    _, report = retime(cues, speech)
+    assert report.startswith(f"Warning: check line {line} of the speech. "), report[:2000]
+
+
 if __name__ == "__main__":
     check_film(seed=1, cue_count=1500, speed=1, edit_count=0)
     check_film(seed=2, cue_count=1500, speed=1001 / 960, edit_count=6)
@@ -129,3 +138,4 @@ if __name__ == "__main__":
     check_film(seed=4, cue_count=6000, speed=24 / 25, edit_count=15)
     for number in [1, 750, 1500]:
         check_mistyped_end(seed=6, number=number)
+    check_mistyped_speech(seed=1, line=701)
