@@ -28,13 +28,17 @@ fn lines_under(title: Str, listing: Str) -> List<Text> {
   lines[1..].map(line => "{line.trim()}")
 }
 
-// The cues that a text such as "cues 1-3, 5" names.
-fn named(ranges: Str, entries: [Entry]) -> List<Entry> {
-  pairs = between(ranges, " ", "").split_text(", ").map(range => {
+// The first and the last number of each range in a text such as "cues 1-3, 5".
+fn ranges_in(text: Str) -> List<(Int, Int)> {
+  between(text, " ", "").split_text(", ").map(range => {
     (first, last) = range.cut('-')
     (number_in(first), number_in(last else first))
   })
+}
 
+// The cues that such a text names.
+fn named(ranges: Str, entries: [Entry]) -> List<Entry> {
+  pairs = ranges_in(ranges)
   found = entries.filter(entry => pairs.any(((first, last)) => first <= entry.number <= last))
   expect ranges.starts_with(if found.size == 1 { "cue " } else { "cues " })
   found
@@ -267,6 +271,62 @@ test "the list agrees with the retimed file where edits remove unsorted cues" {
   numbering = each(Numbering.all)
   removed = List.filled_by(20, seed => expect_true_list_for(u32(seed), true, numbering, 0))
   expect removed.count(count => count >= 2) >= 2
+}
+
+// A line of the speech. The intervals start so close together that most of them are merged.
+type SpeechLine = blank | comment | interval(start: u16, length: SpokenLength)
+
+table SpokenLength | ms: Int {
+  empty            | 0
+  short            | 2000
+  just_under       | 59_999
+  minute           | 60_000
+  just_over        | 60_001
+  hour             | 3_600_000
+}
+
+test "a warning names just the intervals that are over a minute long, and nothing else changes" (
+  lines: List<SpeechLine>,
+) {
+  newline = each("\n", "\r\n")
+  var file = "1 3{newline}", intervals = plain.spans([(1000, 3000)]), long = List<Int>()
+  for index, line in lines {
+    if line is :comment { file.add("# 0 4000") }
+    if line is :interval(from, length) {
+      (start, end) = (Int(from), from + length.ms)
+      file.add("{start / 1000}.{(start % 1000).zero_pad(3)} {clock_text(end)} Ann")
+      if start < end { intervals.push(Span { start, end }) }
+      if length is :just_over | :hour { long.push(index + 2) }
+    }
+
+    file.add(newline)
+  }
+
+  subtitles = srt.parse("00:00:01,000 --> 00:00:03,000\nHello.\n")
+  settings = Settings {
+    speeds: [Speed { numerator: 2, denominator: 1 }],
+    max_offset: 5000,
+    step: 500,
+    penalty: 3,
+  }
+
+  repaired = repair(subtitles, speech.parse(file), settings)
+  unnumbered = repair(subtitles, Speech(intervals), settings)
+  expect repaired.retimed == unnumbered.retimed
+  if long.is_empty() {
+    expect repaired.report == unnumbered.report and not repaired.report.contains("of the speech.")
+    return
+  }
+
+  expect repaired.report.starts_with("Warning: check line")
+  ranges = between(repaired.report, "Warning: check ", " of the speech.")
+  expect ranges.starts_with(if long.size == 1 { "line " } else { "lines " })
+  expect ranges_in(ranges)
+      .flat_map(((first, last)) => List.filled_by(last - first + 1, i => first + i))
+    == long
+  expect repaired.report
+    == "Warning: check {ranges} of the speech. An interval over a minute long can hide an edit.\n\n"
+      + unnumbered.report
 }
 
 fn ranges_for(own: [Int], numbers: [Int]) -> Text {
