@@ -29,6 +29,7 @@
 12. With `--fps`, every cue that isn't removed starts and ends on a frame, each less than two frames
     from where it would have without it.
 13. Without `--fps`, nothing is moved to a frame, in the cues or in the list.
+14. Every speech interval over a minute long is named in a warning, and no other is.
 
 ## Other rules
 - Cues are SubRip (.srt), and speech is a start and an end on each line.
@@ -72,9 +73,11 @@
   to the nearest millisecond, before any speed or offset. It may be meant, so it's scored and
   retimed like any other. "Very long" comes before every other reason for review but "removed".
 - If any cues are very long, the list begins with a warning that names them all, even removed ones.
+- An interval is over a minute long if its end is more than 60.000 s after its start, as they're
+  read from its own line, before any merging. It's scored like any other. Its warning comes next,
+  and counts lines from 1, with blank ones and comments. A range has only lines that are that long.
 - If over a third of the cues need review, counting very long ones, a warning says so. Cut cues are
-  in neither count. It comes first, or after the one about length. With either warning, the exit
-  code is still 0.
+  in neither count. It comes after those two. With any warning, the exit code is still 0.
 - A line of the pins file has one cue or one range, and nothing after its time or `cut`. The first
   faulty line is the one that's refused. Of two lines that pin a cue, or pin and cut it, that's the
   later, even if their times agree. Cuts may overlap.

@@ -56,7 +56,8 @@ for any other drift from about 0.95 to 1.05.
 
 A cue gets the first of those that applies. A very long cue is scored and retimed like any other, so
 it can move or remove good ones. The list therefore begins with a warning that names every such cue,
-even a removed one. If its end is wrong, correct it and run again.
+even a removed one. If its end is wrong, correct it and run again. Likewise, a speech interval over a
+minute long can hide the edits under it, so the next warning names each line of SPEECH that has one.
 
 The exit code is 0 if both results were written, 1 if the inputs are malformed or can't be aligned,
 2 for a bad command line or an unreadable file, and 3 if a result couldn't be written.
@@ -200,7 +201,7 @@ value stands for, and that a run never panics, hangs or refuses good input.
   pinned cue still starts within half a second of its pin. Frames make it refuse pins only if two
   of them leave their cues no frames to start on in order.
 - A cue that's over a minute long in your file has a "very long" line, unless it's removed. The list
-  begins with the warning about length if any cue is that long, removed or not, and only then.
+  begins with the warning about cues if any is that long, removed or not, and only then.
 - The list is written before the cues. That the cues don't then overwrite it is only tested.
 - Nothing is written to a path until the system has said that it's none of the inputs. That doesn't
   cover a file that's swapped during the run, or the shell's own `>`.
@@ -250,6 +251,8 @@ and shows that none of them drops it if it reaches their floor. Most lemmas are 
   not, with pins and without.
   A "weak match" is compared with a plain calculation. Which cues are "near an edit" is tested by
   examples and on the films below.
+- That the warning about the speech names just the lines with an interval over a minute long, and
+  changes nothing else. It's read back on generated files.
 - That `--fps` takes the nearest frame that the rules allow, which is compared with a plain
   calculation. That it changes nothing in the list but its times, and where it parks removed cues,
   are compared with runs without it, on generated clips and full films (test/frames.py).

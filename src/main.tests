@@ -95,6 +95,8 @@ test "a cue of exactly a minute isn't very long, and one a millisecond longer is
   expected = """
     Warning: check the end time of cue 2. A cue over a minute long can move or remove the others.
 
+    Warning: check line 2 of the speech. An interval over a minute long can hide an edit.
+
     Speed: times multiplied by 1 (1.000000)
 
     Stretches: 1
@@ -114,6 +116,8 @@ test "a cue that only the speed takes over a minute isn't very long" with scenar
   cues =
     "1\n00:00:10,000 --> 00:00:50,000\nA song\n\n" + "2\n00:01:00,000 --> 00:01:02,000\nAgain!\n\n"
   expected = """
+    Warning: check line 1 of the speech. An interval over a minute long can hide an edit.
+
     Speed: times multiplied by 2 (2.000000)
 
     Stretches: 1

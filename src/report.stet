@@ -92,7 +92,11 @@ pub fn text(
   opening = if is_poor { poor_match_warning + report } else { report }
   prove opening.bytes.starts_with("Speed") or opening.bytes.starts_with("Warning: over")
 
-  length_warning(outcomes, numbers) + opening + to_review
+  // These are the first bytes at which each opening differs from the warning about cues.
+  rest = speech_warning(speech) + opening
+  prove rest.size > 15 and (rest[0] == 'S' or rest[9] == 'o' or rest[15] == 'l')
+
+  length_warning(outcomes, numbers) + rest + to_review
 }
 
 // It's empty if no cue is very long. It goes by length and not by reason, to name removed cues too.
@@ -107,6 +111,15 @@ fn length_warning(outcomes: [Outcome], numbers: [Int]) -> Text {
   if long.is_empty() { return "" }
   "Warning: check the end time of {cue_ranges(long, numbers)}. "
     + "A cue over a minute long can move or remove the others.\n\n"
+}
+
+// It's empty if no interval is very long.
+fn speech_warning(speech: Speech) -> Text {
+  claim result.is_empty() or result.bytes.starts_with("Warning: check line")
+
+  if speech.long_lines.is_empty() { return "" }
+  "Warning: check {ranges("line", speech.long_lines, line => line)} of the speech. "
+    + "An interval over a minute long can hide an edit.\n\n"
 }
 
 const poor_match_warning = """
@@ -184,8 +197,15 @@ fn review_line(outcome: Outcome) -> Text? {
 // that are within it, which are given once each and in order.
 fn cue_ranges(outcomes: [Outcome], numbers: [Int]) -> Text {
   places = outcomes.map(outcome => numbers.partition_point(number => number < outcome.cue.number))
+  ranges("cue", places.sorted(), place => numbers[place])
+}
+
+// The places are in order, and those that follow each other make one range.
+fn ranges(noun: Str, places: [Int], number_at: fn(Int) -> Int) -> Text {
+  claim result.bytes.starts_with(noun.bytes)
+
   var runs = List<(Int, Int)>()
-  for place in places.sorted() {
+  for place in places {
     if edit runs.last() is some(run) and place <= run.1 + 1 {
       run.1 = place
     } else {
@@ -193,11 +213,11 @@ fn cue_ranges(outcomes: [Outcome], numbers: [Int]) -> Text {
     }
   }
 
-  ranges = runs.map(((first, last)) => {
-    if first == last { "{numbers[first]}" } else { "{numbers[first]}-{numbers[last]}" }
+  names = runs.map(((first, last)) => {
+    if first == last { "{number_at(first)}" } else { "{number_at(first)}-{number_at(last)}" }
   })
 
-  "{if outcomes.size == 1 { "cue" } else { "cues" }} {ranges.join(", ")}"
+  "{noun}{if places.size == 1 { "" } else { "s" }} {names.join(", ")}"
 }
 
 fn seconds(ms: Size) -> Text { "{ms / 1000}.{(ms % 1000).zero_pad(3)} s" }

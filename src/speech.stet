@@ -4,8 +4,9 @@ part proofs/speech
 import ./input { BadLine }
 import ./timeline { Position, Span, Time, max_time }
 
-// The spans are in order, with silence between them, so no moment is counted twice.
-pub type Speech { pub readonly spans: List<Span> }
+// The spans are in order, with silence between them, so no moment is counted twice. The long lines
+// are those of the file that have an interval over a minute long, whose end may have been mistyped.
+pub type Speech { pub readonly spans: List<Span>, pub readonly long_lines: List<Int> = [] }
   claim are_apart(@spans) and are_in_film(@spans)
 
 // Whether the millisecond that begins at this time is in any of the intervals.
@@ -90,7 +91,7 @@ pub fn Speech.overlap(self, cue: Span) -> Int {
 
 // Reads lines of a start, an end and an optional label. Blank lines and # comments are skipped.
 pub fn parse(file: [u8]) -> Speech {
-  var intervals = List<Span>()
+  var intervals = List<Span>(), long_lines = List<Int>()
   for index, line in input.without_mark(file).lines() {
     text = line.trim()
     if text.is_empty() or text.starts_with("#") { continue }
@@ -98,9 +99,10 @@ pub fn parse(file: [u8]) -> Speech {
     (start, end) = parse_interval(text) else fail BadLine { number, problem: :bad_interval }
     if end < start { fail BadLine { number, problem: :backward } }
     if start < end { intervals.push(Span { start, end }) }
+    if end - start > 60_000 { long_lines.push(number) }
   }
 
-  Speech(intervals)
+  Speech { ..Speech(intervals), long_lines }
 }
 
 fn parse_interval(line: [u8]) -> (Time, Time)? {

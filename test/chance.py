@@ -27,13 +27,13 @@ def check_first_half():
     assert misplaced <= listed, f"these are misplaced and not listed: {sorted(misplaced - listed)}"
 
 
-def check_admitted(name, cues, speech):
+def check_admitted(name, cues, speech, opening=""):
     """A stretch that's all wrong is all listed, and a film that's mostly wrong has a warning."""
     misplaced, listed, report = review(cues, speech)
     for first, last in re.findall(r"cues? (\d+)(?:-(\d+))?: offset", report):
         stretch = set(range(int(first), int(last or first) + 1))
         assert not stretch <= misplaced or stretch <= listed, f"{name}: cues {first}-{last} are wrong"
-    assert 2 * len(misplaced) <= len(cues) or report.startswith("Warning: over"), f"{name}: no warning"
+    assert 2 * len(misplaced) <= len(cues) or report.startswith(f"{opening}Warning: over"), f"{name}: no warning"
 
 
 def check_kinds(seed):
@@ -44,7 +44,8 @@ def check_kinds(seed):
     check_admitted(f"film {seed}, second half", cues[750:], speech)
     check_admitted(f"film {seed}, one cue in 50", cues[::50], speech)
     check_admitted(f"film {seed}, another film's speech", strangers, other_speech)
-    check_admitted(f"film {seed}, speech with no pause", strangers, [(0, cues[-1].end + 600_000)])
+    too_long = "Warning: check line 1 of the speech. An interval over a minute long can hide an edit.\n\n"
+    check_admitted(f"film {seed}, speech with no pause", strangers, [(0, cues[-1].end + 600_000)], too_long)
 
 
 if __name__ == "__main__":
