@@ -665,3 +665,23 @@ test "pins that no frames can keep are refused, and nothing is written" with sce
     expect read_file("out.srt") is none and read_file("edits") is none
   })
 }
+
+// Speech that's exactly at these times.
+fn spoken_at(times: [(Int, Int)]) -> Text {
+  times.map(((start, end)) => "{timeline.clock_text(start)} {timeline.clock_text(end)}\n").join("")
+}
+
+test "a high penalty doesn't lose a drift that gains over a minute" with scenarios {
+  starts = [
+    60, 137, 247, 354, 444, 544, 598, 697, 777, 836, 932, 963, 1013, 1081, 1145, 1251, 1335, 1438,
+    1485, 1527, 1574, 1631, 1747, 1857, 1940, 2043, 2141, 2245, 2318, 2383,
+  ]
+  lengths = [
+    4, 6, 3, 3, 5, 4, 6, 6, 4, 4, 6, 3, 3, 3, 6, 6, 6, 6, 5, 3, 6, 5, 6, 5, 6, 5, 6, 4, 3, 4,
+  ]
+  cues = List.filled_by(30, i => (1000 * starts[i], 1000 * (starts[i] + lengths[i])))
+  drifted = cues.map(((start, end)) => (start * 102 / 100 + 3000, end * 102 / 100 + 3000))
+  with_tool(() => {
+    expect expect_retimed(cues, spoken_at(drifted), "--penalty 20m", drifted).contains("(1.020000)")
+  })
+}

@@ -91,10 +91,10 @@ def check_scores(report, times, speech):
         assert plain == int(seconds + ms), f"cues {first}-{last} cover {plain} ms"
 
 
-def check_film(seed, cue_count, speed, edit_count):
+def check_film(seed, cue_count, speed, edit_count, options=()):
     cues, speech = make_film(seed, cue_count, speed, edit_count)
     began = time.monotonic()
-    output, report = retime(cues, speech)
+    output, report = retime(cues, speech, *options)
     print(f"film {seed}: {cue_count} cues in {time.monotonic() - began:.2f} s")
 
     times = [(read_clock(a), read_clock(b)) for a, b in re.findall(r"(\S+) --> (\S+)", output)]
@@ -136,6 +136,7 @@ if __name__ == "__main__":
     check_film(seed=2, cue_count=1500, speed=1001 / 960, edit_count=6)
     check_film(seed=3, cue_count=1500, speed=0.99937, edit_count=12)
     check_film(seed=4, cue_count=6000, speed=24 / 25, edit_count=15)
+    check_film(seed=1, cue_count=1500, speed=1.003, edit_count=0, options=["--penalty", "20m"])
     for number in [1, 750, 1500]:
         check_mistyped_end(seed=6, number=number)
     check_mistyped_speech(seed=1, line=701)
