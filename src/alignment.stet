@@ -363,6 +363,14 @@ fn find_speed(bounds: Bounds, settings: Settings, proposal: Proposal) -> Trial? 
     )
   }
 
+  // Whatever the penalty, no more than a minute is ever given up for a usual speed.
+  claim none_beats(
+    (result?.top() else bounds.film.lowest_score()) + min(settings.penalty, 60_000),
+    bounds.film,
+    [proposal.speed],
+    settings.step,
+  )
+
   Proposal { speed: proposed, score: guess, surveys } = proposal
   usual = Contest { bounds, speeds: speed.frame_rate_speeds, step: settings.step, surveys, parts }
 

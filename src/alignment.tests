@@ -1,3 +1,4 @@
+import random
 import ./exhaustive { Clip }
 import ./plain { SmallProblem, spans }
 
@@ -148,6 +149,40 @@ test "a measured speed that gains exactly the penalty isn't used" {
   speech = Speech(spans([(0, 2000), (810_000, 812_000)]))
   settings = Settings { speeds: [], max_offset: 0, step: 100, penalty: each(1999, 2000) }
   expect (align(cues, speech, settings).speed == speed.unchanged) == (settings.penalty == 2000)
+  expect_exhaustive_answer(Clip { cues, speech }, settings)
+}
+
+test "at a higher penalty, a measured speed is used once it gains over a minute" {
+  gain = each(60_000, 60_001)
+  cues = timings([(0, 2000), (8_000_000, 8_061_000)])
+  speech = Speech(spans([(0, 2000), (8_100_000, 8_100_000 + gain)]))
+  penalty = each(60_000, 60_001, timeline.max_time)
+  settings = Settings { speeds: [], max_offset: 0, step: 100, penalty }
+  expect (align(cues, speech, settings).speed == speed.unchanged) == (gain == 60_000)
+  expect_exhaustive_answer(Clip { cues, speech }, settings)
+}
+
+test "sparing a forced break gains the whole penalty, however short the cues are" {
+  // At a usual speed the pins force a break, and then the middle cue meets its speech too.
+  cues = timings([(0, 2000), (500_000, 502_000), (1_000_000, 1_002_000)])
+  speech = Speech(spans([(0, 2000), (500_000, 502_000), (1_012_000, 1_014_000)]))
+  pins = [Pin { cue: 0, time: 0, line: 1 }, Pin { cue: 2, time: 1_012_000, line: 2 }]
+  penalty = each(61_998, 62_000, timeline.max_time)
+  settings = Settings { speeds: [], max_offset: 13_000, step: 250, penalty }
+  expect speed.frame_rate_speeds.has(align(cues, speech, settings, pins).speed)
+    == (penalty < 62_000)
+  expect_exhaustive_answer(Clip { cues, speech }, settings, pins)
+}
+
+test "the speed is the exhaustive search's at any penalty" (seed: u32) {
+  // These cues are long and far apart, so a drift may gain either more or less than a minute.
+  var rng = random.new(seed)
+  truth = speed.ratio(rng.between(950, 1050), 1000) else panic("it's in range")
+  starts = List.filled_by(8, i => 600_000 * i + rng.below(500_000))
+  cues = starts.map(start => Timing { start, end: start + rng.below(25_000) })
+  speech = Speech(cues.map(cue => truth.scale_cue(cue).shifted(rng.below(3000))))
+  penalty = [30_000, 60_000, 90_000, 1_200_000, timeline.max_time][rng.below(5)]
+  settings = Settings { speeds: [], max_offset: 3000, step: 1000, penalty }
   expect_exhaustive_answer(Clip { cues, speech }, settings)
 }
 

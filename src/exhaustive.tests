@@ -132,7 +132,7 @@ pub fn best_speed(cues: [Timing], speech: Speech, settings: Settings, pins: [Pin
   measured = measured_speed(cues, speech, settings, pins)
   gain = table_at(measured, cues, speech, settings, pins).score()
     - table_at(usual, cues, speech, settings, pins).score()
-  if gain > settings.penalty { measured } else { usual }
+  if gain > settings.penalty or gain > 60_000 { measured } else { usual }
 }
 
 pub fn measured_speed(
