@@ -45,7 +45,8 @@
   one's end, rounded up to a step.
 - A stretch may begin under a long cue from before the break, if a shorter cue came last. Both are
   then on the screen, and both score for the same speech.
-- A measured drift is used only if it beats every frame-rate speed by more than the penalty.
+- A measured drift is used if it beats every frame-rate speed by more than the penalty or a minute,
+  whichever is less, and only then. Breaks still have to gain more than the whole penalty.
 - Among equal scores, the earlier speed wins, and then offset zero, or else the middle of the run of
   offsets that's nearest to zero.
 - Cues may be unsorted, overlapping, unnumbered or empty. An empty one gets 1 ms. A cue or a speech
@@ -56,7 +57,8 @@
 - It's an error if there are no cues, every cue is cut, or there's no speech, even with pins. So it
   is if no cue can reach any speech, unless a cue is pinned.
 - Pins are refused if the breaks that they force cost more than a score can hold. That's 596 hours,
-  less about twice the cues' total length, and a penalty counts for no more than twice that length.
+  less about twice the cues' total length. A penalty counts for no more than twice that length, plus
+  a minute.
 - The list names cues by their numbers. A range such as `1-3` means every cue in the file with a
   number in it, so the cues of an unsorted file may take several, as in `cues 1-3, 5`.
 - A cue with no number is named by its place in the file. If any two cues would then share a number,

@@ -43,7 +43,8 @@ A label may follow them, and lines that begin with `#` are skipped.
 | `--fps RATE` | none | Put the times on the film's frames. It doesn't choose the speed |
 
 Without `--speed`, it tries each conversion between 23.976, 24 and 25 frames a second, and searches
-for any other drift from about 0.95 to 1.05.
+for any other drift from about 0.95 to 1.05. Such a drift is used if it beats the others by more than
+the penalty or a minute, whichever is less.
 
 | A cue is listed as | When |
 |-|-|

@@ -64,6 +64,9 @@ pub table Unalignable | message: Str {
 // A score has to fit an i32, which is 596 hours, even when the speed doubles every length.
 const max_total_length = 250 * 3_600_000
 
+// A measured drift never has to gain more than this, however high the penalty.
+const max_drift_margin = 60_000
+
 // With this many checkpoints, most parts of a film have no break to look for.
 const parts = 48
 
@@ -139,8 +142,9 @@ pub fn align(cues: [Timing], speech: Speech, settings: Settings, pins: [Pin] = [
   if length > max_total_length { fail Unalignable.too_long }
 
   // No overlap can be more than twice the length, so all penalties from there up choose the same
-  // plan. The least of them leaves a score the most room for breaks that pins force.
-  penalty = min(settings.penalty, 2 * length)
+  // plan, and with a drift's margin added, the same speed. The least of them leaves a score the
+  // most room for breaks that pins force.
+  penalty = min(settings.penalty, 2 * length + max_drift_margin)
   fastest = settings.speeds.first_where(one => settings.speeds.all(other => other.is_at_most(one)))
     else drift.top_speed
   film = Film(cues, speech, settings.max_offset, penalty, pins, fastest)
@@ -338,7 +342,7 @@ fn choose_speed(bounds: Bounds, settings: Settings) -> Trial? {
 }
 
 // A measured speed can always fit the noise a little better than the true one. So, like a break, it
-// has to gain more than the penalty.
+// has to gain more than the penalty, or more than a minute if that's less.
 fn find_speed(bounds: Bounds, settings: Settings, proposal: Proposal) -> Trial? {
   proved require bounds.trusts(proposal.surveys)
   claim is_usable(result, bounds.film)
@@ -353,10 +357,10 @@ fn find_speed(bounds: Bounds, settings: Settings, proposal: Proposal) -> Trial? 
     settings.step,
   )
 
-  // A measured speed gains more than the penalty over every plan at a usual one.
+  // A measured speed gains more than that over every plan at a usual one.
   claim if result is some(best) and not speed.frame_rate_speeds.has(best.speed) {
     none_beats(
-      max(best.top() - settings.penalty - 1, bounds.film.lowest_score()),
+      max(best.top() - min(settings.penalty, 60_000) - 1, bounds.film.lowest_score()),
       bounds.film,
       speed.frame_rate_speeds,
       settings.step,
@@ -375,8 +379,8 @@ fn find_speed(bounds: Bounds, settings: Settings, proposal: Proposal) -> Trial? 
   usual = Contest { bounds, speeds: speed.frame_rate_speeds, step: settings.step, surveys, parts }
 
   // The usual speeds don't wait for the measured one's score, but assume that it's near the guess.
-  lowest = bounds.film.lowest_score()
-  assumed = max(guess - contest.likely_loss - settings.penalty, lowest)
+  (lowest, margin) = (bounds.film.lowest_score(), min(settings.penalty, max_drift_margin))
+  assumed = max(guess - contest.likely_loss - margin, lowest)
   (measured, found) = parallel.both_complete(
     () => Contest { ..usual, speeds: [proposed] }.winner(guess),
     () => usual.winner_reaching(assumed, guess),
@@ -389,7 +393,7 @@ fn find_speed(bounds: Bounds, settings: Settings, proposal: Proposal) -> Trial? 
 
   prove usual.is_settled(found, assumed)
 
-  needed = max((measured?.score() else lowest) - settings.penalty, lowest)
+  needed = max((measured?.score() else lowest) - margin, lowest)
   match take found {
     some(best) => if best.score() >= needed { some(best) } else { measured }
     none if needed < assumed => usual.winner_reaching(needed, needed) else measured
