@@ -435,6 +435,15 @@ fn boat_at(times: [Str]) -> Text {
 
 const boat_talk = "15 17\n18 19\n21 24\n"
 
+test "a second --pins is refused, and the first file isn't overwritten" with scenarios {
+  with_tool(() => {
+    write_file("more", "3 at 21\n")
+    refused = run_with_pins(boat, boat_talk, "1 at 15\n", "--pins more -o pins")
+    expect refused.exit_code == 2 and refused.stdout == "" and refused.stderr.contains("--pins")
+    expect read_file("pins") == "1 at 15\n"
+  })
+}
+
 test "a pin brings its neighbors along, though other speech fits them better" with scenarios {
   with_tool(() => {
     spoken = boat_talk + "70 72\n73 73.8\n76 79\n"
