@@ -444,6 +444,64 @@ test "a second --pins is refused, and the first file isn't overwritten" with sce
   })
 }
 
+// Each cuts its own cue.
+table PinsFile | cue: Int {
+  a            | 1
+  b            | 2
+}
+
+type Argument = pins(PinsFile) | joined_pins(PinsFile) | out(PinsFile) | edits(PinsFile) | step
+
+type Arguments = List<Argument> where it.size <= 5
+
+test "every pins file that's named is obeyed and left alone, or else nothing is written" (
+  arguments: Arguments,
+) with scenarios {
+  words = arguments.map(argument => match argument {
+    :pins(file) => "--pins {file.name}"
+    :joined_pins(file) => "--pins={file.name}"
+    :out(file) => "-o {file.name}"
+    :edits(file) => "-e {file.name}"
+    :step => "--step 500ms"
+  })
+
+  named = arguments.filter_map(argument => match argument {
+    :pins(file) | :joined_pins(file) => some(file)
+    else => none
+  })
+
+  with_tool(() => {
+    write_file("in.srt", boat)
+    write_file("talk", boat_talk)
+    for file in PinsFile.all { write_file(file.name, "{file.cue} cut\n") }
+    done = run_command("in.srt talk --speed 1 {words.join(" ")}")
+    if named.size > 1 {
+      expect done.exit_code == 2 and done.stdout == "" and done.stderr.contains("--pins")
+    } else {
+      expect done.exit_code == 0 or done.stderr.contains("would overwrite")
+    }
+
+    for file in PinsFile.all {
+      if named.has(file) or done.exit_code != 0 {
+        expect read_file(file.name) == "{file.cue} cut\n"
+      }
+    }
+
+    if done.exit_code == 0 {
+      listing = done.stderr + PinsFile.all.map(file => read_file(file.name) else "").join("")
+      for file in named { expect listing.contains("removed        cue {file.cue},") }
+    }
+  })
+}
+
+test "any other option's last value is the one that's used" with scenarios {
+  with_tool(() => {
+    expect run_command("in.srt talk --max-offset 0s -o first --max-offset 2s -o last").exit_code
+      == 0
+    expect read_file("first") is none and read_file("last") == on_time
+  })
+}
+
 test "a pin brings its neighbors along, though other speech fits them better" with scenarios {
   with_tool(() => {
     spoken = boat_talk + "70 72\n73 73.8\n76 79\n"
