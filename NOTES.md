@@ -80,6 +80,8 @@
   and counts lines from 1, with blank ones and comments. A range has only lines that are that long.
 - If over a third of the cues need review, counting very long ones, a warning says so. Cut cues are
   in neither count. It comes after those two. With any warning, the exit code is still 0.
+- Giving `--pins` more than once exits 2 and writes nothing, even if it's the same file. Any other
+  option takes its last value, but for `--speed`, which takes them all.
 - A line of the pins file has one cue or one range, and nothing after its time or `cut`. The first
   faulty line is the one that's refused. Of two lines that pin a cue, or pin and cut it, that's the
   later, even if their times agree. Cuts may overlap.

@@ -35,7 +35,7 @@ A label may follow them, and lines that begin with `#` are skipped.
 |-|-|-|
 | `-o`, `--out PATH` | standard output | Where the retimed cues go |
 | `-e`, `--edits PATH` | standard error | Where the list of edits goes |
-| `--pins PATH` | none | A file of cues that you've found in the picture, or know to be cut |
+| `--pins PATH` | none | A file of cues that you've found in the picture, or know to be cut. A second is refused |
 | `--penalty TIME` | `6s` | A break has to gain more overlap than this. Lower it for a short clip |
 | `--max-offset TIME` | `20m` | The largest offset to try, in each direction |
 | `--step TIME` | `10ms` | The distance between offsets, from `1ms` to `1s` |

@@ -199,8 +199,20 @@ fn write_output(path: Path?, contents: [u8], what: Str) {
   }
 }
 
+// `cli.read` keeps only an option's last value, and can refuse repeats only of every option. It
+// takes no abbreviation, and no separate value that looks like an option, so each of these is one.
+fn has_second_pins_file() -> Bool {
+  arguments = Env.args()
+  words = arguments[..arguments.find_where(word => word == "--") else arguments.size]
+  words.count(word => word == "--pins" or word.starts_with("--pins=")) > 1
+}
+
 fn main() -> u8 {
   options = cli.read<Options>("retime") catch e { return cli.report(e) }
+  if has_second_pins_file() {
+    return cli.report(cli.invalid("retime", "--pins can be given only once"))
+  }
+
   run(options) catch failure {
     return io.report(failure.fault.exit_code, "retime: {system.unquoted_line(failure.message)}")
   }

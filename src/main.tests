@@ -494,6 +494,14 @@ test "every pins file that's named is obeyed and left alone, or else nothing is 
   })
 }
 
+test "an operand that's named --pins is no second pins file" with scenarios {
+  with_tool(() => {
+    write_file("--pins", talk)
+    write_file("pins", "")
+    expect run_command("--pins pins -- in.srt --pins").stdout == on_time
+  })
+}
+
 test "any other option's last value is the one that's used" with scenarios {
   with_tool(() => {
     expect run_command("in.srt talk --max-offset 0s -o first --max-offset 2s -o last").exit_code
