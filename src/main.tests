@@ -346,6 +346,35 @@ const boat = "1\n00:00:10,000 --> 00:00:12,000\nIs anyone aboard?\n\n"
   + "2\n00:00:13,000 --> 00:00:14,000\nOnly me.\n\n"
   + "3\n00:00:16,000 --> 00:00:19,000\nThen help me with this rope.\n\n"
 
+test "a cue with a damaged arrow is refused, even if what's above it is damaged too"
+    with scenarios {
+  (opening, arrow, line) = each(("\n3\n", "-- >", 9), ("\n\n3.\n", "\u{2014}>", 10))
+  with_tool(() => {
+    write_file("in.srt", boat.replace("\n\n3\n00:00:16,000 -->", "{opening}00:00:16,000 {arrow}"))
+    write_file("talk", boat_talk)
+    refused = run_command("in.srt talk --speed 1")
+    expect refused.exit_code == 1 and refused.stdout == ""
+    expect refused.stderr.starts_with("retime: in.srt:{line}: ")
+  })
+}
+
+fn with_times_in_dialogue(cues: Str) -> Text {
+  cues
+    .replace("Is anyone aboard?", "HIGH TIDE\n10:00:00 - 11:00:00")
+    .replace("Only me.", "From 01:02:03,500 to 01:02:09,250.")
+    .replace("Then help me with this rope.", "Best lap --> 00:01:35,000")
+}
+
+test "other dialogue may have times in it" with scenarios {
+  moved = boat_at(["00:15,000", "00:17,000", "00:18,000", "00:19,000", "00:21,000", "00:24,000"])
+  with_tool(() => {
+    write_file("in.srt", with_times_in_dialogue(boat))
+    write_file("talk", boat_talk)
+    done = run_command("in.srt talk --speed 1")
+    expect done.exit_code == 0 and done.stdout == with_times_in_dialogue(moved)
+  })
+}
+
 fn run_with_pins(cues: [u8], spoken: [u8], pins: [u8], options: Str = "") -> CommandResult {
   write_file("in.srt", cues)
   write_file("talk", spoken)
