@@ -1,3 +1,5 @@
+import random
+
 const first = "00:00:01,000 --> 00:00:02,000"
 const second = "00:00:03,000 --> 00:00:04,000"
 
@@ -120,4 +122,83 @@ test "each cue is read, or else the file is refused at the first that can't be" 
 
   expect subtitles.cues[1..].map(cue => cue.timing) == cues.map(cue => cue.timing)
   expect first_bad is none
+}
+
+// What may stand where an arrow was, in UTF-8 or in a single-byte encoding.
+const utf8_signs: List<Text> = [
+  "-",
+  ">",
+  " ",
+  "\t",
+  "=",
+  ",",
+  ".",
+  ":",
+  "_",
+  "\u{2014}",
+  "\u{2192}",
+  "\u{a0}",
+  "\u{200b}",
+]
+
+const utf8_words: List<Text> = ["to", "x", " 5 ", "\u{e0}", "\u{434}\u{43e}", "\u{81f3}", "\u{665}"]
+const byte_signs: [u8] = ['-', '>', ' ', 0x96, 0x97, 0xa0, 0xbb]
+const byte_words: [u8] = ['a', 0xe0, 0xc0]
+
+fn drawn_gap(edit rng: random.Rng, has_word: Bool) -> List<u8> {
+  is_utf8 = rng.below(3) > 0
+  (signs, words) = if is_utf8 {
+    (utf8_signs.map(sign => copy sign.bytes), utf8_words.map(word => copy word.bytes))
+  } else {
+    (byte_signs.map(sign => List.filled(1, sign)), byte_words.map(word => List.filled(1, word)))
+  }
+
+  var pieces = List.filled_by(rng.below(5), _ => signs[rng.below(signs.size)])
+  if has_word {
+    pieces.insert(rng.below(pieces.size + 1), words[rng.below(words.size)])
+  }
+
+  pieces.flat_map(piece => piece)
+}
+
+fn drawn_clock(edit rng: random.Rng) -> Text {
+  written = clock_text(rng.below(timeline.max_time + 1))
+  match rng.below(4) {
+    0 => written.replace(",", ".")
+    1 => written[1..]
+    else => written
+  }
+}
+
+test "two times with milliseconds are never dialogue, unless a letter or a digit parts them" (
+  seed: u32,
+  opening: Opening,
+) {
+  var rng = random.new(seed)
+  (before, after) = (["", "<i>", "At ", "15"][rng.below(4)], ["", ".", "x", " X1:4"][rng.below(4)])
+  (start, end) = (drawn_clock(edit rng), drawn_clock(edit rng))
+  above = "1\n{first}\nHi{opening.text}"
+  file = concat([above, before, start, drawn_gap(edit rng, false), end, after, "\nBye\n"])
+  subtitles = parse(file) catch refused {
+    expect refused.number == above.count("\n") + 1
+    return
+  }
+
+  // The gap happened to be a whole arrow.
+  expect subtitles.cues.size == 2
+}
+
+test "times are dialogue if a word parts them, or if either has no milliseconds" (seed: u32) {
+  var rng = random.new(seed), clocks = [drawn_clock(edit rng), drawn_clock(edit rng)]
+  has_word = rng.below(2) == 0
+  if not has_word {
+    edit shortened = clocks[rng.below(2)]
+    shortened.truncate(shortened.size - [1, 2, 4][rng.below(3)])
+  }
+
+  // With an arrow, any two times make a timing.
+  line =
+    concat([clocks[0], " ", drawn_gap(edit rng, has_word).replace("->", "- >"), " ", clocks[1]])
+  above = each("", "Hi\n", "Hi\n1984\n")
+  expect parse(concat(["1\n{first}\n{above}", line, "\n"])).cues[0].lines.last() == line[..]
 }
