@@ -53,6 +53,9 @@
   interval that ends before it starts is refused, with its line.
 - A timing has to begin its line, under a cue number or a blank line. One that's anywhere else is
   refused, with its line, since it could be either a cue or dialogue.
+- A line is never dialogue if it has two times with milliseconds, with no letter or digit between
+  them. Such a time is H:MM:SS or HH:MM:SS, a comma or a point, and three or more decimals. Letters
+  and digits are those of any script. If what's between the times isn't UTF-8, it's read as Latin-1.
 - Times are under 100 hours, and the cues' lengths add up to at most 250 hours, without cut ones.
 - It's an error if there are no cues, every cue is cut, or there's no speech, even with pins. So it
   is if no cue can reach any speech, unless a cue is pinned.

@@ -28,7 +28,10 @@ Cues to review: 5
 `retime [options] CUES SPEECH`
 
 CUES is a SubRip (.srt) file, in UTF-8 or any other encoding that extends ASCII. Only its times are
-rewritten. SPEECH has a start and an end on each line, in seconds (`61.25`) or as `00:01:01.250`.
+rewritten. A line that has two times with milliseconds, and no letter or digit between them, is never
+dialogue: if it isn't a sound timing, it's refused.
+
+SPEECH has a start and an end on each line, in seconds (`61.25`) or as `00:01:01.250`.
 A label may follow them, and lines that begin with `#` are skipped.
 
 | Option | Default | Meaning |

@@ -1,5 +1,6 @@
 // SubRip files. Only the times are ever written anew. Every other byte is copied from the input, so
 // numbering, markup, line endings and the encoding all survive.
+import unicode
 import ./input { BadLine }
 import ./timeline { Span, Time, Timing, clock, clock_text }
 
@@ -19,6 +20,8 @@ data TimingLine { start: Time, end: Time, size: Size }
 
 const arrow = "-->"
 const blanks = ascii_set(" \t")
+const digits = ascii_set("0123456789")
+const whole_clock_characters = ascii_set("0123456789:")
 const clock_characters = ascii_set("0123456789:,.")
 
 // Whether these bytes could only be times. They have no letter, no markup and no end of a line.
@@ -73,7 +76,7 @@ pub fn parse(file: [u8]) -> Subtitles {
       lead_start = line_start + times.size
     } else if is_text(lines, index) {
       // A player would show this as a cue, so it can't be left with its old times.
-      if line.contains("->") and has_two_clocks(line) {
+      if (line.contains("->") and has_two_clocks(line)) or has_paired_times(line) {
         fail BadLine { number: index + 1, problem: :stray_timing }
       }
 
@@ -113,7 +116,41 @@ fn starts_cue(lines: [[u8]], index: Int) -> Bool {
 }
 
 fn resembles_timing(line: [u8]) -> Bool {
-  line.contains("->") and line.count(byte => byte == ':') >= 2
+  (line.contains("->") and line.count(byte => byte == ':') >= 2) or has_paired_times(line)
+}
+
+// Whether two times with milliseconds have no letter or digit between them, as in a timing whose
+// arrow is damaged or missing.
+fn has_paired_times(line: [u8]) -> Bool {
+  if line.count(byte => byte == ':') < 4 { return false }
+  for at in 0..line.size {
+    rest = after_milliseconds(line[at..]) else continue
+    if after_milliseconds(rest) is not none { return true }
+
+    // The first time may have more than three decimals.
+    beyond = rest[rest.skip(0, digits)..]
+    next = beyond.find_in(digits) else return false
+    if after_milliseconds(beyond[next..]) is not none and not has_letter_or_digit(beyond[..next]) {
+      return true
+    }
+  }
+
+  false
+}
+
+// If the text begins with a time that has milliseconds, this is the rest of it.
+fn after_milliseconds(text: [u8]) -> [u8]? {
+  size = text.first_items("HH:MM:SS".size).skip(0, whole_clock_characters) + ",mmm".size
+  time = try text.slice(0, size)
+  if time[size - 4] is not ',' | '.' or timeline.parse_clock(time) is none { return none }
+  text[size..]
+}
+
+// Bytes that aren't UTF-8 are read as Latin-1, which has its letters about where other code pages
+// do.
+fn has_letter_or_digit(bytes: [u8]) -> Bool {
+  characters = bytes.utf8()?.char_list() else bytes.map(byte => Char(byte))
+  characters.any(character => unicode.is_letter(character) or unicode.is_digit(character))
 }
 
 fn has_two_clocks(line: [u8]) -> Bool {

@@ -178,13 +178,14 @@ test "two times with milliseconds are never dialogue, unless a letter or a digit
   (before, after) = (["", "<i>", "At ", "15"][rng.below(4)], ["", ".", "x", " X1:4"][rng.below(4)])
   (start, end) = (drawn_clock(edit rng), drawn_clock(edit rng))
   above = "1\n{first}\nHi{opening.text}"
-  file = concat([above, before, start, drawn_gap(edit rng, false), end, after, "\nBye\n"])
+  gap = if rng.below(8) == 0 { copy " --> ".bytes } else { drawn_gap(edit rng, false) }
+  file = concat([above, before, start, gap, end, after, "\nBye\n"])
   subtitles = parse(file) catch refused {
     expect refused.number == above.count("\n") + 1
     return
   }
 
-  // The gap happened to be a whole arrow.
+  // The line was sound, so it's a cue.
   expect subtitles.cues.size == 2
 }
 
