@@ -789,3 +789,26 @@ test "a high penalty doesn't lose a drift that gains over a minute" with scenari
     expect expect_retimed(cues, spoken_at(drifted), "--penalty 20m", drifted).contains("(1.020000)")
   })
 }
+
+test "a pin at the very time that a run gave its cue gives that run's times again" with scenarios {
+  seconds = [
+    (16, 22),
+    (600, 605),
+    (1208, 1214),
+    (1806, 1811),
+    (2407, 2412),
+    (3003, 3007),
+    (3604, 3608),
+    (4001, 4006),
+    (4508, 4512),
+    (5004, 5007),
+  ]
+  cues = List.filled_by(10, i => (1000 * seconds[i].0, 1000 * seconds[i].1))
+  drifted = List.filled_by(10, i => (1003 * seconds[i].0, 1003 * seconds[i].1))
+  with_tool(() => {
+    write_file("pins", "10 at 01:23:39,012\n")
+    unpinned = expect_retimed(cues, spoken_at(drifted), "--max-offset 2s", drifted)
+    expect expect_retimed(cues, spoken_at(drifted), "--max-offset 2s --pins pins", drifted)
+      == unpinned.replace("(1.003000)\n", "(1.003000)\nPins: 1 pinned, 0 cut\n")
+  })
+}

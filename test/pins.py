@@ -69,6 +69,18 @@ def check_fifty_pins():
     pin("the last cues, each with a break", shown[-50:], lambda rank: 2000 * rank)
 
 
+def check_confirming_pin(*options):
+    """The film drifts, and so few offsets are allowed that only speeds near its own keep the pin."""
+    cues, speech = make_film(seed=60, cue_count=1500, speed=1.003, edit_count=0)
+    output, _ = retime(cues, speech, "--max-offset", "2s", *options)
+    start = re.findall(r"(\S+) -->", output)[999]
+    pathlib.Path("film.pins").write_text(f"1000 at {start}\n")
+    again, _ = retime(cues, speech, "--max-offset", "2s", "--pins", "film.pins", *options)
+    assert again == output, "a pin that confirms the run moved a cue"
+
+
 if __name__ == "__main__":
     check_correction()
     check_fifty_pins()
+    check_confirming_pin()
+    check_confirming_pin("--fps", "24")
