@@ -177,6 +177,22 @@ pub fn align(cues: [Timing], speech: Speech, settings: Settings, pins: [Pin] = [
   aligned
 }
 
+// Pins that only confirm a run are never refused. If the speeds are given, `align` has its own
+// claim that it refuses a pin only if no scheme at all keeps them.
+pub proof fn confirming_pins_are_kept(
+  cues: [Timing],
+  speech: Speech,
+  settings: Settings,
+  pins: [Pin],
+) {
+  require are_in_order(cues)
+  claim if align(cues, speech, settings) returns unpinned
+      and align(cues, speech, settings, pins) fails refusal {
+    not are_kept(pins, unpinned.stretches, unpinned.cues)
+      or (refusal is BadLine(_) and not settings.speeds.is_empty())
+  }
+}
+
 proof fn Alignment.overlap_fits(self, cues: [Timing], speech: Speech, step: Step) {
   require @is_of(cues, step)
   claim @overlap(speech) <= 2 * cues.sum(cue => max(cue.end - cue.start, 1))

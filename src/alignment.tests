@@ -302,6 +302,12 @@ test "250 hours of cues can be pinned" {
   expect found.stretches.size == 1 and 2500 <= found.stretches[0].offset <= 3500
 }
 
+test "a pin that confirms a run is kept, though its score leaves no room for a head start" {
+  cues = timings([(0, 25 * 3_600_000)]).repeat(10)
+  (speech, settings) = (Speech(spans([(0, 1000)])), Settings { ..usual, speeds: [speed.double] })
+  expect align(cues, speech, settings, [Pin { cue: 3, time: 0 }]) == align(cues, speech, settings)
+}
+
 test "each break gains more than the penalty over the plans that keep the pins" (seed: u32) {
   clip = exhaustive.drawn_clip(seed, 8, 300, 1, speed.unchanged)
   pins = exhaustive.drawn_pins(seed, clip.cues, 2, 1000)

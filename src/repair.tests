@@ -260,3 +260,49 @@ test "so they do where pins keep cues off their nearest frames" {
   rate = each(Rate.all)
   expect List.filled_by(20, seed => expect_only_times_move(u32(seed), 30, rate)).sum() > 0
 }
+
+// Runs a sparse film that drifts, and then pins some of its cues near where they were written. So
+// few offsets are allowed that often no other speed keeps the pins.
+test "pins that only confirm a run are never refused" (seed: u32, fps: Rate?) {
+  var rng = random.new(seed)
+  truth = speed.ratio(rng.between(9950, 10_050), 10_000) else panic("it's in range")
+  starts = List.filled_by(10, i => 600_000 * i + rng.below(500_000))
+  cues = starts.map(start => (start, start + rng.between(2000, 9000)))
+  (edited, jump) = (starts[rng.below(10)], rng.between(-1000, 1000))
+  spoken = Speech(cues.map(((start, end)) => {
+    truth.scale_cue(Timing { start, end }).shifted(if start > edited { jump } else { 0 })
+  }))
+
+  settings = Settings {
+    speeds: [],
+    max_offset: [0, 500, 1000, 3000][rng.below(4)],
+    step: [50, 250][rng.below(2)],
+    penalty: [0, 500, 6000, max_time][rng.below(4)],
+  }
+
+  var rulings =
+    List.filled_by(10, i => if i > 0 and rng.below(8) == 0 { Ruling.cut } else { :free })
+  file = file_of(cues)
+  unpinned = repair(
+    srt.parse(file),
+    spoken,
+    settings,
+    some(rulings),
+  ) catch Unalignable.out_of_reach {
+    return
+  }
+
+  written = repair(srt.parse(file), spoken, settings, some(rulings), fps)
+  for i, (start, end) in times_in(unpinned.retimed) {
+    time = max(start + rng.between(-500, 500), 0)
+    is_kept = start > 0 and end > start + 1 and (times_in(written.retimed)[i].0 - time).abs() <= 500
+    if is_kept and rng.below(5) == 0 { rulings[i] = :pinned(time, i + 1) }
+  }
+
+  pinned = repair(srt.parse(file), spoken, settings, some(rulings), fps)
+  for i, (start, _) in times_in(pinned.retimed) {
+    :pinned(time, _) = rulings[i] else continue
+    expect (start - time).abs() <= 500
+    expect not pinned.report.contains("near an edit   cue {i + 1},")
+  }
+}
