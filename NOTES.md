@@ -30,6 +30,8 @@
     from where it would have without it.
 13. Without `--fps`, nothing is moved to a frame, in the cues or in the list.
 14. Every speech interval over a minute long is named in a warning, and no other is.
+15. Pins that only confirm a run are never refused: that is, if the run without my `at` lines keeps
+    all of them, before and after any move to frames.
 
 ## Other rules
 - Cues are SubRip (.srt), and speech is a start and an end on each line.
@@ -96,6 +98,8 @@
   whose pin can't be kept with those before it. That's by the cues' times in the subtitles, and then
   by their places.
 - The search for a drift prefers the speeds that keep more pins, and then those that score more.
+- Before pins are refused, as unkeepable or too costly, the run is made without the `at` lines. If
+  that keeps them all, its plan is used. Otherwise it has no say in the refusal or its line.
 - `--fps` takes its eight rates only as they're spelled, so `24.0` and `24000/1001` are refused.
 - Frame n's time is n over the rate, to the nearest millisecond, with halves going up. A cue's start
   or end goes to the nearest of those rounded times, or the later of two, with three exceptions:

@@ -113,9 +113,11 @@ list does, with one cue or range on a line, and write times as in SPEECH or as t
 - **A cut cue** is removed, and the others are aligned as if it weren't in the file.
 
 A faulty line is refused with its number, as is a cue that's pinned twice, or pinned and cut. If no
-plan can keep all the pins, the line is that of the earliest cue whose pin doesn't go with those
-before it. The mistake may be in one of those, or `--max-offset` may be too small. Pins are also
-refused if the breaks that they force cost nearly 600 hours of penalty, which a score can't hold.
+plan is found that keeps all the pins, the line is that of the earliest cue whose pin doesn't go with
+those before it. The mistake may be in one of those, or `--max-offset` may be too small. If that's
+only a few seconds, pins that change a run can also hide the film's drift, so give it by `--speed`.
+Pins are also refused if the breaks that they force cost nearly 600 hours of penalty, which a score
+can't hold. But pins that the run without them already keeps are never refused.
 
 ## Putting the times on frames
 `--fps` takes the frame rate of the film that the speech is from: `23.976`, `24`, `25`, `29.97`,
@@ -173,7 +175,8 @@ search of everything would give, ties included. src/contest.stet and src/drift.s
 and try likely speeds first. A wrong guess only costs time.
 
 With pins, the search gives a pinned cue only the offsets that its pin allows, and drops every plan
-that leaves it out. The estimates ignore pins, so they rule out less when the pins are wrong.
+that leaves it out. The estimates ignore pins, so they rule out less when the pins are wrong. Before
+pins are refused, a search without them shows whether they only confirm its plan.
 
 On four cores with AVX-512, the two-hour films of test/batch.py take about 100 ms and 10 MB each, or
 200 ms and 12 MB with half an hour of adverts and `--max-offset 60m`. The estimates help less when
@@ -230,6 +233,8 @@ The *listed speeds* are those that you give by `--speed`, or else 1 and the conv
 - It says that no cue can reach the speech only if no cue is pinned, and no plan at a listed speed
   scores above zero.
 - It says that a pin can't be kept only if no plan at a listed speed keeps all the pins.
+- Without `--speed`, it never refuses pins that the plan chosen without them keeps. With `--speed`,
+  it never calls those too costly, and the line above covers the other refusal.
 - It says that the pins' breaks cost too much only if they do in every plan at a listed speed. Too
   much is at least 596 hours of penalty, less six times the cues' total length.
 
@@ -248,7 +253,8 @@ and shows that none of them drops it if it reaches their floor. Most lemmas are 
   search's on generated clips, with pins and without, and with its recorded output on a dozen full
   films. A drift that no sweep tries may score better.
 - Which line of the pins file is named when pins can't be kept, and that no drift that was tried
-  would have kept them.
+  with them would have kept them.
+- That a whole run, with its cuts and frames, accepts pins that only confirm it.
 - The rest of the list: its speed, ranges of cues, offsets, scores, edits and counts of pins, the
   cues that a warning names, the other reasons for review, and that no shorter cue is called "very
   long". The list is read back and compared with the retimed file on generated clips, sorted and

@@ -11,6 +11,7 @@ import ./pins { Pin }
 import ./plan { Stretch, are_kept, are_laid_out, total_overlap }
 import ./rival { Rival }
 import ./scheme { Scheme }
+import ./search { Search }
 import ./speech { Speech }
 import ./speed { Speed }
 import ./timeline { Span, Time, Timing, are_in_order }
@@ -148,13 +149,19 @@ pub fn align(cues: [Timing], speech: Speech, settings: Settings, pins: [Pin] = [
   fastest = settings.speeds.first_where(one => settings.speeds.all(other => other.is_at_most(one)))
     else drift.top_speed
   film = Film(cues, speech, settings.max_offset, penalty, pins, fastest)
-  bounds = if are_worthwhile(film, settings.step) {
-    Bounds(film, settings.step)
-  } else {
-    Bounds.without_estimates(film)
+  capped = Settings { ..settings, penalty }
+  aligned = align_within(bounds_for(film, settings.step), capped) catch refusal {
+    // Pins steer the search for a drift, and can lead it away from the very speed that they were
+    // read from. So before they're refused, see whether a run without them keeps them.
+    if pins.is_empty() or (refusal is BadLine(_) and not settings.speeds.is_empty()) {
+      fail refusal
+    }
+
+    free_film = Film(cues, speech, settings.max_offset, penalty, [], fastest)
+    unpinned = align_within(bounds_for(free_film, settings.step), capped) catch _ { fail refusal }
+    confirmed(unpinned, film, settings.step) else fail refusal
   }
 
-  aligned = align_within(bounds, Settings { ..settings, penalty })
   proof aligned.overlap_fits(cues, speech, settings.step)
   prove every scheme: Scheme {
     if settings.allows(scheme, cues, pins)
@@ -164,6 +171,7 @@ pub fn align(cues: [Timing], speech: Speech, settings: Settings, pins: [Pin] = [
     }
   } by {
     prove scheme.overlap(speech) >= 0
+    scheme.without_pins_is_alike(speech, settings.step, settings.max_offset)
     if penalty < settings.penalty {
       dearer_breaks(
         scheme.overlap(speech) - aligned.overlap(speech),
@@ -191,6 +199,39 @@ pub proof fn confirming_pins_are_kept(
     not are_kept(pins, unpinned.stretches, unpinned.cues)
       or (refusal is BadLine(_) and not settings.speeds.is_empty())
   }
+}
+
+fn bounds_for(film: Film, step: Step) -> Bounds {
+  proved require are_in_order(film.cues)
+  claim identical(result.film, film)
+
+  if are_worthwhile(film, step) { Bounds(film, step) } else { Bounds.without_estimates(film) }
+}
+
+// The same plan, if it keeps the film's pins. They then settle some of the doubt about its breaks.
+fn confirmed(take unpinned: Alignment, film: Film, step: Step) -> Alignment? {
+  proved require unpinned.is_of(film.cues, step)
+  claim (result is none) == not are_kept(film.pins, unpinned.stretches, unpinned.cues)
+  claim if result is some(aligned) {
+    aligned.is_of(film.cues, step)
+      and aligned.speed == unpinned.speed
+      and are_kept(film.pins, aligned.stretches, aligned.cues)
+      and aligned.breaks() == unpinned.breaks()
+      and aligned.overlap(film.speech) >= unpinned.overlap(film.speech)
+  }
+
+  search = film.search_at(unpinned.speed, step)
+  if not plan.keeps_pins(unpinned.stretches, search) { return none }
+  settled(search, unpinned.speed, unpinned.stretches)
+}
+
+fn settled(take search: Search, speed: Speed, take planned: List<Stretch>) -> Alignment {
+  proved require are_laid_out(planned, search.cues, search.offsets.step)
+
+  var stretches = planned
+  doubts = edits.settle_breaks(search, edit stretches)
+  if not plan.keeps_pins(stretches, search) { panic("the plan has lost a pin") }
+  Alignment { speed, cues: search.cues, stretches, doubts }
 }
 
 proof fn Alignment.overlap_fits(self, cues: [Timing], speech: Speech, step: Step) {
@@ -314,10 +355,7 @@ fn align_within(bounds: Bounds, settings: Settings) -> Alignment {
   best = found else fail Unalignable.too_costly
   if best.score() == 0 and bounds.film.pins.is_empty() { fail Unalignable.out_of_reach }
   search = bounds.film.search_at(best.speed, settings.step)
-  var stretches = plan.best_plan(search, best.ceiling, best.solution)
-  doubts = edits.settle_breaks(search, edit stretches)
-  if not plan.keeps_pins(stretches, search) { panic("the plan has lost a pin") }
-  Alignment { speed: best.speed, cues: search.cues, stretches, doubts }
+  settled(search, best.speed, plan.best_plan(search, best.ceiling, best.solution))
 }
 
 // The first pin that no plan at any of these speeds can keep, along with those before it.

@@ -75,12 +75,34 @@ test "250 hours of cues are scored exactly at double speed, and more are refused
   expect align(cues + timings([(0, 1)]), speech, settings) fails :too_long
 }
 
+// The exhaustive search's answer without the pins, if it happens to keep them all.
+fn exhaustive_confirmed(clip: Clip, settings: Settings, pins: [Pin]) -> (Speed, List<Stretch>)? {
+  speed = exhaustive.best_speed(clip.cues, clip.speech, settings)
+  scores = exhaustive.table_at(speed, clip.cues, clip.speech, settings)
+  if scores.score() == 0 { return none }
+  var stretches = scores.plan()
+  search = film_of(clip.cues, clip.speech, settings).search_at(speed, settings.step)
+  _ = edits.settle_breaks(search, edit stretches)
+  for pin in pins {
+    own = try stretches.first_where(stretch => stretch.from <= pin.cue < stretch.to)
+    if not plain.keeps_pin(pins, pin.cue, scores.cues[pin.cue], own.offset) { return none }
+  }
+
+  (speed, stretches)
+}
+
 fn expect_exhaustive_answer(clip: Clip, settings: Settings, pins: [Pin] = []) {
   speed = exhaustive.best_speed(clip.cues, clip.speech, settings, pins)
   scores = exhaustive.table_at(speed, clip.cues, clip.speech, settings, pins)
   film = film_of(clip.cues, clip.speech, settings, pins)
   bounds = Bounds(film, settings.step)
   if not scores.has_plan() {
+    if exhaustive_confirmed(clip, settings, pins) is some(expected) {
+      found = align(clip.cues, clip.speech, settings, pins)
+      expect (found.speed, found.stretches) == expected
+      return
+    }
+
     tried = exhaustive.tried_speeds(clip.cues, clip.speech, settings, pins)
     kept = tried.map(other => exhaustive.pins_kept(other, clip.cues, clip.speech, settings, pins))
     line = pins[kept.max() else panic("there's a speed")].line
@@ -276,6 +298,18 @@ test "pins that only a measured drift can keep choose it, though it gains nothin
   // The first pin can be kept at that speed, so it's the second that's at fault.
   wrong = [pins[0], Pin { ..pins[1], time: 2_000_000 }]
   expect align(cues, speech, settings, wrong) fails BadLine { number: 2, .. }
+}
+
+test "a pin that leads the sweeps astray is kept if the run without it keeps it, and only then" {
+  truth = speed.ratio(1003, 1000) else panic("it's in range")
+  cues = List.filled_by(10, i => Timing { start: 550_000 * i, end: 550_000 * i + 5000 })
+  speech =
+    Speech(List.filled_by(10, i => truth.scale_cue(cues[i]).shifted(if i < 5 { 0 } else { 1000 })))
+  settings = Settings { speeds: [], max_offset: 1000, step: 100, penalty: 500 }
+  error = each(-501, -500, 0, 500, 501)
+  pins = [Pin { cue: 9, time: speech.spans[9].start + error, line: 1 }]
+  expect (align(cues, speech, settings, pins) succeeds) == (error.abs() <= 500)
+  expect_exhaustive_answer(Clip { cues, speech }, settings, pins)
 }
 
 // Each cue is pinned two seconds later than the one before it would put it, away from the speech.

@@ -140,7 +140,7 @@ pub spec fn are_kept(pins: [Pin], stretches: [Stretch], cues: [Span]) -> Bool {
 }
 
 pub fn keeps_pins(stretches: [Stretch], search: Search) -> Bool {
-  claim not result or are_kept(search.pins, stretches, search.cues)
+  claim result == are_kept(search.pins, stretches, search.cues)
 
   search.pins.all(pin => stretches.any(stretch => {
     stretch.from <= pin.cue < stretch.to and pin.allows(search.cues, stretch.offset)

@@ -82,3 +82,14 @@ pub proof fn Scheme.may_have_one_offset(self, offset: Int, step: Int, max_offset
   claim @is_allowed(step, max_offset) and @breaks() == 0
   claim not @pins.is_empty() or @keeps_its_pins()
 }
+
+pub spec fn Scheme.without_pins(self) -> Scheme { Scheme { ..self, pins: [] } }
+
+// So the best scheme without pins is at least as good as any with them.
+pub proof fn Scheme.without_pins_is_alike(self, speech: Speech, step: Int, max_offset: Int) {
+  require @is_allowed(step, max_offset)
+
+  spec free = @without_pins()
+  claim free.is_allowed(step, max_offset)
+  claim free.overlap(speech) == @overlap(speech) and free.breaks() == @breaks()
+}
