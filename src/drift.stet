@@ -193,6 +193,12 @@ fn Sweep.improve(self, edit best: Proposal, bounds: Bounds, step: Step) {
   speeds = keeping_most_pins(@speeds_around(best.speed.millionths()), bounds.film, step)
   next = Contest { bounds, speeds, step: max(@step, step), surveys: best.surveys }
 
+  // The estimates ignore pins, so they'd take long to find that there's no winner.
+  if speeds.all(candidate => bounds.film.pins_kept(candidate, next.step) < bounds.film.pins.size) {
+    best.speed = speeds[0]
+    return
+  }
+
   // The near sweep may gain a lot on the wide one's score, and then the survey is a better guide.
   hope = (best.surveys.first()?.best() else 0) - survey_slack * bounds.film.cues.size
   hopeful = if self is :near and hope > max(best.score, 0) {
