@@ -1,14 +1,9 @@
 # Notes
 
 ## Open questions
-1. With `--fps`, has a pinned cue kept its "whole length" (rule 10) if its ends have only moved to
-   frames? It's taken to have, as that doesn't make a cue `shortened`, and few lengths fit frames.
-2. With `--fps`, is it right to refuse two pins that no frames can keep? It takes a later cue that's
-   pinned nearly a second before an earlier one, which leaves them no frame to start on in order.
-   Rules 2, 10 and 12 can't all hold then, so it exits 1 with the later cue's line.
-3. With `--fps`, may cues that didn't overlap come to share a frame or two? They can if one is
-   under a frame long, or a pin keeps one off its nearest frame. The other's time stays on its own
-   nearest frame, as no rule forbids an overlap.
+1. Should pins that change a run also be tried at the drift that it finds without them? With a
+   `--max-offset` of a few seconds, that speed may be the only one to keep them. They're refused
+   for now, as rule 15 covers only pins that confirm a run. Giving that `--speed` gets round it.
 
 ## Rules that must always hold
 1. My subtitles' text never changes, and no cue is lost.
@@ -99,7 +94,8 @@
   by their places.
 - The search for a drift prefers the speeds that keep more pins, and then those that score more.
 - Before pins are refused, as unkeepable or too costly, the run is made without the `at` lines. If
-  that keeps them all, its plan is used. Otherwise it has no say in the refusal or its line.
+  that keeps them all, as rule 10 has it, its plan is used. So a pin doesn't confirm a cue that was
+  shortened or removed. Otherwise that run has no say in the refusal or its line.
 - `--fps` takes its eight rates only as they're spelled, so `24.0` and `24000/1001` are refused.
 - Frame n's time is n over the rate, to the nearest millisecond, with halves going up. A cue's start
   or end goes to the nearest of those rounded times, or the later of two, with three exceptions:
@@ -109,3 +105,5 @@
   - An end that wouldn't be after its start goes to the frame after the start.
 - With `--fps`, a removed cue is parked by its neighbors' written times, and the list's times for
   edits and reviews are the written ones. The plan and the rest of the list are as without it.
+- With `--fps`, two pins that leave their cues no frames to start on in order exit 1, with the later
+  cue's line. Cues that didn't overlap may come to share a frame or two.

@@ -159,6 +159,25 @@ A cue that isn't listed may still be in the wrong place. What follows was seen o
 - **Sparse subtitles,** such as those for just a film's foreign lines, may be moved though they were
   right, to wherever they cover the most speech. They're then nearly always listed as weak matches.
   If you know that they're close already, `--speed 1 --max-offset 2s` keeps them near their places.
+- **A scene that's replaced by another,** such as a different recap, usually leaves its cues on the
+  new speech, unlisted. Cut them in a pins file.
+- **Two scenes that change places** can't both be put right, as the cues' order never changes. Edits
+  are reported there, but some misplaced cues usually go unlisted.
+- **Fast dialogue** with few pauses fits a wrong offset nearly as well, even with tight intervals, so
+  a cut can go unreported. That happened in about one such film in five.
+- **Doubled cues,** as in a file with two languages, now and then leave misplaced cues unlisted.
+
+## Slips that aren't caught
+Each of these exits 0.
+
+- **Running it on its own output.** Removed cues are then taken as real ones, and are no longer
+  listed as removed. With `--fps` they last a whole frame. Always start from the original.
+- **UTF-16 that's joined onto a file.** Only a file that begins in UTF-16 is refused. Cues that
+  follow in it are taken as text, and keep their old times.
+- **An end time with a space in it.** `00:00:07 200` and `00:00:07 ,200` are read as 7 seconds, so
+  the cue is up to 999 ms short, and isn't listed.
+- **The shell sending one result to the other's file.** `-e out > out` loses the cues, and
+  `-o out 2> out` loses the list.
 
 ## How it works
 src/overlap.stet scores a cue against the speech at a run of offsets, with vector code.
@@ -187,7 +206,7 @@ a cue for each frame takes minutes. 100 hours of cues take half a minute and 180
 With fifty right pins, a two-hour film takes about 200 ms, and with fifty wrong ones under a second
 if they're spread through it. The slowest that were found are all at its end, and take up to four
 seconds, or sixteen with `--max-offset 60m` and `--penalty 99h`. Fifty wrong pins take 100 hours of
-cues from half a minute to just over one.
+cues from half a minute to just over one. Refusing pins takes about as long as a run without them.
 
 ## What's proved, checked and tested
 The proofs take the input as it was read, and are about runs that finish. So these are only tested:
