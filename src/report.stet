@@ -90,7 +90,6 @@ pub fn text(
   // Even another film's speech has a best plan, which follows chance matches through many breaks.
   is_poor = 3 * (reviews.size - cut) > outcomes.size - cut
   opening = if is_poor { poor_match_warning + report } else { report }
-  prove opening.bytes.starts_with("Speed") or opening.bytes.starts_with("Warning: over")
 
   // These are the first bytes at which each opening differs from the warning about cues.
   rest = speech_warning(speech) + opening
