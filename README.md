@@ -28,8 +28,8 @@ Cues to review: 5
 `retime [options] CUES SPEECH`
 
 CUES is a SubRip (.srt) file, in UTF-8 or any other encoding that extends ASCII. Only its times are
-rewritten. A line that has two times with milliseconds, and no letter or digit between them, is never
-dialogue: if it isn't a sound timing, it's refused.
+rewritten. A line that has two times with milliseconds, and no letter or digit between them, is
+never dialogue: if it isn't a sound timing, it's refused.
 
 SPEECH has a start and an end on each line, in seconds (`61.25`) or as `00:01:01.250`.
 A label may follow them, and lines that begin with `#` are skipped.
@@ -46,8 +46,8 @@ A label may follow them, and lines that begin with `#` are skipped.
 | `--fps RATE` | none | Put the times on the film's frames. It doesn't choose the speed |
 
 Without `--speed`, it tries each conversion between 23.976, 24 and 25 frames a second, and searches
-for any other drift from about 0.95 to 1.05. Such a drift is used if it beats the others by more than
-the penalty or a minute, whichever is less.
+for any other drift from about 0.95 to 1.05. Such a drift is used if it beats the others by more
+than the penalty or a minute, whichever is less.
 
 | A cue is listed as | When |
 |-|-|
@@ -60,8 +60,9 @@ the penalty or a minute, whichever is less.
 
 A cue gets the first of those that applies. A very long cue is scored and retimed like any other, so
 it can move or remove good ones. The list therefore begins with a warning that names every such cue,
-even a removed one. If its end is wrong, correct it and run again. Likewise, a speech interval over a
-minute long can hide the edits under it, so the next warning names each line of SPEECH that has one.
+even a removed one. If its end is wrong, correct it and run again. Likewise, a speech interval over
+a minute long can hide the edits under it, so the next warning names each line of SPEECH that has
+one.
 
 The exit code is 0 if both results were written, 1 if the inputs are malformed or can't be aligned,
 2 for a bad command line or an unreadable file, and 3 if a result couldn't be written.
@@ -113,11 +114,11 @@ list does, with one cue or range on a line, and write times as in SPEECH or as t
 - **A cut cue** is removed, and the others are aligned as if it weren't in the file.
 
 A faulty line is refused with its number, as is a cue that's pinned twice, or pinned and cut. If no
-plan is found that keeps all the pins, the line is that of the earliest cue whose pin doesn't go with
-those before it. The mistake may be in one of those, or `--max-offset` may be too small. If that's
-only a few seconds, pins that change a run can also hide the film's drift, so give it by `--speed`.
-Pins are also refused if the breaks that they force cost nearly 600 hours of penalty, which a score
-can't hold. But pins that the run without them already keeps are never refused.
+plan is found that keeps all the pins, the line is that of the earliest cue whose pin doesn't go
+with those before it. The mistake may be in one of those, or `--max-offset` may be too small. If
+that's only a few seconds, pins that change a run can also hide the film's drift, so give it by
+`--speed`. Pins are also refused if the breaks that they force cost nearly 600 hours of penalty,
+which a score can't hold. But pins that the run without them already keeps are never refused.
 
 ## Putting the times on frames
 `--fps` takes the frame rate of the film that the speech is from: `23.976`, `24`, `25`, `29.97`,
@@ -163,8 +164,8 @@ A cue that isn't listed may still be in the wrong place. What follows was seen o
   new speech, unlisted. Cut them in a pins file.
 - **Two scenes that change places** can't both be put right, as the cues' order never changes. Edits
   are reported there, but some misplaced cues usually go unlisted.
-- **Fast dialogue** with few pauses fits a wrong offset nearly as well, even with tight intervals, so
-  a cut can go unreported. That happened in about one such film in five.
+- **Fast dialogue** with few pauses fits a wrong offset nearly as well, even with tight intervals,
+  so a cut can go unreported. That happened in about one such film in five.
 - **Doubled cues,** as in a file with two languages, now and then leave misplaced cues unlisted.
 
 ## Slips that aren't caught
@@ -252,8 +253,8 @@ The *listed speeds* are those that you give by `--speed`, or else 1 and the conv
 - It says that no cue can reach the speech only if no cue is pinned, and no plan at a listed speed
   scores above zero.
 - It says that a pin can't be kept only if no plan at a listed speed keeps all the pins.
-- Without `--speed`, it never refuses pins that the plan chosen without them keeps. With `--speed`,
-  it never calls those too costly, and the line above covers the other refusal.
+- If the plan that's chosen without the pins keeps them all, it never says that they cost too much.
+  Without `--speed`, it never says that one of them can't be kept, either.
 - It says that the pins' breaks cost too much only if they do in every plan at a listed speed. Too
   much is at least 596 hours of penalty, less six times the cues' total length.
 
@@ -271,9 +272,12 @@ and shows that none of them drops it if it reaches their floor. Most lemmas are 
 - Which plan or speed wins a tie, and which drift is proposed. Both are compared with an exhaustive
   search's on generated clips, with pins and without, and with its recorded output on a dozen full
   films. A drift that no sweep tries may score better.
+- When a measured drift is used. The rule is proved of the function that chooses (`find_speed`), and
+  whole alignments are compared with the exhaustive search's, at low penalties and high.
 - Which line of the pins file is named when pins can't be kept, and that no drift that was tried
   with them would have kept them.
-- That a whole run, with its cuts and frames, accepts pins that only confirm it.
+- That a whole run, with its cuts and frames, accepts pins that only confirm it. With `--speed`,
+  that rests on the plan's own offsets, above.
 - The rest of the list: its speed, ranges of cues, offsets, scores, edits and counts of pins, the
   cues that a warning names, the other reasons for review, and that no shorter cue is called "very
   long". The list is read back and compared with the retimed file on generated clips, sorted and
