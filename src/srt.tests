@@ -158,7 +158,9 @@ fn drawn_gap(edit rng: random.Rng, has_word: Bool) -> List<u8> {
     pieces.insert(rng.below(pieces.size + 1), words[rng.below(words.size)])
   }
 
-  pieces.flat_map(piece => piece)
+  // Single bytes may happen to spell a UTF-8 character. A dash before them rules that reading out.
+  gap = pieces.flat_map(piece => piece)
+  if not is_utf8 and not gap.is_ascii() and gap.utf8() is not none { [0x97] + gap } else { gap }
 }
 
 fn drawn_clock(edit rng: random.Rng) -> Text {
@@ -202,4 +204,11 @@ test "times are dialogue if a word parts them, or if either has no milliseconds"
     concat([clocks[0], " ", drawn_gap(edit rng, has_word).replace("->", "- >"), " ", clocks[1]])
   above = each("", "Hi\n", "Hi\n1984\n")
   expect parse(concat(["1\n{first}\n{above}", line, "\n"])).cues[0].lines.last() == line[..]
+}
+
+test "bytes between two times are read as UTF-8 if they can be" {
+  // In Windows-1252 these are a letter, a hard space and a dash. In UTF-8 they're one accent.
+  gap: [u8] = [0xe0, 0xa0, 0x97]
+  file = concat(["1\n{first}\n00:00:03,000 ", gap, " 00:00:04,000\n"])
+  expect parse(file) fails BadLine { number: 3, problem: :stray_timing }
 }
