@@ -2,6 +2,7 @@
 import printf
 import ./alignment { Alignment }
 import ./plan { Stretch }
+import ./ranges { CueNumbers, line_ranges }
 import ./review { Reason, is_very_long }
 import ./rulings { Ruling }
 import ./speech { Speech }
@@ -60,8 +61,7 @@ pub fn text(
   stretches = alignment.stretches
   places = List.filled_by(outcomes.size, i => i).filter(i => outcomes[i].ruling is not :cut)
   cut = outcomes.size - places.size
-  var numbers = outcomes.map(outcome => outcome.cue.number).sorted()
-  numbers.dedup()
+  numbers = CueNumbers(outcomes.map(outcome => outcome.cue.number))
   multiplier = F64(alignment.speed.numerator) / F64(alignment.speed.denominator)
   var report = "Speed: times multiplied by {alignment.speed} ({multiplier.to_fixed(6)})\n"
   pinned = outcomes.count(outcome => outcome.ruling is :pinned(_, _))
@@ -99,7 +99,7 @@ pub fn text(
 }
 
 // It's empty if no cue is very long. It goes by length and not by reason, to name removed cues too.
-fn length_warning(outcomes: [Outcome], numbers: [Int]) -> Text {
+fn length_warning(outcomes: [Outcome], numbers: CueNumbers) -> Text {
   claim if outcomes.any(outcome => is_very_long(outcome.cue.timing)) {
     warns_of_length(result.bytes)
   } else {
@@ -108,7 +108,7 @@ fn length_warning(outcomes: [Outcome], numbers: [Int]) -> Text {
 
   long = outcomes.filter(outcome => is_very_long(outcome.cue.timing))
   if long.is_empty() { return "" }
-  "Warning: check the end time of {cue_ranges(long, numbers)}. "
+  "Warning: check the end time of {name_all(numbers, long)}. "
     + "A cue over a minute long can move or remove the others.\n\n"
 }
 
@@ -117,7 +117,7 @@ fn speech_warning(speech: Speech) -> Text {
   claim result.is_empty() or result.bytes.starts_with("Warning: check line")
 
   if speech.long_lines.is_empty() { return "" }
-  "Warning: check {ranges("line", speech.long_lines, line => line)} of the speech. "
+  "Warning: check {line_ranges(speech.long_lines)} of the speech. "
     + "An interval over a minute long can hide an edit.\n\n"
 }
 
@@ -143,14 +143,14 @@ fn stretch_line(
   alignment: Alignment,
   outcomes: [Outcome],
   places: [Int],
-  numbers: [Int],
+  numbers: CueNumbers,
   speech: Speech,
 ) -> Text {
   spans = alignment.cues[stretch.from..stretch.to]
   overlap = spans.sum(span => speech.overlap(span.shifted(stretch.offset)))
   percent = 100 * overlap / spans.sum(span => span.length())
   sign = if stretch.offset < 0 { "-" } else { "+" }
-  cue_ranges(places[stretch.from..stretch.to].map(place => outcomes[place]), numbers)
+  name_all(numbers, places[stretch.from..stretch.to].map(place => outcomes[place]))
     + ": offset {sign}{seconds(stretch.offset.abs())}, overlap {seconds(overlap)} ({percent}%)"
 }
 
@@ -159,14 +159,14 @@ fn edit_line(
   later: Stretch,
   outcomes: [Outcome],
   places: [Int],
-  numbers: [Int],
+  numbers: CueNumbers,
 ) -> Text {
   last = outcomes[places[earlier.to - 1]]
   jump = later.offset - earlier.offset
   kind = if jump < 0 { "cut" } else { "added" }
   line = "{clock_text(last.timing.end)}  {seconds(jump.abs())} {kind} after cue {last.cue.number}"
   removed = outcomes[places[earlier.to - 1] + 1..places[later.from]]
-  if removed.is_empty() { line } else { "{line}, removing {cue_ranges(removed, numbers)}" }
+  if removed.is_empty() { line } else { "{line}, removing {name_all(numbers, removed)}" }
 }
 
 fn review_line(outcome: Outcome) -> Text? {
@@ -192,31 +192,8 @@ fn review_line(outcome: Outcome) -> Text? {
   heading + quote
 }
 
-// Names these cues and no others, as in "cues 1-3, 5". A range stands for all of the file's numbers
-// that are within it, which are given once each and in order.
-fn cue_ranges(outcomes: [Outcome], numbers: [Int]) -> Text {
-  places = outcomes.map(outcome => numbers.partition_point(number => number < outcome.cue.number))
-  ranges("cue", places.sorted(), place => numbers[place])
-}
-
-// The places are in order, and those that follow each other make one range.
-fn ranges(noun: Str, places: [Int], number_at: fn(Int) -> Int) -> Text {
-  claim result.bytes.starts_with(noun.bytes)
-
-  var runs = List<(Int, Int)>()
-  for place in places {
-    if edit runs.last() is some(run) and place <= run.1 + 1 {
-      run.1 = place
-    } else {
-      runs.push((place, place))
-    }
-  }
-
-  names = runs.map(((first, last)) => {
-    if first == last { "{number_at(first)}" } else { "{number_at(first)}-{number_at(last)}" }
-  })
-
-  "{noun}{if places.size == 1 { "" } else { "s" }} {names.join(", ")}"
+fn name_all(numbers: CueNumbers, outcomes: [Outcome]) -> Text {
+  numbers.cue_ranges(outcomes.map(outcome => outcome.cue.number))
 }
 
 fn seconds(ms: Size) -> Text { "{ms / 1000}.{(ms % 1000).zero_pad(3)} s" }

@@ -328,16 +328,3 @@ test "a warning names just the intervals that are over a minute long, and nothin
     == "Warning: check {ranges} of the speech. An interval over a minute long can hide an edit.\n\n"
       + unnumbered.report
 }
-
-fn ranges_for(own: [Int], numbers: [Int]) -> Text {
-  timing = Timing { start: 0, end: 1 }
-  cues = own.map(number => Cue { lead: [], times: [], number, timing })
-  cue_ranges(cues.map(cue => Outcome { cue, timing, reason: none }), numbers)
-}
-
-test ranges_for {
-  [2], [1, 2, 3]                => "cue 2"
-  [5, 1, 3, 2], [1, 2, 3, 4, 5] => "cues 1-3, 5"
-  [10, 20, 30], [10, 20, 30]    => "cues 10-30"
-  [1, 2, 1, 2], [1, 2, 3]       => "cues 1-2"
-}
