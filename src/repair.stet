@@ -129,7 +129,7 @@ pub fn repair(
   }
 
   // No other cue is called very long.
-  claim before report.text(_, listed, _, _, _) {
+  claim before report.text(listed, _, _, _, _) {
     every outcome in listed {
       if outcome.reason == :very_long { is_over_a_minute(outcome.cue) }
     }
@@ -164,7 +164,7 @@ pub fn repair(
   reasons = review.reasons(aligned, given, shown, pins, speech, settings.max_offset)
   outcomes = List.filled_by(cues.size, i => Outcome {
     cue: cues[i],
-    ruling: ruled[i],
+    rank: ranks[i],
     timing: timings[i],
     reason: if ranks[i] is some(rank) { reasons[rank] } else { Reason.removed },
   })
@@ -184,7 +184,7 @@ pub fn repair(
   written = places.map(place => timings[place])
   repaired = Repair {
     retimed: subtitles.with_timings(written),
-    report: report.text(aligned, outcomes, speech, subtitles.is_renumbered, rulings is not none),
+    report: report.text(outcomes, aligned, subtitles, speech, rulings),
     timings: proof_only(written),
     ranks: proof_only(places.map(place => ranks[place])),
     aligned: proof_only(aligned),

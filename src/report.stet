@@ -1,4 +1,6 @@
 // Writes the list of suspected edits, for the person who checks the result.
+part proofs/report
+
 import printf
 import ./alignment { Alignment }
 import ./plan { Stretch }
@@ -6,11 +8,12 @@ import ./ranges { CueNumbers, line_ranges }
 import ./review { Reason, is_very_long }
 import ./rulings { Ruling }
 import ./speech { Speech }
-import ./srt { Cue }
+import ./speed { Speed }
+import ./srt { Cue, Subtitles }
 import ./timeline { Timing, clock, clock_text }
 
-// What became of one cue.
-pub data Outcome { cue: read Cue, ruling: Ruling = :free, timing: Timing, reason: Reason? }
+// What became of one cue. Its rank is its position among the alignment's cues, unless it was cut.
+pub data Outcome { cue: read Cue, rank: Int?, timing: Timing, reason: Reason? }
 
 // Whether the list has a line for the cue as a removed one, with its new time and its old one.
 pub spec fn lists_removed(report: [u8], cue: Cue, timing: Timing) -> Bool {
@@ -39,13 +42,13 @@ spec fn entry(label: [u8], cue: Cue, timing: Timing) -> [u8] {
     + ": ".bytes
 }
 
-// The outcomes are in order of time, as the alignment's cues are. It has all but the cut ones.
+// There's an outcome for each cue, in order of time. There are rulings if there's a pins file.
 pub fn text(
-  alignment: Alignment,
   outcomes: [Outcome],
+  alignment: Alignment,
+  subtitles: Subtitles,
   speech: Speech,
-  is_renumbered: Bool,
-  has_pins_file: Bool,
+  rulings: [Ruling]?,
 ) -> Text {
   claim every outcome in outcomes {
     if outcome.reason == :removed { lists_removed(result.bytes, outcome.cue, outcome.timing) }
@@ -58,44 +61,27 @@ pub fn text(
   claim warns_of_length(result.bytes)
     == (any outcome in outcomes { is_very_long(outcome.cue.timing) })
 
-  stretches = alignment.stretches
-  places = List.filled_by(outcomes.size, i => i).filter(i => outcomes[i].ruling is not :cut)
-  cut = outcomes.size - places.size
-  numbers = CueNumbers(outcomes.map(outcome => outcome.cue.number))
-  multiplier = F64(alignment.speed.numerator) / F64(alignment.speed.denominator)
-  var report = "Speed: times multiplied by {alignment.speed} ({multiplier.to_fixed(6)})\n"
-  pinned = outcomes.count(outcome => outcome.ruling is :pinned(_, _))
-  if has_pins_file { report += "Pins: {pinned} pinned, {cut} cut\n" }
-  if is_renumbered {
-    report += "Cues are numbered here by their place in the file, as its own numbers repeat.\n"
-  }
-
-  report += section(
-    "Stretches",
-    stretches.map(stretch => stretch_line(stretch, alignment, outcomes, places, numbers, speech)),
-  )
-  report += section(
+  numbers = CueNumbers(subtitles.cues.map(cue => cue.number))
+  passages = passages_of(alignment.stretches, outcomes, numbers)
+  stretches =
+    section("Stretches", passages.map(passage => stretch_line(passage, alignment, speech)))
+  edits = section(
     "Suspected edits",
-    List.filled_by(
-      stretches.size - 1,
-      i => edit_line(stretches[i], stretches[i + 1], outcomes, places, numbers),
-    ),
+    List.filled_by(passages.size - 1, i => edit_line(passages[i], passages[i + 1])),
   )
-  reviews = outcomes.filter_map(review_line)
-  to_review = section("Cues to review", reviews)
+  reviews = section("Cues to review", outcomes.filter_map(review_line))
   prove every outcome in outcomes {
-    if outcome.reason == :removed { lists_removed(to_review.bytes, outcome.cue, outcome.timing) }
+    if outcome.reason == :removed { lists_removed(reviews.bytes, outcome.cue, outcome.timing) }
   }
 
-  // Even another film's speech has a best plan, which follows chance matches through many breaks.
-  is_poor = 3 * (reviews.size - cut) > outcomes.size - cut
-  opening = if is_poor { poor_match_warning + report } else { report }
-
-  // These are the first bytes at which each opening differs from the warning about cues.
-  rest = speech_warning(speech) + opening
-  prove rest.size > 15 and (rest[0] == 'S' or rest[9] == 'o' or rest[15] == 'l')
-
-  length_warning(outcomes, numbers) + rest + to_review
+  rest = speech_warning(speech)
+    + poor_match_warning(outcomes)
+    + heading(alignment.speed, subtitles, rulings)
+    + stretches
+    + edits
+    + reviews
+  proof other_openings_differ(rest.bytes)
+  length_warning(outcomes, numbers) + rest
 }
 
 // It's empty if no cue is very long. It goes by length and not by reason, to name removed cues too.
@@ -121,12 +107,34 @@ fn speech_warning(speech: Speech) -> Text {
     + "An interval over a minute long can hide an edit.\n\n"
 }
 
-const poor_match_warning = """
-  Warning: over a third of the cues need review. Check that the speech is from this film,
-  and that --max-offset is large enough.
+// It's empty unless the match is poor. Even another film's speech has a best plan, which follows
+// chance matches through many breaks.
+fn poor_match_warning(outcomes: [Outcome]) -> Text {
+  claim result.is_empty() or result.bytes.starts_with("Warning: over a third")
 
+  uncut = outcomes.count(outcome => outcome.rank is not none)
+  to_review = outcomes.count(outcome => outcome.rank is not none and outcome.reason is not none)
+  if 3 * to_review <= uncut { return "" }
+  "Warning: over a third of the cues need review. Check that the speech is from this film,\n"
+    + "and that --max-offset is large enough.\n\n"
+}
 
-  """
+fn heading(speed: Speed, subtitles: Subtitles, rulings: [Ruling]?) -> Text {
+  claim result.bytes.starts_with("Speed")
+
+  multiplier = F64(speed.numerator) / F64(speed.denominator)
+  var lines = "Speed: times multiplied by {speed} ({multiplier.to_fixed(6)})\n"
+  if rulings is some(given) {
+    pinned = given.count(ruling => ruling is :pinned(_, _))
+    lines += "Pins: {pinned} pinned, {given.count(ruling => ruling is :cut)} cut\n"
+  }
+
+  if subtitles.is_renumbered {
+    lines += "Cues are numbered here by their place in the file, as its own numbers repeat.\n"
+  }
+
+  lines
+}
 
 fn section(title: Str, lines: [Text]) -> Text {
   claim every line in lines { result.bytes.contains("\n  ".bytes + line.bytes) }
@@ -137,36 +145,47 @@ fn section(title: Str, lines: [Text]) -> Text {
   written + "\n"
 }
 
-// The places say which outcome is that of each of the alignment's cues.
-fn stretch_line(
+// A stretch, with its cues as the list knows them.
+data Passage {
   stretch: Stretch,
-  alignment: Alignment,
-  outcomes: [Outcome],
-  places: [Int],
-  numbers: CueNumbers,
-  speech: Speech,
-) -> Text {
-  spans = alignment.cues[stretch.from..stretch.to]
-  overlap = spans.sum(span => speech.overlap(span.shifted(stretch.offset)))
-  percent = 100 * overlap / spans.sum(span => span.length())
-  sign = if stretch.offset < 0 { "-" } else { "+" }
-  name_all(numbers, places[stretch.from..stretch.to].map(place => outcomes[place]))
-    + ": offset {sign}{seconds(stretch.offset.abs())}, overlap {seconds(overlap)} ({percent}%)"
+  cues: Text,          // such as "cues 1-3, 5"
+  last: read Outcome,  // that of its last cue
+  skipped: Text?,      // the cues between it and the stretch before, if there are any
 }
 
-fn edit_line(
-  earlier: Stretch,
-  later: Stretch,
-  outcomes: [Outcome],
-  places: [Int],
-  numbers: CueNumbers,
-) -> Text {
-  last = outcomes[places[earlier.to - 1]]
-  jump = later.offset - earlier.offset
+fn passages_of(stretches: [Stretch], outcomes: [Outcome], numbers: CueNumbers) -> List<Passage> {
+  var passages = List<Passage>(), rest = outcomes
+  for stretch in stretches {
+    first = rest.find_where(outcome => outcome.rank == stretch.from) else panic("it has a cue")
+    last = rest.find_where(outcome => outcome.rank == stretch.to - 1) else panic("it has a cue")
+    passages.push(Passage {
+      stretch,
+      cues: name_all(numbers, rest[first..last + 1].filter(outcome => outcome.rank is not none)),
+      last: rest[last],
+      skipped: if first > 0 { name_all(numbers, rest[..first]) } else { none },
+    })
+
+    rest = rest[last + 1..]
+  }
+
+  passages
+}
+
+fn stretch_line(passage: Passage, alignment: Alignment, speech: Speech) -> Text {
+  Stretch { from, to, offset } = passage.stretch
+  spans = alignment.cues[from..to]
+  overlap = spans.sum(span => speech.overlap(span.shifted(offset)))
+  percent = 100 * overlap / spans.sum(span => span.length())
+  sign = if offset < 0 { "-" } else { "+" }
+  "{passage.cues}: offset {sign}{seconds(offset.abs())}, overlap {seconds(overlap)} ({percent}%)"
+}
+
+fn edit_line(earlier: Passage, later: Passage) -> Text {
+  last = earlier.last
+  jump = later.stretch.offset - earlier.stretch.offset
   kind = if jump < 0 { "cut" } else { "added" }
   line = "{clock_text(last.timing.end)}  {seconds(jump.abs())} {kind} after cue {last.cue.number}"
-  removed = outcomes[places[earlier.to - 1] + 1..places[later.from]]
-  if removed.is_empty() { line } else { "{line}, removing {name_all(numbers, removed)}" }
+  if later.skipped is some(cues) { "{line}, removing {cues}" } else { line }
 }
 
 fn review_line(outcome: Outcome) -> Text? {
@@ -185,11 +204,11 @@ fn review_line(outcome: Outcome) -> Text? {
   quote = printf.replace_control_chars(cue.lines.map(line => line.utf8_lossy()).join(" / "))
   label = reason.label.pad_end(13)
   (now, was) = (clock_text(outcome.timing.start), clock_text(cue.timing.start))
-  heading = "{now}  {label}  cue {cue.number}, was {was}: "
+  opening = "{now}  {label}  cue {cue.number}, was {was}: "
   prove if reason is :removed { label.bytes == "removed      ".bytes }
   prove if reason is :very_long { label.bytes == "very long    ".bytes }
 
-  heading + quote
+  opening + quote
 }
 
 fn name_all(numbers: CueNumbers, outcomes: [Outcome]) -> Text {
