@@ -1,8 +1,13 @@
 // The whole job, from parsed inputs to what's written. It uses no ports.
+part proofs/repair
+
 import ./alignment { Alignment, Settings, Unalignable }
 import ./frames { Rate }
+import ./lineup { Entry, Lineup, are_rising, is_pin_of, ruling_at }
+import ./overlap
 import ./pins { Pin }
 import ./placement { is_visible_part }
+import ./plan
 import ./report { Outcome, lists_removed, lists_very_long, warns_of_length }
 import ./review { Reason }
 import ./rulings { Ruling }
@@ -59,19 +64,19 @@ spec fn Repair.obeys(self, ruling: Ruling, cue: Cue, rank: Int?, timing: Timing)
 spec fn Repair.is_whole(self, cue: Cue, rank: Int, timing: Timing) -> Bool {
   any stretch in @aligned.stretches {
     stretch.from <= rank < stretch.to
-      and @stands_for(timing.start, @aligned.speed.scaled(cue.timing.start) + stretch.offset)
-      and @stands_for(timing.end, @aligned.speed.scaled_end(cue.timing) + stretch.offset)
+      and stands_for(@fps, timing.start, @aligned.speed.scaled(cue.timing.start) + stretch.offset)
+      and stands_for(@fps, timing.end, @aligned.speed.scaled_end(cue.timing) + stretch.offset)
   }
 }
 
 // A time is written as it is, unless there's a frame rate. It's then on a frame that's close by.
-spec fn Repair.stands_for(self, written: Int, time: Int) -> Bool {
-  if @fps is some(rate) { rate.stands_for(written, time) } else { written == time }
+spec fn stands_for(fps: Rate?, written: Int, time: Int) -> Bool {
+  if fps is some(rate) { rate.stands_for(written, time) } else { written == time }
 }
 
-spec fn Repair.shows(self, timing: Timing, span: Span, offset: Int) -> Bool {
+spec fn shows(fps: Rate?, timing: Timing, span: Span, offset: Int) -> Bool {
   (start, end) = (max(span.start + offset, 0), min(span.end + offset, timeline.max_time))
-  start < end and @stands_for(timing.start, start) and @stands_for(timing.end, end)
+  start < end and stands_for(fps, timing.start, start) and stands_for(fps, timing.end, end)
 }
 
 // Whether each cue that was aligned is one of the file's, and each pin is one of the rulings.
@@ -84,16 +89,6 @@ spec fn Repair.adds_nothing(self, pins: [Pin], rulings: [Ruling]?) -> Bool {
     }
 }
 
-spec fn is_pin_of(pin: Pin, ruling: Ruling, rank: Int?) -> Bool {
-  rank == pin.cue and ruling is :pinned(time, line) and time == pin.time and line == pin.line
-}
-
-spec fn ruling_at(rulings: [Ruling]?, index: Int) -> Ruling { rulings?.get(index) else :free }
-
-spec fn are_rising(rank: Int?, later: Int?) -> Bool {
-  if rank is some(low) and later is some(high) { low < high } else { true }
-}
-
 spec fn Repair.removes(self, cue: Cue, timing: Timing) -> Bool {
   timing.end == timing.start + 1 and lists_removed(@report.bytes, cue, timing)
 }
@@ -103,7 +98,7 @@ spec fn Repair.accounts_for(self, cue: Cue, rank: Int, timing: Timing) -> Bool {
   (speed, own) = (@aligned.speed, @aligned.stretches.filter(part => part.from <= rank < part.to))
   if span.start != speed.scaled(cue.timing.start) { return false }
   if span.end != speed.scaled_end(cue.timing) { return false }
-  if any stretch in own { @shows(timing, span, stretch.offset) } {
+  if any stretch in own { shows(@fps, timing, span, stretch.offset) } {
     return not is_over_a_minute(cue) or lists_very_long(@report.bytes, cue, timing)
   }
 
@@ -148,140 +143,72 @@ pub fn repair(
     }
   }
 
-  // A file's cues needn't be in order of time. They're sorted to be aligned, and then put back.
-  by_time = subtitles.cues.sorted_indexes((a, b) => a.timing.start < b.timing.start)
-  cues = by_time.map(index => subtitles.cues[index])
-  ruled = by_time.map(index => rulings?.get(index) else Ruling.free)
-  Uncut { given, pins, ranks } = uncut(cues, ruled)
-  if given.is_empty() and not cues.is_empty() { fail Unalignable.all_cut }
-  aligned = alignment.align(given, speech, settings, pins)
-  proof placement.aligned_is_orderly(aligned, given, settings.step)
-  shown = placement.showings(aligned)
-  all_shown = ranks.map(rank => shown[try rank])
-  spec unframed = all_shown
-  framed = if fps is some(rate) { placement.on_frames(all_shown, ruled, rate) } else { all_shown }
-  timings = placement.timings(framed)
-  reasons = review.reasons(aligned, given, shown, pins, speech, settings.max_offset)
-  outcomes = List.filled_by(cues.size, i => Outcome {
-    cue: cues[i],
-    rank: ranks[i],
-    timing: timings[i],
-    reason: if ranks[i] is some(rank) { reasons[rank] } else { Reason.removed },
-  })
-
-  var places = List.filled(subtitles.cues.size, 0)
-  for place, index in by_time {
-    invariant places.size == by_time.size
-      and every earlier in 0..place { places[by_time[earlier]] == earlier }
-
-    places[index] = place
-  }
-
-  prove every index in 0..places.size {
-    0 <= places[index] < places.size and by_time[places[index]] == index
-  }
-
-  written = places.map(place => timings[place])
+  lineup = Lineup(subtitles.cues, rulings)
+  if lineup.uncut.is_empty() and not subtitles.cues.is_empty() { fail Unalignable.all_cut }
+  aligned = alignment.align(lineup.uncut, speech, settings, lineup.pins)
+  outcomes = outcomes_of(lineup, aligned, speech, settings, fps)
+  in_file = lineup.in_file_order(outcomes)
+  written = in_file.map(outcome => outcome.timing)
   repaired = Repair {
     retimed: subtitles.with_timings(written),
     report: report.text(outcomes, aligned, subtitles, speech, rulings),
     timings: proof_only(written),
-    ranks: proof_only(places.map(place => ranks[place])),
+    ranks: proof_only(in_file.map(outcome => outcome.rank)),
     aligned: proof_only(aligned),
     fps: proof_only(fps),
   }
 
-  prove every place in 0..cues.size {
-    if unframed[place] is some(showing) {
-      repaired.stands_for(timings[place].start, showing.start)
-        and repaired.stands_for(timings[place].end, showing.end)
-    } else {
-      timings[place].end == timings[place].start + 1
-    }
+  prove every i, entry in lineup.entries {
+    repaired.ranks[entry.place] == entry.rank
+      and repaired.timings[entry.place] == outcomes[i].timing
   }
 
-  prove every place in 0..cues.size { placement.is_near_pin(timings[place], ruled[place]) }
-  prove every place, cue in cues {
-    if ruled[place] is :pinned(_, _) and ranks[place] is some(rank) {
-      repaired.is_whole(cue, rank, timings[place])
-    }
+  prove every i, entry in lineup.entries {
+    repaired.obeys(entry.ruling, entry.cue, entry.rank, outcomes[i].timing)
+  } by {
+    repaired.obeys_entry(lineup, i, outcomes[i], settings.step)
   }
 
-  prove every place, cue in cues {
-    if ranks[place] is some(rank) { repaired.accounts_for(cue, rank, timings[place]) }
-  }
-
-  prove every place, cue in cues {
-    repaired.obeys(ruled[place], cue, ranks[place], timings[place])
-  }
-
-  prove every i, cue in subtitles.cues {
-    repaired.obeys(ruling_at(rulings, i), cue, repaired.ranks[i], written[i])
-  }
-
-  prove every place in 0..cues.size {
-    places[by_time[place]] == place and repaired.ranks[by_time[place]] == ranks[place]
-  }
-
-  prove every rank in 0..given.size {
-    any place in 0..cues.size { repaired.ranks[by_time[place]] == rank }
-  }
-
-  prove every pin in pins {
-    any place in 0..cues.size {
-      is_pin_of(pin, ruling_at(rulings, by_time[place]), repaired.ranks[by_time[place]])
-    }
-  }
-
-  prove repaired.adds_nothing(pins, rulings)
+  prove repaired.adds_nothing(lineup.pins, rulings)
   repaired
 }
 
-// The timings and the pins of the cues that aren't cut, and each cue's rank among those.
-data Uncut { given: List<Timing>, pins: List<Pin>, ranks: List<Int?> }
+// What becomes of each of the lineup's entries.
+fn outcomes_of(
+  lineup: Lineup,
+  aligned: Alignment,
+  speech: Speech,
+  settings: Settings,
+  fps: Rate?,
+) -> List<Outcome> {
+  proved require lineup.is_ranked() and timeline.are_in_order(lineup.uncut)
+  proved require is_plan_for(aligned, lineup, settings.step)
+  claim if succeeds {
+    result.size == lineup.entries.size
+      and every i, entry in lineup.entries { is_outcome_of(result[i], entry, aligned, fps) }
+  }
 
-// Whether it's right for the first `count` of these cues.
-spec fn Uncut.is_of(self, cues: [Cue], rulings: [Ruling], count: Int) -> Bool {
-  0 <= count <= min(cues.size, rulings.size)
-    and @ranks.size == count
-    and (every i in 0..count {
-      if @ranks[i] is some(rank) {
-        rulings[i] is not :cut and @given.get(rank) == cues[i].timing
-      } else {
-        rulings[i] is :cut
-      }
-    })
-    and (every j in 0..count {
-      every i in 0..j { are_rising(@ranks[i], @ranks[j]) }
-    })
-    and (every rank in 0..@given.size {
-      any i in 0..count { @ranks[i] == rank }
-    })
-    and (every pin in @pins {
-      any i in 0..count { is_pin_of(pin, rulings[i], @ranks[i]) }
-    })
-    and every i in 0..count {
-      rulings[i] is not :pinned(_, _) or any pin in @pins { is_pin_of(pin, rulings[i], @ranks[i]) }
-    }
-}
-
-fn uncut(cues: [Cue], rulings: [Ruling]) -> Uncut {
-  require rulings.size == cues.size
-  claim result.is_of(cues, rulings, cues.size)
-
-  var given = List<Timing>(), pins = List<Pin>(), ranks = List<Int?>()
-  for index, cue in cues {
-    // It's right for the cues so far.
-    invariant Uncut { given, pins, ranks }.is_of(cues, rulings, index)
-
-    if rulings[index] is :pinned(time, line) { pins.push(Pin { cue: given.size, time, line }) }
-    if rulings[index] is :cut {
-      ranks.push(none)
-    } else {
-      ranks.push(given.size)
-      given.push(cue.timing)
+  claim if succeeds {
+    every j, later in result {
+      every i in 0..j { result[i].timing.start <= later.timing.start }
     }
   }
 
-  Uncut { given, pins, ranks }
+  proof placement.aligned_is_orderly(aligned, lineup.uncut, settings.step)
+  shown = placement.showings(aligned)
+  timings = new_timings(lineup.entries, shown, fps)
+  reasons = review.reasons(aligned, lineup.uncut, shown, lineup.pins, speech, settings.max_offset)
+  List.filled_by(timings.size, i => {
+    Entry { cue, rank, .. } = lineup.entries[i]
+    reason = if rank is some(own) { reasons[own] } else { Reason.removed }
+    Outcome { cue, rank, timing: timings[i], reason }
+  })
+}
+
+// The timing to write for each entry. `shown` has where the plan puts the cue of each rank. It's
+// inline so that what its calls require is proved in its caller.
+inline fn new_timings(entries: [Entry], shown: [Timing?], fps: Rate?) -> List<Timing> {
+  planned = entries.map(entry => shown[try entry.rank])
+  some(rate) = fps else return placement.timings(planned)
+  placement.timings(placement.on_frames(planned, entries.map(entry => entry.ruling), rate))
 }
