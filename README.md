@@ -272,7 +272,7 @@ and shows that none of them drops it if it reaches their floor. Most lemmas are 
 - Which plan or speed wins a tie, and which drift is proposed. Both are compared with an exhaustive
   search's on generated clips, with pins and without, and with its recorded output on a dozen full
   films. A drift that no sweep tries may score better.
-- When a measured drift is used. The rule is proved of the function that chooses (`find_speed`), and
+- When a measured drift is used. The rule is proved of the function that chooses (in src/speed_choice.stet), and
   whole alignments are compared with the exhaustive search's, at low penalties and high.
 - Which line of the pins file is named when pins can't be kept, and that no drift that was tried
   with them would have kept them.

@@ -1,19 +1,17 @@
-// Tries each candidate speed, and keeps the one whose plan scores best.
-import parallel
-import ./bounds { Bounds, are_worthwhile, coarse_step }
-import ./contest { Contest, Trial, is_entered, none_beats }
+// Finds the speed and the stretches that fit the cues to the speech.
+import ./bounds { Bounds, are_worthwhile }
 import ./film { Film, are_scaled, is_useful }
-import ./drift { Proposal }
+import ./drift
 import ./edits { Gap }
 import ./input { BadLine }
 import ./overlap { Step }
 import ./pins { Pin }
 import ./plan { Stretch, are_kept, are_laid_out, total_overlap }
-import ./rival { Rival }
 import ./scheme { Scheme }
 import ./search { Search }
 import ./speech { Speech }
 import ./speed { Speed }
+import ./speed_choice
 import ./timeline { Span, Time, Timing, are_in_order }
 
 pub data Settings { speeds: List<Speed>, max_offset: Time, step: Step, penalty: Time }
@@ -64,12 +62,6 @@ pub table Unalignable | message: Str {
 
 // A score has to fit an i32, which is 596 hours, even when the speed doubles every length.
 const max_total_length = 250 * 3_600_000
-
-// A measured drift never has to gain more than this, however high the penalty.
-const max_drift_margin = 60_000
-
-// With this many checkpoints, most parts of a film have no break to look for.
-const parts = 48
 
 // With no speeds in the settings, it finds its own. The pins are in the order of their cues, with
 // no more than one for each. If they can't be kept, it fails with the line of the first that can't.
@@ -145,7 +137,7 @@ pub fn align(cues: [Timing], speech: Speech, settings: Settings, pins: [Pin] = [
   // No overlap can be more than twice the length, so all penalties from there up choose the same
   // plan, and with a drift's margin added, the same speed. The least of them leaves a score the
   // most room for breaks that pins force.
-  penalty = min(settings.penalty, 2 * length + max_drift_margin)
+  penalty = min(settings.penalty, 2 * length + speed_choice.max_drift_margin)
   fastest = settings.speeds.first_where(one => settings.speeds.all(other => other.is_at_most(one)))
     else drift.top_speed
   film = Film(cues, speech, settings.max_offset, penalty, pins, fastest)
@@ -307,19 +299,7 @@ fn align_within(bounds: Bounds, settings: Settings) -> Alignment {
     }
   }
 
-  proposal = if settings.speeds.is_empty() {
-    some(drift.measure(bounds, settings.step))
-  } else {
-    none
-  }
-
-  tried = if proposal is some(measured) {
-    speed.frame_rate_speeds + [measured.speed]
-  } else {
-    settings.speeds
-  }
-
-  if first_unkept(bounds.film, tried, settings.step) is some(pin) {
+  found = speed_choice.winner(bounds, settings.speeds, settings.step) catch refusal {
     prove every scheme: Scheme {
       if settings.allows(scheme, film.cues, film.pins) { not settings.listed().has(scheme.speed) }
     } by {
@@ -333,13 +313,7 @@ fn align_within(bounds: Bounds, settings: Settings) -> Alignment {
       }
     }
 
-    fail BadLine { number: pin.line, problem: :unkeepable_pin }
-  }
-
-  found = if proposal is some(measured) {
-    find_speed(bounds, settings, measured)
-  } else {
-    choose_speed(bounds, settings)
+    fail refusal
   }
 
   spec top = found?.top() else film.lowest_score()
@@ -356,101 +330,4 @@ fn align_within(bounds: Bounds, settings: Settings) -> Alignment {
   if best.score() == 0 and bounds.film.pins.is_empty() { fail Unalignable.out_of_reach }
   search = bounds.film.search_at(best.speed, settings.step)
   settled(search, best.speed, plan.best_plan(search, best.ceiling, best.solution))
-}
-
-// The first pin that no plan at any of these speeds can keep, along with those before it.
-fn first_unkept(film: Film, speeds: [Speed], step: Step) -> Pin? {
-  claim result is none or not film.pins.is_empty()
-  claim every rival: Rival {
-    if is_entered(rival, film, step) and speeds.has(rival.speed) { result is none }
-  }
-
-  kept = speeds.map(speed => film.pins_kept(speed, step)).max() else panic("there's a speed")
-  film.pins.get(kept)
-}
-
-// Without pins there's always a winner, and its score isn't negative.
-spec fn is_usable(winner: Trial?, film: Film) -> Bool {
-  not film.pins.is_empty() or (winner is some(trial) and trial.top() >= 0)
-}
-
-// The score at a coarse step is quick to find, and is a good guess at the score for a finer one.
-fn choose_speed(bounds: Bounds, settings: Settings) -> Trial? {
-  claim is_usable(result, bounds.film)
-  claim if result is some(best) { settings.speeds.has(best.speed) }
-  claim none_beats(
-    result?.top() else bounds.film.lowest_score(),
-    bounds.film,
-    settings.speeds,
-    settings.step,
-  )
-
-  listed = Contest { bounds, speeds: settings.speeds, step: settings.step, parts }
-  guess = if settings.step >= coarse_step or not bounds.has_estimates() {
-    0
-  } else {
-    Contest { ..listed, step: coarse_step, parts: 1 }.winner(0)?.score() else 0
-  }
-
-  listed.winner(guess)
-}
-
-// A measured speed can always fit the noise a little better than the true one. So, like a break, it
-// has to gain more than the penalty, or more than a minute if that's less.
-fn find_speed(bounds: Bounds, settings: Settings, proposal: Proposal) -> Trial? {
-  proved require bounds.trusts(proposal.surveys)
-  claim is_usable(result, bounds.film)
-  claim if result is some(best) {
-    none_beats(best.top(), bounds.film, [best.speed], settings.step)
-  }
-
-  claim none_beats(
-    result?.top() else bounds.film.lowest_score(),
-    bounds.film,
-    speed.frame_rate_speeds,
-    settings.step,
-  )
-
-  // A measured speed gains more than that over every plan at a usual one.
-  claim if result is some(best) and not speed.frame_rate_speeds.has(best.speed) {
-    none_beats(
-      max(best.top() - min(settings.penalty, 60_000) - 1, bounds.film.lowest_score()),
-      bounds.film,
-      speed.frame_rate_speeds,
-      settings.step,
-    )
-  }
-
-  // Whatever the penalty, no more than a minute is ever given up for a usual speed.
-  claim none_beats(
-    (result?.top() else bounds.film.lowest_score()) + min(settings.penalty, 60_000),
-    bounds.film,
-    [proposal.speed],
-    settings.step,
-  )
-
-  Proposal { speed: proposed, score: guess, surveys } = proposal
-  usual = Contest { bounds, speeds: speed.frame_rate_speeds, step: settings.step, surveys, parts }
-
-  // The usual speeds don't wait for the measured one's score, but assume that it's near the guess.
-  (lowest, margin) = (bounds.film.lowest_score(), min(settings.penalty, max_drift_margin))
-  assumed = max(guess - contest.likely_loss - margin, lowest)
-  (measured, found) = parallel.both_complete(
-    () => Contest { ..usual, speeds: [proposed] }.winner(guess),
-    () => usual.winner_reaching(assumed, guess),
-  )
-
-  // Each contest has accounted for all of its own plans.
-  prove if measured is some(trial) {
-    none_beats(trial.top(), bounds.film, [trial.speed], settings.step)
-  }
-
-  prove usual.is_settled(found, assumed)
-
-  needed = max((measured?.score() else lowest) - margin, lowest)
-  match take found {
-    some(best) => if best.score() >= needed { some(best) } else { measured }
-    none if needed < assumed => usual.winner_reaching(needed, needed) else measured
-    none => measured
-  }
 }

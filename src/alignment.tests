@@ -13,7 +13,8 @@ fn film_of(cues: [Timing], speech: Speech, settings: Settings, pins: [Pin] = [])
 }
 
 fn best_score(cues: [Timing], speech: Speech, settings: Settings) -> Int? {
-  choose_speed(Bounds(film_of(cues, speech, settings), settings.step), settings)?.score()
+  bounds = Bounds(film_of(cues, speech, settings), settings.step)
+  speed_choice.winner(bounds, settings.speeds, settings.step)?.score()
 }
 
 test "finds each change of frame rate, and the offset with it" {
