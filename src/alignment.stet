@@ -1,4 +1,6 @@
 // Finds the speed and the stretches that fit the cues to the speech.
+part proofs/alignment
+
 import ./bounds { Bounds, are_worthwhile }
 import ./film { Film, are_scaled, is_useful }
 import ./drift
@@ -129,51 +131,19 @@ pub fn align(cues: [Timing], speech: Speech, settings: Settings, pins: [Pin] = [
     }
   }
 
-  if cues.is_empty() { fail Unalignable.no_cues }
-  if speech.spans.is_empty() { fail Unalignable.no_speech }
-  length = cues.sum(cue => max(cue.end - cue.start, 1))
-  if length > max_total_length { fail Unalignable.too_long }
-
-  // No overlap can be more than twice the length, so all penalties from there up choose the same
-  // plan, and with a drift's margin added, the same speed. The least of them leaves a score the
-  // most room for breaks that pins force.
-  penalty = min(settings.penalty, 2 * length + speed_choice.max_drift_margin)
-  fastest = settings.speeds.first_where(one => settings.speeds.all(other => other.is_at_most(one)))
-    else drift.top_speed
-  film = Film(cues, speech, settings.max_offset, penalty, pins, fastest)
-  capped = Settings { ..settings, penalty }
-  aligned = align_within(bounds_for(film, settings.step), capped) catch refusal {
+  refuse_unalignable(cues, speech)
+  capped = with_capped_penalty(settings, cues)
+  aligned = best_alignment(cues, speech, capped, pins) catch refusal {
     // Pins steer the search for a drift, and can lead it away from the very speed that they were
     // read from. So before they're refused, see whether a run without them keeps them.
     if pins.is_empty() or (refusal is BadLine(_) and not settings.speeds.is_empty()) {
       fail refusal
     }
 
-    free_film = Film(cues, speech, settings.max_offset, penalty, [], fastest)
-    unpinned = align_within(bounds_for(free_film, settings.step), capped) catch _ { fail refusal }
-    confirmed(unpinned, film, settings.step) else fail refusal
+    unpinned_alignment_keeping(pins, cues, speech, capped) else fail refusal
   }
 
-  proof aligned.overlap_fits(cues, speech, settings.step)
-  prove every scheme: Scheme {
-    if settings.allows(scheme, cues, pins)
-        and (scheme.speed == aligned.speed or settings.listed().has(scheme.speed)) {
-      settings.score(scheme.overlap(speech), scheme.breaks())
-        <= settings.score(aligned.overlap(speech), aligned.breaks())
-    }
-  } by {
-    prove scheme.overlap(speech) >= 0
-    scheme.without_pins_is_alike(speech, settings.step, settings.max_offset)
-    if penalty < settings.penalty {
-      dearer_breaks(
-        scheme.overlap(speech) - aligned.overlap(speech),
-        scheme.breaks() - aligned.breaks(),
-        penalty,
-        settings.penalty,
-      )
-    }
-  }
-
+  proof aligned.is_best_uncapped(cues, speech, pins, capped, settings)
   aligned
 }
 
@@ -193,6 +163,37 @@ pub proof fn confirming_pins_are_kept(
   }
 }
 
+fn refuse_unalignable(cues: [Timing], speech: Speech) {
+  if cues.is_empty() { fail Unalignable.no_cues }
+  if speech.spans.is_empty() { fail Unalignable.no_speech }
+  if total_length(cues) > max_total_length { fail Unalignable.too_long }
+}
+
+// An empty cue is given a millisecond.
+fn total_length(cues: [Timing]) -> Int { cues.sum(cue => max(cue.end - cue.start, 1)) }
+
+// No overlap can be more than twice the length, so all penalties from there up choose the same
+// plan, and with a drift's margin added, the same speed. The least of them leaves a score the most
+// room for breaks that pins force.
+fn with_capped_penalty(settings: Settings, cues: [Timing]) -> Settings {
+  cap = 2 * total_length(cues) + speed_choice.max_drift_margin
+  Settings { ..settings, penalty: min(settings.penalty, cap) }
+}
+
+fn film_for(cues: [Timing], speech: Speech, settings: Settings, pins: [Pin]) -> Film {
+  fastest = settings.speeds.first_where(one => settings.speeds.all(other => other.is_at_most(one)))
+    else drift.top_speed
+  Film(cues, speech, settings.max_offset, settings.penalty, pins, fastest)
+}
+
+// One whole search, with just these pins.
+fn best_alignment(cues: [Timing], speech: Speech, settings: Settings, pins: [Pin]) -> Alignment {
+  proved require are_in_order(cues)
+  proved require cues.sum(cue => max(cue.end - cue.start, 1)) <= max_total_length
+
+  align_within(bounds_for(film_for(cues, speech, settings, pins), settings.step), settings)
+}
+
 fn bounds_for(film: Film, step: Step) -> Bounds {
   proved require are_in_order(film.cues)
   claim identical(result.film, film)
@@ -200,8 +201,22 @@ fn bounds_for(film: Film, step: Step) -> Bounds {
   if are_worthwhile(film, step) { Bounds(film, step) } else { Bounds.without_estimates(film) }
 }
 
+// The alignment that's found without the pins, if it happens to keep them all.
+fn unpinned_alignment_keeping(
+  pins: [Pin],
+  cues: [Timing],
+  speech: Speech,
+  settings: Settings,
+) -> Alignment? {
+  proved require are_in_order(cues)
+  proved require cues.sum(cue => max(cue.end - cue.start, 1)) <= max_total_length
+
+  unpinned = best_alignment(cues, speech, settings, []) catch _ { return none }
+  alignment_under_pins(unpinned, film_for(cues, speech, settings, pins), settings.step)
+}
+
 // The same plan, if it keeps the film's pins. They then settle some of the doubt about its breaks.
-fn confirmed(take unpinned: Alignment, film: Film, step: Step) -> Alignment? {
+fn alignment_under_pins(take unpinned: Alignment, film: Film, step: Step) -> Alignment? {
   proved require unpinned.is_of(film.cues, step)
   claim (result is none) == not are_kept(film.pins, unpinned.stretches, unpinned.cues)
   claim if result is some(aligned) {
@@ -214,10 +229,15 @@ fn confirmed(take unpinned: Alignment, film: Film, step: Step) -> Alignment? {
 
   search = film.search_at(unpinned.speed, step)
   if not plan.keeps_pins(unpinned.stretches, search) { return none }
-  settled(search, unpinned.speed, unpinned.stretches)
+  alignment_from_plan(search, unpinned.speed, unpinned.stretches)
 }
 
-fn settled(take search: Search, speed: Speed, take planned: List<Stretch>) -> Alignment {
+// Decides just where each of the plan's breaks goes, and which cues that leaves in doubt.
+fn alignment_from_plan(
+  take search: Search,
+  speed: Speed,
+  take planned: List<Stretch>,
+) -> Alignment {
   proved require are_laid_out(planned, search.cues, search.offsets.step)
 
   var stretches = planned
@@ -226,32 +246,7 @@ fn settled(take search: Search, speed: Speed, take planned: List<Stretch>) -> Al
   Alignment { speed, cues: search.cues, stretches, doubts }
 }
 
-proof fn Alignment.overlap_fits(self, cues: [Timing], speech: Speech, step: Step) {
-  require @is_of(cues, step)
-  claim @overlap(speech) <= 2 * cues.sum(cue => max(cue.end - cue.start, 1))
-
-  plan.overlap_fits(@stretches, @cues, speech, step)
-  @lengths_fit(cues, cues.size)
-}
-
-proof fn Alignment.lengths_fit(self, cues: [Timing], count: Int) {
-  require are_scaled(@cues, cues, @speed), 0 <= count <= cues.size
-  claim @cues[..count].sum(cue => cue.end - cue.start)
-    <= 2 * cues[..count].sum(cue => max(cue.end - cue.start, 1))
-  decreases count
-
-  if count > 0 {
-    @lengths_fit(cues, count - 1)
-    @speed.keeps_cue(cues[count - 1])
-  }
-}
-
-// A scheme that loses, at a penalty that's more than any overlap, loses at a higher one too.
-proof fn dearer_breaks(gain: Int, extra_breaks: Int, penalty: Int, higher: Int) {
-  require 0 <= penalty <= higher, -penalty <= gain <= extra_breaks * (penalty + 1)
-  claim gain <= extra_breaks * (higher + 1)
-}
-
+// The search itself. The bounds have the film, and any estimates that speed the search up.
 fn align_within(bounds: Bounds, settings: Settings) -> Alignment {
   spec film = bounds.film
   proved require film.penalty == settings.penalty
@@ -329,5 +324,5 @@ fn align_within(bounds: Bounds, settings: Settings) -> Alignment {
   best = found else fail Unalignable.too_costly
   if best.score() == 0 and bounds.film.pins.is_empty() { fail Unalignable.out_of_reach }
   search = bounds.film.search_at(best.speed, settings.step)
-  settled(search, best.speed, plan.best_plan(search, best.ceiling, best.solution))
+  alignment_from_plan(search, best.speed, plan.best_plan(search, best.ceiling, best.solution))
 }

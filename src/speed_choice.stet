@@ -16,9 +16,8 @@ pub const max_drift_margin = 60_000
 // With this many checkpoints, most parts of a film have no break to look for.
 const parts = 48
 
-// With no speeds given, it finds its own. If none that it tries can keep the pins, it fails with
-// the line of the first that can't be kept. It returns none if they cost more than a score can
-// hold.
+// With no speeds given, it finds its own. It fails if none that it tries can keep the pins, and
+// returns none if their breaks cost more than a score can hold.
 pub fn winner(bounds: Bounds, given: [Speed], step: Step) -> Trial? {
   spec listed = if given.is_empty() { speed.frame_rate_speeds[..] } else { given }
   claim if fails {
@@ -52,8 +51,7 @@ pub spec fn none_is_entered(film: Film, speeds: [Speed], step: Step) -> Bool {
   }
 }
 
-// Fails with the first pin that no plan at any of these speeds can keep, along with those before
-// it.
+// Fails with the first pin that no plan at these speeds can keep, along with those before it.
 fn refuse_unkeepable_pins(film: Film, speeds: [Speed], step: Step) {
   claim if fails {
     not film.pins.is_empty() and none_is_entered(film, speeds, step)
