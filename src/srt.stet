@@ -1,7 +1,7 @@
 // SubRip files. Only the times are ever written anew. Every other byte is copied from the input, so
 // numbering, markup, line endings and the encoding all survive.
-import unicode
 import ./input { BadLine }
+import ./srt_lines { clock_characters }
 import ./timeline { Span, Time, Timing, clock, clock_text }
 
 pub data Cue {
@@ -20,9 +20,6 @@ data TimingLine { start: Time, end: Time, size: Size }
 
 const arrow = "-->"
 const blanks = ascii_set(" \t")
-const digits = ascii_set("0123456789")
-const whole_clock_characters = ascii_set("0123456789:")
-const clock_characters = ascii_set("0123456789:,.")
 
 // Whether these bytes could only be times. They have no letter, no markup and no end of a line.
 pub spec fn are_times(bytes: [u8]) -> Bool {
@@ -63,25 +60,25 @@ pub fn parse(file: [u8]) -> Subtitles {
     invariant file[line_start..] == lines[index..].flat_map(rest => rest)
 
     prove line_start + line.size <= file.size and file[line_start..line_start + line.size] == line
-    if starts_cue(lines, index) {
-      times = parse_timing(line) else fail BadLine { number: index + 1, problem: :bad_timing }
-      if times.end < times.start { fail BadLine { number: index + 1, problem: :backward } }
-      cues.push(Cue {
-        lead: file[lead_start..line_start],
-        times: line[..times.size],
-        number: number_above(lines, index) else (cues.size + 1),
-        timing: Timing { start: times.start, end: times.end },
-      })
+    match srt_lines.role(lines, index) {
+      :timing => {
+        times = parse_timing(line) else fail BadLine { number: index + 1, problem: :bad_timing }
+        if times.end < times.start { fail BadLine { number: index + 1, problem: :backward } }
+        cues.push(Cue {
+          lead: file[lead_start..line_start],
+          times: line[..times.size],
+          number: srt_lines.number_above(lines, index) else (cues.size + 1),
+          timing: Timing { start: times.start, end: times.end },
+        })
 
-      lead_start = line_start + times.size
-    } else if is_text(lines, index) {
-      // A player would show this as a cue, so it can't be left with its old times.
-      if (line.contains("->") and has_two_clocks(line)) or has_paired_times(line) {
-        fail BadLine { number: index + 1, problem: :stray_timing }
+        lead_start = line_start + times.size
       }
-
-      edit cue = cues.last() else fail BadLine { number: index + 1, problem: :bad_timing }
-      cue.lines.push(line.trim())
+      :stray_timing => fail BadLine { number: index + 1, problem: :stray_timing }
+      :text => {
+        edit cue = cues.last() else fail BadLine { number: index + 1, problem: :bad_timing }
+        cue.lines.push(line.trim())
+      }
+      :blank | :cue_number => {}
     }
 
     line_start += line.size
@@ -104,73 +101,6 @@ proof fn lines_rejoin(text: [u8]) {
   decreases text.size
 
   if text.find('\n') is some(at) { lines_rejoin(text[at + 1..]) }
-}
-
-// Whether a line is meant as a cue's timing. Where it stands matters as well as what it says, so
-// that a damaged timing is an error and not text, and an arrow in the dialogue is text.
-fn starts_cue(lines: [[u8]], index: Int) -> Bool {
-  line = lines[index]
-  if opens_block(lines, index) { return resembles_timing(line) or has_two_clocks(line) }
-  if number_above(lines, index) is none { return false }
-  resembles_timing(line) or (opens_block(lines, index - 1) and not is_blank(line))
-}
-
-fn resembles_timing(line: [u8]) -> Bool {
-  (line.contains("->") and line.count(byte => byte == ':') >= 2) or has_paired_times(line)
-}
-
-// Whether two times with milliseconds have no letter or digit between them, as in a timing whose
-// arrow is damaged or missing.
-fn has_paired_times(line: [u8]) -> Bool {
-  if line.count(byte => byte == ':') < 4 { return false }
-  for at in 0..line.size {
-    rest = after_milliseconds(line[at..]) else continue
-    if after_milliseconds(rest) is not none { return true }
-
-    // The first time may have more than three decimals.
-    beyond = rest[rest.skip(0, digits)..]
-    next = beyond.find_in(digits) else return false
-    if after_milliseconds(beyond[next..]) is not none and not has_letter_or_digit(beyond[..next]) {
-      return true
-    }
-  }
-
-  false
-}
-
-// If the text begins with a time that has milliseconds, this is the rest of it.
-fn after_milliseconds(text: [u8]) -> [u8]? {
-  size = text.first_items("HH:MM:SS".size).skip(0, whole_clock_characters) + ",mmm".size
-  time = try text.slice(0, size)
-  if time[size - 4] is not ',' | '.' or timeline.parse_clock(time) is none { return none }
-  text[size..]
-}
-
-// Bytes that aren't UTF-8 are read as Latin-1, which has its letters about where other code pages
-// do.
-fn has_letter_or_digit(bytes: [u8]) -> Bool {
-  characters = bytes.utf8()?.char_list() else bytes.map(byte => Char(byte))
-  characters.any(character => unicode.is_letter(character) or unicode.is_digit(character))
-}
-
-fn has_two_clocks(line: [u8]) -> Bool {
-  words = line.split_where(byte => not clock_characters.has(byte))
-  words.count(word => timeline.parse_clock(word) is not none) >= 2
-}
-
-fn is_text(lines: [[u8]], index: Int) -> Bool {
-  numbers_next_cue = index + 1 < lines.size and starts_cue(lines, index + 1)
-  not is_blank(lines[index]) and not numbers_next_cue
-}
-
-fn opens_block(lines: [[u8]], index: Int) -> Bool { index == 0 or is_blank(lines[index - 1]) }
-
-fn is_blank(line: [u8]) -> Bool { line.trim().is_empty() }
-
-// Where two files were joined, the second one's byte-order mark comes before its first number.
-fn number_above(lines: [[u8]], index: Int) -> Int? {
-  line = try lines.get(index - 1)
-  (line.strip_prefix(input.utf8_mark) else line).trim().parse_digits(10)
 }
 
 // Screen coordinates or other settings may follow the times.
