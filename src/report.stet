@@ -5,7 +5,7 @@ import printf
 import ./alignment { Alignment }
 import ./plan { Stretch }
 import ./ranges { CueNumbers, line_ranges }
-import ./review { Reason, is_very_long }
+import ./review { Reason }
 import ./rulings { Ruling }
 import ./speech { Speech }
 import ./speed { Speed }
@@ -59,7 +59,7 @@ pub fn text(
   }
 
   claim warns_of_length(result.bytes)
-    == (any outcome in outcomes { is_very_long(outcome.cue.timing) })
+    == (any outcome in outcomes { outcome.cue.timing.is_very_long() })
 
   numbers = CueNumbers(subtitles.cues.map(cue => cue.number))
   passages = passages_of(alignment.stretches, outcomes, numbers)
@@ -86,13 +86,13 @@ pub fn text(
 
 // It's empty if no cue is very long. It goes by length and not by reason, to name removed cues too.
 fn length_warning(outcomes: [Outcome], numbers: CueNumbers) -> Text {
-  claim if outcomes.any(outcome => is_very_long(outcome.cue.timing)) {
+  claim if outcomes.any(outcome => outcome.cue.timing.is_very_long()) {
     warns_of_length(result.bytes)
   } else {
     result.is_empty()
   }
 
-  long = outcomes.filter(outcome => is_very_long(outcome.cue.timing))
+  long = outcomes.filter(outcome => outcome.cue.timing.is_very_long())
   if long.is_empty() { return "" }
   "Warning: check the end time of {name_all(numbers, long)}. "
     + "A cue over a minute long can move or remove the others.\n\n"

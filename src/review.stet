@@ -14,10 +14,7 @@ pub table Reason | label: Str {
   weak_match     | "weak match"
 }
 
-// The timing is the input file's, before any speed or offset. Its end may have been mistyped.
-pub fn is_very_long(given: Timing) -> Bool { given.end - given.start > 60_000 }
-
-// For each cue in order of time, why it needs review, if it does.
+// For each rank, why that cue needs review, if it does. The given timings are the input file's.
 pub fn reasons(
   alignment: Alignment,
   given: [Timing],
@@ -30,7 +27,7 @@ pub fn reasons(
   claim result.size == shown.size
   claim every i in 0..shown.size { (shown[i] is none) == (result[i] is some(:removed)) }
   claim every i in 0..shown.size {
-    (shown[i] is not none and is_very_long(given[i])) == (result[i] is some(:very_long))
+    (shown[i] is not none and given[i].is_very_long()) == (result[i] is some(:very_long))
   }
 
   weak = alignment.stretches.filter(stretch => {
@@ -40,7 +37,7 @@ pub fn reasons(
   List.filled_by(shown.size, index => {
     timing = shown[index] else return Reason.removed
     span = Span { start: timing.start, end: timing.end }
-    if is_very_long(given[index]) {
+    if given[index].is_very_long() {
       :very_long
     } else if alignment.doubts.any(gap => gap.from <= index < gap.to) {
       :near_edit

@@ -2,7 +2,7 @@
 part proofs/speech
 
 import ./input { BadLine }
-import ./timeline { Position, Span, Time, max_time }
+import ./timeline { Position, Span, Time, Timing, max_time }
 
 // The spans are in order, with silence between them, so no moment is counted twice. The long lines
 // are those of the file that have an interval over a minute long, whose end may have been mistyped.
@@ -99,7 +99,7 @@ pub fn parse(file: [u8]) -> Speech {
     (start, end) = parse_interval(text) else fail BadLine { number, problem: :bad_interval }
     if end < start { fail BadLine { number, problem: :backward } }
     if start < end { intervals.push(Span { start, end }) }
-    if end - start > 60_000 { long_lines.push(number) }
+    if Timing { start, end }.is_very_long() { long_lines.push(number) }
   }
 
   Speech { ..Speech(intervals), long_lines }

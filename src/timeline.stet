@@ -12,6 +12,9 @@ pub type Position = Int where -max_time <= it <= 3 * max_time + 1
 // An interval as a file gives it, which may be empty.
 pub data Timing { start: Time, end: Time } where start <= end
 
+// Whether a cue or a speech interval is over a minute long, so that its end may have been mistyped.
+pub fn Timing.is_very_long(self) -> Bool { @end - @start > 60_000 }
+
 pub spec fn are_in_order(cues: [Timing]) -> Bool {
   every j in 0..cues.size {
     every i in 0..j { cues[i].start <= cues[j].start }
