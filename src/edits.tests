@@ -1,10 +1,9 @@
 import ./exhaustive
+import ./helpers { stretch }
 import ./overlap { Offsets }
 import ./pins { Pin }
 import ./plain { spans }
 import ./speech { Speech }
-
-fn stretch(from: Int, to: Int, offset: Int) -> Stretch { Stretch { from, to, offset } }
 
 // The times are in seconds.
 fn settled(cues: [(Int, Int)], spoken: [(Int, Int)]) -> (List<Stretch>, List<Gap>) {

@@ -42,7 +42,7 @@ test "the frames beside a time are the plain calculation's" (rate: Rate, time: T
   expect_plain_frames(rate, time)
 }
 
-test "so are those of each millisecond in the first and the last second" {
+test "the frames beside each millisecond of the first and last second are the plain calculation's" {
   rate = each(Rate.all)
   for ms in 0..=1001 {
     expect_plain_frames(rate, ms)

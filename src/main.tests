@@ -1,6 +1,7 @@
 // These tests run the real main on a simulated machine.
 import server/scenarios { CommandResult, check_all_or_nothing, read_file, run_command, write_file }
-import ./timeline { Timing }
+import ./helpers { file_of }
+import ./timeline
 
 const early = "1\n00:00:01,000 --> 00:00:03,000\nHello.\n\n2\n00:00:05,000 --> 00:00:06,000\nBye.\n"
 
@@ -212,7 +213,7 @@ test "a very long cue is retimed like any other" with scenarios {
 
 test "each interval that's over a minute long on its own line is named at the top of the list"
     with scenarios {
-  cues = numbered_lines([(10_000, 12_000), (13_000, 14_000), (16_000, 19_000)])
+  cues = file_of([(10_000, 12_000), (13_000, 14_000), (16_000, 19_000)])
   spoken = "# from the detector\n12 14\n100 160.001 music\n\n15 16\n200 260\n"
     + "00:05:00.000 00:06:30.000\n400 4000\n18 21\n5000 5040\n5040 5080\n"
   expected = """
@@ -233,7 +234,7 @@ test "each interval that's over a minute long on its own line is named at the to
 }
 
 test "the warning about the speech comes between the other two" with scenarios {
-  cues = numbered_lines([(10_000, 80_000), (90_000, 92_000)])
+  cues = file_of([(10_000, 80_000), (90_000, 92_000)])
   expected = """
     Warning: check the end time of cue 1. A cue over a minute long can move or remove the others.
 
@@ -629,21 +630,12 @@ test "pins that clash or can't be kept are refused, and nothing is written" with
   })
 }
 
-fn numbered_lines(times: [(Int, Int)]) -> Text {
-  var file = ""
-  for index, (start, end) in times {
-    file.add("{index + 1}\n{srt.timing_text(Timing { start, end })}\nLine {index + 1}\n\n")
-  }
-
-  file
-}
-
 // Returns the list.
 fn expect_retimed(cues: [(Int, Int)], spoken: Str, options: Str, expected: [(Int, Int)]) -> Text {
-  write_file("in.srt", numbered_lines(cues))
+  write_file("in.srt", file_of(cues))
   write_file("talk", spoken)
   done = run_command("in.srt talk {options}")
-  expect done.exit_code == 0 and done.stdout == numbered_lines(expected)
+  expect done.exit_code == 0 and done.stdout == file_of(expected)
   done.stderr
 }
 
@@ -759,7 +751,7 @@ test "a pinned cue's frame is within half a second of its pin, though another is
 }
 
 test "pins that no frames can keep are refused, and nothing is written" with scenarios {
-  cues = numbered_lines([(1010, 2000), (1030, 3000)])
+  cues = file_of([(1010, 2000), (1030, 3000)])
   (spoken, pins) = ("1 3\n", "2 at 0.53\n1 at 1.51\n")
   frameless = "no frame of --fps keeps this pin with those of the earlier cues; check the pins"
   with_tool(() => {

@@ -1,5 +1,6 @@
 import ./alignment { Settings }
 import ./exhaustive
+import ./helpers { stretch }
 import ./pins { Pin }
 import ./plain { SmallProblem, spans }
 import ./speech { Speech }
@@ -17,8 +18,6 @@ fn plan_for(
   search = Search { cues, speech, offsets, penalty }
   exhaustive.unpruned_plan(search)
 }
-
-fn stretch(from: Int, to: Int, offset: Int) -> Stretch { Stretch { from, to, offset } }
 
 test "a break that gains exactly the penalty isn't made" {
   cues = spans([(0, 50), (200, 220)])

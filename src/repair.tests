@@ -1,18 +1,10 @@
 import random
 import ./exhaustive
+import ./helpers { file_of }
 import ./input { BadLine }
 import ./plain { SmallProblem, SmallSpan, spans }
 import ./speed
 import ./timeline { Span, max_time }
-
-fn file_of(cues: [(Int, Int)]) -> Text {
-  var file = ""
-  for index, (start, end) in cues {
-    file.add("{index + 1}\n{srt.timing_text(Timing { start, end })}\nLine {index + 1}\n\n")
-  }
-
-  file
-}
 
 fn times_in(file: [u8]) -> List<(Int, Int)> {
   srt.parse(file).cues.map(cue => (Int(cue.timing.start), Int(cue.timing.end)))
@@ -256,7 +248,7 @@ test "frames move the times a little, and change nothing else" (seed: u32, rate:
   for length in [8, 60] { _ = expect_only_times_move(seed, length, rate) }
 }
 
-test "so they do where pins keep cues off their nearest frames" {
+test "frames change only the times, even where pins keep cues off their nearest frames" {
   rate = each(Rate.all)
   expect List.filled_by(20, seed => expect_only_times_move(u32(seed), 30, rate)).sum() > 0
 }
