@@ -27,6 +27,10 @@ cmp expected out
 echo '2.5 4.5' | expect_exit 0 "$PROGRAM" in.srt /dev/stdin
 cmp expected out
 
+expect_exit 0 "$PROGRAM" in.srt speech -o saved -e /dev/stdout
+cmp expected saved
+expect_text out 'Suspected edits: 0'
+
 ln -s in.srt link
 expect_exit 2 "$PROGRAM" in.srt speech -o link
 expect_text err 'would overwrite'

@@ -115,6 +115,8 @@ test "pins that no frames can keep are refused, and nothing is written" with sce
     expect run_with_pins(cues, spoken, pins, "--speed 1").stdout == cues
     expect run_with_pins(cues, spoken, pins, "--speed 1 --fps 25 -o out.srt -e edits")
       == refusal(1, "pins:1: {frameless}")
+    expect run_with_pins(cues, spoken, "1 at 1.51\n2 at 0.53\n", "--speed 1 --fps 25")
+      == refusal(1, "pins:2: {frameless}")
     expect read_file("out.srt") is none and read_file("edits") is none
   })
 }
