@@ -4,13 +4,12 @@
 Run it in an empty folder, with the built program's path in PROGRAM.
 """
 import hashlib
-import os
 import pathlib
 import random
-import subprocess
-import time
+from typing import NamedTuple
 
-from films import srt
+from made_up import draw_film
+from program import run_program, srt
 
 FRAME_RATE_SPEEDS = [1001 / 1000, 1000 / 1001, 25 / 24, 24 / 25, 1001 / 960, 960 / 1001]
 
@@ -25,51 +24,40 @@ EXHAUSTIVE_ANSWERS = """
 """.split()
 
 
-def make_film(seed, by_word, has_adverts):
-    """Returns the cues, and the speech that a rough detector would report for another edit."""
+class PacedDialogue(NamedTuple):
+    """Like made_up.Dialogue, with a cue every period on average, and perhaps an interval for each word."""
+
+    period: float
+    share: float
+    longest_gap: int
+    scene_chance: float
+    by_word: bool
+
+    def gap(self, rng):
+        if rng.random() >= self.scene_chance:
+            return int(rng.uniform(80, self.longest_gap))
+        in_scenes = (1 - self.scene_chance) * (80 + self.longest_gap) / 2
+        pause = (self.period * (1 - self.share) - in_scenes) / self.scene_chance
+        return int(pause * rng.uniform(0.25, 1.75))
+
+    def length(self, rng):
+        return int(self.period * self.share * rng.uniform(1 / 3, 5 / 3))
+
+    def intervals(self, rng, start, stop):
+        while start < stop - 60:
+            end = min(stop, start + rng.randint(150, 500)) if self.by_word else stop
+            yield start, end
+            start = end + rng.randint(20, 140)
+
+
+def two_hour_film(seed, by_word, has_adverts):
     rng = random.Random(seed)
     count = rng.randint(1500, 2000)
     speed = rng.choice(FRAME_RATE_SPEEDS) if seed % 3 else 1 + rng.uniform(-0.003, 0.003)
-    share, longest_gap, scene_chance = PACES[seed // 2 % 3]
-    period = 7_200_000 / count
-    pause = (period * (1 - share) - (1 - scene_chance) * (80 + longest_gap) / 2) / scene_chance
+    dialogue = PacedDialogue(7_200_000 / count, *PACES[seed // 2 % 3], by_word)
     edits = rng.sample(range(40, count - 40, 45), rng.randint(5, 12))
     adverts = [count * n // 7 + 3 for n in range(1, 7)] if has_adverts else []
-    cues, speech = [], []
-
-    def say(start, stop):
-        while start < stop - 60:
-            end = min(stop, start + rng.randint(150, 500)) if by_word else stop
-            speech.append((start, end))
-            start = end + rng.randint(20, 140)
-
-    def chatter(start, stop, mean_gap):
-        while (start := start + int(rng.expovariate(1 / mean_gap))) < stop - 3000:
-            say(start, start := start + rng.randrange(300, 3000))
-
-    end, offset, left_to_cut = 30_000, rng.randrange(-20_000, 20_000), 0
-    for index in range(count):
-        if index in edits and rng.random() < 0.6:
-            left_to_cut = rng.randrange(2, 30)
-        elif index in edits or index in adverts:
-            added = 300_000 if index in adverts else rng.randrange(5000, 180_000)
-            scene = round(end * speed) + offset
-            chatter(scene, scene + added, 2000)
-            offset += added
-
-        previous_end = end
-        ends_scene = rng.random() < scene_chance
-        start = end + int(pause * rng.uniform(0.25, 1.75) if ends_scene else rng.uniform(80, longest_gap))
-        end = start + int(period * share * rng.uniform(1 / 3, 5 / 3))
-        cues.append((start, end))
-        if left_to_cut:
-            left_to_cut -= 1
-            offset -= round((end - previous_end) * speed)
-        elif rng.random() < 0.92:
-            true_start, true_end = round(start * speed) + offset, round(end * speed) + offset
-            say(true_start + rng.randint(-150, 300), true_end - rng.randint(-150, 300))
-
-    chatter(0, speech[-1][1], 30_000)
+    cues, speech = draw_film(rng, dialogue, count, speed, edits, adverts)
     return cues, sorted(speech)
 
 
@@ -77,16 +65,14 @@ def main():
     total = 0
     for seed, expected in enumerate(EXHAUSTIVE_ANSWERS):
         is_broadcast = seed >= 9
-        cues, speech = make_film(seed, by_word=seed % 2 == 1, has_adverts=is_broadcast)
+        cues, speech = two_hour_film(seed, by_word=seed % 2 == 1, has_adverts=is_broadcast)
         pathlib.Path(f"{seed}.srt").write_text(srt(cues))
         pathlib.Path(f"{seed}.speech").write_text("".join(f"{a / 1000} {b / 1000}\n" for a, b in speech))
         arguments = [f"{seed}.srt", f"{seed}.speech"] + ["--max-offset", "60m"] * is_broadcast
-        began = time.monotonic()
-        done = subprocess.run([os.environ["PROGRAM"], *arguments], capture_output=True, check=True)
-        seconds = time.monotonic() - began
-        total += seconds
-        print(f"film {seed}: {len(cues)} cues, {len(speech)} intervals, {seconds * 1000:.1f} ms")
-        assert hashlib.sha256(done.stdout + done.stderr).hexdigest().startswith(expected), done.stderr
+        run = run_program(*arguments)
+        total += run.seconds
+        print(f"film {seed}: {len(cues)} cues, {len(speech)} intervals, {run.seconds * 1000:.1f} ms")
+        assert hashlib.sha256((run.output + run.report).encode()).hexdigest().startswith(expected), run.report
     print(f"in all: {total:.3f} s")
 
 

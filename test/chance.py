@@ -5,35 +5,46 @@ Run it in an empty folder, with the built program's path in PROGRAM.
 """
 import re
 
-from films import make_film, read_clock, retime
+from made_up import make_film
+from program import retime
+from truth import gone, misplaced
+
+POOR_MATCH = "Warning: over"
 
 
-def review(cues, speech):
-    """Returns the numbers of the misplaced cues and of the listed ones, and the list."""
-    output, report = retime(cues, speech)
-    starts = [read_clock(start) for start in re.findall(r"(\S+) -->", output)]
-    misplaced = {
-        number
-        for number, (cue, start) in enumerate(zip(cues, starts), 1)
-        if cue.true_start is None or abs(start - cue.true_start) > 500
-    }
-    return misplaced, {int(number) for number in re.findall(r"cue (\d+), was", report)}, report
+def wrong_cues(cues, run):
+    return gone(cues) | misplaced(cues, run.times())
 
 
 def check_first_half():
     """A scene is cut near the end of the cues, and the rest of the film's speech is to spare."""
     cues, speech = make_film(seed=2, cue_count=1500, speed=1, edit_count=6)
-    misplaced, listed, _ = review(cues[:750], speech)
-    assert misplaced <= listed, f"these are misplaced and not listed: {sorted(misplaced - listed)}"
+    run = retime(cues[:750], speech)
+    unlisted = wrong_cues(cues[:750], run) - set(run.listed())
+    assert not unlisted, f"these are wrong and aren't listed: {sorted(unlisted)}"
 
 
-def check_admitted(name, cues, speech, opening=""):
-    """A stretch that's all wrong is all listed, and a film that's mostly wrong has a warning."""
-    misplaced, listed, report = review(cues, speech)
-    for first, last in re.findall(r"cues? (\d+)(?:-(\d+))?: offset", report):
+def check_stretches(name, cues, run):
+    """A stretch that's all wrong is all listed."""
+    wrong, listed = wrong_cues(cues, run), set(run.listed())
+    for first, last in re.findall(r"cues? (\d+)(?:-(\d+))?: offset", run.report):
         stretch = set(range(int(first), int(last or first) + 1))
-        assert not stretch <= misplaced or stretch <= listed, f"{name}: cues {first}-{last} are wrong"
-    assert 2 * len(misplaced) <= len(cues) or report.startswith(f"{opening}Warning: over"), f"{name}: no warning"
+        assert not stretch <= wrong or stretch <= listed, f"{name}: cues {first}-{last} are wrong"
+
+
+def check_admitted(name, cues, speech):
+    """The list admits to each wrong stretch, and to a film that's mostly wrong."""
+    run = retime(cues, speech)
+    check_stretches(name, cues, run)
+    assert 2 * len(wrong_cues(cues, run)) <= len(cues) or run.report.startswith(POOR_MATCH), f"{name}: no warning"
+
+
+def check_no_pause(name, strangers):
+    """The speech is one long interval, so the list warns of that and then of the match."""
+    run = retime(strangers, [(0, strangers[-1].end + 600_000)])
+    check_stretches(name, strangers, run)
+    too_long = "Warning: check line 1 of the speech. An interval over a minute long can hide an edit.\n\n"
+    assert run.report.startswith(too_long + POOR_MATCH), f"{name}: no warning"
 
 
 def check_kinds(seed):
@@ -44,8 +55,7 @@ def check_kinds(seed):
     check_admitted(f"film {seed}, second half", cues[750:], speech)
     check_admitted(f"film {seed}, one cue in 50", cues[::50], speech)
     check_admitted(f"film {seed}, another film's speech", strangers, other_speech)
-    too_long = "Warning: check line 1 of the speech. An interval over a minute long can hide an edit.\n\n"
-    check_admitted(f"film {seed}, speech with no pause", strangers, [(0, cues[-1].end + 600_000)], too_long)
+    check_no_pause(f"film {seed}, speech with no pause", strangers)
 
 
 if __name__ == "__main__":

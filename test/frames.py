@@ -7,7 +7,8 @@ import math
 import re
 from fractions import Fraction
 
-from films import clock, make_film, read_clock, retime, srt
+from made_up import make_film
+from program import clock, retime, srt
 
 RATES = {label: Fraction(label) for label in ["24", "25", "30", "50", "60"]} | {
     "23.976": Fraction(24000, 1001),
@@ -24,9 +25,9 @@ def nearest_frame(ms, rate):
 
 def check_frames(cues, speech, labels, *options):
     """The film has no pins and no cue under a frame long, so each time goes to its nearest frame."""
-    output, report = retime(cues, speech, *options)
-    before = [(read_clock(a), read_clock(b)) for a, b in re.findall(r"(\S+) --> (\S+)", output)]
-    removed = {int(number) - 1 for number in re.findall(r"removed +cue (\d+),", report)}
+    unframed = retime(cues, speech, *options)
+    before = unframed.times()
+    removed = {number - 1 for number in unframed.listed("removed")}
     assert removed, "no cue is parked"
     for label in labels:
         times = [tuple(nearest_frame(ms, RATES[label]) for ms in timing) for timing in before]
@@ -37,8 +38,9 @@ def check_frames(cues, speech, labels, *options):
             start, end = times[int(line[2]) - 1]
             return f"  {clock(end if 'after' in line[1] else start)}{line[1]}"
 
-        listed = re.sub(r"(?m)^  \d\S+(.*? cue (\d+))", with_new_time, report)
-        assert retime(cues, speech, *options, "--fps", label) == (srt(times), listed), f"at {label}"
+        listed = re.sub(r"(?m)^  \d\S+(.*? cue (\d+))", with_new_time, unframed.report)
+        framed = retime(cues, speech, *options, "--fps", label)
+        assert (framed.output, framed.report) == (srt(times), listed), f"at {label}"
 
 
 if __name__ == "__main__":

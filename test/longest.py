@@ -3,6 +3,6 @@
 
 Run it in an empty folder, with the built program's path in PROGRAM.
 """
-from films import check_film
+from truth import check_film
 
 check_film(seed=5, cue_count=74_000, speed=1, edit_count=20)

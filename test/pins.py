@@ -5,56 +5,43 @@ Run it in an empty folder, with the built program's path in PROGRAM.
 """
 import pathlib
 import random
-import re
-import time
 
-from films import clock, make_film, read_clock, retime, srt
+from made_up import make_film
+from program import clock, retime
+from truth import gone, misplaced
 
 
 def retime_with_pins(name, cues, speech, pinned, cut=()):
     """Checks the rules that hold whatever is pinned, and returns the new times."""
     lines = [f"{number} at {clock(at)}\n" for number, at in pinned.items()] + [f"{n} cut\n" for n in cut]
     pathlib.Path("film.pins").write_text("".join(lines))
-    began = time.monotonic()
-    output, report = retime(cues, speech, "--pins", "film.pins")
-    seconds = time.monotonic() - began
-    print(f"{name}: {seconds:.2f} s")
-    assert seconds < 30, f"{name}: too slow"
+    run = retime(cues, speech, "--pins", "film.pins")
+    print(f"{name}: {run.seconds:.2f} s")
+    assert run.seconds < 30, f"{name}: too slow"
 
-    times = [(read_clock(a), read_clock(b)) for a, b in re.findall(r"(\S+) --> (\S+)", output)]
-    assert len(times) == len(cues) and output == srt(times), f"{name}: the text changed"
-    assert all(start < end for start, end in times), f"{name}: a length isn't positive"
-    assert times == sorted(times, key=lambda t: t[0]), f"{name}: the order changed"
+    times = run.times()
     assert all(abs(times[number - 1][0] - at) <= 500 for number, at in pinned.items()), name
-    assert set(cut) <= {int(n) for n in re.findall(r"removed +cue (\d+),", report)}, name
+    assert set(cut) <= set(run.listed("removed")), name
     return times
-
-
-def misplaced(cues, starts):
-    pairs = enumerate(zip(cues, starts), 1)
-    return [n for n, (cue, start) in pairs if cue.true_start is not None and abs(start - cue.true_start) > 500]
 
 
 def check_correction():
     """Half a film's subtitles, where a cut scene leads the cues after it onto other speech."""
     cues, speech = make_film(seed=2, cue_count=1500, speed=1, edit_count=6)
     cues = cues[:750]
-    output, _ = retime(cues, speech)
-    wrong = misplaced(cues, [read_clock(start) for start in re.findall(r"(\S+) -->", output)])
+    wrong = misplaced(cues, retime(cues, speech).times())
     assert len(wrong) > 20, "there's little to correct"
 
     # One line is found in the picture, and the scenes that are gone are cut.
-    found = wrong[-1]
-    cut = [n for n, cue in enumerate(cues, 1) if cue.true_start is None]
+    found, cut = max(wrong), sorted(gone(cues))
     times = retime_with_pins("corrected", cues, speech, {found: cues[found - 1].true_start + 300}, cut)
-    left = misplaced(cues, [start for start, _ in times])
-    assert not left, f"these are still misplaced: {left}"
+    left = misplaced(cues, times)
+    assert not left, f"these are still misplaced: {sorted(left)}"
 
 
 def check_fifty_pins():
     cues, speech = make_film(seed=3, cue_count=1500, speed=0.99937, edit_count=12)
-    output, _ = retime(cues, speech)
-    before = [(read_clock(a), read_clock(b)) for a, b in re.findall(r"(\S+) --> (\S+)", output)]
+    before = retime(cues, speech).times()
     shown = [n for n, (start, end) in enumerate(before, 1) if end - start > 1]
     spread, rng = shown[10 :: len(shown) // 50][:50], random.Random(1)
 
@@ -72,11 +59,11 @@ def check_fifty_pins():
 def check_confirming_pin(*options):
     """The film drifts, and so few offsets are allowed that only speeds near its own keep the pin."""
     cues, speech = make_film(seed=60, cue_count=1500, speed=1.003, edit_count=0)
-    output, _ = retime(cues, speech, "--max-offset", "2s", *options)
-    start = re.findall(r"(\S+) -->", output)[999]
-    pathlib.Path("film.pins").write_text(f"1000 at {start}\n")
-    again, _ = retime(cues, speech, "--max-offset", "2s", "--pins", "film.pins", *options)
-    assert again == output, "a pin that confirms the run moved a cue"
+    first = retime(cues, speech, "--max-offset", "2s", *options)
+    start, _ = first.times()[999]
+    pathlib.Path("film.pins").write_text(f"1000 at {clock(start)}\n")
+    again = retime(cues, speech, "--max-offset", "2s", "--pins", "film.pins", *options)
+    assert again.output == first.output, "a pin that confirms the run moved a cue"
 
 
 if __name__ == "__main__":
