@@ -72,6 +72,15 @@ fn visible_part(span: Span) -> Timing? {
   if start < end { Timing { start, end } } else { none }
 }
 
+// The timing to write for each cue, in order of time. It's on frames if there's a rate.
+pub fn written_timings(shown: [Timing?], rulings: [Ruling], fps: Rate?) -> List<Timing> {
+  proved require rulings.size == shown.size
+  proved require are_in_order(shown) and every showing in shown { is_positive(showing) }
+  proved require every i in 0..shown.size { is_near_pin(shown[i], rulings[i]) }
+
+  if fps is some(rate) { timings(on_frames(shown, rulings, rate)) } else { timings(shown) }
+}
+
 // Moves each start and end to its nearest frame, or else as far as it takes to keep the pins, the
 // order and a positive length. It fails with the first pin that no frames can keep.
 pub fn on_frames(shown: [Timing?], rulings: [Ruling], rate: Rate) -> List<Timing?> {

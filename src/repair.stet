@@ -196,19 +196,15 @@ fn outcomes_of(
 
   proof placement.aligned_is_orderly(aligned, lineup.uncut, settings.step)
   shown = placement.showings(aligned)
-  timings = new_timings(lineup.entries, shown, fps)
+  timings = placement.written_timings(
+    lineup.entries.map(entry => shown[try entry.rank]),
+    lineup.entries.map(entry => entry.ruling),
+    fps,
+  )
   reasons = review.reasons(aligned, lineup.uncut, shown, lineup.pins, speech, settings.max_offset)
   List.filled_by(timings.size, i => {
     Entry { cue, rank, .. } = lineup.entries[i]
     reason = if rank is some(own) { reasons[own] } else { Reason.removed }
     Outcome { cue, rank, timing: timings[i], reason }
   })
-}
-
-// The timing to write for each entry. `shown` has where the plan puts the cue of each rank. It's
-// inline so that what its calls require is proved in its caller.
-inline fn new_timings(entries: [Entry], shown: [Timing?], fps: Rate?) -> List<Timing> {
-  planned = entries.map(entry => shown[try entry.rank])
-  some(rate) = fps else return placement.timings(planned)
-  placement.timings(placement.on_frames(planned, entries.map(entry => entry.ruling), rate))
 }
