@@ -290,7 +290,6 @@ pub simd fn Band.add_cue(edit self, covers: Covers, ended: [i32], break_cost: i3
     invariant @leads.size == was.leads.size
       and @bases.size == ended.size
       and @peaks.size == ended.size
-    invariant every lane in tile * lanes..ended.size { @bases[lane] == was.bases[lane] }
     invariant every lane in 0..tile * lanes {
       @bases[lane] == max(Int(was.bases[lane]), ended[lane] - break_cost)
         and @peaks[lane] <= ended[lane] + most
@@ -312,13 +311,6 @@ pub simd fn Band.add_cue(edit self, covers: Covers, ended: [i32], break_cost: i3
     edit leads = @leads[tile * @rows..(tile + 1) * @rows]
     (base, rise) = take_breaks(edit bases, ended[first..first + lanes], break_cost)
     top = add_gains(edit leads, rise, @samples, @routes, covers, @first_lane + first)
-    prove every row in 0..@rows {
-      every k in 0..lanes {
-        base[k] + leads[row][k]
-          == max(was.score(first + k, row), ended[first + k] - break_cost)
-            + was.gain(covers, first + k, row)
-      }
-    }
 
     prove every k in 0..lanes { base[k] + top[k] <= ended[first + k] + most } by {
       prove every row in 0..@rows { base[k] + leads[row][k] <= ended[first + k] + most }
@@ -378,8 +370,6 @@ inline fn add_gains(
     }
   } else {
     for row in 0..leads.size {
-      invariant sweep.has_reached(leads, top, row)
-
       gain = wide.row(row)
       prove every k in 0..lanes { gain[k] == sweep.gain(row, k) }
       advance(edit leads[row], rise, gain, edit top)

@@ -161,7 +161,6 @@ pub fn Supply.new(spans: [Span], direction: Direction) -> Supply {
     invariant every at in 0..j - 1 { left[at] == slot_total(spans, direction, first, at, at + 1) }
     invariant every at in j - 1..size { left[at] == slot_total(spans, direction, first, at, size) }
 
-    proof slots_add_up(spans, direction, first, j - 1, j, size)
     left[j - 1] += left[j]
   }
 

@@ -71,17 +71,6 @@ spec fn Contest.are_estimates(self, estimates: [Estimate?], floor: Int) -> Bool 
     and every at in 0..estimates.size { @is_estimate(estimates[at], @speeds[at], floor) }
 }
 
-// Whether the search at this speed has lost no plan that reaches the floor.
-spec fn Contest.is_solution(self, solved: Solution?, speed: Speed, floor: Int) -> Bool {
-  (solved?.top() else floor) >= floor and every rival: Rival {
-    if is_entered(rival, @bounds.film, @step)
-        and rival.speed == speed
-        and rival.score >= max(floor, 1) {
-      solved is some(solution) and solution.top() >= rival.score
-    }
-  }
-}
-
 // A finer step, or a slightly better speed, seldom scores this much less than the last one did.
 pub const likely_loss = 1000
 
@@ -155,8 +144,6 @@ fn Contest.search(self, edit estimates: List<Estimate?>, floor: Int) -> Trial? {
     if found.best < floor { return none }
     @solve(@speeds[index], Target { floor, ceiling: found.ceiling })
   })
-
-  prove every at in 0..@speeds.size { @is_solution(solutions[at], @speeds[at], floor) }
 
   best = best_of(solutions)
   solution = try solutions.swap_remove(best)

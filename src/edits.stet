@@ -137,7 +137,6 @@ fn candidates_between(search: Search, earlier: Stretch, later: Stretch) -> List<
   var candidates = List<Candidate>()
   spec var found = 0
   for from in first + 1..last {
-    invariant every candidate in candidates { candidate.joins(search, earlier, later) }
     invariant from <= earlier.to
       or (0 <= found < candidates.size and candidates[found].matches(earlier, later, planned))
 
@@ -185,12 +184,6 @@ fn first_fitting(search: Search, earlier: Stretch, later: Stretch) -> Size {
   prove every from in earlier.to..later.to {
     (from >= earlier.to + count) == fits(search, earlier.to, earlier.offset, from, later.offset)
   } by {
-    if from >= earlier.to + count {
-      cues_in_order(search, earlier.to + count, from)
-    } else {
-      cues_in_order(search, from, earlier.to + count - 1)
-    }
-
     prove (from >= earlier.to + count) == (search.cues[from].start + later.offset >= free_from)
   }
 

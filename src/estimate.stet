@@ -242,20 +242,14 @@ fn Pass.take_block(edit self, edit cues: List<Outline>, block: Int, target: Targ
 
   (from, to) = (@taken, min(@taken + block, @plans.cues.size))
   cues.clear()
-  for index in from..to {
-    invariant cues.size == index - from and @are_next(cues)
-
-    cues.push(@plans.outline(index, @samples.direction, @cell))
-  }
+  for index in from..to { cues.push(@plans.outline(index, @samples.direction, @cell)) }
 
   (outlook, last_outlook) = (target.ceiling.outlook(from), target.ceiling.outlook(to - 1))
   deadline = last_outlook.deadline()
   if not @choose_lanes(cues, outlook, deadline, target.floor) { return false }
 
   spec chosen = self
-  for at, cue in cues {
-    invariant @taken == from + at and @is_ready() and (at == 0 or @band.is_peaked())
-
+  for cue in cues {
     prove every rival: Rival {
       if chosen.has_room(rival, to) { @has_room_for(rival, @taken) }
     } by {

@@ -75,7 +75,6 @@ pub fn Lineup.new(cues: [Cue], rulings: [Ruling]?) -> Lineup {
   by_time = cues.sorted_indexes((a, b) => a.timing.start < b.timing.start)
   var entries = List<Entry>(), uncut = List<Timing>(), pins = List<Pin>()
   for done, place in by_time {
-    invariant Lineup { entries, uncut, pins }.is_ranked()
     invariant entries.size == done and every i, entry in entries {
       entry.place == by_time[i]
         and identical(entry.cue, cues[entry.place])
@@ -100,12 +99,7 @@ pub fn Lineup.in_file_order<T: Copy>(self, items: [T]) -> List<T> {
   claim every i, entry in @entries { identical(result[entry.place], items[i]) }
 
   var moved = copy items
-  for i, entry in @entries {
-    invariant moved.size == items.size
-      and every done in 0..i { identical(moved[@entries[done].place], items[done]) }
-
-    moved[entry.place] = items[i]
-  }
+  for i, entry in @entries { moved[entry.place] = items[i] }
 
   moved
 }

@@ -140,13 +140,6 @@ pub inline fn Tally.count_up_to(
     span = spans[@passed]
     if span.end > time {
       to = min(Int(u32(span.end - time + step - 1) / u32(step)), count)
-      spec first = at
-      prove every k in first..to {
-        spoken_before(spans, time + k * step) == @spoken + max(time + k * step - span.start, 0)
-          and time + k * step < span.end
-      } by {
-        counted_into_span(self, spans, time + k * step)
-      }
 
       prove @spoken + span.end - span.start <= 4 * max_time + 1 and @spoken >= 0 by {
         lengths_fit(spans, @passed + 1)

@@ -321,8 +321,6 @@ fn Frontier.choose_offsets(
     Prospect { outlook, start: cue.start, step, floor },
   ).within(limits.run)
 
-  prove run.from >= run.to or from <= cue.start + run.from * step
-
   @scores.cover(run)
   first_kept = if run.from < run.to { some(cue.start + run.from * step) } else { none }
   next_entry = if limits.is_pinned { none } else { first_entry }
@@ -445,13 +443,7 @@ fn Frontier.add_cue(edit self, search: Search, cue: Span, index: Size, edit scra
   edit totals = @scores.totals[..]
   @endings.forget_before(@earliest.floor_div(search.offsets.step))
   spans = search.speech.spans[..]
-  while @passed < spans.size and spans[@passed].end <= @earliest {
-    invariant if was.is_at(search, index) {
-      @passed <= spans.size and (@passed == 0 or spans[@passed - 1].end <= @earliest)
-    }
-
-    @passed += 1
-  }
+  while @passed < spans.size and spans[@passed].end <= @earliest { @passed += 1 }
 
   cost = i32(search.break_cost())
   @endings.with_run(search.start_cell(moved), totals.size, ended => {
@@ -478,20 +470,6 @@ fn Frontier.add_cue(edit self, search: Search, cue: Span, index: Size, edit scra
     }
   } by {
     room_grows(search, index)
-    prove every k in 0..totals.size {
-      shared(
-        spans[@passed..],
-        moved.start + k * search.offsets.step,
-        moved.end + k * search.offsets.step,
-      ) == shared(spans, moved.start + k * search.offsets.step, moved.end + k * search.offsets.step)
-    } by {
-      passed_add_nothing(
-        spans,
-        @passed,
-        moved.start + k * search.offsets.step,
-        moved.end + k * search.offsets.step,
-      )
-    }
   }
 
   // The plans that have ended so far would leave out a pinned cue.

@@ -130,8 +130,6 @@ fn usual_or_measured_speed(bounds: Bounds, proposal: Proposal, step: Step) -> Tr
   // Each contest has accounted for all of its own plans.
   prove if measured is some(trial) { none_beats(trial.top(), bounds.film, [trial.speed], step) }
 
-  prove usual.is_settled(found, assumed)
-
   needed = max((measured?.score() else lowest) - margin, lowest)
   match take found {
     some(best) => if best.score() >= needed { some(best) } else { measured }

@@ -14,20 +14,6 @@ spec fn slot_total(spans: [Span], direction: Direction, first: Int, from: Int, t
   })
 }
 
-proof fn slots_add_up(
-  spans: [Span],
-  direction: Direction,
-  first: Int,
-  from: Int,
-  middle: Int,
-  to: Int,
-) {
-  require from <= middle <= to
-  claim slot_total(spans, direction, first, from, to)
-    == slot_total(spans, direction, first, from, middle)
-      + slot_total(spans, direction, first, middle, to)
-}
-
 proof fn slots_hold_the_rest(spans: [Span], direction: Direction, first: Int, from: Int, to: Int) {
   require from >= 0, every span in spans { 0 <= slot(span, direction, first) < to }
   claim slot_total(spans, direction, first, from, to)
@@ -115,7 +101,6 @@ proof fn new_row_admits(was: Ceiling, now: Ceiling, row: Row, endings: Endings, 
   claim now.admits_so_far(rival.mirrored())
 
   (mirror, size) = (rival.mirrored(), rival.size())
-  prove every index in size - was.filled()..size { now.admits_at(index, mirror) }
 
   prove every at in size - now.filled()..size {
     row.allows(now.scores[row.from..], hope_at(mirror, at))

@@ -234,7 +234,6 @@ proof fn Pass.has_a_chance(
   @gains_in_block(rival, cues, at - @taken)
   rival.look_at(at)
   rival.moves_forward(@taken, at)
-  @endings.only_rise(rival.mark(@taken).since, rival.mark(at).until)
   prove every k in 0..cues.size { cues[k].end - cues[k].start + cues[k].unscored >= 0 } by {
     @gains_little(rival, cues[k], @taken + k)
   }
@@ -315,7 +314,6 @@ proof fn Pass.moving_keeps(self, now: Pass, rival: Rival) {
 
   offset = @offset_of(rival, @taken, @taken - 1)
   rival.look_at(@taken)
-  @band.locate(offset)
   now.band.locate(offset)
   prove not now.band.has(offset) or now.band.at(offset) >= @band.at(offset)
 }
@@ -345,7 +343,6 @@ proof fn Pass.budget_grows(self, cue: Outline) {
     and @taken < @plans.cues.size
 
   timing = @plans.cue(@taken, @samples.direction)
-  @plans.slowest_has_no_lag(0)
   @look_at(cue, @taken, @plans.slowest)
   @plans.fastest.keeps_lengths(0, scored_end(timing) - timing.start)
 }

@@ -29,7 +29,6 @@ proof fn Film.is_searched(self, rival: Rival, search: Search) {
 
   prove every at in 0..@cues.size { search.has_stop(rival, at) } by {
     offset = rival.stop(at).offset
-    prove @has_stop(rival, at)
     if rival.stop(at).is_placed {
       @useful_is_in_range(search.offsets, search.cues, rival.speed, offset)
       is_an_offset(offset, first, step, count)

@@ -96,7 +96,6 @@ pub proof fn Plans.slips_only_grow(
   claim @slips(earlier, direction, slip) * slip <= @slips(later, direction, slip) * slip
   claim @slips(earlier, direction, slip) <= @slips(later, direction, slip)
 
-  @leaves_in_time(@position(later, direction))
   @slowest.millionths_keep_order(@fastest)
 }
 

@@ -18,12 +18,6 @@ proof fn lengths_fit(spans: [Span], count: Int) {
   if count > 1 { lengths_fit(spans, count - 1) }
 }
 
-proof fn counted_into_span(tally: Tally, spans: [Span], time: Int) {
-  require are_apart(spans), tally.is_ready(spans, time), tally.passed < spans.size
-  require time < spans[tally.passed].end
-  claim spoken_before(spans, time) == tally.spoken + max(time - spans[tally.passed].start, 0)
-}
-
 proof fn counted_all(tally: Tally, spans: [Span], time: Int) {
   require are_apart(spans), tally.is_ready(spans, time), tally.passed == spans.size
   claim spoken_before(spans, time) == tally.spoken

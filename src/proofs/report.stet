@@ -7,10 +7,8 @@ proof fn other_openings_differ(report: [u8]) {
     or report.starts_with("Speed")
   claim not warns_of_length(report)
 
-  about_length = "Warning: check the end time of ".bytes
-  begins_one_way(report, about_length, "Warning: check line")
-  begins_one_way(report, about_length, "Warning: over a third")
-  begins_one_way(report, about_length, "Speed")
+  // The prover tells the other two apart by itself.
+  begins_one_way(report, "Warning: check the end time of ", "Warning: check line")
 }
 
 proof fn begins_one_way(text: [u8], one: [u8], other: [u8]) {

@@ -84,9 +84,6 @@ proof fn Samples.margin_stands_in(self, column: Int, ticks: Int, k: Int) {
   (rows, lane, tick) = (@grid.rows(), @grid.lane, @grid.tick)
   top = column.clamp(0, @columns - margin)
   (row, over) = if ticks < rows { (ticks, 0) } else { (ticks - rows, 1) }
-  prove rows * tick == lane
-  prove ticks % rows == row and ticks / rows == over
-  prove @distance(ticks) == row * @columns + over
   prove is_count(@spoken, @spans, @direction, @grid, @origin, @columns, row, top + k + over)
   prove (top + k + over) * lane + row * tick == (top + k) * lane + ticks * tick
   if top != column {

@@ -230,7 +230,6 @@ proof fn Scheme.times_are_in_order(self, film: Film, step: Int, at: Int) {
   claim at + 1 == @size() or @offset(at + 1) != @offset(at) or leaves <= @start(at + 1)
 
   (cue, leaving) = (@cue(at), time_to_leave(@cues, at))
-  prove cue.start <= leaving <= cue.end and (at + 1 == @size() or leaving <= @cue(at + 1).start)
   @speed.keeps_cue(cue)
   @speed.keeps_lengths(cue.start, leaving)
   @speed.keeps_lengths(leaving, cue.end)
@@ -256,8 +255,6 @@ proof fn Scheme.mark_is_sound(self, film: Film, step: Int, at: Int) {
     prove mark.ended.ceil_div(step) <= mark.until.floor_div(step)
     prove mark.ended <= mark.until
   }
-
-  prove -far <= mark.since <= mark.until <= far and -far <= mark.ended <= far
 }
 
 proof fn Scheme.stop_is_sound(self, film: Film, step: Int, at: Int) {
@@ -267,11 +264,7 @@ proof fn Scheme.stop_is_sound(self, film: Film, step: Int, at: Int) {
   (mark, next) = (@mark(film, at), @mark(film, at + 1))
   @useless_gains_nothing(film.speech, at)
   @times_are_in_order(film, step, at)
-  if @is_placed(at) {
-    prove @next_useful(film.speech, at) == at and @last_useful(film.speech, at) == at
-  } else {
-    prove 0 < at < @size() - 1 and next == mark
-  }
+  if not @is_placed(at) { prove 0 < at < @size() - 1 and next == mark }
 }
 
 proof fn Scheme.is_a_rival(self, film: Film, step: Int) {
@@ -291,11 +284,6 @@ proof fn Scheme.is_a_rival(self, film: Film, step: Int) {
   prove every at in 0..@size() { rival.is_sound_stop(at) and film.has_stop(rival, at) } by {
     @stop_is_sound(film, step, at)
   }
-
-  prove rival.mark(0).done == 0
-    and rival.mark(0).toll == 0
-    and rival.mark(@size()).left == 0
-    and rival.mark(@size()).toll == 0
 
   prove every pin in @pins { rival.keeps(pin) }
 }

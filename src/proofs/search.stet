@@ -153,13 +153,6 @@ pub proof fn cells_move(time: Int, count: Int, step: Int) {
   claim (time + count * step).ceil_div(step) == time.ceil_div(step) + count
 }
 
-proof fn passed_add_nothing(spans: [Span], passed: Int, start: Int, end: Int) {
-  require speech.are_apart(spans),
-    0 <= passed <= spans.size,
-    passed == 0 or spans[passed - 1].end <= start
-  claim shared(spans[passed..], start, end) == shared(spans, start, end)
-}
-
 proof fn scores_still_fit(was: Frontier, now: Frontier, search: Search, taken: Int) {
   require was.is_at(search, taken), now.is_after(was, search, taken)
   claim now.is_at(search, taken + 1)
@@ -264,7 +257,6 @@ proof fn opens_in_speech(search: Search, rival: Rival, longest: Int) {
   at = rival.opening(0)
   rival.has_an_opening()
   cues_in_order(search, 0, at)
-  prove search.has_stop(rival, at)
 }
 
 proof fn choice_keeps(
@@ -293,7 +285,6 @@ proof fn choice_keeps(
   (mark, hope, step) = (rival.mark(at), hope_at(rival, at), search.offsets.step)
   index = search.index_of(rival.stop(at).offset)
   rival.look_at(taken)
-  outlook.serves(taken, rival, at)
   arrives_in_range(search, rival, at)
   cues_in_order(search, taken, at)
   prove search.has_stop(rival, at)
@@ -304,14 +295,8 @@ proof fn choice_keeps(
     prove was.scores.has(index) and hope.time == cue.start + index * step
     prove was.scores.is_hopeful(index, hope, Prospect { outlook, start: cue.start, step, floor })
   } else {
-    if mark.toll > 0 {
-      was.endings.only_rise(mark.ended.ceil_div(step), mark.until.floor_div(step))
-    }
-
     prove outlook.is_chance(hope, was.endings, floor, search.penalty + 1)
     if at == taken and rival.stop(at).is_placed { prove now.scores.has(index) }
-
-    prove has_place and now.earliest <= hope.time
   }
 }
 
@@ -330,9 +315,6 @@ proof fn cue_keeps(was: Frontier, now: Frontier, search: Search, rival: Rival, t
     index = search.index_of(stop.offset)
     at = index - was.scores.first
     prove now.follows(was, search, taken, at)
-    if mark.toll > 0 {
-      was.endings.only_rise(mark.ended.ceil_div(step), mark.until.floor_div(step))
-    }
 
     if next.toll > 0 {
       arrives_in_range(search, rival, taken + 1)

@@ -66,7 +66,6 @@ pub proof fn Speed.blends(self, slow: Speed, fast: Speed, time: Int) {
   (n, ns, nf) = (Int(@numerator), Int(slow.numerator), Int(fast.numerator))
   prove whole * n * ds * df == rest * ns * d * df + part * nf * d * ds
 
-  @rounds(time)
   weighted_error(2 * (@scaled(time) * d - time * n), d, whole * ds * df)
   weighted_error(2 * (slow.scaled(time) * ds - time * ns), ds, rest * d * df)
   weighted_error(2 * (fast.scaled(time) * df - time * nf), df, part * d * ds)
