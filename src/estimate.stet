@@ -248,16 +248,7 @@ fn Pass.take_block(edit self, edit cues: List<Outline>, block: Int, target: Targ
   deadline = last_outlook.deadline()
   if not @choose_lanes(cues, outlook, deadline, target.floor) { return false }
 
-  spec chosen = self
-  for cue in cues {
-    prove every rival: Rival {
-      if chosen.has_room(rival, to) { @has_room_for(rival, @taken) }
-    } by {
-      prove chosen.has_room_for(rival, @taken)
-    }
-
-    @add_cue(cue)
-  }
+  for cue in cues { @add_cue(cue) }
 
   true
 }

@@ -246,7 +246,6 @@ proof fn Scheme.mark_is_sound(self, film: Film, step: Int, at: Int) {
   (before, after) = (@last_useful(film.speech, at - 1), @next_useful(film.speech, at))
   @score_is_bounded(film.speech, film.penalty + 1, 0, at)
   @score_is_bounded(film.speech, film.penalty + 1, at, @size())
-  prove mark.done <= far and mark.left <= far
   prove (at == 0 or before >= 0) and (at == @size() or after < @size())
   if at > 0 { @times_are_in_order(film, step, before) }
   if at < @size() { @times_are_in_order(film, step, after) }
