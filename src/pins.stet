@@ -4,7 +4,7 @@ import ./timeline { Span, Time, max_time }
 // A pinned cue starts within this many milliseconds of its pin.
 pub const leeway = 500
 
-// The cue is counted in order of time, and the line is that of the pins file.
+// The cue is given by its rank, and the line is that of the pins file.
 pub data Pin { cue: Size, time: Time, line: Int = 0 }
 
 // Whether a cue with these new times is near enough to the pin, and has its whole length.

@@ -224,11 +224,11 @@ fn expect_only_times_move(seed: u32, length: Int, rate: Rate) -> Int {
 
   expect by_time.map(i => after[i].0).is_sorted()
   var held_back = 0
-  for place, i in by_time {
+  for position, i in by_time {
     (start, end) = after[i]
     if not is_shown[i] {
-      last_end = by_time[..place].last_where(j => is_shown[j]).map(j => after[j].1) else 0
-      next_start = by_time[place..].first_where(j => is_shown[j]).map(j => after[j].0)
+      last_end = by_time[..position].last_where(j => is_shown[j]).map(j => after[j].1) else 0
+      next_start = by_time[position..].first_where(j => is_shown[j]).map(j => after[j].0)
       expect start == min(last_end, next_start else last_end) and end == start + 1
       continue
     }

@@ -24,8 +24,10 @@ pub fn parse(file: [u8], cues: [Cue]) -> List<Ruling> {
     }
 
     if entry.last < entry.first { fail BadLine { number, problem: :backward_range } }
-    (some(first), some(last)) = (place_of(entry.first, numbers), place_of(entry.last, numbers))
-      else fail BadLine { number, problem: :no_such_cue }
+    (some(first), some(last)) = (
+      position_of(entry.first, numbers),
+      position_of(entry.last, numbers),
+    ) else fail BadLine { number, problem: :no_such_cue }
     for cue in by_number[first..last + 1] {
       if clash(rulings[cue], entry.ruling) is some(problem) { fail BadLine { number, problem } }
       rulings[cue] = entry.ruling
@@ -62,7 +64,7 @@ table clash(earlier: Ruling, later: Ruling) -> Problem? {
 }
 
 // The numbers are in order.
-fn place_of(number: Int, numbers: [Int]) -> Int? {
-  place = numbers.partition_point(other => other < number)
-  if numbers.get(place) == number { place } else { none }
+fn position_of(number: Int, numbers: [Int]) -> Int? {
+  position = numbers.partition_point(other => other < number)
+  if numbers.get(position) == number { position } else { none }
 }
