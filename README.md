@@ -164,12 +164,13 @@ it. The mistake may be in one of those, or `--max-offset` may be too small. If t
 seconds, pins that change a run can hide the film's drift and be refused, so give the drift by
 `--speed`. Pins are also refused if their breaks cost nearly 600 hours of penalty.
 
-## Putting the times on frames `--fps` takes the rate of the film that the speech is from: `23.976`,
-`24`, `25`, `29.97`, `30`, `50`, `59.94` or `60`. Those with a point stand for 24000/1001,
-30000/1001 and 60000/1001. **It doesn't choose the speed.** The cues are retimed as usual, and then
-each start and end moves to the nearest frame, or the later of two. That may change a cue's length a
-little, even a pinned one's, but doesn't make it "shortened". The list has the times that were
-written. Removed cues are still 1 ms long, so delete them before a delivery check.
+## Putting the times on frames
+`--fps` takes the rate of the film that the speech is from: `23.976`, `24`, `25`, `29.97`, `30`,
+`50`, `59.94` or `60`. Those with a point stand for 24000/1001, 30000/1001 and 60000/1001. **It
+doesn't choose the speed.** The cues are retimed as usual, and then each start and end moves to the
+nearest frame, or the later of two. That may change a cue's length a little, even a pinned one's,
+but doesn't make it "shortened". The list has the times that were written. Removed cues are still
+1 ms long, so delete them before a delivery check.
 
 There are three exceptions, and the first two can make a cue overlap its neighbor by a frame or two.
 - A cue that would have no length ends on the frame after its start.
