@@ -42,6 +42,40 @@ test "times go to frames after their change of speed" with scenarios {
   })
 }
 
+test "times go to frames at 50 after their offset" with scenarios {
+  cues = [(1010, 3009), (5031, 6250), (9000, 12_049)]
+  spoken = "3.010 5.009\n7.031 8.250\n11.000 14.049\n"
+  framed = [(3020, 5000), (7040, 8260), (11_000, 14_040)]
+  with_tool(() => {
+    _ = expect_retimed(cues, spoken, "--speed 1 --fps 50", framed)
+  })
+}
+
+test "times go to frames at 30, which are rounded to whole milliseconds" with scenarios {
+  cues = [(1016, 2050), (4017, 5084), (8000, 11_049)]
+  spoken = "1.016 2.050\n4.017 5.084\n8.000 11.049\n"
+  framed = [(1000, 2067), (4033, 5100), (8000, 11_033)]
+  with_tool(() => {
+    _ = expect_retimed(cues, spoken, "--speed 1 --fps 30", framed)
+  })
+}
+
+test "a cue that would have no length ends on the frame after its start" with scenarios {
+  cues = [(1000, 3000), (5001, 5005), (8009, 11_026)]
+  spoken = "1.000 3.000\n5.001 5.005\n8.009 11.026\n"
+  framed = [(1000, 3000), (5000, 5017), (8017, 11_033)]
+  with_tool(() => {
+    _ = expect_retimed(cues, spoken, "--speed 1 --fps 60", framed)
+  })
+}
+
+test "--fps doesn't choose the speed" with scenarios {
+  cues = [(10_010, 12_400), (600_000, 603_019), (1_800_021, 1_801_600)]
+  spoken = "10.010 12.400\n600.000 603.019\n1800.021 1801.600\n"
+  framed = [(10_000, 12_400), (600_000, 603_000), (1_800_040, 1_801_600)]
+  with_tool(() => { _ = expect_retimed(cues, spoken, "--fps 25", framed) })
+}
+
 test "a cue that's cut short by time zero starts on the first frame" with scenarios {
   cues = [(200, 2700), (4000, 5510), (8000, 11_030)]
   spoken = "0.000 1.690\n2.990 4.500\n6.990 10.020\n"
